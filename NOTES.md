@@ -1,0 +1,23 @@
+# Notes
+
+## Open questions
+- **Is the streamside limit on one pass, or on the whole storm?** It's taken as the most salt per
+  lane-mile in any one hour, with one figure for the county. A long storm isn't capped.
+- **Does brine count as salt?** It's taken to. The cutoff and the streamside limit apply to it, and
+  the salt that's dissolved in it comes out of the shed. Sand is taken to be clean, and unlimited.
+- **Which roads are minor, and how are they cut back?** The quietest segments switch from salt and
+  brine to sand, for the whole storm, until the rest fit the stock. Rates aren't thinned, since a
+  rate below the chart's may melt nothing. A bridge only wins a tie in traffic.
+- **How is pavement temperature estimated?** The spec gives no model. README.md has the one that's
+  used. Its figures are rules of thumb, and haven't been fitted to any county's road sensors.
+- **Is there one truck for each route?** It's taken that there is. Its load is for the whole storm,
+  and isn't split into trips.
+
+## Rules that must always hold
+1. No salt or brine goes on pavement that's colder than the county's cutoff.
+2. No segment beside a stream gets more salt in an hour than the streamside limit, even as brine.
+3. The routes' loads add up exactly to the total issued, and each covers what its sheet spreads.
+4. We never issue more salt than the shed holds.
+5. Nobody is cut back while the shed can cover everyone, and a busier road is never cut back while
+   a quieter one gets salt.
+6. Every segment gets, in every hour, the treatment that the plain version chooses.
