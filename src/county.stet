@@ -1,0 +1,115 @@
+// The county's own rules: its treatment chart, and its limits on salt.
+import json { Json }
+import ./units { Degrees, Rate, Reading, Temperature }
+
+pub table Treatment | label: Str | unit: Str? {
+  idle              | "none"     | none
+  plow              | "plow"     | none
+  brine             | "brine"    | "gal"
+  salt              | "salt"     | "lb"
+  sand              | "sand"     | "lb"
+}
+
+Treatment is Json { idle as "none" }
+
+// A position in `County.weathers`.
+pub type Weather = i16 where it >= 0
+
+// Hundredths of a pound of salt in a gallon of brine. Water can't dissolve as much as 3 pounds.
+pub type BrineStrength = Int where 1 <= it <= 300
+
+// A row of the chart, for pavement at `from` or warmer. The first row that fits is used.
+pub data Band { weather: Weather, from: Temperature, treatment: Treatment, rate: Rate }
+
+pub const any_temperature: Temperature = -2000
+
+pub data County {
+  salt_cutoff: Reading,
+  streamside_limit: Rate,
+  sand_rate: Rate,  // For sand that takes the place of salt or brine.
+  brine_strength: BrineStrength,
+  weathers: List<Text>,
+  chart: List<Band>,
+}
+
+pub type ChartError =
+  | empty
+  | too_many_weathers
+  | needs_rate(row: Int)
+  | takes_no_rate(row: Int)
+  | never_used(row: Int)
+  | has_gap(weather: Text)
+
+pub ChartError is Shown {
+  fn text(self) -> LogLine {
+    match self {
+      :empty => "the chart has no rows"
+      :too_many_weathers => "the chart has more than 32,768 kinds of weather"
+      :needs_rate(row) => "chart row {row} needs a rate"
+      :takes_no_rate(row) => "chart row {row} spreads nothing, so it can't have a rate"
+      :never_used(row) => "chart row {row} can never apply: list a weather's rows warmest first"
+      :has_gap(weather) => "the last chart row for {weather} must have no \"from\""
+    }
+  }
+}
+
+type WrittenDegrees = Degrees where -100 <= it <= 150
+type WrittenRate = Rate where it >= 1
+type Pounds = Decimal(2)
+type WrittenStrength = Pounds where 0.01 <= it <= 3
+
+data WrittenRow is Json {
+  weather: Text,
+  from: WrittenDegrees?,
+  treatment: Treatment,
+  rate: WrittenRate?,
+}
+
+data WrittenCounty is Json {
+  salt_cutoff: WrittenDegrees,
+  streamside_limit: Rate,
+  sand_rate: WrittenRate,
+  salt_per_gallon: WrittenStrength,
+  chart: List<WrittenRow>,
+}
+
+// Reads a county's file. A chart is refused unless it has one answer for every temperature in each
+// weather that it names.
+pub fn read(source: [u8]) -> County {
+  written = json.decode_strict<WrittenCounty>(source)
+  if written.chart.is_empty() { fail ChartError.empty }
+
+  var latest = Map<Text, Band>(), chart = List<Band>()
+  for index, row in written.chart {
+    from = if row.from is some(degrees) { Temperature(degrees.units) } else { any_temperature }
+    weather = if latest.get(row.weather) is some(above) {
+      if from >= above.from { fail ChartError.never_used(index + 1) }
+      above.weather
+    } else {
+      Weather.of(latest.size) else fail ChartError.too_many_weathers
+    }
+
+    band = Band { weather, from, treatment: row.treatment, rate: rate_of(row, index + 1) }
+    latest[row.weather] = band
+    chart.push(band)
+  }
+
+  for weather, coldest in latest {
+    if coldest.from != any_temperature { fail ChartError.has_gap(weather) }
+  }
+
+  County {
+    salt_cutoff: Reading(written.salt_cutoff.units),
+    streamside_limit: written.streamside_limit,
+    sand_rate: written.sand_rate,
+    brine_strength: written.salt_per_gallon.units,
+    weathers: latest.keys(),
+    chart,
+  }
+}
+
+fn rate_of(row: WrittenRow, number: Int) -> Rate {
+  if row.treatment.unit is not none { return row.rate else fail ChartError.needs_rate(number) }
+  if row.rate is not none { fail ChartError.takes_no_rate(number) }
+  0
+}

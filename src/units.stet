@@ -1,0 +1,18 @@
+// The quantities that go into vector lanes. Each is 16 bits wide, and has a range that keeps the
+// arithmetic on it from overflowing.
+
+pub const max_rate = 10_000
+
+// Degrees Fahrenheit, as people write them.
+pub type Degrees = Decimal(1)
+
+// A temperature from a file, in tenths of a degree Fahrenheit.
+pub type Reading = i16 where -1000 <= it <= 1500
+
+// An estimate for the pavement, in tenths of a degree Fahrenheit. It can be beyond any Reading.
+pub type Temperature = i16 where -2000 <= it <= 2000
+
+pub type Percent = i16 where 0 <= it <= 100
+
+// Pounds of salt or sand, or gallons of brine, for each lane-mile.
+pub type Rate = i16 where 0 <= it <= max_rate
