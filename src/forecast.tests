@@ -1,0 +1,42 @@
+import ./samples { road }
+
+const header = "segment,hour,air,sun,weather\n"
+
+fn read_rows(rows: Str) -> Forecast { read(header + rows, [road("a"), road("b")], ["dry", "snow"]) }
+
+test "rows may come in any order" {
+  forecast = read_rows("b,24,-0.5,0,snow\na,23,30,10,dry\n,,,,\nb, 23 ,31.5,20,dry\na,24,29,0,snow")
+  expect forecast.first_hour == 23
+  expect forecast.of_segment(0)
+    == [Sky { air: 300, sun: 10, weather: 0 }, Sky { air: 290, sun: 0, weather: 1 }]
+  expect forecast.of_segment(1)
+    == [Sky { air: 315, sun: 20, weather: 0 }, Sky { air: -5, sun: 0, weather: 1 }]
+}
+
+test "each segment keeps its own forecast, across blocks" {
+  count = each(1, width - 1, width, width + 1, 3 * width)
+  rows = List.filled_by(count, s => "s{s},0,{s},0,dry\ns{s},1,-{s},{s},dry\n").join("")
+  forecast = read(header + rows, List.filled_by(count, s => road("s{s}")), ["dry"])
+  for s in 0..count {
+    expect forecast.of_segment(s).map(sky => (Int(sky.air), Int(sky.sun)))
+      == [(10 * s, 0), (-10 * s, s)]
+  }
+}
+
+test "every segment needs every hour, once" {
+  expect read_rows("") fails ForecastError.empty
+  expect read_rows("a,1,30,0,dry\n") fails ForecastError.missing("b", 1)
+  expect read_rows("a,1,30,0,dry\nb,65535,30,0,dry\n") fails ForecastError.missing("a", 2)
+  expect read_rows("a,1,30,0,dry\na,1,30,0,dry\n") fails ForecastError.repeated("a", 1)
+  expect read_rows("a,1,30,0,dry\nb,1,30,0,dry\nb,1,9,0,dry\n") fails ForecastError.repeated("b", 1)
+}
+
+test "an unknown name is refused" {
+  expect read_rows("a,1,30,0,dry\nc,1,30,0,dry\n") fails ForecastError.unknown_segment("c", 3)
+  expect read_rows("a,1,30,0,hail\n") fails ForecastError.unknown_weather("hail", 2)
+}
+
+test "a bad number is refused" {
+  cells = each("-1,30,0", "65536,30,0", "1,150.1,0", "1,-100.1,0", "1,30.25,0", "1,,0", "1,30,101")
+  expect read_rows("a,{cells},dry\n") fails csv.RecordError { line: 2, .. }
+}
