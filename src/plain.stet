@@ -1,0 +1,51 @@
+// The plain version, which says what the treatment should be, one segment and hour at a time. It's
+// for claims and tests to compare the vector code with, so the two must share no helpers.
+import ./choice { Choice, is_safe }
+import ./county { County }
+import ./forecast { Sky }
+import ./segments { Segment }
+import ./units { Rate, Temperature }
+
+// `before` is the estimate for the hour before, and is none in the forecast's first hour.
+pub fn pavement(segment: Segment, before: Temperature?, sky: Sky) -> Temperature {
+  sunshine = Int(sky.sun) * (100 - Int(segment.shade)) / 100
+  tires = min(segment.traffic / 1000, 20)
+  exposure = if segment.is_bridge { 20 } else { 0 }
+  settled = Int(sky.air) + sunshine + tires - exposure
+
+  gap = Int(before else return Temperature(settled)) - settled
+  Temperature(settled + if segment.is_bridge { gap / 4 } else { gap / 2 })
+}
+
+pub fn treat(county: County, segment: Segment, pavement: Temperature, sky: Sky) -> Choice {
+  claim result.pavement == pavement and is_safe(county, segment, result)
+
+  band = county.chart.first_where(row => row.weather == sky.weather and pavement >= row.from)
+    else return Choice { pavement, treatment: :idle, rate: 0, reason: :chart }
+  charted = Choice { pavement, treatment: band.treatment, rate: band.rate, reason: :chart }
+  sand = Choice { ..charted, treatment: :sand, rate: county.sand_rate }
+
+  if band.treatment is :idle | :plow | :sand { return charted }
+  if pavement < county.salt_cutoff { return Choice { ..sand, reason: :too_cold } }
+  if not segment.is_streamside { return charted }
+
+  most = if band.treatment is :brine {
+    Int(county.streamside_limit) * 100 / county.brine_strength
+  } else {
+    Int(county.streamside_limit)
+  }
+
+  if band.rate <= most { return charted }
+  if most == 0 { return Choice { ..sand, reason: :streamside } }
+  Choice { ..charted, rate: Rate(most), reason: :streamside }
+}
+
+pub fn choose(county: County, segment: Segment, skies: [Sky]) -> List<Choice> {
+  var choices = List<Choice>()
+  for sky in skies {
+    estimate = pavement(segment, choices.last()?.pavement, sky)
+    choices.push(treat(county, segment, estimate, sky))
+  }
+
+  choices
+}
