@@ -1,0 +1,150 @@
+// Estimates the pavement's temperature and chooses treatments, for sixteen segments at a time.
+//
+// Every lane is an i16, even for a treatment or a reason. A loop that mixes widths, or holds a
+// variant, isn't vectorized.
+import ./choice { Choice, Reason }
+import ./county { Band, County, Treatment }
+import ./forecast { Forecast, SkyLanes, width }
+import ./segments { Segment }
+import ./units { Percent, Rate, Temperature, max_rate }
+
+// Positions in `Treatment.all` and `Reason.all`.
+type TreatmentCode = i16 where 0 <= it <= 4
+type ReasonCode = i16 where 0 <= it <= 2
+
+const brine = TreatmentCode(Int(Treatment.brine))
+const salt = TreatmentCode(Int(Treatment.salt))
+const sand = TreatmentCode(Int(Treatment.sand))
+const charted = ReasonCode(Int(Reason.chart))
+const too_cold = ReasonCode(Int(Reason.too_cold))
+const streamside = ReasonCode(Int(Reason.streamside))
+
+type Warmth = i16 where -20 <= it <= 20
+type Quarters = i16 where 0 <= it <= 2
+
+// What stays the same all storm, for a block of segments.
+data SiteLanes {
+  open_sky: [Percent; width] = [0; width],
+  warmth: [Warmth; width] = [0; width],  // Tenths of a degree that traffic adds and a bridge loses.
+  // How much of a change in temperature is left after an hour.
+  lag: [Quarters; width] = [0; width],
+  most_salt: [Rate; width] = [0; width],
+  most_brine: [Rate; width] = [0; width],
+}
+
+data ChoiceLanes {
+  pavement: [Temperature; width],
+  treatment: [TreatmentCode; width] = [0; width],
+  rate: [Rate; width] = [0; width],
+  reason: [ReasonCode; width] = [0; width],
+}
+
+fn ChoiceLanes.at(self, lane: Size) -> Choice {
+  require lane < width
+
+  Choice {
+    pavement: @pavement[lane],
+    treatment: Treatment.all[@treatment[lane]],
+    rate: @rate[lane],
+    reason: Reason.all[@reason[lane]],
+  }
+}
+
+// Returns the choice for each segment in each hour.
+pub fn choose(county: County, segments: [Segment], forecast: Forecast) -> List<List<Choice>> {
+  require forecast.blocks.size == segments.size.ceil_div(width)
+
+  var choices = List<List<Choice>>()
+  for number, skies in forecast.blocks {
+    block = segments[number * width..min(number * width + width, segments.size)]
+    hours = choose_block(county, site_lanes(county, block), skies)
+    for lane in 0..block.size { choices.push(hours.map(lanes => lanes.at(lane))) }
+  }
+
+  choices
+}
+
+fn site_lanes(county: County, block: [Segment]) -> SiteLanes {
+  require block.size <= width
+
+  brine_limit = Rate(min(Int(county.streamside_limit) * 100 / county.brine_strength, max_rate))
+  var sites = SiteLanes {}
+  for lane, segment in block {
+    sites.open_sky[lane] = 100 - segment.shade
+    sites.warmth[lane] = Warmth(min(segment.traffic / 1000, 20) - 20 * Int(segment.is_bridge))
+    sites.lag[lane] = if segment.is_bridge { 1 } else { 2 }
+    sites.most_salt[lane] = if segment.is_streamside { county.streamside_limit } else { max_rate }
+    sites.most_brine[lane] = if segment.is_streamside { brine_limit } else { max_rate }
+  }
+
+  sites
+}
+
+simd fn choose_block(county: County, sites: SiteLanes, skies: [SkyLanes]) -> List<ChoiceLanes> {
+  var hours = List<ChoiceLanes>(), pavement: [Temperature; width] = [0; width]
+  hours.reserve(skies.size)
+  for hour, sky in skies {
+    pavement = estimate(sites, pavement, sky, hour == 0)
+    hours.push(restrict(county, sites, look_up(county.chart, pavement, sky)))
+  }
+
+  hours
+}
+
+inline fn estimate(
+  sites: SiteLanes,
+  before: [Temperature; width],
+  sky: SkyLanes,
+  is_first_hour: Bool,
+) -> [Temperature; width] {
+  var pavement = before
+  for k in 0..width {
+    settled = sky.air[k] + sky.sun[k] * sites.open_sky[k] / 100 + sites.warmth[k]
+    lag = if is_first_hour { 0 } else { sites.lag[k] }
+    pavement[k] = settled + (before[k] - settled) * lag / 4
+  }
+
+  pavement
+}
+
+// The chart is read from the bottom up, so that the first row that fits a lane is the last to
+// overwrite it.
+inline fn look_up(chart: [Band], pavement: [Temperature; width], sky: SkyLanes) -> ChoiceLanes {
+  var treatment: [TreatmentCode; width] = [0; width], rate: [Rate; width] = [0; width]
+  for band in reverse chart {
+    code = TreatmentCode(Int(band.treatment))
+    for k in 0..width {
+      fits = (sky.weather[k] == band.weather) & (pavement[k] >= band.from)
+      treatment[k] = if fits { code } else { treatment[k] }
+      rate[k] = if fits { band.rate } else { rate[k] }
+    }
+  }
+
+  ChoiceLanes { pavement, treatment, rate }
+}
+
+// Applies the temperature cutoff and the streamside limit, which override the chart.
+inline fn restrict(county: County, sites: SiteLanes, wanted: ChoiceLanes) -> ChoiceLanes {
+  var allowed = wanted
+  for k in 0..width {
+    treatment = wanted.treatment[k]
+    most = if treatment == salt { sites.most_salt[k] } else { sites.most_brine[k] }
+    has_salt = (treatment == salt) | (treatment == brine)
+    is_cold = has_salt & (wanted.pavement[k] < county.salt_cutoff)
+    is_over = has_salt & (wanted.rate[k] > most)
+    is_barred = is_cold | (is_over & (most == 0))
+
+    allowed.treatment[k] = if is_barred { sand } else { treatment }
+    allowed.rate[k] = if is_barred {
+      county.sand_rate
+    } else if is_over {
+      most
+    } else {
+      wanted.rate[k]
+    }
+
+    allowed.reason[k] = if is_cold { too_cold } else if is_over { streamside } else { charted }
+  }
+
+  allowed
+}
