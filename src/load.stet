@@ -1,0 +1,45 @@
+// The material that a segment needs for the whole storm.
+import ./choice { Choice }
+import ./county { County, Treatment }
+import ./segments { Segment }
+
+const feet_per_mile = 5280
+
+// Brine is in gallons, and the rest are in pounds. `dissolved` is the salt that's in the brine.
+pub data Load { salt: Int = 0, brine: Int = 0, dissolved: Int = 0, sand: Int = 0 }
+
+// The pounds of salt that have to come out of the shed.
+pub fn Load.from_shed(self) -> Int { @salt + @dissolved }
+
+pub fn Load.plus(self, other: Load) -> Load {
+  Load {
+    salt: @salt + other.salt,
+    brine: @brine + other.brine,
+    dissolved: @dissolved + other.dissolved,
+    sand: @sand + other.sand,
+  }
+}
+
+// This is the only place where amounts are rounded, so every total above it is exact. They're
+// rounded up, so that a truck doesn't run out.
+pub fn needed(county: County, segment: Segment, choices: [Choice]) -> Load {
+  var salt = 0, brine = 0, sand = 0
+  for choice in choices {
+    salt += rate_of(choice, :salt)
+    brine += rate_of(choice, :brine)
+    sand += rate_of(choice, :sand)
+  }
+
+  lane_feet = segment.lanes * segment.feet
+  gallons = (brine * lane_feet).ceil_div(feet_per_mile)
+  Load {
+    salt: (salt * lane_feet).ceil_div(feet_per_mile),
+    brine: gallons,
+    dissolved: (gallons * county.brine_strength).ceil_div(100),
+    sand: (sand * lane_feet).ceil_div(feet_per_mile),
+  }
+}
+
+fn rate_of(choice: Choice, treatment: Treatment) -> Int {
+  if choice.treatment == treatment { choice.rate } else { 0 }
+}

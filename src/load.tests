@@ -1,0 +1,20 @@
+import ./samples { road, sample_county }
+import ./units { Rate }
+
+fn load_for(feet: Int, lanes: Int, passes: [(Treatment, Rate)]) -> Load {
+  choices =
+    passes.map(((treatment, rate)) => Choice { pavement: 300, treatment, rate, reason: :chart })
+  needed(sample_county(), Segment { ..road("a"), feet, lanes }, choices)
+}
+
+test "a load is the rates times the lane-miles" {
+  expect load_for(2640, 4, [(:salt, 100), (:brine, 50), (:plow, 0), (:salt, 20), (:sand, 500)])
+    == Load { salt: 240, brine: 100, dissolved: 229, sand: 1000 }
+  expect load_for(2640, 4, [(:idle, 0), (:plow, 0)]) == Load {}
+}
+
+test "a load is rounded up, once for the storm" {
+  expect load_for(1, 1, [(:salt, 1), (:salt, 1), (:brine, 1), (:sand, 1)])
+    == Load { salt: 1, brine: 1, dissolved: 3, sand: 1 }
+  expect load_for(5281, 1, [(:salt, 100)]) == Load { salt: 101 }
+}
