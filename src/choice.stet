@@ -8,6 +8,7 @@ pub table Reason | note: Str? {
   chart          | none
   too_cold       | "too cold for salt"
   streamside     | "streamside limit"
+  shed_short     | "shed is short"
 }
 
 pub data Choice { pavement: Temperature, treatment: Treatment, rate: Rate, reason: Reason }

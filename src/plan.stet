@@ -9,15 +9,30 @@ import ./vector
 // A segment, with a choice for each hour and the material that they take.
 pub data Stop { segment: Segment, choices: List<Choice>, load: Load }
 
-pub data Plan { first_hour: Hour, stops: List<Stop>, route_loads: Map<Text, Load>, issued: Load }
+// `stock` is the pounds of salt in the shed, and `wanted` is what it would take to cut nobody back.
+pub data Plan {
+  first_hour: Hour,
+  stops: List<Stop>,
+  route_loads: Map<Text, Load>,
+  issued: Load,
+  stock: Stock,
+  wanted: Int,
+}
 
-pub fn make(county: County, segments: [Segment], forecast: Forecast) -> Plan {
-  stops = make_stops(county, segments, vector.choose(county, segments, forecast))
+pub type Stock = Int where it >= 0
+
+pub fn make(county: County, segments: [Segment], forecast: Forecast, stock: Stock) -> Plan {
+  var stops = make_stops(county, segments, vector.choose(county, segments, forecast))
+  wanted = total(stops).from_shed()
+  ration(county, edit stops, stock)
+
   Plan {
     first_hour: forecast.first_hour,
     route_loads: load_routes(stops),
     issued: total(stops),
     stops,
+    stock,
+    wanted,
   }
 }
 
@@ -32,6 +47,37 @@ fn make_stops(county: County, segments: [Segment], take chosen: List<List<Choice
 
   stops
 }
+
+// Takes salt away from the quietest segments, one at a time, until the shed covers the rest.
+fn ration(county: County, edit stops: List<Stop>, stock: Stock) {
+  var shortfall = total(stops).from_shed() - stock
+  if shortfall <= 0 { return }
+
+  for number in cutting_order(stops) {
+    if shortfall <= 0 { break }
+    shortfall -= stops[number].load.from_shed()
+    stops[number].cut_back(county)
+  }
+}
+
+// With equal traffic, a bridge keeps its salt longest, and then the segment that's listed first.
+fn cutting_order(stops: [Stop]) -> List<Int> {
+  var order = List.filled_by(stops.size, i => stops.size - 1 - i)
+  order.sort_by(i => (stops[i].segment.traffic, stops[i].segment.is_bridge))
+  order
+}
+
+fn Stop.cut_back(edit self, county: County) {
+  for edit choice in @choices {
+    if choice.uses_salt() {
+      choice = Choice { ..choice, treatment: :sand, rate: county.sand_rate, reason: :shed_short }
+    }
+  }
+
+  @load = load.needed(county, @segment, @choices)
+}
+
+pub fn Stop.is_cut_back(self) -> Bool { @choices.any(choice => choice.reason is :shed_short) }
 
 fn total(stops: [Stop]) -> Load {
   var sum = Load {}
