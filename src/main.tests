@@ -1,0 +1,63 @@
+// These tests run the real main on a simulated machine.
+import server/scenarios { CommandResult, run_command, write_file }
+
+const county_file: Str = embed "../example/county.json"
+const segments_file: Str = embed "../example/segments.csv"
+const forecast_file: Str = embed "../example/forecast.csv"
+const example_plan: Str = embed "../example/plan.txt"
+
+fn with_example(scene: fn()) {
+  scenarios.run(
+    main,
+    autostart: false,
+    files: [("c.json", county_file), ("s.csv", segments_file), ("f.csv", forecast_file)],
+    scene,
+  )
+}
+
+fn plan_with(stock: Str) -> CommandResult { run_command("c.json s.csv f.csv --stock {stock}") }
+
+fn refusal(message: Str) -> CommandResult {
+  CommandResult { exit_code: 2, stderr: "saltplan: {message}\n" }
+}
+
+test "the example's plan" with scenarios {
+  with_example(() => {
+    expect plan_with("1.5") == CommandResult { stdout: example_plan }
+
+    loads = example_plan.cut_text("TRUCK LOADS").1 else panic("the plan has loads")
+    expect plan_with("1.5 --loads-only") == CommandResult { stdout: "TRUCK LOADS{loads}" }
+  })
+}
+
+test "a shed with just enough is emptied, and an empty one issues nothing" with scenarios {
+  with_example(() => {
+    expect plan_with("1.511").stdout.ends_with("3,022 lb in stock, 3,022 lb issued, 0 lb left.\n")
+    expect plan_with("0").stdout.contains("0 lb in stock, 0 lb issued, 0 lb left.\nSHORT")
+  })
+}
+
+test "a bad stock is refused" with scenarios {
+  with_example(() => {
+    for stock in ["-1", "lots", "0.0001", "1000000001"] {
+      result = plan_with(stock)
+      expect result.exit_code == 2 and result.stdout == "" and result.stderr.contains("--stock")
+    }
+  })
+}
+
+test "a bad file is named, and no plan is printed" with scenarios {
+  with_example(() => {
+    expect run_command("x s.csv f.csv --stock 1") == refusal("x: no such file or folder")
+
+    write_file("f.csv", forecast_file.replace("frost", "hail"))
+    expect plan_with("1") == refusal("f.csv: the chart has no weather called hail, on line 2")
+
+    write_file("s.csv", segments_file.replace(",90,", ",190,"))
+    expect plan_with("1") == refusal("s.csv: shade: must be 0 to 100, on line 5")
+
+    write_file("c.json", county_file.replace(`"from": 25`, `"from": 45`))
+    expect plan_with("1")
+      == refusal("c.json: chart row 5 can never apply: list a weather's rows warmest first")
+  })
+}
