@@ -1,0 +1,76 @@
+#!/bin/sh
+# Plans a large county's storm with the built program, and checks the rules on what it prints.
+set -eu
+
+count=${SEGMENTS:-20000}
+hours=${HOURS:-48}
+
+cat > county.json <<'END'
+{ "salt_cutoff": 15, "streamside_limit": 120, "sand_rate": 500, "salt_per_gallon": 2.29,
+  "chart": [
+    { "weather": "dry", "treatment": "none" },
+    { "weather": "frost", "treatment": "brine", "rate": 60 },
+    { "weather": "snow", "from": 33, "treatment": "plow" },
+    { "weather": "snow", "from": 25, "treatment": "salt", "rate": 100 },
+    { "weather": "snow", "treatment": "salt", "rate": 250 } ] }
+END
+
+awk -v count="$count" -v hours="$hours" 'BEGIN {
+  srand(1)
+  print "segment,route,feet,lanes,traffic,shade,bridge,stream" > "segments.csv"
+  print "segment,hour,air,sun,weather" > "forecast.csv"
+  for (s = 0; s < count; s++) {
+    printf "seg-%d,R%d,%d,%d,%d,%d,%s,%s\n", s, s % 97, 100 + rand() * 900, 1 + rand() * 4,
+      rand() * 30000, rand() * 101, (rand() < 0.05 ? "yes" : "no"),
+      (rand() < 0.2 ? "yes" : "no") > "segments.csv"
+    offset = rand() * 12
+    for (h = 0; h < hours; h++) {
+      part = h / hours
+      printf "seg-%d,%d,%.1f,%d,%s\n", s, h, 34 - 32 * part + offset + rand(),
+        (h % 24 >= 8 && h % 24 < 16 ? rand() * 60 : 0),
+        (part < 0.1 ? "dry" : part < 0.2 || part > 0.9 ? "frost" : "snow") > "forecast.csv"
+    }
+  }
+}'
+
+# This is about half of what the storm needs.
+tons=$((count * hours / 140))
+"$PROGRAM" county.json segments.csv forecast.csv --stock "$tons" > plan.txt
+
+tr -d , < plan.txt | awk -v count="$count" -v hours="$hours" -v stock=$((tons * 2000)) '
+  function check(holds, rule) { if (!holds) { print rule ": " $0; failed = 1; exit 1 } }
+  function hour(time) { return substr(time, 1, 2) + 24 * substr(time, 7) }
+  function amount(name,  i) {
+    for (i = 3; i <= NF; i++) if ($i == name) return $(i - 2)
+    return 0
+  }
+
+  /^ROUTE / { route = $2 }
+  /^seg-/ {
+    segments++
+    is_streamside = / stream\)/
+    salt[route] += amount("salt"); brine[route] += amount("brine"); sand[route] += amount("sand")
+  }
+  /^  [0-9]/ {
+    planned += hour($2) - hour($1)
+    at = $4 == "to" ? 6 : 4
+    pounds = $at == "salt" ? $(at + 1) : $at == "brine" ? $(at + 1) * 2.29 : 0
+    check(pounds == 0 || $3 >= 15, "salt below the cutoff")
+    check(!is_streamside || pounds <= 120, "salt above the streamside limit")
+    cold += /too cold/; capped += /streamside limit/; cut += /shed is short/
+  }
+  /^R[0-9]/ {
+    check($2 == salt[$1] && $3 == brine[$1] && $4 == sand[$1], "a load differs from its sheet")
+    check($6 == $2 + $5, "the salt in brine is left out")
+    for (i = 2; i <= 6; i++) total[i] += $i
+  }
+  /^Total issued/ {
+    for (i = 2; i <= 6; i++) check($(i + 1) == total[i], "the loads do not add up")
+    issued = $7
+  }
+  END {
+    if (failed) exit 1
+    check(segments == count && planned == count * hours, "a segment or an hour is missing")
+    check(issued <= stock && issued > 0.99 * stock, "the stock is overdrawn, or left unused")
+    check(cold && capped && cut, "the storm did not try every limit")
+  }'
