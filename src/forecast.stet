@@ -83,7 +83,87 @@ fn positions(names: [Text]) -> Map<Text, Size> {
   found
 }
 
+// Reading takes most of a run's time, so the usual kind of file has a scanner of its own.
 fn read_entries(text: Str, segments: Map<Text, Size>, weathers: Map<Text, Size>) -> List<Entry> {
+  tested claim same as decode_entries
+
+  scan_entries(text, segments, weathers) else decode_entries(text, segments, weathers)
+}
+
+// Returns none unless the columns are in the usual order, and every row is valid and has no quotes
+// or padding. So it never has to explain a mistake.
+fn scan_entries(text: Str, segments: Map<Text, Size>, weathers: Map<Text, Size>) -> List<Entry>? {
+  if not (segments.all((name, _) => is_bare(name)) and weathers.all((name, _) => is_bare(name))) {
+    return none
+  }
+
+  var rest = text.trim_prefix("\u{feff}"), entries = List<Entry>()
+  if next_line(edit rest) != "segment,hour,air,sun,weather" { return none }
+
+  var segment = Recent {}, weather = Recent {}
+  while not rest.is_empty() {
+    name = try next_cell(edit rest)
+    hour = try Hour.of(try (try next_cell(edit rest)).parse_digits(10))
+    air = try Reading.of(try parse_tenths(try next_cell(edit rest)))
+    sun = try Percent.of(try (try next_cell(edit rest)).parse_digits(10))
+    kind = try Weather.of(try weather.find(next_line(edit rest), weathers))
+    entries.push(Entry {
+      segment: try segment.find(name, segments),
+      hour,
+      sky: Sky { air, sun, weather: kind },
+    })
+  }
+
+  entries
+}
+
+const needs_quotes = ascii_set(",\"\r\n")
+
+// Whether a cell that's spelled just like this name is read as this name.
+fn is_bare(name: Str) -> Bool {
+  not name.is_empty() and name == name.trim() and name.find_in(needs_quotes) is none
+}
+
+inline fn next_cell(edit rest: Str) -> Str? {
+  (cell, after) = rest.cut(',')
+  rest = try after
+  cell
+}
+
+inline fn next_line(edit rest: Str) -> Str {
+  (line, after) = rest.cut('\n')
+  rest = after else ""
+  if after is none { line } else { line.trim_suffix("\r") }
+}
+
+// Reads a number such as 28 or -3.5, with up to three digits before the point.
+inline fn parse_tenths(cell: [u8]) -> Int? {
+  is_negative = cell.starts_with("-")
+  var digits = cell[Int(is_negative)..], tenths = 0
+  if digits.size >= 2 and digits[digits.size - 2] == '.' {
+    tenths = try digits[digits.size - 1].to_digit(10)
+    digits = digits[..digits.size - 2]
+  }
+
+  if digits.size > 3 { return none }
+  tenths += 10 * try digits.parse_digits(10)
+  if is_negative { -tenths } else { tenths }
+}
+
+// The last name that was looked up, since a row usually repeats the one above.
+type Recent { name: Text = "", position: Size? = none }
+
+inline fn Recent.find(edit self, name: Str, positions: Map<Text, Size>) -> Size? {
+  if name != @name {
+    @name.clear()
+    @name.add(name)
+    @position = positions.get(name)
+  }
+
+  @position
+}
+
+fn decode_entries(text: Str, segments: Map<Text, Size>, weathers: Map<Text, Size>) -> List<Entry> {
   var rows = csv.named_reader(text, ','), entries = List<Entry>()
   while rows.next() {
     if rows.row.all(cell => cell.is_blank()) { continue }

@@ -40,3 +40,35 @@ test "a bad number is refused" {
   cells = each("-1,30,0", "65536,30,0", "1,150.1,0", "1,-100.1,0", "1,30.25,0", "1,,0", "1,30,101")
   expect read_rows("a,{cells},dry\n") fails csv.RecordError { line: 2, .. }
 }
+
+fn roads() -> Map<Text, Size> { positions(["a", "b"]) }
+fn weathers() -> Map<Text, Size> { positions(["dry", "wet snow"]) }
+
+test "the scanner reads the usual kinds of file itself" {
+  ending = each("\n", "\r\n")
+  rows = "a,0,-100,0,dry\na,1,-0.5,100,wet snow\nb,65535,150.0,7,dry{each("", "\n")}"
+  text = each("", "\u{feff}") + (header + rows).replace("\n", ending)
+  expect scan_entries(text, roads(), weathers()) == decode_entries(text, roads(), weathers())
+}
+
+fn expect_same_entries(text: Str, segments: Map<Text, Size>, kinds: Map<Text, Size>) {
+  scanned = scan_entries(text, segments, kinds) else return
+  expect scanned == decode_entries(text, segments, kinds)
+}
+
+test "the scanner never disagrees with the full reader, whichever byte is changed" {
+  text = header + "a,0,-3.5,10,dry\r\nb,12,150,100,wet snow"
+  for at in 0..text.size {
+    for other in ["", ",", "\"", "\r", "\n", " ", "-", "+", ".", "0", "9", "a", "e"] {
+      expect_same_entries(text[..at] + other + text[at..], roads(), weathers())
+      expect_same_entries(text[..at] + other + text[at + 1..], roads(), weathers())
+    }
+  }
+}
+
+test "a name that needs quotes is left to the full reader" {
+  name = each("", " a", "a\t", "a,b", "a\"b", "a\r", "a\nb")
+  expect scan_entries(header + "{name},0,1,0,dry\n", positions([name]), weathers()) is none
+  expect scan_entries(header + "a,0,1,0,{name}\n", roads(), positions([name])) is none
+  expect read_entries(header + "\"a,b\",0,1,0,dry\n", positions(["a,b"]), weathers()).size == 1
+}
