@@ -1,7 +1,7 @@
 // The plain version, which says what the treatment should be, one segment and hour at a time. It's
 // for claims and tests to compare the vector code with, so the two must share no helpers.
 import ./choice { Choice, is_safe }
-import ./county { County }
+import ./county { Band, County }
 import ./forecast { Sky }
 import ./segments { Segment }
 import ./units { Rate, Temperature }
@@ -17,10 +17,14 @@ pub fn pavement(segment: Segment, before: Temperature?, sky: Sky) -> Temperature
   Temperature(settled + if segment.is_bridge { gap / 4 } else { gap / 2 })
 }
 
+pub fn band_for(chart: [Band], pavement: Temperature, sky: Sky) -> Band? {
+  chart.first_where(row => row.weather == sky.weather and pavement >= row.from)
+}
+
 pub fn treat(county: County, segment: Segment, pavement: Temperature, sky: Sky) -> Choice {
   claim result.pavement == pavement and is_safe(county, segment, result)
 
-  band = county.chart.first_where(row => row.weather == sky.weather and pavement >= row.from)
+  band = band_for(county.chart, pavement, sky)
     else return Choice { pavement, treatment: :idle, rate: 0, reason: :chart }
   charted = Choice { pavement, treatment: band.treatment, rate: band.rate, reason: :chart }
   sand = Choice { ..charted, treatment: :sand, rate: county.sand_rate }
@@ -40,9 +44,21 @@ pub fn treat(county: County, segment: Segment, pavement: Temperature, sky: Sky) 
   Choice { ..charted, rate: Rate(most), reason: :streamside }
 }
 
+// Whether these are the plain version's choices for a segment, in every hour.
+pub spec fn agrees(county: County, segment: Segment, skies: [Sky], choices: [Choice]) -> Bool {
+  choices.size == skies.size and every hour in 0..skies.size {
+    before = if hour == 0 { none } else { choices[hour - 1].pavement }
+    choices[hour] == treat(county, segment, pavement(segment, before, skies[hour]), skies[hour])
+  }
+}
+
 pub fn choose(county: County, segment: Segment, skies: [Sky]) -> List<Choice> {
+  claim agrees(county, segment, skies, result)
+
   var choices = List<Choice>()
-  for sky in skies {
+  for hour, sky in skies {
+    invariant agrees(county, segment, skies[..hour], choices)
+
     estimate = pavement(segment, choices.last()?.pavement, sky)
     choices.push(treat(county, segment, estimate, sky))
   }

@@ -4,7 +4,8 @@
 // variant, isn't vectorized.
 import ./choice { Choice, Reason }
 import ./county { Band, County, Treatment }
-import ./forecast { Forecast, SkyLanes, width }
+import ./forecast { Forecast, Sky, SkyLanes, width }
+import ./plain
 import ./segments { Segment }
 import ./units { Percent, Rate, Temperature, max_rate }
 
@@ -32,6 +33,19 @@ data SiteLanes {
   most_brine: [Rate; width] = [0; width],
 }
 
+spec fn SiteLanes.describes(self, k: Int, county: County, segment: Segment) -> Bool {
+  0 <= k < width
+    and @open_sky[k] == 100 - segment.shade
+    and @warmth[k] == min(segment.traffic / 1000, 20) - (if segment.is_bridge { 20 } else { 0 })
+    and @lag[k] == (if segment.is_bridge { 1 } else { 2 })
+    and if segment.is_streamside {
+      @most_salt[k] == county.streamside_limit
+        and @most_brine[k] == min(county.streamside_limit * 100 / county.brine_strength, max_rate)
+    } else {
+      @most_salt[k] == max_rate and @most_brine[k] == max_rate
+    }
+}
+
 data ChoiceLanes {
   pavement: [Temperature; width],
   treatment: [TreatmentCode; width] = [0; width],
@@ -53,12 +67,28 @@ fn ChoiceLanes.at(self, lane: Size) -> Choice {
 // Returns the choice for each segment in each hour.
 pub fn choose(county: County, segments: [Segment], forecast: Forecast) -> List<List<Choice>> {
   require forecast.blocks.size == segments.size.ceil_div(width)
+  claim result.size == segments.size
+  claim every s in 0..segments.size {
+    plain.agrees(county, segments[s], forecast.of_segment(s), result[s])
+  }
 
   var choices = List<List<Choice>>()
   for number, skies in forecast.blocks {
+    invariant choices.size == min(number * width, segments.size)
+    invariant every s in 0..choices.size {
+      plain.agrees(county, segments[s], forecast.of_segment(s), choices[s])
+    }
+
     block = segments[number * width..min(number * width + width, segments.size)]
-    hours = choose_block(county, site_lanes(county, block), skies)
-    for lane in 0..block.size { choices.push(hours.map(lanes => lanes.at(lane))) }
+    hours = choose_block(county, block, skies)
+    for lane in 0..block.size {
+      invariant choices.size == number * width + lane
+      invariant every s in 0..choices.size {
+        plain.agrees(county, segments[s], forecast.of_segment(s), choices[s])
+      }
+
+      choices.push(hours.map(lanes => lanes.at(lane)))
+    }
   }
 
   choices
@@ -66,10 +96,13 @@ pub fn choose(county: County, segments: [Segment], forecast: Forecast) -> List<L
 
 fn site_lanes(county: County, block: [Segment]) -> SiteLanes {
   require block.size <= width
+  claim every k in 0..block.size { result.describes(k, county, block[k]) }
 
   brine_limit = Rate(min(Int(county.streamside_limit) * 100 / county.brine_strength, max_rate))
   var sites = SiteLanes {}
   for lane, segment in block {
+    invariant every k in 0..lane { sites.describes(k, county, block[k]) }
+
     sites.open_sky[lane] = 100 - segment.shade
     sites.warmth[lane] = Warmth(min(segment.traffic / 1000, 20) - 20 * Int(segment.is_bridge))
     sites.lag[lane] = if segment.is_bridge { 1 } else { 2 }
@@ -80,10 +113,38 @@ fn site_lanes(county: County, block: [Segment]) -> SiteLanes {
   sites
 }
 
-simd fn choose_block(county: County, sites: SiteLanes, skies: [SkyLanes]) -> List<ChoiceLanes> {
+// Whether lane k has the plain version's choice for its segment in this hour.
+spec fn is_right(
+  county: County,
+  segment: Segment,
+  skies: [SkyLanes],
+  hours: [ChoiceLanes],
+  hour: Int,
+  k: Int,
+) -> Bool {
+  require 0 <= hour < hours.size <= skies.size, 0 <= k < width
+
+  sky = skies[hour].at(k)
+  before = if hour == 0 { none } else { hours[hour - 1].pavement[k] }
+  hours[hour].at(k) == plain.treat(county, segment, plain.pavement(segment, before, sky), sky)
+}
+
+simd fn choose_block(county: County, block: [Segment], skies: [SkyLanes]) -> List<ChoiceLanes> {
+  require block.size <= width
+  claim result.size == skies.size
+  claim every h in 0..skies.size {
+    every k in 0..block.size { is_right(county, block[k], skies, result, h, k) }
+  }
+
+  sites = site_lanes(county, block)
   var hours = List<ChoiceLanes>(), pavement: [Temperature; width] = [0; width]
   hours.reserve(skies.size)
   for hour, sky in skies {
+    invariant hours.size == hour and (hour == 0 or hours[hour - 1].pavement == pavement)
+    invariant every h in 0..hour {
+      every k in 0..block.size { is_right(county, block[k], skies, hours, h, k) }
+    }
+
     pavement = estimate(sites, pavement, sky, hour == 0)
     hours.push(restrict(county, sites, look_up(county.chart, pavement, sky)))
   }
@@ -107,11 +168,34 @@ inline fn estimate(
   pavement
 }
 
+spec fn is_charted(
+  chart: [Band],
+  pavement: Temperature,
+  sky: Sky,
+  treatment: Int,
+  rate: Int,
+) -> Bool {
+  if plain.band_for(chart, pavement, sky) is some(band) {
+    treatment == Int(band.treatment) and rate == band.rate
+  } else {
+    treatment == Int(Treatment.idle) and rate == 0
+  }
+}
+
 // The chart is read from the bottom up, so that the first row that fits a lane is the last to
 // overwrite it.
 inline fn look_up(chart: [Band], pavement: [Temperature; width], sky: SkyLanes) -> ChoiceLanes {
+  claim result.pavement == pavement
+  claim every k in 0..width {
+    is_charted(chart, pavement[k], sky.at(k), result.treatment[k], result.rate[k])
+  }
+
   var treatment: [TreatmentCode; width] = [0; width], rate: [Rate; width] = [0; width]
-  for band in reverse chart {
+  for row, band in reverse chart {
+    invariant every k in 0..width {
+      is_charted(chart[row..], pavement[k], sky.at(k), treatment[k], rate[k])
+    }
+
     code = TreatmentCode(Int(band.treatment))
     for k in 0..width {
       fits = (sky.weather[k] == band.weather) & (pavement[k] >= band.from)
