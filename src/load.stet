@@ -11,6 +11,13 @@ pub data Load { salt: Int = 0, brine: Int = 0, dissolved: Int = 0, sand: Int = 0
 // The pounds of salt that have to come out of the shed.
 pub fn Load.from_shed(self) -> Int { @salt + @dissolved }
 
+pub spec fn Load.is_sum_of(self, loads: [Load]) -> Bool {
+  @salt == loads.sum(load => load.salt)
+    and @brine == loads.sum(load => load.brine)
+    and @dissolved == loads.sum(load => load.dissolved)
+    and @sand == loads.sum(load => load.sand)
+}
+
 pub fn Load.plus(self, other: Load) -> Load {
   Load {
     salt: @salt + other.salt,
@@ -20,11 +27,36 @@ pub fn Load.plus(self, other: Load) -> Load {
   }
 }
 
+spec fn rate_sum(choices: [Choice], treatment: Treatment) -> Int {
+  choices.sum(choice => if choice.treatment == treatment { Int(choice.rate) } else { 0 })
+}
+
+spec fn is_rounded_up(amount: Int, numerator: Int, denominator: Int) -> Bool {
+  amount >= 0 and (amount - 1) * denominator < numerator <= amount * denominator
+}
+
+// Whether the load is enough for these choices, with less than a pound or a gallon over.
+pub spec fn Load.covers(self, county: County, segment: Segment, choices: [Choice]) -> Bool {
+  lane_feet = segment.lanes * segment.feet
+  is_rounded_up(@salt, rate_sum(choices, :salt) * lane_feet, 5280)
+    and is_rounded_up(@brine, rate_sum(choices, :brine) * lane_feet, 5280)
+    and is_rounded_up(@sand, rate_sum(choices, :sand) * lane_feet, 5280)
+    and is_rounded_up(@dissolved, @brine * county.brine_strength, 100)
+}
+
 // This is the only place where amounts are rounded, so every total above it is exact. They're
 // rounded up, so that a truck doesn't run out.
 pub fn needed(county: County, segment: Segment, choices: [Choice]) -> Load {
+  claim result.covers(county, segment, choices)
+  claim if every choice in choices { not choice.uses_salt() } { result.from_shed() == 0 }
+
   var salt = 0, brine = 0, sand = 0
-  for choice in choices {
+  for hour, choice in choices {
+    invariant salt == rate_sum(choices[..hour], :salt) and salt >= 0
+    invariant brine == rate_sum(choices[..hour], :brine) and brine >= 0
+    invariant sand == rate_sum(choices[..hour], :sand) and sand >= 0
+    invariant if every each in choices { not each.uses_salt() } { salt == 0 and brine == 0 }
+
     salt += rate_of(choice, :salt)
     brine += rate_of(choice, :brine)
     sand += rate_of(choice, :sand)

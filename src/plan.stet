@@ -21,7 +21,24 @@ pub data Plan {
 
 pub type Stock = Int where it >= 0
 
+spec fn loads_of(stops: [Stop]) -> [Load] { stops.map(stop => stop.load) }
+
+spec fn on_route(stops: [Stop], route: Text) -> [Load] {
+  stops.map(stop => if stop.segment.route == route { stop.load } else { Load {} })
+}
+
+// Whether every route has a load, which is that of its own segments.
+spec fn are_route_loads(loads: Map<Text, Load>, stops: [Stop]) -> Bool {
+  (every stop in stops { loads.has(stop.segment.route) }) and every route: Text {
+    (loads.get(route) else Load {}).is_sum_of(on_route(stops, route))
+  }
+}
+
 pub fn make(county: County, segments: [Segment], forecast: Forecast, stock: Stock) -> Plan {
+  claim result.issued.is_sum_of(result.route_loads.values())
+  claim result.issued.is_sum_of(loads_of(result.stops))
+  claim are_route_loads(result.route_loads, result.stops)
+
   var stops = make_stops(county, segments, vector.choose(county, segments, forecast))
   wanted = total(stops).from_shed()
   ration(county, edit stops, stock)
@@ -80,14 +97,34 @@ fn Stop.cut_back(edit self, county: County) {
 pub fn Stop.is_cut_back(self) -> Bool { @choices.any(choice => choice.reason is :shed_short) }
 
 fn total(stops: [Stop]) -> Load {
+  claim result.is_sum_of(loads_of(stops))
+
   var sum = Load {}
-  for stop in stops { sum = sum.plus(stop.load) }
+  for number, stop in stops {
+    invariant sum.is_sum_of(loads_of(stops[..number]))
+
+    sum = sum.plus(stop.load)
+  }
+
   sum
 }
 
+spec fn have_same_total(a: [Load], b: [Load]) -> Bool {
+  a.sum(load => load.salt) == b.sum(load => load.salt)
+    and a.sum(load => load.brine) == b.sum(load => load.brine)
+    and a.sum(load => load.dissolved) == b.sum(load => load.dissolved)
+    and a.sum(load => load.sand) == b.sum(load => load.sand)
+}
+
 fn load_routes(stops: [Stop]) -> Map<Text, Load> {
+  claim are_route_loads(result, stops)
+  claim have_same_total(result.values(), loads_of(stops))
+
   var loads = Map<Text, Load>()
-  for stop in stops {
+  for number, stop in stops {
+    invariant are_route_loads(loads, stops[..number])
+    invariant have_same_total(loads.values(), loads_of(stops[..number]))
+
     edit truck = loads.get_or_insert(stop.segment.route, Load {})
     truck = truck.plus(stop.load)
   }
