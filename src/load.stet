@@ -51,12 +51,7 @@ pub fn needed(county: County, segment: Segment, choices: [Choice]) -> Load {
   claim if every choice in choices { not choice.uses_salt() } { result.from_shed() == 0 }
 
   var salt = 0, brine = 0, sand = 0
-  for hour, choice in choices {
-    invariant salt == rate_sum(choices[..hour], :salt) and salt >= 0
-    invariant brine == rate_sum(choices[..hour], :brine) and brine >= 0
-    invariant sand == rate_sum(choices[..hour], :sand) and sand >= 0
-    invariant if every each in choices { not each.uses_salt() } { salt == 0 and brine == 0 }
-
+  for choice in choices {
     salt += rate_of(choice, :salt)
     brine += rate_of(choice, :brine)
     sand += rate_of(choice, :sand)

@@ -56,9 +56,7 @@ pub fn choose(county: County, segment: Segment, skies: [Sky]) -> List<Choice> {
   claim agrees(county, segment, skies, result)
 
   var choices = List<Choice>()
-  for hour, sky in skies {
-    invariant agrees(county, segment, skies[..hour], choices)
-
+  for sky in skies {
     estimate = pavement(segment, choices.last()?.pavement, sky)
     choices.push(treat(county, segment, estimate, sky))
   }

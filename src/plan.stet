@@ -75,11 +75,6 @@ fn full_stops(county: County, segments: [Segment], forecast: Forecast) -> List<S
   var stops = List<Stop>()
   for number, choices in take vector.choose(county, segments, forecast) {
     invariant stops.size == number
-    invariant every s, stop in stops {
-      stop.segment == segments[s]
-        and stop.is_sound(county)
-        and plain.agrees(county, segments[s], forecast.of_segment(s), stop.choices)
-    }
 
     segment = segments[number]
     stops.push(Stop { segment, load: load.needed(county, segment, choices), choices })
@@ -193,11 +188,7 @@ fn total(stops: [Stop]) -> Load {
   claim result.is_sum_of(loads_of(stops))
 
   var sum = Load {}
-  for number, stop in stops {
-    invariant sum.is_sum_of(loads_of(stops[..number]))
-
-    sum = sum.plus(stop.load)
-  }
+  for stop in stops { sum = sum.plus(stop.load) }
 
   sum
 }

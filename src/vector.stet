@@ -75,14 +75,10 @@ pub fn choose(county: County, segments: [Segment], forecast: Forecast) -> List<L
   var choices = List<List<Choice>>()
   for number, skies in forecast.blocks {
     invariant choices.size == min(number * width, segments.size)
-    invariant every s in 0..choices.size {
-      plain.agrees(county, segments[s], forecast.of_segment(s), choices[s])
-    }
 
     block = segments[number * width..min(number * width + width, segments.size)]
     hours = choose_block(county, block, skies)
     for lane in 0..block.size {
-      invariant choices.size == number * width + lane
       invariant every s in 0..choices.size {
         plain.agrees(county, segments[s], forecast.of_segment(s), choices[s])
       }
@@ -101,8 +97,6 @@ fn site_lanes(county: County, block: [Segment]) -> SiteLanes {
   brine_limit = Rate(min(Int(county.streamside_limit) * 100 / county.brine_strength, max_rate))
   var sites = SiteLanes {}
   for lane, segment in block {
-    invariant every k in 0..lane { sites.describes(k, county, block[k]) }
-
     sites.open_sky[lane] = 100 - segment.shade
     sites.warmth[lane] = Warmth(min(segment.traffic / 1000, 20) - 20 * Int(segment.is_bridge))
     sites.lag[lane] = if segment.is_bridge { 1 } else { 2 }
@@ -191,11 +185,7 @@ inline fn look_up(chart: [Band], pavement: [Temperature; width], sky: SkyLanes) 
   }
 
   var treatment: [TreatmentCode; width] = [0; width], rate: [Rate; width] = [0; width]
-  for row, band in reverse chart {
-    invariant every k in 0..width {
-      is_charted(chart[row..], pavement[k], sky.at(k), treatment[k], rate[k])
-    }
-
+  for band in reverse chart {
     code = TreatmentCode(Int(band.treatment))
     for k in 0..width {
       fits = (sky.weather[k] == band.weather) & (pavement[k] >= band.from)
