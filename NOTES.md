@@ -21,3 +21,15 @@
 5. Nobody is cut back while the shed can cover everyone, and a busier road is never cut back while
    a quieter one gets salt.
 6. Every segment gets, in every hour, the treatment that the plain version chooses.
+
+## Other rules
+- Pavement exactly at the cutoff may be salted.
+- A rate above the streamside limit is lowered to it. If that leaves nothing, sand is used.
+- With equal traffic, roads are cut back before bridges, and later rows before earlier ones.
+- Salt that's left after cutting back stays in the shed, even if a quieter segment could use it.
+- Amounts are rounded up once for each segment, and so is the salt in its brine.
+- Routes are printed in the order that they first appear in the segments file.
+- Any mistake in a file stops the run, and no plan is printed. That includes a missing or repeated
+  forecast hour, a forecast for an unknown segment, and a chart row that could never apply.
+- Names are case-sensitive. Spaces around a cell, blank rows and extra columns are ignored.
+- Hours run straight on, with no change for daylight saving.
