@@ -80,7 +80,8 @@ These hold for every plan that's made, from the inputs as they were read:
   src/plain.stet, for every segment and hour. A plan differs only on segments that are cut back,
   where sand replaces salt and brine.
 - Nothing is cut back if the stock is enough. Otherwise no segment is cut back while a quieter one
-  gets salt, and what's left in the shed couldn't cover the last segment that was cut back.
+  gets salt, and what's left in the shed couldn't cover the busiest that was cut back (or one of
+  them, in a tie).
 
 These are only tested: reading the files and the stock, printing the plan, which of two equally busy
 segments is cut back, that the plain version follows the chart and the model above, and that the
