@@ -1,5 +1,8 @@
 // These tests run the real main on a simulated machine.
+import random
 import server/scenarios { CommandResult, run_command, write_file }
+import ./model
+import ./storms { Layout, Storm }
 
 const county_file: Str = embed "../example/county.json"
 const segments_file: Str = embed "../example/segments.csv"
@@ -60,4 +63,27 @@ test "a bad file is named, and no plan is printed" with scenarios {
     expect plan_with("1")
       == refusal("c.json: chart row 5 can never apply: list a weather's rows warmest first")
   })
+}
+
+fn expect_plain_plan(storm: Storm, layout: Layout, line_ending: Str, percent_in_stock: Int) {
+  tons = Thousandths.units(model.wanted(storm) * percent_in_stock / 200)
+  with_example(() => {
+    write_file("c.json", storms.county_file)
+    write_file("s.csv", storm.segments_file().replace("\n", line_ending))
+    write_file("f.csv", storm.forecast_file(layout).replace("\n", line_ending))
+    expect plan_with("{tons}")
+      == CommandResult { stdout: model.printed_plan(storm, 2 * tons.units) }
+  })
+}
+
+test "a generated storm gets the plain model's plan" (seed: u32, layout: Layout) with scenarios {
+  var rng = random.new(seed)
+  storm = storms.generate(edit rng, 1 + rng.below(40), 1 + rng.below(12))
+  expect_plain_plan(storm, layout, if seed % 3 == 0 { "\r\n" } else { "\n" }, rng.below(120))
+}
+
+test "so does a long storm, and one over many segments" with scenarios {
+  (count, hours) = each((3, 300), (1100, 2))
+  var rng = random.new(count)
+  expect_plain_plan(storms.generate(edit rng, count, hours), each(Layout.all), "\n", 66)
 }
