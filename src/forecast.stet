@@ -1,7 +1,10 @@
 // The forecast for every segment and hour, laid out for vector code.
 import csv
+import parallel
+import ./cells { Cells, is_bare }
 import ./county { Weather }
 import ./segments { Segment }
+import ./source { Source }
 import ./units { Degrees, Percent, Reading }
 
 // The number of segments in a block. Sixteen 16-bit lanes fill an AVX2 vector.
@@ -68,45 +71,61 @@ data WrittenRow { segment: Text, hour: Hour, air: WrittenAir, sun: Percent, weat
 
 WrittenRow is csv.Csv
 
-data Entry { segment: Size, hour: Hour, sky: Sky }
+data Entry { segment: u32, hour: Hour, sky: Sky }
+
+const header = "segment,hour,air,sun,weather"
 
 // Reads a forecast whose rows are in any order. Each segment needs exactly one row for every hour
 // from the earliest in the file to the latest.
 pub fn read(text: Str, segments: [Segment], weathers: [Text]) -> Forecast {
-  entries = read_entries(text, positions(segments.map(s => s.name)), positions(weathers))
-  arrange(entries, segments)
+  entries = decode_entries(text, positions(segments.map(s => s.name)), positions(weathers))
+  arrange([entries], segments)
 }
 
-fn positions(names: [Text]) -> Map<Text, Size> {
-  var found = Map<Text, Size>()
-  for position, name in names { found[name] = position }
+// A quicker `read`, which works on all cores. It returns none unless the columns are in the usual
+// order, and every row is valid and has no quotes or padding. So it never has to explain a bad row.
+pub fn scan(input: Source, segments: [Segment], weathers: [Text]) -> Forecast? {
+  names = positions(segments.map(s => s.name))
+  arrange(try scan_entries(input, names, positions(weathers), 1 << 18), segments)
+}
+
+// Names are kept as bytes, so that the scanner needn't decode a row to look one up.
+type Positions = Map<List<u8>, u32>
+
+fn positions(names: [Text]) -> Positions {
+  var found = Positions()
+  for position, name in names { found[copy name.bytes] = u32(position) }
   found
 }
 
-// Reading takes most of a run's time, so the usual kind of file has a scanner of its own.
-fn read_entries(text: Str, segments: Map<Text, Size>, weathers: Map<Text, Size>) -> List<Entry> {
-  tested claim same as decode_entries
+data Unusual {}
 
-  scan_entries(text, segments, weathers) else decode_entries(text, segments, weathers)
-}
-
-// Returns none unless the columns are in the usual order, and every row is valid and has no quotes
-// or padding. So it never has to explain a mistake.
-fn scan_entries(text: Str, segments: Map<Text, Size>, weathers: Map<Text, Size>) -> List<Entry>? {
+fn scan_entries(
+  input: Source,
+  segments: Positions,
+  weathers: Positions,
+  piece_bytes: Size,
+) -> List<List<Entry>>? {
   if not (segments.all((name, _) => is_bare(name)) and weathers.all((name, _) => is_bare(name))) {
     return none
   }
 
-  var rest = text.trim_prefix("\u{feff}"), entries = List<Entry>()
-  if next_line(edit rest) != "segment,hour,air,sun,weather" { return none }
+  input.map_lines(try input.after_header(header), piece_bytes, lines => {
+    scan_rows(lines, segments, weathers) else fail Unusual {}
+  }) catch Unusual(_) {
+    return none
+  }
+}
 
-  var segment = Recent {}, weather = Recent {}
-  while not rest.is_empty() {
-    name = try next_cell(edit rest)
-    hour = try Hour.of(try (try next_cell(edit rest)).parse_digits(10))
-    air = try Reading.of(try parse_tenths(try next_cell(edit rest)))
-    sun = try Percent.of(try (try next_cell(edit rest)).parse_digits(10))
-    kind = try Weather.of(try weather.find(next_line(edit rest), weathers))
+fn scan_rows(lines: [u8], segments: Positions, weathers: Positions) -> List<Entry>? {
+  var row = Cells { rest: lines }, entries = List<Entry>(), segment = Recent {}, weather = Recent {}
+  entries.reserve_exact(lines.count(byte => byte == '\n') + 1)
+  while not row.rest.is_empty() {
+    name = try row.next()
+    hour = try Hour.of(try (try row.next()).parse_digits(10))
+    air = try Reading.of(try parse_tenths(try row.next()))
+    sun = try Percent.of(try (try row.next()).parse_digits(10))
+    kind = try Weather.of(try weather.find(row.last(), weathers))
     entries.push(Entry {
       segment: try segment.find(name, segments),
       hour,
@@ -115,25 +134,6 @@ fn scan_entries(text: Str, segments: Map<Text, Size>, weathers: Map<Text, Size>)
   }
 
   entries
-}
-
-const needs_quotes = ascii_set(",\"\r\n")
-
-// Whether a cell that's spelled just like this name is read as this name.
-fn is_bare(name: Str) -> Bool {
-  not name.is_empty() and name == name.trim() and name.find_in(needs_quotes) is none
-}
-
-inline fn next_cell(edit rest: Str) -> Str? {
-  (cell, after) = rest.cut(',')
-  rest = try after
-  cell
-}
-
-inline fn next_line(edit rest: Str) -> Str {
-  (line, after) = rest.cut('\n')
-  rest = after else ""
-  if after is none { line } else { line.trim_suffix("\r") }
 }
 
 // Reads a number such as 28 or -3.5, with up to three digits before the point.
@@ -151,28 +151,28 @@ inline fn parse_tenths(cell: [u8]) -> Int? {
 }
 
 // The last name that was looked up, since a row usually repeats the one above.
-type Recent { name: Text = "", position: Size? = none }
+type Recent { name: List<u8> = [], position: u32? = none }
 
-inline fn Recent.find(edit self, name: Str, positions: Map<Text, Size>) -> Size? {
+inline fn Recent.find(edit self, name: [u8], positions: Positions) -> u32? {
   if name != @name {
     @name.clear()
-    @name.add(name)
+    @name.extend(name)
     @position = positions.get(name)
   }
 
   @position
 }
 
-fn decode_entries(text: Str, segments: Map<Text, Size>, weathers: Map<Text, Size>) -> List<Entry> {
+fn decode_entries(text: Str, segments: Positions, weathers: Positions) -> List<Entry> {
   var rows = csv.named_reader(text, ','), entries = List<Entry>()
   while rows.next() {
     if rows.row.all(cell => cell.is_blank()) { continue }
 
     row = rows.decode<WrittenRow>(csv.RecordOptions { trim_cells: true })
-    segment =
-      segments.get(row.segment) else fail ForecastError.unknown_segment(row.segment, rows.line)
-    weather =
-      weathers.get(row.weather) else fail ForecastError.unknown_weather(row.weather, rows.line)
+    segment = segments.get(row.segment.bytes)
+      else fail ForecastError.unknown_segment(row.segment, rows.line)
+    weather = weathers.get(row.weather.bytes)
+      else fail ForecastError.unknown_weather(row.weather, rows.line)
     sky = Sky { air: Reading(row.air.units), sun: row.sun, weather: Weather(weather) }
     entries.push(Entry { segment, hour: row.hour, sky })
   }
@@ -180,26 +180,37 @@ fn decode_entries(text: Str, segments: Map<Text, Size>, weathers: Map<Text, Size
   entries
 }
 
-fn arrange(entries: [Entry], segments: [Segment]) -> Forecast {
-  earliest = entries.min_by(entry => entry.hour) else fail ForecastError.empty
-  latest = entries.max_by(entry => entry.hour) else fail ForecastError.empty
-  hours = Int(latest.hour) - earliest.hour + 1
-
-  // This comes first, so that a mistyped hour can't make the blocks larger than the file warrants.
-  if entries.size < segments.size * hours { fail find_gap(entries, segments, earliest.hour, hours) }
-
-  var blocks = List.filled(segments.size.ceil_div(width), List.filled(hours, SkyLanes {}))
-  var is_filled = List.filled(segments.size * hours, false)
-  for entry in entries {
-    step = Int(entry.hour) - earliest.hour
-    if replace(edit is_filled[entry.segment * hours + step], true) {
-      fail ForecastError.repeated(segments[entry.segment].name, entry.hour)
+fn arrange(pieces: [List<Entry>], segments: [Segment]) -> Forecast {
+  var earliest = Hour.max_value(), latest: Hour = 0
+  for entries in pieces {
+    for entry in entries {
+      (earliest, latest) = (min(earliest, entry.hour), max(latest, entry.hour))
     }
-
-    blocks[entry.segment / width][step].set(entry.segment % width, entry.sky)
   }
 
-  Forecast { first_hour: earliest.hour, blocks }
+  count = pieces.sum(entries => Int(entries.size))
+  if count == 0 { fail ForecastError.empty }
+  hours = Int(latest) - earliest + 1
+
+  // This comes first, so that a mistyped hour can't make the blocks larger than the file warrants.
+  if count < segments.size * hours { fail find_gap(pieces.flatten(), segments, earliest, hours) }
+
+  block_count = segments.size.ceil_div(width)
+  var blocks = parallel.filled_by(block_count, _ => List.filled(hours, SkyLanes {}))
+  var is_filled = List.filled(block_count * hours, [false; width])
+  for entries in pieces {
+    for entry in entries {
+      (block, lane) = (Int(entry.segment) / width, Int(entry.segment) % width)
+      step = Int(entry.hour) - earliest
+      if replace(edit is_filled[block * hours + step][lane], true) {
+        fail ForecastError.repeated(segments[entry.segment].name, entry.hour)
+      }
+
+      blocks[block][step].set(lane, entry.sky)
+    }
+  }
+
+  Forecast { first_hour: earliest, blocks }
 }
 
 fn find_gap(entries: [Entry], segments: [Segment], first_hour: Int, hours: Int) -> ForecastError {

@@ -1,8 +1,16 @@
 import ./samples { road }
 
-const header = "segment,hour,air,sun,weather\n"
+const top = "{header}\n"
 
-fn read_rows(rows: Str) -> Forecast { read(header + rows, [road("a"), road("b")], ["dry", "snow"]) }
+// Reads the rows with the full reader, and in another run with the scanner if it can.
+fn read_rows(rows: Str) -> Forecast {
+  segments = [road("a"), road("b")]
+  if each(false, true) and scan(:text(top + rows), segments, ["dry", "snow"]) is some(forecast) {
+    return forecast
+  }
+
+  read(top + rows, segments, ["dry", "snow"])
+}
 
 test "rows may come in any order" {
   forecast = read_rows("b,24,-0.5,0,snow\na,23,30,10,dry\n,,,,\nb, 23 ,31.5,20,dry\na,24,29,0,snow")
@@ -16,7 +24,7 @@ test "rows may come in any order" {
 test "each segment keeps its own forecast, across blocks" {
   count = each(1, width - 1, width, width + 1, 3 * width)
   rows = List.filled_by(count, s => "s{s},0,{s},0,dry\ns{s},1,-{s},{s},dry\n").join("")
-  forecast = read(header + rows, List.filled_by(count, s => road("s{s}")), ["dry"])
+  forecast = read(top + rows, List.filled_by(count, s => road("s{s}")), ["dry"])
   for s in 0..count {
     expect forecast.of_segment(s).map(sky => (Int(sky.air), Int(sky.sun)))
       == [(10 * s, 0), (-10 * s, s)]
@@ -41,23 +49,28 @@ test "a bad number is refused" {
   expect read_rows("a,{cells},dry\n") fails csv.RecordError { line: 2, .. }
 }
 
-fn roads() -> Map<Text, Size> { positions(["a", "b"]) }
-fn weathers() -> Map<Text, Size> { positions(["dry", "wet snow"]) }
+fn roads() -> Positions { positions(["a", "b"]) }
+fn weathers() -> Positions { positions(["dry", "wet snow"]) }
+
+// The pieces are small, so that there are several.
+fn scanned(text: Str, segments: Positions, kinds: Positions) -> List<Entry>? {
+  (try scan_entries(:text(text), segments, kinds, 20)).flatten()
+}
 
 test "the scanner reads the usual kinds of file itself" {
   ending = each("\n", "\r\n")
   rows = "a,0,-100,0,dry\na,1,-0.5,100,wet snow\nb,65535,150.0,7,dry{each("", "\n")}"
-  text = each("", "\u{feff}") + (header + rows).replace("\n", ending)
-  expect scan_entries(text, roads(), weathers()) == decode_entries(text, roads(), weathers())
+  text = each("", "\u{feff}") + (top + rows).replace("\n", ending)
+  expect scanned(text, roads(), weathers()) == decode_entries(text, roads(), weathers())
 }
 
-fn expect_same_entries(text: Str, segments: Map<Text, Size>, kinds: Map<Text, Size>) {
-  scanned = scan_entries(text, segments, kinds) else return
-  expect scanned == decode_entries(text, segments, kinds)
+fn expect_same_entries(text: Str, segments: Positions, kinds: Positions) {
+  entries = scanned(text, segments, kinds) else return
+  expect entries == decode_entries(text, segments, kinds)
 }
 
 test "the scanner never disagrees with the full reader, whichever byte is changed" {
-  text = header + "a,0,-3.5,10,dry\r\nb,12,150,100,wet snow"
+  text = top + "a,0,-3.5,10,dry\r\nb,12,150,100,wet snow"
   for at in 0..text.size {
     for other in ["", ",", "\"", "\r", "\n", " ", "-", "+", ".", "0", "9", "a", "e"] {
       expect_same_entries(text[..at] + other + text[at..], roads(), weathers())
@@ -68,7 +81,7 @@ test "the scanner never disagrees with the full reader, whichever byte is change
 
 test "a name that needs quotes is left to the full reader" {
   name = each("", " a", "a\t", "a,b", "a\"b", "a\r", "a\nb")
-  expect scan_entries(header + "{name},0,1,0,dry\n", positions([name]), weathers()) is none
-  expect scan_entries(header + "a,0,1,0,{name}\n", roads(), positions([name])) is none
-  expect read_entries(header + "\"a,b\",0,1,0,dry\n", positions(["a,b"]), weathers()).size == 1
+  expect scanned(top + "{name},0,1,0,dry\n", positions([name]), weathers()) is none
+  expect scanned(top + "a,0,1,0,{name}\n", roads(), positions([name])) is none
+  expect decode_entries(top + "\"a,b\",0,1,0,dry\n", positions(["a,b"]), weathers()).size == 1
 }

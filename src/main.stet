@@ -7,6 +7,7 @@ import ./forecast
 import ./plan { Plan }
 import ./segments
 import ./sheets
+import ./source { Source }
 
 const pounds_per_ton = 2000
 
@@ -33,16 +34,41 @@ Options is cli.Cli {
 
 data BadInput { message: Text }
 
-// Reads a file, and says which it was if that fails.
-fn read_file<T: Owned, E: Shown>(file: cli.File, parse: fn(Str) -> T fails E) -> T fails BadInput {
-  text = io.read_text(file.path()) catch e { fail BadInput { message: e.unquoted() } }
-  parse(text) catch e { fail BadInput { message: "{file.text()}: {e}" } }
+// Tries `scan`, which is quick but only knows the usual kind of file, and then `parse`. If reading
+// fails, it says which file it was.
+fn read_file<T: Owned, E: Shown>(
+  file: cli.File,
+  scan: fn(Source) -> T? fails E | io.Error,
+  parse: fn(Str) -> T fails E,
+) -> T fails BadInput {
+  input = source.open(file.path()) catch e { fail unreadable(e) }
+  scanned = input.scan(() => scan(input)) catch e {
+    fail match e {
+      io.Error(error) => unreadable(error)
+      else => mistake(file, e)
+    }
+  }
+
+  if take scanned is some(contents) { return contents }
+  text = input.whole_text(file.path()) catch e { fail unreadable(e) }
+  parse(text) catch e { fail mistake(file, e) }
+}
+
+fn unreadable(error: io.Error) -> BadInput { BadInput { message: error.unquoted() } }
+
+fn mistake<E: Shown>(file: cli.File, error: E) -> BadInput {
+  BadInput { message: "{file.text()}: {error}" }
 }
 
 fn make_plan(options: Options) -> Plan {
-  rules = read_file(options.county, text => county.read(text))
-  roads = read_file(options.segments, text => segments.read(text))
-  storm = read_file(options.forecast, text => forecast.read(text, roads, rules.weathers))
+  rules = read_file(options.county, _ => none, text => county.read(text))
+  roads = read_file(options.segments, _ => none, text => segments.read(text))
+  storm = read_file(
+    options.forecast,
+    input => forecast.scan(input, roads, rules.weathers),
+    text => forecast.read(text, roads, rules.weathers),
+  )
+
   plan.make(rules, roads, storm, options.stock.units * (pounds_per_ton / 1000))
 }
 

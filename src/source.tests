@@ -1,0 +1,15 @@
+fn source_of(text: Str) -> Source { :text(text) }
+
+test "the rows start after the header, however it ends" {
+  expect source_of("a,b\nrow").after_header("a,b") == 4
+  expect source_of("\u{feff}a,b\r\n").after_header("a,b") == 8
+  expect source_of(each("", "a,b", "a,b\r", "a,b,c\n", " a,b\n")).after_header("a,b") is none
+}
+
+test "each line is in exactly one piece, wherever the pieces are cut" {
+  rows = "one\n\ntwo\r\n{"long".repeat(200)}\n3\nlast{each("", "\n")}"
+  pieces =
+    source_of("h\n{rows}").map_lines(2, each(1, 2, 3, 4, 5, 300, 9999), lines => lines.list())
+  expect pieces.flatten() == rows.bytes
+  expect pieces.all(piece => piece.is_empty() or piece.ends_with("\n") or piece.ends_with("last"))
+}
