@@ -9,6 +9,22 @@ pub inline fn Cells.next(edit self) -> [u8]? {
   cell
 }
 
+// Reads a cell of up to 18 digits, and the comma after it.
+pub inline fn Cells.number(edit self) -> Int? {
+  var number = 0
+  for at, byte in @rest.first_items(19) {
+    if byte == ',' and at > 0 {
+      @rest = @rest[at + 1..]
+      return number
+    }
+
+    if at == 18 { break }
+    number = 10 * number + try byte.to_digit(10)
+  }
+
+  none
+}
+
 // Returns the rest of the line, without its LF or CR LF.
 pub inline fn Cells.last(edit self) -> [u8] {
   (line, after) = @rest.cut('\n')

@@ -3,7 +3,7 @@ import csv
 import parallel
 import ./cells { Cells, is_bare }
 import ./county { Weather }
-import ./segments { Segment }
+import ./segments { Roads }
 import ./source { Source }
 import ./units { Degrees, Percent, Reading }
 
@@ -77,60 +77,50 @@ const header = "segment,hour,air,sun,weather"
 
 // Reads a forecast whose rows are in any order. Each segment needs exactly one row for every hour
 // from the earliest in the file to the latest.
-pub fn read(text: Str, segments: [Segment], weathers: [Text]) -> Forecast {
-  entries = decode_entries(text, positions(segments.map(s => s.name)), positions(weathers))
-  arrange([entries], segments)
+pub fn read(text: Str, roads: Roads, weathers: [Text]) -> Forecast {
+  arrange([decode_entries(text, roads, positions(weathers))], roads)
 }
 
 // A quicker `read`, which works on all cores. It returns none unless the columns are in the usual
 // order, and every row is valid and has no quotes or padding. So it never has to explain a bad row.
-pub fn scan(input: Source, segments: [Segment], weathers: [Text]) -> Forecast? {
-  names = positions(segments.map(s => s.name))
-  arrange(try scan_entries(input, names, positions(weathers), 1 << 18), segments)
+pub fn scan(input: Source, roads: Roads, weathers: [Text]) -> Forecast? {
+  arrange(try scan_entries(input, roads, positions(weathers), 1 << 18), roads)
 }
 
 // Names are kept as bytes, so that the scanner needn't decode a row to look one up.
-type Positions = Map<List<u8>, u32>
+type Weathers = Map<List<u8>, Weather>
 
-fn positions(names: [Text]) -> Positions {
-  var found = Positions()
-  for position, name in names { found[copy name.bytes] = u32(position) }
+fn positions(names: [Text]) -> Weathers {
+  var found = Weathers()
+  for position, name in names { found[copy name.bytes] = Weather(position) }
   found
 }
 
-data Unusual {}
-
 fn scan_entries(
   input: Source,
-  segments: Positions,
-  weathers: Positions,
+  roads: Roads,
+  weathers: Weathers,
   piece_bytes: Size,
 ) -> List<List<Entry>>? {
-  if not (segments.all((name, _) => is_bare(name)) and weathers.all((name, _) => is_bare(name))) {
-    return none
-  }
+  if not (roads.are_names_bare and weathers.all((name, _) => is_bare(name))) { return none }
 
-  input.map_lines(try input.after_header(header), piece_bytes, lines => {
-    scan_rows(lines, segments, weathers) else fail Unusual {}
-  }) catch Unusual(_) {
-    return none
-  }
+  start = try input.after_header(header)
+  input.scan_lines(start, piece_bytes, lines => scan_rows(lines, roads, weathers))
 }
 
-fn scan_rows(lines: [u8], segments: Positions, weathers: Positions) -> List<Entry>? {
-  var row = Cells { rest: lines }, entries = List<Entry>(), segment = Recent {}, weather = Recent {}
+fn scan_rows(lines: [u8], roads: Roads, weathers: Weathers) -> List<Entry>? {
+  var row = Cells { rest: lines }, entries = List<Entry>(), segment: Size = 0
   entries.reserve_exact(lines.count(byte => byte == '\n') + 1)
   while not row.rest.is_empty() {
+    // A row is often for the same segment as the one above.
     name = try row.next()
-    hour = try Hour.of(try (try row.next()).parse_digits(10))
+    if not roads.names.is_named(segment, name) { segment = try roads.find(name) }
+
+    hour = try Hour.of(try row.number())
     air = try Reading.of(try parse_tenths(try row.next()))
-    sun = try Percent.of(try (try row.next()).parse_digits(10))
-    kind = try Weather.of(try weather.find(row.last(), weathers))
-    entries.push(Entry {
-      segment: try segment.find(name, segments),
-      hour,
-      sky: Sky { air, sun, weather: kind },
-    })
+    sun = try Percent.of(try row.number())
+    weather = try weathers.get(row.last())
+    entries.push(Entry { segment: u32(segment), hour, sky: Sky { air, sun, weather } })
   }
 
   entries
@@ -150,37 +140,24 @@ inline fn parse_tenths(cell: [u8]) -> Int? {
   if is_negative { -tenths } else { tenths }
 }
 
-// The last name that was looked up, since a row usually repeats the one above.
-type Recent { name: List<u8> = [], position: u32? = none }
-
-inline fn Recent.find(edit self, name: [u8], positions: Positions) -> u32? {
-  if name != @name {
-    @name.clear()
-    @name.extend(name)
-    @position = positions.get(name)
-  }
-
-  @position
-}
-
-fn decode_entries(text: Str, segments: Positions, weathers: Positions) -> List<Entry> {
+fn decode_entries(text: Str, roads: Roads, weathers: Weathers) -> List<Entry> {
   var rows = csv.named_reader(text, ','), entries = List<Entry>()
   while rows.next() {
     if rows.row.all(cell => cell.is_blank()) { continue }
 
     row = rows.decode<WrittenRow>(csv.RecordOptions { trim_cells: true })
-    segment = segments.get(row.segment.bytes)
-      else fail ForecastError.unknown_segment(row.segment, rows.line)
+    segment =
+      roads.find(row.segment) else fail ForecastError.unknown_segment(row.segment, rows.line)
     weather = weathers.get(row.weather.bytes)
       else fail ForecastError.unknown_weather(row.weather, rows.line)
-    sky = Sky { air: Reading(row.air.units), sun: row.sun, weather: Weather(weather) }
-    entries.push(Entry { segment, hour: row.hour, sky })
+    sky = Sky { air: Reading(row.air.units), sun: row.sun, weather }
+    entries.push(Entry { segment: u32(segment), hour: row.hour, sky })
   }
 
   entries
 }
 
-fn arrange(pieces: [List<Entry>], segments: [Segment]) -> Forecast {
+fn arrange(pieces: [List<Entry>], roads: Roads) -> Forecast {
   var earliest = Hour.max_value(), latest: Hour = 0
   for entries in pieces {
     for entry in entries {
@@ -193,9 +170,9 @@ fn arrange(pieces: [List<Entry>], segments: [Segment]) -> Forecast {
   hours = Int(latest) - earliest + 1
 
   // This comes first, so that a mistyped hour can't make the blocks larger than the file warrants.
-  if count < segments.size * hours { fail find_gap(pieces.flatten(), segments, earliest, hours) }
+  if count < roads.segments.size * hours { fail find_gap(pieces.flatten(), roads, earliest, hours) }
 
-  block_count = segments.size.ceil_div(width)
+  block_count = roads.segments.size.ceil_div(width)
   var blocks = parallel.filled_by(block_count, _ => List.filled(hours, SkyLanes {}))
   var is_filled = List.filled(block_count * hours, [false; width])
   for entries in pieces {
@@ -203,7 +180,7 @@ fn arrange(pieces: [List<Entry>], segments: [Segment]) -> Forecast {
       (block, lane) = (Int(entry.segment) / width, Int(entry.segment) % width)
       step = Int(entry.hour) - earliest
       if replace(edit is_filled[block * hours + step][lane], true) {
-        fail ForecastError.repeated(segments[entry.segment].name, entry.hour)
+        fail ForecastError.repeated(roads.names.text(entry.segment), entry.hour)
       }
 
       blocks[block][step].set(lane, entry.sky)
@@ -213,11 +190,11 @@ fn arrange(pieces: [List<Entry>], segments: [Segment]) -> Forecast {
   Forecast { first_hour: earliest, blocks }
 }
 
-fn find_gap(entries: [Entry], segments: [Segment], first_hour: Int, hours: Int) -> ForecastError {
+fn find_gap(entries: [Entry], roads: Roads, first_hour: Int, hours: Int) -> ForecastError {
   present = Set.of(entries.map(entry => (Int(entry.segment), Int(entry.hour))))
-  for number, segment in segments {
+  for number in 0..roads.segments.size {
     for hour in first_hour..first_hour + hours {
-      if not present.has((number, hour)) { return :missing(segment.name, hour) }
+      if not present.has((number, hour)) { return :missing(roads.names.text(number), hour) }
     }
   }
 

@@ -1,10 +1,10 @@
-import ./samples { road }
+import ./samples { roads_named }
 
 const top = "{header}\n"
 
 // Reads the rows with the full reader, and in another run with the scanner if it can.
 fn read_rows(rows: Str) -> Forecast {
-  segments = [road("a"), road("b")]
+  segments = roads()
   if each(false, true) and scan(:text(top + rows), segments, ["dry", "snow"]) is some(forecast) {
     return forecast
   }
@@ -24,7 +24,7 @@ test "rows may come in any order" {
 test "each segment keeps its own forecast, across blocks" {
   count = each(1, width - 1, width, width + 1, 3 * width)
   rows = List.filled_by(count, s => "s{s},0,{s},0,dry\ns{s},1,-{s},{s},dry\n").join("")
-  forecast = read(top + rows, List.filled_by(count, s => road("s{s}")), ["dry"])
+  forecast = read(top + rows, roads_named(List.filled_by(count, s => "s{s}")), ["dry"])
   for s in 0..count {
     expect forecast.of_segment(s).map(sky => (Int(sky.air), Int(sky.sun)))
       == [(10 * s, 0), (-10 * s, s)]
@@ -49,11 +49,11 @@ test "a bad number is refused" {
   expect read_rows("a,{cells},dry\n") fails csv.RecordError { line: 2, .. }
 }
 
-fn roads() -> Positions { positions(["a", "b"]) }
-fn weathers() -> Positions { positions(["dry", "wet snow"]) }
+fn roads() -> Roads { roads_named(["a", "b"]) }
+fn weathers() -> Weathers { positions(["dry", "wet snow"]) }
 
 // The pieces are small, so that there are several.
-fn scanned(text: Str, segments: Positions, kinds: Positions) -> List<Entry>? {
+fn scanned(text: Str, segments: Roads, kinds: Weathers) -> List<Entry>? {
   (try scan_entries(:text(text), segments, kinds, 20)).flatten()
 }
 
@@ -64,7 +64,7 @@ test "the scanner reads the usual kinds of file itself" {
   expect scanned(text, roads(), weathers()) == decode_entries(text, roads(), weathers())
 }
 
-fn expect_same_entries(text: Str, segments: Positions, kinds: Positions) {
+fn expect_same_entries(text: Str, segments: Roads, kinds: Weathers) {
   entries = scanned(text, segments, kinds) else return
   expect entries == decode_entries(text, segments, kinds)
 }
@@ -81,7 +81,12 @@ test "the scanner never disagrees with the full reader, whichever byte is change
 
 test "a name that needs quotes is left to the full reader" {
   name = each("", " a", "a\t", "a,b", "a\"b", "a\r", "a\nb")
-  expect scanned(top + "{name},0,1,0,dry\n", positions([name]), weathers()) is none
   expect scanned(top + "a,0,1,0,{name}\n", roads(), positions([name])) is none
-  expect decode_entries(top + "\"a,b\",0,1,0,dry\n", positions(["a,b"]), weathers()).size == 1
+
+  // A segment can't have any of those other names.
+  for quoted in ["a,b", "a\"b"] {
+    expect scanned(top + "{quoted},0,1,0,dry\n", roads_named([quoted]), weathers()) is none
+  }
+
+  expect decode_entries(top + "\"a,b\",0,1,0,dry\n", roads_named(["a,b"]), weathers()).size == 1
 }

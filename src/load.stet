@@ -37,7 +37,7 @@ spec fn is_rounded_up(amount: Int, numerator: Int, denominator: Int) -> Bool {
 
 // Whether the load is enough for these choices, with less than a pound or a gallon over.
 pub spec fn Load.covers(self, county: County, segment: Segment, choices: [Choice]) -> Bool {
-  lane_feet = segment.lanes * segment.feet
+  lane_feet = Int(segment.lanes) * segment.feet
   is_rounded_up(@salt, rate_sum(choices, :salt) * lane_feet, 5280)
     and is_rounded_up(@brine, rate_sum(choices, :brine) * lane_feet, 5280)
     and is_rounded_up(@sand, rate_sum(choices, :sand) * lane_feet, 5280)
@@ -57,7 +57,7 @@ pub fn needed(county: County, segment: Segment, choices: [Choice]) -> Load {
     sand += rate_of(choice, :sand)
   }
 
-  lane_feet = segment.lanes * segment.feet
+  lane_feet = Int(segment.lanes) * segment.feet
   gallons = (brine * lane_feet).ceil_div(feet_per_mile)
   Load {
     salt: (salt * lane_feet).ceil_div(feet_per_mile),

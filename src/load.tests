@@ -1,10 +1,10 @@
 import ./samples { road, sample_county }
 import ./units { Rate }
 
-fn load_for(feet: Int, lanes: Int, passes: [(Treatment, Rate)]) -> Load {
+fn load_for(feet: u32, lanes: u8, passes: [(Treatment, Rate)]) -> Load {
   choices =
     passes.map(((treatment, rate)) => Choice { pavement: 300, treatment, rate, reason: :chart })
-  needed(sample_county(), Segment { ..road("a"), feet, lanes }, choices)
+  needed(sample_county(), Segment { ..road, feet, lanes }, choices)
 }
 
 test "a load is the rates times the lane-miles" {

@@ -62,7 +62,7 @@ fn mistake<E: Shown>(file: cli.File, error: E) -> BadInput {
 
 fn make_plan(options: Options) -> Plan {
   rules = read_file(options.county, _ => none, text => county.read(text))
-  roads = read_file(options.segments, _ => none, text => segments.read(text))
+  roads = read_file(options.segments, input => segments.scan(input), text => segments.read(text))
   storm = read_file(
     options.forecast,
     input => forecast.scan(input, roads, rules.weathers),

@@ -13,12 +13,10 @@ data Stop { road: Road, choices: List<Choice> }
 
 fn segment_of(road: Road) -> Segment {
   Segment {
-    name: road.name,
-    route: road.route,
-    feet: road.feet,
-    lanes: road.lanes,
+    feet: u32(road.feet),
+    lanes: u8(road.lanes),
     traffic: road.traffic,
-    shade: road.shade,
+    shade: u8(road.shade),
     is_bridge: road.is_bridge,
     is_streamside: road.is_streamside,
   }

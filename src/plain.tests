@@ -11,28 +11,28 @@ fn estimates(segment: Segment, airs: [Reading], sun: Percent = 0) -> List<Int> {
 }
 
 test "sun and traffic warm the pavement, and shade keeps the sun off" {
-  expect estimates(road("a"), [200]) == [200]
-  expect estimates(road("a"), [200], sun: 100) == [300]
-  expect estimates(Segment { ..road("a"), shade: 75 }, [200], sun: 80) == [220]
-  expect estimates(Segment { ..road("a"), traffic: 7999 }, [200]) == [207]
-  expect estimates(Segment { ..road("a"), traffic: 90_000 }, [200]) == [220]
+  expect estimates(road, [200]) == [200]
+  expect estimates(road, [200], sun: 100) == [300]
+  expect estimates(Segment { ..road, shade: 75 }, [200], sun: 80) == [220]
+  expect estimates(Segment { ..road, traffic: 7999 }, [200]) == [207]
+  expect estimates(Segment { ..road, traffic: 90_000 }, [200]) == [220]
 }
 
 test "a bridge is colder than a road, and follows the air sooner" {
-  expect estimates(road("a"), [360, 200, 200, 200]) == [360, 280, 240, 220]
-  expect estimates(Segment { ..road("a"), is_bridge: true }, [360, 200, 200, 200])
+  expect estimates(road, [360, 200, 200, 200]) == [360, 280, 240, 220]
+  expect estimates(Segment { ..road, is_bridge: true }, [360, 200, 200, 200])
     == [340, 220, 190, 182]
 }
 
 test "an estimate settles exactly, from either side" {
-  expect estimates(road("a"), [-3, 0, 0]) == [-3, -1, 0]
-  expect estimates(road("a"), [3, 0, 0]) == [3, 1, 0]
+  expect estimates(road, [-3, 0, 0]) == [-3, -1, 0]
+  expect estimates(road, [3, 0, 0]) == [3, 1, 0]
 }
 
 // `limit` is the streamside limit, if the segment is beside a stream.
 fn advice(weather: Weather, estimate: Temperature, limit: Rate?) -> (Treatment, Int, Reason) {
   county = County { ..sample_county(), streamside_limit: limit else 0 }
-  segment = Segment { ..road("a"), is_streamside: limit is not none }
+  segment = Segment { ..road, is_streamside: limit is not none }
   choice = treat(county, segment, estimate, Sky { air: 0, sun: 0, weather })
   (choice.treatment, Int(choice.rate), choice.reason)
 }

@@ -4,11 +4,11 @@ import ./county { County }
 import ./forecast { Forecast, Hour }
 import ./load { Load }
 import ./plain
-import ./segments { Segment }
+import ./segments { Roads, Segment }
 import ./vector
 
 // A segment, with a choice for each hour and the material that they take.
-pub data Stop { segment: Segment, choices: List<Choice>, load: Load }
+pub data Stop { route: Text, segment: Segment, choices: List<Choice>, load: Load }
 
 // Whether every hour is within the cutoff and the streamside limit, and the load is right.
 spec fn Stop.is_sound(self, county: County) -> Bool {
@@ -18,6 +18,7 @@ spec fn Stop.is_sound(self, county: County) -> Bool {
 
 // `stock` is the pounds of salt in the shed, and `wanted` is what it would take to cut nobody back.
 pub data Plan {
+  roads: Roads,
   first_hour: Hour,
   stops: List<Stop>,
   route_loads: Map<Text, Load>,
@@ -31,25 +32,25 @@ pub type Stock = Int where it >= 0
 spec fn loads_of(stops: [Stop]) -> [Load] { stops.map(stop => stop.load) }
 
 spec fn on_route(stops: [Stop], route: Text) -> [Load] {
-  stops.map(stop => if stop.segment.route == route { stop.load } else { Load {} })
+  stops.map(stop => if stop.route == route { stop.load } else { Load {} })
 }
 
 // Whether every route has a load, which is that of its own segments.
 spec fn are_route_loads(loads: Map<Text, Load>, stops: [Stop]) -> Bool {
-  (every stop in stops { loads.has(stop.segment.route) }) and every route: Text {
+  (every stop in stops { loads.has(stop.route) }) and every route: Text {
     (loads.get(route) else Load {}).is_sum_of(on_route(stops, route))
   }
 }
 
-pub fn make(county: County, segments: [Segment], forecast: Forecast, stock: Stock) -> Plan {
+pub fn make(county: County, take roads: Roads, forecast: Forecast, stock: Stock) -> Plan {
   claim result.issued.salt + result.issued.dissolved <= stock
   claim result.issued.is_sum_of(result.route_loads.values())
   claim result.issued.is_sum_of(loads_of(result.stops))
   claim are_route_loads(result.route_loads, result.stops)
   claim every stop in result.stops { stop.is_sound(county) }
-  claim is_rationed(county, full_stops(county, segments, forecast), result.stops, stock)
+  claim is_rationed(county, full_stops(county, old roads, forecast), result.stops, stock)
 
-  var stops = full_stops(county, segments, forecast)
+  var stops = full_stops(county, roads, forecast)
   wanted = total(stops).from_shed()
   ration(county, edit stops, stock)
 
@@ -60,24 +61,26 @@ pub fn make(county: County, segments: [Segment], forecast: Forecast, stock: Stoc
     stops,
     stock,
     wanted,
+    roads,
   }
 }
 
 // The stops as they would be if the shed could cover everything.
-fn full_stops(county: County, segments: [Segment], forecast: Forecast) -> List<Stop> {
-  claim result.size == segments.size
+fn full_stops(county: County, roads: Roads, forecast: Forecast) -> List<Stop> {
+  claim result.size == roads.segments.size
   claim every s, stop in result {
-    stop.segment == segments[s]
+    stop.segment == roads.segments[s]
       and stop.is_sound(county)
-      and plain.agrees(county, segments[s], forecast.of_segment(s), stop.choices)
+      and plain.agrees(county, roads.segments[s], forecast.of_segment(s), stop.choices)
   }
 
   var stops = List<Stop>()
-  for number, choices in take vector.choose(county, segments, forecast) {
+  for number, choices in take vector.choose(county, roads.segments, forecast) {
     invariant stops.size == number
 
-    segment = segments[number]
-    stops.push(Stop { segment, load: load.needed(county, segment, choices), choices })
+    segment = roads.segments[number]
+    route = roads.routes[roads.legs[roads.legs.partition_point(leg => leg.to <= number)].route]
+    stops.push(Stop { route, segment, load: load.needed(county, segment, choices), choices })
   }
 
   stops
@@ -88,6 +91,7 @@ spec fn salt_for(stops: [Stop]) -> Int { stops.sum(stop => stop.load.salt + stop
 // Whether `after` has sand wherever `before` has salt or brine, and is otherwise the same.
 spec fn is_sanded(county: County, before: Stop, after: Stop) -> Bool {
   after.segment == before.segment
+    and after.route == before.route
     and after.load.salt == 0
     and after.load.dissolved == 0
     and after.choices.size == before.choices.size
@@ -209,7 +213,7 @@ fn load_routes(stops: [Stop]) -> Map<Text, Load> {
     invariant are_route_loads(loads, stops[..number])
     invariant have_same_total(loads.values(), loads_of(stops[..number]))
 
-    edit truck = loads.get_or_insert(stop.segment.route, Load {})
+    edit truck = loads.get_or_insert(stop.route, Load {})
     truck = truck.plus(stop.load)
   }
 

@@ -1,19 +1,30 @@
 // Values that several modules' tests start from.
 import ./county { Band, County, Weather, any_temperature }
-import ./segments { Segment }
+import ./segments { Roads, Segment }
 
 // One lane-mile of open road with no traffic.
-pub fn road(name: Str) -> Segment {
-  Segment {
-    name,
-    route: "North",
-    feet: 5280,
-    lanes: 1,
-    traffic: 0,
-    shade: 0,
-    is_bridge: false,
-    is_streamside: false,
+pub const road = Segment {
+  feet: 5280,
+  lanes: 1,
+  traffic: 0,
+  shade: 0,
+  is_bridge: false,
+  is_streamside: false,
+}
+
+// Each row is a segment's name, its route and its notes.
+pub fn roads_of(rows: [(Text, Text, Segment)]) -> Roads {
+  var text = "segment,route,feet,lanes,traffic,shade,bridge,stream\n"
+  for (name, route, notes) in rows {
+    text.add("\"{name.replace("\"", "\"\"")}\",{route},{notes.feet},{notes.lanes},{notes.traffic},")
+    text.add("{notes.shade},{notes.is_bridge},{notes.is_streamside}\n")
   }
+
+  segments.read(text) catch e { panic("{e}") }
+}
+
+pub fn roads_named(names: [Text]) -> Roads {
+  roads_of(names.map(name => (name, Text("North"), road)))
 }
 
 pub const dry: Weather = 0

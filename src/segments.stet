@@ -1,9 +1,12 @@
 // The stretches of road, and the dispatcher's notes on each.
 import csv
+import ./cells { Cells, is_bare }
+import ./names { Index, Names }
+import ./source { Source }
 import ./units { Percent }
 
 // Names are printed on the sheets as they are, so one mustn't be able to forge a line.
-pub type Name = Text where is_name(it), "can't be blank or have control characters"
+type Name = Text where is_name(it), "can't be blank or have control characters"
 
 fn is_name(text: Str) -> Bool {
   for char in text.chars {
@@ -13,26 +16,92 @@ fn is_name(text: Str) -> Bool {
   not text.is_blank()
 }
 
-pub type Feet = Int where 1 <= it <= 1_000_000
-pub type Lanes = Int where 1 <= it <= 100
+type Feet = Int where 1 <= it <= 1_000_000
+type Lanes = Int where 1 <= it <= 100
 
 // Vehicles a day.
 pub type Traffic = Int where it >= 0
 
 pub data Segment {
-  name: Name,
+  traffic: Traffic,
+  feet: u32 where 1 <= it <= 1_000_000,
+  lanes: u8 where 1 <= it <= 100,
+  shade: u8 where it <= 100,
+  is_bridge: Bool,
+  is_streamside: Bool,
+}
+
+// The segments numbered `from..to`, which are all on one route.
+pub data Leg { route: Size, from: Size, to: Size }
+
+// Segments are numbered in the file's order, which is the order that each route is driven in.
+// Routes are numbered in the order that they first appear.
+pub type Roads {
+  pub readonly segments: List<Segment>,
+  pub readonly names: Names,
+  pub readonly routes: List<Text>,
+  pub readonly legs: List<Leg>,
+  pub readonly are_names_bare: Bool,
+  index: Index,
+}
+
+pub fn Roads.find(self, name: [u8]) -> Size? { @index.find(@names, name) }
+
+// Some consecutive rows of the file. A leg is its route's name and its number of segments.
+type Part {
+  segments: List<Segment> = [],
+  names: Names = Names.new(),
+  legs: List<(Text, Size)> = [],
+}
+
+inline fn Part.is_on(self, route: [u8]) -> Bool {
+  @legs.last() is some((name, _)) and name.bytes == route
+}
+
+// Adds a segment to the last leg.
+inline fn Part.push(edit self, name: [u8], segment: Segment) {
+  @segments.push(segment)
+  @names.push(name)
+  @legs[@legs.size - 1].1 += 1
+}
+
+// Returns none if a name is repeated.
+fn Roads.of(take parts: List<Part>, are_names_bare: Bool) -> Roads? {
+  var segments = List<Segment>(), names = List<Names>(), legs = List<Leg>()
+  var routes = Map<Text, Size>()
+  segments.reserve_exact(parts.sum(part => Int(part.segments.size)))
+  for part in take parts {
+    for (name, count) in part.legs {
+      route = routes.get_or_insert(name, routes.size)
+      from = legs.last()?.to else 0
+      if edit legs.last() is some(leg) and leg.route == route {
+        leg.to += count
+      } else {
+        legs.push(Leg { route, from, to: from + count })
+      }
+    }
+
+    segments.extend(part.segments)
+    names.push(take part.names)
+  }
+
+  joined = Names.joined(names)
+  index = try Index.of(joined)
+  Roads { segments, names: joined, routes: routes.keys(), legs, are_names_bare, index }
+}
+
+data WrittenRow {
+  segment: Name,
   route: Name,
   feet: Feet,
   lanes: Lanes,
   traffic: Traffic,
   shade: Percent,
-  is_bridge: Bool,
-  is_streamside: Bool,
+  bridge: Bool,
+  stream: Bool,
 }
 
-Segment is csv.Csv {
-  name as "segment", is_bridge as "bridge", is_streamside as "stream"
-}
+WrittenRow is csv.Csv
 
 pub type SegmentsError = empty | repeated(name: Text, line: Int)
 
@@ -45,18 +114,80 @@ pub SegmentsError is Shown {
   }
 }
 
-// Returns the segments in the file's order, which is the order that each route is driven in.
-pub fn read(text: Str) -> List<Segment> {
-  var rows = csv.named_reader(text, ','), names = Set<Text>(), segments = List<Segment>()
+pub fn read(text: Str) -> Roads {
+  var rows = csv.named_reader(text, ','), seen = Set<Text>(), part = Part {}
   while rows.next() {
     if rows.row.all(cell => cell.is_blank()) { continue }
 
-    segment = rows.decode<Segment>(csv.RecordOptions { trim_cells: true })
-    if names.has(segment.name) { fail SegmentsError.repeated(segment.name, rows.line) }
-    names.add(segment.name)
-    segments.push(segment)
+    row = rows.decode<WrittenRow>(csv.RecordOptions { trim_cells: true })
+    if seen.has(row.segment) { fail SegmentsError.repeated(row.segment, rows.line) }
+    seen.add(row.segment)
+
+    if not part.is_on(row.route) { part.legs.push((row.route, 0)) }
+    part.push(row.segment, Segment {
+      traffic: row.traffic,
+      feet: u32(row.feet),
+      lanes: u8(row.lanes),
+      shade: u8(row.shade),
+      is_bridge: row.bridge,
+      is_streamside: row.stream,
+    })
   }
 
-  if segments.is_empty() { fail SegmentsError.empty }
-  segments
+  if seen.is_empty() { fail SegmentsError.empty }
+  Roads.of([part], seen.all(name => is_bare(name))) else panic("no name is repeated")
+}
+
+const header = "segment,route,feet,lanes,traffic,shade,bridge,stream"
+
+// A quicker `read`, which works on all cores. It returns none unless the columns are in the usual
+// order, and the file is valid and has no quotes or padding.
+pub fn scan(input: Source, piece_bytes: Size = 1 << 18) -> Roads? {
+  parts = try input.scan_lines(try input.after_header(header), piece_bytes, scan_rows)
+  if parts.is_empty() { none } else { Roads.of(parts, true) }
+}
+
+fn scan_rows(lines: [u8]) -> Part? {
+  var row = Cells { rest: lines }, part = Part {}
+  while not row.rest.is_empty() {
+    name = try row.next()
+    route = try row.next()
+    feet = try Feet.of(try row.number())
+    lanes = try Lanes.of(try row.number())
+    traffic = try Traffic.of(try row.number())
+    shade = try Percent.of(try row.number())
+    is_bridge = try yes_or_no(try row.next())
+    is_streamside = try yes_or_no(row.last())
+
+    if not is_bare_name(name) { return none }
+    if not part.is_on(route) {
+      if not is_bare_name(route) { return none }
+      part.legs.push((try route.utf8(), 0))
+    }
+
+    part.push(name, Segment {
+      traffic,
+      feet: u32(feet),
+      lanes: u8(lanes),
+      shade: u8(shade),
+      is_bridge,
+      is_streamside,
+    })
+  }
+
+  part
+}
+
+const ordinary = ascii_set_where(c => c is ' '..='~' and c != '"' and c != ',')
+
+inline fn is_bare_name(name: [u8]) -> Bool {
+  if name.size > 0 and name.skip(0, ordinary) == name.size {
+    return name[0] != ' ' and name[name.size - 1] != ' '
+  }
+
+  is_bare(name) and name.utf8() is some(text) and is_name(text)
+}
+
+inline fn yes_or_no(cell: [u8]) -> Bool? {
+  if cell == "no".bytes { false } else if cell == "yes".bytes { true } else { none }
 }

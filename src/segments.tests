@@ -1,29 +1,39 @@
-const header = "segment,route,feet,lanes,traffic,shade,bridge,stream\n"
+const top = "{header}\n"
+
+fn listed(roads: Roads) -> List<(Text, Text, Segment)> {
+  var rows = List<(Text, Text, Segment)>()
+  for leg in roads.legs {
+    for s in leg.from..leg.to {
+      rows.push((roads.names.text(s), roads.routes[leg.route], roads.segments[s]))
+    }
+  }
+
+  rows
+}
 
 test "columns are found by name, in a file as a spreadsheet saves it" {
   text = "\u{feff}route,segment,remarks,stream,bridge,shade,traffic,lanes,feet\r\n"
     + "North ,\"Mill Rd, east\",icy,yes,no,40,1200,2,528\r\n,,,,,,,,\r\n"
 
-  expect read(text) == [
-    Segment {
-      name: "Mill Rd, east",
-      route: "North",
-      feet: 528,
-      lanes: 2,
-      traffic: 1200,
-      shade: 40,
-      is_bridge: false,
-      is_streamside: true,
-    },
+  expect listed(read(text)) == [
+    (
+      "Mill Rd, east",
+      "North",
+      Segment {
+        feet: 528,
+        lanes: 2,
+        traffic: 1200,
+        shade: 40,
+        is_bridge: false,
+        is_streamside: true,
+      },
+    ),
   ]
 }
 
 test "there has to be a segment, and each is listed once" {
-  expect read(header) fails SegmentsError.empty
-  expect read(header + "a,N,1,1,0,0,no,no\na ,S,1,1,0,0,no,no\n") fails SegmentsError.repeated(
-    "a",
-    3,
-  )
+  expect read(top) fails SegmentsError.empty
+  expect read(top + "a,N,1,1,0,0,no,no\na ,S,1,1,0,0,no,no\n") fails SegmentsError.repeated("a", 3)
 }
 
 test "a bad cell is refused, and never given a default" {
@@ -38,10 +48,36 @@ test "a bad cell is refused, and never given a default" {
     ("a,N,1,1,0,0,no,", "stream"),
   )
 
-  _ = read(header + row) catch csv.RecordError(e) {
+  _ = read(top + row) catch csv.RecordError(e) {
     expect (e.column, e.line) == (column, 2)
     return
   }
 
   panic("the row was accepted")
+}
+
+// The pieces are small, so that there are several.
+fn scanned(text: Str) -> Roads? { scan(:text(text), 30) }
+
+test "the scanner reads the usual kinds of file itself" {
+  rows =
+    "a,N,1,1,0,0,no,no\nCôte 1,N,1000000,100,123456789012,100,yes,no\nCôte 2,S,1,1,0,0,no,yes\n"
+      + "d,N,1,1,0,0,no,no{each("", "\n")}"
+  text = each("", "\u{feff}") + (top + rows).replace("\n", each("\n", "\r\n"))
+  roads = scanned(text) else panic("the scanner gave up")
+  expect listed(roads) == listed(read(text))
+  expect (roads.routes, roads.legs) == (read(text).routes, read(text).legs)
+}
+
+test "the scanner never disagrees with the full reader, whichever byte is changed" {
+  text = top + "a,N,100000,10,5,10,yes,no\r\naa,N,1,1,0,0,no,yes"
+  other =
+    each("", ",", "\"", "\r", "\n", " ", "\t", "-", "0", "9", "a", "\u{7f}", "\u{a0}", "\u{202e}")
+  for at in 0..text.size {
+    for changed in [text[..at] + other + text[at..], text[..at] + other + text[at + 1..]] {
+      if scanned(changed) is some(roads) { expect listed(roads) == listed(read(changed)) }
+    }
+  }
+
+  expect scanned(top) is none
 }

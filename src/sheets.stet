@@ -7,12 +7,12 @@ import ./units { Degrees }
 
 // Passes `print` a sheet for each route, a piece at a time.
 pub fn route_sheets<E>(plan: Plan, print: fn(Str) fails E) {
-  routes = List.filled_by(plan.stops.size, i => i).group_by(i => Text(plan.stops[i].segment.route))
+  routes = List.filled_by(plan.stops.size, i => i).group_by(i => plan.stops[i].route)
   for route, load in plan.route_loads {
     print("ROUTE {route}\nLoad: {amounts(load)}\n\n")
     print("  From     Until    Pavement °F     Treatment per lane-mile\n")
     for number in routes.get(route) else panic("a route has a segment") {
-      print(stop_lines(plan.stops[number], plan.first_hour))
+      print(stop_lines(plan.roads.names.text(number), plan.stops[number], plan.first_hour))
     }
 
     print("\n")
@@ -28,9 +28,9 @@ fn amounts(load: Load) -> Text {
 }
 
 // A heading, and then a line for each run of hours with the same orders.
-fn stop_lines(stop: Stop, first_hour: Int) -> Text {
+fn stop_lines(name: Str, stop: Stop, first_hour: Int) -> Text {
   segment = stop.segment
-  var out = "{segment.name} ({segment.feet.with_commas()} ft, {segment.lanes.with_noun("lane")}"
+  var out = "{name} ({Int(segment.feet).with_commas()} ft, {Int(segment.lanes).with_noun("lane")}"
   if segment.is_bridge { out.add(", bridge") }
   if segment.is_streamside { out.add(", stream") }
   out.add("): {amounts(stop.load)}\n")

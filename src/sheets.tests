@@ -23,8 +23,11 @@ test "a line covers the hours with the same treatment, rate and reason" {
     Choice { ..salt, treatment: :plow, rate: 0 },
   ]
 
-  expect stop_lines(Stop { segment: samples.road("a"), choices, load: Load { salt: 450 } }, 22)
-      .lines()
+  expect stop_lines(
+    "a",
+    Stop { route: "North", segment: samples.road, choices, load: Load { salt: 450 } },
+    22,
+  ).lines()
     == [
       "a (5,280 ft, 1 lane): 450 lb salt",
       "  22:00    00:00+1  -0.5 to 0.4     salt 120 lb",

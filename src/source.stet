@@ -54,19 +54,24 @@ pub fn Source.after_header(self, header: Str) -> Size? {
   first.size - (try (rest.strip_prefix("\n") else rest.strip_prefix("\r\n"))).size
 }
 
-// Calls `f` with the lines from `start` on, about `piece_bytes` at a time and on all cores.
-pub fn Source.map_lines<R: Copy + Owned, E: Copy>(
+data Unusual {}
+
+// Calls `f` with the lines from `start` on, about `piece_bytes` at a time and on all cores. If it
+// returns none for any piece, this stops early and returns none too.
+pub fn Source.scan_lines<R: Copy + Owned>(
   self,
   start: Size,
   piece_bytes: Size,
-  f: concurrent fn([u8]) -> R fails E | io.Error,
-) -> List<R> {
+  f: concurrent fn([u8]) -> R?,
+) -> List<R>? {
   require start > 0, piece_bytes > 0
 
   count = max(@size() - start, 0).ceil_div(piece_bytes)
   cores.map(List.filled_by(count, k => start + k * piece_bytes), from => {
-    @with_lines(from, from + piece_bytes, lines => f(lines))
-  })
+    @with_lines(from, from + piece_bytes, lines => f(lines)) else fail Unusual {}
+  }) catch Unusual(_) {
+    return none
+  }
 }
 
 // Calls `f` with the whole lines that start in `from..to`.

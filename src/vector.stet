@@ -97,7 +97,7 @@ fn site_lanes(county: County, block: [Segment]) -> SiteLanes {
   brine_limit = Rate(min(Int(county.streamside_limit) * 100 / county.brine_strength, max_rate))
   var sites = SiteLanes {}
   for lane, segment in block {
-    sites.open_sky[lane] = 100 - segment.shade
+    sites.open_sky[lane] = 100 - i16(segment.shade)
     sites.warmth[lane] = Warmth(min(segment.traffic / 1000, 20) - 20 * Int(segment.is_bridge))
     sites.lag[lane] = if segment.is_bridge { 1 } else { 2 }
     sites.most_salt[lane] = if segment.is_streamside { county.streamside_limit } else { max_rate }

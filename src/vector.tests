@@ -14,9 +14,9 @@ fn expect_plain_answers(county: County, segments: [Segment], forecast: Forecast)
 
 fn random_road(edit rng: random.Rng) -> Segment {
   Segment {
-    ..road("a"),
+    ..road,
     traffic: rng.below(30_000),
-    shade: Percent(rng.below(101)),
+    shade: u8(rng.below(101)),
     is_bridge: rng.below(3) == 0,
     is_streamside: rng.below(2) == 0,
   }
@@ -61,7 +61,7 @@ test "it matches the plain version, for any county" (county: County, seed: u32) 
 
 test "it matches the plain version on both sides of every band and limit" {
   county = County { ..sample_county(), streamside_limit: each(0, 2, 120, 137, 138, max_rate) }
-  segment = Segment { ..road("a"), is_streamside: each(false, true) }
+  segment = Segment { ..road, is_streamside: each(false, true) }
   edge: Reading = each(150, 250, 320)
   var sky = SkyLanes {}
   for k in 0..9 {

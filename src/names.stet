@@ -1,0 +1,138 @@
+// The segments' names, and an index to find a segment by its name.
+
+// Neighbors' names usually differ only at the end. So a name is kept as the first `keep` bytes of
+// a stem, which is an earlier name in full, and then a tail. If `keep` is 0, it's the whole stem.
+data Spelling { stem: u32, keep: u8 = 0, tail: [u8; tail_size] = [0; tail_size] }
+
+const tail_size = 3
+
+pub type Names {
+  spellings: List<Spelling> = [],
+  stems: List<u8> = [],
+  stem_starts: List<Size> = [0],  // This ends with the size of `stems`.
+  pub readonly longest: Size = 0,
+}
+
+pub fn Names.new() -> Names { Names {} }
+
+pub fn Names.size(self) -> Size { @spellings.size }
+
+inline fn Names.stem(self, number: Int) -> [u8] {
+  @stems[@stem_starts[number]..@stem_starts[number + 1]]
+}
+
+pub inline fn Names.push(edit self, name: [u8]) {
+  @longest = max(@longest, name.size)
+  if @spellings.last()?.stem is some(stem) and u8.of(name.size - tail_size) is some(keep) {
+    if keep > 0 and @stem(stem).starts_with(name[..keep]) {
+      tail = name[keep..]
+      @spellings.push(Spelling { stem, keep, tail: [tail[0], tail[1], tail[2]] })
+      return
+    }
+  }
+
+  @spellings.push(Spelling { stem: u32(@stem_starts.size - 1) })
+  @stems.extend(name)
+  @stem_starts.push(@stems.size)
+}
+
+pub fn Names.joined(parts: [Names]) -> Names {
+  var names = Names {}
+  names.spellings.reserve_exact(parts.sum(part => Int(part.size())))
+  for part in parts {
+    (stems, bytes) = (u32(names.stem_starts.size - 1), names.stems.size)
+    for spelling in part.spellings {
+      names.spellings.push(Spelling { ..spelling, stem: stems + spelling.stem })
+    }
+
+    for start in part.stem_starts[1..] { names.stem_starts.push(bytes + start) }
+    names.stems.extend(part.stems)
+    names.longest = max(names.longest, part.longest)
+  }
+
+  names
+}
+
+// Writes a name at the start of `out`, and returns its size.
+pub inline fn Names.write(self, number: Int, edit out: [u8]) -> Size {
+  spelling = @spellings[number]
+  stem = @stem(spelling.stem)
+  if spelling.keep == 0 {
+    out[..stem.size].copy_from(stem)
+    return stem.size
+  }
+
+  keep = Int(spelling.keep)
+  out[..keep].copy_from(stem[..keep])
+  out[keep..keep + tail_size].copy_from(spelling.tail)
+  keep + tail_size
+}
+
+pub fn Names.text(self, number: Int) -> Text {
+  var name = List.filled(@longest, u8(0))
+  name.truncate(@write(number, edit name))
+  name.into_text() else panic("a name is text")
+}
+
+pub inline fn Names.is_named(self, number: Int, name: [u8]) -> Bool {
+  spelling = @spellings[number]
+  stem = @stem(spelling.stem)
+  if spelling.keep == 0 { return name == stem }
+  name.strip_prefix(stem[..spelling.keep]) is some(tail) and tail == spelling.tail[..]
+}
+
+// A hash table, in which 0 is an empty slot. Any other has a name's number plus 1 in its low
+// `number_bits`, and part of the name's hash above that, so that few names have to be compared.
+pub type Index { slots: List<u32>, number_bits: Int where 0 <= it <= 32 }
+
+// Returns none if a name is repeated.
+pub fn Index.of(names: Names) -> Index? {
+  var hashes = List.filled(names.size(), u32(0))
+  hashes.parallel_chunks(1 << 14, (first, edit chunk) => {
+    var name = List.filled(names.longest, u8(0))
+    for i, edit slot in chunk { slot = hash(name[..names.write(first + i, edit name)]) }
+  })
+
+  slots = List.filled(names.size() * 3 / 2 + 1, u32(0))
+  var index = Index { slots, number_bits: u32(names.size()).bit_width() }
+  for number, code in hashes {
+    (at, found) = index.probe(code, other => names.text(other) == names.text(number))
+    if found is not none { return none }
+    index.slots[at] = index.tag(code) | u32(number + 1)
+  }
+
+  index
+}
+
+pub fn Index.find(self, names: Names, name: [u8]) -> Size? {
+  @probe(hash(name), number => names.is_named(number, name)).1
+}
+
+inline fn Index.tag(self, code: u32) -> u32 { u32.wrap(u64(code) << @number_bits) }
+
+// Returns the slot where the search ends, and the number that's in it.
+inline fn Index.probe(self, code: u32, is_wanted: fn(Size) -> Bool) -> (Size, Size?) {
+  var at = Int((u64(code) << 32).mul_high(u64(@slots.size)))
+  while @slots[at] != 0 {
+    number = Int(@slots[at] ^ @tag(code)) - 1
+    if 0 <= number < (1 << @number_bits) - 1 and is_wanted(number) { return (at, number) }
+    at = if at + 1 == @slots.size { 0 } else { at + 1 }
+  }
+
+  (at, none)
+}
+
+inline fn hash(name: [u8]) -> u32 {
+  var state = u64(name.size), at: Size = 0
+  while at + 8 < name.size {
+    state = mix(state ^ name.load_le64(at))
+    at += 8
+  }
+
+  u32.wrap(mix(mix(state ^ name.last_items(8).load_le64_padded())))
+}
+
+inline fn mix(bits: u64) -> u64 {
+  odd: u64 = 0x9e37_79b9_7f4a_7c15
+  (bits *% odd) ^ bits.mul_high(odd)
+}
