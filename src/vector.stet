@@ -10,8 +10,8 @@ import ./segments { Segment }
 import ./units { Percent, Rate, Temperature, max_rate }
 
 // Positions in `Treatment.all` and `Reason.all`.
-type TreatmentCode = i16 where 0 <= it <= 4
-type ReasonCode = i16 where 0 <= it <= 2
+pub type TreatmentCode = i16 where 0 <= it <= 4
+pub type ReasonCode = i16 where 0 <= it <= 2
 
 const brine = TreatmentCode(Int(Treatment.brine))
 const salt = TreatmentCode(Int(Treatment.salt))
@@ -46,7 +46,7 @@ spec fn SiteLanes.describes(self, k: Int, county: County, segment: Segment) -> B
     }
 }
 
-data ChoiceLanes {
+pub data ChoiceLanes {
   pavement: [Temperature; width],
   treatment: [TreatmentCode; width] = [0; width],
   rate: [Rate; width] = [0; width],
@@ -123,7 +123,7 @@ spec fn is_right(
   hours[hour].at(k) == plain.treat(county, segment, plain.pavement(segment, before, sky), sky)
 }
 
-simd fn choose_block(county: County, block: [Segment], skies: [SkyLanes]) -> List<ChoiceLanes> {
+pub simd fn choose_block(county: County, block: [Segment], skies: [SkyLanes]) -> List<ChoiceLanes> {
   require block.size <= width
   claim result.size == skies.size
   claim every h in 0..skies.size {
