@@ -13,8 +13,6 @@ pub table Reason | note: Str? {
 
 pub data Choice { pavement: Temperature, treatment: Treatment, rate: Rate, reason: Reason }
 
-pub fn Choice.uses_salt(self) -> Bool { @treatment is :salt | :brine }
-
 // Hundredths of a pound of salt that a choice leaves on a lane-mile.
 spec fn salt_spread(county: County, choice: Choice) -> Int {
   match choice.treatment {

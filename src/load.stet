@@ -1,6 +1,6 @@
 // The material that a segment needs for the whole storm.
-import ./choice { Choice }
 import ./county { County, Treatment }
+import ./schedule { PackedRun, Run }
 import ./segments { Segment }
 
 const feet_per_mile = 5280
@@ -27,34 +27,40 @@ pub fn Load.plus(self, other: Load) -> Load {
   }
 }
 
-spec fn rate_sum(choices: [Choice], treatment: Treatment) -> Int {
-  choices.sum(choice => if choice.treatment == treatment { Int(choice.rate) } else { 0 })
+spec fn rate_sum(runs: [Run], treatment: Treatment) -> Int {
+  runs.sum(run => if run.treatment == treatment { run.hours * Int(run.rate) } else { 0 })
 }
 
 spec fn is_rounded_up(amount: Int, numerator: Int, denominator: Int) -> Bool {
   amount >= 0 and (amount - 1) * denominator < numerator <= amount * denominator
 }
 
-// Whether the load is enough for these choices, with less than a pound or a gallon over.
-pub spec fn Load.covers(self, county: County, segment: Segment, choices: [Choice]) -> Bool {
+// Whether the load is enough for these runs, with less than a pound or a gallon over.
+pub spec fn Load.covers(self, county: County, segment: Segment, runs: [Run]) -> Bool {
   lane_feet = Int(segment.lanes) * segment.feet
-  is_rounded_up(@salt, rate_sum(choices, :salt) * lane_feet, 5280)
-    and is_rounded_up(@brine, rate_sum(choices, :brine) * lane_feet, 5280)
-    and is_rounded_up(@sand, rate_sum(choices, :sand) * lane_feet, 5280)
+  is_rounded_up(@salt, rate_sum(runs, :salt) * lane_feet, 5280)
+    and is_rounded_up(@brine, rate_sum(runs, :brine) * lane_feet, 5280)
+    and is_rounded_up(@sand, rate_sum(runs, :sand) * lane_feet, 5280)
     and is_rounded_up(@dissolved, @brine * county.brine_strength, 100)
 }
 
 // This is the only place where amounts are rounded, so every total above it is exact. They're
 // rounded up, so that a truck doesn't run out.
-pub fn needed(county: County, segment: Segment, choices: [Choice]) -> Load {
-  claim result.covers(county, segment, choices)
-  claim if every choice in choices { not choice.uses_salt() } { result.from_shed() == 0 }
+pub inline fn needed(
+  county: County,
+  segment: Segment,
+  runs: [PackedRun],
+  is_cut_back: Bool,
+) -> Load {
+  tested claim result.covers(county, segment, runs.map(run => run.as_issued(county, is_cut_back)))
+  tested claim if is_cut_back { result.from_shed() == 0 }
 
   var salt = 0, brine = 0, sand = 0
-  for choice in choices {
-    salt += rate_of(choice, :salt)
-    brine += rate_of(choice, :brine)
-    sand += rate_of(choice, :sand)
+  for packed in runs {
+    run = packed.as_issued(county, is_cut_back)
+    salt += spread(run, :salt)
+    brine += spread(run, :brine)
+    sand += spread(run, :sand)
   }
 
   lane_feet = Int(segment.lanes) * segment.feet
@@ -67,6 +73,6 @@ pub fn needed(county: County, segment: Segment, choices: [Choice]) -> Load {
   }
 }
 
-fn rate_of(choice: Choice, treatment: Treatment) -> Int {
-  if choice.treatment == treatment { choice.rate } else { 0 }
+inline fn spread(run: Run, treatment: Treatment) -> Int {
+  Int(run.treatment == treatment) * run.hours * Int(run.rate)
 }

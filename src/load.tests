@@ -1,10 +1,20 @@
+import ./county { Band, Weather, any_temperature }
+import ./forecast { SkyLanes, width }
 import ./samples { road, sample_county }
+import ./schedule { Block }
 import ./units { Rate }
 
+// Each pass is an hour with a weather of its own.
 fn load_for(feet: u32, lanes: u8, passes: [(Treatment, Rate)]) -> Load {
-  choices =
-    passes.map(((treatment, rate)) => Choice { pavement: 300, treatment, rate, reason: :chart })
-  needed(sample_county(), Segment { ..road, feet, lanes }, choices)
+  var chart = List<Band>(), skies = List<SkyLanes>()
+  for hour, (treatment, rate) in passes {
+    chart.push(Band { weather: Weather(hour), from: any_temperature, treatment, rate })
+    skies.push(SkyLanes { air: [300; width], weather: [Weather(hour); width] })
+  }
+
+  county = County { ..sample_county(), chart }
+  segment = Segment { ..road, feet, lanes }
+  needed(county, segment, Block.of(county, [segment], skies).of_lane(0), false)
 }
 
 test "a load is the rates times the lane-miles" {

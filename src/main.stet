@@ -5,6 +5,7 @@ import system
 import ./county
 import ./forecast
 import ./plan { Plan }
+import ./schedule { Schedule }
 import ./segments
 import ./sheets
 import ./source { Source }
@@ -69,7 +70,12 @@ fn make_plan(options: Options) -> Plan {
     text => forecast.read(text, roads, rules.weathers),
   )
 
-  plan.make(rules, roads, storm, options.stock.units * (pounds_per_ton / 1000))
+  plan.make(
+    rules,
+    roads,
+    Schedule.of(rules, roads.segments, storm),
+    options.stock.units * (pounds_per_ton / 1000),
+  )
 }
 
 fn main() -> u8 {

@@ -1,11 +1,17 @@
 import ./county { Weather }
-import ./forecast { SkyLanes, width }
+import ./forecast { Forecast, SkyLanes, width }
 import ./samples { dry, frost, road, roads_named, roads_of, sample_county, snow }
+import ./segments { Segment }
 
 // Each segment has these weathers in turn, at 28 degrees.
-fn storm(segments: Roads, weathers: [Weather]) -> Forecast {
+fn plan_for(roads: Roads, weathers: [Weather], stock: Stock) -> Plan {
   hours = weathers.map(weather => SkyLanes { air: [280; width], weather: [weather; width] })
-  Forecast { first_hour: 0, blocks: List.filled(segments.segments.size.ceil_div(width), hours) }
+  storm = Forecast {
+    first_hour: 0,
+    blocks: List.filled(roads.segments.size.ceil_div(width), hours),
+  }
+
+  make(sample_county(), roads, Schedule.of(sample_county(), roads.segments, storm), stock)
 }
 
 test "a route's load is that of its segments, wherever they're listed" {
@@ -14,11 +20,12 @@ test "a route's load is that of its segments, wherever they're listed" {
     ("b", "South", Segment { ..road, lanes: 3 }),
     ("c", "North", road),
   ])
-  plan = make(sample_county(), segments, storm(segments, [frost, snow]), 10_000)
-  expect plan.route_loads == Map.of_pairs([
-    ("North", Load { salt: 240, brine: 120, dissolved: 276 }),
-    ("South", Load { salt: 360, brine: 180, dissolved: 413 }),
-  ])
+  plan = plan_for(segments, [frost, snow], 10_000)
+  expect plan.work.roads.routes == ["North", "South"]
+  expect plan.route_loads == [
+    Load { salt: 240, brine: 120, dissolved: 276 },
+    Load { salt: 360, brine: 180, dissolved: 413 },
+  ]
   expect plan.issued == Load { salt: 600, brine: 300, dissolved: 689 }
 }
 
@@ -36,11 +43,11 @@ fn cut_back_with(stock: Stock) -> List<Text> {
     road_with("lane", 20),
   ])
 
-  plan = make(sample_county(), segments, storm(segments, [snow]), stock)
+  plan = plan_for(segments, [snow], stock)
   List
     .filled_by(5, s => s)
-    .filter(s => plan.stops[s].is_cut_back())
-    .map(s => plan.roads.names.text(s))
+    .filter(s => plan.work.is_cut_back(s))
+    .map(s => plan.work.roads.names.text(s))
 }
 
 test cut_back_with {
@@ -56,8 +63,10 @@ test cut_back_with {
 
 test "a segment that's cut back gets sand in place of both salt and brine" {
   segments = roads_named(["a"])
-  plan = make(sample_county(), segments, storm(segments, [dry, frost, snow]), 257)
-  expect plan.stops[0].choices.map(choice => (choice.treatment, Int(choice.rate)))
-    == [(:idle, 0), (:sand, 500), (:sand, 500)]
+  plan = plan_for(segments, [dry, frost, snow], 257)
+  runs = plan.work.schedule.of_segment(0)
+    .map(run => run.as_issued(sample_county(), plan.work.is_cut_back(0)))
+  expect runs.map(run => (Int(run.hours), run.treatment, Int(run.rate)))
+    == [(1, :idle, 0), (1, :sand, 500), (1, :sand, 500)]
   expect (plan.wanted, plan.issued) == (258, Load { sand: 1000 })
 }

@@ -58,10 +58,22 @@ pub inline fn PackedRun.unpack(self) -> Run {
   }
 }
 
+// A segment that's cut back gets sand wherever it would have had salt or brine.
+pub inline fn PackedRun.as_issued(self, county: County, is_cut_back: Bool) -> Run {
+  run = @unpack()
+  if is_cut_back and run.treatment is :salt | :brine {
+    Run { ..run, treatment: :sand, rate: county.sand_rate, reason: :shed_short }
+  } else {
+    run
+  }
+}
+
 // The runs for a block of segments. Lane k's are at `starts[k]..starts[k + 1]`.
 pub type Block { runs: List<PackedRun>, starts: [u32; width + 1] }
 
-inline fn Block.of_lane(self, lane: Int) -> [PackedRun] { @runs[@starts[lane]..@starts[lane + 1]] }
+pub inline fn Block.of_lane(self, lane: Int) -> [PackedRun] {
+  @runs[@starts[lane]..@starts[lane + 1]]
+}
 
 // Whether the runs cover these choices in order, and have their orders and temperatures.
 spec fn are_runs_of(runs: [PackedRun], choices: [Choice]) -> Bool {

@@ -1,18 +1,24 @@
 // The printed route sheets, and the table of truck loads.
 import unicode
-import ./choice { Choice }
 import ./load { Load }
-import ./plan { Plan, Stop }
+import ./plan { Plan }
+import ./schedule { Run }
+import ./segments { Segment }
 import ./units { Degrees }
 
 // Passes `print` a sheet for each route, a piece at a time.
 pub fn route_sheets<E>(plan: Plan, print: fn(Str) fails E) {
-  routes = List.filled_by(plan.stops.size, i => i).group_by(i => plan.stops[i].route)
-  for route, load in plan.route_loads {
-    print("ROUTE {route}\nLoad: {amounts(load)}\n\n")
+  work = plan.work
+  for route, legs in work.roads.legs.group_by(leg => leg.route) {
+    print("ROUTE {work.roads.routes[route]}\nLoad: {amounts(plan.route_loads[route])}\n\n")
     print("  From     Until    Pavement °F     Treatment per lane-mile\n")
-    for number in routes.get(route) else panic("a route has a segment") {
-      print(stop_lines(plan.roads.names.text(number), plan.stops[number], plan.first_hour))
+    for leg in legs {
+      for s in leg.from..leg.to {
+        runs =
+          work.schedule.of_segment(s).map(run => run.as_issued(work.county, work.is_cut_back(s)))
+        print(heading(work.roads.names.text(s), work.roads.segments[s], work.load(s)))
+        print(run_lines(runs, work.schedule.first_hour))
+      }
     }
 
     print("\n")
@@ -27,19 +33,21 @@ fn amounts(load: Load) -> Text {
   if parts.is_empty() { "nothing" } else { parts.join(", ") }
 }
 
-// A heading, and then a line for each run of hours with the same orders.
-fn stop_lines(name: Str, stop: Stop, first_hour: Int) -> Text {
-  segment = stop.segment
+fn heading(name: Str, segment: Segment, load: Load) -> Text {
   var out = "{name} ({Int(segment.feet).with_commas()} ft, {Int(segment.lanes).with_noun("lane")}"
   if segment.is_bridge { out.add(", bridge") }
   if segment.is_streamside { out.add(", stream") }
-  out.add("): {amounts(stop.load)}\n")
+  out + "): {amounts(load)}\n"
+}
 
-  var hour = first_hour
-  for run in stop.choices.chunks_by(choice => (choice.treatment, choice.rate, choice.reason)) {
-    out.add("  {clock(hour).pad_end(8)} {clock(hour + run.size).pad_end(8)} ")
-    out.add("{temperatures(run).pad_end(15)} {orders(run[0])}\n")
-    hour += run.size
+// A line for each stretch of hours with the same orders.
+fn run_lines(runs: [Run], first_hour: Int) -> Text {
+  var out = "", hour = first_hour
+  for alike in runs.chunks_by(run => (run.treatment, run.rate, run.reason)) {
+    until = hour + alike.sum(run => Int(run.hours))
+    out.add("  {clock(hour).pad_end(8)} {clock(until).pad_end(8)} ")
+    out.add("{temperatures(alike).pad_end(15)} {orders(alike[0])}\n")
+    hour = until
   }
 
   out
@@ -52,19 +60,17 @@ fn clock(hour: Int) -> Text {
 }
 
 // The lowest and the highest.
-fn temperatures(run: [Choice]) -> Text {
-  var low = run[0].pavement, high = low
-  for choice in run {
-    (low, high) = (min(low, choice.pavement), max(high, choice.pavement))
-  }
+fn temperatures(runs: [Run]) -> Text {
+  var low = runs[0].low, high = runs[0].high
+  for run in runs { (low, high) = (min(low, run.low), max(high, run.high)) }
 
   if low == high { "{Degrees.units(low)}" } else { "{Degrees.units(low)} to {Degrees.units(high)}" }
 }
 
-fn orders(choice: Choice) -> Text {
-  var out = Text(choice.treatment.label)
-  if choice.treatment.unit is some(unit) { out.add(" {choice.rate} {unit}") }
-  if choice.reason.note is some(note) { out.add(" ({note})") }
+fn orders(run: Run) -> Text {
+  var out = Text(run.treatment.label)
+  if run.treatment.unit is some(unit) { out.add(" {run.rate} {unit}") }
+  if run.reason.note is some(note) { out.add(" ({note})") }
   out
 }
 
@@ -73,7 +79,7 @@ pub fn truck_loads(plan: Plan) -> Text {
     ["Route", "Salt lb", "Brine gal", "Sand lb", "Salt in brine lb", "From shed lb"],
   ]
 
-  for route, load in plan.route_loads { rows.push(load_row(route, load)) }
+  for route, load in plan.route_loads { rows.push(load_row(plan.work.roads.routes[route], load)) }
   rows.push(load_row("Total issued", plan.issued))
 
   table = unicode.format_table(rows, [:left, :right, :right, :right, :right, :right])
@@ -94,11 +100,10 @@ fn shed_lines(plan: Plan) -> Text {
   var out = "Salt shed: {plan.stock.with_commas()} lb in stock, {issued.with_commas()} lb issued, "
   out.add("{(plan.stock - issued).with_commas()} lb left.\n")
 
-  cut = plan.stops.filter_map(stop => if stop.is_cut_back() { stop.segment.traffic } else { none })
-  if cut.max() is some(busiest) {
+  if plan.work.cutting_line is some(busiest) {
     out.add("SHORT: the full plan needs {plan.wanted.with_commas()} lb. ")
-    out.add("Sand replaces salt on {cut.size.with_noun("segment")}, ")
-    out.add("with up to {busiest.with_noun("vehicle")} a day.\n")
+    out.add("Sand replaces salt on {plan.sanded.with_noun("segment")}, ")
+    out.add("with up to {busiest.traffic.with_noun("vehicle")} a day.\n")
   }
 
   out

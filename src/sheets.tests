@@ -14,25 +14,20 @@ test amounts {
 }
 
 test "a line covers the hours with the same treatment, rate and reason" {
-  salt = Choice { pavement: 4, treatment: :salt, rate: 120, reason: :chart }
-  choices: List<Choice> = [
+  salt = Run { hours: 1, low: 4, high: 4, treatment: :salt, rate: 120, reason: :chart }
+  runs: List<Run> = [
     salt,
-    Choice { ..salt, pavement: -5 },
-    Choice { ..salt, reason: :streamside },
-    Choice { ..salt, rate: 90, reason: :streamside },
-    Choice { ..salt, treatment: :plow, rate: 0 },
+    Run { ..salt, low: -5, high: -5 },
+    Run { ..salt, reason: :streamside },
+    Run { ..salt, rate: 90, reason: :streamside },
+    Run { ..salt, treatment: :plow, rate: 0 },
   ]
 
-  expect stop_lines(
-    "a",
-    Stop { route: "North", segment: samples.road, choices, load: Load { salt: 450 } },
-    22,
-  ).lines()
-    == [
-      "a (5,280 ft, 1 lane): 450 lb salt",
-      "  22:00    00:00+1  -0.5 to 0.4     salt 120 lb",
-      "  00:00+1  01:00+1  0.4             salt 120 lb (streamside limit)",
-      "  01:00+1  02:00+1  0.4             salt 90 lb (streamside limit)",
-      "  02:00+1  03:00+1  0.4             plow",
-    ]
+  expect (heading("a", samples.road, Load { salt: 450 }) + run_lines(runs, 22)).lines() == [
+    "a (5,280 ft, 1 lane): 450 lb salt",
+    "  22:00    00:00+1  -0.5 to 0.4     salt 120 lb",
+    "  00:00+1  01:00+1  0.4             salt 120 lb (streamside limit)",
+    "  01:00+1  02:00+1  0.4             salt 90 lb (streamside limit)",
+    "  02:00+1  03:00+1  0.4             plow",
+  ]
 }

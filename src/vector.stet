@@ -4,7 +4,7 @@
 // variant, isn't vectorized.
 import ./choice { Choice, Reason }
 import ./county { Band, County, Treatment }
-import ./forecast { Forecast, Sky, SkyLanes, width }
+import ./forecast { Sky, SkyLanes, width }
 import ./plain
 import ./segments { Segment }
 import ./units { Percent, Rate, Temperature, max_rate }
@@ -62,32 +62,6 @@ fn ChoiceLanes.at(self, lane: Size) -> Choice {
     rate: @rate[lane],
     reason: Reason.all[@reason[lane]],
   }
-}
-
-// Returns the choice for each segment in each hour.
-pub fn choose(county: County, segments: [Segment], forecast: Forecast) -> List<List<Choice>> {
-  require forecast.blocks.size == segments.size.ceil_div(width)
-  claim result.size == segments.size
-  claim every s in 0..segments.size {
-    plain.agrees(county, segments[s], forecast.of_segment(s), result[s])
-  }
-
-  var choices = List<List<Choice>>()
-  for number, skies in forecast.blocks {
-    invariant choices.size == min(number * width, segments.size)
-
-    block = segments[number * width..min(number * width + width, segments.size)]
-    hours = choose_block(county, block, skies)
-    for lane in 0..block.size {
-      invariant every s in 0..choices.size {
-        plain.agrees(county, segments[s], forecast.of_segment(s), choices[s])
-      }
-
-      choices.push(hours.map(lanes => lanes.at(lane)))
-    }
-  }
-
-  choices
 }
 
 fn site_lanes(county: County, block: [Segment]) -> SiteLanes {

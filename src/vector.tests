@@ -1,14 +1,16 @@
 import random
 import ./county { Weather, any_temperature }
+import ./forecast { Forecast }
 import ./plain
 import ./samples { road, sample_county }
 import ./units { Reading }
 
 fn expect_plain_answers(county: County, segments: [Segment], forecast: Forecast) {
-  choices = choose(county, segments, forecast)
-  expect choices.size == segments.size
   for number, segment in segments {
-    expect choices[number] == plain.choose(county, segment, forecast.of_segment(number))
+    block = number / width
+    hours = choose_block(county, segments.chunk_up_to(block, width), forecast.blocks[block])
+    expect hours.map(lanes => lanes.at(number % width))
+      == plain.choose(county, segment, forecast.of_segment(number))
   }
 }
 
