@@ -78,16 +78,18 @@ fn make_plan(options: Options) -> Plan {
   )
 }
 
+fn print(text: [u8]) { io.with_stdout(add => add(text)) }
+
 fn main() -> u8 {
   options = cli.read<Options>("saltplan") catch e { return cli.report(e) }
   made = make_plan(options) catch e {
     return io.report(2, "saltplan: {system.unquoted_line(e.message)}")
   }
 
-  io.with_stdout(add => {
-    if not options.loads_only { sheets.route_sheets(made, text => add(text)) }
-    add(sheets.truck_loads(made))
-  }) catch e {
+  {
+    if not options.loads_only { sheets.route_sheets(made, print) }
+    print(sheets.truck_loads(made))
+  } catch e {
     return io.report(3, "saltplan: the output is incomplete: {e}")
   }
 

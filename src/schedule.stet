@@ -172,6 +172,8 @@ pub inline fn Schedule.of_segment(self, segment: Size) -> [PackedRun] {
   @blocks[segment / width].of_lane(segment % width)
 }
 
+pub fn Schedule.run_count(self) -> Int { @blocks.sum(block => Int(block.runs.size)) }
+
 pub fn Schedule.of(county: County, segments: [Segment], forecast: Forecast) -> Schedule {
   require forecast.blocks.size == segments.size.ceil_div(width)
 
