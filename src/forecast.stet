@@ -29,7 +29,7 @@ pub fn SkyLanes.at(self, lane: Size) -> Sky {
   Sky { air: @air[lane], sun: @sun[lane], weather: @weather[lane] }
 }
 
-fn SkyLanes.set(edit self, lane: Size, sky: Sky) {
+pub fn SkyLanes.set(edit self, lane: Size, sky: Sky) {
   require lane < width
 
   @air[lane] = sky.air
@@ -73,7 +73,7 @@ WrittenRow is csv.Csv
 
 data Entry { segment: u32, hour: Hour, sky: Sky }
 
-const header = "segment,hour,air,sun,weather"
+pub const header = "segment,hour,air,sun,weather"
 
 // Reads a forecast whose rows are in any order. Each segment needs exactly one row for every hour
 // from the earliest in the file to the latest.
@@ -88,12 +88,17 @@ pub fn scan(input: Source, roads: Roads, weathers: [Text]) -> Forecast? {
 }
 
 // Names are kept as bytes, so that the scanner needn't decode a row to look one up.
-type Weathers = Map<List<u8>, Weather>
+pub type Weathers = Map<List<u8>, Weather>
 
-fn positions(names: [Text]) -> Weathers {
+pub fn positions(names: [Text]) -> Weathers {
   var found = Weathers()
   for position, name in names { found[copy name.bytes] = Weather(position) }
   found
+}
+
+// Whether every name can be written without quotes.
+pub fn can_scan(roads: Roads, weathers: Weathers) -> Bool {
+  roads.are_names_bare and weathers.all((name, _) => is_bare(name))
 }
 
 fn scan_entries(
@@ -102,28 +107,34 @@ fn scan_entries(
   weathers: Weathers,
   piece_bytes: Size,
 ) -> List<List<Entry>>? {
-  if not (roads.are_names_bare and weathers.all((name, _) => is_bare(name))) { return none }
+  if not can_scan(roads, weathers) { return none }
 
   start = try input.after_header(header)
   input.scan_lines(start, piece_bytes, lines => scan_rows(lines, roads, weathers))
 }
 
 fn scan_rows(lines: [u8], roads: Roads, weathers: Weathers) -> List<Entry>? {
-  var row = Cells { rest: lines }, entries = List<Entry>(), segment: Size = 0
+  var cells = Cells { rest: lines }, entries = List<Entry>(), segment: Size = 0
   entries.reserve_exact(lines.count(byte => byte == '\n') + 1)
-  while not row.rest.is_empty() {
-    // A row is often for the same segment as the one above.
-    name = try row.next()
-    if not roads.names.is_named(segment, name) { segment = try roads.find(name) }
+  while not cells.rest.is_empty() {
+    row = try scan_row(edit cells, weathers)
 
-    hour = try Hour.of(try row.number())
-    air = try Reading.of(try parse_tenths(try row.next()))
-    sun = try Percent.of(try row.number())
-    weather = try weathers.get(row.last())
-    entries.push(Entry { segment: u32(segment), hour, sky: Sky { air, sun, weather } })
+    // A row is often for the same segment as the one above.
+    if not roads.names.is_named(segment, row.segment) { segment = try roads.find(row.segment) }
+    entries.push(Entry { segment: u32(segment), hour: row.hour, sky: row.sky })
   }
 
   entries
+}
+
+pub data Row { segment: [u8], hour: Hour, sky: Sky }
+
+pub inline fn scan_row(edit cells: Cells, weathers: Weathers) -> Row? {
+  segment = try cells.next()
+  hour = try Hour.of(try cells.number())
+  air = try Reading.of(try parse_tenths(try cells.next()))
+  sun = try Percent.of(try cells.number())
+  Row { segment, hour, sky: Sky { air, sun, weather: try weathers.get(cells.last()) } }
 }
 
 // Reads a number such as 28 or -3.5, with up to three digits before the point.

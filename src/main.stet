@@ -2,12 +2,13 @@
 import cli
 import io
 import system
-import ./county
+import ./county { County }
 import ./forecast
 import ./plan { Plan }
 import ./schedule { Schedule }
-import ./segments
+import ./segments { Roads }
 import ./sheets
+import ./sorted
 import ./source { Source }
 
 const pounds_per_ton = 2000
@@ -64,18 +65,17 @@ fn mistake<E: Shown>(file: cli.File, error: E) -> BadInput {
 fn make_plan(options: Options) -> Plan {
   rules = read_file(options.county, _ => none, text => county.read(text))
   roads = read_file(options.segments, input => segments.scan(input), text => segments.read(text))
-  storm = read_file(
+  schedule = read_file(
     options.forecast,
-    input => forecast.scan(input, roads, rules.weathers),
-    text => forecast.read(text, roads, rules.weathers),
+    input => sorted.scan(input, rules, roads) else scan_any_order(input, rules, roads),
+    text => Schedule.of(rules, roads.segments, forecast.read(text, roads, rules.weathers)),
   )
 
-  plan.make(
-    rules,
-    roads,
-    Schedule.of(rules, roads.segments, storm),
-    options.stock.units * (pounds_per_ton / 1000),
-  )
+  plan.make(rules, roads, schedule, options.stock.units * (pounds_per_ton / 1000))
+}
+
+fn scan_any_order(input: Source, rules: County, roads: Roads) -> Schedule? {
+  Schedule.of(rules, roads.segments, try forecast.scan(input, roads, rules.weathers))
 }
 
 fn print(text: [u8]) { io.with_stdout(add => add(text)) }
