@@ -108,20 +108,52 @@ pub simd fn Format.read_by_segment(
   require skies.size == @stamps.size
 
   hours = skies.size
+  @read_blocks(lines, names, [labels], hours, hours, edit skies, step => {
+    Place { block: 0, step, first_line: step }
+  })
+}
+
+// The lines have one hour, `step` hours into the storm, for each segment of these blocks. Returns
+// false if they don't. `skies` has all the hours of the first block, then of the second, and so on.
+pub simd fn Format.read_by_hour(
+  self,
+  lines: Lines,
+  names: Names,
+  labels: [Labels],
+  step: Size,
+  edit skies: [SkyLanes],
+) -> Bool {
+  @read_blocks(lines, names, labels, labels.size, 1, edit skies, block => {
+    Place { block, step, first_line: block * width }
+  })
+}
+
+// One hour of one block, and the line that has its first lane.
+data Place { block: Int, step: Int, first_line: Int }
+
+inline fn Format.read_blocks(
+  self,
+  lines: Lines,
+  names: Names,
+  labels: [Labels],
+  count: Size,
+  stride: Size,
+  edit skies: [SkyLanes],
+  place_of: fn(Int) -> Place,
+) -> Bool {
   var parts = [Parts {}; batch]
-  for first in 0..hours by batch {
-    count = min(batch, hours - first)
-    if labels.count == width {
-      for i in 0..count {
-        copy_parts(lines, first + i, hours, names, labels, edit parts[i])
-      }
+  for first in 0..count by batch {
+    for i in 0..min(batch, count - first) {
+      place = place_of(first + i)
+      copy_parts(lines, place.first_line, stride, names, labels[place.block], edit parts[i])
     }
 
-    for i in 0..count {
-      stamp = @stamps[first + i]
-      edit sky = skies[first + i]
-      if not (convert(parts[i], stamp, @endings, edit sky)
-          or @read_singly(lines, first + i, hours, names, labels, stamp, edit sky)) {
+    for i in 0..min(batch, count - first) {
+      Place { block, step, first_line } = place_of(first + i)
+      stamp = @stamps[step]
+      edit sky = skies[block * @stamps.size + step]
+      if convert(parts[i], stamp, @endings, edit sky) { continue }
+      if not @read_singly(lines, first_line, stride, names, labels[block], stamp, edit sky) {
         return false
       }
     }
@@ -139,6 +171,11 @@ inline fn copy_parts(
   labels: Labels,
   edit parts: Parts,
 ) {
+  if labels.count < width {
+    parts.are_labels_right = false
+    return
+  }
+
   text = lines.text[..buffer_size]
   starts = lines.starts[first..first + (width - 1) * stride + 2]
 

@@ -1,6 +1,6 @@
-// Makes the schedule straight from a forecast that lists the segments in the same order as their
-// own file does, and each one's hours in order. Each core finds the rows for some of the segments,
-// and keeps only their runs, so the forecast is never held in memory.
+// Makes the schedule straight from a forecast that's sorted, either segment by segment or hour by
+// hour, with the segments in the same order as in their own file. Each core finds the rows for some
+// of the segments, and keeps only their runs, so the forecast is never held in memory.
 import cores
 import ./cells { Cells }
 import ./county { County }
@@ -15,16 +15,27 @@ import ./source { Source }
 data Landmark { at: Size, segment: Size, hour: Hour }
 
 // What the forecast's first and last rows suggest about it. Every row is checked as it's read.
-type Shape { start: Size, first_hour: Hour, hours: Size }
+type Shape { start: Size, first_hour: Hour, hours: Size, segments: Size, is_by_hour: Bool }
 
-// The blocks that a job made, and the bytes that it read them from.
-data Share { blocks: List<Block>, from: Size, to: Size }
+// The blocks that a job made, and the bytes that it read them from. By hour there's a span for each
+// hour, and otherwise just one.
+data Share { blocks: List<Block>, spans: List<Span> }
+data Span { from: Size, to: Size }
+
+// By hour, a job reads up to `tile_blocks` at a time from each hour in turn. With fewer segments
+// than `fewest_by_hour`, finding the hours would take longer than `forecast.scan` does.
+pub data Tuning {
+  jobs_by_segment: Size = 64,
+  jobs_by_hour: Size = 8,
+  tile_blocks: Size = 64,
+  fewest_by_hour: Size = 256,
+}
 
 data Unsorted {}
 
 // Returns none unless the forecast is sorted in that way, is complete, and is one that
-// `forecast.scan` would read. The work is cut into at most `jobs` parts.
-pub fn scan(input: Source, county: County, roads: Roads, jobs: Size = 64) -> Schedule? {
+// `forecast.scan` would read.
+pub fn scan(input: Source, county: County, roads: Roads, tuning: Tuning = Tuning {}) -> Schedule? {
   weathers = forecast.positions(county.weathers)
   if not forecast.can_scan(roads, weathers) or roads.names.longest > rows.longest_name {
     return none
@@ -32,35 +43,52 @@ pub fn scan(input: Source, county: County, roads: Roads, jobs: Size = 64) -> Sch
 
   start = try input.after_header(forecast.header)
   finder = Finder { input, roads, weathers }
-  first = try finder.row_from(start)
-  last = try finder.last_row(start)
-  hours = try Size.of(Int(last.hour) - first.hour + 1)
-  if not 0 < hours * roads.segments.size <= input.size() { return none }
+  shape = try finder.guess_shape(start)
+  if shape.is_by_hour and shape.segments < tuning.fewest_by_hour { return none }
 
-  shape = Shape { start, first_hour: first.hour, hours }
   var ending = [u8(0); 2]
   _ = input.read_at(start - 2, edit ending)
-  format = Format.new(weathers, first.hour, hours, ending[0] == '\r')
+  format = Format.new(weathers, shape.first_hour, shape.hours, ending[0] == '\r')
 
-  block_count = roads.segments.size.ceil_div(width)
-  per_job = max(block_count.ceil_div(jobs), 1)
+  block_count = shape.segments.ceil_div(width)
+  per_job = if shape.is_by_hour {
+    max(block_count.ceil_div(tuning.jobs_by_hour), tuning.tile_blocks)
+  } else {
+    block_count.ceil_div(tuning.jobs_by_segment)
+  }
+
   shares = cores.map(List.filled_by(block_count.ceil_div(per_job), job => job * per_job), from => {
-    by_segment(finder, shape, format, county, from, min(from + per_job, block_count))
-      else fail Unsorted {}
+    to = min(from + per_job, block_count)
+    share = if shape.is_by_hour {
+      by_hour(finder, shape, format, county, from, to, tuning.tile_blocks)
+    } else {
+      by_segment(finder, shape, format, county, from, to)
+    }
+
+    share else fail Unsorted {}
   }) catch Unsorted(_) {
     return none
   }
 
-  // Between them, the jobs have to have read the whole file.
-  var blocks = List<Block>(), at = start
+  if not cover(shares, start, input.size()) { return none }
+
+  var blocks = List<Block>()
   blocks.reserve_exact(block_count)
-  for share in take shares {
-    if share.from != at { return none }
-    at = share.to
-    blocks.append(take share.blocks)
+  for share in take shares { blocks.append(take share.blocks) }
+  Schedule { first_hour: shape.first_hour, blocks }
+}
+
+// Whether the jobs read each byte once, so that no row was passed over.
+fn cover(shares: [Share], start: Size, end: Size) -> Bool {
+  var at = start
+  for number in 0..shares[0].spans.size {
+    for share in shares {
+      if share.spans[number].from != at { return false }
+      at = share.spans[number].to
+    }
   }
 
-  if at == input.size() { Schedule { first_hour: first.hour, blocks } } else { none }
+  at == end
 }
 
 // Reads blocks `from..to` of a forecast that's listed segment by segment.
@@ -73,8 +101,9 @@ fn by_segment(
   to: Size,
 ) -> Share? {
   roads = finder.roads
-  start = try finder.seek(shape, from * width * shape.hours)
-  var cursor = Cursor { at: start }, lines = Lines.new(), blocks = List<Block>()
+  var cursor = try finder.cursor(shape, from * width, 0)
+  var lines = Lines.new()
+  var blocks = List<Block>()
   var skies = List.filled(shape.hours, SkyLanes {})
   blocks.reserve_exact(to - from)
   for block in from..to {
@@ -88,12 +117,49 @@ fn by_segment(
     blocks.push(Block.of(county, roads.segments.chunk_up_to(block, width), skies))
   }
 
-  Share { blocks, from: start, to: cursor.at }
+  Share { blocks, spans: [cursor.span] }
 }
 
-// A place in the file. What's read past the last line is wasted, so this remembers how long its
-// rows have been after their labels, in sixteenths of a byte.
-type Cursor { at: Size, rest_of_row: Int = 20 * 16 }
+// Reads blocks `from..to` of a forecast that's listed hour by hour.
+fn by_hour(
+  finder: Finder,
+  shape: Shape,
+  format: Format,
+  county: County,
+  from: Size,
+  to: Size,
+  tile_blocks: Size,
+) -> Share? {
+  roads = finder.roads
+  var cursors = List<Cursor>()
+  for step in 0..shape.hours { cursors.push(try finder.cursor(shape, from * width, step)) }
+
+  // However long the names are, a tile's rows should fit in the buffer.
+  tile = min(min(tile_blocks, to - from), lines.capacity / (width * (roads.names.longest + 64)))
+  var text = Lines.new(), blocks = List<Block>()
+  var skies = List.filled(tile * shape.hours, SkyLanes {})
+  blocks.reserve_exact(to - from)
+  for first in from..to by tile {
+    labels = List.filled_by(min(tile, to - first), i => Labels.of(roads.names, first + i))
+    count = labels.sum(block => Int(block.count))
+    label_bytes = labels.sum(block => Int(block.total_size()))
+    for step, edit cursor in cursors {
+      if not cursor.load(finder.input, edit text, count, label_bytes) { return none }
+      if not format.read_by_hour(text, roads.names, labels, step, edit skies) { return none }
+    }
+
+    for i in 0..labels.size {
+      segments = roads.segments.chunk_up_to(first + i, width)
+      blocks.push(Block.of(county, segments, skies.chunk(i, shape.hours)))
+    }
+  }
+
+  Share { blocks, spans: cursors.map(cursor => cursor.span) }
+}
+
+// Reads on from the end of `span`. What's read past the last line is wasted, so this remembers how
+// long its rows have been after their labels, in sixteenths of a byte.
+type Cursor { span: Span, rest_of_row: Int = 20 * 16 }
 
 fn Cursor.load(
   edit self,
@@ -103,9 +169,9 @@ fn Cursor.load(
   label_bytes: Size,
 ) -> Bool {
   guess = label_bytes + count * (@rest_of_row + 4) / 16
-  end = lines.load(input, @at, count, guess) else return false
-  @rest_of_row = max(end - @at - label_bytes, 0) * 16 / count
-  @at = end
+  end = lines.load(input, @span.to, count, guess) else return false
+  @rest_of_row = max(end - @span.to - label_bytes, 0) * 16 / count
+  @span.to = end
   true
 }
 
@@ -114,6 +180,22 @@ type Finder { input: read Source, roads: read Roads, weathers: read Weathers }
 
 // Two rows usually fit in this.
 const window = 1024
+
+fn Finder.guess_shape(self, start: Size) -> Shape? {
+  first = try @row_from(start)
+  hours = try Size.of(Int((try @last_row(start)).hour) - first.hour + 1)
+  segments = @roads.segments.size
+  if not 0 < hours * segments <= @input.size() { return none }
+
+  is_by_hour = hours > 1 and @row_from(start + 1)?.hour == first.hour
+  Shape { start, first_hour: first.hour, hours, segments, is_by_hour }
+}
+
+// Starts at a segment's row, `step` hours into the storm.
+fn Finder.cursor(self, shape: Shape, segment: Size, step: Size) -> Cursor? {
+  at = try @seek(shape, shape.row_number(segment, step))
+  Cursor { span: Span { from: at, to: at } }
+}
 
 // Returns the first row that starts at or after `at`.
 fn Finder.row_from(self, at: Size) -> Landmark? {
@@ -142,7 +224,7 @@ fn Finder.landmark(self, at: Size, text: [u8]) -> Landmark? {
 fn Finder.seek(self, shape: Shape, wanted: Size) -> Size? {
   // The first row from `low` on is `low_row`, and the first after `high` is `high_row` or earlier.
   var low = shape.start, low_row = 0
-  var high = @input.size() - 1, high_row = shape.hours * @roads.segments.size
+  var high = @input.size() - 1, high_row = shape.hours * shape.segments
   for tries in 0..128 {
     if low > high { return none }
 
@@ -154,7 +236,12 @@ fn Finder.seek(self, shape: Shape, wanted: Size) -> Size? {
     }
 
     found = @row_from(at)
-    row = if found is some(mark) { shape.number_of(mark) } else { high_row }
+    row = if found is some(mark) {
+      shape.row_number(mark.segment, Int(mark.hour) - shape.first_hour)
+    } else {
+      high_row
+    }
+
     if row == wanted { return found?.at }
     if row < wanted and found is some(mark) {
       (low, low_row) = (mark.at + 1, row + 1)
@@ -166,4 +253,6 @@ fn Finder.seek(self, shape: Shape, wanted: Size) -> Size? {
   none
 }
 
-fn Shape.number_of(self, row: Landmark) -> Int { row.segment * @hours + row.hour - @first_hour }
+fn Shape.row_number(self, segment: Int, step: Int) -> Int {
+  if @is_by_hour { step * @segments + segment } else { segment * @hours + step }
+}

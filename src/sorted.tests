@@ -1,7 +1,12 @@
 import random
 import ./storms { Layout, Storm }
 
-fn any_layout() -> Layout { :by_segment }
+fn any_layout() -> Layout { each(Layout.by_segment, Layout.by_hour) }
+
+// This cuts even a small storm into several jobs and tiles.
+fn in_jobs(jobs: Size, tile_blocks: Size = 1) -> Tuning {
+  Tuning { jobs_by_segment: jobs, jobs_by_hour: jobs, tile_blocks, fewest_by_hour: 0 }
+}
 
 fn read_in_full(text: Str, county: County, roads: Roads) -> Schedule {
   Schedule.of(county, roads.segments, forecast.read(text, roads, county.weathers))
@@ -24,7 +29,8 @@ test "it reads any sorted forecast itself, on any number of cores" (seed: u32, j
   if rng.below(3) == 0 { _ = text.pop() }
   if rng.below(3) == 0 { text = "\u{feff}" + text.replace("\n", "\r\n") }
 
-  schedule = scan(:text(text), storm.county, roads, 1 + jobs % 6) else panic("it gave up")
+  schedule = scan(:text(text), storm.county, roads, in_jobs(1 + jobs % 6, 1 + rng.below(3)))
+    else panic("it gave up")
   expect_same(schedule, read_in_full(text, storm.county, roads), roads)
 }
 
@@ -55,7 +61,7 @@ test "a row that's missing, repeated or out of place is noticed, wherever it is"
       else => changed.swap(at, other)
     }
 
-    expect scan(:text(changed.join("")), storm.county, roads, 3) is none
+    expect scan(:text(changed.join("")), storm.county, roads, in_jobs(3)) is none
   }
 }
 
@@ -64,11 +70,11 @@ test "so is a change to any byte of a name, however long" {
   storm = small_storm(stem)
   roads = segments.read(storm.segments_file())
   text = storm.forecast_file(any_layout())
-  expect scan(:text(text), storm.county, roads, 1) is not none
+  expect scan(:text(text), storm.county, roads, in_jobs(1)) is not none
 
   start = text.find_last_bytes("{stem}20,") else panic("it has that segment")
   for at in start..start + stem.size + 3 {
-    expect scan(:text(text[..at] + "y" + text[at + 1..]), storm.county, roads, 1) is none
+    expect scan(:text(text[..at] + "y" + text[at + 1..]), storm.county, roads, in_jobs(1)) is none
   }
 }
 
@@ -76,6 +82,7 @@ test "a name that's too long for a label is left to the other readers" {
   (size, is_read) = each((252, true), (253, false))
   storm = small_storm("x".repeat(size))
   roads = segments.read(storm.segments_file())
-  expect (scan(:text(storm.forecast_file(any_layout())), storm.county, roads) is not none)
+  expect (scan(:text(storm.forecast_file(any_layout())), storm.county, roads, in_jobs(1))
+      is not none)
     == is_read
 }
