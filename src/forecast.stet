@@ -7,8 +7,8 @@ import ./segments { Roads }
 import ./source { Source }
 import ./units { Degrees, Percent, Reading }
 
-// The number of segments in a block. Sixteen 16-bit lanes fill an AVX2 vector.
-pub const width = 16
+// The number of segments in a block. Their 16-bit lanes fill one AVX-512 vector, or two of AVX2's.
+pub const width = 32
 
 // Hours since the midnight before the storm, so 25 is 1 a.m. on its second day.
 pub type Hour = u16

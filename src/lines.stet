@@ -2,10 +2,10 @@
 import masks
 import ./source { Source }
 
-pub const capacity = 1 << 18
+pub const capacity = 1 << 19
 
 // Vector code reads a little before a line and after it, so the buffer has a margin at each end.
-pub const front_margin = 32
+pub const front_margin = 64
 pub const buffer_size = front_margin + capacity + 512
 
 // A position in the buffer.
@@ -25,26 +25,36 @@ pub fn Lines.line(self, number: Size) -> [u8] { @text[@starts[number]..@starts[n
 // has fewer, or they don't fit. `guess` is about how many bytes they take.
 pub fn Lines.load(edit self, input: Source, at: Size, count: Size, guess: Size) -> Size? {
   @starts.grow_to(count + 66, front_margin)
-  var size: Size = 0, found: Size = 0, more = guess
+
+  // Reading and searching are both quicker from the start of a cache line.
+  skipped = at % 64
+  base = at - skipped
+  @starts[0] = Offset(front_margin + skipped)
+
+  var size: Size = 0, found: Size = 0, more = skipped + guess
   while found < count {
     wanted = min(more + 64, capacity - size)
     end = front_margin + size
-    read = input.read_at(at + size, edit @text[end..end + wanted])
+    read = input.read_at(base + size, edit @text[end..end + wanted])
     size += read
 
     if read == 0 {
       // The last line of a file needn't have an ending.
-      if wanted < 2 or size == 0 or @text[end - 1] == '\n' or found + 1 < count { return none }
+      if wanted < 2 or size <= skipped or @text[end - 1] == '\n' or found + 1 < count {
+        return none
+      }
+
       @text[end..end + 2].copy_from("\r\n")
       @starts[count] = Offset(end + 2)
-      return at + size
+      return base + size
     }
 
+    @text[front_margin..front_margin + skipped].fill(0)
     found = find_starts(@text, end, end + read, edit @starts[..count + 66], found)
     more = max(count - found, 0) * (size / (found + 1) + 1)
   }
 
-  at + @starts[count] - front_margin
+  base + @starts[count] - front_margin
 }
 
 // Notes a line's start after each newline in `text[from..to]`, until `starts` is nearly full.
@@ -63,9 +73,11 @@ simd fn find_starts(text: [u8], from: Size, to: Size, edit starts: [Offset], fou
     starts[count + 1] = Offset(at + 1 + masks.first_set_bit(newlines))
     newlines = masks.clear_first_set_bit(newlines)
     starts[count + 2] = Offset(at + 1 + masks.first_set_bit(newlines))
-    for extra in 3..here + 1 {
-      newlines = masks.clear_first_set_bit(newlines)
-      starts[count + extra] = Offset(at + 1 + masks.first_set_bit(newlines))
+    if here > 2 {
+      for extra in 3..here + 1 {
+        newlines = masks.clear_first_set_bit(newlines)
+        starts[count + extra] = Offset(at + 1 + masks.first_set_bit(newlines))
+      }
     }
 
     count += here

@@ -2,18 +2,23 @@ import ./forecast { Sky }
 
 fn weathers() -> Weathers { forecast.positions(["snow", "1", "fifteen bytes.."]) }
 
-// What the vector code makes of sixteen rows that all have this after their labels.
+// What the vector code makes of a block's rows that all have this after their labels.
 fn converted(format: Format, rest: Str) -> Sky? {
   text = concat(["County Road 12 part 3,", rest, "\nCounty Road 12 part 4,"])
   end = 22 + rest.size
-  var parts = Parts { sizes: [u32(rest.size + 1); width], are_labels_right: true }
-  var sky = SkyLanes {}
+  numbers = 22 + format.stamps[0].size
+  var parts = Parts { are_labels_right: true }, sky = SkyLanes {}, recent: Size = 0
   for k in 0..width {
-    parts.heads[16 * k..16 * k + 16].copy_from(text[22..38])
+    parts.heads[16 * k..16 * k + 16].copy_from(text[numbers - 8..numbers + 8])
+    parts.sizes[k] = u32.wrap(end + 1 - numbers)
     parts.tails[16 * k..16 * k + 16].copy_from(text[end - 16..end])
   }
 
-  if convert(parts, format.stamps[0], format.endings, edit sky) { sky.at(width - 1) } else { none }
+  if convert(parts, format.stamps[0], format.endings, edit recent, edit sky) {
+    sky.at(width - 1)
+  } else {
+    none
+  }
 }
 
 fn expect_same_as_singly(format: Format, rest: Str) {

@@ -128,7 +128,7 @@ simd fn ended_runs(hours: [ChoiceLanes]) -> List<u64> {
       ends[k] = if (differences != 0) | (length[k] == max_run_hours) { -1 } else { 0 }
     }
 
-    var lanes = u64(masks.bitmask_x16(k => ends[k] != 0))
+    var lanes = u64(masks.bitmask_x32(k => ends[k] != 0))
     while lanes != 0 {
       k = masks.first_set_bit(lanes)
       ended.push(pack(before, k, length[k], low[k], high[k]) | (u64(k) << 48))

@@ -44,6 +44,14 @@ pub type Roads {
   pub readonly are_names_bare: Bool,
   index: Index,
 }
+  tested claim are_end_to_end(@legs, @segments.size)
+
+// Whether each of `count` segments is in exactly one leg.
+spec fn are_end_to_end(legs: [Leg], count: Int) -> Bool {
+  (legs.last()?.to else 0) == count and every i, leg in legs {
+    leg.from == (if i == 0 { 0 } else { legs[i - 1].to }) and leg.from <= leg.to
+  }
+}
 
 pub fn Roads.find(self, name: [u8]) -> Size? { @index.find(@names, name) }
 

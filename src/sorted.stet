@@ -27,7 +27,7 @@ data Span { from: Size, to: Size }
 pub data Tuning {
   jobs_by_segment: Size = 64,
   jobs_by_hour: Size = 8,
-  tile_blocks: Size = 64,
+  tile_blocks: Size = 32,
   fewest_by_hour: Size = 256,
 }
 

@@ -1,4 +1,4 @@
-// Estimates the pavement's temperature and chooses treatments, for sixteen segments at a time.
+// Estimates the pavement's temperature and chooses treatments, for 32 segments at a time.
 //
 // Every lane is an i16, even for a treatment or a reason. A loop that mixes widths, or holds a
 // variant, isn't vectorized.
