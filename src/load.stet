@@ -1,6 +1,7 @@
 // The material that a segment needs for the whole storm.
 import ./county { County, Treatment }
-import ./schedule { PackedRun, Run }
+import ./menu { Item }
+import ./schedule { Run }
 import ./segments { Segment }
 
 const feet_per_mile = 5280
@@ -27,8 +28,14 @@ pub fn Load.plus(self, other: Load) -> Load {
   }
 }
 
-spec fn rate_sum(runs: [Run], treatment: Treatment) -> Int {
-  runs.sum(run => if run.treatment == treatment { run.hours * Int(run.rate) } else { 0 })
+spec fn rate_sum(items: [Item], runs: [Run], treatment: Treatment) -> Int {
+  runs.sum(run => {
+    if items.get(run.orders()) is some(item) and item.orders.treatment == treatment {
+      run.hours() * Int(item.orders.rate)
+    } else {
+      0
+    }
+  })
 }
 
 spec fn is_rounded_up(amount: Int, numerator: Int, denominator: Int) -> Bool {
@@ -36,31 +43,31 @@ spec fn is_rounded_up(amount: Int, numerator: Int, denominator: Int) -> Bool {
 }
 
 // Whether the load is enough for these runs, with less than a pound or a gallon over.
-pub spec fn Load.covers(self, county: County, segment: Segment, runs: [Run]) -> Bool {
+pub spec fn Load.covers(
+  self,
+  county: County,
+  segment: Segment,
+  items: [Item],
+  runs: [Run],
+) -> Bool {
   lane_feet = Int(segment.lanes) * segment.feet
-  is_rounded_up(@salt, rate_sum(runs, :salt) * lane_feet, 5280)
-    and is_rounded_up(@brine, rate_sum(runs, :brine) * lane_feet, 5280)
-    and is_rounded_up(@sand, rate_sum(runs, :sand) * lane_feet, 5280)
+  is_rounded_up(@salt, rate_sum(items, runs, :salt) * lane_feet, 5280)
+    and is_rounded_up(@brine, rate_sum(items, runs, :brine) * lane_feet, 5280)
+    and is_rounded_up(@sand, rate_sum(items, runs, :sand) * lane_feet, 5280)
     and is_rounded_up(@dissolved, @brine * county.brine_strength, 100)
 }
 
 // This is the only place where amounts are rounded, so every total above it is exact. They're
 // rounded up, so that a truck doesn't run out.
-pub inline fn needed(
-  county: County,
-  segment: Segment,
-  runs: [PackedRun],
-  is_cut_back: Bool,
-) -> Load {
-  tested claim result.covers(county, segment, runs.map(run => run.as_issued(county, is_cut_back)))
-  tested claim if is_cut_back { result.from_shed() == 0 }
+pub inline fn needed(county: County, segment: Segment, items: [Item], runs: [Run]) -> Load {
+  tested claim result.covers(county, segment, items, runs)
 
   var salt = 0, brine = 0, sand = 0
-  for packed in runs {
-    run = packed.as_issued(county, is_cut_back)
-    salt += spread(run, :salt)
-    brine += spread(run, :brine)
-    sand += spread(run, :sand)
+  for run in runs {
+    item = items[run.orders()]
+    salt += run.hours() * item.salt
+    brine += run.hours() * item.brine
+    sand += run.hours() * item.sand
   }
 
   lane_feet = Int(segment.lanes) * segment.feet
@@ -71,8 +78,4 @@ pub inline fn needed(
     dissolved: (gallons * county.brine_strength).ceil_div(100),
     sand: (sand * lane_feet).ceil_div(feet_per_mile),
   }
-}
-
-inline fn spread(run: Run, treatment: Treatment) -> Int {
-  Int(run.treatment == treatment) * run.hours * Int(run.rate)
 }

@@ -1,5 +1,6 @@
 import ./county { Band, Weather, any_temperature }
 import ./forecast { SkyLanes, width }
+import ./menu { Menu }
 import ./samples { road, sample_county }
 import ./schedule { Block }
 import ./units { Rate }
@@ -14,7 +15,8 @@ fn load_for(feet: u32, lanes: u8, passes: [(Treatment, Rate)]) -> Load {
 
   county = County { ..sample_county(), chart }
   segment = Segment { ..road, feet, lanes }
-  needed(county, segment, Block.of(county, [segment], skies).of_lane(0), false)
+  menu = Menu.of(county)
+  needed(county, segment, menu.items, Block.of(county, menu, [segment], skies).of_lane(0))
 }
 
 test "a load is the rates times the lane-miles" {

@@ -10,6 +10,6 @@ test "a number is written as the library writes it" (any_number: Int) {
 test "a snippet's padding is written over" {
   var out = Pen {}
   out.make_room(30)
-  for tenths in [Temperature(-2000), -5, 0, 2000] { out.put(temperature(tenths)) }
-  expect out.written() == "-200.0-0.50.0200.0".bytes
+  for word in ["one", "", "eight..."] { out.put(snippet<8>(word)) }
+  expect out.written() == "oneeight...".bytes
 }

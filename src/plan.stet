@@ -2,6 +2,7 @@
 import parallel
 import ./county { County }
 import ./load { Load }
+import ./menu { Item }
 import ./rationing { Rank, Stock }
 import ./schedule { Schedule }
 import ./segments { Leg, Roads }
@@ -13,9 +14,13 @@ pub inline fn Work.is_cut_back(self, segment: Size) -> Bool {
   rationing.is_cut_back(@roads.segments, @cutting_line, segment)
 }
 
+// What the segment gets, for each number in its runs.
+pub inline fn Work.items(self, segment: Size) -> [Item] {
+  @schedule.menu.as_issued(@is_cut_back(segment))
+}
+
 pub inline fn Work.load(self, segment: Size) -> Load {
-  runs = @schedule.of_segment(segment)
-  load.needed(@county, @roads.segments[segment], runs, @is_cut_back(segment))
+  load.needed(@county, @roads.segments[segment], @items(segment), @schedule.of_segment(segment))
 }
 
 // `stock` is the pounds of salt in the shed, and `wanted` is what it would take to cut nobody back.
@@ -50,7 +55,10 @@ pub fn make(take county: County, take roads: Roads, take schedule: Schedule, sto
   )
 
   needs = parallel.filled_by(roads.segments.size, s => {
-    Size(load.needed(county, roads.segments[s], schedule.of_segment(s), false).from_shed())
+    Size(
+      load.needed(county, roads.segments[s], schedule.menu.items, schedule.of_segment(s))
+        .from_shed()
+    )
   })
 
   cutting_line = rationing.cutting_line(roads.segments, needs, stock)

@@ -1,13 +1,13 @@
 // The printed route sheets, and the table of truck loads.
 import parallel
 import unicode
-import ./choice { Reason }
-import ./county { Treatment }
 import ./load { Load }
-import ./pen { Pen, Snippet, digits, snippet, temperature }
+import ./menu { Item, Menu, Orders }
+import ./pen { Pen, Snippet, place, snippet }
 import ./plan { Plan }
 import ./schedule { Run }
 import ./segments { Leg, Segment }
+import ./units { Degrees }
 
 // A piece has about this many lines, and a batch this many pieces.
 const piece_lines = 4096
@@ -42,22 +42,38 @@ fn print_batch<E>(batch: [Pen], print: nonblocking fn([u8]) fails E) {
   for piece in batch { print(piece.written()) }
 }
 
-// `legs` is in the order that they're printed, and `places` has the number of segments that are
-// printed before each. `clocks` has a column for each hour from the storm's start to its end.
-type Sheets { legs: List<Leg>, places: List<Size>, clocks: List<Snippet<16>> }
+// `legs` is in the order that they're printed, and `before` has the number of segments that are
+// printed before each.
+type Sheets { legs: List<Leg>, before: List<Size>, columns: Columns }
 
 fn Sheets.of(plan: Plan) -> Sheets {
-  var legs = plan.work.roads.legs, places: List<Size> = [0]
+  var legs = plan.work.roads.legs, before: List<Size> = [0]
   legs.sort_by_int(leg => leg.route)
-  for number, leg in legs { places.push(places[number] + leg.to - leg.from) }
+  for number, leg in legs { before.push(before[number] + leg.to - leg.from) }
 
   schedule = plan.work.schedule
-  hours = schedule.of_segment(0).sum(run => Int(run.unpack().hours))
-  Sheets { legs, places, clocks: clocks(schedule.first_hour, hours) }
+  hours = schedule.of_segment(0).sum(run => run.hours())
+  Sheets { legs, before, columns: Columns.of(schedule.menu, schedule.first_hour, hours) }
 }
 
-fn clocks(first_hour: Int, hours: Int) -> List<Snippet<16>> {
-  List.filled_by(hours + 1, step => snippet<16>("{clock(first_hour + step).pad_end(8)} "))
+// `clocks` has each hour from the storm's start to its end, and `orders` each item on the menu.
+type Columns { clocks: List<Snippet<16>>, orders: List<Snippet<40>> }
+
+fn Columns.of(menu: Menu, first_hour: Int, hours: Int) -> Columns {
+  Columns {
+    clocks: List.filled_by(
+      hours + 1,
+      step => snippet<16>(" {clock(first_hour + step).pad_end(8)}"),
+    ),
+    orders: menu.items.map(item => snippet<40>("{wording(item.orders)}\n")),
+  }
+}
+
+fn wording(orders: Orders) -> Text {
+  var out = Text(orders.treatment.label)
+  if orders.treatment.unit is some(unit) { out.add(" {orders.rate} {unit}") }
+  if orders.reason.note is some(note) { out.add(" ({note})") }
+  out
 }
 
 // Writes hour 25 as 01:00+1.
@@ -74,24 +90,23 @@ const longest_run_line = 100
 simd fn Sheets.piece(self, plan: Plan, from: Size, to: Size, take bytes: List<u8>) -> Pen {
   work = plan.work
   var out = Pen { bytes }
-  for number in @places.partition_point(place => place <= from) - 1..@legs.size {
-    (leg, place) = (@legs[number], @places[number])
-    if place >= to { break }
+  for number in @before.partition_point(count => count <= from) - 1..@legs.size {
+    (leg, start) = (@legs[number], @before[number])
+    if start >= to { break }
 
-    if place >= from and (number == 0 or @legs[number - 1].route != leg.route) {
+    if start >= from and (number == 0 or @legs[number - 1].route != leg.route) {
       route_heading(edit out, work.roads.routes[leg.route], plan.route_loads[leg.route])
     }
 
-    for s in leg.from + max(from - place, 0)..min(leg.to, leg.from + to - place) {
+    for s in leg.from + max(from - start, 0)..min(leg.to, leg.from + to - start) {
       runs = work.schedule.of_segment(s)
-      is_cut_back = work.is_cut_back(s)
       out.make_room(work.roads.names.longest + longest_heading + runs.size * longest_run_line)
       out.at += work.roads.names.write(s, edit out.bytes[out.at..])
       heading(edit out, work.roads.segments[s], work.load(s))
-      run_lines(edit out, @clocks, runs.size, i => runs[i].as_issued(work.county, is_cut_back))
+      run_lines(edit out, @columns, work.items(s), runs)
     }
 
-    if @places[number + 1] <= to and @legs.get(number + 1)?.route != leg.route {
+    if @before[number + 1] <= to and @legs.get(number + 1)?.route != leg.route {
       out.make_room(1)
       out.add("\n")
     }
@@ -114,7 +129,7 @@ inline fn heading(edit out: Pen, segment: Segment, load: Load) {
   out.add(" (")
   out.add_with_commas(segment.feet)
   out.add(" ft, ")
-  out.put(digits(segment.lanes))
+  out.add_with_commas(segment.lanes)
   if segment.lanes == 1 { out.add(" lane") } else { out.add(" lanes") }
   if segment.is_bridge { out.add(", bridge") }
   if segment.is_streamside { out.add(", stream") }
@@ -139,66 +154,36 @@ inline fn amount(edit out: Pen, number: Int, material: Str) {
 }
 
 // Writes a line for each stretch of hours with the same orders.
-inline fn run_lines(edit out: Pen, clocks: [Snippet<16>], count: Size, run_at: fn(Size) -> Run) {
-  first = run_at(0)
-  var orders = first, low = first.low, high = first.high, from = 0, until = Int(first.hours)
-  for i in 1..count {
-    run = run_at(i)
-    if run.treatment == orders.treatment
-        and run.rate == orders.rate
-        and run.reason == orders.reason {
-      (low, high) = (min(low, run.low), max(high, run.high))
-    } else {
-      run_line(edit out, clocks[from], clocks[until], Run { ..orders, low, high })
-      (orders, low, high, from) = (run, run.low, run.high, until)
+inline fn run_lines(edit out: Pen, columns: Columns, items: [Item], runs: [Run]) {
+  var from = 0, i = 0
+  while i < runs.size {
+    orders = items[runs[i].orders()].number
+    var low = runs[i].low(), high = runs[i].high(), until = from + runs[i].hours()
+    i += 1
+    while i < runs.size and items[runs[i].orders()].number == orders {
+      (low, high) = (min(low, runs[i].low()), max(high, runs[i].high()))
+      until += runs[i].hours()
+      i += 1
     }
 
-    until += run.hours
-  }
-
-  run_line(edit out, clocks[from], clocks[until], Run { ..orders, low, high })
-}
-
-const range_width = 15
-
-// This has no branches, since the processor couldn't predict them. It writes the parts that a line
-// may not have anyway, and then moves back over them.
-inline fn run_line(edit out: Pen, from: Snippet<16>, until: Snippet<16>, run: Run) {
-  out.add("  ")
-  out.put(from)
-  out.put(until)
-
-  column = out.at
-  out.put(temperature(run.low))
-  out.add(" to ")
-  out.put(temperature(run.high))
-  out.at -= Int(run.low == run.high) * (" to ".size + temperature(run.high).size)
-  out.put(padding)
-  out.at = max(out.at, column + range_width) + 1
-
-  wording = wordings[Int(run.treatment) * Reason.all.size + Int(run.reason)]
-  out.put(wording.before_rate)
-  out.put(digits(run.rate))
-  out.at -= Int(not wording.has_rate) * digits(run.rate).size
-  out.put(wording.after_rate)
-}
-
-const padding = snippet<16>("")
-
-data Wording { before_rate: Snippet<8>, has_rate: Bool, after_rate: Snippet<32> }
-
-const wordings: List<Wording> =
-  Treatment.all.flat_map(treatment => Reason.all.map(reason => wording_for(treatment, reason)))
-
-fn wording_for(treatment: Treatment, reason: Reason) -> Wording {
-  note = if reason.note is some(text) { " ({text})" } else { "" }
-  (space, unit) = if treatment.unit is some(name) { (" ", " {name}") } else { ("", "") }
-  Wording {
-    before_rate: snippet<8>("{treatment.label}{space}"),
-    has_rate: treatment.unit is not none,
-    after_rate: snippet<32>("{unit}{note}\n"),
+    edit line = out.bytes[out.at..out.at + pen.overrun]
+    line[0] = ' '
+    from_end = place(edit line, 1, columns.clocks[from])
+    until_end = place(edit line, from_end, columns.clocks[until])
+    low_end = place(edit line, until_end, lows[low + 2000])
+    high_end = place(edit line, low_end, highs[Int(low != high) * (high + 2001)])
+    out.at += place(edit line, max(high_end, until_end + 16) + 1, columns.orders[orders])
+    from = until
   }
 }
+
+// The two halves of a range of temperatures, from -200.0 up. `highs` starts with an empty one, and
+// its padding fills the column.
+const lows: List<Snippet<8>> = List.filled_by(4001, n => snippet<8>(" {Degrees.units(n - 2000)}"))
+
+const highs: List<Snippet<16>> = List.filled_by(4002, n => {
+  snippet<16>(if n == 0 { "" } else { " to {Degrees.units(n - 2001)}" })
+})
 
 pub fn truck_loads(plan: Plan) -> Text {
   var rows: List<List<Text>> = [

@@ -1,9 +1,11 @@
 import random
-import ./forecast
+import ./county { County, Weather }
+import ./forecast { SkyLanes, width }
 import ./model
-import ./samples
-import ./schedule { Schedule }
+import ./samples { frost, snow }
+import ./schedule { Block, Schedule }
 import ./storms
+import ./units { Reading }
 
 test clock {
   0  => "00:00"
@@ -27,29 +29,42 @@ test amounts_text {
   Load { salt: 1200, brine: 5, sand: 7 } => "1,200 lb salt, 5 gal brine, 7 lb sand"
 }
 
-test "a line covers the hours with the same treatment, rate and reason" {
-  salt = Run { hours: 1, low: 4, high: 4, treatment: :salt, rate: 120, reason: :chart }
-  runs: List<Run> = [
-    salt,
-    Run { ..salt, low: -5, high: -5 },
-    Run { ..salt, reason: :streamside },
-    Run { ..salt, rate: 90, reason: :streamside },
-    Run { ..salt, treatment: :plow, rate: 0 },
-  ]
-
-  lines = written((edit out) => {
-    out.add("a")
-    heading(edit out, samples.road, Load { salt: 450 })
-    run_lines(edit out, clocks(22, 5), runs.size, i => runs[i])
+// The lines for a streamside segment, in a storm with these temperatures and weathers.
+fn lines_for(hours: [(Reading, Weather)], is_cut_back: Bool) -> List<Text> {
+  county = County { ..samples.sample_county(), salt_cutoff: -500 }
+  menu = Menu.of(county)
+  skies = hours.map(((air, weather)) => SkyLanes { air: [air; width], weather: [weather; width] })
+  block = Block.of(county, menu, [Segment { ..samples.road, is_streamside: true }], skies)
+  text = written((edit out) => {
+    run_lines(
+      edit out,
+      Columns.of(menu, 22, hours.size),
+      menu.as_issued(is_cut_back),
+      block.of_lane(0),
+    )
   })
 
-  expect lines.lines() == [
-    "a (5,280 ft, 1 lane): 450 lb salt",
-    "  22:00    00:00+1  -0.5 to 0.4     salt 120 lb",
-    "  00:00+1  01:00+1  0.4             salt 120 lb (streamside limit)",
-    "  01:00+1  02:00+1  0.4             salt 90 lb (streamside limit)",
-    "  02:00+1  03:00+1  0.4             plow",
+  text.lines().map(line => Text(line))
+}
+
+test "a line covers the hours with the same treatment, rate and reason" {
+  hours: List<(Reading, Weather)> = [(4, snow), (-14, snow), (505, snow), (250, frost), (390, snow)]
+  expect lines_for(hours, false) == [
+    "  22:00    00:00+1  -0.5 to 0.4     salt 120 lb (streamside limit)",
+    "  00:00+1  01:00+1  25.0            salt 120 lb",
+    "  01:00+1  02:00+1  25.0            brine 52 gal (streamside limit)",
+    "  02:00+1  03:00+1  32.0            plow",
   ]
+
+  expect lines_for(hours, true) == [
+    "  22:00    02:00+1  -0.5 to 25.0    sand 500 lb (shed is short)",
+    "  02:00+1  03:00+1  32.0            plow",
+  ]
+}
+
+test "a heading has the segment's size and its load" {
+  expect written((edit out) => heading(edit out, samples.road, Load { salt: 450 }))
+    == " (5,280 ft, 1 lane): 450 lb salt\n"
 }
 
 test "the sheets are the same, however they're cut into pieces" (seed: u32, lines: u8) {

@@ -6,6 +6,7 @@ import ./cells { Cells }
 import ./county { County }
 import ./forecast { Hour, SkyLanes, Weathers, width }
 import ./lines { Lines }
+import ./menu { Menu }
 import ./rows { Format, Labels }
 import ./schedule { Block, Schedule }
 import ./segments { Roads }
@@ -50,6 +51,7 @@ pub fn scan(input: Source, county: County, roads: Roads, tuning: Tuning = Tuning
   _ = input.read_at(start - 2, edit ending)
   format = Format.new(weathers, shape.first_hour, shape.hours, ending[0] == '\r')
 
+  menu = Menu.of(county)
   block_count = shape.segments.ceil_div(width)
   per_job = if shape.is_by_hour {
     max(block_count.ceil_div(tuning.jobs_by_hour), tuning.tile_blocks)
@@ -60,9 +62,9 @@ pub fn scan(input: Source, county: County, roads: Roads, tuning: Tuning = Tuning
   shares = cores.map(List.filled_by(block_count.ceil_div(per_job), job => job * per_job), from => {
     to = min(from + per_job, block_count)
     share = if shape.is_by_hour {
-      by_hour(finder, shape, format, county, from, to, tuning.tile_blocks)
+      by_hour(finder, shape, format, county, menu, from, to, tuning.tile_blocks)
     } else {
-      by_segment(finder, shape, format, county, from, to)
+      by_segment(finder, shape, format, county, menu, from, to)
     }
 
     share else fail Unsorted {}
@@ -75,7 +77,7 @@ pub fn scan(input: Source, county: County, roads: Roads, tuning: Tuning = Tuning
   var blocks = List<Block>()
   blocks.reserve_exact(block_count)
   for share in take shares { blocks.append(take share.blocks) }
-  Schedule { first_hour: shape.first_hour, blocks }
+  Schedule { menu, first_hour: shape.first_hour, blocks }
 }
 
 // Whether the jobs read each byte once, so that no row was passed over.
@@ -97,6 +99,7 @@ fn by_segment(
   shape: Shape,
   format: Format,
   county: County,
+  menu: Menu,
   from: Size,
   to: Size,
 ) -> Share? {
@@ -114,7 +117,7 @@ fn by_segment(
     }
 
     if not format.read_by_segment(lines, roads.names, labels, edit skies) { return none }
-    blocks.push(Block.of(county, roads.segments.chunk_up_to(block, width), skies))
+    blocks.push(Block.of(county, menu, roads.segments.chunk_up_to(block, width), skies))
   }
 
   Share { blocks, spans: [cursor.span] }
@@ -126,6 +129,7 @@ fn by_hour(
   shape: Shape,
   format: Format,
   county: County,
+  menu: Menu,
   from: Size,
   to: Size,
   tile_blocks: Size,
@@ -150,7 +154,7 @@ fn by_hour(
 
     for i in 0..labels.size {
       segments = roads.segments.chunk_up_to(first + i, width)
-      blocks.push(Block.of(county, segments, skies.chunk(i, shape.hours)))
+      blocks.push(Block.of(county, menu, segments, skies.chunk(i, shape.hours)))
     }
   }
 

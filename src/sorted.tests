@@ -15,9 +15,7 @@ fn read_in_full(text: Str, county: County, roads: Roads) -> Schedule {
 // A block's spare lanes may differ.
 fn expect_same(a: Schedule, b: Schedule, roads: Roads) {
   expect a.first_hour == b.first_hour
-  for s in 0..roads.segments.size {
-    expect a.of_segment(s).map(run => run.unpack()) == b.of_segment(s).map(run => run.unpack())
-  }
+  for s in 0..roads.segments.size { expect a.of_segment(s) == b.of_segment(s) }
 }
 
 test "it reads any sorted forecast itself, on any number of cores" (seed: u32, jobs: u8) {
