@@ -1,35 +1,40 @@
 // A cursor over CSV rows that have no quotes or padding.
+import masks
 
-pub data Cells { rest: [u8] }
+// `commas` has a bit for each comma that's been seen so far in `rest`. One look usually finds all
+// of a row's, so that a cell needn't wait for a search of the one before.
+pub type Cells { rest: [u8], commas: u64 = 0 }
+
+pub inline fn Cells.new(rows: [u8]) -> Cells { Cells { rest: rows } }
+
+pub inline fn Cells.is_at_end(self) -> Bool { @rest.is_empty() }
 
 // Returns the bytes before the next comma, even if that's on a later line.
 pub inline fn Cells.next(edit self) -> [u8]? {
-  (cell, after) = @rest.cut(',')
-  @rest = try after
-  cell
+  text = @rest
+  if @commas == 0 { @commas = first_64(text, ',') }
+
+  end = if @commas == 0 { try text.find(',') } else { @commas.trailing_zeros() }
+  @commas = if end < 63 { @commas >> (end + 1) } else { 0 }
+  @rest = text[end + 1..]
+  text[..end]
 }
 
-// Reads a cell of up to 18 digits, and the comma after it.
-pub inline fn Cells.number(edit self) -> Int? {
-  var number = 0
-  for at, byte in @rest.first_items(19) {
-    if byte == ',' and at > 0 {
-      @rest = @rest[at + 1..]
-      return number
-    }
-
-    if at == 18 { break }
-    number = 10 * number + try byte.to_digit(10)
-  }
-
-  none
-}
+pub inline fn Cells.number(edit self) -> Int? { (try @next()).parse_digits(10) }
 
 // Returns the rest of the line, without its LF or CR LF.
 pub inline fn Cells.last(edit self) -> [u8] {
-  (line, after) = @rest.cut('\n')
-  @rest = after else @rest[@rest.size..]
-  if after is none { line } else { line.strip_suffix("\r") else line }
+  text = @rest
+  newlines = first_64(text, '\n')
+  end = if newlines == 0 { text.find_or_end('\n') } else { newlines.trailing_zeros() }
+  @commas = 0
+  @rest = text[min(end + 1, text.size)..]
+  if end == text.size { text } else { text[..end].strip_suffix("\r") else text[..end] }
+}
+
+// Marks where `byte` is in the first 64 bytes of `text`, if it has that many.
+inline fn first_64(text: [u8], byte: u8) -> u64 {
+  if text.size < 64 { 0 } else { masks.bitmask_x64(k => text[k] == byte) }
 }
 
 const needs_quotes = ascii_set(",\"\r\n")

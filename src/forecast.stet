@@ -110,13 +110,19 @@ fn scan_entries(
   if not can_scan(roads, weathers) { return none }
 
   start = try input.after_header(header)
-  input.scan_lines(start, piece_bytes, lines => scan_rows(lines, roads, weathers))
+  input.scan_lines(
+    start,
+    piece_bytes,
+    List<List<Entry>>(),
+    lines => scan_rows(lines, roads, weathers),
+    (edit pieces, take entries) => pieces.push(entries),
+  )
 }
 
-fn scan_rows(lines: [u8], roads: Roads, weathers: Weathers) -> List<Entry>? {
-  var cells = Cells { rest: lines }, entries = List<Entry>(), segment: Size = 0
+simd fn scan_rows(lines: [u8], roads: Roads, weathers: Weathers) -> List<Entry>? {
+  var cells = Cells.new(lines), entries = List<Entry>(), segment: Size = 0
   entries.reserve_exact(lines.count(byte => byte == '\n') + 1)
-  while not cells.rest.is_empty() {
+  while not cells.is_at_end() {
     row = try scan_row(edit cells, weathers)
 
     // A row is often for the same segment as the one above.

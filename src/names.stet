@@ -1,4 +1,5 @@
 // The segments' names, and an index to find a segment by its name.
+import parallel
 
 // Neighbors' names usually differ only at the end. So a name is kept as the first `keep` bytes of
 // a stem, which is an earlier name in full, and then a tail. If `keep` is 0, it's the whole stem.
@@ -36,21 +37,17 @@ pub inline fn Names.push(edit self, name: [u8]) {
   @stem_starts.push(@stems.size)
 }
 
-pub fn Names.joined(parts: [Names]) -> Names {
-  var names = Names {}
-  names.spellings.reserve_exact(parts.sum(part => Int(part.size())))
-  for part in parts {
-    (stems, bytes) = (u32(names.stem_starts.size - 1), names.stems.size)
-    for spelling in part.spellings {
-      names.spellings.push(Spelling { ..spelling, stem: stems + spelling.stem })
-    }
+pub fn Names.reserve(edit self, more: Size) { @spellings.reserve_exact(more) }
 
-    for start in part.stem_starts[1..] { names.stem_starts.push(bytes + start) }
-    names.stems.extend(part.stems)
-    names.longest = max(names.longest, part.longest)
+pub fn Names.extend(edit self, more: Names) {
+  (stems, bytes) = (u32(@stem_starts.size - 1), @stems.size)
+  for spelling in more.spellings {
+    @spellings.push(Spelling { ..spelling, stem: stems + spelling.stem })
   }
 
-  names
+  for start in more.stem_starts[1..] { @stem_starts.push(bytes + start) }
+  @stems.extend(more.stems)
+  @longest = max(@longest, more.longest)
 }
 
 // Writes a name at the start of `out`, and returns its size.
@@ -81,37 +78,64 @@ pub inline fn Names.is_named(self, number: Int, name: [u8]) -> Bool {
   name.strip_prefix(stem[..spelling.keep]) is some(tail) and tail == spelling.tail[..]
 }
 
+// The names are divided by their hashes among several tables, so that cores can fill them at once.
+pub type Index { tables: List<Table> }
+
+const table_count = 4
+
 // A hash table, in which 0 is an empty slot. Any other has a name's number plus 1 in its low
 // `number_bits`, and part of the name's hash above that, so that few names have to be compared.
-pub type Index { slots: List<u32>, number_bits: Int where 0 <= it <= 32 }
+type Table { slots: List<u32>, number_bits: Int where 0 <= it <= 32 }
 
-// Returns none if a name is repeated.
-pub fn Index.of(names: Names) -> Index? {
-  var hashes = List.filled(names.size(), u32(0))
-  hashes.parallel_chunks(1 << 14, (first, edit chunk) => {
-    var name = List.filled(names.longest, u8(0))
-    for i, edit slot in chunk { slot = hash(name[..names.write(first + i, edit name)]) }
-  })
+data Repeated {}
 
-  slots = List.filled(names.size() * 3 / 2 + 1, u32(0))
-  var index = Index { slots, number_bits: u32(names.size()).bit_width() }
-  for number, code in hashes {
-    (at, found) = index.probe(code, other => names.text(other) == names.text(number))
-    if found is not none { return none }
-    index.slots[at] = index.tag(code) | u32(number + 1)
+// `hashes` has each name's `hash`. Returns none if a name is repeated.
+pub fn Index.of(names: Names, hashes: [u32]) -> Index? {
+  tables = parallel.filled_by(
+    table_count,
+    number => Table.of(names, hashes, number),
+  ) catch Repeated(_) {
+    return none
   }
 
-  index
+  Index { tables }
 }
 
 pub fn Index.find(self, names: Names, name: [u8]) -> Size? {
-  @probe(hash(name), number => names.is_named(number, name)).1
+  code = hash(name)
+  @tables[code % table_count].probe(code, number => names.is_named(number, name)).1
 }
 
-inline fn Index.tag(self, code: u32) -> u32 { u32.wrap(u64(code) << @number_bits) }
+simd fn Table.of(names: Names, hashes: [u32], table_number: Int) -> Table {
+  count = hashes.count(code => code % table_count == table_number)
+  var table = Table {
+    slots: List.filled(count * 3 / 2 + 1, 0),
+    number_bits: u32(hashes.size).bit_width(),
+  }
+
+  // Picking out a batch first saves a branch that can't be predicted.
+  var picked = [0; 256]
+  for first in 0..hashes.size by picked.size {
+    var size = 0
+    for number in first..min(first + picked.size, hashes.size) {
+      picked[size] = number
+      size += Int(hashes[number] % table_count == table_number)
+    }
+
+    for number in picked[..size] {
+      (at, found) = table.probe(hashes[number], other => names.text(other) == names.text(number))
+      if found is not none { fail Repeated {} }
+      table.slots[at] = table.tag(hashes[number]) | u32(number + 1)
+    }
+  }
+
+  table
+}
+
+inline fn Table.tag(self, code: u32) -> u32 { u32.wrap(u64(code / table_count) << @number_bits) }
 
 // Returns the slot where the search ends, and the number that's in it.
-inline fn Index.probe(self, code: u32, is_wanted: fn(Size) -> Bool) -> (Size, Size?) {
+inline fn Table.probe(self, code: u32, is_wanted: fn(Size) -> Bool) -> (Size, Size?) {
   var at = Int((u64(code) << 32).mul_high(u64(@slots.size)))
   while @slots[at] != 0 {
     number = Int(@slots[at] ^ @tag(code)) - 1
@@ -122,7 +146,7 @@ inline fn Index.probe(self, code: u32, is_wanted: fn(Size) -> Bool) -> (Size, Si
   (at, none)
 }
 
-inline fn hash(name: [u8]) -> u32 {
+pub inline fn hash(name: [u8]) -> u32 {
   var state = u64(name.size), at: Size = 0
   while at + 8 < name.size {
     state = mix(state ^ name.load_le64(at))

@@ -6,10 +6,11 @@ fn names_of(texts: [Text]) -> Names {
 
 fn expect_kept(texts: [Text], cut: Size) {
   split = min(cut, texts.size)
-  names = Names.joined([names_of(texts[..split]), names_of(texts[split..])])
+  var names = names_of(texts[..split])
+  names.extend(names_of(texts[split..]))
   expect List.filled_by(names.size(), number => names.text(number)) == texts
 
-  index = Index.of(names)
+  index = Index.of(names, texts.map(text => hash(text)))
   expect (index is none) == (Set.of(texts).size < texts.size)
   if index is some(found) {
     for number, text in texts {

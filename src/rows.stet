@@ -342,7 +342,7 @@ fn Format.read_singly(
   edit skies: SkyLanes,
 ) -> Bool {
   for k in 0..labels.count {
-    var cells = Cells { rest: lines.line(first + k * stride) }
+    var cells = Cells.new(lines.line(first + k * stride))
     row = forecast.scan_row(edit cells, @weathers) else return false
     if row.hour != stamp.hour or not names.is_named(labels.first_segment + k, row.segment) {
       return false

@@ -24,7 +24,7 @@ fn converted(format: Format, rest: Str) -> Sky? {
 fn expect_same_as_singly(format: Format, rest: Str) {
   sky = converted(format, rest) else return
   line = "a,{rest}"
-  var cells = Cells { rest: line.bytes }
+  var cells = Cells.new(line.bytes)
   row = forecast.scan_row(edit cells, format.weathers) else panic("it accepted {rest}")
   expect (row.hour, row.sky) == (format.stamps[0].hour, sky)
 }

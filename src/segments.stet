@@ -59,6 +59,7 @@ pub fn Roads.find(self, name: [u8]) -> Size? { @index.find(@names, name) }
 type Part {
   segments: List<Segment> = [],
   names: Names = Names.new(),
+  hashes: List<u32> = [],
   legs: List<(Text, Size)> = [],
 }
 
@@ -70,32 +71,36 @@ inline fn Part.is_on(self, route: [u8]) -> Bool {
 inline fn Part.push(edit self, name: [u8], segment: Segment) {
   @segments.push(segment)
   @names.push(name)
+  @hashes.push(names.hash(name))
   @legs[@legs.size - 1].1 += 1
 }
 
-// Returns none if a name is repeated.
-fn Roads.of(take parts: List<Part>, are_names_bare: Bool) -> Roads? {
-  var segments = List<Segment>(), names = List<Names>(), legs = List<Leg>()
-  var routes = Map<Text, Size>()
-  segments.reserve_exact(parts.sum(part => Int(part.segments.size)))
-  for part in take parts {
-    for (name, count) in part.legs {
-      route = routes.get_or_insert(name, routes.size)
-      from = legs.last()?.to else 0
-      if edit legs.last() is some(leg) and leg.route == route {
-        leg.to += count
-      } else {
-        legs.push(Leg { route, from, to: from + count })
-      }
-    }
+fn Part.reserve(edit self, more: Size) {
+  @segments.reserve_exact(more)
+  @names.reserve(more)
+  @hashes.reserve_exact(more)
+}
 
-    segments.extend(part.segments)
-    names.push(take part.names)
+fn Part.append(edit self, take more: Part) {
+  @segments.extend(more.segments)
+  @names.extend(more.names)
+  @hashes.extend(more.hashes)
+  @legs.append(take more.legs)
+}
+
+// Returns none if a name is repeated.
+fn Roads.of(take rows: Part, are_names_bare: Bool) -> Roads? {
+  require rows.legs.sum(leg => Int(leg.1)) == rows.segments.size
+
+  var routes = Map<Text, Size>(), legs = List<Leg>()
+  for (name, count) in rows.legs {
+    from = legs.last()?.to else 0
+    legs.push(Leg { route: routes.get_or_insert(name, routes.size), from, to: from + count })
   }
 
-  joined = Names.joined(names)
-  index = try Index.of(joined)
-  Roads { segments, names: joined, routes: routes.keys(), legs, are_names_bare, index }
+  Part { segments, names, hashes, .. } = take rows
+  index = try Index.of(names, hashes)
+  Roads { segments, names, routes: routes.keys(), legs, are_names_bare, index }
 }
 
 data WrittenRow {
@@ -143,21 +148,29 @@ pub fn read(text: Str) -> Roads {
   }
 
   if seen.is_empty() { fail SegmentsError.empty }
-  Roads.of([part], seen.all(name => is_bare(name))) else panic("no name is repeated")
+  Roads.of(part, seen.all(name => is_bare(name))) else panic("no name is repeated")
 }
 
 const header = "segment,route,feet,lanes,traffic,shade,bridge,stream"
 
 // A quicker `read`, which works on all cores. It returns none unless the columns are in the usual
 // order, and the file is valid and has no quotes or padding.
-pub fn scan(input: Source, piece_bytes: Size = 1 << 18) -> Roads? {
-  parts = try input.scan_lines(try input.after_header(header), piece_bytes, scan_rows)
-  if parts.is_empty() { none } else { Roads.of(parts, true) }
+pub fn scan(input: Source, piece_bytes: Size = 1 << 16) -> Roads? {
+  start = try input.after_header(header)
+  pieces = input.size() / piece_bytes + 1
+  rows = try input.scan_lines(start, piece_bytes, Part {}, scan_rows, (edit all, take part) => {
+    // Judging by the first piece, this is all the room that they'll need.
+    if all.segments.is_empty() { all.reserve(part.segments.size * pieces) }
+    all.append(part)
+  })
+
+  if rows.segments.is_empty() { none } else { Roads.of(rows, true) }
 }
 
-fn scan_rows(lines: [u8]) -> Part? {
-  var row = Cells { rest: lines }, part = Part {}
-  while not row.rest.is_empty() {
+simd fn scan_rows(lines: [u8]) -> Part? {
+  var row = Cells.new(lines), part = Part {}
+  part.reserve(lines.count(byte => byte == '\n') + 1)
+  while not row.is_at_end() {
     name = try row.next()
     route = try row.next()
     feet = try Feet.of(try row.number())

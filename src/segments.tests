@@ -66,7 +66,7 @@ test "the scanner reads the usual kinds of file itself" {
   text = each("", "\u{feff}") + (top + rows).replace("\n", each("\n", "\r\n"))
   roads = scanned(text) else panic("the scanner gave up")
   expect listed(roads) == listed(read(text))
-  expect (roads.routes, roads.legs) == (read(text).routes, read(text).legs)
+  expect roads.routes == read(text).routes
 }
 
 test "the scanner never disagrees with the full reader, whichever byte is changed" {

@@ -218,7 +218,7 @@ fn Finder.last_row(self, start: Size) -> Landmark? {
 }
 
 fn Finder.landmark(self, at: Size, text: [u8]) -> Landmark? {
-  var cells = Cells { rest: text }
+  var cells = Cells.new(text)
   row = try forecast.scan_row(edit cells, @weathers)
   Landmark { at, segment: try @roads.find(row.segment), hour: row.hour }
 }

@@ -56,20 +56,26 @@ pub fn Source.after_header(self, header: Str) -> Size? {
 
 data Unusual {}
 
-// Calls `f` with the lines from `start` on, about `piece_bytes` at a time and on all cores. If it
-// returns none for any piece, this stops early and returns none too.
-pub fn Source.scan_lines<R: Copy + Owned>(
+// Calls `scan` with the lines from `start` on, about `piece_bytes` at a time and on all cores, and
+// adds its results to `total` in order. If it returns none, this stops early and returns none too.
+pub fn Source.scan_lines<R: Copy + Owned, S: Owned>(
   self,
   start: Size,
   piece_bytes: Size,
-  f: concurrent fn([u8]) -> R?,
-) -> List<R>? {
+  take total: S,
+  scan: concurrent fn([u8]) -> R?,
+  add: concurrent fn(edit S, take R),
+) -> S? {
   require start > 0, piece_bytes > 0
 
   count = max(@size() - start, 0).ceil_div(piece_bytes)
-  cores.map(List.filled_by(count, k => start + k * piece_bytes), from => {
-    @with_lines(from, from + piece_bytes, lines => f(lines)) else fail Unusual {}
-  }) catch Unusual(_) {
+  cores.fold(
+    List.filled_by(count, k => start + k * piece_bytes),
+    :in_order,
+    total,
+    from => @with_lines(from, from + piece_bytes, lines => scan(lines)) else fail Unusual {},
+    (edit sum, take piece) => add(edit sum, piece),
+  ) catch Unusual(_) {
     return none
   }
 }

@@ -8,9 +8,13 @@ test "the rows start after the header, however it ends" {
 
 test "each line is in exactly one piece, wherever the pieces are cut" {
   rows = "one\n\ntwo\r\n{"long".repeat(200)}\n3\nlast{each("", "\n")}"
-  pieces = source_of("h\n{rows}")
-      .scan_lines(2, each(1, 2, 3, 4, 5, 300, 9999), lines => some(lines.list()))
-    else []
+  pieces = source_of("h\n{rows}").scan_lines(
+    2,
+    each(1, 2, 3, 4, 5, 300, 9999),
+    List<List<u8>>(),
+    lines => some(lines.list()),
+    (edit all, take piece) => all.push(piece),
+  ) else []
   expect pieces.flatten() == rows.bytes
   expect pieces.all(piece => piece.is_empty() or piece.ends_with("\n") or piece.ends_with("last"))
 }
