@@ -3,8 +3,12 @@ import ./county { County, Treatment }
 import ./menu { Item }
 import ./schedule { Run }
 import ./segments { Segment }
+import ./units { max_rate }
 
 const feet_per_mile = 5280
+
+// A segment's rates, added up over a storm's hours.
+type RateSum = Int where 0 <= it <= 65_536 * max_rate
 
 // Brine is in gallons, and the rest are in pounds. `dissolved` is the salt that's in the brine.
 pub data Load { salt: Int = 0, brine: Int = 0, dissolved: Int = 0, sand: Int = 0 }
@@ -71,11 +75,11 @@ pub inline fn needed(county: County, segment: Segment, items: [Item], runs: [Run
   }
 
   lane_feet = Int(segment.lanes) * segment.feet
-  gallons = (brine * lane_feet).ceil_div(feet_per_mile)
+  gallons = (RateSum(brine) * lane_feet).ceil_div(feet_per_mile)
   Load {
-    salt: (salt * lane_feet).ceil_div(feet_per_mile),
+    salt: (RateSum(salt) * lane_feet).ceil_div(feet_per_mile),
     brine: gallons,
     dissolved: (gallons * county.brine_strength).ceil_div(100),
-    sand: (sand * lane_feet).ceil_div(feet_per_mile),
+    sand: (RateSum(sand) * lane_feet).ceil_div(feet_per_mile),
   }
 }

@@ -11,7 +11,7 @@ import ./segments { Segment }
 import ./units { Temperature }
 import ./vector { ChoiceLanes }
 
-// A longer stretch with the same orders is kept as several runs.
+// Every run ends at a multiple of this many hours into the storm, even if its orders go on.
 const max_run_hours = 256
 
 // Some hours with the same orders, in 48 bits. From the lowest, it has 12 each for its low and its
@@ -19,9 +19,15 @@ const max_run_hours = 256
 pub type Run { bytes: [u8; 6] }
 
 const coldest = -2000
+const warmest = 2000
 
-inline fn pack(low: Temperature, high: Temperature, hours: i16, orders: u16) -> u64 {
-  u64(low - coldest) | (u64(high - coldest) << 12) | (u64(hours - 1) << 24) | (u64(orders) << 32)
+inline fn pack(low: Temperature, high: Temperature, hours: Int, orders: u16) -> Run {
+  require 1 <= hours <= max_run_hours
+
+  var bytes = [u8(0); 6]
+  bytes.store_le32(0, u32(low - coldest) | (u32(high - coldest) << 12) | (u32(hours - 1) << 24))
+  bytes.store_le16(4, orders)
+  Run { bytes }
 }
 
 // The pavement's coldest and warmest in those hours.
@@ -72,64 +78,65 @@ pub fn Block.of(county: County, menu: Menu, segments: [Segment], skies: [SkyLane
     }
   }
 
-  in_lanes(ended_runs(menu, vector.choose_block(county, segments, skies)))
+  runs_of(menu, vector.choose_block(county, segments, skies))
 }
 
-// Returns the runs in the order that they end, each packed, with its lane above its 48 bits.
-simd fn ended_runs(menu: Menu, hours: [ChoiceLanes]) -> List<u64> {
-  var ended = List<u64>()
-  first = hours.first() else return ended
-  ended.reserve(16 * width)
+// Has 1 in each lane whose run ends just before `hour`.
+inline fn run_ends(hours: [ChoiceLanes], hour: Size) -> [i16; width] {
+  if hour == hours.size or hour % max_run_hours == 0 { return [1; width] }
 
-  var low = first.pavement, high = first.pavement, length = [i16(1); width]
-  for hour in 1..hours.size {
-    before = hours[hour - 1]
-    now = hours[hour]
-    var ends = [i16(0); width]
-    for k in 0..width {
-      differences = (now.treatment[k] ^ before.treatment[k])
-        | (now.rate[k] ^ before.rate[k])
-        | (now.reason[k] ^ before.reason[k])
-      ends[k] = if (differences != 0) | (length[k] == max_run_hours) { -1 } else { 0 }
+  before = hours[hour - 1]
+  now = hours[hour]
+  var ends = [i16(0); width]
+  for k in 0..width {
+    differences = (now.treatment[k] ^ before.treatment[k])
+      | (now.rate[k] ^ before.rate[k])
+      | (now.reason[k] ^ before.reason[k])
+    ends[k] = if differences != 0 { 1 } else { 0 }
+  }
+
+  ends
+}
+
+// Counts each lane's runs first, so that each can be put in its place as it ends.
+simd fn runs_of(menu: Menu, hours: [ChoiceLanes]) -> Block {
+  var starts = [u32(0); width + 1]
+  for first in 0..hours.size by max_run_hours {
+    var counts = [i16(0); width]
+    for hour in first..min(first + max_run_hours, hours.size) {
+      ends = run_ends(hours, hour + 1)
+      for k in 0..width { counts[k] += ends[k] }
     }
 
+    for k in 0..width { starts[k + 1] += u32(counts[k]) }
+  }
+
+  for k in 0..width { starts[k + 1] += starts[k] }
+
+  var runs = List.filled(starts[width], Run { bytes: [0; 6] }), next = copy starts
+  var low: [Temperature; width] = [warmest; width], high: [Temperature; width] = [coldest; width]
+  var began = [0; width]
+  for hour, now in hours {
+    for k in 0..width {
+      low[k] = min(low[k], now.pavement[k])
+      high[k] = max(high[k], now.pavement[k])
+    }
+
+    ends = run_ends(hours, hour + 1)
     var lanes = u64(masks.bitmask_x32(k => ends[k] != 0))
     while lanes != 0 {
       k = masks.first_set_bit(lanes)
-      ended.push(pack(low[k], high[k], length[k], orders_in(menu, before, k)) | (u64(k) << 48))
+      orders = menu.number_of(now.treatment[k], now.rate[k], now.reason[k])
+      runs[next[k]] = pack(low[k], high[k], hour + 1 - began[k], orders)
+      next[k] += 1
+      began[k] = hour + 1
       lanes = masks.clear_first_set_bit(lanes)
     }
 
     for k in 0..width {
-      low[k] = if ends[k] != 0 { now.pavement[k] } else { min(low[k], now.pavement[k]) }
-      high[k] = if ends[k] != 0 { now.pavement[k] } else { max(high[k], now.pavement[k]) }
-      length[k] = if ends[k] != 0 { 1 } else { length[k] + 1 }
+      low[k] = if ends[k] != 0 { warmest } else { low[k] }
+      high[k] = if ends[k] != 0 { coldest } else { high[k] }
     }
-  }
-
-  last = hours[hours.size - 1]
-  for k in 0..width {
-    ended.push(pack(low[k], high[k], length[k], orders_in(menu, last, k)) | (u64(k) << 48))
-  }
-
-  ended
-}
-
-inline fn orders_in(menu: Menu, choices: ChoiceLanes, k: Int) -> u16 {
-  menu.number_of(choices.treatment[k], choices.rate[k], choices.reason[k])
-}
-
-// A counting sort by lane.
-fn in_lanes(ended: [u64]) -> Block {
-  var starts = [u32(0); width + 1]
-  for bits in ended { starts[Int(bits >> 48) + 1] += 1 }
-  for k in 0..width { starts[k + 1] += starts[k] }
-
-  var runs = List.filled(ended.size, Run { bytes: [0; 6] }), next = copy starts
-  for bits in ended {
-    edit at = next[Int(bits >> 48)]
-    runs[at].bytes.copy_from(bits.le_bytes()[..6])
-    at += 1
   }
 
   Block { runs, starts }

@@ -27,7 +27,7 @@ data Span { from: Size, to: Size }
 // than `fewest_by_hour`, finding the hours would take longer than `forecast.scan` does.
 pub data Tuning {
   jobs_by_segment: Size = 64,
-  jobs_by_hour: Size = 8,
+  jobs_by_hour: Size? = none,  // Each has to find every hour, so there's usually one for each core.
   tile_blocks: Size = 32,
   fewest_by_hour: Size = 256,
 }
@@ -54,7 +54,7 @@ pub fn scan(input: Source, county: County, roads: Roads, tuning: Tuning = Tuning
   menu = Menu.of(county)
   block_count = shape.segments.ceil_div(width)
   per_job = if shape.is_by_hour {
-    max(block_count.ceil_div(tuning.jobs_by_hour), tuning.tile_blocks)
+    max(block_count.ceil_div(tuning.jobs_by_hour else cores.count()), tuning.tile_blocks)
   } else {
     block_count.ceil_div(tuning.jobs_by_segment)
   }
