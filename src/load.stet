@@ -1,7 +1,7 @@
 // The material that a segment needs for the whole storm.
 import ./county { County, Treatment }
 import ./menu { Item }
-import ./schedule { Run }
+import ./schedule { Run, Runs }
 import ./segments { Segment }
 import ./units { max_rate }
 
@@ -34,8 +34,8 @@ pub fn Load.plus(self, other: Load) -> Load {
 
 spec fn rate_sum(items: [Item], runs: [Run], treatment: Treatment) -> Int {
   runs.sum(run => {
-    if items.get(run.orders()) is some(item) and item.orders.treatment == treatment {
-      run.hours() * Int(item.orders.rate)
+    if items.get(run.orders) is some(item) and item.orders.treatment == treatment {
+      run.hours * Int(item.orders.rate)
     } else {
       0
     }
@@ -63,15 +63,16 @@ pub spec fn Load.covers(
 
 // This is the only place where amounts are rounded, so every total above it is exact. They're
 // rounded up, so that a truck doesn't run out.
-pub inline fn needed(county: County, segment: Segment, items: [Item], runs: [Run]) -> Load {
-  tested claim result.covers(county, segment, items, runs)
+pub inline fn needed(county: County, segment: Segment, items: [Item], runs: Runs) -> Load {
+  tested claim result.covers(county, segment, items, runs.list())
 
   var salt = 0, brine = 0, sand = 0
-  for run in runs {
-    item = items[run.orders()]
-    salt += run.hours() * item.salt
-    brine += run.hours() * item.brine
-    sand += run.hours() * item.sand
+  for i in 0..runs.size() {
+    run = runs.at(i)
+    item = items[run.orders]
+    salt += run.hours * item.salt
+    brine += run.hours * item.brine
+    sand += run.hours * item.sand
   }
 
   lane_feet = Int(segment.lanes) * segment.feet

@@ -64,10 +64,10 @@ test cut_back_with {
 test "a segment that's cut back gets sand in place of both salt and brine" {
   segments = roads_named(["a"])
   plan = plan_for(segments, [dry, frost, snow], 257)
-  runs = plan.work.schedule.of_segment(0)
-  expect runs.map(run => run.hours()) == [1, 1, 1]
+  runs = plan.work.schedule.of_segment(0).list()
+  expect runs.map(run => Int(run.hours)) == [1, 1, 1]
   expect runs
-      .map(run => plan.work.items(0)[run.orders()].orders)
+      .map(run => plan.work.items(0)[run.orders].orders)
       .map(orders => (orders.treatment, Int(orders.rate)))
     == [(:idle, 0), (:sand, 500), (:sand, 500)]
   expect (plan.wanted, plan.issued) == (258, Load { sand: 1000 })

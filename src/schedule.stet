@@ -12,53 +12,73 @@ import ./units { Temperature }
 import ./vector { ChoiceLanes }
 
 // Every run ends at a multiple of this many hours into the storm, even if its orders go on.
-const max_run_hours = 256
+const max_run_hours = 128
 
-// Some hours with the same orders, in 48 bits. From the lowest, it has 12 each for its low and its
-// high, 8 for its hours and 16 for its orders.
-pub type Run { bytes: [u8; 6] }
+// Some hours with the same orders. `low` and `high` are the pavement's coldest and warmest in them,
+// and `orders` is a number on the menu.
+pub data Run {
+  hours: Int where 1 <= it <= max_run_hours,
+  low: Temperature,
+  high: Temperature,
+  orders: u16,
+}
 
 const coldest = -2000
 const warmest = 2000
 
-inline fn pack(low: Temperature, high: Temperature, hours: Int, orders: u16) -> Run {
-  require 1 <= hours <= max_run_hours
-
-  var bytes = [u8(0); 6]
-  bytes.store_le32(0, u32(low - coldest) | (u32(high - coldest) << 12) | (u32(hours - 1) << 24))
-  bytes.store_le16(4, orders)
-  Run { bytes }
+// A run usually fits in 32 bits. From the lowest, they have 12 for its low, 7 for its hours, 8 for
+// its spread of temperatures and 5 for its orders. Any higher bits of those last two are its
+// excess.
+inline fn Run.pack(self) -> (u32, u16) {
+  spread = u32(@high - @low)
+  bits = u32(@low - coldest)
+    | (u32(@hours - 1) << 12)
+    | ((spread & 255) << 19)
+    | (u32(@orders & 31) << 27)
+  (bits, u16(spread >> 8) | ((@orders >> 5) << 4))
 }
 
-// The pavement's coldest and warmest in those hours.
-pub inline fn Run.low(self) -> Temperature {
-  Temperature(Int(@bytes.load_le16(0) & 4095) + coldest)
+inline fn unpack(bits: u32, excess: u16) -> Run {
+  low = Int(bits & 4095) + coldest
+  spread = Int((bits >> 19) & 255) | (Int(excess & 15) << 8)
+  Run {
+    hours: Int((bits >> 12) & 127) + 1,
+    low: Temperature(low),
+    high: Temperature(low + spread),
+    orders: u16(bits >> 27) | ((excess >> 4) << 5),
+  }
 }
 
-pub inline fn Run.high(self) -> Temperature { Temperature(Int(@bytes.load_le16(1) >> 4) + coldest) }
+// The runs for a block of segments. Lane k's are at `starts[k]..starts[k + 1]`. `excess` stops
+// after the last one that has any, so it's usually empty.
+pub type Block { runs: List<u32>, excess: List<u16>, starts: [u32; width + 1] }
 
-pub inline fn Run.hours(self) -> Int { Int(@bytes[3]) + 1 }
+// One segment's runs.
+pub type Runs { bits: [u32], excess: [u16] }
 
-// Its number on the menu.
-pub inline fn Run.orders(self) -> u16 { @bytes.load_le16(4) }
+pub inline fn Runs.size(self) -> Size { @bits.size }
 
-// The runs for a block of segments. Lane k's are at `starts[k]..starts[k + 1]`.
-pub type Block { runs: List<Run>, starts: [u32; width + 1] }
+pub inline fn Runs.at(self, i: Int) -> Run { unpack(@bits[i], @excess.get(i) else 0) }
 
-pub inline fn Block.of_lane(self, lane: Int) -> [Run] { @runs[@starts[lane]..@starts[lane + 1]] }
+pub fn Runs.list(self) -> List<Run> { List.filled_by(@size(), i => @at(i)) }
+
+pub inline fn Block.of_lane(self, lane: Int) -> Runs {
+  from = Int(@starts[lane])
+  Runs { bits: @runs[from..@starts[lane + 1]], excess: @excess[min(from, @excess.size)..] }
+}
 
 // Whether the runs cover these choices in order, and have their orders and temperatures.
 spec fn are_runs_of(menu: Menu, runs: [Run], choices: [Choice]) -> Bool {
   run = runs.first() else return choices.is_empty()
-  covered = choices.first_items(run.hours())
-  covered.size == run.hours()
+  covered = choices.first_items(run.hours)
+  covered.size == run.hours
     and (every choice in covered {
-      choice == choice_at(choice.pavement, menu.items[run.orders()].orders)
-        and run.low() <= choice.pavement <= run.high()
+      choice == choice_at(choice.pavement, menu.items[run.orders].orders)
+        and run.low <= choice.pavement <= run.high
     })
-    and (any choice in covered { choice.pavement == run.low() })
-    and (any choice in covered { choice.pavement == run.high() })
-    and are_runs_of(menu, runs[1..], choices[run.hours()..])
+    and (any choice in covered { choice.pavement == run.low })
+    and (any choice in covered { choice.pavement == run.high })
+    and are_runs_of(menu, runs[1..], choices[run.hours..])
 }
 
 spec fn choice_at(pavement: Temperature, orders: Orders) -> Choice {
@@ -69,12 +89,16 @@ spec fn choice_at(pavement: Temperature, orders: Orders) -> Choice {
 pub fn Block.of(county: County, menu: Menu, segments: [Segment], skies: [SkyLanes]) -> Block {
   require segments.size <= width
   tested claim menu != Menu.of(county) or every k, segment in segments {
-    are_runs_of(menu, result.of_lane(k), plain.choose(county, segment, skies.map(sky => sky.at(k))))
+    are_runs_of(
+      menu,
+      result.of_lane(k).list(),
+      plain.choose(county, segment, skies.map(sky => sky.at(k))),
+    )
   }
 
   tested claim menu != Menu.of(county) or every k, segment in segments {
-    every run in result.of_lane(k) {
-      is_safe(county, segment, choice_at(run.low(), menu.items[run.orders()].orders))
+    every run in result.of_lane(k).list() {
+      is_safe(county, segment, choice_at(run.low, menu.items[run.orders].orders))
     }
   }
 
@@ -113,7 +137,7 @@ simd fn runs_of(menu: Menu, hours: [ChoiceLanes]) -> Block {
 
   for k in 0..width { starts[k + 1] += starts[k] }
 
-  var runs = List.filled(starts[width], Run { bytes: [0; 6] }), next = copy starts
+  var runs = List.filled(starts[width], u32(0)), excess = List<u16>(), next = copy starts
   var low: [Temperature; width] = [warmest; width], high: [Temperature; width] = [coldest; width]
   var began = [0; width]
   for hour, now in hours {
@@ -127,7 +151,13 @@ simd fn runs_of(menu: Menu, hours: [ChoiceLanes]) -> Block {
     while lanes != 0 {
       k = masks.first_set_bit(lanes)
       orders = menu.number_of(now.treatment[k], now.rate[k], now.reason[k])
-      runs[next[k]] = pack(low[k], high[k], hour + 1 - began[k], orders)
+      (bits, more) = Run { hours: hour + 1 - began[k], low: low[k], high: high[k], orders }.pack()
+      runs[next[k]] = bits
+      if more != 0 {
+        excess.grow_to(next[k] + 1, 0)
+        excess[next[k]] = more
+      }
+
       next[k] += 1
       began[k] = hour + 1
       lanes = masks.clear_first_set_bit(lanes)
@@ -139,13 +169,13 @@ simd fn runs_of(menu: Menu, hours: [ChoiceLanes]) -> Block {
     }
   }
 
-  Block { runs, starts }
+  Block { runs, excess, starts }
 }
 
 // Segment number s is in lane s % width of block s / width.
 pub data Schedule { menu: Menu, first_hour: Hour, blocks: List<Block> }
 
-pub inline fn Schedule.of_segment(self, segment: Size) -> [Run] {
+pub inline fn Schedule.of_segment(self, segment: Size) -> Runs {
   @blocks[segment / width].of_lane(segment % width)
 }
 

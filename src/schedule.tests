@@ -7,7 +7,8 @@ fn runs_in_snow(airs: [Reading]) -> List<(Int, Int, Int, Orders)> {
   skies = airs.map(air => SkyLanes { air: [air; width], weather: [snow; width] })
   Block.of(sample_county(), menu, [road], skies)
     .of_lane(0)
-    .map(run => (run.hours(), Int(run.low()), Int(run.high()), menu.items[run.orders()].orders))
+    .list()
+    .map(run => (Int(run.hours), Int(run.low), Int(run.high), menu.items[run.orders].orders))
 }
 
 test "a run covers the hours with the same treatment, rate and reason" {
@@ -19,8 +20,8 @@ test "a run covers the hours with the same treatment, rate and reason" {
 }
 
 test "a long stretch is kept as several runs" {
-  expect runs_in_snow(List.filled(256, Reading(1500))).map(run => run.0) == [256]
-  expect runs_in_snow(List.filled(513, Reading(1500))).map(run => run.0) == [256, 256, 1]
+  expect runs_in_snow(List.filled(128, Reading(1500))).map(run => run.0) == [128]
+  expect runs_in_snow(List.filled(257, Reading(1500))).map(run => run.0) == [128, 128, 1]
 }
 
 test "the runs are the plain version's, for any county" (
@@ -36,14 +37,26 @@ test "the runs are the plain version's, for any county" (
   menu = Menu.of(county)
   plain_choices = plain.choose(county, segment, skies.map(sky => sky.at(0)))
   var choices = plain_choices[..]
-  for run in Block.of(county, menu, [segment], skies).of_lane(0) {
-    for choice in choices[..run.hours()] {
+  for run in Block.of(county, menu, [segment], skies).of_lane(0).list() {
+    for choice in choices[..run.hours] {
       Choice { treatment, rate, reason, .. } = choice
-      expect menu.items[run.orders()].orders == Orders { treatment, rate, reason }
+      expect menu.items[run.orders].orders == Orders { treatment, rate, reason }
     }
 
-    choices = choices[run.hours()..]
+    choices = choices[run.hours..]
   }
 
   expect choices.is_empty()
+}
+
+test "any run can be packed" (run: Run) {
+  if run.low <= run.high {
+    (bits, excess) = run.pack()
+    expect unpack(bits, excess) == run
+  }
+}
+
+test "a run that needs more than 32 bits doesn't disturb its neighbors" {
+  expect runs_in_snow([300, -1000, -1000, 1500, 1500, -1000]).map(run => (run.1, run.2))
+    == [(300, 300), (-675, -350), (413, 957), (-22, -22)]
 }

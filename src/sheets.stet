@@ -5,7 +5,7 @@ import ./load { Load }
 import ./menu { Item, Menu, Orders }
 import ./pen { Pen, Snippet, place, snippet }
 import ./plan { Plan }
-import ./schedule { Run }
+import ./schedule { Runs }
 import ./segments { Leg, Segment }
 import ./units { Degrees }
 
@@ -69,7 +69,7 @@ fn Sheets.of(plan: Plan) -> Sheets {
   for number, leg in legs { before.push(before[number] + leg.to - leg.from) }
 
   schedule = plan.work.schedule
-  hours = schedule.of_segment(0).sum(run => run.hours())
+  hours = schedule.of_segment(0).list().sum(run => Int(run.hours))
   Sheets { legs, before, columns: Columns.of(schedule.menu, schedule.first_hour, hours) }
 }
 
@@ -117,7 +117,7 @@ simd fn Sheets.piece(self, plan: Plan, from: Size, to: Size, take bytes: List<u8
 
     for s in leg.from + max(from - start, 0)..min(leg.to, leg.from + to - start) {
       runs = work.schedule.of_segment(s)
-      out.make_room(work.roads.names.longest + longest_heading + runs.size * longest_run_line)
+      out.make_room(work.roads.names.longest + longest_heading + runs.size() * longest_run_line)
       out.at += work.roads.names.write(s, edit out.bytes[out.at..])
       heading(edit out, work.roads.segments[s], work.load(s))
       run_lines(edit out, @columns, work.items(s), runs)
@@ -171,15 +171,17 @@ inline fn amount(edit out: Pen, number: Int, material: Str) {
 }
 
 // Writes a line for each stretch of hours with the same orders.
-inline fn run_lines(edit out: Pen, columns: Columns, items: [Item], runs: [Run]) {
+inline fn run_lines(edit out: Pen, columns: Columns, items: [Item], runs: Runs) {
   var from = 0, i = 0
-  while i < runs.size {
-    orders = items[runs[i].orders()].number
-    var low = runs[i].low(), high = runs[i].high(), until = from + runs[i].hours()
+  while i < runs.size() {
+    first = runs.at(i)
+    orders = items[first.orders].number
+    var low = first.low, high = first.high, until = from + first.hours
     i += 1
-    while i < runs.size and items[runs[i].orders()].number == orders {
-      (low, high) = (min(low, runs[i].low()), max(high, runs[i].high()))
-      until += runs[i].hours()
+    while i < runs.size() {
+      run = runs.at(i)
+      if items[run.orders].number != orders { break }
+      (low, high, until) = (min(low, run.low), max(high, run.high), until + run.hours)
       i += 1
     }
 

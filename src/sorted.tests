@@ -15,7 +15,7 @@ fn read_in_full(text: Str, county: County, roads: Roads) -> Schedule {
 // A block's spare lanes may differ.
 fn expect_same(a: Schedule, b: Schedule, roads: Roads) {
   expect a.first_hour == b.first_hour
-  for s in 0..roads.segments.size { expect a.of_segment(s) == b.of_segment(s) }
+  for s in 0..roads.segments.size { expect a.of_segment(s).list() == b.of_segment(s).list() }
 }
 
 test "it reads any sorted forecast itself, on any number of cores" (seed: u32, jobs: u8) {
