@@ -68,11 +68,11 @@ pub inline fn needed(county: County, segment: Segment, items: [Item], runs: Runs
 
   var salt = 0, brine = 0, sand = 0
   for i in 0..runs.size() {
-    run = runs.at(i)
-    item = items[run.orders]
-    salt += run.hours * item.salt
-    brine += run.hours * item.brine
-    sand += run.hours * item.sand
+    hours = runs.hours_at(i)
+    item = items[runs.orders_at(i)]
+    salt += hours * item.salt
+    brine += hours * item.brine
+    sand += hours * item.sand
   }
 
   lane_feet = Int(segment.lanes) * segment.feet

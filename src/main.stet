@@ -52,7 +52,7 @@ fn read_file<T: Owned, E: Shown>(
   }
 
   if take scanned is some(contents) { return contents }
-  text = input.whole_text(file.path()) catch e { fail unreadable(e) }
+  text = input.whole_text() catch e { fail unreadable(e) }
   parse(text) catch e { fail mistake(file, e) }
 }
 

@@ -99,7 +99,7 @@ data Parts {
 
 // Copying runs this many blocks ahead, since a vector that's loaded just after its lanes were
 // stored has to wait for them.
-const batch = 4
+const batch = 8
 
 // The lines have every hour of a block's first segment, then every hour of its second, and so on.
 // Returns false if they don't. `skies` gets an item for each hour.

@@ -42,12 +42,15 @@ inline fn unpack(bits: u32, excess: u16) -> Run {
   low = Int(bits & 4095) + coldest
   spread = Int((bits >> 19) & 255) | (Int(excess & 15) << 8)
   Run {
-    hours: Int((bits >> 12) & 127) + 1,
+    hours: hours_in(bits),
     low: Temperature(low),
     high: Temperature(low + spread),
-    orders: u16(bits >> 27) | ((excess >> 4) << 5),
+    orders: orders_in(bits, excess),
   }
 }
+
+inline fn hours_in(bits: u32) -> Int { Int((bits >> 12) & 127) + 1 }
+inline fn orders_in(bits: u32, excess: u16) -> u16 { u16(bits >> 27) | ((excess >> 4) << 5) }
 
 // The runs for a block of segments. Lane k's are at `starts[k]..starts[k + 1]`. `excess` stops
 // after the last one that has any, so it's usually empty.
@@ -59,6 +62,10 @@ pub type Runs { bits: [u32], excess: [u16] }
 pub inline fn Runs.size(self) -> Size { @bits.size }
 
 pub inline fn Runs.at(self, i: Int) -> Run { unpack(@bits[i], @excess.get(i) else 0) }
+
+// These save unpacking a whole run.
+pub inline fn Runs.hours_at(self, i: Int) -> Int { hours_in(@bits[i]) }
+pub inline fn Runs.orders_at(self, i: Int) -> u16 { orders_in(@bits[i], @excess.get(i) else 0) }
 
 pub fn Runs.list(self) -> List<Run> { List.filled_by(@size(), i => @at(i)) }
 

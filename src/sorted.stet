@@ -61,10 +61,12 @@ pub fn scan(input: Source, county: County, roads: Roads, tuning: Tuning = Tuning
 
   shares = cores.map(List.filled_by(block_count.ceil_div(per_job), job => job * per_job), from => {
     to = min(from + per_job, block_count)
+    reopened = input.reopened()
+    own = Finder { input: if reopened is some(file) { file } else { input }, roads, weathers }
     share = if shape.is_by_hour {
-      by_hour(finder, shape, format, county, menu, from, to, tuning.tile_blocks)
+      by_hour(own, shape, format, county, menu, from, to, tuning.tile_blocks)
     } else {
-      by_segment(finder, shape, format, county, menu, from, to)
+      by_segment(own, shape, format, county, menu, from, to)
     }
 
     share else fail Unsorted {}

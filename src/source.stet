@@ -3,19 +3,27 @@ import cores
 import io
 
 // A pipe can only be read once and in order, so it's held in memory.
-pub type Source = file(io.File, Size) | text(Text)
+pub type Source = file(io.File, Size, Path) | text(Text)
 
 pub fn open(path: Path) -> Source {
   if io.stat(path)?.kind is not some(:file) { return :text(io.read_text(path)) }
 
   file = io.open(path)
   size = file.size()
-  :file(file, size)
+  :file(file, size, path)
+}
+
+// Cores that share an open file slow each other's reads, so this opens it again for one of them.
+// It returns none if there's no need, or if the path now leads to another file.
+pub fn Source.reopened(self) -> Source? {
+  :file(file, size, path) = self else return none
+  again = io.open(path)
+  if again.stat().is_same_file(file.stat()) { :file(again, size, path) } else { none }
 }
 
 pub fn Source.size(self) -> Size {
   match self {
-    :file(_, size) => size
+    :file(_, size, _) => size
     :text(text) => text.size
   }
 }
@@ -23,7 +31,7 @@ pub fn Source.size(self) -> Size {
 // Returns the number of bytes read, which is less than `into.size` only at the end.
 pub fn Source.read_at(self, at: Size, edit into: [u8]) -> Size {
   match self {
-    :file(file, _) => file.read_at(at, edit into)
+    :file(file, _, _) => file.read_at(at, edit into)
     :text(text) => {
       bytes = text.bytes[min(at, text.size)..].first_items(into.size)
       into[..bytes.size].copy_from(bytes)
@@ -34,13 +42,13 @@ pub fn Source.read_at(self, at: Size, edit into: [u8]) -> Size {
 
 // Returns none if `scan` does, or if the file changed while it was being scanned.
 pub fn Source.scan<T: Owned, E>(self, scan: fn() -> T? fails E | io.Error) -> T? {
-  :file(file, _) = self else return scan()
+  :file(file, _, _) = self else return scan()
   file.fail_if_changed(() => scan()) catch io.Error { reason: :changed, .. } { none }
 }
 
-pub fn Source.whole_text(take self, path: Path) -> Text {
+pub fn Source.whole_text(take self) -> Text {
   match take self {
-    :file(_, _) => io.read_text(path)
+    :file(_, _, path) => io.read_text(path)
     :text(text) => text
   }
 }
