@@ -8,7 +8,13 @@ test "it finds the lines, whatever the guess" (sizes: List<u8>, skipped: u8, gue
   var lines = Lines.new()
   expect lines.load(input, at, texts.size - first + 1, guess) is none
   for count in [texts.size - first, (texts.size - first) / 2] {
-    expect lines.load(input, at, count, guess) == at + texts[first..first + count].join("").size
+    size = texts[first..first + count].join("").size
+    if at % 64 + size > capacity {
+      expect lines.load(input, at, count, guess) is none
+      continue
+    }
+
+    expect lines.load(input, at, count, guess) == at + size
     for i in 0..count { expect lines.line(i) == texts[first + i].bytes }
   }
 }

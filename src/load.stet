@@ -1,7 +1,7 @@
 // The material that a segment needs for the whole storm.
 import ./county { County, Treatment }
 import ./menu { Item }
-import ./schedule { Run, Runs }
+import ./schedule { Runs }
 import ./segments { Segment }
 import ./units { max_rate }
 
@@ -32,14 +32,20 @@ pub fn Load.plus(self, other: Load) -> Load {
   }
 }
 
-spec fn rate_sum(items: [Item], runs: [Run], treatment: Treatment) -> Int {
-  runs.sum(run => {
-    if items.get(run.orders) is some(item) and item.orders.treatment == treatment {
-      run.hours * Int(item.orders.rate)
+// The rates of one treatment, added up over the hours of the first `count` runs.
+spec fn rate_sum(items: [Item], runs: Runs, count: Int, treatment: Treatment) -> Int {
+  require 0 <= count <= runs.size()
+  claim result >= 0
+
+  if count == 0 { return 0 }
+  before = rate_sum(items, runs, count - 1, treatment)
+  item = items.get(runs.orders_at(count - 1)) else return before
+  before
+    + if item.orders.treatment == treatment {
+      runs.hours_at(count - 1) * item.orders.rate
     } else {
       0
     }
-  })
 }
 
 spec fn is_rounded_up(amount: Int, numerator: Int, denominator: Int) -> Bool {
@@ -47,27 +53,25 @@ spec fn is_rounded_up(amount: Int, numerator: Int, denominator: Int) -> Bool {
 }
 
 // Whether the load is enough for these runs, with less than a pound or a gallon over.
-pub spec fn Load.covers(
-  self,
-  county: County,
-  segment: Segment,
-  items: [Item],
-  runs: [Run],
-) -> Bool {
+pub spec fn Load.covers(self, county: County, segment: Segment, items: [Item], runs: Runs) -> Bool {
   lane_feet = Int(segment.lanes) * segment.feet
-  is_rounded_up(@salt, rate_sum(items, runs, :salt) * lane_feet, 5280)
-    and is_rounded_up(@brine, rate_sum(items, runs, :brine) * lane_feet, 5280)
-    and is_rounded_up(@sand, rate_sum(items, runs, :sand) * lane_feet, 5280)
+  is_rounded_up(@salt, rate_sum(items, runs, runs.size(), :salt) * lane_feet, 5280)
+    and is_rounded_up(@brine, rate_sum(items, runs, runs.size(), :brine) * lane_feet, 5280)
+    and is_rounded_up(@sand, rate_sum(items, runs, runs.size(), :sand) * lane_feet, 5280)
     and is_rounded_up(@dissolved, @brine * county.brine_strength, 100)
 }
 
 // This is the only place where amounts are rounded, so every total above it is exact. They're
 // rounded up, so that a truck doesn't run out.
 pub inline fn needed(county: County, segment: Segment, items: [Item], runs: Runs) -> Load {
-  tested claim result.covers(county, segment, items, runs.list())
+  claim result.covers(county, segment, items, runs)
 
   var salt = 0, brine = 0, sand = 0
   for i in 0..runs.size() {
+    invariant salt == rate_sum(items, runs, i, :salt)
+    invariant brine == rate_sum(items, runs, i, :brine)
+    invariant sand == rate_sum(items, runs, i, :sand)
+
     hours = runs.hours_at(i)
     item = items[runs.orders_at(i)]
     salt += hours * item.salt

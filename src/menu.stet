@@ -9,6 +9,8 @@ pub data Orders { treatment: Treatment, rate: Rate, reason: Reason }
 
 // A segment that's cut back gets sand wherever it would have had salt or brine.
 pub fn Orders.cut_back(self, county: County) -> Orders {
+  claim result.treatment is not :salt | :brine
+
   if @treatment is :salt | :brine {
     Orders { treatment: :sand, rate: county.sand_rate, reason: :shed_short }
   } else {
@@ -50,6 +52,11 @@ inline fn key(treatment: Int, rate: Int, reason: Int) -> Int {
 }
 
 pub fn Menu.of(county: County) -> Menu {
+  claim result.as_issued(true).size == result.as_issued(false).size
+  claim every number, full in result.as_issued(false) {
+    result.as_issued(true)[number].orders == full.orders.cut_back(county)
+  }
+
   brine_limit = Rate(min(Int(county.streamside_limit) * 100 / county.brine_strength, max_rate))
   var all: List<Orders> = [
     Orders { treatment: :idle, rate: 0, reason: :chart },

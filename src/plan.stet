@@ -47,8 +47,8 @@ spec fn are_route_loads(loads: [Load], work: Work) -> Bool {
 }
 
 pub fn make(take county: County, take roads: Roads, take schedule: Schedule, stock: Stock) -> Plan {
-  tested claim result.issued.salt + result.issued.dissolved <= stock
-  tested claim result.issued.is_sum_of(result.route_loads)
+  claim result.issued.salt + result.issued.dissolved <= stock
+  claim result.issued.is_sum_of(result.route_loads)
   tested claim are_route_loads(result.route_loads, result.work)
   tested claim result.issued.is_sum_of(
     range_list(0, result.work.roads.segments.size).map(segment => result.work.load(segment))
@@ -70,8 +70,12 @@ pub fn make(take county: County, take roads: Roads, take schedule: Schedule, sto
     route_loads[leg.route] = route_loads[leg.route].plus(leg_totals[number].load)
   }
 
+  // That the cutting line leaves no more than the stock is only tested, so it's checked here too.
+  issued = total(route_loads)
+  if issued.from_shed() > stock { panic("the plan takes more salt than the shed holds") }
+
   Plan {
-    issued: total(route_loads),
+    issued,
     route_loads,
     stock,
     wanted: leg_totals.sum(totals => totals.wanted),

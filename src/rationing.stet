@@ -18,6 +18,12 @@ pub inline fn is_cut_back(segments: [Segment], line: Rank?, s: Size) -> Bool {
   line is some(last) and rank(segments, s) <= last
 }
 
+// Wherever the line is, no segment is cut back while a quieter one gets salt.
+pub proof fn quietest_go_first(segments: [Segment], line: Rank?, s: Size, other: Size) {
+  require s < segments.size, other < segments.size, segments[other].traffic < segments[s].traffic
+  claim if is_cut_back(segments, line, s) { is_cut_back(segments, line, other) }
+}
+
 spec fn salt_kept(segments: [Segment], needs: [Size], line: Rank?) -> Int {
   range_list(0, needs.size).sum(s => if is_cut_back(segments, line, s) { 0 } else { needs[s] })
 }
@@ -31,13 +37,6 @@ pub fn cutting_line(segments: [Segment], needs: [Size], stock: Stock) -> Rank? {
   require needs.size == segments.size
   tested claim salt_kept(segments, needs, result) <= stock
   tested claim (result is none) == (needs.sum() <= stock)
-
-  // No segment is cut back while a quieter one gets salt.
-  tested claim every s in 0..segments.size {
-    not is_cut_back(segments, result, s) or every other in 0..segments.size {
-      segments[other].traffic >= segments[s].traffic or is_cut_back(segments, result, other)
-    }
-  }
 
   // The last segment that was cut back couldn't have kept its salt.
   tested claim if result is some(last) {

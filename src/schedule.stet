@@ -64,8 +64,17 @@ pub inline fn Runs.size(self) -> Size { @bits.size }
 pub inline fn Runs.at(self, i: Int) -> Run { unpack(@bits[i], @excess.get(i) else 0) }
 
 // These save unpacking a whole run.
-pub inline fn Runs.hours_at(self, i: Int) -> Int { hours_in(@bits[i]) }
-pub inline fn Runs.orders_at(self, i: Int) -> u16 { orders_in(@bits[i], @excess.get(i) else 0) }
+pub inline fn Runs.hours_at(self, i: Int) -> Int {
+  require 0 <= i < @size()
+
+  hours_in(@bits[i])
+}
+
+pub inline fn Runs.orders_at(self, i: Int) -> u16 {
+  require 0 <= i < @size()
+
+  orders_in(@bits[i], @excess.get(i) else 0)
+}
 
 pub fn Runs.list(self) -> List<Run> { List.filled_by(@size(), i => @at(i)) }
 

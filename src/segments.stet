@@ -44,7 +44,7 @@ pub type Roads {
   pub readonly are_names_bare: Bool,
   index: Index,
 }
-  tested claim are_end_to_end(@legs, @segments.size)
+  claim are_end_to_end(@legs, @segments.size)
 
 // Whether each of `count` segments is in exactly one leg.
 spec fn are_end_to_end(legs: [Leg], count: Int) -> Bool {
@@ -93,7 +93,9 @@ fn Roads.of(take rows: Part, are_names_bare: Bool) -> Roads? {
   require rows.legs.sum(leg => Int(leg.1)) == rows.segments.size
 
   var routes = Map<Text, Size>(), legs = List<Leg>()
-  for (name, count) in rows.legs {
+  for done, (name, count) in rows.legs {
+    invariant are_end_to_end(legs, rows.legs[..done].sum(leg => Int(leg.1)))
+
     from = legs.last()?.to else 0
     legs.push(Leg { route: routes.get_or_insert(name, routes.size), from, to: from + count })
   }

@@ -171,10 +171,39 @@ inline fn look_up(chart: [Band], pavement: [Temperature; width], sky: SkyLanes) 
   ChoiceLanes { pavement, treatment, rate }
 }
 
+spec fn is_restricted(
+  county: County,
+  sites: SiteLanes,
+  wanted: ChoiceLanes,
+  allowed: ChoiceLanes,
+  k: Int,
+) -> Bool {
+  require 0 <= k < width
+
+  most = if wanted.treatment[k] == salt { sites.most_salt[k] } else { sites.most_brine[k] }
+  has_salt = wanted.treatment[k] == salt or wanted.treatment[k] == brine
+  is_sand = allowed.treatment[k] == sand and allowed.rate[k] == county.sand_rate
+  is_same = allowed.treatment[k] == wanted.treatment[k]
+  if has_salt and wanted.pavement[k] < county.salt_cutoff {
+    is_sand and allowed.reason[k] == too_cold
+  } else if has_salt and wanted.rate[k] > most {
+    allowed.reason[k] == streamside
+      and if most == 0 { is_sand } else { is_same and allowed.rate[k] == most }
+  } else {
+    is_same and allowed.rate[k] == wanted.rate[k] and allowed.reason[k] == charted
+  }
+}
+
 // Applies the temperature cutoff and the streamside limit, which override the chart.
 inline fn restrict(county: County, sites: SiteLanes, wanted: ChoiceLanes) -> ChoiceLanes {
+  claim result.pavement == wanted.pavement
+  claim every k in 0..width { is_restricted(county, sites, wanted, result, k) }
+
   var allowed = wanted
   for k in 0..width {
+    invariant allowed.pavement == wanted.pavement
+    invariant every j in 0..k { is_restricted(county, sites, wanted, allowed, j) }
+
     treatment = wanted.treatment[k]
     most = if treatment == salt { sites.most_salt[k] } else { sites.most_brine[k] }
     has_salt = (treatment == salt) | (treatment == brine)

@@ -37,6 +37,15 @@ awk -v count="$count" -v hours="$hours" 'BEGIN {
 tons=$((count * hours / 140))
 "$PROGRAM" county.json segments.csv forecast.csv --stock "$tons" > plan.txt
 
+# The order of the rows, and how they arrive, decide which reader is used. The plan is the same.
+reordered() { head -n 1 forecast.csv; tail -n +2 forecast.csv | LC_ALL=C sort -s -t , "$@"; }
+reordered -k 2,2n > by-hour.csv
+reordered -k 3,3 > unsorted.csv
+for file in by-hour.csv unsorted.csv; do
+  "$PROGRAM" county.json segments.csv $file --stock "$tons" | cmp - plan.txt
+done
+cat by-hour.csv | "$PROGRAM" county.json segments.csv /dev/stdin --stock "$tons" | cmp - plan.txt
+
 tr -d , < plan.txt | awk -v count="$count" -v hours="$hours" -v stock=$((tons * 2000)) '
   function check(holds, rule) { if (!holds) { print rule ": " $0; failed = 1; exit 1 } }
   function hour(time) { return substr(time, 1, 2) + 24 * substr(time, 7) }
