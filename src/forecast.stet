@@ -1,4 +1,5 @@
-// The forecast for every segment and hour, laid out for vector code.
+// The forecast for every segment and hour, laid out for vector code. These readers take the rows in
+// any order. sorted.stet has a quicker one, for the two usual orders.
 import csv
 import parallel
 import ./cells { Cells, is_bare }

@@ -14,10 +14,10 @@ pub fn open(path: Path) -> Source {
 }
 
 // Cores that share an open file slow each other's reads, so this opens it again for one of them.
-// It returns none if there's no need, or if the path now leads to another file.
+// It returns none if there's no need, or if the path no longer leads to this file.
 pub fn Source.reopened(self) -> Source? {
   :file(file, size, path) = self else return none
-  again = io.open(path)
+  again = io.open(path) catch io.Error { reason: :missing, .. } { return none }
   if again.stat().is_same_file(file.stat()) { :file(again, size, path) } else { none }
 }
 
@@ -97,6 +97,8 @@ fn Source.with_lines<R: Owned, E>(self, from: Size, to: Size, f: fn([u8]) -> R f
   while end is none {
     bytes.grow_by(max(min(to, @size()) - from, bytes.size) + 256, 0)
     size += @read_at(from - 1 + size, edit bytes[size..])
+    if not bytes[..min(to - from, size)].has('\n') { return f([]) }
+
     end = bytes[min(to - from, size)..size].find('\n').map(at => to - from + at + 1)
     if size < bytes.size { break }
   }
