@@ -109,6 +109,9 @@ pub simd fn choose_block(county: County, block: [Segment], skies: [SkyLanes]) ->
   hours.reserve(skies.size)
   for hour, sky in skies {
     invariant hours.size == hour and (hour == 0 or hours[hour - 1].pavement == pavement)
+
+    // The prover can find this itself, but it's the heart of the proof: each hour is right because
+    // the one before was.
     invariant every h in 0..hour {
       every k in 0..block.size { is_right(county, block[k], skies, hours, h, k) }
     }
@@ -201,9 +204,6 @@ inline fn restrict(county: County, sites: SiteLanes, wanted: ChoiceLanes) -> Cho
 
   var allowed = wanted
   for k in 0..width {
-    invariant allowed.pavement == wanted.pavement
-    invariant every j in 0..k { is_restricted(county, sites, wanted, allowed, j) }
-
     treatment = wanted.treatment[k]
     most = if treatment == salt { sites.most_salt[k] } else { sites.most_brine[k] }
     has_salt = (treatment == salt) | (treatment == brine)
