@@ -64,26 +64,48 @@ road closes half of the gap, and a bridge three quarters. These are rules of thu
 against road sensors before you rely on the cutoff.
 
 ## Speed
-src/vector.stet works on sixteen segments at a time, in 16-bit SIMD lanes. A storm of 20,000
-segments and 48 hours takes about 0.2 s and 50 MB, mostly to read and print. One of 300,000 and 96
-takes 5 s and 1.4 GB. A forecast with quotes, padding or other columns than those above, in that
-order, takes about twice as long.
+It uses every core, and works on 32 segments at a time in SIMD lanes. These times are for 300,000
+segments and 96 hours (1.2 GB, already in the system's cache), with 140 MB of sheets printed to a
+file, on four cores with AVX-512. slow/storm.sh makes that storm and times the first two.
+
+| The forecast's rows | Time | Memory | Read by |
+|-|-|-|-|
+| Segment by segment | 0.10 s | 34 MB | src/sorted.stet |
+| Hour by hour | 0.12 s | 35 MB | src/sorted.stet |
+| Shuffled | 2.5 s | 580 MB | `forecast.scan` |
+
+The first two need the segments in the same order as in their own file, and the hours in order. About
+half of their time is the system reading and writing. Any other order takes from about 0.5 s up to
+the third. A storm of more than about two weeks that's listed by segment is read in that way too.
+
+A forecast with quotes, padding, blank rows or other columns than those above, in that order, is
+read whole by the CSV library on one core, which takes about 5 s and 1.9 GB. So is one with a bad
+row, to say what's wrong. A forecast from a pipe is held in memory.
 
 ## What's proved
-These hold for every plan that's made, from the inputs as they were read:
-- No salt or brine is assigned where the estimated pavement is below the cutoff, and no streamside
-  segment gets more salt in an hour than the limit.
-- Each segment's load covers its rates, with less than a pound or a gallon over. A route's load is
-  the sum of its segments', and the routes' loads add up exactly to the total issued.
-- The salt issued, with that in the brine, never exceeds the stock.
+These hold from the inputs as they were read:
 - The SIMD code gives the same temperature, treatment and rate as the plain version in
-  src/plain.stet, for every segment and hour. A plan differs only on segments that are cut back,
-  where sand replaces salt and brine.
-- Nothing is cut back if the stock is enough. Otherwise no segment is cut back while a quieter one
-  gets salt, and what's left in the shed couldn't cover the busiest that was cut back (or one of
-  them, in a tie).
+  src/plain.stet, for every segment and hour that it's given.
+- Those choices have no salt or brine where the estimated pavement is below the cutoff, and no more
+  salt in an hour beside a stream than the limit.
+- Each segment's load covers the hours and rates that were stored for it, with less than a pound or
+  a gallon over.
+- The routes' loads add up exactly to the total issued.
+- No segment is cut back while a quieter one isn't, and the orders for one that's cut back have no
+  salt or brine.
 
-These are only tested: reading the files and the stock, printing the plan, which of two equally busy
-segments is cut back, that the plain version follows the chart and the model above, and that the
-quick forecast scanner agrees with the full CSV reader. Indexes and overflow are checked at run time
-where they aren't proved.
+That the salt issued, with that in the brine, is within the stock is checked on every run, before
+anything is printed.
+
+These are stated as claims, but so far only tested:
+- The choices are stored unchanged, as runs of hours with the same orders. The sheets and the loads
+  come from those runs, so the cutoff and the streamside limit rely on this too.
+- A route's load is the sum of its segments', and so is the total.
+- Nothing is cut back if the stock is enough. Otherwise the rest fit the stock, and what's left in
+  the shed couldn't cover the last segment that was cut back.
+
+These are only tested too: reading the files and the stock, that the quick readers agree with the CSV
+library, that each segment gets its own forecast, printing the plan, which of two equally busy
+segments is cut back, and that the plain version follows the chart and the model above. Generated
+storms are also run through the whole program, and compared with a plain model in src/model.tests.
+Indexes and overflow are checked at run time where they aren't proved.
