@@ -79,7 +79,7 @@ half of their time is the system reading and writing. Any other order takes from
 the third. A storm of more than about two weeks that's listed by segment is read in that way too.
 
 A forecast with quotes, padding, blank rows or other columns than those above, in that order, is
-read whole by the CSV library on one core, which takes about 5 s and 1.9 GB. So is one with a bad
+read whole by the CSV library on one core, which takes about 5 s and 1.8 GB. So is one with a bad
 row, to say what's wrong. A forecast from a pipe is held in memory.
 
 ## What's proved
