@@ -42,6 +42,33 @@ fn item(orders: Orders, number: u16) -> Item {
 
 // `when_cut_back` has what each item becomes. `numbers` has an item's number plus 1 at its `key`.
 pub type Menu { pub readonly items: List<Item>, when_cut_back: List<Item>, numbers: List<u16> }
+  claim every number, each in @items { each.number == number }
+  claim every cut in @when_cut_back { @items.get(cut.number) == cut }
+  claim are_numbered(@items, @numbers)
+
+spec fn are_numbered(items: [Item], numbers: [u16]) -> Bool {
+  every at, slot in numbers {
+    slot == 0 or (items.get(slot - 1) is some(listed) and key_for(listed.orders) == at)
+  }
+}
+
+spec fn key_for(orders: Orders) -> Int {
+  key(Int(orders.treatment), orders.rate, Int(orders.reason))
+}
+
+// Whether each item is cut back by this county's rule.
+pub spec fn Menu.is_for(self, county: County) -> Bool {
+  @when_cut_back.size == @items.size and every number, full in @items {
+    @when_cut_back[number].orders == full.orders.cut_back(county)
+  }
+}
+
+// The position of these orders in `items`, or -1 if they aren't there.
+pub spec fn Menu.position(self, orders: Orders) -> Int {
+  claim result == -1 or @items.get(result)?.orders == orders
+
+  (@numbers.get(key_for(orders)) else 0) - 1
+}
 
 pub Menu is Equal
 
@@ -52,10 +79,7 @@ inline fn key(treatment: Int, rate: Int, reason: Int) -> Int {
 }
 
 pub fn Menu.of(county: County) -> Menu {
-  claim result.as_issued(true).size == result.as_issued(false).size
-  claim every number, full in result.as_issued(false) {
-    result.as_issued(true)[number].orders == full.orders.cut_back(county)
-  }
+  claim result.is_for(county)
 
   brine_limit = Rate(min(Int(county.streamside_limit) * 100 / county.brine_strength, max_rate))
   var all: List<Orders> = [
@@ -79,6 +103,9 @@ pub fn Menu.of(county: County) -> Menu {
   }
 
   for orders in all {
+    invariant menu.when_cut_back.is_empty() and are_numbered(menu.items, menu.numbers)
+    invariant every number, each in menu.items { each.number == number }
+
     edit slot = menu.numbers[key(Int(orders.treatment), orders.rate, Int(orders.reason))]
     if slot == 0 {
       menu.items.push(item(orders, u16(menu.items.size)))
@@ -96,6 +123,12 @@ pub fn Menu.of(county: County) -> Menu {
 
 // The treatment and the reason are positions in `Treatment.all` and `Reason.all`.
 pub inline fn Menu.number_of(self, treatment: Int, rate: Int, reason: Int) -> u16 {
+  claim every orders: Orders {
+    if (Int(orders.treatment), Int(orders.rate), Int(orders.reason)) == (treatment, rate, reason) {
+      result == @position(orders)
+    }
+  }
+
   u16.of(Int(@numbers[key(treatment, rate, reason)]) - 1) else panic("all orders are on the menu")
 }
 
