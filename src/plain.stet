@@ -52,8 +52,28 @@ pub spec fn agrees(county: County, segment: Segment, skies: [Sky], choices: [Cho
   }
 }
 
+// What `choose` returns, for claims to use.
+pub spec fn hourly(county: County, segment: Segment, skies: [Sky]) -> [Choice] {
+  claim agrees(county, segment, skies, result)
+  claim every choice in result { is_safe(county, segment, choice) }
+
+  sky = skies.last() else return []
+  before = hourly(county, segment, skies[..skies.size - 1])
+  before + [treat(county, segment, pavement(segment, before.last()?.pavement, sky), sky)]
+}
+
+pub proof fn only_one_agrees(county: County, segment: Segment, skies: [Sky], choices: [Choice]) {
+  require agrees(county, segment, skies, choices)
+  claim choices == hourly(county, segment, skies)
+
+  prove every hour in 0..skies.size { choices[hour] == hourly(county, segment, skies)[hour] }
+}
+
 pub fn choose(county: County, segment: Segment, skies: [Sky]) -> List<Choice> {
   claim agrees(county, segment, skies, result)
+  claim result == hourly(county, segment, skies) by {
+    only_one_agrees(county, segment, skies, result)
+  }
 
   var choices = List<Choice>()
   for sky in skies {

@@ -1,11 +1,13 @@
 // What's to be done to each segment if the shed covers everything. It's kept as runs of hours with
 // the same orders, which take far less room than the hours do, and are what the sheets print.
+part proofs/schedule
+
 import masks
 import parallel
 import ./choice { Choice, is_safe }
 import ./county { County }
 import ./forecast { Forecast, Hour, SkyLanes, width }
-import ./menu { Menu, Orders }
+import ./menu { Item, Menu, Orders }
 import ./plain
 import ./segments { Segment }
 import ./units { Temperature }
@@ -23,6 +25,13 @@ pub data Run {
   orders: u16,
 }
 
+// A run, as claims see it.
+pub spec data Summary { hours: Int, low: Int, high: Int, orders: Int }
+
+pub spec fn Run.summary(self) -> Summary {
+  Summary { hours: @hours, low: @low, high: @high, orders: @orders }
+}
+
 const coldest = -2000
 const warmest = 2000
 
@@ -30,6 +39,8 @@ const warmest = 2000
 // its spread of temperatures and 5 for its orders. Any higher bits of those last two are its
 // excess.
 inline fn Run.pack(self) -> (u32, u16) {
+  claim summary_in(result.0, result.1) == @summary()
+
   spread = u32(@high - @low)
   bits = u32(@low - coldest)
     | (u32(@hours - 1) << 12)
@@ -39,6 +50,8 @@ inline fn Run.pack(self) -> (u32, u16) {
 }
 
 inline fn unpack(bits: u32, excess: u16) -> Run {
+  claim result.summary() == summary_in(bits, excess)
+
   low = Int(bits & 4095) + coldest
   spread = Int((bits >> 19) & 255) | (Int(excess & 15) << 8)
   Run {
@@ -53,76 +66,140 @@ inline fn hours_in(bits: u32) -> Int { Int((bits >> 12) & 127) + 1 }
 inline fn orders_in(bits: u32, excess: u16) -> u16 { u16(bits >> 27) | ((excess >> 4) << 5) }
 
 // The runs for a block of segments. Lane k's are at `starts[k]..starts[k + 1]`. `excess` stops
-// after the last one that has any, so it's usually empty.
-pub type Block { runs: List<u32>, excess: List<u16>, starts: [u32; width + 1] }
+// after the last one that has any, so it's usually empty. `skies` is the forecast that they're for.
+pub type Block {
+  runs: List<u32>,
+  excess: List<u16>,
+  starts: [u32; width + 1],
+  pub readonly skies: ProofOnly<List<SkyLanes>>,
+}
 
 // One segment's runs.
 pub type Runs { bits: [u32], excess: [u16] }
 
 pub inline fn Runs.size(self) -> Size { @bits.size }
 
-pub inline fn Runs.at(self, i: Int) -> Run { unpack(@bits[i], @excess.get(i) else 0) }
+pub spec fn Runs.summaries(self) -> [Summary] {
+  claim result.size == @size()
+
+  stored_in(@bits, @excess, 0, @bits.size)
+}
+
+pub inline fn Runs.at(self, i: Int) -> Run {
+  claim result.summary() == @summaries()[i]
+
+  unpack(@bits[i], @excess.get(i) else 0)
+}
 
 // These save unpacking a whole run.
 pub inline fn Runs.hours_at(self, i: Int) -> Int {
   require 0 <= i < @size()
+  claim result == @summaries()[i].hours
 
   hours_in(@bits[i])
 }
 
 pub inline fn Runs.orders_at(self, i: Int) -> u16 {
   require 0 <= i < @size()
+  claim result == @summaries()[i].orders
 
   orders_in(@bits[i], @excess.get(i) else 0)
 }
 
 pub fn Runs.list(self) -> List<Run> { List.filled_by(@size(), i => @at(i)) }
 
+pub spec fn Block.summaries(self, lane: Int) -> [Summary] {
+  require 0 <= lane < width
+
+  stored_in(@runs, @excess, @starts[lane], @starts[lane + 1])
+}
+
 pub inline fn Block.of_lane(self, lane: Int) -> Runs {
+  claim 0 <= lane < width and result.summaries() == @summaries(lane)
+
   from = Int(@starts[lane])
   Runs { bits: @runs[from..@starts[lane + 1]], excess: @excess[min(from, @excess.size)..] }
 }
 
 // Whether the runs cover these choices in order, and have their orders and temperatures.
-spec fn are_runs_of(menu: Menu, runs: [Run], choices: [Choice]) -> Bool {
-  run = runs.first() else return choices.is_empty()
-  covered = choices.first_items(run.hours)
-  covered.size == run.hours
-    and (every choice in covered {
-      choice == choice_at(choice.pavement, menu.items[run.orders].orders)
-        and run.low <= choice.pavement <= run.high
-    })
-    and (any choice in covered { choice.pavement == run.low })
-    and (any choice in covered { choice.pavement == run.high })
-    and are_runs_of(menu, runs[1..], choices[run.hours..])
+pub spec fn are_runs_of(items: [Item], runs: [Summary], choices: [Choice]) -> Bool {
+  run = runs.last() else return choices.is_empty()
+  start = choices.size - run.hours
+  0 <= start < choices.size
+    and is_run_of(items, run, choices[start..])
+    and are_runs_of(items, runs[..runs.size - 1], choices[..start])
 }
 
-spec fn choice_at(pavement: Temperature, orders: Orders) -> Choice {
-  Choice { pavement, treatment: orders.treatment, rate: orders.rate, reason: orders.reason }
+pub spec fn is_run_of(items: [Item], run: Summary, choices: [Choice]) -> Bool {
+  item = items.get(run.orders) else return false
+  (every choice in choices { orders_of(choice) == item.orders })
+    and is_range_of(run.low, run.high, choices)
 }
 
-// `menu` has to be the county's.
-pub fn Block.of(county: County, menu: Menu, segments: [Segment], skies: [SkyLanes]) -> Block {
-  require segments.size <= width
-  tested claim menu != Menu.of(county) or every k, segment in segments {
+// Whether `low` and `high` are the pavement's coldest and warmest in these hours.
+pub spec fn is_range_of(low: Int, high: Int, choices: [Choice]) -> Bool {
+  (every choice in choices { low <= choice.pavement <= high })
+    and (any choice in choices { choice.pavement == low })
+    and (any choice in choices { choice.pavement == high })
+}
+
+pub spec fn orders_of(choice: Choice) -> Orders {
+  Orders { treatment: choice.treatment, rate: choice.rate, reason: choice.reason }
+}
+
+// Whether a run's orders are within the cutoff and the streamside limit, in its coldest hour.
+pub spec fn Summary.is_safe(self, county: County, segment: Segment, items: [Item]) -> Bool {
+  pavement = Temperature.of(@low) else return false
+  item = items.get(@orders) else return false
+  Orders { treatment, rate, reason } = item.orders
+  is_safe(county, segment, Choice { pavement, treatment, rate, reason })
+}
+
+pub proof fn runs_are_safe(
+  county: County,
+  segment: Segment,
+  items: [Item],
+  runs: [Summary],
+  choices: [Choice],
+) {
+  require are_runs_of(items, runs, choices)
+  require every choice in choices { is_safe(county, segment, choice) }
+  claim every run in runs { run.is_safe(county, segment, items) }
+
+  if runs.last() is some(run) {
+    start = choices.size - run.hours
+    runs_are_safe(county, segment, items, runs[..runs.size - 1], choices[..start])
+    prove run.is_safe(county, segment, items)
+  }
+}
+
+// Whether each segment's lane has the plain version's choices for that lane's forecast.
+pub spec fn Block.is_for(self, county: County, menu: Menu, segments: [Segment]) -> Bool {
+  segments.size <= width and every k, segment in segments {
     are_runs_of(
-      menu,
-      result.of_lane(k).list(),
-      plain.choose(county, segment, skies.map(sky => sky.at(k))),
+      menu.items,
+      @summaries(k),
+      plain.hourly(county, segment, @skies.map(sky => sky.at(k))),
     )
   }
+}
 
-  tested claim menu != Menu.of(county) or every k, segment in segments {
-    every run in result.of_lane(k).list() {
-      is_safe(county, segment, choice_at(run.low, menu.items[run.orders].orders))
-    }
-  }
+// It panics if any orders aren't on the menu, so that has to be the county's.
+pub fn Block.of(county: County, menu: Menu, segments: [Segment], skies: [SkyLanes]) -> Block {
+  require segments.size <= width
+  claim result.skies == skies and result.is_for(county, menu, segments)
 
-  runs_of(menu, vector.choose_block(county, segments, skies))
+  hours = vector.choose_block(county, segments, skies)
+  starts = count_runs(hours)
+  (runs, excess) = place_runs(menu, hours, starts)
+  Block { runs, excess, starts, skies: proof_only(skies) }
 }
 
 // Has 1 in each lane whose run ends just before `hour`.
 inline fn run_ends(hours: [ChoiceLanes], hour: Size) -> [i16; width] {
+  proved require 0 < hour <= hours.size
+  claim every k in 0..width { result[k] == Int(is_end(hours, k, hour)) }
+
   if hour == hours.size or hour % max_run_hours == 0 { return [1; width] }
 
   before = hours[hour - 1]
@@ -139,11 +216,18 @@ inline fn run_ends(hours: [ChoiceLanes], hour: Size) -> [i16; width] {
 }
 
 // Counts each lane's runs first, so that each can be put in its place as it ends.
-simd fn runs_of(menu: Menu, hours: [ChoiceLanes]) -> Block {
+simd fn count_runs(hours: [ChoiceLanes]) -> [u32; width + 1] {
+  claim are_starts(result, hours)
+
   var starts = [u32(0); width + 1]
   for first in 0..hours.size by max_run_hours {
+    invariant starts[0] == 0
+      and every k in 0..width { starts[k + 1] == ends_by(hours, k, min(first, hours.size)) }
+
     var counts = [i16(0); width]
     for hour in first..min(first + max_run_hours, hours.size) {
+      invariant every k in 0..width { starts[k + 1] + counts[k] == ends_by(hours, k, hour) }
+
       ends = run_ends(hours, hour + 1)
       for k in 0..width { counts[k] += ends[k] }
     }
@@ -151,12 +235,47 @@ simd fn runs_of(menu: Menu, hours: [ChoiceLanes]) -> Block {
     for k in 0..width { starts[k + 1] += u32(counts[k]) }
   }
 
-  for k in 0..width { starts[k + 1] += starts[k] }
+  for k in 0..width {
+    invariant starts[0] == 0 and every j in 0..width {
+      starts[j + 1] == ends_by(hours, j, hours.size) + if j < k { starts[j] } else { 0 }
+    }
+
+    starts[k + 1] += starts[k]
+  }
+
+  starts
+}
+
+simd fn place_runs(
+  menu: Menu,
+  hours: [ChoiceLanes],
+  starts: [u32; width + 1],
+) -> (List<u32>, List<u16>) {
+  proved require are_starts(starts, hours)
+  claim every k in 0..width {
+    are_runs_of(
+      menu.items,
+      stored_in(result.0, result.1, starts[k], starts[k + 1]),
+      hours.map(lanes => lanes.at(k)),
+    )
+  } by {
+    all_stored(menu, hours, result.0, result.1, starts, k)
+  }
 
   var runs = List.filled(starts[width], u32(0)), excess = List<u16>(), next = copy starts
   var low: [Temperature; width] = [warmest; width], high: [Temperature; width] = [coldest; width]
   var began = [0; width]
   for hour, now in hours {
+    invariant runs.size == starts[width]
+    invariant every k in 0..width {
+      has_placed(runs, excess, starts, k, next[k], progress(menu, hours, k, hour).runs)
+    }
+
+    invariant every k in 0..width {
+      so_far = progress(menu, hours, k, hour)
+      began[k] == so_far.began and low[k] == so_far.low and high[k] == so_far.high
+    }
+
     for k in 0..width {
       low[k] = min(low[k], now.pavement[k])
       high[k] = max(high[k], now.pavement[k])
@@ -165,15 +284,25 @@ simd fn runs_of(menu: Menu, hours: [ChoiceLanes]) -> Block {
     ends = run_ends(hours, hour + 1)
     var lanes = u64(masks.bitmask_x32(k => ends[k] != 0))
     while lanes != 0 {
-      k = masks.first_set_bit(lanes)
-      orders = menu.number_of(now.treatment[k], now.rate[k], now.reason[k])
-      (bits, more) = Run { hours: hour + 1 - began[k], low: low[k], high: high[k], orders }.pack()
-      runs[next[k]] = bits
-      if more != 0 {
-        excess.grow_to(next[k] + 1, 0)
-        excess[next[k]] = more
+      invariant runs.size == starts[width]
+      invariant every k in 0..64 {
+        if has_bit(lanes, k) { k < width and ends[k] != 0 }
       }
 
+      invariant every k in 0..width {
+        so_far = progress(menu, hours, k, if has_bit(lanes, k) { hour } else { hour + 1 })
+        began[k] == so_far.began and has_placed(runs, excess, starts, k, next[k], so_far.runs)
+      }
+
+      k = masks.first_set_bit(lanes)
+      orders = menu.number_of(now.treatment[k], now.rate[k], now.reason[k])
+      prove orders == menu.position(orders_of(now.at(k)))
+      run = Run { hours: hour + 1 - began[k], low: low[k], high: high[k], orders }
+      prove progress(menu, hours, k, hour + 1).runs
+        == progress(menu, hours, k, hour).runs + [run.summary()]
+      proof ends_only_grow(hours, k, hour + 1, hours.size)
+      prove starts[k] <= next[k] < starts[k + 1]
+      put(edit runs, edit excess, next[k], run)
       next[k] += 1
       began[k] = hour + 1
       lanes = masks.clear_first_set_bit(lanes)
@@ -185,7 +314,24 @@ simd fn runs_of(menu: Menu, hours: [ChoiceLanes]) -> Block {
     }
   }
 
-  Block { runs, excess, starts }
+  (runs, excess)
+}
+
+inline fn put(edit runs: List<u32>, edit excess: List<u16>, at: u32, run: Run) {
+  proved require (excess.get(at) else 0) == 0
+  claim runs.size == old runs.size and stored_at(runs, excess, at) == run.summary()
+  claim every i in 0..runs.size {
+    i == at
+      or (stored_at(runs, excess, i) == stored_at(old runs, old excess, i)
+        and (excess.get(i) else 0) == ((old excess).get(i) else 0))
+  }
+
+  (bits, more) = run.pack()
+  runs[at] = bits
+  if more != 0 {
+    excess.grow_to(at + 1, 0)
+    excess[at] = more
+  }
 }
 
 // Segment number s is in lane s % width of block s / width.

@@ -53,7 +53,7 @@ pub data ChoiceLanes {
   reason: [ReasonCode; width] = [0; width],
 }
 
-fn ChoiceLanes.at(self, lane: Size) -> Choice {
+pub fn ChoiceLanes.at(self, lane: Size) -> Choice {
   require lane < width
 
   Choice {
@@ -97,11 +97,37 @@ spec fn is_right(
   hours[hour].at(k) == plain.treat(county, segment, plain.pavement(segment, before, sky), sky)
 }
 
+proof fn lane_is_plain(
+  county: County,
+  segment: Segment,
+  skies: [SkyLanes],
+  hours: [ChoiceLanes],
+  k: Int,
+) {
+  require hours.size == skies.size, 0 <= k < width
+  require every h in 0..skies.size { is_right(county, segment, skies, hours, h, k) }
+  claim hours.map(lanes => lanes.at(k))
+    == plain.hourly(county, segment, skies.map(sky => sky.at(k)))
+
+  plain.only_one_agrees(
+    county,
+    segment,
+    skies.map(sky => sky.at(k)),
+    hours.map(lanes => lanes.at(k)),
+  )
+}
+
 pub simd fn choose_block(county: County, block: [Segment], skies: [SkyLanes]) -> List<ChoiceLanes> {
   require block.size <= width
   claim result.size == skies.size
   claim every h in 0..skies.size {
     every k in 0..block.size { is_right(county, block[k], skies, result, h, k) }
+  }
+
+  claim every k, segment in block {
+    result.map(lanes => lanes.at(k)) == plain.hourly(county, segment, skies.map(sky => sky.at(k)))
+  } by {
+    lane_is_plain(county, segment, skies, result, k)
   }
 
   sites = site_lanes(county, block)
