@@ -47,6 +47,7 @@ spec fn are_route_loads(loads: [Load], work: Work) -> Bool {
 }
 
 pub fn make(take county: County, take roads: Roads, take schedule: Schedule, stock: Stock) -> Plan {
+  proved require schedule.is_for(county, roads.segments)
   claim result.issued.salt + result.issued.dissolved <= stock
   claim result.issued.is_sum_of(result.route_loads)
   tested claim are_route_loads(result.route_loads, result.work)

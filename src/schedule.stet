@@ -6,7 +6,7 @@ import masks
 import parallel
 import ./choice { Choice, is_safe }
 import ./county { County }
-import ./forecast { Forecast, Hour, SkyLanes, width }
+import ./forecast { Forecast, Hour, Sky, SkyLanes, width }
 import ./menu { Item, Menu, Orders }
 import ./plain
 import ./segments { Segment }
@@ -337,7 +337,62 @@ inline fn put(edit runs: List<u32>, edit excess: List<u16>, at: u32, run: Run) {
 // Segment number s is in lane s % width of block s / width.
 pub data Schedule { menu: Menu, first_hour: Hour, blocks: List<Block> }
 
+// The forecast that a segment's runs were made from.
+pub spec fn Schedule.skies_of(self, segment: Int) -> [Sky] {
+  require 0 <= segment < @blocks.size * width
+
+  @blocks[segment / width].skies.map(sky => sky.at(segment % width))
+}
+
+pub spec fn Schedule.summaries(self, segment: Int) -> [Summary] {
+  require 0 <= segment < @blocks.size * width
+
+  @blocks[segment / width].summaries(segment % width)
+}
+
+// Whether every segment has the plain version's choices, in every hour.
+pub spec fn Schedule.is_for(self, county: County, segments: [Segment]) -> Bool {
+  @menu.is_for(county)
+    and @blocks.size == segments.size.ceil_div(width)
+    and every s, segment in segments {
+      are_runs_of(@menu.items, @summaries(s), plain.hourly(county, segment, @skies_of(s)))
+    }
+}
+
+// Whether these are the blocks from number `first` on.
+pub spec fn are_blocks_for(
+  blocks: [Block],
+  first: Int,
+  county: County,
+  menu: Menu,
+  segments: [Segment],
+) -> Bool {
+  every i, block in blocks {
+    from = (first + i) * width
+    0 <= from < segments.size
+      and block.is_for(county, menu, segments[from..min(from + width, segments.size)])
+  }
+}
+
+pub proof fn right_blocks_suffice(schedule: Schedule, county: County, segments: [Segment]) {
+  require schedule.menu.is_for(county), schedule.blocks.size == segments.size.ceil_div(width)
+  require are_blocks_for(schedule.blocks, 0, county, schedule.menu, segments)
+  claim schedule.is_for(county, segments)
+
+  prove every s, segment in segments {
+    from = s / width * width
+    segments[from..min(from + width, segments.size)][s % width] == segment
+      and are_runs_of(
+        schedule.menu.items,
+        schedule.summaries(s),
+        plain.hourly(county, segment, schedule.skies_of(s)),
+      )
+  }
+}
+
 pub inline fn Schedule.of_segment(self, segment: Size) -> Runs {
+  claim segment < @blocks.size * width and result.summaries() == @summaries(segment)
+
   @blocks[segment / width].of_lane(segment % width)
 }
 
@@ -345,6 +400,9 @@ pub fn Schedule.run_count(self) -> Int { @blocks.sum(block => Int(block.runs.siz
 
 pub fn Schedule.of(county: County, segments: [Segment], forecast: Forecast) -> Schedule {
   require forecast.blocks.size == segments.size.ceil_div(width)
+  claim result.is_for(county, segments) by { right_blocks_suffice(result, county, segments) }
+  claim result.first_hour == forecast.first_hour
+  claim every s in 0..segments.size { result.skies_of(s) == forecast.of_segment(s) }
 
   menu = Menu.of(county)
   blocks = parallel.filled_by(forecast.blocks.size, number => {

@@ -8,7 +8,7 @@ import ./forecast { Hour, SkyLanes, Weathers, width }
 import ./lines { Lines }
 import ./menu { Menu }
 import ./rows { Format, Labels }
-import ./schedule { Block, Schedule }
+import ./schedule { Block, Schedule, are_blocks_for }
 import ./segments { Roads }
 import ./source { Source }
 
@@ -37,6 +37,8 @@ data Unsorted {}
 // Returns none unless the forecast is sorted in that way, is complete, and is one that
 // `forecast.scan` would read.
 pub fn scan(input: Source, county: County, roads: Roads, tuning: Tuning = Tuning {}) -> Schedule? {
+  claim if succeeds and result is some(made) { made.is_for(county, roads.segments) }
+
   weathers = forecast.positions(county.weathers)
   if not forecast.can_scan(roads, weathers) or roads.names.longest > rows.longest_name {
     return none
@@ -52,14 +54,65 @@ pub fn scan(input: Source, county: County, roads: Roads, tuning: Tuning = Tuning
   format = Format.new(weathers, shape.first_hour, shape.hours, ending[0] == '\r')
 
   menu = Menu.of(county)
-  block_count = shape.segments.ceil_div(width)
+  block_count = roads.segments.size.ceil_div(width)
   per_job = if shape.is_by_hour {
     max(block_count.ceil_div(tuning.jobs_by_hour else cores.count()), tuning.tile_blocks)
   } else {
     block_count.ceil_div(tuning.jobs_by_segment)
   }
 
-  shares = cores.map(List.filled_by(block_count.ceil_div(per_job), job => job * per_job), from => {
+  shares = read_shares(finder, shape, format, county, menu, per_job, tuning) catch Unsorted(_) {
+    return none
+  }
+
+  if not cover(shares, start, input.size()) { return none }
+
+  var blocks = List<Block>()
+  blocks.reserve_exact(block_count)
+  for job, share in take shares {
+    invariant blocks.size == min(job * per_job, block_count)
+    invariant are_blocks_for(blocks, 0, county, menu, roads.segments)
+
+    blocks.append(take share.blocks)
+  }
+
+  made = Schedule { menu, first_hour: shape.first_hour, blocks }
+  proof schedule.right_blocks_suffice(made, county, roads.segments)
+  made
+}
+
+// Whether a job made the `count` blocks that start at `from`, or all that were left.
+spec fn Share.is_for(
+  self,
+  from: Int,
+  count: Int,
+  county: County,
+  menu: Menu,
+  roads: Roads,
+) -> Bool {
+  @blocks.size == min(count, roads.segments.size.ceil_div(width) - from)
+    and are_blocks_for(@blocks, from, county, menu, roads.segments)
+}
+
+fn read_shares(
+  finder: Finder,
+  shape: Shape,
+  format: Format,
+  county: County,
+  menu: Menu,
+  per_job: Size,
+  tuning: Tuning,
+) -> List<Share> {
+  claim if succeeds {
+    result.size * per_job >= finder.roads.segments.size.ceil_div(width)
+      and every job, share in result {
+        share.is_for(job * per_job, per_job, county, menu, finder.roads)
+      }
+  }
+
+  Finder { input, roads, weathers } = finder
+  block_count = roads.segments.size.ceil_div(width)
+  cores.map(List.filled_by(block_count.ceil_div(per_job), job => job * per_job), from => {
     to = min(from + per_job, block_count)
     reopened = input.reopened()
     own = Finder { input: if reopened is some(file) { file } else { input }, roads, weathers }
@@ -69,17 +122,10 @@ pub fn scan(input: Source, county: County, roads: Roads, tuning: Tuning = Tuning
       by_segment(own, shape, format, county, menu, from, to)
     }
 
-    share else fail Unsorted {}
-  }) catch Unsorted(_) {
-    return none
-  }
-
-  if not cover(shares, start, input.size()) { return none }
-
-  var blocks = List<Block>()
-  blocks.reserve_exact(block_count)
-  for share in take shares { blocks.append(take share.blocks) }
-  Schedule { menu, first_hour: shape.first_hour, blocks }
+    made = share else fail Unsorted {}
+    prove made.is_for(from, per_job, county, menu, roads)
+    made
+  })
 }
 
 // Whether the jobs read each byte once, so that no row was passed over.
@@ -105,6 +151,12 @@ fn by_segment(
   from: Size,
   to: Size,
 ) -> Share? {
+  proved require from <= to <= finder.roads.segments.size.ceil_div(width)
+  claim if succeeds and result is some(share) {
+    share.blocks.size == to - from
+      and are_blocks_for(share.blocks, from, county, menu, finder.roads.segments)
+  }
+
   roads = finder.roads
   var cursor = try finder.cursor(shape, from * width, 0)
   var lines = Lines.new()
@@ -112,6 +164,9 @@ fn by_segment(
   var skies = List.filled(shape.hours, SkyLanes {})
   blocks.reserve_exact(to - from)
   for block in from..to {
+    invariant blocks.size == block - from
+      and are_blocks_for(blocks, from, county, menu, roads.segments)
+
     labels = Labels.of(roads.names, block)
     count = labels.count * shape.hours
     if not cursor.load(finder.input, edit lines, count, labels.total_size() * shape.hours) {
@@ -136,6 +191,12 @@ fn by_hour(
   to: Size,
   tile_blocks: Size,
 ) -> Share? {
+  proved require from <= to <= finder.roads.segments.size.ceil_div(width)
+  claim if succeeds and result is some(share) {
+    share.blocks.size == to - from
+      and are_blocks_for(share.blocks, from, county, menu, finder.roads.segments)
+  }
+
   roads = finder.roads
   var cursors = List<Cursor>()
   for step in 0..shape.hours { cursors.push(try finder.cursor(shape, from * width, step)) }
@@ -146,6 +207,9 @@ fn by_hour(
   var skies = List.filled(tile * shape.hours, SkyLanes {})
   blocks.reserve_exact(to - from)
   for first in from..to by tile {
+    invariant blocks.size == min(first, to) - from
+    invariant are_blocks_for(blocks, from, county, menu, roads.segments)
+
     labels = List.filled_by(min(tile, to - first), i => Labels.of(roads.names, first + i))
     count = labels.sum(block => Int(block.count))
     label_bytes = labels.sum(block => Int(block.total_size()))
@@ -155,6 +219,9 @@ fn by_hour(
     }
 
     for i in 0..labels.size {
+      invariant blocks.size == first + i - from
+      invariant are_blocks_for(blocks, from, county, menu, roads.segments)
+
       segments = roads.segments.chunk_up_to(first + i, width)
       blocks.push(Block.of(county, menu, segments, skies.chunk(i, shape.hours)))
     }
