@@ -1,7 +1,8 @@
 // The material that a segment needs for the whole storm.
+import ./choice { Choice }
 import ./county { County, Treatment }
 import ./menu { Item }
-import ./schedule { Runs }
+import ./schedule { Runs, Summary, are_runs_of }
 import ./segments { Segment }
 import ./units { max_rate }
 
@@ -12,6 +13,17 @@ type RateSum = Int where 0 <= it <= 65_536 * max_rate
 
 // Brine is in gallons, and the rest are in pounds. `dissolved` is the salt that's in the brine.
 pub data Load { salt: Int = 0, brine: Int = 0, dissolved: Int = 0, sand: Int = 0 }
+
+pub type Material = salt | brine | dissolved | sand
+
+pub spec fn Load.amount(self, material: Material) -> Int {
+  match material {
+    :salt => @salt
+    :brine => @brine
+    :dissolved => @dissolved
+    :sand => @sand
+  }
+}
 
 // The pounds of salt that have to come out of the shed.
 pub fn Load.from_shed(self) -> Int { @salt + @dissolved }
@@ -32,45 +44,82 @@ pub fn Load.plus(self, other: Load) -> Load {
   }
 }
 
-// The rates of one treatment, added up over the hours of the first `count` runs.
-spec fn rate_sum(items: [Item], runs: Runs, count: Int, treatment: Treatment) -> Int {
-  require 0 <= count <= runs.size()
-  claim result >= 0
+// Each treatment's rates, added up over some hours.
+pub spec data Rates { salt: Int, brine: Int, sand: Int }
 
-  if count == 0 { return 0 }
-  before = rate_sum(items, runs, count - 1, treatment)
-  item = items.get(runs.orders_at(count - 1)) else return before
-  before
-    + if item.orders.treatment == treatment {
-      runs.hours_at(count - 1) * item.orders.rate
-    } else {
-      0
-    }
+pub spec fn rates_in(choices: [Choice]) -> Rates {
+  Rates {
+    salt: choices.sum(choice => rate_of(choice, :salt)),
+    brine: choices.sum(choice => rate_of(choice, :brine)),
+    sand: choices.sum(choice => rate_of(choice, :sand)),
+  }
+}
+
+spec fn rate_of(choice: Choice, treatment: Treatment) -> Int {
+  if choice.treatment == treatment { choice.rate } else { 0 }
+}
+
+spec fn rates_in_runs(items: [Item], runs: [Summary]) -> Rates {
+  run = runs.last() else return Rates { salt: 0, brine: 0, sand: 0 }
+  before = rates_in_runs(items, runs[..runs.size - 1])
+  item = items.get(run.orders) else return before
+  Rates {
+    salt: before.salt + run.hours * item.salt,
+    brine: before.brine + run.hours * item.brine,
+    sand: before.sand + run.hours * item.sand,
+  }
+}
+
+pub proof fn runs_add_up(items: [Item], runs: [Summary], choices: [Choice]) {
+  require are_runs_of(items, runs, choices)
+  claim rates_in_runs(items, runs) == rates_in(choices)
+
+  if runs.last() is some(run) {
+    (start, item) = (choices.size - run.hours, items[run.orders])
+    runs_add_up(items, runs[..runs.size - 1], choices[..start])
+    sum_bounds(choices[start..], choice => rate_of(choice, :salt), item.salt, item.salt)
+    sum_bounds(choices[start..], choice => rate_of(choice, :brine), item.brine, item.brine)
+    sum_bounds(choices[start..], choice => rate_of(choice, :sand), item.sand, item.sand)
+  }
 }
 
 spec fn is_rounded_up(amount: Int, numerator: Int, denominator: Int) -> Bool {
   amount >= 0 and (amount - 1) * denominator < numerator <= amount * denominator
 }
 
-// Whether the load is enough for these runs, with less than a pound or a gallon over.
-pub spec fn Load.covers(self, county: County, segment: Segment, items: [Item], runs: Runs) -> Bool {
+// Whether the load is enough for these rates, with less than a pound or a gallon over.
+pub spec fn Load.covers(self, county: County, segment: Segment, rates: Rates) -> Bool {
   lane_feet = Int(segment.lanes) * segment.feet
-  is_rounded_up(@salt, rate_sum(items, runs, runs.size(), :salt) * lane_feet, 5280)
-    and is_rounded_up(@brine, rate_sum(items, runs, runs.size(), :brine) * lane_feet, 5280)
-    and is_rounded_up(@sand, rate_sum(items, runs, runs.size(), :sand) * lane_feet, 5280)
+  is_rounded_up(@salt, rates.salt * lane_feet, 5280)
+    and is_rounded_up(@brine, rates.brine * lane_feet, 5280)
+    and is_rounded_up(@sand, rates.sand * lane_feet, 5280)
     and is_rounded_up(@dissolved, @brine * county.brine_strength, 100)
+}
+
+// The same amounts, as numbers that a claim can add up.
+pub spec fn exact(county: County, segment: Segment, rates: Rates, material: Material) -> Int {
+  lane_feet = Int(segment.lanes) * segment.feet
+  gallons = (rates.brine * lane_feet + 5279) / 5280
+  match material {
+    :salt => (rates.salt * lane_feet + 5279) / 5280
+    :brine => gallons
+    :dissolved => (gallons * county.brine_strength + 99) / 100
+    :sand => (rates.sand * lane_feet + 5279) / 5280
+  }
 }
 
 // This is the only place where amounts are rounded, so every total above it is exact. They're
 // rounded up, so that a truck doesn't run out.
 pub inline fn needed(county: County, segment: Segment, items: [Item], runs: Runs) -> Load {
-  claim result.covers(county, segment, items, runs)
+  spec rates = rates_in_runs(items, runs.summaries())
+  claim result.covers(county, segment, rates)
+  claim every material: Material {
+    result.amount(material) == exact(county, segment, rates, material)
+  }
 
   var salt = 0, brine = 0, sand = 0
   for i in 0..runs.size() {
-    invariant salt == rate_sum(items, runs, i, :salt)
-    invariant brine == rate_sum(items, runs, i, :brine)
-    invariant sand == rate_sum(items, runs, i, :sand)
+    invariant Rates { salt, brine, sand } == rates_in_runs(items, runs.summaries()[..i])
 
     hours = runs.hours_at(i)
     item = items[runs.orders_at(i)]

@@ -2,26 +2,10 @@
 import parallel
 import ./county { County }
 import ./load { Load }
-import ./menu { Item }
-import ./rationing { Rank, Stock }
+import ./rationing { Stock }
 import ./schedule { Schedule }
 import ./segments { Leg, Roads }
-
-// The schedule, as it's cut back to fit the stock.
-pub data Work { county: County, roads: Roads, schedule: Schedule, cutting_line: Rank? }
-
-pub inline fn Work.is_cut_back(self, segment: Size) -> Bool {
-  rationing.is_cut_back(@roads.segments, @cutting_line, segment)
-}
-
-// What the segment gets, for each number in its runs.
-pub inline fn Work.items(self, segment: Size) -> [Item] {
-  @schedule.menu.as_issued(@is_cut_back(segment))
-}
-
-pub inline fn Work.load(self, segment: Size) -> Load {
-  load.needed(@county, @roads.segments[segment], @items(segment), @schedule.of_segment(segment))
-}
+import ./work { Work, keeps_the_rules }
 
 // `stock` is the pounds of salt in the shed, and `wanted` is what it would take to cut nobody back.
 // `sanded` is the number of segments that lost salt by being cut back.
@@ -48,6 +32,12 @@ spec fn are_route_loads(loads: [Load], work: Work) -> Bool {
 
 pub fn make(take county: County, take roads: Roads, take schedule: Schedule, stock: Stock) -> Plan {
   proved require schedule.is_for(county, roads.segments)
+  claim every s in 0..roads.segments.size {
+    result.work.follows_plain(s) and result.work.is_safe(s)
+  } by {
+    keeps_the_rules(result.work, s)
+  }
+
   claim result.issued.salt + result.issued.dissolved <= stock
   claim result.issued.is_sum_of(result.route_loads)
   tested claim are_route_loads(result.route_loads, result.work)
@@ -55,15 +45,9 @@ pub fn make(take county: County, take roads: Roads, take schedule: Schedule, sto
     range_list(0, result.work.roads.segments.size).map(segment => result.work.load(segment))
   )
 
-  needs = parallel.filled_by(roads.segments.size, s => {
-    Size(
-      load.needed(county, roads.segments[s], schedule.menu.items, schedule.of_segment(s))
-        .from_shed()
-    )
-  })
-
-  cutting_line = rationing.cutting_line(roads.segments, needs, stock)
-  work = Work { county, roads, schedule, cutting_line }
+  var work = Work(county, roads, schedule)
+  needs = parallel.filled_by(work.roads.segments.size, s => Size(work.load(s).from_shed()))
+  work.cut_back_to(rationing.cutting_line(work.roads.segments, needs, stock))
   leg_totals = parallel.map(work.roads.legs, leg => total_on(work, leg, needs))
 
   var route_loads = List.filled(work.roads.routes.size, Load {})

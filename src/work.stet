@@ -1,0 +1,118 @@
+// What's done to each segment, once the schedule is cut back to fit the stock.
+import ./choice { Choice, is_safe }
+import ./county { County }
+import ./load { Load, Material }
+import ./menu { Item }
+import ./plain
+import ./rationing { Rank }
+import ./schedule { Schedule, Summary, are_runs_of }
+import ./segments { Roads }
+
+pub type Work {
+  pub readonly county: County,
+  pub readonly roads: Roads,
+  pub readonly schedule: Schedule,
+  pub readonly cutting_line: Rank?,
+}
+  claim @schedule.is_for(@county, @roads.segments)
+
+// Nobody is cut back yet.
+pub fn Work.new(take county: County, take roads: Roads, take schedule: Schedule) -> Work {
+  proved require schedule.is_for(county, roads.segments)
+
+  Work { county, roads, schedule, cutting_line: none }
+}
+
+pub fn Work.cut_back_to(edit self, line: Rank?) { @cutting_line = line }
+
+pub inline fn Work.is_cut_back(self, segment: Size) -> Bool {
+  rationing.is_cut_back(@roads.segments, @cutting_line, segment)
+}
+
+// What the segment gets, for each number in its runs.
+pub inline fn Work.items(self, segment: Size) -> [Item] {
+  @schedule.menu.as_issued(@is_cut_back(segment))
+}
+
+// The plain version's choices for a segment, in each hour of its own forecast.
+pub spec fn Work.full_choices(self, s: Int) -> [Choice] {
+  require 0 <= s < @roads.segments.size
+
+  plain.hourly(@county, @roads.segments[s], @schedule.skies_of(s))
+}
+
+// What a segment should get in each hour.
+pub spec fn Work.choices(self, s: Int) -> [Choice] {
+  require 0 <= s < @roads.segments.size
+
+  if @is_cut_back(s) { sanded(@county, @full_choices(s)) } else { @full_choices(s) }
+}
+
+spec fn sanded(county: County, choices: [Choice]) -> [Choice] {
+  choices.map(choice => if choice.treatment is :salt | :brine {
+    Choice { ..choice, treatment: :sand, rate: county.sand_rate, reason: :shed_short }
+  } else {
+    choice
+  })
+}
+
+// Whether a segment's runs, read with its `items`, are what it should get.
+pub spec fn Work.follows_plain(self, s: Int) -> Bool {
+  require 0 <= s < @roads.segments.size
+
+  are_runs_of(@items(s), @schedule.summaries(s), @choices(s))
+}
+
+// Whether all of them are within the cutoff and the streamside limit.
+pub spec fn Work.is_safe(self, s: Int) -> Bool {
+  require 0 <= s < @roads.segments.size
+
+  every run in @schedule.summaries(s) { run.is_safe(@county, @roads.segments[s], @items(s)) }
+}
+
+pub proof fn keeps_the_rules(work: Work, s: Int) {
+  require 0 <= s < work.roads.segments.size
+  claim work.follows_plain(s) and work.is_safe(s)
+
+  (county, segment, runs) = (work.county, work.roads.segments[s], work.schedule.summaries(s))
+  menu = work.schedule.menu
+  sanding_keeps_runs(county, menu.items, menu.as_issued(true), runs, work.full_choices(s))
+  prove every choice in work.choices(s) { is_safe(county, segment, choice) }
+  schedule.runs_are_safe(county, segment, work.items(s), runs, work.choices(s))
+}
+
+proof fn sanding_keeps_runs(
+  county: County,
+  full: [Item],
+  cut: [Item],
+  runs: [Summary],
+  choices: [Choice],
+) {
+  require are_runs_of(full, runs, choices), cut.size == full.size
+  require every number, item in full { cut[number].orders == item.orders.cut_back(county) }
+  claim are_runs_of(cut, runs, sanded(county, choices))
+
+  if runs.last() is some(run) {
+    start = choices.size - run.hours
+    sanding_keeps_runs(county, full, cut, runs[..runs.size - 1], choices[..start])
+    prove sanded(county, choices)[..start] == sanded(county, choices[..start])
+    prove sanded(county, choices)[start..] == sanded(county, choices[start..])
+    prove schedule.is_run_of(cut, run, sanded(county, choices[start..]))
+  }
+}
+
+// A segment's load of one material.
+pub spec fn Work.amount(self, s: Int, material: Material) -> Int {
+  if not 0 <= s < @roads.segments.size { return 0 }
+  load.exact(@county, @roads.segments[s], load.rates_in(@choices(s)), material)
+}
+
+pub inline fn Work.load(self, segment: Size) -> Load {
+  require segment < @roads.segments.size
+  claim result.covers(@county, @roads.segments[segment], load.rates_in(@choices(segment)))
+  claim every material: Material { result.amount(material) == @amount(segment, material) }
+
+  proof keeps_the_rules(self, segment)
+  proof load.runs_add_up(@items(segment), @schedule.summaries(segment), @choices(segment))
+  load.needed(@county, @roads.segments[segment], @items(segment), @schedule.of_segment(segment))
+}
