@@ -1,63 +1,104 @@
 // The plan for a storm: what's done to each segment, and what each route's truck loads.
+part proofs/plan
+
 import parallel
 import ./county { County }
-import ./load { Load }
-import ./rationing { Stock }
+import ./load { Load, Material }
+import ./rationing { Stock, goes_before }
 import ./schedule { Schedule }
 import ./segments { Leg, Roads }
-import ./work { Work, keeps_the_rules }
+import ./work { Work, keeps_the_rules, takes_all_or_nothing }
 
 // `stock` is the pounds of salt in the shed, and `wanted` is what it would take to cut nobody back.
 // `sanded` is the number of segments that lost salt by being cut back.
-pub data Plan {
-  work: Work,
-  route_loads: List<Load>,
-  issued: Load,
-  stock: Stock,
-  wanted: Int,
-  sanded: Size,
+pub type Plan {
+  pub readonly work: Work,
+  pub readonly route_loads: List<Load>,
+  pub readonly issued: Load,
+  pub readonly stock: Stock,
+  pub readonly wanted: Int,
+  pub readonly sanded: Size,
+}
+  // Every segment gets the plain version's choices, with sand for salt and brine if it's cut back.
+  // None of them breaks the cutoff or the streamside limit.
+  claim every s in 0..@work.roads.segments.size { @work.follows_plain(s) and @work.is_safe(s) }
+
+  // The total is the sum of the routes' loads, and of the segments'.
+  claim @issued.is_sum_of(@route_loads)
+  claim are_route_loads(@route_loads, @work)
+  claim every material: Material {
+    @issued.amount(material) == amount_on(@work, 0, @work.roads.segments.size, material)
+  }
+
+  // The shed covers what's issued, and nobody is cut back unless it can't cover everyone.
+  claim @issued.salt + @issued.dissolved <= @stock
+  claim @wanted == wanted_on(@work, 0, @work.roads.segments.size)
+  claim (@work.cutting_line is none) == (@wanted <= @stock)
+  claim stops_in_time(@work, @stock - @issued.salt - @issued.dissolved)
+  claim @sanded == sanded_on(@work, 0, @work.roads.segments.size)
+
+// These three are for the segments numbered `from..to`.
+spec fn amount_on(work: Work, from: Int, to: Int, material: Material) -> Int {
+  range_list(from, to).sum(s => work.amount(s, material))
 }
 
-spec fn loads_on(work: Work, leg: Leg) -> [Load] {
-  range_list(leg.from, leg.to).map(segment => work.load(segment))
+spec fn wanted_on(work: Work, from: Int, to: Int) -> Int {
+  range_list(from, to).sum(s => work.salt_wanted(s))
+}
+
+spec fn sanded_on(work: Work, from: Int, to: Int) -> Int {
+  range_list(from, to).count(s => work.loses_salt(s))
 }
 
 // Whether every route has a load, which is that of its own segments.
 spec fn are_route_loads(loads: [Load], work: Work) -> Bool {
   loads.size == work.roads.routes.size and every route, load in loads {
-    legs = work.roads.legs.filter(leg => leg.route == route)
-    load.is_sum_of(legs.flat_map(leg => loads_on(work, leg)))
+    every material: Material {
+      load.amount(material) == amount_for(work, work.roads.legs, route, material)
+    }
   }
+}
+
+spec fn amount_for(work: Work, legs: [Leg], route: Int, material: Material) -> Int {
+  legs.sum(leg => if leg.route == route { amount_on(work, leg.from, leg.to, material) } else { 0 })
+}
+
+// Whether segments were cut back in order, and the salt that's `left` couldn't cover the last one.
+// The line has that one's traffic.
+spec fn stops_in_time(work: Work, left: Int) -> Bool {
+  segments = work.roads.segments
+  line = work.cutting_line else return every s in 0..segments.size { not work.is_cut_back(s) }
+  last = -line.earliness
+  0 <= last < segments.size
+    and line.traffic == segments[last].traffic
+    and left < work.salt_wanted(last)
+    and every s in 0..segments.size {
+      work.is_cut_back(s) == (s == last or goes_before(segments, s, last))
+    }
 }
 
 pub fn make(take county: County, take roads: Roads, take schedule: Schedule, stock: Stock) -> Plan {
   proved require schedule.is_for(county, roads.segments)
-  claim every s in 0..roads.segments.size {
-    result.work.follows_plain(s) and result.work.is_safe(s)
-  } by {
-    keeps_the_rules(result.work, s)
-  }
-
-  claim result.issued.salt + result.issued.dissolved <= stock
-  claim result.issued.is_sum_of(result.route_loads)
-  tested claim are_route_loads(result.route_loads, result.work)
-  tested claim result.issued.is_sum_of(
-    range_list(0, result.work.roads.segments.size).map(segment => result.work.load(segment))
-  )
+  claim identical(result.work.county, county) and identical(result.work.roads, roads)
+  claim identical(result.work.schedule, schedule) and result.stock == stock
 
   var work = Work(county, roads, schedule)
-  needs = parallel.filled_by(work.roads.segments.size, s => Size(work.load(s).from_shed()))
+  needs = parallel.filled_by(work.roads.segments.size, s => need(work, s))
   work.cut_back_to(rationing.cutting_line(work.roads.segments, needs, stock))
+  prove every s, salt in needs { salt == work.salt_wanted(s) }
+
   leg_totals = parallel.map(work.roads.legs, leg => total_on(work, leg, needs))
-
-  var route_loads = List.filled(work.roads.routes.size, Load {})
-  for number, leg in work.roads.legs {
-    route_loads[leg.route] = route_loads[leg.route].plus(leg_totals[number].load)
-  }
-
-  // That the cutting line leaves no more than the stock is only tested, so it's checked here too.
+  prove every i, leg in work.roads.legs { leg_totals[i].is_for(work, leg) }
+  route_loads = load_routes(work, leg_totals)
   issued = total(route_loads)
-  if issued.from_shed() > stock { panic("the plan takes more salt than the shed holds") }
+  proof {
+    prove every s in 0..needs.size { work.follows_plain(s) and work.is_safe(s) } by {
+      keeps_the_rules(work, s)
+    }
+
+    legs_add_up(work, leg_totals)
+    shed_gives(work, needs)
+  }
 
   Plan {
     issued,
@@ -69,11 +110,25 @@ pub fn make(take county: County, take roads: Roads, take schedule: Schedule, sto
   }
 }
 
+inline fn need(work: Work, segment: Size) -> Size {
+  claim work.cutting_line is not none or result == work.salt_wanted(segment)
+
+  load = work.load(segment)
+  prove load.amount(:salt) == load.salt and load.amount(:dissolved) == load.dissolved
+  Size(load.from_shed())
+}
+
 data LegTotals { load: Load = Load {}, wanted: Int = 0, sanded: Int = 0 }
 
 fn total_on(work: Work, leg: Leg, needs: [Size]) -> LegTotals {
+  proved require leg.from <= leg.to <= needs.size == work.roads.segments.size
+  proved require every s, salt in needs { salt == work.salt_wanted(s) }
+  claim result.is_for(work, leg)
+
   var totals = LegTotals {}
   for segment in leg.from..leg.to {
+    invariant totals.is_for(work, Leg { ..leg, to: segment })
+
     totals.load = totals.load.plus(work.load(segment))
     totals.wanted += needs[segment]
     totals.sanded += Int(work.is_cut_back(segment) and needs[segment] > 0)
@@ -82,8 +137,38 @@ fn total_on(work: Work, leg: Leg, needs: [Size]) -> LegTotals {
   totals
 }
 
+fn load_routes(work: Work, leg_totals: [LegTotals]) -> List<Load> {
+  proved require are_leg_totals(leg_totals, work)
+  claim are_route_loads(result, work)
+  claim every material: Material {
+    result.sum(load => load.amount(material)) == leg_totals.sum(each => each.load.amount(material))
+  }
+
+  legs = work.roads.legs
+  var loads = List.filled(work.roads.routes.size, Load {})
+  for number, leg in legs {
+    invariant loads.size == work.roads.routes.size and every route, load in loads {
+      every material: Material {
+        load.amount(material) == amount_for(work, legs[..number], route, material)
+      }
+    }
+
+    invariant every material: Material {
+      loads.sum(load => load.amount(material))
+        == leg_totals[..number].sum(each => each.load.amount(material))
+    }
+
+    loads[leg.route] = loads[leg.route].plus(leg_totals[number].load)
+  }
+
+  loads
+}
+
 fn total(loads: [Load]) -> Load {
   claim result.is_sum_of(loads)
+  claim every material: Material {
+    result.amount(material) == loads.sum(load => load.amount(material))
+  }
 
   var sum = Load {}
   for load in loads { sum = sum.plus(load) }

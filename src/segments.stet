@@ -45,6 +45,7 @@ pub type Roads {
   index: Index,
 }
   claim are_end_to_end(@legs, @segments.size)
+  claim every leg in @legs { leg.to <= @segments.size and leg.route < @routes.size }
 
 // Whether each of `count` segments is in exactly one leg.
 spec fn are_end_to_end(legs: [Leg], count: Int) -> Bool {
@@ -95,6 +96,11 @@ fn Roads.of(take rows: Part, are_names_bare: Bool) -> Roads? {
   var routes = Map<Text, Size>(), legs = List<Leg>()
   for done, (name, count) in rows.legs {
     invariant are_end_to_end(legs, rows.legs[..done].sum(leg => Int(leg.1)))
+    invariant every leg in legs {
+      leg.to <= (legs.last()?.to else 0) and leg.route < routes.size
+    }
+
+    invariant every _, number in routes { number < routes.size }
 
     from = legs.last()?.to else 0
     legs.push(Leg { route: routes.get_or_insert(name, routes.size), from, to: from + count })

@@ -107,6 +107,27 @@ pub spec fn Work.amount(self, s: Int, material: Material) -> Int {
   load.exact(@county, @roads.segments[s], load.rates_in(@choices(s)), material)
 }
 
+// The pounds of salt that a segment takes from the shed if it isn't cut back.
+pub spec fn Work.salt_wanted(self, s: Int) -> Int {
+  if not 0 <= s < @roads.segments.size { return 0 }
+  rates = load.rates_in(@full_choices(s))
+  load.exact(@county, @roads.segments[s], rates, :salt)
+    + load.exact(@county, @roads.segments[s], rates, :dissolved)
+}
+
+pub spec fn Work.loses_salt(self, s: Int) -> Bool {
+  0 <= s < @roads.segments.size and @is_cut_back(s) and @salt_wanted(s) > 0
+}
+
+pub proof fn takes_all_or_nothing(work: Work, s: Int) {
+  require 0 <= s < work.roads.segments.size
+  claim work.amount(s, :salt) + work.amount(s, :dissolved)
+    == if work.is_cut_back(s) { 0 } else { work.salt_wanted(s) }
+
+  rates = load.rates_in(sanded(work.county, work.full_choices(s)))
+  prove rates.salt == 0 and rates.brine == 0
+}
+
 pub inline fn Work.load(self, segment: Size) -> Load {
   require segment < @roads.segments.size
   claim result.covers(@county, @roads.segments[segment], load.rates_in(@choices(segment)))
