@@ -14,6 +14,8 @@ pub const width = 32
 // Hours since the midnight before the storm, so 25 is 1 a.m. on its second day.
 pub type Hour = u16
 
+pub const max_hours = 65_536
+
 // One segment's forecast for one hour.
 pub data Sky { air: Reading, sun: Percent, weather: Weather }
 

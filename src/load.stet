@@ -1,6 +1,7 @@
 // The material that a segment needs for the whole storm.
 import ./choice { Choice }
 import ./county { County, Treatment }
+import ./forecast { max_hours }
 import ./menu { Item }
 import ./schedule { Runs, Summary, are_runs_of }
 import ./segments { Segment }
@@ -9,7 +10,7 @@ import ./units { max_rate }
 const feet_per_mile = 5280
 
 // A segment's rates, added up over a storm's hours.
-type RateSum = Int where 0 <= it <= 65_536 * max_rate
+type RateSum = Int where 0 <= it <= max_hours * max_rate
 
 // Brine is in gallons, and the rest are in pounds. `dissolved` is the salt that's in the brine.
 pub data Load { salt: Int = 0, brine: Int = 0, dissolved: Int = 0, sand: Int = 0 }
@@ -23,6 +24,13 @@ pub spec fn Load.amount(self, material: Material) -> Int {
     :dissolved => @dissolved
     :sand => @sand
   }
+}
+
+// No segment needs more of a material than this.
+pub const most = 1 << 46
+
+pub spec fn Load.is_within(self, limit: Int) -> Bool {
+  0 <= @salt <= limit and 0 <= @brine <= limit and 0 <= @dissolved <= limit and 0 <= @sand <= limit
 }
 
 // The pounds of salt that have to come out of the shed.
@@ -83,6 +91,31 @@ pub proof fn runs_add_up(items: [Item], runs: [Summary], choices: [Choice]) {
   }
 }
 
+pub proof fn rates_are_limited(choices: [Choice]) {
+  require choices.size <= max_hours
+
+  spec rates = rates_in(choices)
+  claim max(rates.salt, max(rates.brine, rates.sand)) <= max_hours * max_rate
+
+  sum_bounds(choices, choice => rate_of(choice, :salt), 0, max_rate)
+  sum_bounds(choices, choice => rate_of(choice, :brine), 0, max_rate)
+  sum_bounds(choices, choice => rate_of(choice, :sand), 0, max_rate)
+}
+
+proof fn rates_only_grow(items: [Item], runs: [Summary], count: Int) {
+  require 0 <= count <= runs.size, every run in runs { run.hours >= 0 }
+
+  spec part = rates_in_runs(items, runs[..count])
+  spec whole = rates_in_runs(items, runs)
+  claim 0 <= part.salt <= whole.salt
+    and 0 <= part.brine <= whole.brine
+    and 0 <= part.sand <= whole.sand
+
+  if runs.size > 0 {
+    rates_only_grow(items, runs[..runs.size - 1], min(count, runs.size - 1))
+  }
+}
+
 spec fn is_rounded_up(amount: Int, numerator: Int, denominator: Int) -> Bool {
   amount >= 0 and (amount - 1) * denominator < numerator <= amount * denominator
 }
@@ -112,6 +145,10 @@ pub spec fn exact(county: County, segment: Segment, rates: Rates, material: Mate
 // rounded up, so that a truck doesn't run out.
 pub inline fn needed(county: County, segment: Segment, items: [Item], runs: Runs) -> Load {
   spec rates = rates_in_runs(items, runs.summaries())
+  proved require every run in runs.summaries() { 0 <= run.orders < min(items.size, 65_536) }
+  proved require max(rates.salt, max(rates.brine, rates.sand)) <= max_hours * max_rate
+  claim never panics
+  claim result.is_within(most)
   claim result.covers(county, segment, rates)
   claim every material: Material {
     result.amount(material) == exact(county, segment, rates, material)
@@ -121,6 +158,8 @@ pub inline fn needed(county: County, segment: Segment, items: [Item], runs: Runs
   for i in 0..runs.size() {
     invariant Rates { salt, brine, sand } == rates_in_runs(items, runs.summaries()[..i])
 
+    proof rates_only_grow(items, runs.summaries(), i + 1)
+    proof rates_only_grow(items, runs.summaries(), i)
     hours = runs.hours_at(i)
     item = items[runs.orders_at(i)]
     salt += hours * item.salt
@@ -128,6 +167,7 @@ pub inline fn needed(county: County, segment: Segment, items: [Item], runs: Runs
     sand += hours * item.sand
   }
 
+  proof rates_only_grow(items, runs.summaries(), 0)
   lane_feet = Int(segment.lanes) * segment.feet
   gallons = (RateSum(brine) * lane_feet).ceil_div(feet_per_mile)
   Load {

@@ -53,7 +53,7 @@ spec fn are_numbered(items: [Item], numbers: [u16]) -> Bool {
 }
 
 spec fn key_for(orders: Orders) -> Int {
-  key(Int(orders.treatment), orders.rate, Int(orders.reason))
+  orders.rate * kinds + Int(orders.treatment) * Reason.all.size + Int(orders.reason)
 }
 
 // Whether each item is cut back by this county's rule.

@@ -82,15 +82,18 @@ pub fn make(take county: County, take roads: Roads, take schedule: Schedule, sto
   claim identical(result.work.county, county) and identical(result.work.roads, roads)
   claim identical(result.work.schedule, schedule) and result.stock == stock
 
+  // There's always a plan, unless a total is too large for 64 bits.
+  claim never panics except [total_wanted, Load.plus]
+  claim terminates
+
   var work = Work(county, roads, schedule)
-  needs = parallel.filled_by(work.roads.segments.size, s => need(work, s))
+  needs = needs_of(work)
+  wanted = total_wanted(needs)
   work.cut_back_to(rationing.cutting_line(work.roads.segments, needs, stock))
   prove every s, salt in needs { salt == work.salt_wanted(s) }
 
-  leg_totals = parallel.map(work.roads.legs, leg => total_on(work, leg, needs))
-  prove every i, leg in work.roads.legs { leg_totals[i].is_for(work, leg) }
+  leg_totals = totals_by_leg(work, needs)
   route_loads = load_routes(work, leg_totals)
-  issued = total(route_loads)
   proof {
     prove every s in 0..needs.size { work.follows_plain(s) and work.is_safe(s) } by {
       keeps_the_rules(work, s)
@@ -100,17 +103,29 @@ pub fn make(take county: County, take roads: Roads, take schedule: Schedule, sto
     shed_gives(work, needs)
   }
 
-  Plan {
-    issued,
-    route_loads,
-    stock,
-    wanted: leg_totals.sum(totals => totals.wanted),
-    sanded: leg_totals.sum(totals => totals.sanded),
-    work,
-  }
+  sanded = leg_totals.sum(totals => totals.sanded)
+  Plan { issued: total(route_loads), route_loads, stock, wanted, sanded, work }
+}
+
+// The pounds of salt that each segment takes from the shed.
+fn needs_of(work: Work) -> List<Size> {
+  proved require work.cutting_line is none
+  claim result.size == work.roads.segments.size
+  claim every s, salt in result { salt == work.salt_wanted(s) }
+
+  parallel.filled_by(work.roads.segments.size, s => need(work, s))
+}
+
+fn total_wanted(needs: [Size]) -> Int {
+  claim result == needs.sum()
+
+  var pounds = 0
+  for salt in needs { pounds += salt }
+  pounds
 }
 
 inline fn need(work: Work, segment: Size) -> Size {
+  require segment < work.roads.segments.size
   claim work.cutting_line is not none or result == work.salt_wanted(segment)
 
   load = work.load(segment)
@@ -118,19 +133,28 @@ inline fn need(work: Work, segment: Size) -> Size {
   Size(load.from_shed())
 }
 
-data LegTotals { load: Load = Load {}, wanted: Int = 0, sanded: Int = 0 }
+data LegTotals { load: Load = Load {}, sanded: Size = 0 }
+
+fn totals_by_leg(work: Work, needs: [Size]) -> List<LegTotals> {
+  proved require needs.size == work.roads.segments.size
+  proved require every s, salt in needs { salt == work.salt_wanted(s) }
+  claim are_leg_totals(result, work)
+
+  parallel.map(work.roads.legs, leg => total_on(work, leg, needs))
+}
 
 fn total_on(work: Work, leg: Leg, needs: [Size]) -> LegTotals {
   proved require leg.from <= leg.to <= needs.size == work.roads.segments.size
   proved require every s, salt in needs { salt == work.salt_wanted(s) }
   claim result.is_for(work, leg)
+  claim never panics
 
   var totals = LegTotals {}
   for segment in leg.from..leg.to {
     invariant totals.is_for(work, Leg { ..leg, to: segment })
+    invariant totals.load.is_within((segment - leg.from) * load.most) and totals.sanded <= segment
 
     totals.load = totals.load.plus(work.load(segment))
-    totals.wanted += needs[segment]
     totals.sanded += Int(work.is_cut_back(segment) and needs[segment] > 0)
   }
 

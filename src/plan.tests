@@ -1,7 +1,7 @@
 import ./county { Weather }
 import ./forecast { Forecast, SkyLanes, width }
 import ./samples { dry, frost, road, roads_named, roads_of, sample_county, snow }
-import ./segments { Segment }
+import ./segments { Segment, longest_leg }
 
 // Each segment has these weathers in turn, at 28 degrees.
 fn plan_for(roads: Roads, weathers: [Weather], stock: Stock) -> Plan {
@@ -27,6 +27,12 @@ test "a route's load is that of its segments, wherever they're listed" {
     Load { salt: 360, brine: 180, dissolved: 413 },
   ]
   expect plan.issued == Load { salt: 600, brine: 300, dissolved: 689 }
+}
+
+test "so is that of a route that's too long for one leg" {
+  count = longest_leg + 1
+  plan = plan_for(roads_named(List.filled_by(count, s => "s{s}")), [snow], 1_000_000)
+  expect plan.work.roads.legs.size == 2 and plan.route_loads == [Load { salt: 120 * count }]
 }
 
 fn road_with(name: Str, traffic: Int) -> (Text, Text, Segment) {

@@ -21,11 +21,15 @@ pub data Rank { traffic: Int, is_bridge: Bool, earliness: Int }
 pub Rank is Ordered
 
 pub inline fn rank(segments: [Segment], s: Size) -> Rank {
+  require s < segments.size
+
   Rank { traffic: segments[s].traffic, is_bridge: segments[s].is_bridge, earliness: -s }
 }
 
 // `line` is the rank of the last segment to be cut back, if any is.
 pub inline fn is_cut_back(segments: [Segment], line: Rank?, s: Size) -> Bool {
+  require s < segments.size
+
   line is some(last) and rank(segments, s) <= last
 }
 
@@ -56,12 +60,14 @@ pub spec fn kept(segments: [Segment], needs: [Size], last: Int, s: Int) -> Int {
 }
 
 // Neighbors usually rank next to each other, so they're sorted together.
-data Stretch { from: Size, to: Size, salt: Int }
+data Stretch { from: Size, to: Size, salt: Int where it >= 0 }
 
 // Takes salt away from the quietest segments until the shed covers the rest, and returns where that
 // stops. `needs` has the pounds that each segment takes if it isn't cut back.
 pub fn cutting_line(segments: [Segment], needs: [Size], stock: Stock) -> Rank? {
   require needs.size == segments.size
+  proved require needs.sum() <= Int.max_value()
+  claim never panics
   claim (result is none) == (needs.sum() <= stock)
 
   // The rest fit the stock, and the last segment that was cut back couldn't have kept its salt.
@@ -73,9 +79,9 @@ pub fn cutting_line(segments: [Segment], needs: [Size], stock: Stock) -> Rank? {
   }
 
   var order = stretches(segments, needs)
-  var shortfall = order.sum(stretch => stretch.salt) - stock
   spec listed = order
   proof salt_adds_up(segments, needs, listed)
+  var shortfall = order.sum(stretch => stretch.salt) - stock
   if shortfall <= 0 { return none }
 
   sort(segments, edit order)
@@ -100,12 +106,13 @@ pub fn cutting_line(segments: [Segment], needs: [Size], stock: Stock) -> Rank? {
     }
   }
 
-  prove false  // So there's always an answer.
   panic("cutting everyone back leaves no shortfall")
 }
 
 fn stretches(segments: [Segment], needs: [Size]) -> List<Stretch> {
   require needs.size == segments.size
+  proved require needs.sum() <= Int.max_value()
+  claim never panics
   claim are_end_to_end(result, segments.size)
   claim every stretch in result { stretch.is_right(segments, needs) }
 
@@ -133,6 +140,7 @@ fn stretches(segments: [Segment], needs: [Size]) -> List<Stretch> {
 // Puts the stretches in the order that they're cut back in.
 fn sort(segments: [Segment], edit order: List<Stretch>) {
   proved require are_end_to_end(order, segments.size)
+  claim never panics
   claim is_permutation(order, old order) and are_in_order(segments, order)
 
   // Each sort keeps the order of the one before among its ties.

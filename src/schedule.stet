@@ -6,7 +6,7 @@ import masks
 import parallel
 import ./choice { Choice, is_safe }
 import ./county { County }
-import ./forecast { Forecast, Hour, Sky, SkyLanes, width }
+import ./forecast { Forecast, Hour, Sky, SkyLanes, max_hours, width }
 import ./menu { Item, Menu, Orders }
 import ./plain
 import ./segments { Segment }
@@ -73,6 +73,8 @@ pub type Block {
   starts: [u32; width + 1],
   pub readonly skies: ProofOnly<List<SkyLanes>>,
 }
+  claim @skies.size <= max_hours
+  claim every k in 0..width { @starts[k] <= @starts[k + 1] <= @runs.size }
 
 // One segment's runs.
 pub type Runs { bits: [u32], excess: [u16] }
@@ -80,7 +82,7 @@ pub type Runs { bits: [u32], excess: [u16] }
 pub inline fn Runs.size(self) -> Size { @bits.size }
 
 pub spec fn Runs.summaries(self) -> [Summary] {
-  claim result.size == @size()
+  claim result.size == @size() and every run in result { run.hours >= 1 }
 
   stored_in(@bits, @excess, 0, @bits.size)
 }
@@ -186,7 +188,7 @@ pub spec fn Block.is_for(self, county: County, menu: Menu, segments: [Segment]) 
 
 // It panics if any orders aren't on the menu, so that has to be the county's.
 pub fn Block.of(county: County, menu: Menu, segments: [Segment], skies: [SkyLanes]) -> Block {
-  require segments.size <= width
+  require segments.size <= width, skies.size <= max_hours
   claim result.skies == skies and result.is_for(county, menu, segments)
 
   hours = vector.choose_block(county, segments, skies)
@@ -252,6 +254,7 @@ simd fn place_runs(
   starts: [u32; width + 1],
 ) -> (List<u32>, List<u16>) {
   proved require are_starts(starts, hours)
+  claim result.0.size == starts[width]
   claim every k in 0..width {
     are_runs_of(
       menu.items,

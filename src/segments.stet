@@ -32,7 +32,10 @@ pub data Segment {
 }
 
 // The segments numbered `from..to`, which are all on one route.
-pub data Leg { route: Size, from: Size, to: Size }
+pub data Leg { route: Size, from: Size, to: Size } where to <= from + longest_leg
+
+// A longer stretch of one route is cut into several legs, so that a leg's load can't overflow.
+pub const longest_leg = 4096
 
 // Segments are numbered in the file's order, which is the order that each route is driven in.
 // Routes are numbered in the order that they first appear.
@@ -64,8 +67,8 @@ type Part {
   legs: List<(Text, Size)> = [],
 }
 
-inline fn Part.is_on(self, route: [u8]) -> Bool {
-  @legs.last() is some((name, _)) and name.bytes == route
+inline fn Part.can_go_on(self, route: [u8]) -> Bool {
+  @legs.last() is some((name, count)) and name.bytes == route and count < longest_leg
 }
 
 // Adds a segment to the last leg.
@@ -144,7 +147,7 @@ pub fn read(text: Str) -> Roads {
     if seen.has(row.segment) { fail SegmentsError.repeated(row.segment, rows.line) }
     seen.add(row.segment)
 
-    if not part.is_on(row.route) { part.legs.push((row.route, 0)) }
+    if not part.can_go_on(row.route) { part.legs.push((row.route, 0)) }
     part.push(row.segment, Segment {
       traffic: row.traffic,
       feet: u32(row.feet),
@@ -189,7 +192,7 @@ simd fn scan_rows(lines: [u8]) -> Part? {
     is_streamside = try yes_or_no(row.last())
 
     if not is_bare_name(name) { return none }
-    if not part.is_on(route) {
+    if not part.can_go_on(route) {
       if not is_bare_name(route) { return none }
       part.legs.push((try route.utf8(), 0))
     }

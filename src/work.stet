@@ -26,11 +26,15 @@ pub fn Work.new(take county: County, take roads: Roads, take schedule: Schedule)
 pub fn Work.cut_back_to(edit self, line: Rank?) { @cutting_line = line }
 
 pub inline fn Work.is_cut_back(self, segment: Size) -> Bool {
+  require segment < @roads.segments.size
+
   rationing.is_cut_back(@roads.segments, @cutting_line, segment)
 }
 
 // What the segment gets, for each number in its runs.
 pub inline fn Work.items(self, segment: Size) -> [Item] {
+  require segment < @roads.segments.size
+
   @schedule.menu.as_issued(@is_cut_back(segment))
 }
 
@@ -130,10 +134,17 @@ pub proof fn takes_all_or_nothing(work: Work, s: Int) {
 
 pub inline fn Work.load(self, segment: Size) -> Load {
   require segment < @roads.segments.size
+  claim never panics
+  claim result.is_within(load.most)
   claim result.covers(@county, @roads.segments[segment], load.rates_in(@choices(segment)))
   claim every material: Material { result.amount(material) == @amount(segment, material) }
 
   proof keeps_the_rules(self, segment)
   proof load.runs_add_up(@items(segment), @schedule.summaries(segment), @choices(segment))
+  prove every run in @schedule.summaries(segment) {
+    0 <= run.orders < min(@items(segment).size, 65_536)
+  }
+
+  proof load.rates_are_limited(@choices(segment))
   load.needed(@county, @roads.segments[segment], @items(segment), @schedule.of_segment(segment))
 }

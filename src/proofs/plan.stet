@@ -2,11 +2,9 @@
 part of plan
 
 spec fn LegTotals.is_for(self, work: Work, leg: Leg) -> Bool {
-  @wanted == wanted_on(work, leg.from, leg.to)
-    and @sanded == sanded_on(work, leg.from, leg.to)
-    and every material: Material {
-      @load.amount(material) == amount_on(work, leg.from, leg.to, material)
-    }
+  @sanded == sanded_on(work, leg.from, leg.to) and every material: Material {
+    @load.amount(material) == amount_on(work, leg.from, leg.to, material)
+  }
 }
 
 spec fn are_leg_totals(totals: [LegTotals], work: Work) -> Bool {
@@ -18,7 +16,6 @@ proof fn legs_add_up(work: Work, totals: [LegTotals]) {
   require are_leg_totals(totals, work)
 
   spec count = work.roads.segments.size
-  claim totals.sum(each => each.wanted) == wanted_on(work, 0, count)
   claim totals.sum(each => each.sanded) == sanded_on(work, 0, count)
   claim every material: Material {
     totals.sum(each => each.load.amount(material)) == amount_on(work, 0, count, material)
@@ -27,10 +24,6 @@ proof fn legs_add_up(work: Work, totals: [LegTotals]) {
       totals[..i + 1].sum(each => each.load.amount(material))
         == amount_on(work, 0, leg.to, material)
     }
-  }
-
-  prove every i, leg in work.roads.legs {
-    totals[..i + 1].sum(each => each.wanted) == wanted_on(work, 0, leg.to)
   }
 
   prove every i, leg in work.roads.legs {
