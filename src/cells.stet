@@ -3,7 +3,10 @@ import masks
 
 // `commas` has a bit for each comma that's been seen so far in `rest`. One look usually finds all
 // of a row's, so that a cell needn't wait for a search of the one before.
-pub type Cells { rest: [u8], commas: u64 = 0 }
+pub type Cells { pub readonly rest: [u8], commas: u64 = 0 }
+  claim every k in 0..64 {
+    if has_bit(@commas, k) { @rest.get(k) == ',' }
+  }
 
 pub inline fn Cells.new(rows: [u8]) -> Cells { Cells { rest: rows } }
 
@@ -11,6 +14,8 @@ pub inline fn Cells.is_at_end(self) -> Bool { @rest.is_empty() }
 
 // Returns the bytes before the next comma, even if that's on a later line.
 pub inline fn Cells.next(edit self) -> [u8]? {
+  claim if result is some(cell) { old @rest == cell + "," + @rest }
+
   text = @rest
   if @commas == 0 { @commas = first_64(text, ',') }
 
@@ -24,6 +29,10 @@ pub inline fn Cells.number(edit self) -> Int? { (try @next()).parse_digits(10) }
 
 // Returns the rest of the line, without its LF or CR LF.
 pub inline fn Cells.last(edit self) -> [u8] {
+  claim old @rest == result + "\n" + @rest
+    or old @rest == result + "\r\n" + @rest
+    or (old @rest == result and @rest == "")
+
   text = @rest
   newlines = first_64(text, '\n')
   end = if newlines == 0 { text.find_or_end('\n') } else { newlines.trailing_zeros() }

@@ -6,6 +6,7 @@ import ./cells { Cells, is_bare }
 import ./county { Weather }
 import ./segments { Roads }
 import ./source { Source }
+import ./spelling { Written, is_row, is_weather }
 import ./units { Degrees, Percent, Reading }
 
 // The number of segments in a block. Their 16-bit lanes fill one AVX-512 vector, or two of AVX2's.
@@ -91,17 +92,20 @@ pub fn scan(input: Source, roads: Roads, weathers: [Text]) -> Forecast? {
 }
 
 // Names are kept as bytes, so that the scanner needn't decode a row to look one up.
-pub type Weathers = Map<List<u8>, Weather>
+pub type Weathers { pub readonly names: List<Text>, pub readonly by_name: Map<List<u8>, Weather> }
+  claim every name, weather in @by_name { is_weather(name, weather, @names) }
 
 pub fn positions(names: [Text]) -> Weathers {
-  var found = Weathers()
-  for position, name in names { found[copy name.bytes] = Weather(position) }
-  found
+  claim result.names == names
+
+  var by_name = Map<List<u8>, Weather>()
+  for position, name in names { by_name[copy name.bytes] = Weather(position) }
+  Weathers { names, by_name }
 }
 
 // Whether every name can be written without quotes.
 pub fn can_scan(roads: Roads, weathers: Weathers) -> Bool {
-  roads.are_names_bare and weathers.all((name, _) => is_bare(name))
+  roads.are_names_bare and weathers.by_name.all((name, _) => is_bare(name))
 }
 
 fn scan_entries(
@@ -139,15 +143,40 @@ simd fn scan_rows(lines: [u8], roads: Roads, weathers: Weathers) -> List<Entry>?
 pub data Row { segment: [u8], hour: Hour, sky: Sky }
 
 pub inline fn scan_row(edit cells: Cells, weathers: Weathers) -> Row? {
+  claim if result is some(row) {
+    size = (old cells.rest).size - cells.rest.size
+    size > 0
+      and cells.rest == (old cells.rest)[size..]
+      and (cells.rest == "" or (old cells.rest)[size - 1] == '\n')
+      and is_row((old cells.rest)[..size], row.segment, row.hour, row.sky, weathers.names)
+  }
+
+  spec text = cells.rest
   segment = try cells.next()
-  hour = try Hour.of(try cells.number())
-  air = try Reading.of(try parse_tenths(try cells.next()))
-  sun = try Percent.of(try cells.number())
-  Row { segment, hour, sky: Sky { air, sun, weather: try weathers.get(cells.last()) } }
+  hour_cell = try cells.next()
+  hour = try Hour.of(try hour_cell.parse_digits(10))
+  air_cell = try cells.next()
+  air = try Reading.of(try parse_tenths(air_cell))
+  sun_cell = try cells.next()
+  sun = try Percent.of(try sun_cell.parse_digits(10))
+  spec left = cells.rest
+  weather_cell = cells.last()
+  sky = Sky { air, sun, weather: try weathers.by_name.get(weather_cell) }
+  proof {
+    ending = left[weather_cell.size..left.size - cells.rest.size]
+    row = Written { hour: hour_cell, air: air_cell, sun: sun_cell, weather: weather_cell, ending }
+    prove text == row.line(segment) + cells.rest
+    prove text[..text.size - cells.rest.size] == row.line(segment)
+    spelling.is_a_row(row, segment, hour, sky, weathers.names)
+  }
+
+  Row { segment, hour, sky }
 }
 
 // Reads a number such as 28 or -3.5, with up to three digits before the point.
 inline fn parse_tenths(cell: [u8]) -> Int? {
+  claim result is none or result == spelling.tenths_in(cell)
+
   is_negative = cell.starts_with("-")
   var digits = cell[Int(is_negative)..], tenths = 0
   if digits.size >= 2 and digits[digits.size - 2] == '.' {
@@ -168,7 +197,7 @@ fn decode_entries(text: Str, roads: Roads, weathers: Weathers) -> List<Entry> {
     row = rows.decode<WrittenRow>(csv.RecordOptions { trim_cells: true })
     segment =
       roads.find(row.segment) else fail ForecastError.unknown_segment(row.segment, rows.line)
-    weather = weathers.get(row.weather.bytes)
+    weather = weathers.by_name.get(row.weather.bytes)
       else fail ForecastError.unknown_weather(row.weather, rows.line)
     sky = Sky { air: Reading(row.air.units), sun: row.sun, weather }
     entries.push(Entry { segment: u32(segment), hour: row.hour, sky })

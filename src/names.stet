@@ -13,6 +13,17 @@ pub type Names {
   stem_starts: List<Size> = [0],  // This ends with the size of `stems`.
   pub readonly longest: Size = 0,
 }
+  claim @stem_starts.first() == 0 and @stem_starts.last() == @stems.size
+  claim every start in @stem_starts { start <= @stems.size }
+  claim every spelling in @spellings { spelling.stem + 1 < @stem_starts.size }
+
+// The name with this number.
+pub spec fn Names.at(self, number: Int) -> [u8] {
+  spelling = @spellings.get(number) else return []
+  (from, to) = (@stem_starts[spelling.stem], @stem_starts[spelling.stem + 1])
+  stem = @stems[from..max(from, to)]
+  if spelling.keep == 0 { stem } else { stem[..min(spelling.keep, stem.size)] + spelling.tail }
+}
 
 pub fn Names.new() -> Names { Names {} }
 
@@ -23,6 +34,9 @@ inline fn Names.stem(self, number: Int) -> [u8] {
 }
 
 pub inline fn Names.push(edit self, name: [u8]) {
+  claim @size() == old @size() + 1 and @at(old @size()) == name
+  claim every number in 0..old @size() { @at(number) == (old self).at(number) }
+
   @longest = max(@longest, name.size)
   if @spellings.last()?.stem is some(stem) and u8.of(name.size - tail_size) is some(keep) {
     if keep > 0 and @stem(stem).starts_with(name[..keep]) {
@@ -40,6 +54,10 @@ pub inline fn Names.push(edit self, name: [u8]) {
 pub fn Names.reserve(edit self, more: Size) { @spellings.reserve_exact(more) }
 
 pub fn Names.extend(edit self, more: Names) {
+  claim @size() == old @size() + more.size()
+  claim every number in 0..old @size() { @at(number) == (old self).at(number) }
+  claim every number in 0..more.size() { @at(old @size() + number) == more.at(number) }
+
   (stems, bytes) = (u32(@stem_starts.size - 1), @stems.size)
   for spelling in more.spellings {
     @spellings.push(Spelling { ..spelling, stem: stems + spelling.stem })
@@ -52,6 +70,8 @@ pub fn Names.extend(edit self, more: Names) {
 
 // Writes a name at the start of `out`, and returns its size.
 pub inline fn Names.write(self, number: Int, edit out: [u8]) -> Size {
+  claim result <= out.size and out[..result] == @at(number) and out[result..] == (old out)[result..]
+
   spelling = @spellings[number]
   stem = @stem(spelling.stem)
   if spelling.keep == 0 {
@@ -72,6 +92,8 @@ pub fn Names.text(self, number: Int) -> Text {
 }
 
 pub inline fn Names.is_named(self, number: Int, name: [u8]) -> Bool {
+  claim 0 <= number < @size() and result == (name == @at(number))
+
   spelling = @spellings[number]
   stem = @stem(spelling.stem)
   if spelling.keep == 0 { return name == stem }
@@ -102,6 +124,8 @@ pub fn Index.of(names: Names, hashes: [u32]) -> Index? {
 }
 
 pub fn Index.find(self, names: Names, name: [u8]) -> Size? {
+  claim if result is some(number) { number < names.size() and names.at(number) == name }
+
   code = hash(name)
   @tables[code % table_count].probe(code, number => names.is_named(number, name)).1
 }

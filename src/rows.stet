@@ -79,7 +79,7 @@ pub type Format { weathers: Weathers, endings: List<Ending>, stamps: List<Stamp>
 
 pub fn Format.new(take weathers: Weathers, first_hour: Hour, hours: Size, has_cr: Bool) -> Format {
   var endings = List<Ending>()
-  for name, weather in weathers {
+  for name, weather in weathers.by_name {
     text = concat([",", name, if has_cr { "\r" } else { "" }])
     if text.size <= 16 { endings.push(ending(text, weather)) }
   }
