@@ -1,12 +1,14 @@
 // The forecast for every segment and hour, laid out for vector code. These readers take the rows in
 // any order. sorted.stet has a quicker one, for the two usual orders.
+part proofs/forecast
+
 import csv
 import parallel
 import ./cells { Cells, is_bare }
 import ./county { Weather }
 import ./segments { Roads }
 import ./source { Source }
-import ./spelling { Written, is_row, is_weather }
+import ./spelling { Written, has_row, is_row, is_weather }
 import ./units { Degrees, Percent, Reading }
 
 // The number of segments in a block. Their 16-bit lanes fill one AVX-512 vector, or two of AVX2's.
@@ -127,10 +129,32 @@ fn scan_entries(
 }
 
 simd fn scan_rows(lines: [u8], roads: Roads, weathers: Weathers) -> List<Entry>? {
+  claim if result is some(entries) {
+    every entry in entries {
+      entry.segment < roads.names.size()
+        and has_row(lines, roads.names.at(entry.segment), entry.hour, entry.sky, weathers.names)
+    }
+  }
+
   var cells = Cells.new(lines), entries = List<Entry>(), segment: Size = 0
   entries.reserve_exact(lines.count(byte => byte == '\n') + 1)
   while not cells.is_at_end() {
+    spec from = lines.size - cells.rest.size
+
+    invariant from >= 0 and cells.rest == lines[from..]
+    invariant cells.rest == "" or spelling.starts_line(lines, from)
+    invariant every entry in entries {
+      entry.segment < roads.names.size()
+        and has_row(lines, roads.names.at(entry.segment), entry.hour, entry.sky, weathers.names)
+    }
+
+    spec start = lines.size - cells.rest.size
     row = try scan_row(edit cells, weathers)
+    proof {
+      end = lines.size - cells.rest.size
+      prove spelling.ended(lines)[start..end] == lines[start..][..end - start]
+      spelling.found_row(lines, start, end, row.segment, row.hour, row.sky, weathers.names)
+    }
 
     // A row is often for the same segment as the one above.
     if not roads.names.is_named(segment, row.segment) { segment = try roads.find(row.segment) }
@@ -206,7 +230,44 @@ fn decode_entries(text: Str, roads: Roads, weathers: Weathers) -> List<Entry> {
   entries
 }
 
+spec fn Forecast.has(self, entry: Entry) -> Bool {
+  block = @blocks.get(entry.segment / width) else return false
+  block.get(entry.hour - @first_hour) is some(lanes)
+    and lanes.at(entry.segment % width) == entry.sky
+}
+
+// Whether each of `count` segments has an entry in each of these hours.
+spec fn fill(entries: [Entry], count: Int, first_hour: Int, hours: Int) -> Bool {
+  every segment in 0..count {
+    every hour in first_hour..first_hour + hours {
+      any entry in entries { entry.segment == segment and entry.hour == hour }
+    }
+  }
+}
+
+// Whether no two are for the same segment and hour.
+spec fn are_apart(entries: [Entry]) -> Bool {
+  every j in 0..entries.size {
+    every i in 0..j {
+      entries[i].segment != entries[j].segment or entries[i].hour != entries[j].hour
+    }
+  }
+}
+
 fn arrange(pieces: [List<Entry>], roads: Roads) -> Forecast {
+  spec all = pieces.flat_map(piece => piece)
+
+  // Every entry goes to its own segment and hour, and there's one for each of those.
+  claim if succeeds {
+    are_apart(all) and every entry in all { result.has(entry) }
+  }
+
+  claim if succeeds and (every entry in all { entry.segment < roads.segments.size }) {
+    every block in result.blocks {
+      fill(all, roads.segments.size, result.first_hour, block.size)
+    }
+  }
+
   var earliest = Hour.max_value(), latest: Hour = 0
   for entries in pieces {
     for entry in entries {
@@ -224,8 +285,14 @@ fn arrange(pieces: [List<Entry>], roads: Roads) -> Forecast {
   block_count = roads.segments.size.ceil_div(width)
   var blocks = parallel.filled_by(block_count, _ => List.filled(hours, SkyLanes {}))
   var is_filled = List.filled(block_count * hours, [false; width])
-  for entries in pieces {
-    for entry in entries {
+  for piece, entries in pieces {
+    spec earlier = pieces[..piece].flat_map(each => each)
+
+    invariant are_placed(earlier, blocks, is_filled, earliest, hours)
+
+    for done, entry in entries {
+      invariant are_placed(earlier + entries[..done], blocks, is_filled, earliest, hours)
+
       (block, lane) = (Int(entry.segment) / width, Int(entry.segment) % width)
       step = Int(entry.hour) - earliest
       if replace(edit is_filled[block * hours + step][lane], true) {
@@ -234,6 +301,11 @@ fn arrange(pieces: [List<Entry>], roads: Roads) -> Forecast {
 
       blocks[block][step].set(lane, entry.sky)
     }
+  }
+
+  prove count == all.size and hours > 0
+  proof if every entry in all { entry.segment < roads.segments.size } {
+    enough_fill(all, roads.segments.size, earliest, hours)
   }
 
   Forecast { first_hour: earliest, blocks }

@@ -47,3 +47,45 @@ pub proof fn is_a_row(row: Written, name: [u8], hour: Int, sky: Sky, weathers: [
   require row.says(hour, sky, weathers)
   claim is_row(row.line(name), name, hour, sky, weathers)
 }
+
+// A text's last line needn't have an ending, so a reader may give it one.
+pub spec fn ended(text: [u8]) -> [u8] { text + "\r\n" }
+
+pub spec fn starts_line(text: [u8], at: Int) -> Bool { at == 0 or text.get(at - 1) == '\n' }
+
+pub spec fn has_row_at(
+  text: [u8],
+  from: Int,
+  to: Int,
+  name: [u8],
+  hour: Int,
+  sky: Sky,
+  weathers: [Text],
+) -> Bool {
+  0 <= from < to <= ended(text).size
+    and starts_line(text, from)
+    and (to == text.size or ended(text)[to - 1] == '\n')
+    and is_row(ended(text)[from..to], name, hour, sky, weathers)
+}
+
+// Whether a whole line of this text is such a row.
+pub spec fn has_row(text: [u8], name: [u8], hour: Int, sky: Sky, weathers: [Text]) -> Bool {
+  opaque
+
+  any from in 0..=text.size {
+    any to in 0..=ended(text).size { has_row_at(text, from, to, name, hour, sky, weathers) }
+  }
+}
+
+pub proof fn found_row(
+  text: [u8],
+  from: Int,
+  to: Int,
+  name: [u8],
+  hour: Int,
+  sky: Sky,
+  weathers: [Text],
+) {
+  require has_row_at(text, from, to, name, hour, sky, weathers)
+  claim has_row(text, name, hour, sky, weathers)
+}
