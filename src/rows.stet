@@ -1,12 +1,15 @@
 // Reads the forecast's rows a block at a time, when it's known whose they should be and for which
 // hour. The parts of each row are first copied to fixed places, and then checked and converted with
 // a row in each lane. Any block that this can't make out is read again, a row at a time.
+part proofs/rows
+
 import masks
 import ./cells { Cells }
 import ./county { Weather }
-import ./forecast { Hour, SkyLanes, Weathers, width }
+import ./forecast { Hour, Sky, SkyLanes, Weathers, width }
 import ./lines { Lines, Offset, buffer_size }
 import ./names { Names }
+import ./spelling { tenths_in }
 import ./units { Percent, Reading }
 
 pub const longest_name = 254
@@ -43,11 +46,28 @@ pub fn Labels.total_size(self) -> Size { @sizes.sum(size => Int(size)) }
 
 // The last 16 bytes before the newline of a row with this weather. The masks cover the weather and
 // the comma before it. `size_and_weather` has their size with the newline, and then the weather.
-data Ending { low: u64, low_mask: u64, high: u64, high_mask: u64, size_and_weather: Packed }
+type Ending {
+  low: u64,
+  low_mask: u64,
+  high: u64,
+  high_mask: u64,
+  size_and_weather: Packed,
+  text: ProofOnly<List<u8>>,
+}
+  claim @text.size <= 16 and (@size_and_weather & 255) == @text.size + 1
+  claim every j in 16 - @text.size..16 {
+    if j < 8 {
+      byte_of(@low, j) == @text[j + @text.size - 16] and byte_of(@low_mask, j) == 255
+    } else {
+      byte_of(@high, j - 8) == @text[j + @text.size - 16] and byte_of(@high_mask, j - 8) == 255
+    }
+  }
 
 type Packed = u32 where it < 1 << 31
 
 fn ending(text: [u8], weather: Weather) -> Ending {
+  claim result.text == text and result.size_and_weather >> 16 == weather
+
   var bytes = [u8(0); 16], mask = [u8(0); 16]
   bytes[16 - text.size..].copy_from(text)
   mask[16 - text.size..].fill(255)
@@ -57,13 +77,20 @@ fn ending(text: [u8], weather: Weather) -> Ending {
     high: bytes.load_le64(8),
     high_mask: mask.load_le64(8),
     size_and_weather: u32(text.size + 1) | (u32(weather) << 16),
+    text: proof_only(text),
   }
 }
 
 // An hour and a comma, in the top `size` bytes of `text`, which `mask` covers.
-data Stamp { hour: Hour, text: u64, mask: u64, size: u32 where 2 <= it <= 6 }
+type Stamp { hour: Hour, text: u64, mask: u64, size: u32 where 2 <= it <= 6 }
+  claim @size == hour_cell(@hour).size
+  claim every j in 8 - Int(@size)..8 {
+    byte_of(@text, j) == hour_cell(@hour)[j + @size - 8] and byte_of(@mask, j) == 255
+  }
 
 fn stamp_for(hour: Hour) -> Stamp {
+  claim result.hour == hour
+
   text = "{hour},"
   spare_bits = 64 - 8 * text.size
   Stamp {
@@ -240,6 +267,10 @@ inline fn convert(
   edit recent: Size,
   edit sky: SkyLanes,
 ) -> Bool {
+  claim if result {
+    parts.are_labels_right and every k in 0..width { parts.says(k, stamp, endings, sky.at(k)) }
+  }
+
   ends = find_endings(parts, endings, edit recent)
 
   var hours = [u64(0); width], numbers = [u64(0); width]
@@ -266,35 +297,14 @@ inline fn convert(
   // Where a lane of `wrong` isn't 0, its row is.
   var airs: [Tenths; width] = [0; width], suns: [Sun; width] = [0; width], wrong = [u32(0); width]
   for k in 0..width {
-    sun_bits: u32 = if (back[k] & 0xff_0000) == comma << 16 {
-      8
-    } else if (back[k] & 0xff00) == comma << 8 {
-      16
-    } else {
-      24
+    invariant every j in 0..k {
+      wrong[j] != 0
+        or (ends[j] != 0 and are_numbers(bytes_in(numbers[j]), bits[j] / 8, airs[j], suns[j]))
     }
 
-    // `sun`'s top three bytes are the hundreds, the tens and the units.
-    sun = back[k] & ~(u32.max_value() >> Int(sun_bits))
-    before_sun = (back[k] <<% Int(sun_bits)) >> 24
-    percent = ((sun >> 8) & 255) * 100 + ((sun >> 16) & 255) * 10 + (sun >> 24)
-
-    // `air`'s bytes are the tens, the units, 0 and the tenths.
-    is_negative = (first[k] & 255) == minus
-    front = if is_negative { (first[k] >> 8) | (second[k] <<% 24) } else { first[k] }
-    air_bits = bits[k] -% sun_bits -% if is_negative { 16 } else { 8 }
-    written = front <<% Int((0 -% air_bits) & 31)
-    has_point = (written & 0xff_0000) == point << 16
-    air = if has_point { written ^ (point << 16) } else { written >> 16 }
-    tens_bits = air_bits -% if has_point { 24 } else { 8 }
-    tenths = i32((air & 255) * 100 + ((air >> 8) & 255) * 10 + (air >> 24))
-
-    is_over = ((100 -% percent) | (64 -% bits[k]) | (ends[k] -% 1)) >> 31
-    wrong[k] =
-      non_digits(sun) | non_digits(air) | is_over | (tens_bits & ~u32(8)) | (before_sun ^ comma)
-    size = if tenths <= 999 { tenths } else { 0 }
-    airs[k] = if is_negative { -size } else { size }
-    suns[k] = if percent <= 100 { percent } else { 0 }
+    lane = read_numbers(first[k], second[k], back[k], bits[k], proof_only(numbers[k]))
+    wrong[k] = lane.wrong | ((ends[k] -% 1) >> 31)
+    (airs[k], suns[k]) = (lane.air, lane.sun)
   }
 
   for k in 0..width {
@@ -304,8 +314,98 @@ inline fn convert(
   }
 
   var any_wrong: u64 = 0
-  for k in 0..width { any_wrong |= hours[k] | wrong[k] }
+  for k in 0..width {
+    invariant if any_wrong == 0 {
+      every j in 0..k { hours[j] == 0 and wrong[j] == 0 }
+    }
+
+    any_wrong |= hours[k] | wrong[k]
+  }
+
+  prove if any_wrong == 0 {
+    every k in 0..width { parts.says(k, stamp, endings, sky.at(k)) }
+  } by {
+    prove every k in 0..width { parts.says(k, stamp, endings, sky.at(k)) } by {
+      lane_says(parts, k, stamp, endings, ends[k], sky.at(k))
+    }
+  }
+
   any_wrong == 0 and parts.are_labels_right
+}
+
+data Numbers { air: Tenths, sun: Sun, wrong: u32 }
+
+// One lane of `convert`. `wrong` is 0 only if the first `bits` of `word` are two such numbers.
+inline fn read_numbers(
+  first: u32,
+  second: u32,
+  back: u32,
+  bits: u32,
+  word: ProofOnly<u64>,
+) -> Numbers {
+  proved require first == u32.wrap(word) and second == word >> 32 and bits & 7 == 0
+  proved require back == (word <<% Int((0 -% bits) & 63)) >> 32
+  claim result.wrong != 0 or are_numbers(bytes_in(word), bits / 8, result.air, result.sun)
+
+  (percent, sun_bits, wrong_sun) = read_sun(back)
+  is_negative = (first & 255) == minus
+  front = if is_negative { (first >> 8) | (second <<% 24) } else { first }
+  air_bits = bits -% sun_bits -% if is_negative { 16 } else { 8 }
+  (tenths, wrong_air) = read_air(front, air_bits)
+  is_over = ((100 -% percent) | (64 -% bits)) >> 31
+  wrong = wrong_sun | wrong_air | is_over
+  size = if tenths <= 999 { tenths } else { 0 }
+
+  proof if wrong == 0 {
+    (sign, air_size, sun_size) = (Int(is_negative), Int(air_bits) / 8, Int(sun_bits) / 8)
+    prove bits == 8 * (sign + air_size + 1 + sun_size) and bits <= 64 and percent <= 100
+    back_bytes(word, bits)
+    prove has_sun(word, sign + air_size, sun_size, percent)
+    prove every j in 0..4 { byte_of(front, j) == byte_of(word, sign + j) } by bits
+    prove has_air(word, sign, air_size, tenths)
+    prove is_negative == (byte_of(word, 0) == minus)
+    shape_is_numbers(word, is_negative, air_size, sun_size, tenths, percent)
+  }
+
+  Numbers {
+    air: if is_negative { -size } else { size },
+    sun: if percent <= 100 { percent } else { 0 },
+    wrong,
+  }
+}
+
+// Returns the number after the last comma, the bits that it takes, and 0 if it's well formed.
+inline fn read_sun(back: u32) -> (u32, u32, u32) {
+  claim result.1 == 8 or result.1 == 16 or result.1 == 24
+  claim result.2 != 0 or has_sun(back, 3 - Int(result.1 >> 3), result.1 >> 3, result.0) by bits
+
+  bits: u32 = if (back & 0xff_0000) == comma << 16 {
+    8
+  } else if (back & 0xff00) == comma << 8 {
+    16
+  } else {
+    24
+  }
+
+  // The top three bytes are the hundreds, the tens and the units.
+  sun = back & ~(u32.max_value() >> Int(bits))
+  before_sun = (back <<% Int(bits)) >> 24
+  percent = ((sun >> 8) & 255) * 100 + ((sun >> 16) & 255) * 10 + (sun >> 24)
+  (percent, bits, non_digits(sun) | (before_sun ^ comma))
+}
+
+// Returns the tenths in the first `bits` of `front`, and 0 if they're well formed.
+inline fn read_air(front: u32, bits: u32) -> (i32, u32) {
+  claim result.1 != 0 or (bits == 8 or bits == 16 or bits == 24 or bits == 32)
+  claim result.1 != 0 or has_air(front, 0, bits >> 3, result.0) by bits
+
+  // `air`'s bytes are the tens, the units, 0 and the tenths.
+  written = front <<% Int((0 -% bits) & 31)
+  has_point = (written & 0xff_0000) == point << 16
+  air = if has_point { written ^ (point << 16) } else { written >> 16 }
+  tens_bits = bits -% if has_point { 24 } else { 8 }
+  tenths = i32((air & 255) * 100 + ((air >> 8) & 255) * 10 + (air >> 24))
+  (tenths, non_digits(air) | (tens_bits & ~u32(8)))
 }
 
 // Has a bit set if any byte is above 9.
@@ -314,11 +414,23 @@ inline fn non_digits(bytes: u32) -> u32 { ((bytes +% 0x7676_7676) | bytes) & 0x8
 // Returns each row's `size_and_weather`, or 0 if it has none of these endings. A block's rows often
 // all have the same weather as the last block's, so it starts with the ending at `recent`.
 inline fn find_endings(parts: Parts, endings: [Ending], edit recent: Size) -> [Packed; width] {
+  claim every k in 0..width { result[k] == 0 or parts.has_ending(k, endings, result[k]) }
+
   var low = [u64(0); width], high = [u64(0); width], found = [Packed(0); width]
   for k in 0..width { low[k] = parts.tails.load_le64(16 * k) }
   for k in 0..width { high[k] = parts.tails.load_le64(16 * k + 8) }
   for _ in endings {
+    invariant every k in 0..width { found[k] == 0 or parts.has_ending(k, endings, found[k]) }
+
     end = endings[recent]
+    prove every k in 0..width {
+      if (low[k] ^ end.low) & end.low_mask == 0 and (high[k] ^ end.high) & end.high_mask == 0 {
+        parts.has_ending(k, endings, end.size_and_weather)
+      }
+    } by {
+      ending_matches(parts, k, end)
+    }
+
     for k in 0..width {
       differences = ((low[k] ^ end.low) & end.low_mask) | ((high[k] ^ end.high) & end.high_mask)
       found[k] = if differences == 0 { end.size_and_weather } else { found[k] }
