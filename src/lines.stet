@@ -1,6 +1,8 @@
 // Reads a given number of lines into a buffer, and finds where each starts.
 import masks
+import ./forecast { Sky }
 import ./source { Source }
+import ./spelling { is_row }
 
 pub const capacity = 1 << 19
 
@@ -18,6 +20,20 @@ pub type Lines {
 }
 
 pub fn Lines.new() -> Lines { Lines { text: List.filled(buffer_size, 0), starts: [] } }
+
+// Whether line `number` is such a row, provided that it ends with a newline.
+pub spec fn Lines.has_row(
+  self,
+  number: Int,
+  name: [u8],
+  hour: Int,
+  sky: Sky,
+  weathers: [Text],
+) -> Bool {
+  from = @starts.get(number) else return false
+  to = @starts.get(number + 1) else return false
+  @text[to - 1] != '\n' or (from < to and is_row(@text[from..to], name, hour, sky, weathers))
+}
 
 pub fn Lines.line(self, number: Size) -> [u8] { @text[@starts[number]..@starts[number + 1]] }
 

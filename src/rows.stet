@@ -9,34 +9,42 @@ import ./county { Weather }
 import ./forecast { Hour, Sky, SkyLanes, Weathers, width }
 import ./lines { Lines, Offset, buffer_size }
 import ./names { Names }
-import ./spelling { tenths_in }
+import ./spelling { Written, is_row, tenths_in }
 import ./units { Percent, Reading }
 
 pub const longest_name = 254
 
 // How the rows for a block of segments begin, which is with a name and a comma. `bytes` has as much
-// of that as fits, and then zeros, which no name has.
+// of that as fits, and then zeros, which match anything. `are_whole` says if that's enough to tell.
 pub type Labels {
-  first_segment: Size,
+  pub readonly first_segment: Size,
   pub readonly count: Size,
   bytes: [[u8; 32]; width] = [[0; 32]; width],
   sizes: [u8; width] = [0; width],
   are_whole: Bool = true,
 }
 
+pub spec fn Labels.are_for(self, names: Names) -> Bool {
+  @count <= width and every k in 0..@count { @has(k, names.at(@first_segment + k)) }
+}
+
 pub fn Labels.of(names: Names, block: Size) -> Labels {
   require names.longest <= longest_name
+  claim result.are_for(names) and result.first_segment == block * width
+  claim result.count == min(width, names.size() - block * width)
 
   first_segment = block * width
   var labels = Labels { first_segment, count: min(width, names.size() - first_segment) }
   var label = [u8(0); longest_name + 33]
   for k in 0..labels.count {
+    invariant every j in 0..k { labels.has(j, names.at(first_segment + j)) }
+
     size = names.write(first_segment + k, edit label)
     label[size..size + 32].fill(0)
     label[size] = ','
     labels.bytes[k].copy_from(label[..32])
     labels.sizes[k] = u8(size + 1)
-    if size >= 32 { labels.are_whole = false }
+    if size >= 32 or label[..size].has(0) { labels.are_whole = false }
   }
 
   labels
@@ -102,17 +110,49 @@ fn stamp_for(hour: Hour) -> Stamp {
 }
 
 // What every core needs to know to read the rows.
-pub type Format { weathers: Weathers, endings: List<Ending>, stamps: List<Stamp> }
+pub type Format {
+  pub readonly weathers: Weathers,
+  pub readonly first_hour: Hour,
+  endings: List<Ending>,
+  stamps: List<Stamp>,
+}
+  claim every end in @endings { end.is_for(@weathers.names) }
+  claim every step, stamp in @stamps { stamp.hour == @first_hour + step }
+
+pub spec fn Format.hours(self) -> Int { @stamps.size }
+
+// Whether `sky` has what the lines say about these labels' segments, `step` hours into the storm.
+// Lane k's row is line `first + k * stride`.
+pub spec fn Format.has_read(
+  self,
+  lines: Lines,
+  first: Int,
+  stride: Int,
+  names: Names,
+  labels: Labels,
+  step: Int,
+  sky: SkyLanes,
+) -> Bool {
+  labels.count <= width and every k in 0..labels.count {
+    name = names.at(labels.first_segment + k)
+    lines.has_row(first + k * stride, name, @first_hour + step, sky.at(k), @weathers.names)
+  }
+}
 
 pub fn Format.new(take weathers: Weathers, first_hour: Hour, hours: Size, has_cr: Bool) -> Format {
+  claim result.weathers.names == weathers.names
+  claim result.first_hour == first_hour and result.hours() == hours
+
   var endings = List<Ending>()
   for name, weather in weathers.by_name {
+    invariant every end in endings { end.is_for(weathers.names) }
+
     text = concat([",", name, if has_cr { "\r" } else { "" }])
     if text.size <= 16 { endings.push(ending(text, weather)) }
   }
 
   stamps = List.filled_by(hours, step => stamp_for(Hour(first_hour + step)))
-  Format { weathers, endings, stamps }
+  Format { weathers, first_hour, endings, stamps }
 }
 
 // A block's rows. `heads` has the 8 bytes on each side of where a row's numbers should start, and
@@ -138,6 +178,10 @@ pub simd fn Format.read_by_segment(
   edit skies: [SkyLanes],
 ) -> Bool {
   require skies.size == @stamps.size
+  proved require labels.are_for(names)
+  claim if result {
+    every step, sky in skies { @has_read(lines, step, skies.size, names, labels, step, sky) }
+  }
 
   hours = skies.size
   @read_blocks(lines, names, [labels], hours, hours, edit skies, step => {
@@ -155,6 +199,18 @@ pub simd fn Format.read_by_hour(
   step: Size,
   edit skies: [SkyLanes],
 ) -> Bool {
+  require step < @stamps.size
+  proved require every block in labels { block.are_for(names) }
+  claim if result {
+    every i, block in labels {
+      skies.get(i * @hours() + step) is some(sky)
+        and @has_read(lines, i * width, 1, names, block, step, sky)
+    }
+  }
+
+  // The other hours are left alone.
+  claim every at, sky in skies { at % @hours() == step or sky == (old skies)[at] }
+
   @read_blocks(lines, names, labels, labels.size, 1, edit skies, block => {
     Place { block, step, first_line: block * width }
   })
@@ -173,19 +229,68 @@ inline fn Format.read_blocks(
   edit skies: [SkyLanes],
   place_of: fn(Int) -> Place,
 ) -> Bool {
+  proved require every block in labels { block.are_for(names) }
+  proved require every j in 0..count {
+    every i in 0..j { @index_of(place_of(i)) != @index_of(place_of(j)) }
+  }
+
+  claim if result {
+    every i in 0..count {
+      @has_placed(lines, stride, names, labels, place_of(i), skies)
+    }
+  }
+
+  claim every at, sky in skies {
+    if every j in 0..count { @index_of(place_of(j)) != at } { sky == (old skies)[at] }
+  }
+
   var parts = [Parts {}; batch], recent: Size = 0
   for first in 0..count by batch {
+    invariant every j in 0..min(first, count) {
+      @has_placed(lines, stride, names, labels, place_of(j), skies)
+    }
+
+    invariant every at, sky in skies {
+      if every j in 0..count { @index_of(place_of(j)) != at } { sky == (old skies)[at] }
+    }
+
     for i in 0..min(batch, count - first) {
+      invariant every j in 0..i {
+        @has_copied(lines, stride, names, labels, place_of(first + j), parts[j])
+      }
+
       Place { block, step, first_line } = place_of(first + i)
       copy_parts(lines, first_line, stride, names, labels[block], @stamps[step], edit parts[i])
     }
 
     for i in 0..min(batch, count - first) {
+      invariant every j in 0..first + i {
+        @has_placed(lines, stride, names, labels, place_of(j), skies)
+      }
+
+      invariant every at, sky in skies {
+        if every j in 0..count { @index_of(place_of(j)) != at } { sky == (old skies)[at] }
+      }
+
       Place { block, step, first_line } = place_of(first + i)
-      stamp = @stamps[step]
+      prove first + i < count and @index_of(place_of(first + i)) == block * @stamps.size + step
       edit sky = skies[block * @stamps.size + step]
-      if convert(parts[i], stamp, @endings, edit recent, edit sky) { continue }
-      if not @read_singly(lines, first_line, stride, names, labels[block], stamp, edit sky) {
+      if convert(parts[i], @stamps[step], @endings, edit recent, edit sky) {
+        proof parts_are_rows(
+          self,
+          lines,
+          first_line,
+          stride,
+          names,
+          labels[block],
+          step,
+          parts[i],
+          sky,
+        )
+        continue
+      }
+
+      if not @read_singly(lines, first_line, stride, names, labels[block], step, edit sky) {
         return false
       }
     }
@@ -204,6 +309,9 @@ inline fn copy_parts(
   stamp: Stamp,
   edit parts: Parts,
 ) {
+  proved require labels.are_for(names)
+  claim parts.are_copies(lines, first, stride, names, labels, stamp)
+
   if labels.count < width {
     parts.are_labels_right = false
     return
@@ -215,6 +323,24 @@ inline fn copy_parts(
   // The smaller of two bytes is 0 if the row has the label's byte, or the label has ended.
   var wrong = [u8(0); 32]
   for k in 0..width {
+    invariant every i in 0..k {
+      parts.is_copy(
+        i,
+        text,
+        starts[i * stride],
+        starts[i * stride + 1],
+        labels.sizes[i] + stamp.size,
+      )
+    }
+
+    invariant every i in 0..k {
+      every j in 0..32 {
+        wrong[j] != 0
+          or labels.bytes[i][j] == 0
+          or text[starts[i * stride] + j] == labels.bytes[i][j]
+      }
+    }
+
     (start, end) = (Int(starts[k * stride]), Int(starts[k * stride + 1]))
     for j in 0..32 {
       wrong[j] |= min(text[start + j] ^ labels.bytes[k][j], labels.bytes[k][j])
@@ -224,7 +350,6 @@ inline fn copy_parts(
     parts.heads[16 * k..16 * k + 16].copy_from(text[numbers - 8..numbers + 8])
     parts.tails[16 * k..16 * k + 16].copy_from(text[end - 17..end - 1])
 
-    // `convert` refuses one that's negative.
     parts.sizes[k] = u32.wrap(end - numbers)  // `convert` refuses one that's negative.
   }
 
@@ -239,6 +364,13 @@ fn have_long_labels(
   names: Names,
   labels: Labels,
 ) -> Bool {
+  claim if result {
+    every k in 0..width {
+      starts.get(k * stride) is some(start)
+        and appears_at(text, names.at(labels.first_segment + k) + ",", start)
+    }
+  }
+
   for k, size in labels.sizes {
     label = text[starts[k * stride]..Int(starts[k * stride]) + size]
     name = label.strip_suffix(",") else return false
@@ -450,16 +582,22 @@ fn Format.read_singly(
   stride: Size,
   names: Names,
   labels: Labels,
-  stamp: Stamp,
+  step: Int,
   edit skies: SkyLanes,
 ) -> Bool {
+  proved require labels.are_for(names)
+  claim if result { @has_read(lines, first, stride, names, labels, step, skies) }
+
   for k in 0..labels.count {
-    var cells = Cells.new(lines.line(first + k * stride))
-    row = forecast.scan_row(edit cells, @weathers) else return false
-    if row.hour != stamp.hour or not names.is_named(labels.first_segment + k, row.segment) {
-      return false
+    invariant every j in 0..k {
+      name = names.at(labels.first_segment + j)
+      lines.has_row(first + j * stride, name, @first_hour + step, skies.at(j), @weathers.names)
     }
 
+    var cells = Cells.new(lines.line(first + k * stride))
+    row = forecast.scan_row(edit cells, @weathers) else return false
+    if not cells.is_at_end() or row.hour != @first_hour + step { return false }
+    if not names.is_named(labels.first_segment + k, row.segment) { return false }
     skies.set(k, row.sky)
   }
 

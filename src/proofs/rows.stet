@@ -176,3 +176,210 @@ proof fn lane_says(parts: Parts, k: Int, stamp: Stamp, endings: [Ending], packed
   prove every j in 0..8 { byte_of(word, j) ^ '0' == byte_of(loaded, j) } by bits
   prove bytes_in(word) == parts.heads[16 * k + 8..16 * k + 16]
 }
+
+spec fn Labels.has(self, k: Int, name: [u8]) -> Bool {
+  require 0 <= k < width
+
+  @sizes[k] == name.size + 1
+    and (not @are_whole
+      or (name.size < 32
+        and every j in 0..=name.size { @bytes[k][j] == (name + ",")[j] and @bytes[k][j] != 0 }))
+}
+
+spec fn Ending.is_for(self, weathers: [Text]) -> Bool {
+  weathers.get(@size_and_weather >> 16) is some(name)
+    and (@text == "," + name.bytes or @text == "," + name.bytes + "\r")
+}
+
+// Whether lane k has the parts of the row at `start..end`, whose numbers are `skipped` bytes in.
+spec fn Parts.is_copy(self, k: Int, text: [u8], start: Int, end: Int, skipped: Int) -> Bool {
+  require 0 <= k < width
+
+  numbers = start + skipped
+  8 <= numbers <= text.size - 8
+    and 17 <= end <= text.size
+    and (every j in 0..16 { @heads[16 * k + j] == text[numbers - 8 + j] })
+    and (every j in 0..16 { @tails[16 * k + j] == text[end - 17 + j] })
+    and @sizes[k] == if end >= numbers { end - numbers } else { end - numbers + (1 << 32) }
+}
+
+spec fn Parts.are_copies(
+  self,
+  lines: Lines,
+  first: Int,
+  stride: Int,
+  names: Names,
+  labels: Labels,
+  stamp: Stamp,
+) -> Bool {
+  not @are_labels_right
+    or (labels.count == width and every k in 0..width {
+      label = names.at(labels.first_segment + k) + ","
+      lines.starts.get(first + k * stride) is some(start)
+        and lines.starts.get(first + k * stride + 1) is some(end)
+        and appears_at(lines.text, label, start)
+        and @is_copy(k, lines.text, start, end, label.size + stamp.size)
+    })
+}
+
+spec fn Format.index_of(self, place: Place) -> Int { place.block * @stamps.size + place.step }
+
+spec fn Format.has_copied(
+  self,
+  lines: Lines,
+  stride: Int,
+  names: Names,
+  labels: [Labels],
+  place: Place,
+  parts: Parts,
+) -> Bool {
+  labels.get(place.block) is some(block)
+    and @stamps.get(place.step) is some(stamp)
+    and parts.are_copies(lines, place.first_line, stride, names, block, stamp)
+}
+
+spec fn Format.has_placed(
+  self,
+  lines: Lines,
+  stride: Int,
+  names: Names,
+  labels: [Labels],
+  place: Place,
+  skies: [SkyLanes],
+) -> Bool {
+  labels.get(place.block) is some(block)
+    and skies.get(@index_of(place)) is some(sky)
+    and @has_read(lines, place.first_line, stride, names, block, place.step, sky)
+}
+
+// A row is its label, its hour, its numbers and its ending, with nothing between them.
+proof fn pieces_are_a_row(
+  text: [u8],
+  start: Int,
+  size: Int,
+  name: [u8],
+  hour: Hour,
+  end: Ending,
+  sky: Sky,
+  weathers: [Text],
+) {
+  spec numbers = start + name.size + 1 + hour_cell(hour).size
+  spec newline = numbers + size + end.text.size
+
+  require size >= 0, appears_at(text, name + ",", start), text.get(newline) == '\n'
+  require appears_at(text, hour_cell(hour), start + name.size + 1)
+  require are_numbers(text[numbers..numbers + size], size, sky.air, sky.sun)
+  require appears_at(text, end.text, numbers + size)
+  require end.is_for(weathers), end.size_and_weather >> 16 == sky.weather
+
+  claim is_row(text[start..newline + 1], name, hour, sky, weathers)
+
+  cells = text[numbers..numbers + size]
+  weather = weathers[sky.weather].bytes
+  ending = if end.text == "," + weather { "\n".bytes } else { "\r\n".bytes }
+  decimal_back(hour)
+  prove decimal(hour).parse_digits(10) == hour
+  prove text[start..start + name.size + 1] == name + ","
+  prove text[start + name.size + 1..numbers] == hour_cell(hour)
+  prove text[numbers + size..newline] == end.text
+  prove text[numbers + size..newline + 1] == "," + weather + ending
+  prove text[start..newline + 1] == name + "," + hour_cell(hour) + cells + "," + weather + ending
+  prove every at in 0..size {
+    if tenths_in(cells[..at]) == sky.air
+        and cells[at] == ','
+        and cells[at + 1..size].parse_digits(10) == sky.sun {
+      is_row(text[start..newline + 1], name, hour, sky, weathers)
+    }
+  } by {
+    row = Written {
+      hour: decimal(hour),
+      air: cells[..at],
+      sun: cells[at + 1..size],
+      weather,
+      ending,
+    }
+
+    prove cells == row.air + "," + row.sun
+    prove text[start..newline + 1] == row.line(name)
+    spelling.is_a_row(row, name, hour, sky, weathers)
+  }
+}
+
+proof fn lane_is_a_row(
+  format: Format,
+  text: [u8],
+  start: Int,
+  end: Int,
+  name: [u8],
+  stamp: Stamp,
+  parts: Parts,
+  k: Int,
+  sky: Sky,
+) {
+  require 0 <= k < width, text.size == buffer_size, appears_at(text, name + ",", start)
+  require parts.is_copy(k, text, start, end, name.size + 1 + stamp.size), text[end - 1] == '\n'
+  require parts.says(k, stamp, format.endings, sky)
+  claim start < end and is_row(text[start..end], name, stamp.hour, sky, format.weathers.names)
+
+  numbers = start + name.size + 1 + stamp.size
+  head = parts.heads[16 * k + 8..16 * k + 16]
+  prove head == text[numbers..numbers + 8]
+  prove appears_at(text, hour_cell(stamp.hour), start + name.size + 1)
+  prove every each in format.endings {
+    size = Int((parts.sizes[k] -% (each.size_and_weather & 255)) <<% 3) / 8
+    if each.size_and_weather >> 16 == sky.weather
+        and appears_at(parts.tails, each.text, 16 * k + 16 - each.text.size)
+        and are_numbers(head, size, sky.air, sky.sun) {
+      start < end and is_row(text[start..end], name, stamp.hour, sky, format.weathers.names)
+    }
+  } by {
+    size = Int((parts.sizes[k] -% (each.size_and_weather & 255)) <<% 3) / 8
+    prove 0 < size <= 8
+    prove size == end - numbers - each.text.size - 1
+    prove appears_at(text, each.text, numbers + size)
+    prove every at in 0..size {
+      head[..at] == text[numbers..numbers + size][..at]
+        and head[at + 1..size] == text[numbers..numbers + size][at + 1..size]
+    }
+
+    prove are_numbers(text[numbers..numbers + size], size, sky.air, sky.sun)
+    pieces_are_a_row(text, start, size, name, stamp.hour, each, sky, format.weathers.names)
+  }
+}
+
+proof fn parts_are_rows(
+  format: Format,
+  lines: Lines,
+  first: Int,
+  stride: Int,
+  names: Names,
+  labels: Labels,
+  step: Int,
+  parts: Parts,
+  sky: SkyLanes,
+) {
+  require 0 <= step < format.stamps.size, parts.are_labels_right
+  require parts.are_copies(lines, first, stride, names, labels, format.stamps[step])
+  require every k in 0..width {
+    parts.says(k, format.stamps[step], format.endings, sky.at(k))
+  }
+
+  claim format.has_read(lines, first, stride, names, labels, step, sky)
+
+  prove every k in 0..width {
+    name = names.at(labels.first_segment + k)
+    lines.has_row(
+      first + k * stride,
+      name,
+      format.first_hour + step,
+      sky.at(k),
+      format.weathers.names,
+    )
+  } by {
+    name = names.at(labels.first_segment + k)
+    (start, end) = (lines.starts[first + k * stride], lines.starts[first + k * stride + 1])
+    if lines.text[end - 1] == '\n' {
+      lane_is_a_row(format, lines.text, start, end, name, format.stamps[step], parts, k, sky.at(k))
+    }
+  }
+}
