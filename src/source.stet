@@ -13,6 +13,14 @@ pub fn open(path: Path) -> Source {
   :file(file, size, path)
 }
 
+// Whether every read so far has agreed with `contents`.
+pub spec fn Source.holds(self, contents: [u8]) -> Bool {
+  match self {
+    :file(file, _, _) => io.holds(file.name, contents)
+    :text(text) => text.bytes == contents
+  }
+}
+
 // Cores that share an open file slow each other's reads, so this opens it again for one of them.
 // It returns none if there's no need, or if the path no longer leads to this file.
 pub fn Source.reopened(self) -> Source? {
@@ -30,6 +38,14 @@ pub fn Source.size(self) -> Size {
 
 // Returns the number of bytes read, which is less than `into.size` only at the end.
 pub fn Source.read_at(self, at: Size, edit into: [u8]) -> Size {
+  claim if succeeds { result <= into.size }
+  claim every contents: List<u8> {
+    if succeeds and @holds(contents) {
+      result == min(into.size, max(contents.size - at, 0))
+        and every i in 0..result { into[i] == contents[at + i] }
+    }
+  }
+
   match self {
     :file(file, _, _) => file.read_at(at, edit into)
     :text(text) => {
