@@ -28,10 +28,15 @@ pub spec fn Labels.are_for(self, names: Names) -> Bool {
   @count <= width and every k in 0..@count { @has(k, names.at(@first_segment + k)) }
 }
 
+pub spec fn Labels.are_of(self, block: Int, names: Names) -> Bool {
+  @are_for(names)
+    and @first_segment == block * width
+    and @count == min(width, names.size() - block * width)
+}
+
 pub fn Labels.of(names: Names, block: Size) -> Labels {
   require names.longest <= longest_name
-  claim result.are_for(names) and result.first_segment == block * width
-  claim result.count == min(width, names.size() - block * width)
+  claim result.are_of(block, names)
 
   first_segment = block * width
   var labels = Labels { first_segment, count: min(width, names.size() - first_segment) }

@@ -47,6 +47,7 @@ pub type Roads {
   pub readonly are_names_bare: Bool,
   index: Index,
 }
+  claim @names.size() == @segments.size
   claim are_end_to_end(@legs, @segments.size)
   claim every leg in @legs { leg.to <= @segments.size and leg.route < @routes.size }
 
@@ -94,7 +95,7 @@ fn Part.append(edit self, take more: Part) {
 
 // Returns none if a name is repeated.
 fn Roads.of(take rows: Part, are_names_bare: Bool) -> Roads? {
-  require rows.legs.sum(leg => Int(leg.1)) == rows.segments.size
+  require rows.legs.sum(leg => Int(leg.1)) == rows.segments.size == rows.names.size()
 
   var routes = Map<Text, Size>(), legs = List<Leg>()
   for done, (name, count) in rows.legs {

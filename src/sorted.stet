@@ -1,16 +1,20 @@
 // Makes the schedule straight from a forecast that's sorted, either segment by segment or hour by
 // hour, with the segments in the same order as in their own file. Each core finds the rows for some
 // of the segments, and keeps only their runs, so the forecast is never held in memory.
+part proofs/sorted
+
 import cores
 import ./cells { Cells }
 import ./county { County }
 import ./forecast { Hour, SkyLanes, Weathers, width }
-import ./lines { Lines }
+import ./lines { Lines, is_between_lines }
 import ./menu { Menu }
+import ./names { Names }
 import ./rows { Format, Labels }
 import ./schedule { Block, Schedule, are_blocks_for }
 import ./segments { Roads }
 import ./source { Source }
+import ./spelling { has_row }
 
 // A row's place, by the names in it, and where it starts.
 data Landmark { at: Size, segment: Size, hour: Hour }
@@ -34,10 +38,27 @@ pub data Tuning {
 
 data Unsorted {}
 
+spec fn is_read_from(contents: [u8], made: Schedule, county: County, roads: Roads) -> Bool {
+  roads.segments.size <= made.blocks.size * width and every s in 0..roads.segments.size {
+    made.skies_of(s).size == made.skies_of(0).size and every step, sky in made.skies_of(s) {
+      has_row(contents, roads.names.at(s), made.first_hour + step, sky, county.weathers)
+    }
+  }
+}
+
 // Returns none unless the forecast is sorted in that way, is complete, and is one that
 // `forecast.scan` would read.
 pub fn scan(input: Source, county: County, roads: Roads, tuning: Tuning = Tuning {}) -> Schedule? {
   claim if succeeds and result is some(made) { made.is_for(county, roads.segments) }
+
+  // Unless the file changes meanwhile, each segment's forecast for each hour is what a row says
+  // that has its name and that hour. That the file has no other rows is only tested.
+  claim never uses files except [files.read]
+  claim every contents: List<u8> {
+    if succeeds and result is some(made) and input.holds(contents) {
+      is_read_from(contents, made, county, roads)
+    }
+  }
 
   weathers = forecast.positions(county.weathers)
   if not forecast.can_scan(roads, weathers) or roads.names.longest > rows.longest_name {
@@ -72,6 +93,9 @@ pub fn scan(input: Source, county: County, roads: Roads, tuning: Tuning = Tuning
   for job, share in take shares {
     invariant blocks.size == min(job * per_job, block_count)
     invariant are_blocks_for(blocks, 0, county, menu, roads.segments)
+    invariant every contents: List<u8> {
+      if input.holds(contents) { are_from(contents, blocks, 0, roads.names, format) }
+    }
 
     blocks.append(take share.blocks)
   }
@@ -103,6 +127,7 @@ fn read_shares(
   per_job: Size,
   tuning: Tuning,
 ) -> List<Share> {
+  proved require format.hours() == shape.hours
   claim if succeeds {
     result.size * per_job >= finder.roads.segments.size.ceil_div(width)
       and every job, share in result {
@@ -110,22 +135,50 @@ fn read_shares(
       }
   }
 
-  Finder { input, roads, weathers } = finder
-  block_count = roads.segments.size.ceil_div(width)
-  cores.map(List.filled_by(block_count.ceil_div(per_job), job => job * per_job), from => {
-    to = min(from + per_job, block_count)
-    reopened = input.reopened()
-    own = Finder { input: if reopened is some(file) { file } else { input }, roads, weathers }
-    share = if shape.is_by_hour {
-      by_hour(own, shape, format, county, menu, from, to, tuning.tile_blocks)
-    } else {
-      by_segment(own, shape, format, county, menu, from, to)
+  claim every contents: List<u8> {
+    if succeeds and finder.input.holds(contents) {
+      every job, share in result {
+        are_from(contents, share.blocks, job * per_job, finder.roads.names, format)
+      }
     }
+  }
 
-    made = share else fail Unsorted {}
-    prove made.is_for(from, per_job, county, menu, roads)
-    made
+  jobs = finder.roads.segments.size.ceil_div(width).ceil_div(per_job)
+  cores.map(List.filled_by(jobs, job => job * per_job), from => {
+    read_share(finder, shape, format, county, menu, from, per_job, tuning) else fail Unsorted {}
   })
+}
+
+fn read_share(
+  finder: Finder,
+  shape: Shape,
+  format: Format,
+  county: County,
+  menu: Menu,
+  from: Size,
+  count: Size,
+  tuning: Tuning,
+) -> Share? {
+  proved require from <= finder.roads.segments.size.ceil_div(width), format.hours() == shape.hours
+  claim if succeeds and result is some(share) {
+    share.is_for(from, count, county, menu, finder.roads)
+  }
+
+  claim every contents: List<u8> {
+    if succeeds and result is some(share) and finder.input.holds(contents) {
+      are_from(contents, share.blocks, from, finder.roads.names, format)
+    }
+  }
+
+  Finder { input, roads, weathers } = finder
+  to = min(from + count, roads.segments.size.ceil_div(width))
+  reopened = input.reopened()
+  own = Finder { input: if reopened is some(file) { file } else { input }, roads, weathers }
+  if shape.is_by_hour {
+    by_hour(own, shape, format, county, menu, from, to, tuning.tile_blocks)
+  } else {
+    by_segment(own, shape, format, county, menu, from, to)
+  }
 }
 
 // Whether the jobs read each byte once, so that no row was passed over.
@@ -152,9 +205,16 @@ fn by_segment(
   to: Size,
 ) -> Share? {
   proved require from <= to <= finder.roads.segments.size.ceil_div(width)
+  proved require format.hours() == shape.hours
   claim if succeeds and result is some(share) {
     share.blocks.size == to - from
       and are_blocks_for(share.blocks, from, county, menu, finder.roads.segments)
+  }
+
+  claim every contents: List<u8> {
+    if succeeds and result is some(share) and finder.input.holds(contents) {
+      are_from(contents, share.blocks, from, finder.roads.names, format)
+    }
   }
 
   roads = finder.roads
@@ -166,7 +226,14 @@ fn by_segment(
   for block in from..to {
     invariant blocks.size == block - from
       and are_blocks_for(blocks, from, county, menu, roads.segments)
+    invariant skies.size == shape.hours and every contents: List<u8> {
+      if finder.input.holds(contents) {
+        is_between_lines(contents, cursor.span.to)
+          and are_from(contents, blocks, from, roads.names, format)
+      }
+    }
 
+    spec at = cursor.span.to
     labels = Labels.of(roads.names, block)
     count = labels.count * shape.hours
     if not cursor.load(finder.input, edit lines, count, labels.total_size() * shape.hours) {
@@ -174,6 +241,16 @@ fn by_segment(
     }
 
     if not format.read_by_segment(lines, roads.names, labels, edit skies) { return none }
+    prove every contents: List<u8> {
+      if finder.input.holds(contents) {
+        every step, sky in skies { is_from(contents, sky, block, step, roads.names, format) }
+      }
+    } by {
+      if finder.input.holds(contents) {
+        hours_are_in_file(contents, at, lines, labels, block, skies, roads.names, format)
+      }
+    }
+
     blocks.push(Block.of(county, menu, roads.segments.chunk_up_to(block, width), skies))
   }
 
@@ -192,14 +269,27 @@ fn by_hour(
   tile_blocks: Size,
 ) -> Share? {
   proved require from <= to <= finder.roads.segments.size.ceil_div(width)
+  proved require format.hours() == shape.hours
   claim if succeeds and result is some(share) {
     share.blocks.size == to - from
       and are_blocks_for(share.blocks, from, county, menu, finder.roads.segments)
   }
 
+  claim every contents: List<u8> {
+    if succeeds and result is some(share) and finder.input.holds(contents) {
+      are_from(contents, share.blocks, from, finder.roads.names, format)
+    }
+  }
+
   roads = finder.roads
   var cursors = List<Cursor>()
-  for step in 0..shape.hours { cursors.push(try finder.cursor(shape, from * width, step)) }
+  for step in 0..shape.hours {
+    invariant cursors.size == step and every contents: List<u8> {
+      if finder.input.holds(contents) { are_between_lines(contents, cursors) }
+    }
+
+    cursors.push(try finder.cursor(shape, from * width, step))
+  }
 
   // However long the names are, a tile's rows should fit in the buffer.
   tile = min(min(tile_blocks, to - from), lines.capacity / (width * (roads.names.longest + 64)))
@@ -209,18 +299,32 @@ fn by_hour(
   for first in from..to by tile {
     invariant blocks.size == min(first, to) - from
     invariant are_blocks_for(blocks, from, county, menu, roads.segments)
+    invariant cursors.size == shape.hours and every contents: List<u8> {
+      if finder.input.holds(contents) {
+        are_between_lines(contents, cursors)
+          and are_from(contents, blocks, from, roads.names, format)
+      }
+    }
 
     labels = List.filled_by(min(tile, to - first), i => Labels.of(roads.names, first + i))
-    count = labels.sum(block => Int(block.count))
-    label_bytes = labels.sum(block => Int(block.total_size()))
-    for step, edit cursor in cursors {
-      if not cursor.load(finder.input, edit text, count, label_bytes) { return none }
-      if not format.read_by_hour(text, roads.names, labels, step, edit skies) { return none }
+    if not read_tile(
+      finder,
+      format,
+      labels,
+      edit cursors,
+      edit text,
+      edit skies,
+      proof_only(first),
+    ) {
+      return none
     }
 
     for i in 0..labels.size {
       invariant blocks.size == first + i - from
       invariant are_blocks_for(blocks, from, county, menu, roads.segments)
+      invariant every contents: List<u8> {
+        if finder.input.holds(contents) { are_from(contents, blocks, from, roads.names, format) }
+      }
 
       segments = roads.segments.chunk_up_to(first + i, width)
       blocks.push(Block.of(county, menu, segments, skies.chunk(i, shape.hours)))
@@ -228,6 +332,68 @@ fn by_hour(
   }
 
   Share { blocks, spans: cursors.map(cursor => cursor.span) }
+}
+
+// Reads every hour of some consecutive blocks. `skies` gets all the hours of the first, then of the
+// second, and so on.
+fn read_tile(
+  finder: Finder,
+  format: Format,
+  labels: [Labels],
+  edit cursors: List<Cursor>,
+  edit text: Lines,
+  edit skies: [SkyLanes],
+  first: ProofOnly<Int>,
+) -> Bool {
+  proved require cursors.size == format.hours(), are_labels_from(labels, first, finder.roads.names)
+  claim cursors.size == old cursors.size
+  claim every contents: List<u8> {
+    if succeeds
+        and result
+        and finder.input.holds(contents)
+        and are_between_lines(contents, old cursors) {
+      are_between_lines(contents, cursors)
+        and is_tile_from(
+          contents,
+          skies,
+          first,
+          labels.size,
+          format.hours(),
+          finder.roads.names,
+          format,
+        )
+    }
+  }
+
+  names = finder.roads.names
+  count = labels.sum(block => Int(block.count))
+  label_bytes = labels.sum(block => Int(block.total_size()))
+  proof lines_in_tile(labels, first, names)
+  for step in 0..cursors.size {
+    invariant cursors.size == format.hours() and every contents: List<u8> {
+      if finder.input.holds(contents) and are_between_lines(contents, old cursors) {
+        are_between_lines(contents, cursors)
+          and is_tile_from(contents, skies, first, labels.size, step, names, format)
+      }
+    }
+
+    spec (at, before) = (cursors[step].span.to, skies[..])
+    if not cursors[step].load(finder.input, edit text, count, label_bytes) { return false }
+    if not format.read_by_hour(text, names, labels, step, edit skies) { return false }
+    prove every contents: List<u8> {
+      if finder.input.holds(contents) and are_between_lines(contents, old cursors) {
+        is_tile_from(contents, skies, first, labels.size, step + 1, names, format)
+      }
+    } by {
+      if finder.input.holds(contents) and are_between_lines(contents, old cursors) {
+        hour_is_in_file(
+          contents, at, count, text, labels, first, step, before, skies, names, format,
+        )
+      }
+    }
+  }
+
+  true
 }
 
 // Reads on from the end of `span`. What's read past the last line is wasted, so this remembers how
@@ -241,6 +407,12 @@ fn Cursor.load(
   count: Size,
   label_bytes: Size,
 ) -> Bool {
+  claim every contents: List<u8> {
+    if succeeds and result and input.holds(contents) {
+      lines.are_from(contents, old @span.to, count) and is_between_lines(contents, @span.to)
+    }
+  }
+
   guess = label_bytes + count * (@rest_of_row + 4) / 16
   end = lines.load(input, @span.to, count, guess) else return false
   @rest_of_row = max(end - @span.to - label_bytes, 0) * 16 / count
@@ -266,12 +438,24 @@ fn Finder.guess_shape(self, start: Size) -> Shape? {
 
 // Starts at a segment's row, `step` hours into the storm.
 fn Finder.cursor(self, shape: Shape, segment: Size, step: Size) -> Cursor? {
+  claim every contents: List<u8> {
+    if succeeds and result is some(cursor) and @input.holds(contents) {
+      is_between_lines(contents, cursor.span.to)
+    }
+  }
+
   at = try @seek(shape, shape.row_number(segment, step))
   Cursor { span: Span { from: at, to: at } }
 }
 
 // Returns the first row that starts at or after `at`.
 fn Finder.row_from(self, at: Size) -> Landmark? {
+  claim every contents: List<u8> {
+    if succeeds and result is some(mark) and @input.holds(contents) {
+      is_between_lines(contents, mark.at)
+    }
+  }
+
   var bytes = [u8(0); window]
   read = bytes[..@input.read_at(at - 1, edit bytes)]
   skipped = try read.find('\n')
@@ -295,6 +479,10 @@ fn Finder.landmark(self, at: Size, text: [u8]) -> Landmark? {
 // Returns where row number `wanted` starts, by an interpolation search. The rows of a sorted file
 // are so alike in size that it takes only a few tries.
 fn Finder.seek(self, shape: Shape, wanted: Size) -> Size? {
+  claim every contents: List<u8> {
+    if succeeds and result is some(at) and @input.holds(contents) { is_between_lines(contents, at) }
+  }
+
   // The first row from `low` on is `low_row`, and the first after `high` is `high_row` or earlier.
   var low = shape.start, low_row = 0
   var high = @input.size() - 1, high_row = shape.hours * shape.segments

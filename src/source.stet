@@ -21,12 +21,19 @@ pub spec fn Source.holds(self, contents: [u8]) -> Bool {
   }
 }
 
+pub spec fn Source.is_like(self, other: Source) -> Bool {
+  self is :file(a, _, _) and other is :file(b, _, _) and a.name == b.name
+}
+
 // Cores that share an open file slow each other's reads, so this opens it again for one of them.
 // It returns none if there's no need, or if the path no longer leads to this file.
 pub fn Source.reopened(self) -> Source? {
+  claim if succeeds and result is some(again) { again.is_like(self) }
+
   :file(file, size, path) = self else return none
   again = io.open(path) catch io.Error { reason: :missing, .. } { return none }
-  if again.stat().is_same_file(file.stat()) { :file(again, size, path) } else { none }
+  is_same = again.name == file.name and again.stat().is_same_file(file.stat())
+  if is_same { :file(again, size, path) } else { none }
 }
 
 pub fn Source.size(self) -> Size {

@@ -1,0 +1,190 @@
+// Why each lane of each block has the row with its own segment's name.
+part of sorted
+
+// Whether each of a block's segments has a row with its lane of `sky`, `step` hours into the storm.
+spec fn is_from(
+  contents: [u8],
+  sky: SkyLanes,
+  block: Int,
+  step: Int,
+  names: Names,
+  format: Format,
+) -> Bool {
+  every k in 0..min(width, names.size() - block * width) {
+    name = names.at(block * width + k)
+    has_row(contents, name, format.first_hour + step, sky.at(k), format.weathers.names)
+  }
+}
+
+// The same for every hour of the blocks from number `first` on.
+spec fn are_from(
+  contents: [u8],
+  blocks: [Block],
+  first: Int,
+  names: Names,
+  format: Format,
+) -> Bool {
+  every i, block in blocks {
+    block.skies.size == format.hours()
+      and every step, sky in block.skies { is_from(contents, sky, first + i, step, names, format) }
+  }
+}
+
+// The same for the first `steps` hours of a tile.
+spec fn is_tile_from(
+  contents: [u8],
+  skies: [SkyLanes],
+  first: Int,
+  blocks: Int,
+  steps: Int,
+  names: Names,
+  format: Format,
+) -> Bool {
+  every i in 0..blocks {
+    every step in 0..steps {
+      skies.get(i * format.hours() + step) is some(sky)
+        and is_from(contents, sky, first + i, step, names, format)
+    }
+  }
+}
+
+spec fn are_between_lines(contents: [u8], cursors: [Cursor]) -> Bool {
+  every cursor in cursors { is_between_lines(contents, cursor.span.to) }
+}
+
+spec fn are_labels_from(labels: [Labels], first: Int, names: Names) -> Bool {
+  every i, block in labels { block.are_of(first + i, names) }
+}
+
+proof fn lines_in_tile(labels: [Labels], first: Int, names: Names) {
+  require are_labels_from(labels, first, names)
+  claim every i, block in labels {
+    i * width + block.count <= labels.sum(each => Int(each.count))
+  }
+
+  prove every i, block in labels {
+    labels[..i + 1].sum(each => Int(each.count)) == i * width + block.count
+  }
+}
+
+proof fn lanes_are_in_file(
+  contents: [u8],
+  at: Int,
+  count: Int,
+  text: Lines,
+  first_line: Int,
+  stride: Int,
+  labels: Labels,
+  block: Int,
+  step: Int,
+  sky: SkyLanes,
+  names: Names,
+  format: Format,
+) {
+  require text.are_from(contents, at, count),
+    is_between_lines(contents, at),
+    labels.are_of(block, names)
+  require every k in 0..labels.count { 0 <= first_line + k * stride < count }
+  require format.has_read(text, first_line, stride, names, labels, step, sky)
+  claim is_from(contents, sky, block, step, names, format)
+
+  (hour, weathers) = (format.first_hour + step, format.weathers.names)
+  prove every k in 0..labels.count {
+    has_row(contents, names.at(block * width + k), hour, sky.at(k), weathers)
+  } by {
+    name = names.at(block * width + k)
+    lines.row_is_in_file(
+      text,
+      contents,
+      at,
+      count,
+      first_line + k * stride,
+      name,
+      hour,
+      sky.at(k),
+      weathers,
+    )
+  }
+}
+
+proof fn hours_are_in_file(
+  contents: [u8],
+  at: Int,
+  text: Lines,
+  labels: Labels,
+  block: Int,
+  skies: [SkyLanes],
+  names: Names,
+  format: Format,
+) {
+  spec count = labels.count * skies.size
+
+  require text.are_from(contents, at, count),
+    is_between_lines(contents, at),
+    labels.are_of(block, names)
+  require every step, sky in skies {
+    format.has_read(text, step, skies.size, names, labels, step, sky)
+  }
+
+  claim every step, sky in skies { is_from(contents, sky, block, step, names, format) } by {
+    lanes_are_in_file(
+      contents, at, count, text, step, skies.size, labels, block, step, sky, names, format,
+    )
+  }
+}
+
+proof fn hour_is_in_file(
+  contents: [u8],
+  at: Int,
+  count: Int,
+  text: Lines,
+  labels: [Labels],
+  first: Int,
+  step: Int,
+  before: [SkyLanes],
+  skies: [SkyLanes],
+  names: Names,
+  format: Format,
+) {
+  spec hours = format.hours()
+
+  require text.are_from(contents, at, count), is_between_lines(contents, at), 0 <= step < hours
+  require are_labels_from(labels, first, names),
+    every i, block in labels { i * width + block.count <= count }
+  require before.size == skies.size, every i, sky in skies { i % hours == step or sky == before[i] }
+  require is_tile_from(contents, before, first, labels.size, step, names, format)
+  require every i, block in labels {
+    skies.get(i * hours + step) is some(sky)
+      and format.has_read(text, i * width, 1, names, block, step, sky)
+  }
+
+  claim is_tile_from(contents, skies, first, labels.size, step + 1, names, format)
+
+  prove every i, block in labels {
+    is_from(contents, skies[i * hours + step], first + i, step, names, format)
+  } by {
+    sky = skies[i * hours + step]
+    lanes_are_in_file(
+      contents,
+      at,
+      count,
+      text,
+      i * width,
+      1,
+      block,
+      first + i,
+      step,
+      sky,
+      names,
+      format,
+    )
+  }
+
+  prove every i in 0..labels.size {
+    every earlier in 0..step {
+      skies.get(i * hours + earlier) == before.get(i * hours + earlier)
+    }
+  } by {
+    prove (i * hours + earlier) % hours == earlier
+  }
+}
