@@ -1,13 +1,18 @@
 // The printed route sheets, and the table of truck loads.
+part proofs/sheets
+
 import parallel
 import unicode
+import ./choice { Choice }
+import ./layout
 import ./load { Load }
 import ./menu { Item, Menu, Orders }
 import ./pen { Pen, Snippet, place, snippet }
 import ./plan { Plan }
-import ./schedule { Runs }
+import ./schedule { Runs, Summary, are_runs_of }
 import ./segments { Leg, Segment }
-import ./units { Degrees }
+import ./units { Degrees, Temperature }
+import ./work { Work, keeps_the_rules }
 
 // A piece has about this many lines, and a batch this many pieces.
 const piece_lines = 8192
@@ -64,6 +69,8 @@ fn print_batch<E>(batch: [Pen], edit held: List<u8>, print: nonblocking fn([u8])
 type Sheets { legs: List<Leg>, before: List<Size>, columns: Columns }
 
 fn Sheets.of(plan: Plan) -> Sheets {
+  claim result.columns.are_for(plan.work.schedule.menu.items, plan.work.schedule.first_hour)
+
   var legs = plan.work.roads.legs, before: List<Size> = [0]
   legs.sort_by_int(leg => leg.route)
   for number, leg in legs { before.push(before[number] + leg.to - leg.from) }
@@ -74,10 +81,27 @@ fn Sheets.of(plan: Plan) -> Sheets {
 }
 
 // `clocks` has each hour from the storm's start to its end, and `orders` each item on the menu.
-type Columns { clocks: List<Snippet<16>>, orders: List<Snippet<40>> }
+type Columns {
+  first_hour: Int,
+  items: ProofOnly<List<Item>>,
+  clocks: List<Snippet<16>>,
+  orders: List<Snippet<40>>,
+}
+  claim every step, snippet in @clocks { snippet.text() == layout.clock_text(@first_hour + step) }
+  claim @orders.size == @items.size and every number, snippet in @orders {
+    snippet.text() == layout.orders_text(@items[number].orders) + "\n"
+  }
+
+spec fn Columns.are_for(self, items: [Item], first_hour: Int) -> Bool {
+  @items == items and @first_hour == first_hour
+}
 
 fn Columns.of(menu: Menu, first_hour: Int, hours: Int) -> Columns {
+  claim result.are_for(menu.items, first_hour)
+
   Columns {
+    first_hour,
+    items: proof_only(menu.items),
     clocks: List.filled_by(
       hours + 1,
       step => snippet<16>(" {clock(first_hour + step).pad_end(8)}"),
@@ -87,6 +111,8 @@ fn Columns.of(menu: Menu, first_hour: Int, hours: Int) -> Columns {
 }
 
 fn wording(orders: Orders) -> Text {
+  claim result == layout.orders_text(orders)
+
   var out = Text(orders.treatment.label)
   if orders.treatment.unit is some(unit) { out.add(" {orders.rate} {unit}") }
   if orders.reason.note is some(note) { out.add(" ({note})") }
@@ -105,6 +131,8 @@ const longest_run_line = 100
 
 // Formats the segments that are printed in places `from..to`, in a buffer that's being reused.
 simd fn Sheets.piece(self, plan: Plan, from: Size, to: Size, take bytes: List<u8>) -> Pen {
+  proved require @columns.are_for(plan.work.schedule.menu.items, plan.work.schedule.first_hour)
+
   work = plan.work
   var out = Pen { bytes }
   for number in @before.partition_point(count => count <= from) - 1..@legs.size {
@@ -116,11 +144,7 @@ simd fn Sheets.piece(self, plan: Plan, from: Size, to: Size, take bytes: List<u8
     }
 
     for s in leg.from + max(from - start, 0)..min(leg.to, leg.from + to - start) {
-      runs = work.schedule.of_segment(s)
-      out.make_room(work.roads.names.longest + longest_heading + runs.size() * longest_run_line)
-      out.at += work.roads.names.write(s, edit out.bytes[out.at..])
-      heading(edit out, work.roads.segments[s], work.load(s))
-      run_lines(edit out, @columns, work.items(s), runs)
+      segment_lines(edit out, @columns, work, s)
     }
 
     if @before[number + 1] <= to and @legs.get(number + 1)?.route != leg.route {
@@ -132,7 +156,34 @@ simd fn Sheets.piece(self, plan: Plan, from: Size, to: Size, take bytes: List<u8
   out
 }
 
+// Writes a segment's name and its load, and then lines that give what it gets in every hour.
+inline fn segment_lines(edit out: Pen, columns: Columns, work: Work, s: Size) {
+  spec items = work.schedule.menu.items
+  spec first_hour = work.schedule.first_hour
+  require s < work.roads.segments.size
+  proved require columns.are_for(items, first_hour)
+  claim are_runs_of(items, lines_of(work, s), work.choices(s))
+  claim out.adds(
+    old out,
+    work.roads.names.at(s)
+      + layout.heading_text(work.roads.segments[s], work.load(s))
+      + layout.lines_text(items, first_hour, lines_of(work, s)),
+  )
+
+  proof keeps_the_rules(work, s)
+  proof merging_keeps_runs(items, work.items(s), work.schedule.summaries(s), work.choices(s))
+  runs = work.schedule.of_segment(s)
+  out.make_room(work.roads.names.longest + longest_heading + runs.size() * longest_run_line)
+  spec before = out
+  out.at += work.roads.names.write(s, edit out.bytes[out.at..])
+  prove out.adds(before, work.roads.names.at(s))
+  heading(edit out, work.roads.segments[s], work.load(s))
+  run_lines(edit out, columns, work.items(s), runs)
+}
+
 inline fn route_heading(edit out: Pen, name: Str, load: Load) {
+  claim out.adds(old out, layout.route_text(name, load))
+
   out.make_room(name.size + 2 * longest_heading)
   out.add("ROUTE ")
   out.add(name)
@@ -143,6 +194,8 @@ inline fn route_heading(edit out: Pen, name: Str, load: Load) {
 
 // What follows a segment's name.
 inline fn heading(edit out: Pen, segment: Segment, load: Load) {
+  claim out.adds(old out, layout.heading_text(segment, load))
+
   out.add(" (")
   out.add_with_commas(segment.feet)
   out.add(" ft, ")
@@ -156,6 +209,8 @@ inline fn heading(edit out: Pen, segment: Segment, load: Load) {
 }
 
 inline fn amounts(edit out: Pen, load: Load) {
+  claim out.adds(old out, layout.load_text(load))
+
   start = out.at
   amount(edit out, load.salt, " lb salt, ")
   amount(edit out, load.brine, " gal brine, ")
@@ -164,6 +219,8 @@ inline fn amounts(edit out: Pen, load: Load) {
 }
 
 inline fn amount(edit out: Pen, number: Int, material: Str) {
+  claim out.adds(old out, layout.amount_text(number, material))
+
   if number > 0 {
     out.add_with_commas(number)
     out.add(material)
@@ -172,28 +229,70 @@ inline fn amount(edit out: Pen, number: Int, material: Str) {
 
 // Writes a line for each stretch of hours with the same orders.
 inline fn run_lines(edit out: Pen, columns: Columns, items: [Item], runs: Runs) {
+  spec lines = merged(items, runs.summaries())
+  claim out.adds(old out, layout.lines_text(columns.items, columns.first_hour, lines))
+
   var from = 0, i = 0
   while i < runs.size() {
+    spec done = merged(items, runs.summaries()[..i])
+
+    invariant 0 <= i <= runs.size() and from == done.sum(each => each.hours)
+    invariant i == runs.size() or done.last()?.orders != number_in(items, runs.summaries()[i])
+    invariant out.adds(old out, layout.lines_text(columns.items, columns.first_hour, done))
+
+    spec above = merged(items, runs.summaries()[..i])
     first = runs.at(i)
     orders = items[first.orders].number
     var low = first.low, high = first.high, until = from + first.hours
     i += 1
     while i < runs.size() {
+      invariant 0 < i <= runs.size()
+      invariant merged(items, runs.summaries()[..i])
+        == above + [Summary { hours: until - from, low, high, orders }]
+
       run = runs.at(i)
       if items[run.orders].number != orders { break }
       (low, high, until) = (min(low, run.low), max(high, run.high), until + run.hours)
       i += 1
     }
 
-    edit line = out.bytes[out.at..out.at + pen.overrun]
-    line[0] = ' '
-    from_end = place(edit line, 1, columns.clocks[from])
-    until_end = place(edit line, from_end, columns.clocks[until])
-    low_end = place(edit line, until_end, lows[low + 2000])
-    high_end = place(edit line, low_end, highs[Int(low != high) * (high + 2001)])
-    out.at += place(edit line, max(high_end, until_end + 16) + 1, columns.orders[orders])
+    one_line(edit out, columns, from, until, low, high, orders)
     from = until
   }
+}
+
+inline fn one_line(
+  edit out: Pen,
+  columns: Columns,
+  from: Int,
+  until: Int,
+  low: Temperature,
+  high: Temperature,
+  orders: u16,
+) {
+  spec summary = Summary { hours: until - from, low, high, orders }
+  claim out.adds(old out, layout.line_text(columns.items, columns.first_hour + from, summary))
+
+  proof ranges_are_right()
+  edit line = out.bytes[out.at..out.at + pen.overrun]
+  line[0] = ' '
+  from_end = place(edit line, 1, columns.clocks[from])
+  until_end = place(edit line, from_end, columns.clocks[until])
+  spec clocks = line[..until_end]
+  prove clocks
+    == " "
+      + layout.clock_text(columns.first_hour + from)
+      + layout.clock_text(columns.first_hour + until)
+  low_end = place(edit line, until_end, lows[low + 2000])
+  high_end = place(edit line, low_end, highs[Int(low != high) * (high + 2001)])
+  spec range = layout.low_text(low) + if high == low { [] } else { layout.high_text(high) }
+  prove line[..high_end] == clocks + range
+  gap_end = max(high_end, until_end + 16) + 1
+  prove line[high_end..gap_end] == repeated_byte(' ', 16 - range.size) + " "
+  prove line[..gap_end] == clocks + range + repeated_byte(' ', 16 - range.size) + " "
+  end = place(edit line, gap_end, columns.orders[orders])
+  prove line[..end] == layout.line_text(columns.items, columns.first_hour + from, summary)
+  out.at += end
 }
 
 // The two halves of a range of temperatures, from -200.0 up. `highs` starts with an empty one, and

@@ -1,0 +1,77 @@
+// Why a segment's lines say what it gets in each hour.
+part of sheets
+
+spec fn lines_of(work: Work, s: Size) -> [Summary] {
+  require s < work.roads.segments.size
+
+  merged(work.items(s), work.schedule.summaries(s))
+}
+
+spec fn number_in(items: [Item], run: Summary) -> Int { items.get(run.orders)?.number else -1 }
+
+// The runs as they're printed, with any neighbors that have the same orders joined.
+spec fn merged(items: [Item], runs: [Summary]) -> [Summary] {
+  run = runs.last() else return []
+  lines = merged(items, runs[..runs.size - 1])
+  orders = number_in(items, run)
+  if lines.last() is some(line) and line.orders == orders {
+    (low, high) = (min(line.low, run.low), max(line.high, run.high))
+    lines[..lines.size - 1] + [Summary { hours: line.hours + run.hours, low, high, orders }]
+  } else {
+    lines + [Summary { ..run, orders }]
+  }
+}
+
+proof fn merging_keeps_runs(all: [Item], items: [Item], runs: [Summary], choices: [Choice]) {
+  require are_runs_of(items, runs, choices), every item in items { all.get(item.number) == item }
+  claim are_runs_of(all, merged(items, runs), choices)
+
+  if runs.last() is some(run) {
+    start = choices.size - run.hours
+    merging_keeps_runs(all, items, runs[..runs.size - 1], choices[..start])
+    (lines, now) = (merged(items, runs[..runs.size - 1]), merged(items, runs))
+    if lines.last() is some(line) and line.orders == number_in(items, run) {
+      earlier = start - line.hours
+      prove choices[..start][..earlier] == choices[..earlier]
+      prove choices[earlier..] == choices[..start][earlier..] + choices[start..]
+      prove schedule.is_run_of(all, now[now.size - 1], choices[earlier..])
+      prove now[..now.size - 1] == lines[..lines.size - 1]
+    } else {
+      prove now[..now.size - 1] == lines
+    }
+  }
+}
+
+// The build works this out, so that a proof can rely on the tables.
+const are_ranges_right: Bool = check_ranges(lows, highs)
+
+fn check_ranges(from: [Snippet<8>], to: [Snippet<16>]) -> Bool {
+  claim if result { are_ranges(from, to) }
+
+  for n in 0..4001 {
+    invariant every i in 0..n { has_range(from, to, i) }
+
+    degrees = Degrees.units(n - 2000).text()
+    if not from[n].spells(" {degrees}") or not to[n + 1].spells(" to {degrees}") { return false }
+    if to[n + 1].size == 16 { return false }
+  }
+
+  to[0].spells("")
+}
+
+spec fn has_range(from: [Snippet<8>], to: [Snippet<16>], n: Int) -> Bool {
+  from.get(n) is some(low)
+    and to.get(n + 1) is some(high)
+    and low.text() == layout.low_text(n - 2000)
+    and high.text() == layout.high_text(n - 2000)
+    and high.size < 16
+}
+
+spec fn are_ranges(from: [Snippet<8>], to: [Snippet<16>]) -> Bool {
+  (every n in 0..4001 { has_range(from, to, n) }) and to.first()?.size == 0
+}
+
+proof fn ranges_are_right() {
+  claim are_ranges_right
+  claim are_ranges(lows, highs)
+}
