@@ -97,6 +97,17 @@ fn Part.append(edit self, take more: Part) {
 fn Roads.of(take rows: Part, are_names_bare: Bool) -> Roads? {
   require rows.legs.sum(leg => Int(leg.1)) == rows.segments.size == rows.names.size()
 
+  // The segments keep their notes and names, and each leg its size and its route's name.
+  claim if result is some(roads) {
+    roads.segments == rows.segments
+      and roads.names == rows.names
+      and roads.routes.all_distinct(name => name)
+      and roads.legs.size == rows.legs.size
+      and every i, leg in roads.legs {
+        (roads.routes[leg.route], leg.to - leg.from) == rows.legs[i]
+      }
+  }
+
   var routes = Map<Text, Size>(), legs = List<Leg>()
   for done, (name, count) in rows.legs {
     invariant are_end_to_end(legs, rows.legs[..done].sum(leg => Int(leg.1)))
@@ -104,7 +115,10 @@ fn Roads.of(take rows: Part, are_names_bare: Bool) -> Roads? {
       leg.to <= (legs.last()?.to else 0) and leg.route < routes.size
     }
 
-    invariant every _, number in routes { number < routes.size }
+    invariant every i, entry in routes.entry_list() { entry.value == i }
+    invariant legs.size == done and every i, leg in legs {
+      routes.entry_list()[leg.route].key == rows.legs[i].0 and leg.to - leg.from == rows.legs[i].1
+    }
 
     from = legs.last()?.to else 0
     legs.push(Leg { route: routes.get_or_insert(name, routes.size), from, to: from + count })
