@@ -1,3 +1,6 @@
+import random
+import ./storms
+
 const top = "{header}\n"
 
 fn listed(roads: Roads) -> List<(Text, Text, Segment)> {
@@ -80,4 +83,18 @@ test "the scanner never disagrees with the full reader, whichever byte is change
   }
 
   expect scanned(top) is none
+}
+
+test "nor on a generated county's file, whole or damaged" (seed: u32, piece_bytes: u8) {
+  var rng = random.new(seed)
+  whole = storms.generate(edit rng, 1 + rng.below(20), 0).segments_file()
+  roads = scan(:text(whole), 1 + Int(piece_bytes)) else panic("the scanner gave up")
+  expect listed(roads) == listed(read(whole)) and roads.routes == read(whole).routes
+
+  for _ in 0..8 {
+    text = storms.damaged(edit rng, whole)
+    if scan(:text(text), 1 + Int(piece_bytes)) is some(found) {
+      expect listed(found) == listed(read(text))
+    }
+  }
 }

@@ -19,6 +19,7 @@ fn expect_same(a: Schedule, b: Schedule, roads: Roads) {
 }
 
 test "it reads any sorted forecast itself, on any number of cores" (seed: u32, jobs: u8) {
+  set_time_limit(120s)
   var rng = random.new(seed)
   storm =
     storms.generate(edit rng, 1 + rng.below(70), 1 + rng.below(if seed % 8 == 0 { 20 } else { 4 }))
@@ -30,6 +31,34 @@ test "it reads any sorted forecast itself, on any number of cores" (seed: u32, j
   schedule = scan(:text(text), storm.county, roads, in_jobs(1 + jobs % 6, 1 + rng.below(3)))
     else panic("it gave up")
   expect_same(schedule, read_in_full(text, storm.county, roads), roads)
+}
+
+// What a row means is proved of the quick readers, but only a test can ask the CSV library.
+test "whatever a quick reader accepts of a damaged forecast, the library reads alike" (seed: u32) {
+  set_time_limit(120s)
+  var rng = random.new(seed)
+  storm = storms.generate(edit rng, width + rng.below(4), 2)
+  (county, roads) = (storm.county, segments.read(storm.segments_file()))
+  whole = storm.forecast_file(any_layout())
+  for _ in 0..8 {
+    text = storms.damaged(edit rng, whole)
+    if scan(:text(text), county, roads, in_jobs(2)) is some(schedule) {
+      expect_same(schedule, read_in_full(text, county, roads), roads)
+    }
+
+    // This reader may refuse a gap or a repeat itself, and then has to give the same reason.
+    scanned = forecast.scan(:text(text), roads, county.weathers) catch forecast.ForecastError(e) {
+      expect refusal(text, county, roads) == "{e}"
+      continue
+    }
+
+    if scanned is some(skies) { expect skies == forecast.read(text, roads, county.weathers) }
+  }
+}
+
+fn refusal(text: Str, county: County, roads: Roads) -> Text? {
+  _ = forecast.read(text, roads, county.weathers) catch e { return "{e}" }
+  none
 }
 
 // Three blocks, whose rows are all for the vector code.

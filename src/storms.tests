@@ -117,3 +117,22 @@ pub fn Storm.forecast_file(self, layout: Layout) -> Text {
 
   "segment,hour,air,sun,weather\n" + rows.map(row => row.1).join("")
 }
+
+// Changes, adds or drops a byte, or else repeats or drops a row.
+pub fn damaged(edit rng: random.Rng, file: Str) -> Text {
+  var rows = file.lines().map(line => line.char_list() + ['\n'])
+  row = 1 + rng.below(rows.size - 1)
+  at = rng.below(rows[row].size)
+  other = pick(edit rng, "0123456789,.-+ \"\r\n\u{0}sy".char_list())
+  match rng.below(8) {
+    0 => rows.insert(row, rows[1 + rng.below(rows.size - 1)])
+    1 => rows.remove(row)
+    2 | 3 => rows[row].remove(at)
+    4 | 5 => rows[row].insert(at, other)
+    else => rows[row][at] = other
+  }
+
+  var text = ""
+  for char in rows.flatten() { text.push_char(char) }
+  text
+}

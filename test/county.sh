@@ -41,10 +41,13 @@ tons=$((count * hours / 140))
 reordered() { head -n 1 forecast.csv; tail -n +2 forecast.csv | LC_ALL=C sort -s -t , "$@"; }
 reordered -k 2,2n > by-hour.csv
 reordered -k 3,3 > unsorted.csv
-for file in by-hour.csv unsorted.csv; do
+sed 's/^[^,]*/"&"/' forecast.csv > quoted.csv
+for file in by-hour.csv unsorted.csv quoted.csv; do
   "$PROGRAM" county.json segments.csv $file --stock "$tons" | cmp - plan.txt
 done
 cat by-hour.csv | "$PROGRAM" county.json segments.csv /dev/stdin --stock "$tons" | cmp - plan.txt
+sed 's/^[^,]*/"&"/' segments.csv > quoted.csv
+"$PROGRAM" county.json quoted.csv forecast.csv --stock "$tons" | cmp - plan.txt
 
 tr -d , < plan.txt | awk -v count="$count" -v hours="$hours" -v stock=$((tons * 2000)) '
   function check(holds, rule) { if (!holds) { print rule ": " $0; failed = 1; exit 1 } }
