@@ -143,16 +143,11 @@ simd fn scan_rows(lines: [u8], roads: Roads, weathers: Weathers) -> List<Entry>?
 
     invariant from >= 0 and cells.rest == lines[from..]
     invariant cells.rest == "" or spelling.starts_line(lines, from)
-    invariant every entry in entries {
-      entry.segment < roads.names.size()
-        and has_row(lines, roads.names.at(entry.segment), entry.hour, entry.sky, weathers.names)
-    }
 
     spec start = lines.size - cells.rest.size
     row = try scan_row(edit cells, weathers)
     proof {
       end = lines.size - cells.rest.size
-      prove spelling.ended(lines)[start..end] == lines[start..][..end - start]
       spelling.found_row(lines, start, end, row.segment, row.hour, row.sky, weathers.names)
     }
 

@@ -71,11 +71,7 @@ pub proof fn row_is_in_file(
   claim spelling.has_row(contents, name, hour, sky, weathers)
 
   (from, to, shift) = (lines.starts[number], lines.starts[number + 1], at - lines.starts[0])
-  prove lines.starts[0] <= from < to <= lines.starts[count]
   prove lines.text[from..to] == ended(contents)[from + shift..to + shift]
-  prove ended(contents)[to + shift - 1] == '\n'
-  prove number == 0 or ended(contents)[from + shift - 1] == '\n'
-  spelling.found_row(contents, from + shift, to + shift, name, hour, sky, weathers)
 }
 
 // Reads `count` lines from `at`, and returns where the next one starts. It returns none if the file
@@ -96,7 +92,6 @@ pub fn Lines.load(edit self, input: Source, at: Size, count: Size, guess: Size) 
 
   var size: Size = 0, found: Size = 0, more = skipped + guess
   while found < count {
-    invariant size <= capacity and found < @starts.size and count + 66 <= @starts.size
     invariant @starts[0] == front_margin + skipped
     invariant are_line_ends(@text, @starts, found, front_margin + skipped, front_margin + size)
     invariant every contents: List<u8> {
@@ -152,8 +147,6 @@ simd fn find_starts(text: [u8], from: Size, to: Size, edit starts: [Offset], fou
   spec var scanned = Int(from)
   for at in from..to by 64 {
     invariant count >= found and scanned <= at and are_line_ends(text, starts, count, 0, scanned)
-    invariant starts[..=found] == (old starts)[..=found]
-    invariant every i in found + 1..=count { starts[i] > from }
 
     if count + 65 > starts.size { break }
 
@@ -164,7 +157,6 @@ simd fn find_starts(text: [u8], from: Size, to: Size, edit starts: [Offset], fou
     proof one_bit_fewer(newlines)
     starts[count + 1] = Offset(at + 1 + masks.first_set_bit(newlines))
     newlines = masks.clear_first_set_bit(newlines)
-    proof one_bit_fewer(newlines)
     starts[count + 2] = Offset(at + 1 + masks.first_set_bit(newlines))
     prove are_line_ends(text, starts, count + min(here, 2), 0, at + 64)
     if here > 2 {
@@ -181,7 +173,6 @@ simd fn find_starts(text: [u8], from: Size, to: Size, edit starts: [Offset], fou
           0,
           at + 1 + masks.first_set_bit(newlines),
         )
-        invariant starts[..=found] == (old starts)[..=found]
         invariant every i in found + 1..count + extra { starts[i] > from }
 
         proof one_bit_fewer(newlines)
@@ -197,7 +188,6 @@ simd fn find_starts(text: [u8], from: Size, to: Size, edit starts: [Offset], fou
 
   // The last block may have run on into what an earlier read left.
   while count > found and starts[count] > to {
-    invariant count >= found and are_line_ends(text, starts, count, 0, scanned)
     invariant every i in found + 1..=count { starts[i] > from }
 
     count -= 1

@@ -96,10 +96,6 @@ pub proof fn rates_are_limited(choices: [Choice]) {
 
   spec rates = rates_in(choices)
   claim max(rates.salt, max(rates.brine, rates.sand)) <= max_hours * max_rate
-
-  sum_bounds(choices, choice => rate_of(choice, :salt), 0, max_rate)
-  sum_bounds(choices, choice => rate_of(choice, :brine), 0, max_rate)
-  sum_bounds(choices, choice => rate_of(choice, :sand), 0, max_rate)
 }
 
 proof fn rates_only_grow(items: [Item], runs: [Summary], count: Int) {
@@ -159,7 +155,6 @@ pub inline fn needed(county: County, segment: Segment, items: [Item], runs: Runs
     invariant Rates { salt, brine, sand } == rates_in_runs(items, runs.summaries()[..i])
 
     proof rates_only_grow(items, runs.summaries(), i + 1)
-    proof rates_only_grow(items, runs.summaries(), i)
     hours = runs.hours_at(i)
     item = items[runs.orders_at(i)]
     salt += hours * item.salt
@@ -167,7 +162,6 @@ pub inline fn needed(county: County, segment: Segment, items: [Item], runs: Runs
     sand += hours * item.sand
   }
 
-  proof rates_only_grow(items, runs.summaries(), 0)
   lane_feet = Int(segment.lanes) * segment.feet
   gallons = (RateSum(brine) * lane_feet).ceil_div(feet_per_mile)
   Load {

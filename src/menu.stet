@@ -103,9 +103,6 @@ pub fn Menu.of(county: County) -> Menu {
   }
 
   for orders in all {
-    invariant menu.when_cut_back.is_empty() and are_numbered(menu.items, menu.numbers)
-    invariant every number, each in menu.items { each.number == number }
-
     edit slot = menu.numbers[key(Int(orders.treatment), orders.rate, Int(orders.reason))]
     if slot == 0 {
       menu.items.push(item(orders, u16(menu.items.size)))

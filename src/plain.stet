@@ -71,9 +71,7 @@ pub proof fn only_one_agrees(county: County, segment: Segment, skies: [Sky], cho
 
 pub fn choose(county: County, segment: Segment, skies: [Sky]) -> List<Choice> {
   claim agrees(county, segment, skies, result)
-  claim result == hourly(county, segment, skies) by {
-    only_one_agrees(county, segment, skies, result)
-  }
+  claim result == hourly(county, segment, skies)
 
   var choices = List<Choice>()
   for sky in skies {

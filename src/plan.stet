@@ -90,7 +90,6 @@ pub fn make(take county: County, take roads: Roads, take schedule: Schedule, sto
   needs = needs_of(work)
   wanted = total_wanted(needs)
   work.cut_back_to(rationing.cutting_line(work.roads.segments, needs, stock))
-  prove every s, salt in needs { salt == work.salt_wanted(s) }
 
   leg_totals = totals_by_leg(work, needs)
   route_loads = load_routes(work, leg_totals)
@@ -128,9 +127,7 @@ inline fn need(work: Work, segment: Size) -> Size {
   require segment < work.roads.segments.size
   claim work.cutting_line is not none or result == work.salt_wanted(segment)
 
-  load = work.load(segment)
-  prove load.amount(:salt) == load.salt and load.amount(:dissolved) == load.dissolved
-  Size(load.from_shed())
+  Size(work.load(segment).from_shed())
 }
 
 data LegTotals { load: Load = Load {}, sanded: Size = 0 }
@@ -175,11 +172,6 @@ fn load_routes(work: Work, leg_totals: [LegTotals]) -> List<Load> {
       every material: Material {
         load.amount(material) == amount_for(work, legs[..number], route, material)
       }
-    }
-
-    invariant every material: Material {
-      loads.sum(load => load.amount(material))
-        == leg_totals[..number].sum(each => each.load.amount(material))
     }
 
     loads[leg.route] = loads[leg.route].plus(leg_totals[number].load)

@@ -85,7 +85,6 @@ pub fn cutting_line(segments: [Segment], needs: [Size], stock: Stock) -> Rank? {
   if shortfall <= 0 { return none }
 
   sort(segments, edit order)
-  prove order.sum(stretch => stretch.salt) == needs.sum()
   prove every stretch in order { stretch.is_right(segments, needs) }
   for done, stretch in order {
     invariant 0 < shortfall == needs.sum() - stock - order[..done].sum(each => each.salt)
@@ -96,7 +95,6 @@ pub fn cutting_line(segments: [Segment], needs: [Size], stock: Stock) -> Rank? {
     }
 
     for s in reverse stretch.from..stretch.to {
-      invariant 0 < shortfall
       invariant shortfall
         == needs.sum() - stock - order[..done].sum(each => each.salt) - needs[s..stretch.to].sum()
 
@@ -120,7 +118,6 @@ fn stretches(segments: [Segment], needs: [Size]) -> List<Stretch> {
   for s, segment in segments {
     invariant from <= s and (s < segments.size or from == s) and salt == needs[from..s].sum()
     invariant are_end_to_end(found, from)
-    invariant every stretch in found { stretch.is_right(segments, needs) }
     invariant every t in from..min(s + 1, segments.size) { are_tied(segments[t], segments[from]) }
 
     salt += needs[s]

@@ -150,8 +150,6 @@ pub fn Format.new(take weathers: Weathers, first_hour: Hour, hours: Size, has_cr
 
   var endings = List<Ending>()
   for name, weather in weathers.by_name {
-    invariant every end in endings { end.is_for(weathers.names) }
-
     text = concat([",", name, if has_cr { "\r" } else { "" }])
     if text.size <= 16 { endings.push(ending(text, weather)) }
   }
@@ -251,14 +249,6 @@ inline fn Format.read_blocks(
 
   var parts = [Parts {}; batch], recent: Size = 0
   for first in 0..count by batch {
-    invariant every j in 0..min(first, count) {
-      @has_placed(lines, stride, names, labels, place_of(j), skies)
-    }
-
-    invariant every at, sky in skies {
-      if every j in 0..count { @index_of(place_of(j)) != at } { sky == (old skies)[at] }
-    }
-
     for i in 0..min(batch, count - first) {
       invariant every j in 0..i {
         @has_copied(lines, stride, names, labels, place_of(first + j), parts[j])
@@ -499,8 +489,6 @@ inline fn read_numbers(
     back_bytes(word, bits)
     prove has_sun(word, sign + air_size, sun_size, percent)
     prove every j in 0..4 { byte_of(front, j) == byte_of(word, sign + j) } by bits
-    prove has_air(word, sign, air_size, tenths)
-    prove is_negative == (byte_of(word, 0) == minus)
     shape_is_numbers(word, is_negative, air_size, sun_size, tenths, percent)
   }
 
@@ -557,6 +545,7 @@ inline fn find_endings(parts: Parts, endings: [Ending], edit recent: Size) -> [P
   for k in 0..width { low[k] = parts.tails.load_le64(16 * k) }
   for k in 0..width { high[k] = parts.tails.load_le64(16 * k + 8) }
   for _ in endings {
+    // Whatever a lane has found so far is an ending that its row really has.
     invariant every k in 0..width { found[k] == 0 or parts.has_ending(k, endings, found[k]) }
 
     end = endings[recent]

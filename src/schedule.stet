@@ -171,7 +171,6 @@ pub proof fn runs_are_safe(
   if runs.last() is some(run) {
     start = choices.size - run.hours
     runs_are_safe(county, segment, items, runs[..runs.size - 1], choices[..start])
-    prove run.is_safe(county, segment, items)
   }
 }
 

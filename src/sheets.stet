@@ -246,7 +246,6 @@ inline fn run_lines(edit out: Pen, columns: Columns, items: [Item], runs: Runs) 
     var low = first.low, high = first.high, until = from + first.hours
     i += 1
     while i < runs.size() {
-      invariant 0 < i <= runs.size()
       invariant merged(items, runs.summaries()[..i])
         == above + [Summary { hours: until - from, low, high, orders }]
 
@@ -279,19 +278,12 @@ inline fn one_line(
   from_end = place(edit line, 1, columns.clocks[from])
   until_end = place(edit line, from_end, columns.clocks[until])
   spec clocks = line[..until_end]
-  prove clocks
-    == " "
-      + layout.clock_text(columns.first_hour + from)
-      + layout.clock_text(columns.first_hour + until)
   low_end = place(edit line, until_end, lows[low + 2000])
   high_end = place(edit line, low_end, highs[Int(low != high) * (high + 2001)])
   spec range = layout.low_text(low) + if high == low { [] } else { layout.high_text(high) }
   prove line[..high_end] == clocks + range
   gap_end = max(high_end, until_end + 16) + 1
-  prove line[high_end..gap_end] == repeated_byte(' ', 16 - range.size) + " "
-  prove line[..gap_end] == clocks + range + repeated_byte(' ', 16 - range.size) + " "
   end = place(edit line, gap_end, columns.orders[orders])
-  prove line[..end] == layout.line_text(columns.items, columns.first_hour + from, summary)
   out.at += end
 }
 

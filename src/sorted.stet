@@ -92,7 +92,6 @@ pub fn scan(input: Source, county: County, roads: Roads, tuning: Tuning = Tuning
   blocks.reserve_exact(block_count)
   for job, share in take shares {
     invariant blocks.size == min(job * per_job, block_count)
-    invariant are_blocks_for(blocks, 0, county, menu, roads.segments)
     invariant every contents: List<u8> {
       if input.holds(contents) { are_from(contents, blocks, 0, roads.names, format) }
     }
@@ -321,7 +320,6 @@ fn by_hour(
 
     for i in 0..labels.size {
       invariant blocks.size == first + i - from
-      invariant are_blocks_for(blocks, from, county, menu, roads.segments)
       invariant every contents: List<u8> {
         if finder.input.holds(contents) { are_from(contents, blocks, from, roads.names, format) }
       }

@@ -81,7 +81,6 @@ pub proof fn keeps_the_rules(work: Work, s: Int) {
   (county, segment, runs) = (work.county, work.roads.segments[s], work.schedule.summaries(s))
   menu = work.schedule.menu
   sanding_keeps_runs(county, menu.items, menu.as_issued(true), runs, work.full_choices(s))
-  prove every choice in work.choices(s) { is_safe(county, segment, choice) }
   schedule.runs_are_safe(county, segment, work.items(s), runs, work.choices(s))
 }
 
@@ -100,7 +99,6 @@ proof fn sanding_keeps_runs(
     start = choices.size - run.hours
     sanding_keeps_runs(county, full, cut, runs[..runs.size - 1], choices[..start])
     prove sanded(county, choices)[..start] == sanded(county, choices[..start])
-    prove sanded(county, choices)[start..] == sanded(county, choices[start..])
     prove schedule.is_run_of(cut, run, sanded(county, choices[start..]))
   }
 }

@@ -29,16 +29,6 @@ proof fn enough_fill(entries: [Entry], count: Int, first_hour: Int, hours: Int) 
 
   claim fill(entries, count, first_hour, hours)
 
-  prove every entry in entries {
-    0 <= entry.segment * hours + entry.hour - first_hour < count * hours
-  }
-
-  prove every j in 0..entries.size {
-    every i in 0..j {
-      entries[i].segment * hours + entries[i].hour != entries[j].segment * hours + entries[j].hour
-    }
-  }
-
   pigeonhole_in_range(
     entries,
     entry => entry.segment * hours + entry.hour - first_hour,
@@ -52,6 +42,5 @@ proof fn enough_fill(entries: [Entry], count: Int, first_hour: Int, hours: Int) 
   } by {
     place = segment * hours + hour - first_hour
     prove 0 <= place < count * hours
-    prove any entry in entries { entry.segment * hours + entry.hour - first_hour == place }
   }
 }

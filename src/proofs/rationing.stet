@@ -94,8 +94,9 @@ proof fn kept_after(
       - needs[last..order[done].to].sum()
 
   here = order[done]
-  prove here.is_right(segments, needs) and are_tied(segments[last], segments[here.from])
   kept_adds_up(segments, needs, listed, last)
+
+  // Sorting didn't change the total, so it can be added up in the order that they're cut back in.
   permutation_sum(order, listed, each => kept_in(segments, needs, last, each.from, each.to))
   prove every i in 0..done {
     kept_in(segments, needs, last, order[i].from, order[i].to) == 0

@@ -62,13 +62,8 @@ proof fn digits_parse(word: u64, at: Int, count: Int, value: Int) {
   claim bytes_in(word)[at..at + count].parse_digits(10) == value
   claim every i in at..at + count { '0' <= bytes_in(word)[i] <= '9' }
 
-  prove every i in at..at + count { bytes_in(word)[i] == byte_of(word, i) + '0' }
-
   cell = bytes_in(word)[at..at + count]
-  prove value_of_digits(cell, 10) == value by {
-    cases count
-    unfold value_of_digits(cell, 10) 4
-  }
+  prove value_of_digits(cell, 10) == value by { unfold value_of_digits(cell, 10) 4 }
 }
 
 proof fn shape_is_numbers(
@@ -94,21 +89,9 @@ proof fn shape_is_numbers(
 
   has_point = air_size > 2
   degrees = if has_point { air_size - 2 } else { air_size }
-  bytes = bytes_in(word)
   digits_parse(word, comma_at + 1, sun_digits, sun)
   digits_parse(word, sign, degrees, size / 10)
   if has_point { digits_parse(word, comma_at - 1, 1, size % 10) }
-  prove bytes[comma_at] == ',' and is_negative == (bytes[0] == '-')
-  prove not has_point or bytes[comma_at - 2] == '.'
-  digits = bytes[..comma_at][sign..]
-  prove digits[..degrees] == bytes[sign..sign + degrees]
-  prove if has_point {
-    digits[digits.size - 1..] == bytes[comma_at - 1..comma_at]
-  } else {
-    digits == digits[..degrees]
-  }
-
-  prove tenths_in(bytes[..comma_at]) == if is_negative { -size } else { size }
 }
 
 spec fn Parts.has_ending(self, k: Int, endings: [Ending], packed: u32) -> Bool {
@@ -136,7 +119,6 @@ proof fn masked_bytes_match(bytes: [u8], at: Int, word: u64, mask: u64) {
   }
 
   loaded = bytes.load_le64(at)
-  prove every j in 0..8 { byte_of(loaded, j) == bytes[at + j] }
   prove every j in 0..8 {
     if byte_of(mask, j) == 255 { byte_of(loaded, j) == byte_of(word, j) }
   } by bits
@@ -150,9 +132,6 @@ proof fn ending_matches(parts: Parts, k: Int, end: Ending) {
 
   masked_bytes_match(parts.tails, 16 * k, end.low, end.low_mask)
   masked_bytes_match(parts.tails, 16 * k + 8, end.high, end.high_mask)
-  prove every j in 16 - end.text.size..16 {
-    parts.tails[16 * k + j] == end.text[j + end.text.size - 16]
-  }
 }
 
 proof fn lane_says(parts: Parts, k: Int, stamp: Stamp, endings: [Ending], packed: u32, sky: Sky) {
@@ -321,10 +300,7 @@ proof fn lane_is_a_row(
   require parts.says(k, stamp, format.endings, sky)
   claim start < end and is_row(text[start..end], name, stamp.hour, sky, format.weathers.names)
 
-  numbers = start + name.size + 1 + stamp.size
   head = parts.heads[16 * k + 8..16 * k + 16]
-  prove head == text[numbers..numbers + 8]
-  prove appears_at(text, hour_cell(stamp.hour), start + name.size + 1)
   prove every each in format.endings {
     size = Int((parts.sizes[k] -% (each.size_and_weather & 255)) <<% 3) / 8
     if each.size_and_weather >> 16 == sky.weather
@@ -334,15 +310,7 @@ proof fn lane_is_a_row(
     }
   } by {
     size = Int((parts.sizes[k] -% (each.size_and_weather & 255)) <<% 3) / 8
-    prove 0 < size <= 8
-    prove size == end - numbers - each.text.size - 1
-    prove appears_at(text, each.text, numbers + size)
-    prove every at in 0..size {
-      head[..at] == text[numbers..numbers + size][..at]
-        and head[at + 1..size] == text[numbers..numbers + size][at + 1..size]
-    }
 
-    prove are_numbers(text[numbers..numbers + size], size, sky.air, sky.sun)
     pieces_are_a_row(text, start, size, name, stamp.hour, each, sky, format.weathers.names)
   }
 }

@@ -108,22 +108,7 @@ proof fn progress_is_right(menu: Menu, hours: [ChoiceLanes], choices: [Choice], 
       and every h in now.began..hour { orders_of(choices[h]) == orders_of(choices[hour]) }
   }
 
-  if hour > 0 {
-    was = progress(menu, hours, k, hour - 1)
-    prove every i in 0..was.runs.size { was.runs[i] == now.runs[i] }
-    progress_is_right(menu, hours, choices, k, hour - 1)
-    choice = choices[hour - 1]
-    (low, high) = (min(was.low, choice.pavement), max(was.high, choice.pavement))
-    prove choices[was.began..hour] == choices[was.began..hour - 1] + [choice]
-    prove is_range_of(low, high, choices[was.began..hour])
-    if is_end(hours, k, hour) {
-      run = now.runs[now.runs.size - 1]
-      prove is_run_of(menu.items, run, choices[was.began..hour])
-      prove now.runs[..now.runs.size - 1] == was.runs
-      prove choices[..hour][was.began..] == choices[was.began..hour]
-      prove choices[..hour][..was.began] == choices[..was.began]
-    }
-  }
+  if hour > 0 { progress_is_right(menu, hours, choices, k, hour - 1) }
 }
 
 proof fn all_stored(
@@ -149,8 +134,9 @@ proof fn all_stored(
     hours.map(lanes => lanes.at(k)),
   )
 
-  stored = stored_in(runs, excess, starts[k], starts[k + 1])
-  prove stored == progress(menu, hours, k, hours.size).runs
-  prove every run in stored { run.orders >= 0 }
+  // What was stored is what the plain way gives.
+  prove stored_in(runs, excess, starts[k], starts[k + 1])
+    == progress(menu, hours, k, hours.size).runs
+
   progress_is_right(menu, hours, hours.map(lanes => lanes.at(k)), k, hours.size)
 }

@@ -29,16 +29,6 @@ proof fn merging_keeps_runs(all: [Item], items: [Item], runs: [Summary], choices
   if runs.last() is some(run) {
     start = choices.size - run.hours
     merging_keeps_runs(all, items, runs[..runs.size - 1], choices[..start])
-    (lines, now) = (merged(items, runs[..runs.size - 1]), merged(items, runs))
-    if lines.last() is some(line) and line.orders == number_in(items, run) {
-      earlier = start - line.hours
-      prove choices[..start][..earlier] == choices[..earlier]
-      prove choices[earlier..] == choices[..start][earlier..] + choices[start..]
-      prove schedule.is_run_of(all, now[now.size - 1], choices[earlier..])
-      prove now[..now.size - 1] == lines[..lines.size - 1]
-    } else {
-      prove now[..now.size - 1] == lines
-    }
   }
 }
 
@@ -49,8 +39,6 @@ fn check_ranges(from: [Snippet<8>], to: [Snippet<16>]) -> Bool {
   claim if result { are_ranges(from, to) }
 
   for n in 0..4001 {
-    invariant every i in 0..n { has_range(from, to, i) }
-
     degrees = Degrees.units(n - 2000).text()
     if not from[n].spells(" {degrees}") or not to[n + 1].spells(" to {degrees}") { return false }
     if to[n + 1].size == 16 { return false }

@@ -61,10 +61,6 @@ proof fn lines_in_tile(labels: [Labels], first: Int, names: Names) {
   claim every i, block in labels {
     i * width + block.count <= labels.sum(each => Int(each.count))
   }
-
-  prove every i, block in labels {
-    labels[..i + 1].sum(each => Int(each.count)) == i * width + block.count
-  }
 }
 
 proof fn lanes_are_in_file(
@@ -178,13 +174,5 @@ proof fn hour_is_in_file(
       names,
       format,
     )
-  }
-
-  prove every i in 0..labels.size {
-    every earlier in 0..step {
-      skies.get(i * hours + earlier) == before.get(i * hours + earlier)
-    }
-  } by {
-    prove (i * hours + earlier) % hours == earlier
   }
 }
