@@ -83,29 +83,52 @@ read whole by the CSV library on one core, which takes about 5 s and 1.8 GB. So 
 row, to say what's wrong. A forecast from a pipe is held in memory.
 
 ## What's proved
-These hold from the inputs as they were read:
-- The SIMD code gives the same temperature, treatment and rate as the plain version in
-  src/plain.stet, for every segment and hour that it's given.
-- Those choices have no salt or brine where the estimated pavement is below the cutoff, and no more
-  salt in an hour beside a stream than the limit.
-- Each segment's load covers the hours and rates that were stored for it, with less than a pound or
-  a gallon over.
-- The routes' loads add up exactly to the total issued.
-- No segment is cut back while a quieter one isn't, and the orders for one that's cut back have no
-  salt or brine.
+**Every finished plan** keeps these rules, for the county, the segments and the stock as they were
+read. They're the claims of `Plan` in src/plan.stet, and of `Work.load` in src/work.stet.
+- In every hour of its forecast, a segment gets the treatment and rate that the plain version in
+  src/plain.stet chooses. If it's cut back, sand takes the place of salt and brine.
+- No salt or brine is assigned where the estimated pavement is below the cutoff, and no segment
+  beside a stream gets more salt in an hour than the limit.
+- Each segment's load covers its rates, with less than a pound or a gallon over. A route's load is
+  the sum of its segments', and the routes' loads add up exactly to the total issued.
+- The salt issued, with that in the brine, never exceeds the stock.
+- Nothing is cut back if the stock is enough. Otherwise the quietest go first. With equal traffic,
+  roads go before bridges, and then later rows before earlier ones. What's left in the shed couldn't
+  cover the last one that was cut back.
+- The figures for the SHORT line are what the full plan needs, the number of segments that lost
+  salt, and the traffic of the busiest that was cut back.
 
-That the salt issued, with that in the brine, is within the stock is checked on every run, before
-anything is printed.
+Once the treatments are chosen, a plan is always made, unless a total is too large for 64 bits.
 
-These are stated as claims, but so far only tested:
-- The choices are stored unchanged, as runs of hours with the same orders. The sheets and the loads
-  come from those runs, so the cutoff and the streamside limit rely on this too.
-- A route's load is the sum of its segments', and so is the total.
-- Nothing is cut back if the stock is enough. Otherwise the rest fit the stock, and what's left in
-  the shed couldn't cover the last segment that was cut back.
+**The forecast.** src/spelling.stet says what a row means.
+- If the reader for sorted forecasts accepts a file that isn't changing, each segment's forecast for
+  each hour is what a line of that file says that has its name and that hour.
+- The quick reader for other orders takes each row from a line of the piece that it's given.
+- Its rows, and the CSV library's, each go to their own segment and hour. None is repeated, and no
+  segment is left without an hour.
 
-These are only tested too: reading the files and the stock, that the quick readers agree with the CSV
-library, that each segment gets its own forecast, printing the plan, which of two equally busy
-segments is cut back, and that the plain version follows the chart and the model above. Generated
-storms are also run through the whole program, and compared with a plain model in src/model.tests.
-Indexes and overflow are checked at run time where they aren't proved.
+**The sheets.** src/layout.stet says what the text has to be. The text that's written for a segment
+has its name and its load, and then lines that cover all of its hours in order. Each line has the
+plan's treatment, rate and reason for its hours, and their coldest and warmest pavement.
+
+The proofs take Stet's libraries on trust, such as those for sorting and for parallel loops.
+
+## What's only tested
+- That the plain version follows the chart and the pavement model above.
+- Reading the county, the segments and the stock. That includes which route a segment is on, and
+  that the quick reader of segments agrees with the CSV library.
+- That the CSV library reads a forecast's row as src/spelling.stet does. The three readers are
+  compared on generated files, both whole and damaged.
+- That the quick readers accept the usual files, and pass over no row. For the sorted reader, that
+  includes finding the storm's first and last hours, and noticing an extra row. For the other, it's
+  cutting the file into pieces.
+- That a scan is thrown away if its file changes meanwhile.
+- Putting the segments' text in order under their routes' headings, the table of truck loads, the
+  lines about the shed, and writing it all out.
+
+Generated storms are also run through the whole program, and compared with a plain model in
+src/model.tests.
+
+Reading, choosing and printing check their indexes and overflow at run time, where those aren't
+proved. It's also checked at run time that every treatment and rate that's chosen is on the list
+that src/menu.stet makes from the chart. A failed check stops the run.
