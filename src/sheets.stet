@@ -283,7 +283,16 @@ inline fn one_line(
   spec range = layout.low_text(low) + if high == low { [] } else { layout.high_text(high) }
   prove line[..high_end] == clocks + range
   gap_end = max(high_end, until_end + 16) + 1
+
+  // The gap before the orders is never written. It's the padding of the snippet before it.
+  prove line[high_end..gap_end] == repeated_byte(' ', 16 - range.size) + " "
+
+  // Without this step and the next, the proof takes far longer.
+  prove line[..gap_end] == clocks + range + repeated_byte(' ', 16 - range.size) + " "
   end = place(edit line, gap_end, columns.orders[orders])
+
+  // The whole line.
+  prove line[..end] == layout.line_text(columns.items, columns.first_hour + from, summary)
   out.at += end
 }
 
