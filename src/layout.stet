@@ -47,15 +47,17 @@ pub spec fn lines_text(items: [Item], first_hour: Int, lines: [Summary]) -> [u8]
 
 pub spec fn line_text(items: [Item], from: Int, line: Summary) -> [u8] {
   item = items.get(line.orders) else return []
-  range = low_text(line.low) + if line.high == line.low { [] } else { high_text(line.high) }
   " "
     + clock_text(from)
     + clock_text(from + line.hours)
-    + range
-    + repeated_byte(' ', 16 - range.size)
-    + " "
+    + range_text(line.low, line.high)
     + orders_text(item.orders)
     + "\n"
+}
+
+pub spec fn range_text(low: Int, high: Int) -> [u8] {
+  range = low_text(low) + if high == low { [] } else { high_text(high) }
+  range + repeated_byte(' ', 16 - range.size) + " "
 }
 
 pub spec fn clock_text(hour: Int) -> [u8] {

@@ -15,12 +15,6 @@ pub fn snippet<n>(text: Str) -> Snippet<n> {
   Snippet { bytes, size: u8(text.size) }
 }
 
-pub fn Snippet.spells<n>(self, text: Str) -> Bool {
-  claim result == (@text() == text.bytes)
-
-  @bytes[..@size] == text.bytes
-}
-
 // A pen writes a little past its end, so `bytes` needs this much more room than the text does.
 pub const overrun = 128
 
@@ -65,19 +59,29 @@ pub inline fn Pen.add(edit self, text: [u8]) {
   @at += text.size
 }
 
-const numbers: List<Snippet<4>> = List.filled_by(1000, n => snippet<4>("{n}"))
-const thousands: List<Snippet<4>> = List.filled_by(1000, n => snippet<4>(",{n.zero_pad(3)}"))
+// Each number below 1,000, as it's written at the start of a number and after a comma.
+type Groups { first: List<Snippet<4>>, later: List<Snippet<4>> }
+  claim every n, group in @first { group.text() == decimal(n) }
+  claim every n, group in @later { group.text() == "," + zero_padded(n, 3) }
+
+const groups = Groups.new()
+
+fn Groups.new() -> Groups {
+  Groups {
+    first: List.filled_by(1000, n => snippet<4>("{n}")),
+    later: List.filled_by(1000, n => snippet<4>(",{n.zero_pad(3)}")),
+  }
+}
 
 pub inline fn Pen.add_with_commas(edit self, number: Int) {
   claim @adds(old self, decimal_with_commas(number)) and @at <= @bytes.size
 
-  proof tables_are_right()
   proof if 1000 <= number < 1_000_000 { two_groups(number) }
   if 0 <= number < 1000 {
-    @put(numbers[number])
+    @put(groups.first[number])
   } else if 0 <= number < 1_000_000 {
-    @put(numbers[number / 1000])
-    @put(thousands[number % 1000])
+    @put(groups.first[number / 1000])
+    @put(groups.later[number % 1000])
   } else {
     @add(number.with_commas())
   }

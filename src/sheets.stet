@@ -272,37 +272,59 @@ inline fn one_line(
   spec summary = Summary { hours: until - from, low, high, orders }
   claim out.adds(old out, layout.line_text(columns.items, columns.first_hour + from, summary))
 
-  proof ranges_are_right()
   edit line = out.bytes[out.at..out.at + pen.overrun]
+  hours_end = place_hours(edit line, columns, from, until)
+  range_end = place_range(edit line, hours_end, low, high)
+  out.at += place(edit line, range_end, columns.orders[orders])
+}
+
+inline fn place_hours(edit line: [u8], columns: Columns, from: Int, until: Int) -> Int {
+  spec first = columns.first_hour
+  claim 0 <= result <= line.size
+  claim line[..result] == " " + layout.clock_text(first + from) + layout.clock_text(first + until)
+
   line[0] = ' '
   from_end = place(edit line, 1, columns.clocks[from])
-  until_end = place(edit line, from_end, columns.clocks[until])
-  spec clocks = line[..until_end]
-  low_end = place(edit line, until_end, lows[low + 2000])
-  high_end = place(edit line, low_end, highs[Int(low != high) * (high + 2001)])
-  spec range = layout.low_text(low) + if high == low { [] } else { layout.high_text(high) }
-  prove line[..high_end] == clocks + range
-  gap_end = max(high_end, until_end + 16) + 1
+  place(edit line, from_end, columns.clocks[until])
+}
 
-  // The gap before the orders is never written. It's the padding of the snippet before it.
-  prove line[high_end..gap_end] == repeated_byte(' ', 16 - range.size) + " "
+inline fn place_range(edit line: [u8], at: Int, low: Temperature, high: Temperature) -> Int {
+  claim 0 <= at <= result <= line.size
+  claim line[..result] == (old line)[..at] + layout.range_text(low, high)
 
-  // Without this step and the next, the proof takes far longer.
-  prove line[..gap_end] == clocks + range + repeated_byte(' ', 16 - range.size) + " "
-  end = place(edit line, gap_end, columns.orders[orders])
+  low_end = place(edit line, at, ranges.lows[low + 2000])
+  high_end = place(edit line, low_end, ranges.highs[Int(low != high) * (high + 2001)])
+  end = max(high_end, at + 16) + 1
 
-  // The whole line.
-  prove line[..end] == layout.line_text(columns.items, columns.first_hour + from, summary)
-  out.at += end
+  // The gap after the range is never written. It's the padding of the last snippet.
+  prove line[high_end..end] == repeated_byte(' ', 16 - (high_end - at)) + " "
+  end
 }
 
 // The two halves of a range of temperatures, from -200.0 up. `highs` starts with an empty one, and
 // its padding fills the column.
-const lows: List<Snippet<8>> = List.filled_by(4001, n => snippet<8>(" {Degrees.units(n - 2000)}"))
+type Ranges { lows: List<Snippet<8>>, highs: List<Snippet<16>> }
+  claim every n, low in @lows { low.text() == layout.low_text(n - 2000) }
+  claim every n, high in @highs {
+    high.size < 16 and high.text() == if n == 0 { [] } else { layout.high_text(n - 2001) }
+  }
 
-const highs: List<Snippet<16>> = List.filled_by(4002, n => {
-  snippet<16>(if n == 0 { "" } else { " to {Degrees.units(n - 2001)}" })
-})
+const ranges = Ranges.new()
+
+fn Ranges.new() -> Ranges {
+  Ranges {
+    lows: List.filled_by(4001, n => snippet<8>(" {Degrees.units(n - 2000)}")),
+    highs: List.filled_by(4002, n => high_snippet(n)),
+  }
+}
+
+fn high_snippet(n: Int) -> Snippet<16> {
+  claim result.size < 16 and result.text() == if n == 0 { [] } else { layout.high_text(n - 2001) }
+
+  text = if n == 0 { "" } else { " to {Degrees.units(n - 2001)}" }
+  if text.size >= 16 { panic("it needs some padding") }
+  snippet<16>(text)
+}
 
 pub fn truck_loads(plan: Plan) -> Text {
   var rows: List<List<Text>> = [

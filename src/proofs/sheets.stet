@@ -31,35 +31,3 @@ proof fn merging_keeps_runs(all: [Item], items: [Item], runs: [Summary], choices
     merging_keeps_runs(all, items, runs[..runs.size - 1], choices[..start])
   }
 }
-
-// The build works this out, so that a proof can rely on the tables.
-const are_ranges_right: Bool = check_ranges(lows, highs)
-
-fn check_ranges(from: [Snippet<8>], to: [Snippet<16>]) -> Bool {
-  claim if result { are_ranges(from, to) }
-
-  for n in 0..4001 {
-    degrees = Degrees.units(n - 2000).text()
-    if not from[n].spells(" {degrees}") or not to[n + 1].spells(" to {degrees}") { return false }
-    if to[n + 1].size == 16 { return false }
-  }
-
-  to[0].spells("")
-}
-
-spec fn has_range(from: [Snippet<8>], to: [Snippet<16>], n: Int) -> Bool {
-  from.get(n) is some(low)
-    and to.get(n + 1) is some(high)
-    and low.text() == layout.low_text(n - 2000)
-    and high.text() == layout.high_text(n - 2000)
-    and high.size < 16
-}
-
-spec fn are_ranges(from: [Snippet<8>], to: [Snippet<16>]) -> Bool {
-  (every n in 0..4001 { has_range(from, to, n) }) and to.first()?.size == 0
-}
-
-proof fn ranges_are_right() {
-  claim are_ranges_right
-  claim are_ranges(lows, highs)
-}
