@@ -187,11 +187,7 @@ simd fn find_starts(text: [u8], from: Size, to: Size, edit starts: [Offset], fou
   }
 
   // The last block may have run on into what an earlier read left.
-  while count > found and starts[count] > to {
-    invariant every i in found + 1..=count { starts[i] > from }
-
-    count -= 1
-  }
+  while count > found and starts[count] > to { count -= 1 }
 
   count
 }

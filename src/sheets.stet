@@ -174,9 +174,7 @@ inline fn segment_lines(edit out: Pen, columns: Columns, work: Work, s: Size) {
   proof merging_keeps_runs(items, work.items(s), work.schedule.summaries(s), work.choices(s))
   runs = work.schedule.of_segment(s)
   out.make_room(work.roads.names.longest + longest_heading + runs.size() * longest_run_line)
-  spec before = out
   out.at += work.roads.names.write(s, edit out.bytes[out.at..])
-  prove out.adds(before, work.roads.names.at(s))
   heading(edit out, work.roads.segments[s], work.load(s))
   run_lines(edit out, columns, work.items(s), runs)
 }

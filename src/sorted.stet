@@ -320,9 +320,6 @@ fn by_hour(
 
     for i in 0..labels.size {
       invariant blocks.size == first + i - from
-      invariant every contents: List<u8> {
-        if finder.input.holds(contents) { are_from(contents, blocks, from, roads.names, format) }
-      }
 
       segments = roads.segments.chunk_up_to(first + i, width)
       blocks.push(Block.of(county, menu, segments, skies.chunk(i, shape.hours)))

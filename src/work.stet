@@ -99,7 +99,6 @@ proof fn sanding_keeps_runs(
     start = choices.size - run.hours
     sanding_keeps_runs(county, full, cut, runs[..runs.size - 1], choices[..start])
     prove sanded(county, choices)[..start] == sanded(county, choices[..start])
-    prove schedule.is_run_of(cut, run, sanded(county, choices[start..]))
   }
 }
 

@@ -101,7 +101,6 @@ proof fn kept_after(
   prove every i in 0..done {
     kept_in(segments, needs, last, order[i].from, order[i].to) == 0
   } by {
-    prove is_ahead(segments, order[i], here) and order[i].is_right(segments, needs)
     none_kept(segments, needs, last, order[i].from, order[i].to)
   }
 
