@@ -87,3 +87,21 @@ test "so does a long storm, and one over many segments" with scenarios {
   var rng = random.new(count)
   expect_plain_plan(storms.generate(edit rng, count, hours), each(Layout.all), "\n", 66)
 }
+
+fn expect_example_plan(county_text: Str, segments_text: Str, forecast_text: Str) {
+  with_example(() => {
+    write_file("c.json", county_text)
+    write_file("s.csv", segments_text)
+    write_file("f.csv", forecast_text)
+    expect plan_with("1.5") == CommandResult { stdout: example_plan }
+  })
+}
+
+test "a no-break space after a route's name doesn't make a second truck" with scenarios {
+  pasted = segments_file.replace("bridge,Valley", "bridge,Valley\u{a0}")
+  expect_example_plan(county_file, pasted, forecast_file)
+}
+
+test "a space after a weather in the chart doesn't hide its rows" with scenarios {
+  expect_example_plan(county_file.replace(`"frost"`, `"frost "`), segments_file, forecast_file)
+}
