@@ -3,6 +3,7 @@ import random
 import server/scenarios { CommandResult, run_command, write_file }
 import ./model
 import ./storms { Layout, Storm }
+import ./untidy
 
 const county_file: Str = embed "../example/county.json"
 const segments_file: Str = embed "../example/segments.csv"
@@ -65,43 +66,87 @@ test "a bad file is named, and no plan is printed" with scenarios {
   })
 }
 
-fn expect_plain_plan(storm: Storm, layout: Layout, line_ending: Str, percent_in_stock: Int) {
-  tons = Thousandths.units(model.wanted(storm) * percent_in_stock / 200)
+data Files { county: Text, segments: Text, forecast: Text }
+
+fn files_for(storm: Storm, layout: Layout) -> Files {
+  Files {
+    county: storms.county_file,
+    segments: storm.segments_file(),
+    forecast: storm.forecast_file(layout),
+  }
+}
+
+fn expect_plan(files: Files, stock: Str, plan_text: Str) {
   with_example(() => {
-    write_file("c.json", storms.county_file)
-    write_file("s.csv", storm.segments_file().replace("\n", line_ending))
-    write_file("f.csv", storm.forecast_file(layout).replace("\n", line_ending))
-    expect plan_with("{tons}")
-      == CommandResult { stdout: model.printed_plan(storm, 2 * tons.units) }
+    write_file("c.json", files.county)
+    write_file("s.csv", files.segments)
+    write_file("f.csv", files.forecast)
+    expect plan_with(stock) == CommandResult { stdout: plan_text }
   })
+}
+
+fn expect_plain_plan(storm: Storm, files: Files, line_ending: Str, percent_in_stock: Int) {
+  tons = Thousandths.units(model.wanted(storm) * percent_in_stock / 200)
+  ended = Files {
+    ..files,
+    segments: files.segments.replace("\n", line_ending),
+    forecast: files.forecast.replace("\n", line_ending),
+  }
+
+  expect_plan(ended, "{tons}", model.printed_plan(storm, 2 * tons.units))
 }
 
 test "a generated storm gets the plain model's plan" (seed: u32, layout: Layout) with scenarios {
   var rng = random.new(seed)
   storm = storms.generate(edit rng, 1 + rng.below(40), 1 + rng.below(12))
-  expect_plain_plan(storm, layout, if seed % 3 == 0 { "\r\n" } else { "\n" }, rng.below(120))
+  ending = if seed % 3 == 0 { "\r\n" } else { "\n" }
+  expect_plain_plan(storm, files_for(storm, layout), ending, rng.below(120))
 }
 
 test "so does a long storm, and one over many segments" with scenarios {
   (count, hours) = each((3, 300), (1100, 2))
   var rng = random.new(count)
-  expect_plain_plan(storms.generate(edit rng, count, hours), each(Layout.all), "\n", 66)
+  storm = storms.generate(edit rng, count, hours)
+  expect_plain_plan(storm, files_for(storm, each(Layout.all)), "\n", 66)
 }
 
-fn expect_example_plan(county_text: Str, segments_text: Str, forecast_text: Str) {
-  with_example(() => {
-    write_file("c.json", county_text)
-    write_file("s.csv", segments_text)
-    write_file("f.csv", forecast_text)
-    expect plan_with("1.5") == CommandResult { stdout: example_plan }
-  })
+fn example() -> Files {
+  Files { county: county_file, segments: segments_file, forecast: forecast_file }
 }
+
+fn expect_example_plan(files: Files) { expect_plan(files, "1.5", example_plan) }
 
 test "a no-break space after a route's name doesn't make a second truck" with scenarios {
   pasted = segments_file.replace("bridge,Valley", "bridge,Valley\u{a0}")
-  expect_example_plan(county_file, pasted, forecast_file)
+  expect_example_plan(Files { ..example(), segments: pasted })
 }
 
 test "a space after a weather in the chart doesn't hide its rows" with scenarios {
-  expect_example_plan(county_file.replace(`"frost"`, `"frost "`), segments_file, forecast_file)
+  expect_example_plan(Files { ..example(), county: county_file.replace(`"frost"`, `"frost "`) })
+}
+
+// `change` is given the files of a small storm, and they still have to get its plain plan.
+fn expect_no_difference(seed: u32, change: fn(edit random.Rng, edit Files)) {
+  var rng = random.new(seed)
+  storm = storms.generate(edit rng, 1 + rng.below(6), 1 + rng.below(3))
+  var files = files_for(storm, Layout.all[rng.below(Layout.all.size)])
+  change(edit rng, edit files)
+  expect_plain_plan(storm, files, if seed % 3 == 0 { "\r\n" } else { "\n" }, 66)
+}
+
+test "no kind of space around a name, in any file, changes the plan" (seed: u32) with scenarios {
+  expect_no_difference(seed, (edit rng, edit files) => {
+    space = untidy.spaces[rng.below(untidy.spaces.size)]
+    if rng.below(2) == 0 {
+      files.county = untidy.with_spaced_weathers(edit rng, files.county, space)
+    }
+
+    if rng.below(2) == 0 {
+      files.segments = untidy.with_spaced_names(edit rng, files.segments, [0, 1], space)
+    }
+
+    if rng.below(2) == 0 {
+      files.forecast = untidy.with_spaced_names(edit rng, files.forecast, [0, 4], space)
+    }
+  })
 }
