@@ -31,5 +31,7 @@
 - Routes are printed in the order that they first appear in the segments file.
 - Any mistake in a file stops the run, and no plan is printed. That includes a missing or repeated
   forecast hour, a forecast for an unknown segment, and a chart row that could never apply.
-- Names are case-sensitive. Spaces around a cell, blank rows and extra columns are ignored.
+- Spaces and tabs around a cell, blank rows and extra columns are ignored.
+- Names are case-sensitive. Any kind of space around one is ignored, such as a no-break or a
+  zero-width space. That goes for the chart's weathers too.
 - Hours run straight on, with no change for daylight saving.

@@ -1,5 +1,6 @@
 // A cursor over CSV rows that have no quotes or padding.
 import masks
+import unicode
 
 // `commas` has a bit for each comma that's been seen so far in `rest`. One look usually finds all
 // of a row's, so that a cell needn't wait for a search of the one before.
@@ -46,9 +47,18 @@ inline fn first_64(text: [u8], byte: u8) -> u64 {
   if text.size < 64 { 0 } else { masks.bitmask_x64(k => text[k] == byte) }
 }
 
+// A name without the spaces around it. Pasted text often has no-break or zero-width ones, which
+// would make two names of what looks like one.
+pub fn trimmed(name: Str) -> Str {
+  unicode.trim_where(
+    name,
+    c => c.is_space() or c is '\u{200b}'..='\u{200d}' | '\u{2060}' | '\u{feff}',
+  )
+}
+
 const needs_quotes = ascii_set(",\"\r\n")
 
 // Whether a cell that's spelled just like this name is read as this name.
-pub fn is_bare(name: [u8]) -> Bool {
-  not name.is_empty() and name.size == name.trim().size and name.find_in(needs_quotes) is none
+pub fn is_bare(name: Str) -> Bool {
+  not name.is_empty() and name.size == trimmed(name).size and name.find_in(needs_quotes) is none
 }

@@ -1,5 +1,6 @@
 // The county's own rules: its treatment chart, and its limits on salt.
 import json { Json }
+import ./cells { trimmed }
 import ./units { Degrees, Rate, Reading, Temperature }
 
 pub table Treatment | label: Str | unit: Str? {
@@ -82,7 +83,8 @@ pub fn read(source: [u8]) -> County {
   var latest = Map<Text, Band>(), chart = List<Band>()
   for index, row in written.chart {
     from = if row.from is some(degrees) { Temperature(degrees.units) } else { any_temperature }
-    weather = if latest.get(row.weather) is some(above) {
+    name = trimmed(row.weather)
+    weather = if latest.get(name) is some(above) {
       if from >= above.from { fail ChartError.never_used(index + 1) }
       above.weather
     } else {
@@ -90,7 +92,7 @@ pub fn read(source: [u8]) -> County {
     }
 
     band = Band { weather, from, treatment: row.treatment, rate: rate_of(row, index + 1) }
-    latest[row.weather] = band
+    latest[name] = band
     chart.push(band)
   }
 

@@ -4,7 +4,7 @@ part proofs/forecast
 
 import csv
 import parallel
-import ./cells { Cells, is_bare }
+import ./cells { Cells, is_bare, trimmed }
 import ./county { Weather }
 import ./segments { Roads }
 import ./source { Source }
@@ -107,7 +107,7 @@ pub fn positions(names: [Text]) -> Weathers {
 
 // Whether every name can be written without quotes.
 pub fn can_scan(roads: Roads, weathers: Weathers) -> Bool {
-  roads.are_names_bare and weathers.by_name.all((name, _) => is_bare(name))
+  roads.are_names_bare and weathers.names.all(name => is_bare(name))
 }
 
 fn scan_entries(
@@ -214,9 +214,9 @@ fn decode_entries(text: Str, roads: Roads, weathers: Weathers) -> List<Entry> {
     if rows.row.all(cell => cell.is_blank()) { continue }
 
     row = rows.decode<WrittenRow>(csv.RecordOptions { trim_cells: true })
-    segment =
-      roads.find(row.segment) else fail ForecastError.unknown_segment(row.segment, rows.line)
-    weather = weathers.by_name.get(row.weather.bytes)
+    segment = roads.find(trimmed(row.segment))
+      else fail ForecastError.unknown_segment(row.segment, rows.line)
+    weather = weathers.by_name.get(trimmed(row.weather).bytes)
       else fail ForecastError.unknown_weather(row.weather, rows.line)
     sky = Sky { air: Reading(row.air.units), sun: row.sun, weather }
     entries.push(Entry { segment: u32(segment), hour: row.hour, sky })

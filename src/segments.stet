@@ -1,6 +1,6 @@
 // The stretches of road, and the dispatcher's notes on each.
 import csv
-import ./cells { Cells, is_bare }
+import ./cells { Cells, is_bare, trimmed }
 import ./names { Index, Names }
 import ./source { Source }
 import ./units { Percent }
@@ -159,11 +159,12 @@ pub fn read(text: Str) -> Roads {
     if rows.row.all(cell => cell.is_blank()) { continue }
 
     row = rows.decode<WrittenRow>(csv.RecordOptions { trim_cells: true })
-    if seen.has(row.segment) { fail SegmentsError.repeated(row.segment, rows.line) }
-    seen.add(row.segment)
+    (name, route) = (trimmed(row.segment), trimmed(row.route))
+    if seen.has(name) { fail SegmentsError.repeated(name, rows.line) }
+    seen.add(name)
 
-    if not part.can_go_on(row.route) { part.legs.push((row.route, 0)) }
-    part.push(row.segment, Segment {
+    if not part.can_go_on(route) { part.legs.push((route, 0)) }
+    part.push(name, Segment {
       traffic: row.traffic,
       feet: u32(row.feet),
       lanes: u8(row.lanes),
@@ -232,7 +233,7 @@ inline fn is_bare_name(name: [u8]) -> Bool {
     return name[0] != ' ' and name[name.size - 1] != ' '
   }
 
-  is_bare(name) and name.utf8() is some(text) and is_name(text)
+  name.utf8() is some(text) and is_bare(text) and is_name(text)
 }
 
 inline fn yes_or_no(cell: [u8]) -> Bool? {

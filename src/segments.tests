@@ -36,7 +36,9 @@ test "columns are found by name, in a file as a spreadsheet saves it" {
 
 test "there has to be a segment, and each is listed once" {
   expect read(top) fails SegmentsError.empty
-  expect read(top + "a,N,1,1,0,0,no,no\na ,S,1,1,0,0,no,no\n") fails SegmentsError.repeated("a", 3)
+
+  rows = "a,N,1,1,0,0,no,no\na{each(" ", "\u{a0}")},S,1,1,0,0,no,no\n"
+  expect read(top + rows) fails SegmentsError.repeated("a", 3)
 }
 
 test "a bad cell is refused, and never given a default" {
