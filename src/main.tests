@@ -150,3 +150,13 @@ test "no kind of space around a name, in any file, changes the plan" (seed: u32)
     }
   })
 }
+
+test "a blank row is ignored, even if it has spaces or is above the header" with scenarios {
+  (above, below) = each(("", " \n"), ("", ",,\n"), (",,,,,,,\n", ""))
+  expect_example_plan(
+    each(
+      Files { ..example(), segments: above + segments_file + below },
+      Files { ..example(), forecast: above + forecast_file + below },
+    )
+  )
+}
