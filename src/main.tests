@@ -160,3 +160,10 @@ test "a blank row is ignored, even if it has spaces or is above the header" with
     )
   )
 }
+
+test "no blank row changes the plan, wherever it is" (seed: u32) with scenarios {
+  expect_no_difference(seed, (edit rng, edit files) => {
+    files.segments = untidy.with_blank_rows(edit rng, files.segments)
+    files.forecast = untidy.with_blank_rows(edit rng, files.forecast)
+  })
+}

@@ -40,6 +40,19 @@ pub fn with_spaced_weathers(edit rng: random.Rng, county_file: Str, space: Str) 
   parts.join(key)
 }
 
+// Adds rows of any number of blank cells.
+pub fn with_blank_rows(edit rng: random.Rng, file: Str) -> Text {
+  blanks: List<Text> = ["", "", " ", "\t", `""`, `" "`, spaces[rng.below(spaces.size)]]
+  var rows = rows_of(file)
+  for _ in 0..rng.below(4) {
+    var row = List<Text>()
+    for _ in 0..=rng.below(10) { row.push(blanks[rng.below(blanks.size)]) }
+    rows.insert(rng.below(rows.size + 1), row)
+  }
+
+  file_of(rows)
+}
+
 fn rows_of(file: Str) -> List<List<Text>> {
   file.lines().map(line => line.split(',').map(cell => Text(cell)))
 }
