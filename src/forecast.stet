@@ -6,6 +6,7 @@ import csv
 import parallel
 import ./cells { Cells, is_bare, trimmed }
 import ./county { Weather }
+import ./records
 import ./segments { Roads }
 import ./source { Source }
 import ./spelling { Written, has_row, is_row, is_weather }
@@ -209,18 +210,15 @@ inline fn parse_tenths(cell: [u8]) -> Int? {
 }
 
 fn decode_entries(text: Str, roads: Roads, weathers: Weathers) -> List<Entry> {
-  var rows = csv.named_reader(text, ','), entries = List<Entry>()
-  while rows.next() {
-    if rows.row.all(cell => cell.is_blank()) { continue }
-
-    row = rows.decode<WrittenRow>(csv.RecordOptions { trim_cells: true })
-    segment = roads.find(trimmed(row.segment))
-      else fail ForecastError.unknown_segment(row.segment, rows.line)
+  var entries = List<Entry>()
+  records.for_each(text, (row: WrittenRow, line: Int) => {
+    segment =
+      roads.find(trimmed(row.segment)) else fail ForecastError.unknown_segment(row.segment, line)
     weather = weathers.by_name.get(trimmed(row.weather).bytes)
-      else fail ForecastError.unknown_weather(row.weather, rows.line)
+      else fail ForecastError.unknown_weather(row.weather, line)
     sky = Sky { air: Reading(row.air.units), sun: row.sun, weather }
     entries.push(Entry { segment: u32(segment), hour: row.hour, sky })
-  }
+  })
 
   entries
 }

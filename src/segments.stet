@@ -2,6 +2,7 @@
 import csv
 import ./cells { Cells, is_bare, trimmed }
 import ./names { Index, Names }
+import ./records
 import ./source { Source }
 import ./units { Percent }
 
@@ -154,13 +155,10 @@ pub SegmentsError is Shown {
 }
 
 pub fn read(text: Str) -> Roads {
-  var rows = csv.named_reader(text, ','), seen = Set<Text>(), part = Part {}
-  while rows.next() {
-    if rows.row.all(cell => cell.is_blank()) { continue }
-
-    row = rows.decode<WrittenRow>(csv.RecordOptions { trim_cells: true })
+  var seen = Set<Text>(), part = Part {}
+  records.for_each(text, (row: WrittenRow, line: Int) => {
     (name, route) = (trimmed(row.segment), trimmed(row.route))
-    if seen.has(name) { fail SegmentsError.repeated(name, rows.line) }
+    if seen.has(name) { fail SegmentsError.repeated(name, line) }
     seen.add(name)
 
     if not part.can_go_on(route) { part.legs.push((route, 0)) }
@@ -172,7 +170,7 @@ pub fn read(text: Str) -> Roads {
       is_bridge: row.bridge,
       is_streamside: row.stream,
     })
-  }
+  })
 
   if seen.is_empty() { fail SegmentsError.empty }
   Roads.of(part, seen.all(name => is_bare(name))) else panic("no name is repeated")

@@ -1,0 +1,30 @@
+// Reads any CSV file that a person may have made, for when the quick readers give up.
+import csv
+import ./cells { trimmed }
+
+// Calls `add` with each row below the header, and the line that it starts on.
+pub fn for_each<T: csv.Csv + Owned, E>(text: Str, add: fn(T, Int) fails E) {
+  // The whole file is in memory already, so a row needs no limit.
+  var rows = csv.named_line_reader_with(csv.Options { max_row_bytes: Size.largest() })
+  var rest = text
+  while not rest.is_empty() {
+    line = rest[..min(rest.bytes.find_or_end('\n') + 1, rest.size)]
+    rest = rest[line.size..]
+
+    // The library only skips a line that's empty. It still has to count this one.
+    is_skipped = not rows.is_mid_row() and is_blank_row(line)
+    match rows.add_line(if is_skipped { "\n" } else { line }) {
+      :row => add(rows.decode<T>(csv.RecordOptions { trim_cells: true }), rows.line)
+      :need_input => {}
+      :invalid(kind) => fail csv.ParseError { line: rows.error_line(), kind }
+    }
+  }
+
+  if rows.end() is :invalid(kind) { fail csv.ParseError { line: rows.error_line(), kind } }
+}
+
+fn is_blank_row(line: Str) -> Bool {
+  line.split(',').all(cell => unquoted(trimmed(cell)).is_blank())
+}
+
+fn unquoted(cell: Str) -> Str { cell.strip_prefix("\"")?.strip_suffix("\"") else cell }
