@@ -167,3 +167,13 @@ test "no blank row changes the plan, wherever it is" (seed: u32) with scenarios 
     files.forecast = untidy.with_blank_rows(edit rng, files.forecast)
   })
 }
+
+test "a space beside a cell's quotes is ignored" with scenarios {
+  (before, after) = each((" ", ""), ("", " "))
+  expect_example_plan(
+    each(
+      Files { ..example(), segments: segments_file.replace("Hills", "{before}\"Hills\"{after}") },
+      Files { ..example(), forecast: forecast_file.replace("frost", "{before}\"frost\"{after}") },
+    )
+  )
+}
