@@ -4,9 +4,7 @@ import ./cells { trimmed }
 
 // Calls `add` with each row below the header, and the line that it starts on.
 pub fn for_each<T: csv.Csv + Owned, E>(text: Str, add: fn(T, Int) fails E) {
-  // The whole file is in memory already, so a row needs no limit.
-  var rows = csv.named_line_reader_with(csv.Options { max_row_bytes: Size.largest() })
-  var rest = text
+  var rows = csv.named_line_reader_with(options_for(text)), rest = text
   while not rest.is_empty() {
     line = rest[..min(rest.bytes.find_or_end('\n') + 1, rest.size)]
     rest = rest[line.size..]
@@ -21,6 +19,17 @@ pub fn for_each<T: csv.Csv + Owned, E>(text: Str, add: fn(T, Int) fails E) {
   }
 
   if rows.end() is :invalid(kind) { fail csv.ParseError { line: rows.error_line(), kind } }
+}
+
+const padding = ascii_set(" \t")
+
+fn options_for(text: Str) -> csv.Options {
+  // Allowing for spaces around quotes almost doubles the time, so it's only done if there are any.
+  has_spaced_quote = text.split('"').any(part => part.trim_chars(padding).size < part.size)
+  csv.Options {
+    leniency: csv.Leniency { trim_around_quotes: has_spaced_quote },
+    max_row_bytes: Size.largest(),  // The whole file is in memory already.
+  }
 }
 
 fn is_blank_row(line: Str) -> Bool {

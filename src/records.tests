@@ -19,6 +19,13 @@ test "what's between quotes isn't a blank row" {
   expect listed("name,size\n\",\"\n") fails csv.ParseError { line: 2, kind: :wrong_cell_count }
 }
 
+test "spaces and tabs around quotes are ignored, in the header too" {
+  (before, after) = (each("", " ", "\t"), each("", " ", "\t"))
+  rows = [["name", "size"], [`a,""b""c`, "1"]]
+  text = rows.map(row => row.map(cell => "{before}\"{cell}\"{after}").join(",")).join("\r\n")
+  expect listed(each("", "\u{feff}") + text) == [(`a,"b"c`, 1, 2)]
+}
+
 test "a row that may have been split or cut short is refused" {
   (row, expected) = each(
     ("a", csv.ErrorKind.wrong_cell_count),
