@@ -177,3 +177,8 @@ test "a space beside a cell's quotes is ignored" with scenarios {
     )
   )
 }
+
+test "two extra columns may have the same name" with scenarios {
+  noted = segments_file.replace("\n", ",icy,\n").replace("stream,icy,", "stream,note,note")
+  expect_example_plan(Files { ..example(), segments: noted })
+}
