@@ -182,3 +182,10 @@ test "two extra columns may have the same name" with scenarios {
   noted = segments_file.replace("\n", ",icy,\n").replace("stream,icy,", "stream,note,note")
   expect_example_plan(Files { ..example(), segments: noted })
 }
+
+test "no extra column changes the plan, in any order of columns" (seed: u32) with scenarios {
+  expect_no_difference(seed, (edit rng, edit files) => {
+    files.segments = untidy.with_extra_columns(edit rng, files.segments)
+    files.forecast = untidy.with_extra_columns(edit rng, files.forecast)
+  })
+}

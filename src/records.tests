@@ -26,6 +26,11 @@ test "spaces and tabs around quotes are ignored, in the header too" {
   expect listed(each("", "\u{feff}") + text) == [(`a,"b"c`, 1, 2)]
 }
 
+test "a column that's read can't be there twice, since the two might differ" {
+  header = each("name,size,size", "size,name,size", "name,size, size", `name,size,"size"`)
+  expect listed("{header}\n1,2,3\n") fails _
+}
+
 test "a row that may have been split or cut short is refused" {
   (row, expected) = each(
     ("a", csv.ErrorKind.wrong_cell_count),

@@ -53,6 +53,19 @@ pub fn with_blank_rows(edit rng: random.Rng, file: Str) -> Text {
   file_of(rows)
 }
 
+// Adds columns that neither file uses, which may share a name, and shuffles all the columns.
+pub fn with_extra_columns(edit rng: random.Rng, file: Str) -> Text {
+  cells: List<Text> = ["", "note", " note", "Segment", "7", `"wet, icy"`, "\"two\nlines\""]
+  var rows = rows_of(file)
+  for _ in 0..rng.below(6) {
+    for edit row in rows { row.push(cells[rng.below(cells.size)]) }
+  }
+
+  var order = List.filled_by(rows[0].size, column => column)
+  rng.shuffle(edit order)
+  file_of(rows.map(row => order.map(column => row[column])))
+}
+
 fn rows_of(file: Str) -> List<List<Text>> {
   file.lines().map(line => line.split(',').map(cell => Text(cell)))
 }
