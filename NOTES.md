@@ -31,7 +31,9 @@
 - Routes are printed in the order that they first appear in the segments file.
 - Any mistake in a file stops the run, and no plan is printed. That includes a missing or repeated
   forecast hour, a forecast for an unknown segment, and a chart row that could never apply.
-- Spaces and tabs around a cell, blank rows and extra columns are ignored.
+- Spaces and tabs around a cell, blank rows and extra columns are ignored. Extra columns may share a
+  name, but one that's read can't be there twice.
+- A row that isn't blank needs as many cells as the header, since one may have been split or lost.
 - Names are case-sensitive. Any kind of space around one is ignored, such as a no-break or a
   zero-width space. That goes for the chart's weathers too.
 - Hours run straight on, with no change for daylight saving.

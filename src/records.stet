@@ -13,7 +13,10 @@ pub fn for_each<T: csv.Csv + Owned, E>(text: Str, add: fn(T, Int) fails E) {
     is_skipped = not rows.is_mid_row() and is_blank_row(line)
     match rows.add_line(if is_skipped { "\n" } else { line }) {
       :row => add(rows.decode<T>(csv.RecordOptions { trim_cells: true }), rows.line)
-      :need_input => {}
+      // This is also the answer to the header.
+      :need_input => if repeats_a_column<T>(rows.names) {
+        fail csv.ParseError { line: rows.line, kind: :duplicate_column }
+      }
       :invalid(kind) => fail csv.ParseError { line: rows.error_line(), kind }
     }
   }
@@ -28,8 +31,14 @@ fn options_for(text: Str) -> csv.Options {
   has_spaced_quote = text.split('"').any(part => part.trim_chars(padding).size < part.size)
   csv.Options {
     leniency: csv.Leniency { trim_around_quotes: has_spaced_quote },
+    header_rules: csv.HeaderRules { duplicate_names: :first },  // See `repeats_a_column`.
     max_row_bytes: Size.largest(),  // The whole file is in memory already.
   }
+}
+
+// Only the columns that are read need names of their own.
+fn repeats_a_column<T: csv.Csv>(header: [Text]) -> Bool {
+  csv.column_names<T>().any(column => header.count(name => name.trim_chars(padding) == column) > 1)
 }
 
 fn is_blank_row(line: Str) -> Bool {

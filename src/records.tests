@@ -28,7 +28,7 @@ test "spaces and tabs around quotes are ignored, in the header too" {
 
 test "a column that's read can't be there twice, since the two might differ" {
   header = each("name,size,size", "size,name,size", "name,size, size", `name,size,"size"`)
-  expect listed("{header}\n1,2,3\n") fails _
+  expect listed(" \n{header}\n1,2,3\n") fails csv.ParseError { line: 2, kind: :duplicate_column }
 }
 
 test "a row that may have been split or cut short is refused" {
