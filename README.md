@@ -16,8 +16,8 @@ That prints [example/plan.txt](example/plan.txt), which has lines like these:
       02:00+1  03:00+1  12.8            sand 500 lb (too cold for salt)
 
 A line's rate is for one pass in each of its hours. `--stock` is in tons of 2,000 lb, and
-`--loads-only` leaves out the sheets. The exit code is 0 for a plan, even if the shed is short, and
-2 for bad input.
+`--loads-only` leaves out the sheets. The exit code is 0 for a plan, even if the shed is short, 2
+for bad input, and 3 if the plan couldn't all be written out.
 
 ## The files
 Temperatures are in °F, from -100 to 150, with at most one decimal. Rates are whole pounds per
@@ -79,8 +79,9 @@ half of their time is the system reading and writing. Any other order takes from
 the third. A storm of more than about two weeks that's listed by segment is read in that way too.
 
 A forecast with quotes, padding, blank rows or other columns than those above, in that order, is
-read whole by the CSV library on one core, which takes about 5 s and 1.8 GB. So is one with a bad
-row, to say what's wrong. A forecast from a pipe is held in memory.
+read whole by the CSV library on one core, which takes about 8 s and 1.8 GB, or 14 s if there are
+spaces beside its quotes. So is one with a bad row, to say what's wrong. A forecast from a pipe is
+held in memory.
 
 ## What's proved
 **Every finished plan** keeps these rules, for the county, the segments and the stock as they were
@@ -104,8 +105,8 @@ Once the treatments are chosen, a plan is always made, unless a total is too lar
 - If the reader for sorted forecasts accepts a file that isn't changing, each segment's forecast for
   each hour is what a line of that file says that has its name and that hour.
 - The quick reader for other orders takes each row from a line of the piece that it's given.
-- Its rows, and the CSV library's, each go to their own segment and hour. None is repeated, and no
-  segment is left without an hour.
+- Once that reader or the CSV library has read the rows and looked up their names, each goes to its
+  own segment and hour. None is repeated, and no segment is left without an hour.
 
 **The sheets.** src/layout.stet says what the text has to be. The text that's written for a segment
 has its name and its load, and then lines that cover all of its hours in order. Each line has the
@@ -117,8 +118,9 @@ The proofs take Stet's libraries on trust, such as those for sorting and for par
 - That the plain version follows the chart and the pavement model above.
 - Reading the county, the segments and the stock. That includes which route a segment is on, and
   that the quick reader of segments agrees with the CSV library.
-- That the CSV library reads a forecast's row as src/spelling.stet does. The three readers are
-  compared on generated files, both whole and damaged.
+- That a forecast's row means the same when the CSV library reads it, including which segment and
+  weather it names. The three readers are compared on generated files, both whole and damaged.
+- That spaces, blank rows and extra columns make no difference to the plan.
 - That the quick readers accept the usual files, and pass over no row. For the sorted reader, that
   includes finding the storm's first and last hours, and noticing an extra row. For the other, it's
   cutting the file into pieces.
