@@ -1,27 +1,7 @@
 # Notes
 
 ## Open questions
-- **Is the streamside limit on one pass, or on the whole storm?** It's taken as the most salt per
-  lane-mile in any one hour, with one figure for the county. A long storm isn't capped, so with the
-  example's limit of 150 lb, two days of snow put 7,200 lb on a lane-mile beside a stream.
-- **Does brine count as salt?** It's taken to. The cutoff and the streamside limit apply to it, and
-  the salt that's dissolved in it comes out of the shed. Sand is taken to be clean, and unlimited.
-- **Which roads are minor, and how are they cut back?** The quietest segments switch from salt and
-  brine to sand, for the whole storm, until the rest fit the stock. Rates aren't thinned, since a
-  rate below the chart's may melt nothing. A bridge only wins a tie in traffic.
-- **Should the salt that's left after cutting back be used?** It stays in the shed, even if a
-  segment could use it. With 0.8 tons, the example issues only 137 of its 1,600 lb, and three of its
-  four segments get sand. It could go to quieter segments that fit, though that breaks rule 5, or to
-  some of the hours of the last segment that was cut back.
-- **Should a forecast say how long it is?** The storm is whatever hours the file has. So if one
-  that's listed hour by hour is cut off just after an hour, it gives a plan for a shorter storm, and
-  smaller loads, with no warning. `--loads-only` doesn't show the hours.
-- **Are "Valley" and "valley" one route?** They're taken as two, each with a truck, and there's no
-  warning. So are two spellings of an accented letter. Routes that are so alike could be refused.
-- **How is pavement temperature estimated?** The spec gives no model. README.md has the one that's
-  used. Its figures are rules of thumb, and haven't been fitted to any county's road sensors.
-- **Is there one truck for each route?** It's taken that there is. Its load is for the whole storm,
-  and isn't split into trips.
+None.
 
 ## Rules that must always hold
 1. No salt or brine goes on pavement that's colder than the county's cutoff.
@@ -31,8 +11,23 @@
 5. Nobody is cut back while the shed can cover everyone, and a busier road is never cut back while
    a quieter one gets salt.
 6. Every segment gets, in every hour, the treatment that the plain version chooses.
+7. No trip carries more than its truck's hopper or tank holds.
+8. Every visit is in exactly one trip, in order. A route's trips add up exactly to its load, and the
+   hours' salt to the total issued.
+9. A truck never reloads in the middle of a pass that it could have carried whole.
 
 ## Other rules
+- The streamside limit is the most salt per lane-mile in any one hour, with one figure for the
+  county. A long storm isn't capped.
+- Brine counts as salt. The cutoff and the streamside limit apply to it, and the salt that's
+  dissolved in it comes out of the shed. Sand is clean, and unlimited.
+- Cutting back is all or nothing. The quietest segments switch from salt and brine to sand, for the
+  whole storm, until the rest fit the stock. What's left stays in the shed, even if a segment could
+  use it.
+- The storm is whatever hours the forecast has, so one that's cut off just after an hour gives a
+  plan for a shorter storm.
+- Pavement temperature is estimated by the model in README.md.
+- A route has one truck.
 - Pavement exactly at the cutoff may be salted.
 - A rate above the streamside limit is lowered to it. If that leaves nothing, sand is used.
 - With equal traffic, roads are cut back before bridges, and later rows before earlier ones.
@@ -43,6 +38,25 @@
 - Spaces and tabs around a cell, blank rows and extra columns are ignored. Extra columns may share a
   name, but one that's read can't be there twice.
 - A row that isn't blank needs as many cells as the header, since one may have been split or lost.
-- Names are case-sensitive. Any kind of space around one is ignored, such as a no-break or a
-  zero-width space. That goes for the chart's weathers too.
+- Names are case-sensitive, so "Valley" and "valley" are two routes. So are two spellings of an
+  accented letter.
+- Any kind of space around a name is ignored, such as a no-break or a zero-width space. That goes
+  for the chart's weathers too.
 - Hours run straight on, with no change for daylight saving.
+
+### Trips
+- `--trucks` changes no treatment or total.
+- Every route needs exactly one row in the trucks file, even if it gets nothing. A missing, repeated
+  or unknown route, or a repeated truck, is bad input, and the message names it.
+- A visit is a segment in an hour when it gets salt, brine or sand, after any cutting back. Its
+  share of a material is the segment's amount through that hour, rounded up, less the same for the
+  hour before. The salt in brine is shared likewise. A visit whose share is 0 still counts.
+- A pass joins the current trip if all of it fits, and exactly full fits. Otherwise it starts a new
+  trip. If it doesn't fit the empty truck either, another trip starts at each visit that would
+  overfill it, and later whole passes may join the last of those.
+- The salt in brine takes no room in the hopper.
+- A visit that can't fit the empty truck is bad input. The one that's named is on the first route
+  that has any, in its earliest such hour, and then first in driving order.
+- A trip is loaded in the hour of its first visit. An hour in which only sand is loaded still has a
+  line under SHED BY HOUR.
+- A trip's number has commas too, as in "1,000.".
