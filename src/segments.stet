@@ -7,7 +7,7 @@ import ./source { Source }
 import ./units { Percent }
 
 // Names are printed on the sheets as they are, so one mustn't be able to forge a line.
-type Name = Text where is_name(it), "can't be blank or have control characters"
+pub type Name = Text where is_name(it), "can't be blank or have control characters"
 
 fn is_name(text: Str) -> Bool {
   for char in text.chars {
