@@ -12,6 +12,13 @@ const feet_per_mile = 5280
 // A segment's rates, added up over a storm's hours.
 type RateSum = Int where 0 <= it <= max_hours * max_rate
 
+pub data RateSums { salt: RateSum = 0, brine: RateSum = 0, sand: RateSum = 0 }
+
+// Adds an hour of this item.
+pub inline fn RateSums.plus(self, item: Item) -> RateSums {
+  RateSums { salt: @salt + item.salt, brine: @brine + item.brine, sand: @sand + item.sand }
+}
+
 // Brine is in gallons, and the rest are in pounds. `dissolved` is the salt that's in the brine.
 pub data Load { salt: Int = 0, brine: Int = 0, dissolved: Int = 0, sand: Int = 0 }
 
@@ -49,6 +56,15 @@ pub fn Load.plus(self, other: Load) -> Load {
     brine: @brine + other.brine,
     dissolved: @dissolved + other.dissolved,
     sand: @sand + other.sand,
+  }
+}
+
+pub fn Load.minus(self, other: Load) -> Load {
+  Load {
+    salt: @salt - other.salt,
+    brine: @brine - other.brine,
+    dissolved: @dissolved - other.dissolved,
+    sand: @sand - other.sand,
   }
 }
 
@@ -137,8 +153,6 @@ pub spec fn exact(county: County, segment: Segment, rates: Rates, material: Mate
   }
 }
 
-// This is the only place where amounts are rounded, so every total above it is exact. They're
-// rounded up, so that a truck doesn't run out.
 pub inline fn needed(county: County, segment: Segment, items: [Item], runs: Runs) -> Load {
   spec rates = rates_in_runs(items, runs.summaries())
   proved require every run in runs.summaries() { 0 <= run.orders < min(items.size, 65_536) }
@@ -162,12 +176,18 @@ pub inline fn needed(county: County, segment: Segment, items: [Item], runs: Runs
     sand += hours * item.sand
   }
 
+  rounded_up(county, segment, RateSums { salt, brine, sand })
+}
+
+// This is the only place where amounts are rounded, so every total above it is exact. They're
+// rounded up, so that a truck doesn't run out.
+pub inline fn rounded_up(county: County, segment: Segment, rates: RateSums) -> Load {
   lane_feet = Int(segment.lanes) * segment.feet
-  gallons = (RateSum(brine) * lane_feet).ceil_div(feet_per_mile)
+  gallons = (rates.brine * lane_feet).ceil_div(feet_per_mile)
   Load {
-    salt: (RateSum(salt) * lane_feet).ceil_div(feet_per_mile),
+    salt: (rates.salt * lane_feet).ceil_div(feet_per_mile),
     brine: gallons,
     dissolved: (gallons * county.brine_strength).ceil_div(100),
-    sand: (RateSum(sand) * lane_feet).ceil_div(feet_per_mile),
+    sand: (rates.sand * lane_feet).ceil_div(feet_per_mile),
   }
 }

@@ -1,18 +1,5 @@
-import ./county { Weather }
-import ./forecast { Forecast, SkyLanes, width }
-import ./samples { dry, frost, road, roads_named, roads_of, sample_county, snow }
+import ./samples { dry, frost, plan_for, road, roads_named, roads_of, snow }
 import ./segments { Segment, longest_leg }
-
-// Each segment has these weathers in turn, at 28 degrees.
-fn plan_for(roads: Roads, weathers: [Weather], stock: Stock) -> Plan {
-  hours = weathers.map(weather => SkyLanes { air: [280; width], weather: [weather; width] })
-  storm = Forecast {
-    first_hour: 0,
-    blocks: List.filled(roads.segments.size.ceil_div(width), hours),
-  }
-
-  make(sample_county(), roads, Schedule.of(sample_county(), roads.segments, storm), stock)
-}
 
 test "a route's load is that of its segments, wherever they're listed" {
   segments = roads_of([

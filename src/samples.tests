@@ -1,5 +1,9 @@
 // Values that several modules' tests start from.
 import ./county { Band, County, Weather, any_temperature }
+import ./forecast { Forecast, SkyLanes, width }
+import ./plan { Plan }
+import ./rationing { Stock }
+import ./schedule { Schedule }
 import ./segments { Roads, Segment }
 
 // One lane-mile of open road with no traffic.
@@ -47,4 +51,15 @@ pub fn sample_county() -> County {
       Band { weather: snow, from: any_temperature, treatment: :salt, rate: 200 },
     ],
   }
+}
+
+// Each segment has these weathers in turn, at 28 degrees.
+pub fn plan_for(roads: Roads, weathers: [Weather], stock: Stock) -> Plan {
+  hours = weathers.map(weather => SkyLanes { air: [280; width], weather: [weather; width] })
+  storm = Forecast {
+    first_hour: 0,
+    blocks: List.filled(roads.segments.size.ceil_div(width), hours),
+  }
+
+  plan.make(sample_county(), roads, Schedule.of(sample_county(), roads.segments, storm), stock)
 }

@@ -398,6 +398,9 @@ pub inline fn Schedule.of_segment(self, segment: Size) -> Runs {
   @blocks[segment / width].of_lane(segment % width)
 }
 
+// The length of the storm. Every segment has the same hours.
+pub fn Schedule.hours(self) -> Size { @of_segment(0).list().sum(run => Int(run.hours)) }
+
 pub fn Schedule.run_count(self) -> Int { @blocks.sum(block => Int(block.runs.size)) }
 
 pub fn Schedule.of(county: County, segments: [Segment], forecast: Forecast) -> Schedule {

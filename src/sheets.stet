@@ -76,8 +76,7 @@ fn Sheets.of(plan: Plan) -> Sheets {
   for number, leg in legs { before.push(before[number] + leg.to - leg.from) }
 
   schedule = plan.work.schedule
-  hours = schedule.of_segment(0).list().sum(run => Int(run.hours))
-  Sheets { legs, before, columns: Columns.of(schedule.menu, schedule.first_hour, hours) }
+  Sheets { legs, before, columns: Columns.of(schedule.menu, schedule.first_hour, schedule.hours()) }
 }
 
 // `clocks` has each hour from the storm's start to its end, and `orders` each item on the menu.
