@@ -1,8 +1,9 @@
-// saltplan COUNTY SEGMENTS FORECAST --stock TONS
+// saltplan COUNTY SEGMENTS FORECAST --stock TONS [--trucks FILE]
 import cli
 import io
 import system
 import ./county { County }
+import ./dispatch { Dispatch }
 import ./forecast
 import ./plan { Plan }
 import ./schedule { Schedule }
@@ -10,6 +11,8 @@ import ./segments { Roads }
 import ./sheets
 import ./sorted
 import ./source { Source }
+import ./trip_sheets
+import ./trucks
 
 const pounds_per_ton = 2000
 
@@ -24,6 +27,7 @@ data Options {
   segments: cli.File,  // CSV of segment,route,feet,lanes,traffic,shade,bridge,stream
   forecast: cli.File,  // CSV of segment,hour,air,sun,weather
   stock: Tons,         // tons of salt in the shed
+  trucks: cli.File?,   // CSV of truck,route,hopper,tank, to split the loads into trips
   loads_only: Bool,    // leave out the route sheets
 }
 
@@ -32,6 +36,7 @@ Options is cli.Cli {
   segments as "SEGMENTS"
   forecast as "FORECAST"
   stock as "--stock TONS"
+  trucks as "--trucks FILE"
 }
 
 data BadInput { message: Text }
@@ -78,16 +83,26 @@ fn scan_any_order(input: Source, rules: County, roads: Roads) -> Schedule? {
   Schedule.of(rules, roads.segments, try forecast.scan(input, roads, rules.weathers))
 }
 
+fn make_dispatch(made: Plan, file: cli.File?) -> Dispatch? {
+  named = try file
+  fleet = read_file(named, _ => none, text => trucks.read(text, made.work.roads.routes))
+  dispatch.make(made, fleet) catch e { fail mistake(named, trip_sheets.refusal(made, e)) }
+}
+
+fn refuse(error: BadInput) -> u8 {
+  io.report(2, "saltplan: {system.unquoted_line(error.message)}")
+}
+
 fn print(text: [u8]) { io.with_stdout(add => add(text)) }
 
 fn main() -> u8 {
   options = cli.read<Options>("saltplan") catch e { return cli.report(e) }
-  made = make_plan(options) catch e {
-    return io.report(2, "saltplan: {system.unquoted_line(e.message)}")
-  }
+  made = make_plan(options) catch e { return refuse(e) }
+  dispatched = make_dispatch(made, options.trucks) catch e { return refuse(e) }
 
   {
     if not options.loads_only { sheets.route_sheets(made, print) }
+    if dispatched is some(trips) { trip_sheets.write(made, trips, print) }
     print(sheets.truck_loads(made))
   } catch e {
     return io.report(3, "saltplan: the output is incomplete: {e}")

@@ -8,6 +8,8 @@ import ./untidy
 const county_file: Str = embed "../example/county.json"
 const segments_file: Str = embed "../example/segments.csv"
 const forecast_file: Str = embed "../example/forecast.csv"
+const trucks_file: Str = embed "../example/trucks.csv"
+const example_trips: Str = embed "../example/trips.txt"
 const example_plan: Str = embed "../example/plan.txt"
 
 fn with_example(scene: fn()) {
@@ -63,6 +65,33 @@ test "a bad file is named, and no plan is printed" with scenarios {
     write_file("c.json", county_file.replace(`"from": 25`, `"from": 45`))
     expect plan_with("1")
       == refusal("c.json: chart row 5 can never apply: list a weather's rows warmest first")
+  })
+}
+
+fn trips_with(trucks_text: Str, more: Str = "") -> CommandResult {
+  write_file("t.csv", trucks_text)
+  plan_with("1.5 --trucks t.csv{more}")
+}
+
+test "the example's trips come just before its loads" with scenarios {
+  with_example(() => {
+    (route_sheets, some(loads)) = example_plan.cut_text("TRUCK LOADS") else panic("it has loads")
+    ending = "{example_trips}TRUCK LOADS{loads}"
+    expect trips_with(trucks_file) == CommandResult { stdout: route_sheets + ending }
+    expect trips_with(trucks_file, " --loads-only") == CommandResult { stdout: ending }
+  })
+}
+
+test "a bad trucks file is named, and no plan is printed" with scenarios {
+  with_example(() => {
+    expect plan_with("1.5 --trucks x") == refusal("x: no such file or folder")
+    expect trips_with(trucks_file.replace("Hills", "hills"))
+      == refusal("t.csv: there's no route called hills, on line 2")
+    expect trips_with(trucks_file.replace("Hills", "Valley"))
+      == refusal("t.csv: route Valley is listed again, on line 3")
+    expect trips_with(trucks_file.replace("Valley,1000", "Valley,499")) == refusal(
+      "t.csv: truck Truck 12 holds 499 lb and 50 gal, but Highway 9 at 01:00+1 needs 500 lb and 0 gal"
+    )
   })
 }
 

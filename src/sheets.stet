@@ -46,7 +46,7 @@ pub fn route_sheets<E>(plan: Plan, print: nonblocking fn([u8]) fails E, lines: S
 }
 
 // A file takes whole blocks of this size a fifth faster than it takes pieces of any size.
-const block_bytes = 1 << 16
+pub const block_bytes = 1 << 16
 
 // Prints what's `held` and then the batch, in whole blocks, and holds what's left over.
 fn print_batch<E>(batch: [Pen], edit held: List<u8>, print: nonblocking fn([u8]) fails E) {
@@ -119,13 +119,13 @@ fn wording(orders: Orders) -> Text {
 }
 
 // Writes hour 25 as 01:00+1.
-fn clock(hour: Int) -> Text {
+pub fn clock(hour: Int) -> Text {
   time = "{(hour % 24).zero_pad(2)}:00"
   if hour < 24 { time } else { "{time}+{hour / 24}" }
 }
 
 // No line is longer than these, apart from any name in it.
-const longest_heading = 200
+pub const longest_heading = 200
 const longest_run_line = 100
 
 // Formats the segments that are printed in places `from..to`, in a buffer that's being reused.
@@ -205,7 +205,7 @@ inline fn heading(edit out: Pen, segment: Segment, load: Load) {
   out.add("\n")
 }
 
-inline fn amounts(edit out: Pen, load: Load) {
+pub inline fn amounts(edit out: Pen, load: Load) {
   claim out.adds(old out, layout.load_text(load))
 
   start = out.at
