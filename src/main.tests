@@ -218,3 +218,216 @@ test "no extra column changes the plan, in any order of columns" (seed: u32) wit
     files.forecast = untidy.with_extra_columns(edit rng, files.forecast)
   })
 }
+
+const flat_county = """
+  \{ "salt_cutoff": 15, "streamside_limit": 150, "sand_rate": 500, "salt_per_gallon": 2.29,
+    "chart": [
+      \{ "weather": "dry", "treatment": "none" },
+      \{ "weather": "frost", "treatment": "brine", "rate": 40 },
+      \{ "weather": "snow", "treatment": "salt", "rate": 100 },
+      \{ "weather": "slush", "treatment": "plow" } ] }
+  """
+
+// Each road is its cells up to `traffic`, and its weather in each hour. The air stays at 28
+// degrees.
+data Case { roads: List<(Text, Text)>, first_hour: Int, trucks: Text, stock: Text }
+
+fn Case.expect_result(self, expected: CommandResult) {
+  var rows = "segment,route,feet,lanes,traffic,shade,bridge,stream\n"
+  var hours = "segment,hour,air,sun,weather\n"
+  for (cells, weathers) in @roads {
+    rows.add("{cells},0,no,no\n")
+    for step, weather in weathers.words().list() {
+      hours.add("{cells.cut(',').0},{@first_hour + step},28,0,{weather}\n")
+    }
+  }
+
+  with_example(() => {
+    write_file("c.json", flat_county)
+    write_file("s.csv", rows)
+    write_file("f.csv", hours)
+    write_file("t.csv", @trucks)
+    expect plan_with("{@stock} --trucks t.csv --loads-only") == expected
+  })
+}
+
+fn Case.expect_output(self, lines: Str) { @expect_result(CommandResult { stdout: "{lines}\n" }) }
+
+test "shares follow the rounding, and one of 0 is still a visit" with scenarios {
+  case = Case {
+    roads: [
+      ("Culvert,Creek,300,4,900", "snow snow snow snow"),
+      ("Apron,Yard,10,1,900", "dry snow snow snow"),
+    ],
+    first_hour: 6,
+    trucks: "truck,route,hopper,tank\nT1,Creek,46,0\nT2,Yard,1,0\n",
+    stock: "1",
+  }
+
+  case.expect_output("""
+    TRIPS
+    T1 on Creek: 2 trips
+      1. 06:00 Culvert to 07:00 Culvert: 46 lb salt
+      2. 08:00 Culvert to 09:00 Culvert: 45 lb salt
+    T2 on Yard: 1 trip
+      1. 07:00 Apron to 09:00 Apron: 1 lb salt
+
+    SHED BY HOUR
+      06:00 1 load, 46 lb issued, 1,954 lb left
+      07:00 1 load, 1 lb issued, 1,953 lb left
+      08:00 1 load, 45 lb issued, 1,908 lb left
+
+    TRUCK LOADS
+    Route         Salt lb  Brine gal  Sand lb  Salt in brine lb  From shed lb
+    Creek              91          0        0                 0            91
+    Yard                1          0        0                 0             1
+    Total issued       92          0        0                 0            92
+
+    Salt shed: 2,000 lb in stock, 92 lb issued, 1,908 lb left.
+    """)
+}
+
+test "a pass that's too big is split, and a route may have no trips" with scenarios {
+  case = Case {
+    roads: [
+      ("Elm,Valley,5280,4,9000", "snow snow dry snow"),
+      ("Pine,Hills,5280,2,500", "dry slush slush dry"),
+      ("Oak,Valley,5280,4,5000", "dry snow dry snow"),
+      ("Ash,Valley,5280,3,300", "dry snow snow dry"),
+    ],
+    first_hour: 22,
+    trucks: "route,tank,truck,hopper\nHills,0,T2,1000\nValley,0,T1,1000\n",
+    stock: "2",
+  }
+
+  case.expect_output("""
+    TRIPS
+    T1 on Valley: 4 trips
+      1. 22:00 Elm to 22:00 Elm: 400 lb salt
+      2. 23:00 Elm to 23:00 Oak: 800 lb salt
+      3. 23:00 Ash to 00:00+1 Ash: 600 lb salt (mid-pass)
+      4. 01:00+1 Elm to 01:00+1 Oak: 800 lb salt
+    T2 on Hills: 0 trips
+
+    SHED BY HOUR
+      22:00 1 load, 400 lb issued, 3,600 lb left
+      23:00 2 loads, 1,400 lb issued, 2,200 lb left
+      01:00+1 1 load, 800 lb issued, 1,400 lb left
+
+    TRUCK LOADS
+    Route         Salt lb  Brine gal  Sand lb  Salt in brine lb  From shed lb
+    Valley          2,600          0        0                 0         2,600
+    Hills               0          0        0                 0             0
+    Total issued    2,600          0        0                 0         2,600
+
+    Salt shed: 4,000 lb in stock, 2,600 lb issued, 1,400 lb left.
+    """)
+}
+
+test "trips carry what's left after cutting back" with scenarios {
+  case = Case {
+    roads: [
+      ("Elm,Valley,5280,4,9000", "snow snow dry snow"),
+      ("Pine,Hills,5280,2,500", "dry slush slush dry"),
+      ("Oak,Valley,5280,4,5000", "dry snow dry snow"),
+      ("Ash,Valley,5280,3,300", "dry snow snow dry"),
+    ],
+    first_hour: 22,
+    trucks: "truck,route,hopper,tank\nT1,Valley,2000,0\nT2,Hills,1000,0\n",
+    stock: "1.2",
+  }
+
+  case.expect_output("""
+    TRIPS
+    T1 on Valley: 5 trips
+      1. 22:00 Elm to 22:00 Elm: 400 lb salt
+      2. 23:00 Elm to 23:00 Oak: 800 lb salt
+      3. 23:00 Ash to 23:00 Ash: 1,500 lb sand (mid-pass)
+      4. 00:00+1 Ash to 00:00+1 Ash: 1,500 lb sand
+      5. 01:00+1 Elm to 01:00+1 Oak: 800 lb salt
+    T2 on Hills: 0 trips
+
+    SHED BY HOUR
+      22:00 1 load, 400 lb issued, 2,000 lb left
+      23:00 2 loads, 800 lb issued, 1,200 lb left
+      00:00+1 1 load, 0 lb issued, 1,200 lb left
+      01:00+1 1 load, 800 lb issued, 400 lb left
+
+    TRUCK LOADS
+    Route         Salt lb  Brine gal  Sand lb  Salt in brine lb  From shed lb
+    Valley          2,000          0    3,000                 0         2,000
+    Hills               0          0        0                 0             0
+    Total issued    2,000          0    3,000                 0         2,000
+
+    Salt shed: 2,400 lb in stock, 2,000 lb issued, 400 lb left.
+    SHORT: the full plan needs 2,600 lb. Sand replaces salt on 1 segment, with up to 300 vehicles a day.
+    """)
+}
+
+test "the tank can start a trip, and the shed gives the salt in brine" with scenarios {
+  case = Case {
+    roads: [
+      ("Spur,Town,1000,2,900", "frost frost dry frost snow"),
+      ("Main,Town,2640,2,900", "frost frost dry frost snow"),
+    ],
+    first_hour: 3,
+    trucks: "truck,route,hopper,tank\nT1,Town,138,110\n",
+    stock: "0.5",
+  }
+
+  case.expect_output("""
+    TRIPS
+    T1 on Town: 2 trips
+      1. 03:00 Spur to 03:00 Main: 56 gal brine
+      2. 04:00 Spur to 07:00 Main: 138 lb salt, 110 gal brine
+
+    SHED BY HOUR
+      03:00 1 load, 129 lb issued, 871 lb left
+      04:00 1 load, 390 lb issued, 481 lb left
+
+    TRUCK LOADS
+    Route         Salt lb  Brine gal  Sand lb  Salt in brine lb  From shed lb
+    Town              138        166        0               381           519
+    Total issued      138        166        0               381           519
+
+    Salt shed: 1,000 lb in stock, 519 lb issued, 481 lb left.
+    """)
+}
+
+test "the earliest visit that's too big is named" with scenarios {
+  case = Case {
+    roads: [
+      ("Elm,Valley,5280,2,900", "snow snow frost"),
+      ("Oak,Valley,5280,2,900", "snow frost frost"),
+    ],
+    first_hour: 5,
+    trucks: "truck,route,hopper,tank\nT1,Valley,9000,0\n",
+    stock: "1",
+  }
+
+  case.expect_result(
+    refusal("t.csv: truck T1 holds 9,000 lb and 0 gal, but Oak at 06:00 needs 0 lb and 80 gal")
+  )
+}
+
+test "a route that differs only by case needs its own truck" with scenarios {
+  case = Case {
+    roads: [("Elm,Valley,5280,2,900", "snow"), ("Oak,valley,5280,2,900", "snow")],
+    first_hour: 5,
+    trucks: "truck,route,hopper,tank\nT1,Valley,9000,500\n",
+    stock: "1",
+  }
+
+  case.expect_result(refusal("t.csv: route valley has no truck"))
+}
+
+test "a truck can't drive two routes" with scenarios {
+  case = Case {
+    roads: [("Elm,Valley,5280,2,900", "snow"), ("Oak,Hills,5280,2,900", "snow")],
+    first_hour: 5,
+    trucks: "truck,route,hopper,tank\nBertha,Valley,9000,500\nBertha,Hills,9000,500\n",
+    stock: "1",
+  }
+
+  case.expect_result(refusal("t.csv: truck Bertha is listed again, on line 3"))
+}
