@@ -3,6 +3,7 @@ import random
 import server/scenarios { CommandResult, run_command, write_file }
 import ./model
 import ./storms { Layout, Storm }
+import ./trucks { Truck }
 import ./untidy
 
 const county_file: Str = embed "../example/county.json"
@@ -137,6 +138,55 @@ test "so does a long storm, and one over many segments" with scenarios {
   var rng = random.new(count)
   storm = storms.generate(edit rng, count, hours)
   expect_plain_plan(storm, files_for(storm, each(Layout.all)), "\n", 66)
+}
+
+fn expect_plain_trips(edit rng: random.Rng, storm: Storm, stock: Int, fleet: Map<Text, Truck>) {
+  var rows = fleet.map((route, truck) => "{truck.name},{route},{truck.hopper},{truck.tank}\n")
+  rng.shuffle(edit rows)
+  files = files_for(storm, Layout.all[rng.below(Layout.all.size)])
+  with_example(() => {
+    write_file("c.json", files.county)
+    write_file("s.csv", files.segments)
+    write_file("f.csv", files.forecast)
+    write_file("t.csv", "truck,route,hopper,tank\n" + rows.join(""))
+    result = plan_with("{Thousandths.units(stock / 2)} --trucks t.csv")
+    sections = model.printed_trips(storm, stock, fleet) catch e {
+      expect result.exit_code == 2 and result.stdout == ""
+      expect result.stderr.starts_with("saltplan: t.csv: truck {e.truck} holds ")
+      expect result.stderr.contains(", but {e.segment} at {e.hour} needs ")
+      return
+    }
+
+    whole = model.printed_plan(storm, stock).replace("TRUCK LOADS", "{sections}TRUCK LOADS")
+    expect result == CommandResult { stdout: whole }
+  })
+}
+
+// No truck could serve the longest roads, so most storms have them shortened.
+fn with_short_roads(take storm: Storm) -> Storm {
+  for edit road in storm.roads { road.feet = min(road.feet, 1200) }
+  storm
+}
+
+test "a generated storm gets the plain model's trips, or its refusal" (seed: u32) with scenarios {
+  var rng = random.new(seed), storm = storms.generate(edit rng, 1 + rng.below(20), 1 + rng.below(9))
+  if rng.below(8) > 0 { storm = with_short_roads(storm) }
+  stock = 2 * (model.wanted(storm) * rng.below(120) / 200)
+  fleet = model.tight_trucks(edit rng, storm, stock)
+  expect_plain_trips(edit rng, storm, stock, fleet)
+}
+
+test "so does a storm with over a thousand trips on a route, or in an hour" with scenarios {
+  (count, hours) = each((5, 260), (1100, 2))
+  var rng = random.new(count), storm = storms.generate(edit rng, count, hours)
+  for edit road in storm.roads {
+    (road.route, road.feet, road.lanes) = ("North", 5000, 1)
+    for edit sky in road.skies { sky.weather = 2 }  // This is always sanded, at 500 lb.
+  }
+
+  fleet = Map.of_pairs([(Text("North"), Truck { name: "T1", hopper: 500, tank: 0 })])
+  expect model.printed_trips(storm, 0, fleet).contains("\n  1,000. ")
+  expect_plain_trips(edit rng, storm, 0, fleet)
 }
 
 fn example() -> Files {

@@ -1,5 +1,6 @@
 // The whole plan, worked out and printed in the plainest way, for tests to compare the program
 // with.
+import random
 import unicode
 import ./choice { Choice }
 import ./county { County, Treatment }
@@ -7,6 +8,7 @@ import ./load { Load }
 import ./plain
 import ./segments { Segment }
 import ./storms { Road, Storm }
+import ./trucks { Truck }
 import ./units { Degrees }
 
 data Stop { road: Road, choices: List<Choice> }
@@ -155,4 +157,119 @@ fn shed_lines(storm: Storm, stops: [Stop], stock: Int) -> Text {
   }
 
   out
+}
+
+data Visit { hour: Int, segment: Text, share: Load }
+
+fn Stop.through(self, county: County, hours: Int) -> Load {
+  load_of(county, [Stop { road: @road, choices: @choices[..hours] }])
+}
+
+// Each route's visits, in order.
+fn visits_by_route(storm: Storm, stock: Int) -> Map<Text, List<Visit>> {
+  var stops = full_stops(storm), routes = Map<Text, List<Visit>>()
+  ration(storm.county, edit stops, stock)
+  for step in 0..stops[0].choices.size {
+    for stop in stops {
+      edit visits = routes.get_or_insert(stop.road.route, [])
+      if stop.choices[step].treatment is not :salt | :brine | :sand { continue }
+
+      (before, after) = (stop.through(storm.county, step), stop.through(storm.county, step + 1))
+      share = Load {
+        salt: after.salt - before.salt,
+        brine: after.brine - before.brine,
+        dissolved: after.dissolved - before.dissolved,
+        sand: after.sand - before.sand,
+      }
+
+      visits.push(Visit { hour: storm.first_hour + step, segment: stop.road.name, share })
+    }
+  }
+
+  routes
+}
+
+fn total(visits: [Visit]) -> Load {
+  Load {
+    salt: visits.sum(visit => visit.share.salt),
+    brine: visits.sum(visit => visit.share.brine),
+    dissolved: visits.sum(visit => visit.share.dissolved),
+    sand: visits.sum(visit => visit.share.sand),
+  }
+}
+
+fn can_carry(truck: Truck, visits: [Visit]) -> Bool {
+  load = total(visits)
+  load.salt + load.sand <= truck.hopper and load.brine <= truck.tank
+}
+
+fn split(truck: Truck, visits: [Visit]) -> List<List<Visit>> {
+  var trips = List<List<Visit>>()
+  for pass in visits.chunks_by(visit => visit.hour) {
+    if trips.size > 0 and can_carry(truck, trips[trips.size - 1] + pass) {
+      trips[trips.size - 1].extend(pass)
+      continue
+    }
+
+    trips.push([])
+    for visit in pass {
+      if not can_carry(truck, trips[trips.size - 1] + [visit]) { trips.push([]) }
+      trips[trips.size - 1].push(visit)
+    }
+  }
+
+  trips
+}
+
+// A truck for each route. Most are just at, or just under, what some stretch of its visits needs.
+pub fn tight_trucks(edit rng: random.Rng, storm: Storm, stock: Int) -> Map<Text, Truck> {
+  var fleet = Map<Text, Truck>()
+  for route, visits in visits_by_route(storm, stock) {
+    hopper = tight_size(edit rng, visits.map(visit => visit.share.salt + visit.share.sand))
+    tank = tight_size(edit rng, visits.map(visit => visit.share.brine))
+    fleet[route] = Truck { name: "Plow n°{fleet.size}", hopper: max(hopper, 1), tank }
+  }
+
+  fleet
+}
+
+fn tight_size(edit rng: random.Rng, shares: [Int]) -> Int {
+  stretch = shares[rng.below(shares.size / 2 + 1)..].first_items(rng.below(30))
+  size = max(stretch.sum(), shares.max() else 0) - Int(rng.below(8) == 0)
+  if rng.below(4) == 0 { 1_000_000 } else { size.clamp(0, 1_000_000) }
+}
+
+pub data Overfull { truck: Text, segment: Text, hour: Text }
+
+pub fn printed_trips(storm: Storm, stock: Int, fleet: Map<Text, Truck>) -> Text {
+  var out = "TRIPS\n", all = List<List<Visit>>()
+  for route, visits in visits_by_route(storm, stock) {
+    truck = fleet.get(route) else panic("every route has a truck")
+    if visits.first_where(visit => not can_carry(truck, [visit])) is some(visit) {
+      fail Overfull { truck: truck.name, segment: visit.segment, hour: clock(visit.hour) }
+    }
+
+    trips = split(truck, visits)
+    out.add("{truck.name} on {route}: {trips.size.with_noun("trip")}\n")
+    for number, trip in trips {
+      (first, last) = (trip[0], trip[trip.size - 1])
+      out.add("  {(number + 1).with_commas()}. {clock(first.hour)} {first.segment} to ")
+      out.add("{clock(last.hour)} {last.segment}: {amounts(total(trip))}")
+      if number > 0 and trips[number - 1].last()?.hour == first.hour { out.add(" (mid-pass)") }
+      out.add("\n")
+    }
+
+    all.extend(trips)
+  }
+
+  out.add("\nSHED BY HOUR\n")
+  var left = stock
+  for loaded in all.sorted_by(trip => trip[0].hour).chunks_by(trip => trip[0].hour) {
+    salt = loaded.sum(trip => total(trip).salt + total(trip).dissolved)
+    left -= salt
+    out.add("  {clock(loaded[0][0].hour)} {loaded.size.with_noun("load")}, ")
+    out.add("{salt.with_commas()} lb issued, {left.with_commas()} lb left\n")
+  }
+
+  out + "\n"
 }
