@@ -1,6 +1,7 @@
 #!/bin/sh
 # Times a four-day storm over 300,000 segments, listed by segment and by hour, and checks that both
-# give the same plan. It writes 2.8 GB in the current folder, and reuses the inputs if they're there.
+# give the same plan. Then it times the first with ten-ton trucks. It writes 3 GB in the current
+# folder, and reuses the inputs if they're there.
 #
 #     stet build -o tmp/saltplan && cd tmp && PROGRAM=./saltplan ../slow/storm.sh
 set -eu
@@ -55,3 +56,9 @@ for layout in by-segment by-hour; do
 done
 
 cmp by-segment.txt by-hour.txt
+
+awk -F , 'NR == 1 { print "truck,route,hopper,tank" }
+  NR > 1 && !seen[$2]++ { print "Truck " (++count) "," $2 ",20000,1000" }' segments.csv > trucks.csv
+rm -f trips.txt
+env time -f "with trucks: %e s, %M KB" \
+  "$PROGRAM" "$county" segments.csv by-segment.csv --stock "$tons" --trucks trucks.csv > trips.txt

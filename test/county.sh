@@ -86,3 +86,37 @@ tr -d , < plan.txt | awk -v count="$count" -v hours="$hours" -v stock=$((tons * 
     check(issued <= stock && issued > 0.99 * stock, "the stock is overdrawn, or left unused")
     check(cold && capped && cut, "the storm did not try every limit")
   }'
+
+# With trucks, the plan gains two sections and is otherwise the same. The smaller hoppers can't
+# hold a whole pass.
+awk 'BEGIN {
+  print "truck,route,hopper,tank"
+  for (r = 96; r >= 0; r--) printf "T%d,R%d,%d,%d\n", r, r, 400 + 500 * r, 50 + 40 * r
+}' > trucks.csv
+"$PROGRAM" county.json segments.csv forecast.csv --stock "$tons" --trucks trucks.csv > trips.txt
+awk '/^TRIPS$/ { is_new = 1 } /^TRUCK LOADS$/ { is_new = 0 } !is_new' trips.txt | cmp - plan.txt
+
+sed -n '/^TRIPS$/,$p' trips.txt | tr -d , | awk '
+  function check(holds, rule) { if (!holds) { print rule ": " $0; failed = 1; exit 1 } }
+  function amount(name,  i) {
+    for (i = 3; i <= NF; i++) if ($i == name) return $(i - 2)
+    return 0
+  }
+
+  /^T[0-9]/ { route = $3; sub(/:/, "", route); r = substr(route, 2) }
+  /^  [0-9]+\. / {
+    check(amount("salt") + amount("sand") <= 400 + 500 * r, "a hopper is overfilled")
+    check(amount("brine") <= 50 + 40 * r, "a tank is overfilled")
+    salt[route] += amount("salt"); brine[route] += amount("brine"); sand[route] += amount("sand")
+    trips++; split_passes += /mid-pass/
+  }
+  / loads? / { loads += $2; issued += $4; left = $7 }
+  /^R[0-9]/ {
+    check($2 == salt[$1] && $3 == brine[$1] && $4 == sand[$1], "a load differs from its trips")
+  }
+  /^Salt shed/ { check($7 == issued && $10 == left, "the hours do not add up") }
+  END {
+    if (failed) exit 1
+    check(loads == trips, "a trip is never loaded")
+    check(split_passes > 0 && split_passes < trips, "the trucks did not try both kinds of trip")
+  }'
