@@ -4,7 +4,7 @@ import ./plan { Plan }
 import ./segments { Roads }
 import ./trips { Trips }
 import ./trucks { Truck }
-import ./visits { Stop }
+import ./visits { Stop, has_hours, segments_of }
 import ./work { Work }
 
 // The trips that are loaded in one hour, and the pounds of salt that they take, with that in brine.
@@ -37,8 +37,15 @@ fn segments_by_route(roads: Roads) -> List<List<Size>> {
 }
 
 fn drive(work: Work, segments: [Size], hours: Size, truck: Truck) -> Trips {
-  var stops = segments.map(s => Stop(s)), trips = Trips(truck)
-  for step in 0..hours { trips.add_pass(visits.next_pass(edit stops, work, step)) }
+  var stops = segments.map(s => Stop(work, s, hours)), trips = Trips(truck)
+  prove segments_of(stops) == segments
+  prove every s in segments { has_hours(work, s, hours) }
+  for step in 0..hours {
+    invariant segments_of(stops) == segments and every stop in stops { stop.is_at(work, step) }
+
+    trips.add_pass(visits.next_pass(edit stops, work, step))
+  }
+
   trips
 }
 

@@ -3,7 +3,7 @@ import ./choice { Choice }
 import ./county { County, Treatment }
 import ./forecast { max_hours }
 import ./menu { Item }
-import ./schedule { Runs, Summary, are_runs_of }
+import ./schedule { Runs, Summary, are_runs_of, orders_of }
 import ./segments { Segment }
 import ./units { max_rate }
 
@@ -13,6 +13,8 @@ const feet_per_mile = 5280
 type RateSum = Int where 0 <= it <= max_hours * max_rate
 
 pub data RateSums { salt: RateSum = 0, brine: RateSum = 0, sand: RateSum = 0 }
+
+pub spec fn RateSums.exact(self) -> Rates { Rates { salt: @salt, brine: @brine, sand: @sand } }
 
 // Adds an hour of this item.
 pub inline fn RateSums.plus(self, item: Item) -> RateSums {
@@ -107,6 +109,17 @@ pub proof fn runs_add_up(items: [Item], runs: [Summary], choices: [Choice]) {
   }
 }
 
+pub proof fn hour_adds_its_item(choices: [Choice], hour: Int, item: Item) {
+  require 0 <= hour < choices.size, orders_of(choices[hour]) == item.orders
+
+  spec before = rates_in(choices[..hour])
+  claim rates_in(choices[..hour + 1]) == Rates {
+    salt: before.salt + item.salt,
+    brine: before.brine + item.brine,
+    sand: before.sand + item.sand,
+  }
+}
+
 pub proof fn rates_are_limited(choices: [Choice]) {
   require choices.size <= max_hours
 
@@ -153,6 +166,13 @@ pub spec fn exact(county: County, segment: Segment, rates: Rates, material: Mate
   }
 }
 
+pub proof fn more_never_needs_less(county: County, segment: Segment, less: Rates, more: Rates) {
+  require 0 <= less.salt <= more.salt, 0 <= less.brine <= more.brine, 0 <= less.sand <= more.sand
+  claim every material: Material {
+    exact(county, segment, less, material) <= exact(county, segment, more, material)
+  }
+}
+
 pub inline fn needed(county: County, segment: Segment, items: [Item], runs: Runs) -> Load {
   spec rates = rates_in_runs(items, runs.summaries())
   proved require every run in runs.summaries() { 0 <= run.orders < min(items.size, 65_536) }
@@ -182,6 +202,11 @@ pub inline fn needed(county: County, segment: Segment, items: [Item], runs: Runs
 // This is the only place where amounts are rounded, so every total above it is exact. They're
 // rounded up, so that a truck doesn't run out.
 pub inline fn rounded_up(county: County, segment: Segment, rates: RateSums) -> Load {
+  claim result.is_within(most) and result.covers(county, segment, rates.exact())
+  claim every material: Material {
+    result.amount(material) == exact(county, segment, rates.exact(), material)
+  }
+
   lane_feet = Int(segment.lanes) * segment.feet
   gallons = (rates.brine * lane_feet).ceil_div(feet_per_mile)
   Load {

@@ -108,6 +108,21 @@ pub inline fn Runs.orders_at(self, i: Int) -> u16 {
   orders_in(@bits[i], @excess.get(i) else 0)
 }
 
+pub fn Runs.hours(self) -> Size {
+  claim result == hours_of(@summaries())
+
+  var hours: Size = 0
+  for i in 0..@size() {
+    invariant hours == hours_of(@summaries()[..i])
+
+    hours += @hours_at(i)
+  }
+
+  hours
+}
+
+pub spec fn hours_of(runs: [Summary]) -> Int { runs.sum(run => run.hours) }
+
 pub fn Runs.list(self) -> List<Run> { List.filled_by(@size(), i => @at(i)) }
 
 pub spec fn Block.summaries(self, lane: Int) -> [Summary] {
@@ -171,6 +186,32 @@ pub proof fn runs_are_safe(
   if runs.last() is some(run) {
     start = choices.size - run.hours
     runs_are_safe(county, segment, items, runs[..runs.size - 1], choices[..start])
+  }
+}
+
+pub proof fn runs_fill_the_hours(items: [Item], runs: [Summary], choices: [Choice]) {
+  require are_runs_of(items, runs, choices)
+  claim hours_of(runs) == choices.size
+
+  if runs.last() is some(run) {
+    runs_fill_the_hours(items, runs[..runs.size - 1], choices[..choices.size - run.hours])
+  }
+}
+
+pub proof fn run_has_its_hours(items: [Item], runs: [Summary], choices: [Choice], i: Int) {
+  require are_runs_of(items, runs, choices), 0 <= i < runs.size
+
+  spec from = hours_of(runs[..i])
+  claim 0 <= from < from + runs[i].hours <= choices.size
+  claim 0 <= runs[i].orders < items.size and every hour in from..from + runs[i].hours {
+    orders_of(choices[hour]) == items[runs[i].orders].orders
+  }
+
+  start = choices.size - runs[runs.size - 1].hours
+  if i == runs.size - 1 {
+    runs_fill_the_hours(items, runs[..i], choices[..start])
+  } else {
+    run_has_its_hours(items, runs[..runs.size - 1], choices[..start], i)
   }
 }
 
@@ -399,7 +440,7 @@ pub inline fn Schedule.of_segment(self, segment: Size) -> Runs {
 }
 
 // The length of the storm. Every segment has the same hours.
-pub fn Schedule.hours(self) -> Size { @of_segment(0).list().sum(run => Int(run.hours)) }
+pub fn Schedule.hours(self) -> Size { @of_segment(0).hours() }
 
 pub fn Schedule.run_count(self) -> Int { @blocks.sum(block => Int(block.runs.size)) }
 
