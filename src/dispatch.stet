@@ -41,6 +41,7 @@ fn drive(work: Work, segments: [Size], hours: Size, truck: Truck) -> Trips {
   prove segments_of(stops) == segments
   prove every s in segments { has_hours(work, s, hours) }
   for step in 0..hours {
+    invariant trips.passes.size == step
     invariant segments_of(stops) == segments and every stop in stops { stop.is_at(work, step) }
 
     trips.add_pass(visits.next_pass(edit stops, work, step))

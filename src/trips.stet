@@ -1,18 +1,30 @@
 // Splits a route's passes into trips that its truck can carry.
-import ./load { Load }
+import ./load { Load, Material }
 import ./trucks { Truck }
-import ./visits { Place, Visit }
+import ./visits { Place, Visit, spread }
 
 // What the truck spreads between one loading and the next.
-pub type Trip { pub readonly first: Place, pub readonly last: Place, pub readonly load: Load }
+pub type Trip {
+  pub readonly first: Place,
+  pub readonly last: Place,
+  pub readonly load: Load,
+  pub readonly visits: ProofOnly<List<Visit>>,
+}
+  claim @visits.size > 0 and @visits[0].place == @first and @visits[@visits.size - 1].place == @last
+  claim every material: Material { @load.amount(material) == spread(@visits, material) }
 
 fn Trip.new(visit: Visit) -> Trip {
-  Trip { first: visit.place, last: visit.place, load: visit.share }
+  claim result.visits == [visit]
+
+  Trip { first: visit.place, last: visit.place, load: visit.share, visits: proof_only([visit]) }
 }
 
 fn Trip.add(edit self, visit: Visit) {
+  claim @visits == old @visits + [visit]
+
   @last = visit.place
   @load = @load.plus(visit.share)
+  @visits = proof_only(@visits + [visit])
 }
 
 pub fn Trip.is_mid_pass(self, before: Trip) -> Bool { @first.step == before.last.step }
@@ -20,8 +32,48 @@ pub fn Trip.is_mid_pass(self, before: Trip) -> Bool { @first.step == before.last
 // A visit that can't fit the empty truck.
 pub data TooBig { truck: Truck, visit: Visit }
 
-// One truck's trips so far.
-pub type Trips { pub readonly truck: Truck, pub readonly list: List<Trip> = [] }
+// One truck's trips so far. `passes` has the visits in each hour.
+pub type Trips {
+  pub readonly truck: Truck,
+  pub readonly list: List<Trip> = [],
+  pub readonly passes: ProofOnly<List<List<Visit>>> = proof_only([]),
+}
+  // No trip overfills the truck, and every visit is in exactly one, in order.
+  claim every trip in @list { can_carry(@truck, trip.visits) }
+  claim visits_in(@list) == joined(@passes)
+  claim every trip in @list { trip.last.step < @passes.size }
+
+  // The truck only reloads when it has to.
+  claim every i in 1..@list.size { has_to_reload(@truck, @passes, @list[i - 1], @list[i]) }
+
+pub spec fn can_carry(truck: Truck, visits: [Visit]) -> Bool {
+  spread(visits, :salt) + spread(visits, :sand) <= truck.hopper
+    and spread(visits, :brine) <= truck.tank
+}
+
+pub spec fn visits_in(trips: [Trip]) -> [Visit] { trips.flat_map(trip => trip.visits) }
+pub spec fn joined(passes: [List<Visit>]) -> [Visit] { passes.flat_map(pass => pass) }
+
+// Between passes, it has to if the next one doesn't fit. In the middle of a pass, it only has to if
+// even the empty truck can't hold that pass, it set out empty, and the next visit doesn't fit.
+pub spec fn has_to_reload(truck: Truck, passes: [List<Visit>], before: Trip, trip: Trip) -> Bool {
+  pass = passes.get(trip.first.step) else return false
+  if before.last.step != trip.first.step { return not can_carry(truck, before.visits + pass) }
+
+  not can_carry(truck, pass)
+    and before.first.step == trip.first.step
+    and not can_carry(truck, before.visits + [trip.visits[0]])
+}
+
+pub spec fn carried(trips: [Trip], material: Material) -> Int {
+  trips.sum(trip => trip.load.amount(material))
+}
+
+pub proof fn trips_carry_their_visits(trips: [Trip], material: Material) {
+  claim carried(trips, material) == spread(visits_in(trips), material)
+
+  if trips.size > 0 { trips_carry_their_visits(trips[..trips.size - 1], material) }
+}
 
 pub fn Trips.new(take truck: Truck) -> Trips { Trips { truck } }
 
@@ -31,13 +83,54 @@ fn fits(truck: Truck, load: Load) -> Bool {
 }
 
 pub fn Trips.add_pass(edit self, pass: [Visit]) {
+  proved require every visit in pass {
+    visit.place.step == @passes.size and visit.share.is_within(load.most)
+  }
+
+  claim @truck == old @truck
+  claim if succeeds { @passes == old @passes + [pass] }
+  claim succeeds == every visit in pass { can_carry(@truck, [visit]) }
+  claim if fails TooBig(e) {
+    e.truck == @truck and e.visit == pass.first_where(visit => not can_carry(@truck, [visit]))
+  }
+
   var whole = Load {}
-  for visit in pass {
+  for number, visit in pass {
+    invariant every material: Material {
+      whole.amount(material) == spread(pass[..number], material)
+    }
+
+    invariant every earlier in pass[..number] { can_carry(@truck, [earlier]) }
+
     if not fits(@truck, visit.share) { fail TooBig { truck: @truck, visit } }
     whole = whole.plus(visit.share)
   }
 
+  spec step = @passes.size
+  spec done = visits_in(@list)
+  @passes = proof_only(@passes + [pass])
   for number, visit in pass {
+    invariant every trip in @list { can_carry(@truck, trip.visits) and trip.last.step <= step }
+    invariant visits_in(@list) == done + pass[..number]
+    invariant every i in 1..@list.size { has_to_reload(@truck, @passes, @list[i - 1], @list[i]) }
+    invariant if @list.last() is some(trip) {
+      (trip.last.step == step) == (number > 0)
+    } else {
+      number == 0
+    }
+
+    // Either the rest of the pass fits, or it's being split.
+    invariant if number > 0 and @list.last() is some(trip) {
+      can_carry(@truck, trip.visits + pass[number..])
+        or (not can_carry(@truck, pass) and trip.first.step == step)
+    }
+
+    prove every material: Material {
+      spread(pass[number..], material)
+          == visit.share.amount(material) + spread(pass[number + 1..], material)
+        and spread(pass[number + 1..], material) >= 0
+    }
+
     // A trip only goes on to a new pass if it has room for all of it.
     needed = if number == 0 { whole } else { visit.share }
     if @list.last() is some(trip) and fits(@truck, trip.load.plus(needed)) {
