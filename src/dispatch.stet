@@ -1,10 +1,11 @@
 // Every truck's trips for a plan, and what they take from the shed in each hour.
 import parallel
-import ./plan { Plan }
-import ./segments { Roads }
-import ./trips { Trips }
+import ./load { Material }
+import ./plan { Plan, amount_for }
+import ./segments { Leg, Roads }
+import ./trips { TooBig, Trip, Trips, can_carry, carried, joined, trips_carry_their_visits }
 import ./trucks { Truck }
-import ./visits { Stop, has_hours, segments_of }
+import ./visits { Stop, amount_through, has_hours, is_pass, is_visited, segments_of, spread }
 import ./work { Work }
 
 // The trips that are loaded in one hour, and the pounds of salt that they take, with that in brine.
@@ -12,53 +13,222 @@ pub data Loading { trips: Int = 0, salt: Int = 0 }
 
 // `routes` is in the plan's order, and `loadings` has each hour of the storm.
 pub type Dispatch { pub readonly routes: List<Trips>, pub readonly loadings: List<Loading> }
+  claim are_loadings(@loadings, @routes)
+
+spec fn are_loadings(loadings: [Loading], routes: [Trips]) -> Bool {
+  every step, loading in loadings {
+    loading.trips == routes.sum(trips => count_at(trips.list, step))
+      and loading.salt == routes.sum(trips => salt_at(trips.list, step))
+  }
+}
+
+// These two are for the trips whose first visit is in this hour.
+spec fn count_at(trips: [Trip], step: Int) -> Int { trips.count(trip => trip.first.step == step) }
+
+spec fn salt_at(trips: [Trip], step: Int) -> Int {
+  trips.sum(trip => if trip.first.step == step { trip.load.salt + trip.load.dissolved } else { 0 })
+}
+
+spec fn salt_in(trips: [Trip]) -> Int { carried(trips, :salt) + carried(trips, :dissolved) }
+
+// A route's segments, in driving order.
+spec fn segments_on(legs: [Leg], route: Int) -> [Int] {
+  leg = legs.last() else return []
+  before = segments_on(legs[..legs.size - 1], route)
+  if leg.route == route { before + range_list(leg.from, leg.to) } else { before }
+}
+
+// Whether the trips are for all the visits to these segments, in every hour that they have.
+spec fn are_trips_on(trips: Trips, work: Work, segments: [Int]) -> Bool {
+  (every s in segments { has_hours(work, s, trips.passes.size) })
+    and every step, pass in trips.passes { is_pass(work, segments, step, pass) }
+}
+
+// Whether it's a real visit to one of these segments, and the truck can't hold it.
+spec fn is_too_big(error: TooBig, work: Work, segments: [Int], truck: Truck) -> Bool {
+  place = error.visit.place
+  error.truck == truck
+    and segments.has(place.segment)
+    and is_visited(work, place.segment, place.step)
+    and error.visit.is_for(work, place.step)
+    and not can_carry(truck, [error.visit])
+}
 
 // `trucks` has one for each route. It fails with the first visit that's too big for its truck.
 pub fn make(plan: Plan, trucks: [Truck]) -> Dispatch {
+  spec legs = plan.work.roads.legs
   require trucks.size == plan.work.roads.routes.size
+  claim if succeeds {
+    result.routes.size == trucks.size and every route, trips in result.routes {
+      trips.truck == trucks[route] and are_trips_on(trips, plan.work, segments_on(legs, route))
+    }
+  }
+
+  // A route's trips add up to its load, and the hours' salt to the total issued.
+  claim if succeeds {
+    every route, trips in result.routes {
+      every material: Material {
+        carried(trips.list, material) == plan.route_loads[route].amount(material)
+      }
+    }
+  }
+
+  claim if succeeds {
+    result.loadings.sum(loading => loading.salt) == plan.issued.salt + plan.issued.dissolved
+  }
+
+  claim if fails TooBig(error) {
+    any route, truck in trucks {
+      is_too_big(error, plan.work, segments_on(legs, route), truck)
+    }
+  }
 
   hours = plan.work.schedule.hours()
   segments = segments_by_route(plan.work.roads)
-  routes = parallel.filled_by(trucks.size, route => {
+  outcomes = parallel.filled_by(trucks.size, route => {
     drive(plan.work, segments[route], hours, trucks[route])
   })
 
+  prove every route, outcome in outcomes {
+    outcome.is_for(plan.work, segments_on(legs, route), trucks[route])
+  }
+
+  spec all = outcomes
+  var routes = List<Trips>()
+  for route, outcome in take outcomes {
+    invariant routes.size == route and every earlier, trips in routes {
+      all[earlier] is :done(driven) and identical(driven, trips)
+    }
+
+    match take outcome {
+      :done(trips) => routes.push(trips)
+      :refused(too_big) => fail too_big
+    }
+  }
+
+  prove every route, trips in routes {
+    every material: Material {
+      carried(trips.list, material) == plan.route_loads[route].amount(material)
+    }
+  } by {
+    segments_add_up(plan.work, legs, route)
+  }
+
+  prove routes.map(trips => salt_in(trips.list))
+    == plan.route_loads.map(load => load.salt + load.dissolved)
   Dispatch { loadings: loadings_for(routes, hours), routes }
 }
 
-// Each route's segments, in driving order.
+proof fn segments_add_up(work: Work, legs: [Leg], route: Int) {
+  claim every material: Material {
+    segments_on(legs, route).sum(s => work.amount(s, material))
+      == amount_for(work, legs, route, material)
+  }
+
+  if legs.size > 0 { segments_add_up(work, legs[..legs.size - 1], route) }
+}
+
 fn segments_by_route(roads: Roads) -> List<List<Size>> {
+  claim result.size == roads.routes.size
+  claim every route, listed in result { listed == segments_on(roads.legs, route) }
+
   var segments = List.filled(roads.routes.size, List<Size>())
-  for leg in roads.legs {
-    for s in leg.from..leg.to { segments[leg.route].push(s) }
+  for number, leg in roads.legs {
+    invariant segments.size == roads.routes.size
+      and every route, listed in segments { listed == segments_on(roads.legs[..number], route) }
+
+    edit listed = segments[leg.route]
+    spec before = listed
+    for s in leg.from..leg.to {
+      invariant listed == before + range_list(leg.from, s)
+
+      listed.push(s)
+    }
   }
 
   segments
 }
 
-fn drive(work: Work, segments: [Size], hours: Size, truck: Truck) -> Trips {
+// A refusal is a value and not a failure, since proofs can't follow a parallel loop that may fail.
+type Outcome = done(Trips) | refused(TooBig)
+
+spec fn Outcome.is_for(self, work: Work, segments: [Int], truck: Truck) -> Bool {
+  match self {
+    :done(trips) => trips.truck == truck
+      and are_trips_on(trips, work, segments)
+      and every material: Material {
+        carried(trips.list, material) == segments.sum(s => work.amount(s, material))
+      }
+    :refused(too_big) => is_too_big(too_big, work, segments, truck)
+  }
+}
+
+fn drive(work: Work, segments: [Size], hours: Size, truck: Truck) -> Outcome {
+  claim result.is_for(work, segments, truck)
+
   var stops = segments.map(s => Stop(work, s, hours)), trips = Trips(truck)
   prove segments_of(stops) == segments
   prove every s in segments { has_hours(work, s, hours) }
   for step in 0..hours {
-    invariant trips.passes.size == step
+    invariant trips.passes.size == step and trips.truck == truck
     invariant segments_of(stops) == segments and every stop in stops { stop.is_at(work, step) }
+    invariant every earlier, pass in trips.passes { is_pass(work, segments, earlier, pass) }
+    invariant every material: Material {
+      spread(joined(trips.passes), material)
+        == segments.sum(s => amount_through(work, s, step, material))
+    }
 
-    trips.add_pass(visits.next_pass(edit stops, work, step))
+    trips.add_pass(visits.next_pass(edit stops, work, step)) catch e { return :refused(e) }
   }
 
-  trips
-}
+  prove every material: Material {
+    carried(trips.list, material) == spread(joined(trips.passes), material)
+  } by {
+    trips_carry_their_visits(trips.list, material)
+  }
 
-fn loadings_for(routes: [Trips], hours: Size) -> List<Loading> {
-  var loadings = List.filled(hours, Loading {})
-  for trips in routes {
-    for trip in trips.list {
-      edit loading = loadings[trip.first.step]
-      loading.trips += 1
-      loading.salt += trip.load.from_shed()
+  prove every material: Material {
+    every s in segments {
+      amount_through(work, s, hours, material) == work.amount(s, material)
     }
   }
 
+  :done(trips)
+}
+
+fn loadings_for(routes: [Trips], hours: Size) -> List<Loading> {
+  claim are_loadings(result, routes)
+  claim result.sum(loading => loading.salt) == routes.sum(trips => salt_in(trips.list))
+
+  var loadings = List.filled(hours, Loading {})
+  for route, trips in routes {
+    invariant are_loadings(loadings, routes[..route])
+    invariant loadings.sum(loading => loading.salt)
+      == routes[..route].sum(each => salt_in(each.list))
+
+    add_loadings(edit loadings, trips.list)
+  }
+
   loadings
+}
+
+fn add_loadings(edit loadings: [Loading], trips: [Trip]) {
+  claim are_added(loadings, old loadings, trips)
+
+  for number, trip in trips {
+    invariant are_added(loadings, old loadings, trips[..number])
+
+    edit loading = loadings[trip.first.step]
+    loading.trips += 1
+    loading.salt += trip.load.from_shed()
+  }
+}
+
+spec fn are_added(after: [Loading], before: [Loading], trips: [Trip]) -> Bool {
+  after.size == before.size
+    and after.sum(loading => loading.salt) == before.sum(loading => loading.salt) + salt_in(trips)
+    and every step, loading in after {
+      loading.trips == before[step].trips + count_at(trips, step)
+        and loading.salt == before[step].salt + salt_at(trips, step)
+    }
 }

@@ -38,7 +38,7 @@ pub type Plan {
   claim @sanded == sanded_on(@work, 0, @work.roads.segments.size)
 
 // These three are for the segments numbered `from..to`.
-spec fn amount_on(work: Work, from: Int, to: Int, material: Material) -> Int {
+pub spec fn amount_on(work: Work, from: Int, to: Int, material: Material) -> Int {
   range_list(from, to).sum(s => work.amount(s, material))
 }
 
@@ -59,7 +59,7 @@ spec fn are_route_loads(loads: [Load], work: Work) -> Bool {
   }
 }
 
-spec fn amount_for(work: Work, legs: [Leg], route: Int, material: Material) -> Int {
+pub spec fn amount_for(work: Work, legs: [Leg], route: Int, material: Material) -> Int {
   legs.sum(leg => if leg.route == route { amount_on(work, leg.from, leg.to, material) } else { 0 })
 }
 
