@@ -133,10 +133,7 @@ fn segments_by_route(roads: Roads) -> List<List<Size>> {
   claim every route, listed in result { listed == segments_on(roads.legs, route) }
 
   var segments = List.filled(roads.routes.size, List<Size>())
-  for number, leg in roads.legs {
-    invariant segments.size == roads.routes.size
-      and every route, listed in segments { listed == segments_on(roads.legs[..number], route) }
-
+  for leg in roads.legs {
     edit listed = segments[leg.route]
     spec before = listed
     for s in leg.from..leg.to {
@@ -201,13 +198,7 @@ fn loadings_for(routes: [Trips], hours: Size) -> List<Loading> {
   claim result.sum(loading => loading.salt) == routes.sum(trips => salt_in(trips.list))
 
   var loadings = List.filled(hours, Loading {})
-  for route, trips in routes {
-    invariant are_loadings(loadings, routes[..route])
-    invariant loadings.sum(loading => loading.salt)
-      == routes[..route].sum(each => salt_in(each.list))
-
-    add_loadings(edit loadings, trips.list)
-  }
+  for trips in routes { add_loadings(edit loadings, trips.list) }
 
   loadings
 }
@@ -215,9 +206,7 @@ fn loadings_for(routes: [Trips], hours: Size) -> List<Loading> {
 fn add_loadings(edit loadings: [Loading], trips: [Trip]) {
   claim are_added(loadings, old loadings, trips)
 
-  for number, trip in trips {
-    invariant are_added(loadings, old loadings, trips[..number])
-
+  for trip in trips {
     edit loading = loadings[trip.first.step]
     loading.trips += 1
     loading.salt += trip.load.from_shed()

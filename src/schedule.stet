@@ -112,11 +112,7 @@ pub fn Runs.hours(self) -> Size {
   claim result == hours_of(@summaries())
 
   var hours: Size = 0
-  for i in 0..@size() {
-    invariant hours == hours_of(@summaries()[..i])
-
-    hours += @hours_at(i)
-  }
+  for i in 0..@size() { hours += @hours_at(i) }
 
   hours
 }

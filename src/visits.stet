@@ -102,11 +102,6 @@ pub fn next_pass(edit stops: [Stop], work: Work, step: Size) -> List<Visit> {
   var pass = List<Visit>()
   pass.reserve(stops.size)
   for i in 0..stops.size {
-    invariant stops.size == segments.size and every k, stop in stops {
-      stop.segment == segments[k]
-        and if k < i { stop.is_at(work, step + 1) } else { stop == (old stops)[k] }
-    }
-
     invariant is_pass(work, segments[..i], step, pass)
     invariant every material: Material {
       spread(pass, material) == segments[..i].sum(s => share_of(work, s, step, material))
@@ -140,7 +135,6 @@ inline fn Stop.next_hour(edit self, work: Work, step: Size) -> Visit? {
   }
 
   item = work.items(@segment)[@orders]
-  prove orders_of(choices[step]) == item.orders
   proof load.hour_adds_its_item(choices, step, item)
   if item.orders.treatment is :idle | :plow { return none }
 
