@@ -19,6 +19,30 @@ A line's rate is for one pass in each of its hours. `--stock` is in tons of 2,00
 `--loads-only` leaves out the sheets. The exit code is 0 for a plan, even if the shed is short, 2
 for bad input, and 3 if the plan couldn't all be written out.
 
+## Trips
+`--trucks FILE` splits each route's load into trips that its truck can carry. It changes no treatment
+or total. With `--trucks example/trucks.csv`, the plan above has
+[example/trips.txt](example/trips.txt) just before its truck loads, even with `--loads-only`:
+
+    TRIPS
+    Truck 12 on Valley: 3 trips
+      1. 21:00 Mill Creek bridge to 00:00+1 Mill Creek bridge: 630 lb salt, 10 gal brine
+      2. 01:00+1 Highway 9 to 01:00+1 Mill Creek bridge: 534 lb salt
+      ...
+
+    SHED BY HOUR
+      21:00 2 loads, 845 lb issued, 2,155 lb left
+      23:00 1 load, 100 lb issued, 2,055 lb left
+      ...
+
+A truck makes one pass over its route each hour, and visits the segments that get salt, brine or
+sand. A trip's line gives its first and last visits, and what to load. The truck reloads before a
+pass that it hasn't room for. If even the empty truck can't hold a pass, it reloads on the way too,
+and those trips are marked `(mid-pass)`. A single visit that it can't hold is bad input.
+
+A trip is loaded in the hour of its first visit, and the salt that's issued counts that in brine.
+NOTES.md has the exact rules.
+
 ## The files
 Temperatures are in °F, from -100 to 150, with at most one decimal. Rates are whole pounds per
 lane-mile, or gallons for brine, up to 10,000. The example's figures are made up.
@@ -57,6 +81,15 @@ treatment is `none`, `plow`, `brine`, `salt` or `sand`, and only the last three 
 | `sun` | Percent of full winter sun, which is 0 at night |
 | `weather` | One of the chart's weathers |
 
+**The trucks** are CSV, with exactly one row for every route, in any order.
+
+| Column | Meaning |
+|-|-|
+| `truck` | A name, which is unique |
+| `route` | A route's name |
+| `hopper` | Whole pounds of salt and sand together, from 1 to 1,000,000 |
+| `tank` | Whole gallons of brine, from 0 to 1,000,000 |
+
 ## The pavement estimate
 Pavement tends toward the air's temperature, plus up to 10° for sun that isn't shaded, plus 0.1° for
 each 1,000 vehicles a day (up to 2°), less 2° on a bridge. It starts there. In each later hour a
@@ -83,6 +116,10 @@ read whole by the CSV library on one core, which takes about 8 s and 1.8 GB, or 
 spaces beside its quotes. So is one with a bad row, to say what's wrong. A forecast from a pipe is
 held in memory.
 
+With ten-ton trucks, that storm takes under a second, even if it's all one route. Each trip is held
+in memory until it's printed. So if every one of its 28.8 million visits is a trip of its own, it
+takes about 3 s and 1.4 GB, and prints 3 GB.
+
 ## What's proved
 **Every finished plan** keeps these rules, for the county, the segments and the stock as they were
 read. They're the claims of `Plan` in src/plan.stet, and of `Work.load` in src/work.stet.
@@ -101,6 +138,18 @@ read. They're the claims of `Plan` in src/plan.stet, and of `Work.load` in src/w
 
 Once the treatments are chosen, a plan is always made, unless a total is too large for 64 bits.
 
+**The trips** keep these rules, for the trucks as they were read. They're the claims of `make` and
+`Dispatch` in src/dispatch.stet, and of `Trip` and `Trips` in src/trips.stet.
+- No trip carries more than its truck's hopper or tank holds.
+- Every visit is in exactly one trip, in order, and every trip has a visit. A trip's load is the sum
+  of its visits' shares. A share is the segment's amount through that hour, less the same for the
+  hour before.
+- A route's trips add up exactly to its load, and the hours' salt to the total issued. Each hour has
+  the number and the salt of the trips whose first visit is in it.
+- A truck never reloads in the middle of a pass that it could have carried whole. It only reloads
+  before a pass that it hasn't room for, or before a visit that would overfill it.
+- If the trucks are refused for a visit, that's a real one that the empty truck can't hold.
+
 **The forecast.** src/spelling.stet says what a row means.
 - If the reader for sorted forecasts accepts a file that isn't changing, each segment's forecast for
   each hour is what a line of that file says that has its name and that hour.
@@ -118,6 +167,9 @@ The proofs take Stet's libraries on trust, such as those for sorting and for par
 - That the plain version follows the chart and the pavement model above.
 - Reading the county, the segments and the stock. That includes which route a segment is on, and
   that the quick reader of segments agrees with the CSV library.
+- Reading the trucks, and giving each route its own.
+- That the visit that's refused is the first one that's too big.
+- The text of TRIPS and SHED BY HOUR, including the `(mid-pass)` mark and the stock that's left.
 - That a forecast's row means the same when the CSV library reads it, including which segment and
   weather it names. The three readers are compared on generated files, both whole and damaged.
 - That spaces, blank rows and extra columns make no difference to the plan.
@@ -128,9 +180,10 @@ The proofs take Stet's libraries on trust, such as those for sorting and for par
 - Putting the segments' text in order under their routes' headings, the table of truck loads, the
   lines about the shed, and writing it all out.
 
-Generated storms are also run through the whole program, and compared with a plain model in
-src/model.tests.
+Generated storms are also run through the whole program, with and without trucks, and compared with
+a plain model in src/model.tests.
 
-Reading, choosing and printing check their indexes and overflow at run time, where those aren't
-proved. It's also checked at run time that every treatment and rate that's chosen is on the list
-that src/menu.stet makes from the chart. A failed check stops the run.
+Reading, choosing, splitting into trips and printing check their indexes and overflow at run time,
+where those aren't proved. It's also checked at run time that every treatment and rate that's chosen
+is on the list that src/menu.stet makes from the chart, and, for trips, that all segments have the
+same number of hours. A failed check stops the run.
