@@ -1,7 +1,11 @@
 # Notes
 
 ## Open questions
-None.
+- Beside a stream, may a rate go down to a step of the dial? The ticket says that rates go up, but
+  the step above can break the streamside limit (rule 2), and the limit itself may be between two
+  steps (rule 10). For now the limit wins. With a limit of 120 lb and a step of 25, a chart's 110
+  becomes "salt 100 lb (streamside limit)", which is less than the chart asks for. If even one step
+  is over the limit, the segment gets sand.
 
 ## Rules that must always hold
 1. No salt or brine goes on pavement that's colder than the county's cutoff.
@@ -15,6 +19,7 @@ None.
 8. Every visit is in exactly one trip, in order. A route's trips add up exactly to its load, and the
    hours' salt to the total issued.
 9. A truck never reloads in the middle of a pass that it could have carried whole.
+10. Every rate on a sheet is a whole number of its dial's steps.
 
 ## Other rules
 - The streamside limit is the most salt per lane-mile in any one hour, with one figure for the
@@ -29,7 +34,8 @@ None.
 - Pavement temperature is estimated by the model in README.md.
 - A route has one truck.
 - Pavement exactly at the cutoff may be salted.
-- A rate above the streamside limit is lowered to it. If that leaves nothing, sand is used.
+- A rate that's above the streamside limit once it's on the dial is lowered to the highest step
+  within the limit, and gets the remark. If that leaves nothing, sand is used.
 - With equal traffic, roads are cut back before bridges, and later rows before earlier ones.
 - Amounts are rounded up once for each segment, and so is the salt in its brine.
 - Routes are printed in the order that they first appear in the segments file.
@@ -43,6 +49,14 @@ None.
 - Any kind of space around a name is ignored, such as a no-break or a zero-width space. That goes
   for the chart's weathers too.
 - Hours run straight on, with no change for daylight saving.
+
+### Dials
+- `spreader_step` is for salt and sand, and `brine_step` for brine. Each is a whole number from 1 to
+  1,000, and is 1 if it's left out.
+- A chart row's rate or `sand_rate` that's between two steps goes up to the next, with no remark.
+  Lines, loads, trips, the shed's figures and cutting back all go by the rates on the dial.
+- A step that would take one of those rates past 10,000 is bad input, even if the storm never uses
+  the rate. The message for any bad step names it.
 
 ### Trips
 - `--trucks` changes no treatment or total.
