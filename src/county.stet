@@ -1,7 +1,7 @@
 // The county's own rules: its treatment chart, and its limits on salt.
 import json { Json }
 import ./cells { trimmed }
-import ./units { Degrees, Rate, Reading, Temperature }
+import ./units { Degrees, Rate, Reading, Temperature, max_rate }
 
 pub table Treatment | label: Str | unit: Str? {
   idle              | "none"     | none
@@ -19,6 +19,9 @@ pub type Weather = i16 where it >= 0
 // Hundredths of a pound of salt in a gallon of brine. Water can't dissolve as much as 3 pounds.
 pub type BrineStrength = Int where 1 <= it <= 300
 
+// How far a dial moves at a time, in pounds or gallons for each lane-mile.
+pub type Step = Int where 1 <= it <= 1000
+
 // A row of the chart, for pavement at `from` or warmer. The first row that fits is used.
 pub data Band { weather: Weather, from: Temperature, treatment: Treatment, rate: Rate }
 
@@ -29,8 +32,20 @@ pub data County {
   streamside_limit: Rate,
   sand_rate: Rate,  // For sand that takes the place of salt or brine.
   brine_strength: BrineStrength,
+  spreader_step: Step,  // For salt and sand.
+  brine_step: Step,
   weathers: List<Text>,
   chart: List<Band>,
+}
+
+// These two are the highest rates that a dial can be set to beside a stream.
+pub fn County.streamside_salt(self) -> Rate {
+  Rate(Int(@streamside_limit) / @spreader_step * @spreader_step)
+}
+
+pub fn County.streamside_brine(self) -> Rate {
+  gallons = Int(@streamside_limit) * 100 / @brine_strength
+  Rate(min(gallons / @brine_step * @brine_step, max_rate))
 }
 
 pub type ChartError =
@@ -105,6 +120,8 @@ pub fn read(source: [u8]) -> County {
     streamside_limit: written.streamside_limit,
     sand_rate: written.sand_rate,
     brine_strength: written.salt_per_gallon.units,
+    spreader_step: 1,
+    brine_step: 1,
     weathers: latest.keys(),
     chart,
   }

@@ -14,6 +14,8 @@ test "a chart is read in order, even if its weathers are mixed" {
     streamside_limit: 150,
     sand_rate: 500,
     brine_strength: 229,
+    spreader_step: 1,
+    brine_step: 1,
     weathers: ["snow", "dry"],
     chart: [
       Band { weather: 0, from: 320, treatment: :plow, rate: 0 },

@@ -2,7 +2,7 @@
 // just their number, and anything that follows from them is worked out once.
 import ./choice { Reason }
 import ./county { County, Treatment }
-import ./units { Rate, max_rate }
+import ./units { Rate }
 
 // What's done in an hour, and why.
 pub data Orders { treatment: Treatment, rate: Rate, reason: Reason }
@@ -81,11 +81,10 @@ inline fn key(treatment: Int, rate: Int, reason: Int) -> Int {
 pub fn Menu.of(county: County) -> Menu {
   claim result.is_for(county)
 
-  brine_limit = Rate(min(Int(county.streamside_limit) * 100 / county.brine_strength, max_rate))
   var all: List<Orders> = [
     Orders { treatment: :idle, rate: 0, reason: :chart },
-    Orders { treatment: :salt, rate: county.streamside_limit, reason: :streamside },
-    Orders { treatment: :brine, rate: brine_limit, reason: :streamside },
+    Orders { treatment: :salt, rate: county.streamside_salt(), reason: :streamside },
+    Orders { treatment: :brine, rate: county.streamside_brine(), reason: :streamside },
     Orders { treatment: :sand, rate: county.sand_rate, reason: :streamside },
     Orders { treatment: :sand, rate: county.sand_rate, reason: :too_cold },
     Orders { treatment: :sand, rate: county.sand_rate, reason: :shed_short },

@@ -33,12 +33,13 @@ pub fn treat(county: County, segment: Segment, pavement: Temperature, sky: Sky) 
   if pavement < county.salt_cutoff { return Choice { ..sand, reason: :too_cold } }
   if not segment.is_streamside { return charted }
 
-  most = if band.treatment is :brine {
-    Int(county.streamside_limit) * 100 / county.brine_strength
+  (limit, step) = if band.treatment is :brine {
+    (Int(county.streamside_limit) * 100 / county.brine_strength, county.brine_step)
   } else {
-    Int(county.streamside_limit)
+    (Int(county.streamside_limit), county.spreader_step)
   }
 
+  most = limit - limit % step
   if band.rate <= most { return charted }
   if most == 0 { return Choice { ..sand, reason: :streamside } }
   Choice { ..charted, rate: Rate(most), reason: :streamside }

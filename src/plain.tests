@@ -54,3 +54,23 @@ test advice {
   frost, 300, 137  => (:brine, 59, :streamside)
   frost, 300, 2    => (:sand, 500, :streamside)
 }
+
+// The chart has 200 lb of salt for this snow, and 60 gal of brine for frost.
+fn streamside_advice(weather: Weather, streamside_limit: Rate) -> (Treatment, Int, Reason) {
+  county = County { ..sample_county(), streamside_limit, spreader_step: 20, brine_step: 15 }
+  segment = Segment { ..road, is_streamside: true }
+  choice = treat(county, segment, 200, Sky { air: 0, sun: 0, weather })
+  (choice.treatment, Int(choice.rate), choice.reason)
+}
+
+test streamside_advice {
+  snow, 219  => (:salt, 200, :chart)
+  snow, 200  => (:salt, 200, :chart)
+  snow, 199  => (:salt, 180, :streamside)
+  snow, 20   => (:salt, 20, :streamside)
+  snow, 19   => (:sand, 500, :streamside)
+  frost, 138 => (:brine, 60, :chart)
+  frost, 137 => (:brine, 45, :streamside)
+  frost, 35  => (:brine, 15, :streamside)
+  frost, 34  => (:sand, 500, :streamside)
+}

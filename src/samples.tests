@@ -42,6 +42,8 @@ pub fn sample_county() -> County {
     streamside_limit: 120,
     sand_rate: 500,
     brine_strength: 229,
+    spreader_step: 1,
+    brine_step: 1,
     weathers: ["dry", "frost", "snow"],
     chart: [
       Band { weather: dry, from: any_temperature, treatment: :idle, rate: 0 },

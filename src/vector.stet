@@ -39,8 +39,7 @@ spec fn SiteLanes.describes(self, k: Int, county: County, segment: Segment) -> B
     and @warmth[k] == min(segment.traffic / 1000, 20) - (if segment.is_bridge { 20 } else { 0 })
     and @lag[k] == (if segment.is_bridge { 1 } else { 2 })
     and if segment.is_streamside {
-      @most_salt[k] == county.streamside_limit
-        and @most_brine[k] == min(county.streamside_limit * 100 / county.brine_strength, max_rate)
+      @most_salt[k] == county.streamside_salt() and @most_brine[k] == county.streamside_brine()
     } else {
       @most_salt[k] == max_rate and @most_brine[k] == max_rate
     }
@@ -68,13 +67,13 @@ fn site_lanes(county: County, block: [Segment]) -> SiteLanes {
   require block.size <= width
   claim every k in 0..block.size { result.describes(k, county, block[k]) }
 
-  brine_limit = Rate(min(Int(county.streamside_limit) * 100 / county.brine_strength, max_rate))
+  (salt_limit, brine_limit) = (county.streamside_salt(), county.streamside_brine())
   var sites = SiteLanes {}
   for lane, segment in block {
     sites.open_sky[lane] = 100 - i16(segment.shade)
     sites.warmth[lane] = Warmth(min(segment.traffic / 1000, 20) - 20 * Int(segment.is_bridge))
     sites.lag[lane] = if segment.is_bridge { 1 } else { 2 }
-    sites.most_salt[lane] = if segment.is_streamside { county.streamside_limit } else { max_rate }
+    sites.most_salt[lane] = if segment.is_streamside { salt_limit } else { max_rate }
     sites.most_brine[lane] = if segment.is_streamside { brine_limit } else { max_rate }
   }
 

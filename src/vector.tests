@@ -62,7 +62,14 @@ test "it matches the plain version, for any county" (county: County, seed: u32) 
 }
 
 test "it matches the plain version on both sides of every band and limit" {
-  county = County { ..sample_county(), streamside_limit: each(0, 2, 120, 137, 138, max_rate) }
+  streamside_limit: Rate = each(0, 2, 120, 137, 138, max_rate)
+  county = County {
+    ..sample_county(),
+    streamside_limit,
+    spreader_step: each(1, 20),
+    brine_step: each(1, 15),
+  }
+
   segment = Segment { ..road, is_streamside: each(false, true) }
   edge: Reading = each(150, 250, 320)
   var sky = SkyLanes {}
