@@ -55,6 +55,7 @@ pub type ChartError =
   | takes_no_rate(row: Int)
   | never_used(row: Int)
   | has_gap(weather: Text)
+  | step_too_large(step: Text, rate: Int, raised: Int)
 
 pub ChartError is Shown {
   fn text(self) -> LogLine {
@@ -65,6 +66,8 @@ pub ChartError is Shown {
       :takes_no_rate(row) => "chart row {row} spreads nothing, so it can't have a rate"
       :never_used(row) => "chart row {row} can never apply: list a weather's rows warmest first"
       :has_gap(weather) => "the last chart row for {weather} must have no \"from\""
+      :step_too_large(step, rate, raised) =>
+        "{step} would raise a rate of {rate} to {raised}, and the most is {max_rate}"
     }
   }
 }
@@ -86,11 +89,13 @@ data WrittenCounty is Json {
   streamside_limit: Rate,
   sand_rate: WrittenRate,
   salt_per_gallon: WrittenStrength,
+  spreader_step: Step = 1,
+  brine_step: Step = 1,
   chart: List<WrittenRow>,
 }
 
 // Reads a county's file. A chart is refused unless it has one answer for every temperature in each
-// weather that it names.
+// weather that it names. The rates that it returns are those to set on the dials.
 pub fn read(source: [u8]) -> County {
   written = json.decode_strict<WrittenCounty>(source)
   if written.chart.is_empty() { fail ChartError.empty }
@@ -115,16 +120,39 @@ pub fn read(source: [u8]) -> County {
     if coldest.from != any_temperature { fail ChartError.has_gap(weather) }
   }
 
-  County {
+  on_dials(County {
     salt_cutoff: Reading(written.salt_cutoff.units),
     streamside_limit: written.streamside_limit,
     sand_rate: written.sand_rate,
     brine_strength: written.salt_per_gallon.units,
-    spreader_step: 1,
-    brine_step: 1,
+    spreader_step: written.spreader_step,
+    brine_step: written.brine_step,
     weathers: latest.keys(),
     chart,
+  })
+}
+
+// Raises each rate that's between two steps of its dial to the next.
+fn on_dials(county: County) -> County {
+  County {
+    ..county,
+    sand_rate: dial_up(county, :sand, county.sand_rate),
+    chart: county.chart.map(band => Band {
+      ..band,
+      rate: dial_up(county, band.treatment, band.rate),
+    }),
   }
+}
+
+fn dial_up(county: County, treatment: Treatment, rate: Rate) -> Rate {
+  (name, step) = if treatment is :brine {
+    ("brine_step", county.brine_step)
+  } else {
+    ("spreader_step", county.spreader_step)
+  }
+
+  raised = Int(rate).round_up(step)
+  Rate.of(raised) else fail ChartError.step_too_large(name, rate, raised)
 }
 
 fn rate_of(row: WrittenRow, number: Int) -> Rate {

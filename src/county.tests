@@ -56,3 +56,50 @@ test "a misspelled name or a number out of range is refused" {
 
   expect read(file_with([cool_snow, cold_snow]).replace(right, wrong)) fails json.Error { .. }
 }
+
+fn with_steps(steps: Str, file: Str) -> Text { file.replace(`"chart"`, "{steps}, \"chart\"") }
+
+const frost = `{"weather": "frost", "treatment": "brine", "rate": 42}`
+
+// These are `sand_rate`, and then the rates for plowing, salt, sand and brine.
+fn rates_with(steps: Str) -> List<Int> {
+  county = read(with_steps(steps, file_with([warm_snow, cool_snow, cold_snow, frost])))
+  [Int(county.sand_rate)] + county.chart.map(band => Int(band.rate))
+}
+
+test rates_with {
+  `"spreader_step": 1, "brine_step": 1`       => [500, 0, 200, 600, 42]
+  `"spreader_step": 25, "brine_step": 7`      => [500, 0, 200, 600, 42]
+  `"spreader_step": 199`                      => [597, 0, 398, 796, 42]
+  `"brine_step": 41`                          => [500, 0, 200, 600, 82]
+  `"spreader_step": 1000, "brine_step": 1000` => [1000, 0, 1000, 1000, 1000]
+}
+
+test "a step that's out of range or not whole is refused by name" {
+  name = each("spreader_step", "brine_step")
+  step = each("0", "-25", "1001", "12.5", "0.5", "99999999999999999999", `"25"`, "null")
+  _ = read(with_steps("\"{name}\": {step}", file_with([dry]))) catch e {
+    expect "{e}".contains(name)
+    return
+  }
+
+  panic("it was accepted")
+}
+
+test "a step may take a rate to 10,000, but not past it" {
+  (name, rate) = each(
+    ("spreader_step", "500"),
+    ("spreader_step", "200"),
+    ("spreader_step", "600"),
+    ("brine_step", "42"),
+  )
+
+  file = file_with([cool_snow, cold_snow, frost]).replace(": {rate}", ": 9991")
+  county = read(with_steps("\"{name}\": 1000", file))
+  expect county.sand_rate == 10_000 or county.chart.any(band => band.rate == 10_000)
+  expect read(with_steps("\"{name}\": 999", file)) fails ChartError.step_too_large(
+    name,
+    9991,
+    10_989,
+  )
+}
