@@ -481,3 +481,261 @@ test "a truck can't drive two routes" with scenarios {
 
   case.expect_result(refusal("t.csv: truck Bertha is listed again, on line 3"))
 }
+
+const dial_county = """
+  \{ "salt_cutoff": 15, "streamside_limit": 150, "sand_rate": 480, "salt_per_gallon": 2.29,
+    "chart": [
+      \{ "weather": "dry", "treatment": "none" },
+      \{ "weather": "frost", "treatment": "brine", "rate": 42 },
+      \{ "weather": "flurries", "treatment": "salt", "rate": 100 },
+      \{ "weather": "snow", "from": 33, "treatment": "plow" },
+      \{ "weather": "snow", "from": 25, "treatment": "salt", "rate": 110 },
+      \{ "weather": "snow", "treatment": "salt", "rate": 120 },
+      \{ "weather": "ice", "treatment": "sand", "rate": 301 } ] }
+  """
+
+const elm = "Elm,Valley,5280,1,500,0,no,no"
+const falling = "30,0,frost 30,0,flurries 30,0,snow 10,0,snow 4,0,snow 4,0,ice"
+
+// `rows` are those of the segments file. They all have these skies in turn, from 06:00.
+fn dial_files(steps: Str, rows: [Str], skies: Str) -> Files {
+  var files = Files {
+    county: dial_county.replace(`"chart"`, "{steps}, \"chart\""),
+    segments: "segment,route,feet,lanes,traffic,shade,bridge,stream\n",
+    forecast: "segment,hour,air,sun,weather\n",
+  }
+
+  for row in rows {
+    files.segments.add("{row}\n")
+    for hour, sky in skies.words().list() {
+      files.forecast.add("{row.cut(',').0},{6 + hour},{sky}\n")
+    }
+  }
+
+  files
+}
+
+fn Files.expect_result(self, options: Str, expected: CommandResult) {
+  with_example(() => {
+    write_file("c.json", @county)
+    write_file("s.csv", @segments)
+    write_file("f.csv", @forecast)
+    write_file("t.csv", "truck,route,hopper,tank\nT1,Valley,440,84\n")
+    expect plan_with(options) == expected
+  })
+}
+
+fn Files.expect_output(self, options: Str, lines: Str) {
+  @expect_result(options, CommandResult { stdout: "{lines}\n" })
+}
+
+test "rates go up to the dial, and hours that come to the same share a line" with scenarios {
+  files = dial_files(`"spreader_step": 25, "brine_step": 10`, [elm], falling)
+  files.expect_output(
+    "1",
+    """
+      ROUTE Valley
+      Load: 350 lb salt, 50 gal brine, 825 lb sand
+
+        From     Until    Pavement °F     Treatment per lane-mile
+      Elm (5,280 ft, 1 lane): 350 lb salt, 50 gal brine, 825 lb sand
+        06:00    07:00    30.0            brine 50 gal
+        07:00    08:00    30.0            salt 100 lb
+        08:00    10:00    20.0 to 30.0    salt 125 lb
+        10:00    11:00    12.0            sand 500 lb (too cold for salt)
+        11:00    12:00    8.0             sand 325 lb
+
+      TRUCK LOADS
+      Route         Salt lb  Brine gal  Sand lb  Salt in brine lb  From shed lb
+      Valley            350         50      825               115           465
+      Total issued      350         50      825               115           465
+
+      Salt shed: 2,000 lb in stock, 465 lb issued, 1,535 lb left.
+      """,
+  )
+}
+
+test "the brine's step leaves salt and sand alone" with scenarios {
+  files = dial_files(`"brine_step": 10`, ["Elm,Valley,1000,2,500,0,no,no"], falling)
+  files.expect_output(
+    "1",
+    """
+      ROUTE Valley
+      Load: 125 lb salt, 19 gal brine, 296 lb sand
+
+        From     Until    Pavement °F     Treatment per lane-mile
+      Elm (1,000 ft, 2 lanes): 125 lb salt, 19 gal brine, 296 lb sand
+        06:00    07:00    30.0            brine 50 gal
+        07:00    08:00    30.0            salt 100 lb
+        08:00    09:00    30.0            salt 110 lb
+        09:00    10:00    20.0            salt 120 lb
+        10:00    11:00    12.0            sand 480 lb (too cold for salt)
+        11:00    12:00    8.0             sand 301 lb
+
+      TRUCK LOADS
+      Route         Salt lb  Brine gal  Sand lb  Salt in brine lb  From shed lb
+      Valley            125         19      296                44           169
+      Total issued      125         19      296                44           169
+
+      Salt shed: 2,000 lb in stock, 169 lb issued, 1,831 lb left.
+      """,
+  )
+}
+
+test "the spreader's step leaves brine alone" with scenarios {
+  files = dial_files(`"spreader_step": 1000`, ["Elm,Valley,2640,1,500,0,no,no"], falling)
+  files.expect_output(
+    "1",
+    """
+      ROUTE Valley
+      Load: 1,500 lb salt, 21 gal brine, 1,000 lb sand
+
+        From     Until    Pavement °F     Treatment per lane-mile
+      Elm (2,640 ft, 1 lane): 1,500 lb salt, 21 gal brine, 1,000 lb sand
+        06:00    07:00    30.0            brine 42 gal
+        07:00    10:00    20.0 to 30.0    salt 1000 lb
+        10:00    11:00    12.0            sand 1000 lb (too cold for salt)
+        11:00    12:00    8.0             sand 1000 lb
+
+      TRUCK LOADS
+      Route         Salt lb  Brine gal  Sand lb  Salt in brine lb  From shed lb
+      Valley          1,500         21    1,000                49         1,549
+      Total issued    1,500         21    1,000                49         1,549
+
+      Salt shed: 2,000 lb in stock, 1,549 lb issued, 451 lb left.
+      """,
+  )
+}
+
+test "steps of 1 change no rate" with scenarios {
+  files = dial_files(`"spreader_step": 1, "brine_step": 1`, [elm], falling)
+  files.expect_output(
+    "1",
+    """
+      ROUTE Valley
+      Load: 330 lb salt, 42 gal brine, 781 lb sand
+
+        From     Until    Pavement °F     Treatment per lane-mile
+      Elm (5,280 ft, 1 lane): 330 lb salt, 42 gal brine, 781 lb sand
+        06:00    07:00    30.0            brine 42 gal
+        07:00    08:00    30.0            salt 100 lb
+        08:00    09:00    30.0            salt 110 lb
+        09:00    10:00    20.0            salt 120 lb
+        10:00    11:00    12.0            sand 480 lb (too cold for salt)
+        11:00    12:00    8.0             sand 301 lb
+
+      TRUCK LOADS
+      Route         Salt lb  Brine gal  Sand lb  Salt in brine lb  From shed lb
+      Valley            330         42      781                97           427
+      Total issued      330         42      781                97           427
+
+      Salt shed: 2,000 lb in stock, 427 lb issued, 1,573 lb left.
+      """,
+  )
+}
+
+test "cutting back goes by the rates on the dial" with scenarios {
+  files = dial_files(
+    `"spreader_step": 25`,
+    ["Elm,Valley,5280,1,900,0,no,no", "Oak,Hills,5280,1,200,0,no,no"],
+    "30,0,snow 30,0,snow",
+  )
+  files.expect_output(
+    "0.22",
+    """
+      ROUTE Valley
+      Load: 250 lb salt
+
+        From     Until    Pavement °F     Treatment per lane-mile
+      Elm (5,280 ft, 1 lane): 250 lb salt
+        06:00    08:00    30.0            salt 125 lb
+
+      ROUTE Hills
+      Load: 1,000 lb sand
+
+        From     Until    Pavement °F     Treatment per lane-mile
+      Oak (5,280 ft, 1 lane): 1,000 lb sand
+        06:00    08:00    30.0            sand 500 lb (shed is short)
+
+      TRUCK LOADS
+      Route         Salt lb  Brine gal  Sand lb  Salt in brine lb  From shed lb
+      Valley            250          0        0                 0           250
+      Hills               0          0    1,000                 0             0
+      Total issued      250          0    1,000                 0           250
+
+      Salt shed: 440 lb in stock, 250 lb issued, 190 lb left.
+      SHORT: the full plan needs 500 lb. Sand replaces salt on 1 segment, with up to 200 vehicles a day.
+      """,
+  )
+}
+
+test "so do the trips" with scenarios {
+  files = dial_files(
+    `"spreader_step": 25, "brine_step": 10`,
+    [elm, "Oak,Valley,5280,1,500,0,no,no"],
+    "30,0,frost 30,0,snow 30,0,snow",
+  )
+  files.expect_output(
+    "1 --trucks t.csv --loads-only",
+    """
+      TRIPS
+      T1 on Valley: 3 trips
+        1. 06:00 Elm to 06:00 Elm: 50 gal brine
+        2. 06:00 Oak to 07:00 Oak: 250 lb salt, 50 gal brine (mid-pass)
+        3. 08:00 Elm to 08:00 Oak: 250 lb salt
+
+      SHED BY HOUR
+        06:00 2 loads, 480 lb issued, 1,520 lb left
+        08:00 1 load, 250 lb issued, 1,270 lb left
+
+      TRUCK LOADS
+      Route         Salt lb  Brine gal  Sand lb  Salt in brine lb  From shed lb
+      Valley            500        100        0               230           730
+      Total issued      500        100        0               230           730
+
+      Salt shed: 2,000 lb in stock, 730 lb issued, 1,270 lb left.
+      """,
+  )
+}
+
+test "a bad step is named, even if the storm never uses the rate that it spoils" with scenarios {
+  dial_files(`"spreader_step": 0`, [elm], "30,0,snow")
+    .expect_result("1", refusal(`c.json: "spreader_step": must be 1 to 1000`))
+
+  var files = dial_files(`"spreader_step": 25, "brine_step": 300`, [elm], "30,0,snow")
+  files.county =
+    files.county.replace(" ] }", `, {"weather": "fog", "treatment": "brine", "rate": 9950}]}`)
+  files.expect_result(
+    "1",
+    refusal(`c.json: "brine_step" would raise a rate of 9950 to 10200, and the most is 10000`),
+  )
+}
+
+// The chart's rates are all within this limit, but 125 lb isn't, and nor is one step of brine.
+test "no rate is raised past the streamside limit" with scenarios {
+  var files =
+    dial_files(`"spreader_step": 25, "brine_step": 60`, ["Elm,Valley,5280,1,500,0,no,yes"], falling)
+  files.county = files.county.replace(`"streamside_limit": 150`, `"streamside_limit": 120`)
+  files.expect_output(
+    "1",
+    """
+      ROUTE Valley
+      Load: 300 lb salt, 1,325 lb sand
+
+        From     Until    Pavement °F     Treatment per lane-mile
+      Elm (5,280 ft, 1 lane, stream): 300 lb salt, 1,325 lb sand
+        06:00    07:00    30.0            sand 500 lb (streamside limit)
+        07:00    08:00    30.0            salt 100 lb
+        08:00    10:00    20.0 to 30.0    salt 100 lb (streamside limit)
+        10:00    11:00    12.0            sand 500 lb (too cold for salt)
+        11:00    12:00    8.0             sand 325 lb
+
+      TRUCK LOADS
+      Route         Salt lb  Brine gal  Sand lb  Salt in brine lb  From shed lb
+      Valley            300          0    1,325                 0           300
+      Total issued      300          0    1,325                 0           300
+
+      Salt shed: 2,000 lb in stock, 300 lb issued, 1,700 lb left.
+      """,
+  )
+}
