@@ -100,7 +100,7 @@ data Files { county: Text, segments: Text, forecast: Text }
 
 fn files_for(storm: Storm, layout: Layout) -> Files {
   Files {
-    county: storms.county_file,
+    county: storm.county_file(),
     segments: storm.segments_file(),
     forecast: storm.forecast_file(layout),
   }
@@ -187,6 +187,19 @@ test "so does a storm with over a thousand trips on a route, or in an hour" with
   fleet = Map.of_pairs([(Text("North"), Truck { name: "T1", hopper: 500, tank: 0 })])
   expect model.printed_trips(storm, 0, fleet).contains("\n  1,000. ")
   expect_plain_trips(edit rng, storm, 0, fleet)
+}
+
+test "so does a storm with steps on the dials, in its sheets too" (seed: u32) with scenarios {
+  var rng = random.new(seed)
+  generated = storms.generate(edit rng, 1 + rng.below(40), 1 + rng.below(6))
+
+  // The chart has a rate of 10,000, which any other step would take too far.
+  spreader_steps = List.filled_by(1000, n => n + 1).filter(step => 10_000 % step == 0)
+  spreader_step = spreader_steps[rng.below(spreader_steps.size)]
+  storm = model.with_dials(with_short_roads(generated), spreader_step, 1 + rng.below(100))
+  stock = 2 * (model.wanted(storm) * rng.below(120) / 200)
+  fleet = model.tight_trucks(edit rng, storm, stock)
+  expect_plain_trips(edit rng, storm, stock, fleet)
 }
 
 fn example() -> Files {

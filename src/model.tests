@@ -3,13 +3,13 @@
 import random
 import unicode
 import ./choice { Choice }
-import ./county { County, Treatment }
+import ./county { County, Step, Treatment }
 import ./load { Load }
 import ./plain
 import ./segments { Segment }
 import ./storms { Road, Storm }
 import ./trucks { Truck }
-import ./units { Degrees }
+import ./units { Degrees, Rate }
 
 data Stop { road: Road, choices: List<Choice> }
 
@@ -22,6 +22,29 @@ fn segment_of(road: Road) -> Segment {
     is_bridge: road.is_bridge,
     is_streamside: road.is_streamside,
   }
+}
+
+// Turns a dial up from 0, until it spreads enough.
+fn setting_for(rate: Rate, step: Step) -> Rate {
+  var setting = 0
+  while setting < rate { setting += step }
+  Rate(setting)
+}
+
+// The same storm, in a county whose dials have these steps.
+pub fn with_dials(take storm: Storm, spreader_step: Step, brine_step: Step) -> Storm {
+  edit county = storm.county
+  (county.spreader_step, county.brine_step) = (spreader_step, brine_step)
+  county.sand_rate = setting_for(county.sand_rate, spreader_step)
+  for edit band in county.chart {
+    match band.treatment {
+      :salt | :sand => band.rate = setting_for(band.rate, spreader_step)
+      :brine => band.rate = setting_for(band.rate, brine_step)
+      :idle | :plow => {}
+    }
+  }
+
+  storm
 }
 
 fn full_stops(storm: Storm) -> List<Stop> {

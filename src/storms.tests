@@ -22,7 +22,7 @@ pub data Storm { county: County, first_hour: Int, roads: List<Road> }
 pub type Layout = by_segment | by_hour | shuffled
 
 // Some weathers end like others, and one has a long name.
-pub const county_file = """
+const county_file = """
   \{ "salt_cutoff": 15, "streamside_limit": 150, "sand_rate": 500, "salt_per_gallon": 2.29,
     "chart": [
       \{ "weather": "dry", "treatment": "none" },
@@ -81,6 +81,14 @@ fn generate_skies(edit rng: random.Rng, hours: Int, is_wild: Bool) -> List<Sky> 
   }
 
   skies
+}
+
+// It has the chart as it's written above, whatever the steps are. A step of 1 is left out.
+pub fn Storm.county_file(self) -> Text {
+  var steps = ""
+  if @county.spreader_step > 1 { steps.add("\"spreader_step\": {@county.spreader_step}, ") }
+  if @county.brine_step > 1 { steps.add("\"brine_step\": {@county.brine_step}, ") }
+  county_file.replace(`"chart"`, "{steps}\"chart\"")
 }
 
 pub fn Storm.segments_file(self) -> Text {
