@@ -38,6 +38,18 @@ pub data County {
   chart: List<Band>,
 }
 
+pub spec fn County.step_for(self, treatment: Treatment) -> Int {
+  if treatment is :brine { @brine_step } else { @spreader_step }
+}
+
+pub spec fn County.is_on_dial(self, treatment: Treatment, rate: Int) -> Bool {
+  rate % @step_for(treatment) == 0
+}
+
+pub spec fn County.has_dial_rates(self) -> Bool {
+  @is_on_dial(:sand, @sand_rate) and every band in @chart { @is_on_dial(band.treatment, band.rate) }
+}
+
 // These two are the highest rates that a dial can be set to beside a stream.
 pub fn County.streamside_salt(self) -> Rate {
   Rate(Int(@streamside_limit) / @spreader_step * @spreader_step)
@@ -97,6 +109,8 @@ data WrittenCounty is Json {
 // Reads a county's file. A chart is refused unless it has one answer for every temperature in each
 // weather that it names. The rates that it returns are those to set on the dials.
 pub fn read(source: [u8]) -> County {
+  claim if succeeds { result.has_dial_rates() }
+
   written = json.decode_strict<WrittenCounty>(source)
   if written.chart.is_empty() { fail ChartError.empty }
 
@@ -134,6 +148,25 @@ pub fn read(source: [u8]) -> County {
 
 // Raises each rate that's between two steps of its dial to the next.
 fn on_dials(county: County) -> County {
+  claim succeeds
+    == (can_raise(county, :sand, county.sand_rate)
+      and every band in county.chart { can_raise(county, band.treatment, band.rate) })
+  claim if succeeds {
+    result.has_dial_rates()
+      and identical(result, County { ..county, sand_rate: result.sand_rate, chart: result.chart })
+  }
+
+  // No rate goes down, or up by as much as a step.
+  claim if succeeds {
+    0 <= result.sand_rate - county.sand_rate < county.spreader_step
+      and result.chart.size == county.chart.size
+      and every row, band in county.chart {
+        raised = result.chart[row]
+        0 <= raised.rate - band.rate < county.step_for(band.treatment)
+          and raised == Band { ..band, rate: raised.rate }
+      }
+  }
+
   County {
     ..county,
     sand_rate: dial_up(county, :sand, county.sand_rate),
@@ -144,7 +177,17 @@ fn on_dials(county: County) -> County {
   }
 }
 
+// Whether the dial has a step from `rate` to `max_rate`.
+spec fn can_raise(county: County, treatment: Treatment, rate: Int) -> Bool {
+  rate <= max_rate - max_rate % county.step_for(treatment)
+}
+
 fn dial_up(county: County, treatment: Treatment, rate: Rate) -> Rate {
+  claim succeeds == can_raise(county, treatment, rate)
+  claim if succeeds {
+    county.is_on_dial(treatment, result) and 0 <= result - rate < county.step_for(treatment)
+  }
+
   (name, step) = if treatment is :brine {
     ("brine_step", county.brine_step)
   } else {

@@ -23,6 +23,7 @@ pub fn band_for(chart: [Band], pavement: Temperature, sky: Sky) -> Band? {
 
 pub fn treat(county: County, segment: Segment, pavement: Temperature, sky: Sky) -> Choice {
   claim result.pavement == pavement and is_safe(county, segment, result)
+  claim if county.has_dial_rates() { county.is_on_dial(result.treatment, result.rate) }
 
   band = band_for(county.chart, pavement, sky)
     else return Choice { pavement, treatment: :idle, rate: 0, reason: :chart }
@@ -57,6 +58,9 @@ pub spec fn agrees(county: County, segment: Segment, skies: [Sky], choices: [Cho
 pub spec fn hourly(county: County, segment: Segment, skies: [Sky]) -> [Choice] {
   claim agrees(county, segment, skies, result)
   claim every choice in result { is_safe(county, segment, choice) }
+  claim if county.has_dial_rates() {
+    every choice in result { county.is_on_dial(choice.treatment, choice.rate) }
+  }
 
   sky = skies.last() else return []
   before = hourly(county, segment, skies[..skies.size - 1])

@@ -23,6 +23,9 @@ pub type Plan {
   // None of them breaks the cutoff or the streamside limit.
   claim every s in 0..@work.roads.segments.size { @work.follows_plain(s) and @work.is_safe(s) }
 
+  // Every rate is a whole number of its dial's steps.
+  claim every s in 0..@work.roads.segments.size { @work.is_on_dials(s) }
+
   // The total is the sum of the routes' loads, and of the segments'.
   claim @issued.is_sum_of(@route_loads)
   claim are_route_loads(@route_loads, @work)
@@ -78,7 +81,7 @@ spec fn stops_in_time(work: Work, left: Int) -> Bool {
 }
 
 pub fn make(take county: County, take roads: Roads, take schedule: Schedule, stock: Stock) -> Plan {
-  proved require schedule.is_for(county, roads.segments)
+  proved require schedule.is_for(county, roads.segments), county.has_dial_rates()
   claim identical(result.work.county, county) and identical(result.work.roads, roads)
   claim identical(result.work.schedule, schedule) and result.stock == stock
 

@@ -15,10 +15,11 @@ pub type Work {
   pub readonly cutting_line: Rank?,
 }
   claim @schedule.is_for(@county, @roads.segments)
+  claim @county.has_dial_rates()
 
 // Nobody is cut back yet.
 pub fn Work.new(take county: County, take roads: Roads, take schedule: Schedule) -> Work {
-  proved require schedule.is_for(county, roads.segments)
+  proved require schedule.is_for(county, roads.segments), county.has_dial_rates()
 
   Work { county, roads, schedule, cutting_line: none }
 }
@@ -72,6 +73,13 @@ pub spec fn Work.is_safe(self, s: Int) -> Bool {
   require 0 <= s < @roads.segments.size
 
   every run in @schedule.summaries(s) { run.is_safe(@county, @roads.segments[s], @items(s)) }
+}
+
+// Whether a dial can be set to its rate in every hour.
+pub spec fn Work.is_on_dials(self, s: Int) -> Bool {
+  require 0 <= s < @roads.segments.size
+
+  every choice in @choices(s) { @county.is_on_dial(choice.treatment, choice.rate) }
 }
 
 pub proof fn keeps_the_rules(work: Work, s: Int) {
