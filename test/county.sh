@@ -120,3 +120,27 @@ sed -n '/^TRIPS$/,$p' trips.txt | tr -d , | awk '
     check(loads == trips, "a trip is never loaded")
     check(split_passes > 0 && split_passes < trips, "the trucks did not try both kinds of trip")
   }'
+
+# Steps of 1 change nothing. These others don't divide any rate, or the streamside limit.
+with_steps() {
+  sed "s/\"chart\"/\"spreader_step\": $1, \"brine_step\": $2, &/" county.json > dials.json
+  "$PROGRAM" dials.json segments.csv forecast.csv --stock "$tons"
+}
+with_steps 1 1 | cmp - plan.txt
+with_steps 45 7 > dials.txt
+
+tr -d , < dials.txt | awk '
+  function check(holds, rule) { if (!holds) { print rule ": " $0; failed = 1; exit 1 } }
+
+  /^seg-/ { is_streamside = / stream\)/ }
+  /^  [0-9].* (lb|gal)/ {
+    at = $4 == "to" ? 6 : 4
+    check($(at + 1) % ($at == "brine" ? 7 : 45) == 0, "a rate is between two steps")
+    pounds = $at == "salt" ? $(at + 1) : $at == "brine" ? $(at + 1) * 2.29 : 0
+    check(!is_streamside || pounds <= 120, "salt above the streamside limit")
+    cold += /too cold/; capped += /streamside limit/; cut += /shed is short/
+  }
+  END {
+    if (failed) exit 1
+    check(cold && capped && cut, "the storm did not try every limit")
+  }'
