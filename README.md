@@ -55,11 +55,22 @@ lane-mile, or gallons for brine, up to 10,000. The example's figures are made up
 | `streamside_limit` | The most pounds of salt per lane-mile in an hour beside a stream, even as brine |
 | `sand_rate` | The rate for sand that takes the place of salt or brine |
 | `salt_per_gallon` | Pounds of salt in a gallon of brine, from 0.01 to 3 |
+| `spreader_step` | Optional. The step of the dial for salt and sand, in pounds per lane-mile |
+| `brine_step` | Optional. The step of the dial for brine, in gallons per lane-mile |
 | `chart` | Rows of `weather`, `from`, `treatment` and `rate` |
 
 The county names its own weathers. A row applies to pavement at `from` or warmer, and the first
 that fits is used, so list each weather's rows warmest first, and leave `from` off its last. A
 treatment is `none`, `plow`, `brine`, `salt` or `sand`, and only the last three have a rate.
+
+A step is a whole number from 1 to 1,000, and is 1 if it's left out. A rate that's between two steps
+goes up to the next, so with a step of 25, 110 becomes 125. The sheets show the rate to set, and
+everything else is worked out from it. A step that would take `sand_rate` or any row's rate past
+10,000 is bad input.
+
+The streamside limit still holds. A rate that would be over it goes down to the highest step within
+it, and is marked `(streamside limit)`. So with a limit of 120, that 110 becomes 100 beside a
+stream. If even one step is too much, sand is used.
 
 **The segments** are CSV, in driving order.
 
@@ -127,6 +138,8 @@ read. They're the claims of `Plan` in src/plan.stet, and of `Work.load` in src/w
   src/plain.stet chooses. If it's cut back, sand takes the place of salt and brine.
 - No salt or brine is assigned where the estimated pavement is below the cutoff, and no segment
   beside a stream gets more salt in an hour than the limit.
+- Every rate is a whole number of its dial's steps, including sand that takes the place of salt or
+  brine, and a rate that's lowered beside a stream.
 - Each segment's load covers its rates, with less than a pound or a gallon over. A route's load is
   the sum of its segments', and the routes' loads add up exactly to the total issued.
 - The salt issued, with that in the brine, never exceeds the stock.
@@ -137,6 +150,10 @@ read. They're the claims of `Plan` in src/plan.stet, and of `Work.load` in src/w
   salt, and the traffic of the busiest that was cut back.
 
 Once the treatments are chosen, a plan is always made, unless a total is too large for 64 bits.
+
+**The county's rates.** Each row's rate, and `sand_rate`, is raised to the first step that's at least
+as high, and nothing else about the county changes. It's refused only if that would be past 10,000.
+These are the claims of `on_dials` in src/county.stet.
 
 **The trips** keep these rules, for the trucks as they were read. They're the claims of `make` and
 `Dispatch` in src/dispatch.stet, and of `Trip` and `Trips` in src/trips.stet.
@@ -164,9 +181,12 @@ plan's treatment, rate and reason for its hours, and their coldest and warmest p
 The proofs take Stet's libraries on trust, such as those for sorting and for parallel loops.
 
 ## What's only tested
-- That the plain version follows the chart and the pavement model above.
-- Reading the county, the segments and the stock. That includes which route a segment is on, and
-  that the quick reader of segments agrees with the CSV library.
+- That the plain version follows the chart and the pavement model above, and that a rate that's
+  lowered beside a stream is the highest step within the limit.
+- Reading the county, the segments and the stock. That includes the steps and the message for a bad
+  one, which route a segment is on, and that the quick reader of segments agrees with the CSV
+  library.
+- That steps of 1 give the same plan as leaving them out.
 - Reading the trucks, and giving each route its own.
 - That the visit that's refused is the first one that's too big.
 - The text of TRIPS and SHED BY HOUR, including the `(mid-pass)` mark and the stock that's left.
@@ -180,8 +200,8 @@ The proofs take Stet's libraries on trust, such as those for sorting and for par
 - Putting the segments' text in order under their routes' headings, the table of truck loads, the
   lines about the shed, and writing it all out.
 
-Generated storms are also run through the whole program, with and without trucks, and compared with
-a plain model in src/model.tests.
+Generated storms are also run through the whole program, with and without trucks and steps, and
+compared with a plain model in src/model.tests.
 
 Reading, choosing, splitting into trips and printing check their indexes and overflow at run time,
 where those aren't proved. It's also checked at run time that every treatment and rate that's chosen
