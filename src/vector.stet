@@ -116,6 +116,22 @@ proof fn lane_is_plain(
   )
 }
 
+// Looking up the chart and then applying the limits is what the plain version does in one go.
+proof fn lane_is_treated(
+  county: County,
+  segment: Segment,
+  sites: SiteLanes,
+  sky: Sky,
+  wanted: ChoiceLanes,
+  allowed: ChoiceLanes,
+  k: Int,
+) {
+  require sites.describes(k, county, segment), allowed.pavement == wanted.pavement
+  require is_charted(county.chart, wanted.pavement[k], sky, wanted.treatment[k], wanted.rate[k])
+  require is_restricted(county, sites, wanted, allowed, k)
+  claim allowed.at(k) == plain.treat(county, segment, wanted.pavement[k], sky)
+}
+
 pub simd fn choose_block(county: County, block: [Segment], skies: [SkyLanes]) -> List<ChoiceLanes> {
   require block.size <= width
   claim result.size == skies.size
@@ -142,7 +158,15 @@ pub simd fn choose_block(county: County, block: [Segment], skies: [SkyLanes]) ->
     }
 
     pavement = estimate(sites, pavement, sky, hour == 0)
-    hours.push(restrict(county, sites, look_up(county.chart, pavement, sky)))
+    wanted = look_up(county.chart, pavement, sky)
+    allowed = restrict(county, sites, wanted)
+    prove every k, segment in block {
+      allowed.at(k) == plain.treat(county, segment, pavement[k], sky.at(k))
+    } by {
+      lane_is_treated(county, segment, sites, sky.at(k), wanted, allowed, k)
+    }
+
+    hours.push(allowed)
   }
 
   hours
