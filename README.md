@@ -151,9 +151,9 @@ read. They're the claims of `Plan` in src/plan.stet, and of `Work.load` in src/w
 
 Once the treatments are chosen, a plan is always made, unless a total is too large for 64 bits.
 
-**The county's rates.** Each row's rate, and `sand_rate`, is raised to the first step that's at least
-as high, and nothing else about the county changes. It's refused only if that would be past 10,000.
-These are the claims of `on_dials` in src/county.stet.
+**The county's rates.** Each row's rate, and `sand_rate`, is raised to the first step that's at
+least as high, and nothing else about the county changes. It's refused only if that would be past
+10,000. These are the claims of `on_dials` in src/county.stet.
 
 **The trips** keep these rules, for the trucks as they were read. They're the claims of `make` and
 `Dispatch` in src/dispatch.stet, and of `Trip` and `Trips` in src/trips.stet.
