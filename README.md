@@ -143,34 +143,40 @@ read. They're the claims of `Plan` in src/plan.stet, and of `Work.load` in src/w
 - Each segment's load covers its rates, with less than a pound or a gallon over. A route's load is
   the sum of its segments', and the routes' loads add up exactly to the total issued.
 - The salt issued, with that in the brine, never exceeds the stock.
-- Nothing is cut back if the stock is enough. Otherwise the quietest go first. With equal traffic,
-  roads go before bridges, and then later rows before earlier ones. What's left in the shed couldn't
-  cover the last one that was cut back.
+- Nothing is cut back if the stock covers every segment's load. Loads are rounded up, so on many
+  short segments that can take much more salt than the rates spread.
+- Otherwise the quietest segments go first. With equal traffic, roads go before bridges, and then
+  later rows before earlier ones. What's left in the shed couldn't cover the last one that was cut
+  back.
 - The figures for the SHORT line are what the full plan needs, the number of segments that lost
   salt, and the traffic of the busiest that was cut back.
 
 Once the treatments are chosen, a plan is always made, unless a total is too large for 64 bits.
 
-**The county's rates.** Each row's rate, and `sand_rate`, is raised to the first step that's at
-least as high, and nothing else about the county changes. It's refused only if that would be past
-10,000. These are the claims of `on_dials` in src/county.stet.
+**The chart's rates** and `sand_rate` go up to the next step if they're between two, and nothing
+else about the county changes. Raising a rate fails only if it would pass 10,000. These are the
+claims of `on_dials` in src/county.stet. That each hour then gets the right row's rate is only
+tested.
 
 **The trips** keep these rules, for the trucks as they were read. They're the claims of `make` and
 `Dispatch` in src/dispatch.stet, and of `Trip` and `Trips` in src/trips.stet.
-- No trip carries more than its truck's hopper or tank holds.
-- Every visit is in exactly one trip, in order, and every trip has a visit. A trip's load is the sum
-  of its visits' shares. A share is the segment's amount through that hour, less the same for the
-  hour before.
+- No trip's load is more than its truck's hopper or tank holds. That doesn't count anything that's
+  left on the truck from the trip before.
+- Every visit is in exactly one trip, in order, and every trip has a visit.
+- A trip's load is the sum of its visits' shares. A share is what that hour adds to the segment's
+  rounded-up amount for the storm so far. So a trip can load less than it spreads, and rely on what
+  earlier trips left over.
 - A route's trips add up exactly to its load, and the hours' salt to the total issued. Each hour has
   the number and the salt of the trips whose first visit is in it.
 - A truck never reloads in the middle of a pass that it could have carried whole. It only reloads
   before a pass that it hasn't room for, or before a visit that would overfill it.
-- If the trucks are refused for a visit, that's a real one that the empty truck can't hold.
+- If a visit is refused as too big, it's in the plan, and the empty truck can't hold it.
 
 **The forecast.** src/spelling.stet says what a row means.
-- If the reader for sorted forecasts accepts a file that isn't changing, each segment's forecast for
-  each hour is what a line of that file says that has its name and that hour.
-- The quick reader for other orders takes each row from a line of the piece that it's given.
+- When the reader for sorted forecasts accepts a file, each segment's forecast for each hour comes
+  from a line with that name and that hour. This assumes that the file isn't changing.
+- The quick reader for other orders reads the file in pieces. Every row that it finds in a piece is
+  a line of that piece.
 - Once that reader or the CSV library has read the rows and looked up their names, each goes to its
   own segment and hour. None is repeated, and no segment is left without an hour.
 
