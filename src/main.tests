@@ -293,7 +293,13 @@ const flat_county = """
 
 // Each road is its cells up to `traffic`, and its weather in each hour. The air stays at 28
 // degrees.
-data Case { roads: List<(Text, Text)>, first_hour: Int, trucks: Text, stock: Text }
+data Case {
+  roads: List<(Text, Text)>,
+  first_hour: Int,
+  trucks: Text = "",
+  stock: Text,
+  options: Text = " --trucks t.csv --loads-only",
+}
 
 fn Case.expect_result(self, expected: CommandResult) {
   var rows = "segment,route,feet,lanes,traffic,shade,bridge,stream\n"
@@ -310,7 +316,7 @@ fn Case.expect_result(self, expected: CommandResult) {
     write_file("s.csv", rows)
     write_file("f.csv", hours)
     write_file("t.csv", @trucks)
-    expect plan_with("{@stock} --trucks t.csv --loads-only") == expected
+    expect plan_with(@stock + @options) == expected
   })
 }
 
@@ -454,6 +460,137 @@ test "the tank can start a trip, and the shed gives the salt in brine" with scen
     Total issued      138        166        0               381           519
 
     Salt shed: 1,000 lb in stock, 519 lb issued, 481 lb left.
+    """)
+}
+
+// 200 segments of 100 ft and two lanes. A pass of brine spreads 303.03 gal.
+fn town(weathers: Str) -> List<(Text, Text)> {
+  List.filled_by(200, s => ("S{s + 1},Town,100,2,100", Text(weathers)))
+}
+
+test "a trip over short segments loads what it spreads" with scenarios {
+  case = Case {
+    roads: town("frost frost frost frost"),
+    first_hour: 0,
+    trucks: "truck,route,hopper,tank\nT1,Town,1000,400\n",
+    stock: "10",
+  }
+
+  case.expect_output("""
+    TRIPS
+    T1 on Town: 4 trips
+      1. 00:00 S1 to 00:00 S200: 304 gal brine
+      2. 01:00 S1 to 01:00 S200: 303 gal brine
+      3. 02:00 S1 to 02:00 S200: 303 gal brine
+      4. 03:00 S1 to 03:00 S200: 303 gal brine
+
+    SHED BY HOUR
+      00:00 1 load, 697 lb issued, 19,303 lb left
+      01:00 1 load, 694 lb issued, 18,609 lb left
+      02:00 1 load, 693 lb issued, 17,916 lb left
+      03:00 1 load, 694 lb issued, 17,222 lb left
+
+    TRUCK LOADS
+    Route         Salt lb  Brine gal  Sand lb  Salt in brine lb  From shed lb
+    Town                0      1,213        0             2,778         2,778
+    Total issued        0      1,213        0             2,778         2,778
+
+    Salt shed: 20,000 lb in stock, 2,778 lb issued, 17,222 lb left.
+    """)
+}
+
+test "short segments aren't cut back while the shed covers their route's load" with scenarios {
+  case = Case { roads: town("frost"), first_hour: 0, stock: "0.4", options: " --loads-only" }
+  case.expect_output("""
+    TRUCK LOADS
+    Route         Salt lb  Brine gal  Sand lb  Salt in brine lb  From shed lb
+    Town                0        304        0               697           697
+    Total issued        0        304        0               697           697
+
+    Salt shed: 800 lb in stock, 697 lb issued, 103 lb left.
+    """)
+}
+
+test "cutting back stops as soon as the routes' loads fit" with scenarios {
+  case = Case {
+    roads: [
+      ("Elm,Valley,100,2,900", "frost snow"),
+      ("Ash,Hills,100,2,700", "frost snow"),
+      ("Oak,Valley,100,2,500", "frost snow"),
+      ("Fir,Hills,100,2,50", "frost snow"),
+      ("Yew,Valley,100,2,100", "frost snow"),
+    ],
+    first_hour: 6,
+    stock: "0.017",
+    options: "",
+  }
+
+  case.expect_output("""
+    ROUTE Valley
+    Load: 12 lb salt, 5 gal brine
+
+      From     Until    Pavement °F     Treatment per lane-mile
+    Elm (100 ft, 2 lanes): 4 lb salt, 2 gal brine
+      06:00    07:00    28.0            brine 40 gal
+      07:00    08:00    28.0            salt 100 lb
+    Oak (100 ft, 2 lanes): 4 lb salt, 2 gal brine
+      06:00    07:00    28.0            brine 40 gal
+      07:00    08:00    28.0            salt 100 lb
+    Yew (100 ft, 2 lanes): 4 lb salt, 2 gal brine
+      06:00    07:00    28.0            brine 40 gal
+      07:00    08:00    28.0            salt 100 lb
+
+    ROUTE Hills
+    Load: 4 lb salt, 2 gal brine, 38 lb sand
+
+      From     Until    Pavement °F     Treatment per lane-mile
+    Ash (100 ft, 2 lanes): 4 lb salt, 2 gal brine
+      06:00    07:00    28.0            brine 40 gal
+      07:00    08:00    28.0            salt 100 lb
+    Fir (100 ft, 2 lanes): 38 lb sand
+      06:00    08:00    28.0            sand 500 lb (shed is short)
+
+    TRUCK LOADS
+    Route         Salt lb  Brine gal  Sand lb  Salt in brine lb  From shed lb
+    Valley             12          5        0                12            24
+    Hills               4          2       38                 5             9
+    Total issued       16          7       38                17            33
+
+    Salt shed: 34 lb in stock, 33 lb issued, 1 lb left.
+    SHORT: the full plan needs 42 lb. Sand replaces salt on 1 segment, with up to 50 vehicles a day.
+    """)
+}
+
+test "the rounding carries on from one visit to the next, even mid-pass" with scenarios {
+  case = Case {
+    roads: [
+      ("Elm,Valley,100,2,900", "frost frost"),
+      ("Oak,Valley,100,2,900", "frost frost"),
+      ("Ash,Valley,100,2,900", "frost frost"),
+    ],
+    first_hour: 6,
+    trucks: "truck,route,hopper,tank\nT1,Valley,1000,4\n",
+    stock: "1",
+  }
+
+  case.expect_output("""
+    TRIPS
+    T1 on Valley: 4 trips
+      1. 06:00 Elm to 06:00 Oak: 4 gal brine
+      2. 06:00 Ash to 06:00 Ash: 1 gal brine (mid-pass)
+      3. 07:00 Elm to 07:00 Oak: 3 gal brine
+      4. 07:00 Ash to 07:00 Ash: 2 gal brine (mid-pass)
+
+    SHED BY HOUR
+      06:00 2 loads, 12 lb issued, 1,988 lb left
+      07:00 2 loads, 11 lb issued, 1,977 lb left
+
+    TRUCK LOADS
+    Route         Salt lb  Brine gal  Sand lb  Salt in brine lb  From shed lb
+    Valley              0         10        0                23            23
+    Total issued        0         10        0                23            23
+
+    Salt shed: 2,000 lb in stock, 23 lb issued, 1,977 lb left.
     """)
 }
 
