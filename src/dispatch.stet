@@ -3,9 +3,13 @@ import parallel
 import ./load { Material }
 import ./plan { Plan, amount_for }
 import ./segments { Leg, Roads }
-import ./trips { TooBig, Trip, Trips, can_carry, carried, joined, trips_carry_their_visits }
+import ./trips {
+  TooBig, Trip, Trips, can_carry, carried, joined, trips_carry_their_visits, visits_in,
+}
 import ./trucks { Truck }
-import ./visits { Stop, amount_through, has_hours, is_pass, is_visited, segments_of, spread }
+import ./visits {
+  Stop, amount_through, has_hours, is_pass, is_visited, segments_of, spread, used_by,
+}
 import ./work { Work }
 
 // The trips that are loaded in one hour, and the pounds of salt that they take, with that in brine.
@@ -44,6 +48,17 @@ spec fn are_trips_on(trips: Trips, work: Work, segments: [Int]) -> Bool {
     and every step, pass in trips.passes { is_pass(work, segments, step, pass) }
 }
 
+// Whether each trip's load is less than a pound or a gallon from what it spreads, and the truck has
+// always loaded as much as it has spread, with less than that left over. These are in 5,280ths.
+spec fn can_be_followed(work: Work, trips: [Trip], material: Material) -> Bool {
+  material is :dissolved or every i, trip in trips {
+    over = 5280 * trip.load.amount(material) - used_by(work, trip.visits, material)
+    left =
+      5280 * carried(trips[..i + 1], material) - used_by(work, visits_in(trips[..i + 1]), material)
+    -5280 < over < 5280 and 0 <= left < 5280
+  }
+}
+
 // Whether it's a real visit to one of these segments, and the truck can't hold it.
 spec fn is_too_big(error: TooBig, work: Work, segments: [Int], truck: Truck) -> Bool {
   place = error.visit.place
@@ -61,6 +76,12 @@ pub fn make(plan: Plan, trucks: [Truck]) -> Dispatch {
   claim if succeeds {
     result.routes.size == trucks.size and every route, trips in result.routes {
       trips.truck == trucks[route] and are_trips_on(trips, plan.work, segments_on(legs, route))
+    }
+  }
+
+  claim if succeeds {
+    every trips in result.routes {
+      every material: Material { can_be_followed(plan.work, trips.list, material) }
     }
   }
 

@@ -145,13 +145,26 @@ spec fn is_rounded_up(amount: Int, numerator: Int, denominator: Int) -> Bool {
   amount >= 0 and (amount - 1) * denominator < numerator <= amount * denominator
 }
 
-// Whether the load is enough for these rates, with less than a pound or a gallon over.
-pub spec fn Load.covers(self, county: County, segment: Segment, rates: Rates) -> Bool {
-  lane_feet = Int(segment.lanes) * segment.feet
-  is_rounded_up(@salt, rates.salt * lane_feet, 5280)
-    and is_rounded_up(@brine, rates.brine * lane_feet, 5280)
-    and is_rounded_up(@sand, rates.sand * lane_feet, 5280)
-    and is_rounded_up(@dissolved, @brine * county.brine_strength, 100)
+// Exactly what these rates spread on a segment, in 5,280ths of a pound or a gallon. The salt in
+// brine goes by the brine's.
+pub spec fn used_on(segment: Segment, rates: Rates, material: Material) -> Int {
+  rate = match material {
+    :salt => rates.salt
+    :brine | :dissolved => rates.brine
+    :sand => rates.sand
+  }
+
+  rate * (Int(segment.lanes) * segment.feet)
+}
+
+// Whether the load has enough of a material for this usage, with less than a pound or a gallon
+// over.
+pub spec fn Load.covers(self, county: County, used: Int, material: Material) -> Bool {
+  if material is :dissolved {
+    return is_rounded_up(@dissolved, @brine * county.brine_strength, 100)
+  }
+
+  is_rounded_up(@amount(material), used, 5280)
 }
 
 // The same amounts, as numbers that a claim can add up.
@@ -179,7 +192,10 @@ pub inline fn needed(county: County, segment: Segment, items: [Item], runs: Runs
   proved require max(rates.salt, max(rates.brine, rates.sand)) <= max_hours * max_rate
   claim never panics
   claim result.is_within(most)
-  claim result.covers(county, segment, rates)
+  claim every material: Material {
+    result.covers(county, used_on(segment, rates, material), material)
+  }
+
   claim every material: Material {
     result.amount(material) == exact(county, segment, rates, material)
   }
@@ -202,7 +218,10 @@ pub inline fn needed(county: County, segment: Segment, items: [Item], runs: Runs
 // This is the only place where amounts are rounded, so every total above it is exact. They're
 // rounded up, so that a truck doesn't run out.
 pub inline fn rounded_up(county: County, segment: Segment, rates: RateSums) -> Load {
-  claim result.is_within(most) and result.covers(county, segment, rates.exact())
+  claim result.is_within(most) and every material: Material {
+    result.covers(county, used_on(segment, rates.exact(), material), material)
+  }
+
   claim every material: Material {
     result.amount(material) == exact(county, segment, rates.exact(), material)
   }

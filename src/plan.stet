@@ -6,7 +6,7 @@ import ./county { County }
 import ./load { Load, Material }
 import ./rationing { Stock, goes_before }
 import ./schedule { Schedule }
-import ./segments { Leg, Roads }
+import ./segments { Leg, Roads, route_total }
 import ./work { Work, keeps_the_rules, takes_all_or_nothing }
 
 // `stock` is the pounds of salt in the shed, and `wanted` is what it would take to cut nobody back.
@@ -25,6 +25,14 @@ pub type Plan {
 
   // Every rate is a whole number of its dial's steps.
   claim every s in 0..@work.roads.segments.size { @work.is_on_dials(s) }
+
+  // A route's load is enough for what its sheet spreads, with less than a pound or a gallon over.
+  claim every route, load in @route_loads {
+    every material: Material {
+      used = route_total(@work.roads.legs, route, @work.usages(material))
+      load.covers(@work.county, used, material)
+    }
+  }
 
   // The total is the sum of the routes' loads, and of the segments'.
   claim @issued.is_sum_of(@route_loads)

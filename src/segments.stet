@@ -59,6 +59,15 @@ spec fn are_end_to_end(legs: [Leg], count: Int) -> Bool {
   }
 }
 
+// The total for a route, of a list that has an amount for each segment.
+pub spec fn route_total(legs: [Leg], route: Int, amounts: [Int]) -> Int {
+  legs.sum(leg => if leg.route == route { leg.total(amounts) } else { 0 })
+}
+
+pub spec fn Leg.total(self, amounts: [Int]) -> Int {
+  if @from <= @to <= amounts.size { amounts[@from..@to].sum() } else { 0 }
+}
+
 pub fn Roads.find(self, name: [u8]) -> Size? { @index.find(@names, name) }
 
 // Some consecutive rows of the file. A leg is its route's name and its number of segments.

@@ -14,6 +14,21 @@ pub spec fn spread(visits: [Visit], material: Material) -> Int {
   visits.sum(visit => visit.share.amount(material))
 }
 
+// Exactly what a segment's rates spread in the storm's first `hours`.
+pub spec fn used_through(work: Work, s: Int, hours: Int, material: Material) -> Int {
+  if not 0 <= s < work.roads.segments.size or not 0 <= hours <= work.choices(s).size { return 0 }
+  load.used_on(work.roads.segments[s], load.rates_in(work.choices(s)[..hours]), material)
+}
+
+pub spec fn used_in(work: Work, s: Int, step: Int, material: Material) -> Int {
+  used_through(work, s, step + 1, material) - used_through(work, s, step, material)
+}
+
+// Exactly what these visits put on the road, whatever their shares are.
+pub spec fn used_by(work: Work, visits: [Visit], material: Material) -> Int {
+  visits.sum(visit => used_in(work, visit.place.segment, visit.place.step, material))
+}
+
 // A segment's amount for the storm's first `hours`, rounded up.
 pub spec fn amount_through(work: Work, s: Int, hours: Int, material: Material) -> Int {
   if not 0 <= s < work.roads.segments.size or not 0 <= hours <= work.choices(s).size { return 0 }

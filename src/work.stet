@@ -110,6 +110,16 @@ proof fn sanding_keeps_runs(
   }
 }
 
+// Exactly what a segment's rates spread in the whole storm.
+pub spec fn Work.used(self, s: Int, material: Material) -> Int {
+  if not 0 <= s < @roads.segments.size { return 0 }
+  load.used_on(@roads.segments[s], load.rates_in(@choices(s)), material)
+}
+
+pub spec fn Work.usages(self, material: Material) -> [Int] {
+  range_list(0, @roads.segments.size).map(s => @used(s, material))
+}
+
 // A segment's load of one material.
 pub spec fn Work.amount(self, s: Int, material: Material) -> Int {
   if not 0 <= s < @roads.segments.size { return 0 }
@@ -141,7 +151,7 @@ pub inline fn Work.load(self, segment: Size) -> Load {
   require segment < @roads.segments.size
   claim never panics
   claim result.is_within(load.most)
-  claim result.covers(@county, @roads.segments[segment], load.rates_in(@choices(segment)))
+  claim every material: Material { result.covers(@county, @used(segment, material), material) }
   claim every material: Material { result.amount(material) == @amount(segment, material) }
 
   proof keeps_the_rules(self, segment)
