@@ -34,4 +34,4 @@ Hills             700         40    2,546                92           792
 Total issued    2,364         50    2,660               115         2,479
 
 Salt shed: 3,000 lb in stock, 2,479 lb issued, 521 lb left.
-SHORT: the full plan needs 3,022 lb. Sand replaces salt on 1 segment, with up to 150 vehicles a day.
+SHORT: the full plan needs 3,021 lb. Sand replaces salt on 1 segment, with up to 150 vehicles a day.

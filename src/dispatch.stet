@@ -1,14 +1,14 @@
 // Every truck's trips for a plan, and what they take from the shed in each hour.
 import parallel
-import ./load { Material }
-import ./plan { Plan, amount_for }
-import ./segments { Leg, Roads }
+import ./load { Material, Usage, rounded }
+import ./plan { Plan }
+import ./segments { Leg, Roads, route_total }
 import ./trips {
   TooBig, Trip, Trips, can_carry, carried, joined, trips_carry_their_visits, visits_in,
 }
 import ./trucks { Truck }
 import ./visits {
-  Stop, amount_through, has_hours, is_pass, is_visited, segments_of, spread, used_by,
+  Stop, Visit, are_shares, has_hours, is_pass, segments_of, spread, used_by, used_on_route,
 }
 import ./work { Work }
 
@@ -61,12 +61,9 @@ spec fn can_be_followed(work: Work, trips: [Trip], material: Material) -> Bool {
 
 // Whether it's a real visit to one of these segments, and the truck can't hold it.
 spec fn is_too_big(error: TooBig, work: Work, segments: [Int], truck: Truck) -> Bool {
-  place = error.visit.place
-  error.truck == truck
-    and segments.has(place.segment)
-    and is_visited(work, place.segment, place.step)
-    and error.visit.is_for(work, place.step)
-    and not can_carry(truck, [error.visit])
+  error.truck == truck and not can_carry(truck, [error.visit]) and any pass: List<Visit> {
+    is_pass(work, segments, error.visit.place.step, pass) and pass.has(error.visit)
+  }
 }
 
 // `trucks` has one for each route. It fails with the first visit that's too big for its truck.
@@ -141,9 +138,10 @@ pub fn make(plan: Plan, trucks: [Truck]) -> Dispatch {
 }
 
 proof fn segments_add_up(work: Work, legs: [Leg], route: Int) {
+  require every leg in legs { leg.from <= leg.to <= work.roads.segments.size }
   claim every material: Material {
-    segments_on(legs, route).sum(s => work.amount(s, material))
-      == amount_for(work, legs, route, material)
+    segments_on(legs, route).sum(s => work.used(s, material))
+      == route_total(legs, route, work.usages(material))
   }
 
   if legs.size > 0 { segments_add_up(work, legs[..legs.size - 1], route) }
@@ -175,7 +173,9 @@ spec fn Outcome.is_for(self, work: Work, segments: [Int], truck: Truck) -> Bool 
     :done(trips) => trips.truck == truck
       and are_trips_on(trips, work, segments)
       and every material: Material {
-        carried(trips.list, material) == segments.sum(s => work.amount(s, material))
+        used = segments.sum(s => work.used(s, material))
+        carried(trips.list, material) == rounded(work.county, used, material)
+          and can_be_followed(work, trips.list, material)
       }
     :refused(too_big) => is_too_big(too_big, work, segments, truck)
   }
@@ -184,7 +184,7 @@ spec fn Outcome.is_for(self, work: Work, segments: [Int], truck: Truck) -> Bool 
 fn drive(work: Work, segments: [Size], hours: Size, truck: Truck) -> Outcome {
   claim result.is_for(work, segments, truck)
 
-  var stops = segments.map(s => Stop(work, s, hours)), trips = Trips(truck)
+  var stops = segments.map(s => Stop(work, s, hours)), trips = Trips(truck), so_far = Usage {}
   prove segments_of(stops) == segments
   prove every s in segments { has_hours(work, s, hours) }
   for step in 0..hours {
@@ -192,26 +192,43 @@ fn drive(work: Work, segments: [Size], hours: Size, truck: Truck) -> Outcome {
     invariant segments_of(stops) == segments and every stop in stops { stop.is_at(work, step) }
     invariant every earlier, pass in trips.passes { is_pass(work, segments, earlier, pass) }
     invariant every material: Material {
-      spread(joined(trips.passes), material)
-        == segments.sum(s => amount_through(work, s, step, material))
+      so_far.amount(material)
+          == used_on_route(work, segments, step, material)
+          == used_by(work, joined(trips.passes), material)
+        and are_shares(work, joined(trips.passes), 0, material)
     }
 
-    trips.add_pass(visits.next_pass(edit stops, work, step)) catch e { return :refused(e) }
+    pass = visits.next_pass(edit stops, edit so_far, work, step)
+    prove every material: Material {
+      are_shares(work, joined(trips.passes) + pass, 0, material)
+    } by {
+      visits.shares_go_on(work, joined(trips.passes), pass, material)
+    }
+
+    trips.add_pass(pass) catch e { return :refused(e) }
   }
 
   prove every material: Material {
-    carried(trips.list, material) == spread(joined(trips.passes), material)
+    carried(trips.list, material) == rounded(work.county, so_far.amount(material), material)
+      and can_be_followed(work, trips.list, material)
   } by {
-    trips_carry_their_visits(trips.list, material)
+    trips_follow_shares(work, trips.list, material)
   }
 
   prove every material: Material {
     every s in segments {
-      amount_through(work, s, hours, material) == work.amount(s, material)
+      visits.used_through(work, s, hours, material) == work.used(s, material)
     }
   }
 
   :done(trips)
+}
+
+proof fn trips_follow_shares(work: Work, trips: [Trip], material: Material) {
+  require are_shares(work, visits_in(trips), 0, material)
+  claim carried(trips, material)
+    == rounded(work.county, used_by(work, visits_in(trips), material), material)
+  claim can_be_followed(work, trips, material)
 }
 
 fn loadings_for(routes: [Trips], hours: Size) -> List<Loading> {

@@ -25,7 +25,7 @@ test "a truck drives its own route's segments, wherever they're listed" {
 test "a trip's salt leaves the shed in the hour of its first visit" {
   expect make(two_routes(), trucks_with([(120, 120), (240, 60)])).loadings == [
     Loading {},
-    Loading { trips: 3, salt: 480 + 3 * 138 },
+    Loading { trips: 3, salt: 480 + 275 + 138 },
     Loading {},
     Loading { trips: 2, salt: 240 },
   ]

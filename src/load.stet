@@ -1,4 +1,4 @@
-// The material that a segment needs for the whole storm.
+// What some rates spread, and the whole pounds and gallons that have to be loaded for it.
 import ./choice { Choice }
 import ./county { County, Treatment }
 import ./forecast { max_hours }
@@ -9,16 +9,39 @@ import ./units { max_rate }
 
 const feet_per_mile = 5280
 
-// A segment's rates, added up over a storm's hours.
+// 5,280ths of a pound or a gallon, which is a rate times lane-feet. A route's can pass 64 bits.
+type Parts = i128 where it >= 0
+
+// Exactly what's spread, before any rounding.
+pub data Usage { salt: Parts = 0, brine: Parts = 0, sand: Parts = 0 }
+
+// The salt in brine goes by the brine's.
+pub spec fn Usage.amount(self, material: Material) -> Int {
+  match material {
+    :salt => @salt
+    :brine | :dissolved => @brine
+    :sand => @sand
+  }
+}
+
+pub inline fn Usage.plus(self, other: Usage) -> Usage {
+  Usage { salt: @salt + other.salt, brine: @brine + other.brine, sand: @sand + other.sand }
+}
+
+// A segment's rates, added up over some of a storm's hours.
 type RateSum = Int where 0 <= it <= max_hours * max_rate
 
-pub data RateSums { salt: RateSum = 0, brine: RateSum = 0, sand: RateSum = 0 }
+// No segment's usage of a material is more than this.
+pub const most_usage = max_hours * max_rate * 100_000_000
 
-pub spec fn RateSums.exact(self) -> Rates { Rates { salt: @salt, brine: @brine, sand: @sand } }
+pub inline fn Usage.of(segment: Segment, salt: RateSum, brine: RateSum, sand: RateSum) -> Usage {
+  claim every material: Material {
+    result.amount(material) == used_on(segment, Rates { salt, brine, sand }, material)
+      and result.amount(material) <= most_usage
+  }
 
-// Adds an hour of this item.
-pub inline fn RateSums.plus(self, item: Item) -> RateSums {
-  RateSums { salt: @salt + item.salt, brine: @brine + item.brine, sand: @sand + item.sand }
+  lane_feet = Int(segment.lanes) * segment.feet
+  Usage { salt: Int(salt * lane_feet), brine: Int(brine * lane_feet), sand: Int(sand * lane_feet) }
 }
 
 // Brine is in gallons, and the rest are in pounds. `dissolved` is the salt that's in the brine.
@@ -35,11 +58,8 @@ pub spec fn Load.amount(self, material: Material) -> Int {
   }
 }
 
-// No segment needs more of a material than this.
-pub const most = 1 << 46
-
-pub spec fn Load.is_within(self, limit: Int) -> Bool {
-  0 <= @salt <= limit and 0 <= @brine <= limit and 0 <= @dissolved <= limit and 0 <= @sand <= limit
+pub spec fn Load.is_never_negative(self) -> Bool {
+  @salt >= 0 and @brine >= 0 and @dissolved >= 0 and @sand >= 0
 }
 
 // The pounds of salt that have to come out of the shed.
@@ -145,8 +165,7 @@ spec fn is_rounded_up(amount: Int, numerator: Int, denominator: Int) -> Bool {
   amount >= 0 and (amount - 1) * denominator < numerator <= amount * denominator
 }
 
-// Exactly what these rates spread on a segment, in 5,280ths of a pound or a gallon. The salt in
-// brine goes by the brine's.
+// Exactly what these rates spread on a segment, in 5,280ths of a pound or a gallon.
 pub spec fn used_on(segment: Segment, rates: Rates, material: Material) -> Int {
   rate = match material {
     :salt => rates.salt
@@ -167,37 +186,27 @@ pub spec fn Load.covers(self, county: County, used: Int, material: Material) -> 
   is_rounded_up(@amount(material), used, 5280)
 }
 
-// The same amounts, as numbers that a claim can add up.
-pub spec fn exact(county: County, segment: Segment, rates: Rates, material: Material) -> Int {
-  lane_feet = Int(segment.lanes) * segment.feet
-  gallons = (rates.brine * lane_feet + 5279) / 5280
-  match material {
-    :salt => (rates.salt * lane_feet + 5279) / 5280
-    :brine => gallons
-    :dissolved => (gallons * county.brine_strength + 99) / 100
-    :sand => (rates.sand * lane_feet + 5279) / 5280
-  }
+// The same amount, as a number that a claim can add up.
+pub spec fn rounded(county: County, used: Int, material: Material) -> Int {
+  whole = (used + 5279) / 5280
+  if material is :dissolved { (whole * county.brine_strength + 99) / 100 } else { whole }
 }
 
-pub proof fn more_never_needs_less(county: County, segment: Segment, less: Rates, more: Rates) {
-  require 0 <= less.salt <= more.salt, 0 <= less.brine <= more.brine, 0 <= less.sand <= more.sand
+pub proof fn more_never_needs_less(county: County, less: Usage, more: Usage) {
+  require every material: Material { less.amount(material) <= more.amount(material) }
   claim every material: Material {
-    exact(county, segment, less, material) <= exact(county, segment, more, material)
+    rounded(county, less.amount(material), material)
+      <= rounded(county, more.amount(material), material)
   }
 }
 
-pub inline fn needed(county: County, segment: Segment, items: [Item], runs: Runs) -> Load {
+pub inline fn needed(segment: Segment, items: [Item], runs: Runs) -> Usage {
   spec rates = rates_in_runs(items, runs.summaries())
   proved require every run in runs.summaries() { 0 <= run.orders < min(items.size, 65_536) }
   proved require max(rates.salt, max(rates.brine, rates.sand)) <= max_hours * max_rate
   claim never panics
-  claim result.is_within(most)
   claim every material: Material {
-    result.covers(county, used_on(segment, rates, material), material)
-  }
-
-  claim every material: Material {
-    result.amount(material) == exact(county, segment, rates, material)
+    result.amount(material) == used_on(segment, rates, material) <= most_usage
   }
 
   var salt = 0, brine = 0, sand = 0
@@ -212,26 +221,34 @@ pub inline fn needed(county: County, segment: Segment, items: [Item], runs: Runs
     sand += hours * item.sand
   }
 
-  rounded_up(county, segment, RateSums { salt, brine, sand })
+  Usage.of(segment, salt, brine, sand)
 }
 
-// This is the only place where amounts are rounded, so every total above it is exact. They're
-// rounded up, so that a truck doesn't run out.
-pub inline fn rounded_up(county: County, segment: Segment, rates: RateSums) -> Load {
-  claim result.is_within(most) and every material: Material {
-    result.covers(county, used_on(segment, rates.exact(), material), material)
+// This is the only place where amounts are rounded. They're rounded up, so that a truck doesn't run
+// out. Add up a route's usage first, or the excess adds up too.
+pub inline fn Usage.rounded_up(self, county: County) -> Load {
+  claim result.is_never_negative() and every material: Material {
+    result.covers(county, @amount(material), material)
+      and result.amount(material) == rounded(county, @amount(material), material)
   }
 
-  claim every material: Material {
-    result.amount(material) == exact(county, segment, rates.exact(), material)
-  }
-
-  lane_feet = Int(segment.lanes) * segment.feet
-  gallons = (rates.brine * lane_feet).ceil_div(feet_per_mile)
+  gallons = divide_up(@brine, feet_per_mile)
   Load {
-    salt: (rates.salt * lane_feet).ceil_div(feet_per_mile),
+    salt: divide_up(@salt, feet_per_mile),
     brine: gallons,
-    dissolved: (gallons * county.brine_strength).ceil_div(100),
-    sand: (rates.sand * lane_feet).ceil_div(feet_per_mile),
+    dissolved: divide_up(i128(gallons) * county.brine_strength, 100),
+    sand: divide_up(@sand, feet_per_mile),
+  }
+}
+
+// Dividing 128 bits is slow, and hardly ever needed.
+pub inline fn divide_up(amount: i128, divisor: Int) -> Int {
+  require amount >= 0, divisor > 0
+  claim result == (amount + divisor - 1) / divisor
+
+  if amount <= Int.max_value() {
+    Int(amount).ceil_div(divisor)
+  } else {
+    Int((amount - 1) / divisor + 1)
   }
 }

@@ -16,7 +16,8 @@ fn load_for(feet: u32, lanes: u8, passes: [(Treatment, Rate)]) -> Load {
   county = County { ..sample_county(), chart }
   segment = Segment { ..road, feet, lanes }
   menu = Menu.of(county)
-  needed(county, segment, menu.items, Block.of(county, menu, [segment], skies).of_lane(0))
+  needed(segment, menu.items, Block.of(county, menu, [segment], skies).of_lane(0))
+    .rounded_up(county)
 }
 
 test "a load is the rates times the lane-miles" {
@@ -29,4 +30,10 @@ test "a load is rounded up, once for the storm" {
   expect load_for(1, 1, [(:salt, 1), (:salt, 1), (:brine, 1), (:sand, 1)])
     == Load { salt: 1, brine: 1, dissolved: 3, sand: 1 }
   expect load_for(5281, 1, [(:salt, 100)]) == Load { salt: 101 }
+}
+
+test "it's rounded in the same way on both sides of 64 bits" {
+  used = i128(Int.max_value()) + each(-6000..6000)
+  salt = Usage { salt: used }.rounded_up(sample_county()).salt
+  expect 0 <= i128(salt) * 5280 - used < 5280
 }

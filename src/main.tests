@@ -39,8 +39,12 @@ test "the example's plan" with scenarios {
 
 test "a shed with just enough is emptied, and an empty one issues nothing" with scenarios {
   with_example(() => {
-    expect plan_with("1.511").stdout.ends_with("3,022 lb in stock, 3,022 lb issued, 0 lb left.\n")
+    expect plan_with("1.511").stdout.ends_with("3,022 lb in stock, 3,021 lb issued, 1 lb left.\n")
     expect plan_with("0").stdout.contains("0 lb in stock, 0 lb issued, 0 lb left.\nSHORT")
+
+    // A stock is an even number of pounds, so this makes the need one too.
+    write_file("s.csv", segments_file.replace("Valley,2640", "Valley,2641"))
+    expect plan_with("1.511").stdout.ends_with("3,022 lb in stock, 3,022 lb issued, 0 lb left.\n")
   })
 }
 
@@ -835,15 +839,15 @@ test "so do the trips" with scenarios {
         3. 08:00 Elm to 08:00 Oak: 250 lb salt
 
       SHED BY HOUR
-        06:00 2 loads, 480 lb issued, 1,520 lb left
-        08:00 1 load, 250 lb issued, 1,270 lb left
+        06:00 2 loads, 479 lb issued, 1,521 lb left
+        08:00 1 load, 250 lb issued, 1,271 lb left
 
       TRUCK LOADS
       Route         Salt lb  Brine gal  Sand lb  Salt in brine lb  From shed lb
-      Valley            500        100        0               230           730
-      Total issued      500        100        0               230           730
+      Valley            500        100        0               229           729
+      Total issued      500        100        0               229           729
 
-      Salt shed: 2,000 lb in stock, 730 lb issued, 1,270 lb left.
+      Salt shed: 2,000 lb in stock, 729 lb issued, 1,271 lb left.
       """,
   )
 }

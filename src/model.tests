@@ -54,22 +54,54 @@ fn full_stops(storm: Storm) -> List<Stop> {
   })
 }
 
-fn Stop.amount(self, treatment: Treatment) -> Int {
-  rates = @choices.sum(choice => if choice.treatment == treatment { Int(choice.rate) } else { 0 })
-  (rates * @road.lanes * @road.feet).ceil_div(5280)
-}
+// Rates times lane-feet.
+data Used { salt: Int = 0, brine: Int = 0, sand: Int = 0 }
 
-fn load_of(county: County, stops: [Stop]) -> Load {
-  Load {
-    salt: stops.sum(stop => stop.amount(:salt)),
-    brine: stops.sum(stop => stop.amount(:brine)),
-    dissolved: stops.sum(stop => (stop.amount(:brine) * county.brine_strength).ceil_div(100)),
-    sand: stops.sum(stop => stop.amount(:sand)),
+fn Used.add(edit self, road: Road, choice: Choice) {
+  amount = Int(choice.rate) * road.lanes * road.feet
+  match choice.treatment {
+    :salt => @salt += amount
+    :brine => @brine += amount
+    :sand => @sand += amount
+    :idle | :plow => {}
   }
 }
 
+fn Used.load(self, county: County) -> Load {
+  gallons = @brine.ceil_div(5280)
+  Load {
+    salt: @salt.ceil_div(5280),
+    brine: gallons,
+    dissolved: (gallons * county.brine_strength).ceil_div(100),
+    sand: @sand.ceil_div(5280),
+  }
+}
+
+// What these stops spread, rounded up once.
+fn load_of(county: County, stops: [Stop]) -> Load {
+  var used = Used {}
+  for stop in stops {
+    for choice in stop.choices { used.add(stop.road, choice) }
+  }
+
+  used.load(county)
+}
+
+fn sum_of(loads: [Load]) -> Load {
+  Load {
+    salt: loads.sum(load => load.salt),
+    brine: loads.sum(load => load.brine),
+    dissolved: loads.sum(load => load.dissolved),
+    sand: loads.sum(load => load.sand),
+  }
+}
+
+fn issued_for(county: County, stops: [Stop]) -> Load {
+  sum_of(stops.group_by(stop => stop.road.route).map((_, on_route) => load_of(county, on_route)))
+}
+
 fn salt_for(county: County, stops: [Stop]) -> Int {
-  load = load_of(county, stops)
+  load = issued_for(county, stops)
   load.salt + load.dissolved
 }
 
@@ -78,10 +110,8 @@ pub fn wanted(storm: Storm) -> Int { salt_for(storm.county, full_stops(storm)) }
 
 fn ration(county: County, edit stops: List<Stop>, stock: Int) {
   ranks = List.filled_by(stops.size, s => (stops[s].road.traffic, stops[s].road.is_bridge, -s))
-  var shortfall = salt_for(county, stops) - stock
   for s in ranks.sorted_indexes((a, b) => a < b) {
-    if shortfall <= 0 { break }
-    shortfall -= salt_for(county, stops[s..s + 1])
+    if salt_for(county, stops) <= stock { break }
     for edit choice in stops[s].choices {
       if choice.treatment is :salt | :brine {
         choice = Choice { ..choice, treatment: :sand, rate: county.sand_rate, reason: :shed_short }
@@ -107,7 +137,7 @@ pub fn printed_plan(storm: Storm, stock: Int) -> Text {
     out.add("\n")
   }
 
-  rows.push(load_row("Total issued", load_of(storm.county, stops)))
+  rows.push(load_row("Total issued", issued_for(storm.county, stops)))
   table = unicode.format_table(rows, [:left, :right, :right, :right, :right, :right])
   "{out}TRUCK LOADS\n{table}\n{shed_lines(storm, stops, stock)}"
 }
@@ -184,20 +214,19 @@ fn shed_lines(storm: Storm, stops: [Stop], stock: Int) -> Text {
 
 data Visit { hour: Int, segment: Text, share: Load }
 
-fn Stop.through(self, county: County, hours: Int) -> Load {
-  load_of(county, [Stop { road: @road, choices: @choices[..hours] }])
-}
-
 // Each route's visits, in order.
 fn visits_by_route(storm: Storm, stock: Int) -> Map<Text, List<Visit>> {
-  var stops = full_stops(storm), routes = Map<Text, List<Visit>>()
+  var stops = full_stops(storm), routes = Map<Text, List<Visit>>(), so_far = Map<Text, Used>()
   ration(storm.county, edit stops, stock)
   for step in 0..stops[0].choices.size {
     for stop in stops {
       edit visits = routes.get_or_insert(stop.road.route, [])
       if stop.choices[step].treatment is not :salt | :brine | :sand { continue }
 
-      (before, after) = (stop.through(storm.county, step), stop.through(storm.county, step + 1))
+      edit used = so_far.get_or_insert(stop.road.route, Used {})
+      before = used.load(storm.county)
+      used.add(stop.road, stop.choices[step])
+      after = used.load(storm.county)
       share = Load {
         salt: after.salt - before.salt,
         brine: after.brine - before.brine,
@@ -212,14 +241,7 @@ fn visits_by_route(storm: Storm, stock: Int) -> Map<Text, List<Visit>> {
   routes
 }
 
-fn total(visits: [Visit]) -> Load {
-  Load {
-    salt: visits.sum(visit => visit.share.salt),
-    brine: visits.sum(visit => visit.share.brine),
-    dissolved: visits.sum(visit => visit.share.dissolved),
-    sand: visits.sum(visit => visit.share.sand),
-  }
-}
+fn total(visits: [Visit]) -> Load { sum_of(visits.map(visit => visit.share)) }
 
 fn can_carry(truck: Truck, visits: [Visit]) -> Bool {
   load = total(visits)

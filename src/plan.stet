@@ -3,8 +3,8 @@ part proofs/plan
 
 import parallel
 import ./county { County }
-import ./load { Load, Material }
-import ./rationing { Stock, goes_before }
+import ./load { Load, Material, Usage, rounded }
+import ./rationing { Need, Stock, goes_before, salt_for }
 import ./schedule { Schedule }
 import ./segments { Leg, Roads, route_total }
 import ./work { Work, keeps_the_rules, takes_all_or_nothing }
@@ -34,55 +34,50 @@ pub type Plan {
     }
   }
 
-  // The total is the sum of the routes' loads, and of the segments'.
+  // The total is the sum of the routes' loads.
   claim @issued.is_sum_of(@route_loads)
   claim are_route_loads(@route_loads, @work)
-  claim every material: Material {
-    @issued.amount(material) == amount_on(@work, 0, @work.roads.segments.size, material)
-  }
 
-  // The shed covers what's issued, and nobody is cut back unless it can't cover everyone.
+  // The shed covers what's issued, and nobody is cut back unless it can't cover the routes' loads.
   claim @issued.salt + @issued.dissolved <= @stock
-  claim @wanted == wanted_on(@work, 0, @work.roads.segments.size)
+  claim @wanted
+    == salt_for(@work.county, @work.roads, @work.full_usages(:salt), @work.full_usages(:dissolved))
   claim (@work.cutting_line is none) == (@wanted <= @stock)
-  claim stops_in_time(@work, @stock - @issued.salt - @issued.dissolved)
+  claim stops_in_time(@work, @stock)
   claim @sanded == sanded_on(@work, 0, @work.roads.segments.size)
-
-// These three are for the segments numbered `from..to`.
-pub spec fn amount_on(work: Work, from: Int, to: Int, material: Material) -> Int {
-  range_list(from, to).sum(s => work.amount(s, material))
-}
-
-spec fn wanted_on(work: Work, from: Int, to: Int) -> Int {
-  range_list(from, to).sum(s => work.salt_wanted(s))
-}
 
 spec fn sanded_on(work: Work, from: Int, to: Int) -> Int {
   range_list(from, to).count(s => work.loses_salt(s))
 }
 
-// Whether every route has a load, which is that of its own segments.
+// Whether every route has a load, which is what its own segments spread, rounded up once.
 spec fn are_route_loads(loads: [Load], work: Work) -> Bool {
   loads.size == work.roads.routes.size and every route, load in loads {
     every material: Material {
-      load.amount(material) == amount_for(work, work.roads.legs, route, material)
+      used = route_total(work.roads.legs, route, work.usages(material))
+      load.amount(material) == rounded(work.county, used, material)
     }
   }
 }
 
-pub spec fn amount_for(work: Work, legs: [Leg], route: Int, material: Material) -> Int {
-  legs.sum(leg => if leg.route == route { amount_on(work, leg.from, leg.to, material) } else { 0 })
+// What the routes' loads would take from the shed, if this one segment had kept its salt.
+spec fn salt_if_spared(work: Work, s: Int) -> Int {
+  require 0 <= s < work.roads.segments.size
+
+  salt = work.usages(:salt).with_item_at(s, work.full_use(s, :salt))
+  brine = work.usages(:dissolved).with_item_at(s, work.full_use(s, :dissolved))
+  salt_for(work.county, work.roads, salt, brine)
 }
 
-// Whether segments were cut back in order, and the salt that's `left` couldn't cover the last one.
+// Whether segments were cut back in order, and the stock wouldn't do without cutting the last one.
 // The line has that one's traffic.
-spec fn stops_in_time(work: Work, left: Int) -> Bool {
+spec fn stops_in_time(work: Work, stock: Int) -> Bool {
   segments = work.roads.segments
   line = work.cutting_line else return every s in 0..segments.size { not work.is_cut_back(s) }
   last = -line.earliness
   0 <= last < segments.size
     and line.traffic == segments[last].traffic
-    and left < work.salt_wanted(last)
+    and stock < salt_if_spared(work, last)
     and every s in 0..segments.size {
       work.is_cut_back(s) == (s == last or goes_before(segments, s, last))
     }
@@ -94,13 +89,19 @@ pub fn make(take county: County, take roads: Roads, take schedule: Schedule, sto
   claim identical(result.work.schedule, schedule) and result.stock == stock
 
   // There's always a plan, unless a total is too large for 64 bits.
-  claim never panics except [total_wanted, Load.plus]
+  claim never panics except [
+    Usage.plus,
+    load.divide_up,
+    Load.plus,
+    Load.from_shed,
+    rationing.total_salt,
+  ]
   claim terminates
 
   var work = Work(county, roads, schedule)
   needs = needs_of(work)
-  wanted = total_wanted(needs)
-  work.cut_back_to(rationing.cutting_line(work.roads.segments, needs, stock))
+  (wanted, line) = rationing.ration(work.county, work.roads, needs, stock)
+  work.cut_back_to(line)
 
   leg_totals = totals_by_leg(work, needs)
   route_loads = load_routes(work, leg_totals)
@@ -110,60 +111,51 @@ pub fn make(take county: County, take roads: Roads, take schedule: Schedule, sto
     }
 
     legs_add_up(work, leg_totals)
-    shed_gives(work, needs)
+    shed_gives(work, needs, route_loads)
   }
 
   sanded = leg_totals.sum(totals => totals.sanded)
   Plan { issued: total(route_loads), route_loads, stock, wanted, sanded, work }
 }
 
-// The pounds of salt that each segment takes from the shed.
-fn needs_of(work: Work) -> List<Size> {
+fn needs_of(work: Work) -> List<Need> {
   proved require work.cutting_line is none
-  claim result.size == work.roads.segments.size
-  claim every s, salt in result { salt == work.salt_wanted(s) }
+  claim are_needs(result, work)
 
-  parallel.filled_by(work.roads.segments.size, s => need(work, s))
+  parallel.filled_by(work.roads.segments.size, s => need_of(work, s))
 }
 
-fn total_wanted(needs: [Size]) -> Int {
-  claim result == needs.sum()
-
-  var pounds = 0
-  for salt in needs { pounds += salt }
-  pounds
-}
-
-inline fn need(work: Work, segment: Size) -> Size {
+inline fn need_of(work: Work, segment: Size) -> Need {
   require segment < work.roads.segments.size
-  claim work.cutting_line is not none or result == work.salt_wanted(segment)
+  claim work.cutting_line is not none or is_need(result, work, segment)
 
-  Size(work.load(segment).from_shed())
+  usage = work.usage(segment)
+  Need { salt: Size(usage.salt), brine: Size(usage.brine) }
 }
 
-data LegTotals { load: Load = Load {}, sanded: Size = 0 }
+data LegTotals { usage: Usage = Usage {}, sanded: Size = 0 }
 
-fn totals_by_leg(work: Work, needs: [Size]) -> List<LegTotals> {
-  proved require needs.size == work.roads.segments.size
-  proved require every s, salt in needs { salt == work.salt_wanted(s) }
+fn totals_by_leg(work: Work, needs: [Need]) -> List<LegTotals> {
+  proved require are_needs(needs, work)
   claim are_leg_totals(result, work)
 
   parallel.map(work.roads.legs, leg => total_on(work, leg, needs))
 }
 
-fn total_on(work: Work, leg: Leg, needs: [Size]) -> LegTotals {
-  proved require leg.from <= leg.to <= needs.size == work.roads.segments.size
-  proved require every s, salt in needs { salt == work.salt_wanted(s) }
+fn total_on(work: Work, leg: Leg, needs: [Need]) -> LegTotals {
+  proved require leg.from <= leg.to <= needs.size, are_needs(needs, work)
   claim result.is_for(work, leg)
   claim never panics
 
   var totals = LegTotals {}
   for segment in leg.from..leg.to {
     invariant totals.is_for(work, Leg { ..leg, to: segment })
-    invariant totals.load.is_within((segment - leg.from) * load.most) and totals.sanded <= segment
+    invariant totals.sanded <= segment and every material: Material {
+      totals.usage.amount(material) <= (segment - leg.from) * load.most_usage
+    }
 
-    totals.load = totals.load.plus(work.load(segment))
-    totals.sanded += Int(work.is_cut_back(segment) and needs[segment] > 0)
+    totals.usage = totals.usage.plus(work.usage(segment))
+    totals.sanded += Int(work.is_cut_back(segment) and needs[segment] != Need {})
   }
 
   totals
@@ -172,23 +164,26 @@ fn total_on(work: Work, leg: Leg, needs: [Size]) -> LegTotals {
 fn load_routes(work: Work, leg_totals: [LegTotals]) -> List<Load> {
   proved require are_leg_totals(leg_totals, work)
   claim are_route_loads(result, work)
-  claim every material: Material {
-    result.sum(load => load.amount(material)) == leg_totals.sum(each => each.load.amount(material))
+  claim every route, load in result {
+    every material: Material {
+      used = route_total(work.roads.legs, route, work.usages(material))
+      load.covers(work.county, used, material)
+    }
   }
 
   legs = work.roads.legs
-  var loads = List.filled(work.roads.routes.size, Load {})
+  var usages = List.filled(work.roads.routes.size, Usage {})
   for number, leg in legs {
-    invariant loads.size == work.roads.routes.size and every route, load in loads {
+    invariant usages.size == work.roads.routes.size and every route, usage in usages {
       every material: Material {
-        load.amount(material) == amount_for(work, legs[..number], route, material)
+        usage.amount(material) == route_total(legs[..number], route, work.usages(material))
       }
     }
 
-    loads[leg.route] = loads[leg.route].plus(leg_totals[number].load)
+    usages[leg.route] = usages[leg.route].plus(leg_totals[number].usage)
   }
 
-  loads
+  usages.map(usage => usage.rounded_up(work.county))
 }
 
 fn total(loads: [Load]) -> Load {

@@ -1,7 +1,9 @@
 // Who is cut back when the shed can't cover everyone.
 part proofs/rationing
 
-import ./segments { Segment }
+import ./county { County }
+import ./load { Load, Material, Usage, rounded }
+import ./segments { Leg, Roads, Segment, route_total }
 
 pub type Stock = Int where it >= 0
 
@@ -46,89 +48,192 @@ pub proof fn cut_back_in_order(segments: [Segment], last: Size, s: Size) {
     == (s == last or goes_before(segments, s, last))
 }
 
-// The salt that's still needed if `last` is cut back, with all that go before it.
-pub spec fn salt_kept(segments: [Segment], needs: [Size], last: Int) -> Int {
-  require 0 <= last < segments.size == needs.size
+// A segment's `Usage` of salt and brine if it isn't cut back, in less room.
+pub data Need { salt: Size = 0, brine: Size = 0 }
 
-  range_list(0, needs.size).sum(s => kept(segments, needs, last, s))
+pub spec fn Need.amount(self, material: Material) -> Int {
+  match material {
+    :salt => @salt
+    :brine | :dissolved => @brine
+    :sand => 0
+  }
 }
 
-pub spec fn kept(segments: [Segment], needs: [Size], last: Int, s: Int) -> Int {
-  require 0 <= last < segments.size == needs.size
-
-  if 0 <= s < needs.size and goes_before(segments, last, s) { needs[s] } else { 0 }
+// The pounds that the routes' loads take from the shed, if each segment has these usages.
+pub spec fn salt_for(county: County, roads: Roads, salt: [Int], brine: [Int]) -> Int {
+  range_list(0, roads.routes.size).sum(route => {
+    rounded(county, route_total(roads.legs, route, salt), :salt)
+      + rounded(county, route_total(roads.legs, route, brine), :dissolved)
+  })
 }
 
-// Neighbors usually rank next to each other, so they're sorted together.
-data Stretch { from: Size, to: Size, salt: Int where it >= 0 }
+// What each segment still needs, once those up to the line are cut back.
+pub spec fn kept(segments: [Segment], needs: [Need], line: Rank?, material: Material) -> [Int] {
+  range_list(0, needs.size).map(s => {
+    if 0 <= s < min(needs.size, segments.size) and not is_cut_back(segments, line, s) {
+      needs[s].amount(material)
+    } else {
+      0
+    }
+  })
+}
 
-// Takes salt away from the quietest segments until the shed covers the rest, and returns where that
-// stops. `needs` has the pounds that each segment takes if it isn't cut back.
-pub fn cutting_line(segments: [Segment], needs: [Size], stock: Stock) -> Rank? {
-  require needs.size == segments.size
-  proved require needs.sum() <= Int.max_value()
-  claim never panics
-  claim (result is none) == (needs.sum() <= stock)
+pub spec fn salt_kept(county: County, roads: Roads, needs: [Need], line: Rank?) -> Int {
+  salt_for(
+    county,
+    roads,
+    kept(roads.segments, needs, line, :salt),
+    kept(roads.segments, needs, line, :dissolved),
+  )
+}
+
+// Neighbors in a leg usually rank next to each other, so they're sorted together.
+data Stretch { leg: Size, from: Size, to: Size }
+
+// Takes salt away from the quietest segments until the shed covers the routes' loads. It returns
+// the pounds that they'd take with nobody cut back, and where the cutting stops.
+pub fn ration(county: County, roads: Roads, needs: [Need], stock: Stock) -> (Int, Rank?) {
+  require needs.size == roads.segments.size
+  claim never panics except [Usage.plus, load.divide_up, Load.from_shed, total_salt]
+  claim result.0 == salt_kept(county, roads, needs, none)
+  claim (result.1 is none) == (result.0 <= stock)
 
   // The rest fit the stock, and the last segment that was cut back couldn't have kept its salt.
-  claim if result is some(line) {
+  claim salt_kept(county, roads, needs, result.1) <= stock
+  claim if result.1 is some(line) {
     last = -line.earliness
-    0 <= last < segments.size
-      and rank(segments, last) == line
-      and salt_kept(segments, needs, last) <= stock < salt_kept(segments, needs, last) + needs[last]
+    0 <= last < needs.size
+      and rank(roads.segments, last) == line
+      and stock < salt_for(
+        county,
+        roads,
+        kept(roads.segments, needs, line, :salt).with_item_at(last, needs[last].salt),
+        kept(roads.segments, needs, line, :dissolved).with_item_at(last, needs[last].brine),
+      )
   }
 
-  var order = stretches(segments, needs)
+  segments = roads.segments
+  var usages = by_route(roads, needs)
+  wanted = total_salt(county, usages)
+  proof salt_is_kept(county, roads, needs, none, usages)
+  if wanted <= stock { return (wanted, none) }
+
+  var order = stretches(roads), shortfall = wanted - stock
   spec listed = order
-  proof salt_adds_up(segments, needs, listed)
-  var shortfall = order.sum(stretch => stretch.salt) - stock
-  if shortfall <= 0 { return none }
-
   sort(segments, edit order)
-  prove every stretch in order { stretch.is_right(segments, needs) }
+  proof order_is_whole(roads, listed, order)
+  spec var line: Rank? = none
   for done, stretch in order {
-    invariant 0 < shortfall == needs.sum() - stock - order[..done].sum(each => each.salt)
+    invariant is_at(segments, line, order, done, 0, 0) and are_kept(usages, roads, needs, line)
+    invariant 0 < shortfall == salt_kept(county, roads, needs, line) - stock
 
-    if shortfall > stretch.salt {
-      shortfall -= stretch.salt
-      continue
-    }
-
+    route = roads.legs[stretch.leg].route
     for s in reverse stretch.from..stretch.to {
-      invariant shortfall
-        == needs.sum() - stock - order[..done].sum(each => each.salt) - needs[s..stretch.to].sum()
+      invariant is_at(segments, line, order, done, s, stretch.to)
+        and are_kept(usages, roads, needs, line)
+      invariant 0 < shortfall == salt_kept(county, roads, needs, line) - stock
 
-      shortfall -= needs[s]
-      proof kept_after(segments, needs, listed, order, done, s)
-      if shortfall <= 0 { return rank(segments, s) }
+      proof comes_next(roads, line, order, done, s)
+      proof one_is_cut(roads, needs, line, stretch.leg, s)
+      spec before = usages[..]
+      shortfall -= give_up(county, edit usages[route], needs[s])
+      proof salt_is_kept(county, roads, needs, line, before)
+      spec line = rank(segments, s)
+      proof salt_is_kept(county, roads, needs, line, usages)
+      if shortfall <= 0 { return (wanted, rank(segments, s)) }
     }
   }
 
+  proof nothing_is_kept(county, roads, needs, line)
   panic("cutting everyone back leaves no shortfall")
 }
 
-fn stretches(segments: [Segment], needs: [Size]) -> List<Stretch> {
-  require needs.size == segments.size
-  proved require needs.sum() <= Int.max_value()
-  claim never panics
-  claim are_end_to_end(result, segments.size)
-  claim every stretch in result { stretch.is_right(segments, needs) }
+fn by_route(roads: Roads, needs: [Need]) -> List<Usage> {
+  require needs.size == roads.segments.size
+  claim are_kept(result, roads, needs, none)
 
-  var found = List<Stretch>(), from: Size = 0, salt = 0
-  for s, segment in segments {
-    invariant from <= s and (s < segments.size or from == s) and salt == needs[from..s].sum()
-    invariant are_end_to_end(found, from)
-    invariant every t in from..min(s + 1, segments.size) { are_tied(segments[t], segments[from]) }
-
-    salt += needs[s]
-    if segments.get(s + 1) is some(next)
-        and next.traffic == segment.traffic
-        and next.is_bridge == segment.is_bridge {
-      continue
+  var usages = List.filled(roads.routes.size, Usage {})
+  for number, leg in roads.legs {
+    invariant usages.size == roads.routes.size and every route, usage in usages {
+      every material: Material {
+        usage.amount(material)
+          == route_total(roads.legs[..number], route, kept(roads.segments, needs, none, material))
+      }
     }
 
-    found.push(Stretch { from, to: s + 1, salt })
-    (from, salt) = (s + 1, 0)
+    usages[leg.route] = usages[leg.route].plus(total_on(roads, leg, needs))
+  }
+
+  usages
+}
+
+fn total_on(roads: Roads, leg: Leg, needs: [Need]) -> Usage {
+  require leg.from <= leg.to <= needs.size == roads.segments.size
+  claim every material: Material {
+    result.amount(material) == leg.total(kept(roads.segments, needs, none, material))
+  }
+
+  var usage = Usage {}
+  for s in leg.from..leg.to {
+    invariant every material: Material {
+      usage.amount(material) == kept(roads.segments, needs, none, material)[leg.from..s].sum()
+    }
+
+    usage = usage.plus(Usage { salt: needs[s].salt, brine: needs[s].brine })
+  }
+
+  usage
+}
+
+pub fn total_salt(county: County, usages: [Usage]) -> Int {
+  claim result == usages.sum(usage => salt_of(county, usage))
+
+  var pounds = 0
+  for usage in usages { pounds += usage.rounded_up(county).from_shed() }
+  pounds
+}
+
+// Takes a segment's need off its route's usage, and returns the pounds that this saves the shed.
+inline fn give_up(county: County, edit usage: Usage, need: Need) -> Int {
+  proved require need.salt <= usage.salt, need.brine <= usage.brine
+  claim every material: Material {
+    usage.amount(material) == (old usage).amount(material) - need.amount(material)
+  }
+
+  claim 0 <= result == salt_of(county, old usage) - salt_of(county, usage)
+
+  before = usage.rounded_up(county).from_shed()
+  usage.salt -= need.salt
+  usage.brine -= need.brine
+  before - usage.rounded_up(county).from_shed()
+}
+
+fn stretches(roads: Roads) -> List<Stretch> {
+  claim never panics
+  claim are_end_to_end(result, roads.segments.size)
+  claim every stretch in result { stretch.is_right(roads) }
+
+  segments = roads.segments
+  var found = List<Stretch>()
+  for number, leg in roads.legs {
+    invariant are_end_to_end(found, if number == 0 { 0 } else { roads.legs[number - 1].to })
+    invariant every stretch in found { stretch.is_right(roads) }
+
+    var from = leg.from
+    for s in leg.from..leg.to {
+      invariant leg.from <= from <= s and (s < leg.to or from == s) and are_end_to_end(found, from)
+      invariant every stretch in found { stretch.is_right(roads) }
+      invariant every t in from..min(s + 1, leg.to) { are_tied(segments[t], segments[from]) }
+
+      if s + 1 < leg.to
+          and segments[s + 1].traffic == segments[s].traffic
+          and segments[s + 1].is_bridge == segments[s].is_bridge {
+        continue
+      }
+
+      found.push(Stretch { leg: number, from, to: s + 1 })
+      from = s + 1
+    }
   }
 
   found

@@ -1,23 +1,45 @@
-import ./samples { road }
+import ./samples { road, roads_of, sample_county }
 
 // With so few kinds of road, most segments are tied with another.
 type Kind = lane | street | bridge
 
-test "segments are cut back one at a time, in order" (rows: List<(Kind, u8)>, stock: u16) {
-  segments = rows.map(((kind, _)) => {
-    Segment { ..road, traffic: if kind is :lane { 20 } else { 500 }, is_bridge: kind is :bridge }
+// A need is up to 3 lb of salt and 3 gal of brine, in eighths.
+data Row { kind: Kind, is_north: Bool, salt: u8, brine: u8 }
+
+fn Row.need(self) -> Need {
+  Need { salt: 660 * Int(@salt % 25), brine: 660 * Int(@brine % 25) }
+}
+
+fn pounds_for(rows: [Row]) -> Int {
+  [false, true].sum(is_north => {
+    needs = rows.filter(row => row.is_north == is_north).map(row => row.need())
+    gallons = needs.sum(need => Int(need.brine)).ceil_div(5280)
+    needs.sum(need => Int(need.salt)).ceil_div(5280) + (gallons * 229).ceil_div(100)
   })
+}
 
-  needs = rows.map(((_, need)) => Size(need % 4))
-  in_stock = stock % (needs.sum() + 2)
-  line = cutting_line(segments, needs, in_stock)
+test "segments are cut back one at a time, in order" (first: Row, more: List<Row>, stock: u16) {
+  var rows = more + [first]
+  roads = roads_of(List.filled_by(rows.size, s => {
+    kind = rows[s].kind
+    notes = Segment {
+      ..road,
+      traffic: if kind is :lane { 20 } else { 500 },
+      is_bridge: kind is :bridge,
+    }
 
-  var shortfall = needs.sum() - in_stock
+    ("s{s}", Text(if rows[s].is_north { "North" } else { "South" }), notes)
+  }))
+
+  in_stock = stock % (pounds_for(rows) + 2)
+  (wanted, line) = ration(sample_county(), roads, rows.map(row => row.need()), in_stock)
+  expect wanted == pounds_for(rows)
+
   for kind in Kind.all {
     for s in reverse 0..rows.size {
-      if rows[s].0 != kind { continue }
-      expect is_cut_back(segments, line, s) == (shortfall > 0)
-      shortfall -= needs[s]
+      if rows[s].kind != kind { continue }
+      expect is_cut_back(roads.segments, line, s) == (pounds_for(rows) > in_stock)
+      rows[s] = Row { ..rows[s], salt: 0, brine: 0 }
     }
   }
 }

@@ -84,7 +84,7 @@ fn fits(truck: Truck, load: Load) -> Bool {
 
 pub fn Trips.add_pass(edit self, pass: [Visit]) {
   proved require every visit in pass {
-    visit.place.step == @passes.size and visit.share.is_within(load.most)
+    visit.place.step == @passes.size and visit.share.is_never_negative()
   }
 
   claim @truck == old @truck

@@ -1,5 +1,5 @@
 // What a truck spreads on each pass over its route.
-import ./load { Load, Material, RateSums }
+import ./load { Load, Material, Usage, rounded }
 import ./schedule { hours_of, orders_of }
 import ./work { Work, keeps_the_rules }
 
@@ -7,7 +7,7 @@ import ./work { Work, keeps_the_rules }
 pub data Place { step: u32, segment: u32 }
 
 // A segment in an hour when it gets salt, brine or sand. Its share may be nothing, if the rounding
-// in earlier hours has covered it.
+// at earlier visits has covered it.
 pub data Visit { place: Place, share: Load }
 
 pub spec fn spread(visits: [Visit], material: Material) -> Int {
@@ -29,14 +29,36 @@ pub spec fn used_by(work: Work, visits: [Visit], material: Material) -> Int {
   visits.sum(visit => used_in(work, visit.place.segment, visit.place.step, material))
 }
 
-// A segment's amount for the storm's first `hours`, rounded up.
-pub spec fn amount_through(work: Work, s: Int, hours: Int, material: Material) -> Int {
-  if not 0 <= s < work.roads.segments.size or not 0 <= hours <= work.choices(s).size { return 0 }
-  load.exact(work.county, work.roads.segments[s], load.rates_in(work.choices(s)[..hours]), material)
+// Whether each visit's share is the route's amount through that visit, rounded up, less the same
+// for the visit before. The route had used `earlier` before the first of them.
+pub spec fn are_shares(work: Work, visits: [Visit], earlier: Int, material: Material) -> Bool {
+  visit = visits.last() else return true
+  before = visits[..visits.size - 1]
+  are_shares(work, before, earlier, material)
+    and visit.share.amount(material)
+      == rounded(work.county, earlier + used_by(work, visits, material), material)
+        - rounded(work.county, earlier + used_by(work, before, material), material)
 }
 
-pub spec fn share_of(work: Work, s: Int, step: Int, material: Material) -> Int {
-  amount_through(work, s, step + 1, material) - amount_through(work, s, step, material)
+pub proof fn shares_go_on(work: Work, first: [Visit], more: [Visit], material: Material) {
+  require are_shares(work, first, 0, material),
+    are_shares(work, more, used_by(work, first, material), material)
+  claim are_shares(work, first + more, 0, material)
+
+  if more.size > 0 {
+    shares_go_on(work, first, more[..more.size - 1], material)
+    prove (first + more)[..first.size + more.size - 1] == first + more[..more.size - 1]
+  }
+}
+
+pub proof fn shares_add_up(work: Work, visits: [Visit], count: Int, material: Material) {
+  require are_shares(work, visits, 0, material), 0 <= count <= visits.size
+  claim spread(visits[..count], material)
+    == rounded(work.county, used_by(work, visits[..count], material), material)
+
+  if visits.size > 0 {
+    shares_add_up(work, visits[..visits.size - 1], min(count, visits.size - 1), material)
+  }
 }
 
 pub spec fn is_visited(work: Work, s: Int, step: Int) -> Bool {
@@ -45,28 +67,27 @@ pub spec fn is_visited(work: Work, s: Int, step: Int) -> Bool {
     and choice.treatment is :salt | :brine | :sand
 }
 
-// Whether it's in this hour, and has its own segment's shares.
-pub spec fn Visit.is_for(self, work: Work, step: Int) -> Bool {
-  @place.step == step and @share.is_within(load.most) and every material: Material {
-    @share.amount(material) == share_of(work, @place.segment, step, material)
+// Whether these are all the visits to `segments` in one hour, in their order.
+spec fn are_visits(work: Work, segments: [Int], step: Int, pass: [Visit]) -> Bool {
+  pass.map(visit => Int(visit.place.segment)) == segments.filter(s => is_visited(work, s, step))
+    and every visit in pass { visit.place.step == step and visit.share.is_never_negative() }
+}
+
+// Exactly what a route with these segments spreads in the storm's first `hours`.
+pub spec fn used_on_route(work: Work, segments: [Int], hours: Int, material: Material) -> Int {
+  segments.sum(s => used_through(work, s, hours, material))
+}
+
+// Whether these are a route's visits in one hour, with their shares.
+pub spec fn is_pass(work: Work, segments: [Int], step: Int, pass: [Visit]) -> Bool {
+  are_visits(work, segments, step, pass) and every material: Material {
+    are_shares(work, pass, used_on_route(work, segments, step, material), material)
   }
 }
 
-// Whether these are all the visits to `segments` in one hour, in their order.
-pub spec fn is_pass(work: Work, segments: [Int], step: Int, pass: [Visit]) -> Bool {
-  pass.map(visit => Int(visit.place.segment)) == segments.filter(s => is_visited(work, s, step))
-    and every visit in pass { visit.is_for(work, step) }
-}
-
-// Follows one segment through the storm. `rates` is for the hours that it has passed. The run
-// before `next_run` has these `orders`, and ends at step `until`.
-pub type Stop {
-  pub readonly segment: Size,
-  rates: RateSums = RateSums {},
-  next_run: Size = 0,
-  orders: u16 = 0,
-  until: Size = 0,
-}
+// Follows one segment through the storm. The run before `next_run` has these `orders`, and ends at
+// step `until`.
+pub type Stop { pub readonly segment: Size, next_run: Size = 0, orders: u16 = 0, until: Size = 0 }
 
 // Whether it has passed the first `step` of its segment's hours.
 pub spec fn Stop.is_at(self, work: Work, step: Int) -> Bool {
@@ -74,7 +95,6 @@ pub spec fn Stop.is_at(self, work: Work, step: Int) -> Bool {
   (runs, items) = (work.schedule.summaries(@segment), work.items(@segment))
   choices = work.choices(@segment)
   0 <= step <= @until <= choices.size
-    and @rates.exact() == load.rates_in(choices[..step])
     and @next_run <= runs.size
     and @until == hours_of(runs[..@next_run])
     and every hour in step..@until {
@@ -100,42 +120,60 @@ pub fn Stop.new(work: Work, segment: Size, hours: Size) -> Stop {
   Stop { segment }
 }
 
-// The visits in one hour, in driving order.
-pub fn next_pass(edit stops: [Stop], work: Work, step: Size) -> List<Visit> {
+// A route's visits in one hour, in driving order. `so_far` is what it has spread since the storm
+// began, and gains this pass.
+pub fn next_pass(edit stops: [Stop], edit so_far: Usage, work: Work, step: Size) -> List<Visit> {
   proved require every stop in stops {
     stop.is_at(work, step) and step < work.choices(stop.segment).size
+  }
+
+  proved require every material: Material {
+    so_far.amount(material) == used_on_route(work, segments_of(stops), step, material)
   }
 
   claim segments_of(stops) == segments_of(old stops)
   claim every stop in stops { stop.is_at(work, step + 1) }
   claim is_pass(work, segments_of(stops), step, result)
   claim every material: Material {
-    spread(result, material) == segments_of(stops).sum(s => share_of(work, s, step, material))
+    so_far.amount(material)
+      == used_on_route(work, segments_of(stops), step + 1, material)
+      == (old so_far).amount(material) + used_by(work, result, material)
   }
 
   spec segments = segments_of(stops)
-  var pass = List<Visit>()
+  spec start = so_far
+  var pass = List<Visit>(), before = so_far.rounded_up(work.county)
   pass.reserve(stops.size)
   for i in 0..stops.size {
-    invariant is_pass(work, segments[..i], step, pass)
+    invariant are_visits(work, segments[..i], step, pass)
     invariant every material: Material {
-      spread(pass, material) == segments[..i].sum(s => share_of(work, s, step, material))
+      used_by(work, pass, material) == segments[..i].sum(s => used_in(work, s, step, material))
+        and so_far.amount(material) == start.amount(material) + used_by(work, pass, material)
+        and before.amount(material) == rounded(work.county, so_far.amount(material), material)
+        and are_shares(work, pass, start.amount(material), material)
     }
 
-    if stops[i].next_hour(work, step) is some(visit) { pass.push(visit) }
+    usage = stops[i].next_hour(work, step) else continue
+    spec earlier = so_far
+    so_far = so_far.plus(usage)
+    proof load.more_never_needs_less(work.county, earlier, so_far)
+    through = so_far.rounded_up(work.county)
+    place = Place { step: u32(step), segment: u32(stops[i].segment) }
+    pass.push(Visit { place, share: through.minus(before) })
+    before = through
   }
 
   pass
 }
 
-inline fn Stop.next_hour(edit self, work: Work, step: Size) -> Visit? {
+// Returns what the segment gets in this hour, if it's visited.
+inline fn Stop.next_hour(edit self, work: Work, step: Size) -> Usage? {
   proved require @is_at(work, step) and step < work.choices(@segment).size
   claim @segment == old @segment and @is_at(work, step + 1)
   claim (result is not none) == is_visited(work, @segment, step)
-  claim if result is some(visit) {
-    visit.place.segment == @segment and visit.is_for(work, step)
-  } else {
-    every material: Material { share_of(work, @segment, step, material) == 0 }
+  claim every material: Material {
+    used_in(work, @segment, step, material)
+      == if result is some(usage) { usage.amount(material) } else { 0 }
   }
 
   spec choices = work.choices(@segment)
@@ -152,18 +190,5 @@ inline fn Stop.next_hour(edit self, work: Work, step: Size) -> Visit? {
   item = work.items(@segment)[@orders]
   proof load.hour_adds_its_item(choices, step, item)
   if item.orders.treatment is :idle | :plow { return none }
-
-  notes = work.roads.segments[@segment]
-  before = load.rounded_up(work.county, notes, @rates)
-  proof load.more_never_needs_less(
-    work.county,
-    notes,
-    @rates.exact(),
-    load.rates_in(choices[..step + 1]),
-  )
-  @rates = @rates.plus(item)
-  Visit {
-    place: Place { step: u32(step), segment: u32(@segment) },
-    share: load.rounded_up(work.county, notes, @rates).minus(before),
-  }
+  Usage.of(work.roads.segments[@segment], item.salt, item.brine, item.sand)
 }

@@ -6,8 +6,11 @@ import ./segments { Segment }
 // The share in each hour, for one lane of this length. Snow takes 120 lb, and frost 60 gallons.
 fn shares(feet: u32, weathers: [Weather], stock: Stock = 1_000_000) -> List<Load?> {
   work = plan_for(roads_of([("a", "North", Segment { ..road, feet })]), weathers, stock).work
-  var stops = [Stop(work, 0, weathers.size)], found = List<Load?>()
-  for step in 0..weathers.size { found.push(next_pass(edit stops, work, step).first()?.share) }
+  var stops = [Stop(work, 0, weathers.size)], so_far = Usage {}, found = List<Load?>()
+  for step in 0..weathers.size {
+    found.push(next_pass(edit stops, edit so_far, work, step).first()?.share)
+  }
+
   found
 }
 

@@ -1,7 +1,7 @@
 // What's done to each segment, once the schedule is cut back to fit the stock.
 import ./choice { Choice, is_safe }
 import ./county { County }
-import ./load { Load, Material }
+import ./load { Load, Material, Usage }
 import ./menu { Item }
 import ./plain
 import ./rationing { Rank }
@@ -120,39 +120,45 @@ pub spec fn Work.usages(self, material: Material) -> [Int] {
   range_list(0, @roads.segments.size).map(s => @used(s, material))
 }
 
-// A segment's load of one material.
-pub spec fn Work.amount(self, s: Int, material: Material) -> Int {
+// The same two, if nobody were cut back.
+pub spec fn Work.full_use(self, s: Int, material: Material) -> Int {
   if not 0 <= s < @roads.segments.size { return 0 }
-  load.exact(@county, @roads.segments[s], load.rates_in(@choices(s)), material)
+  load.used_on(@roads.segments[s], load.rates_in(@full_choices(s)), material)
 }
 
-// The pounds of salt that a segment takes from the shed if it isn't cut back.
-pub spec fn Work.salt_wanted(self, s: Int) -> Int {
-  if not 0 <= s < @roads.segments.size { return 0 }
-  rates = load.rates_in(@full_choices(s))
-  load.exact(@county, @roads.segments[s], rates, :salt)
-    + load.exact(@county, @roads.segments[s], rates, :dissolved)
+pub spec fn Work.full_usages(self, material: Material) -> [Int] {
+  range_list(0, @roads.segments.size).map(s => @full_use(s, material))
 }
 
 pub spec fn Work.loses_salt(self, s: Int) -> Bool {
-  0 <= s < @roads.segments.size and @is_cut_back(s) and @salt_wanted(s) > 0
+  0 <= s < @roads.segments.size
+    and @is_cut_back(s)
+    and @full_use(s, :salt) + @full_use(s, :dissolved) > 0
 }
 
-pub proof fn takes_all_or_nothing(work: Work, s: Int) {
-  require 0 <= s < work.roads.segments.size
-  claim work.amount(s, :salt) + work.amount(s, :dissolved)
-    == if work.is_cut_back(s) { 0 } else { work.salt_wanted(s) }
+pub proof fn takes_all_or_nothing(work: Work, s: Int, material: Material) {
+  require 0 <= s < work.roads.segments.size, material is not :sand
+  claim work.used(s, material) == if work.is_cut_back(s) { 0 } else { work.full_use(s, material) }
 
   rates = load.rates_in(sanded(work.county, work.full_choices(s)))
   prove rates.salt == 0 and rates.brine == 0
 }
 
+// The amounts on a segment's own line. They're no part of its route's load.
 pub inline fn Work.load(self, segment: Size) -> Load {
   require segment < @roads.segments.size
   claim never panics
-  claim result.is_within(load.most)
   claim every material: Material { result.covers(@county, @used(segment, material), material) }
-  claim every material: Material { result.amount(material) == @amount(segment, material) }
+
+  @usage(segment).rounded_up(@county)
+}
+
+pub inline fn Work.usage(self, segment: Size) -> Usage {
+  require segment < @roads.segments.size
+  claim never panics
+  claim every material: Material {
+    result.amount(material) == @used(segment, material) <= load.most_usage
+  }
 
   proof keeps_the_rules(self, segment)
   proof load.runs_add_up(@items(segment), @schedule.summaries(segment), @choices(segment))
@@ -161,5 +167,5 @@ pub inline fn Work.load(self, segment: Size) -> Load {
   }
 
   proof load.rates_are_limited(@choices(segment))
-  load.needed(@county, @roads.segments[segment], @items(segment), @schedule.of_segment(segment))
+  load.needed(@roads.segments[segment], @items(segment), @schedule.of_segment(segment))
 }

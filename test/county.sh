@@ -56,23 +56,34 @@ tr -d , < plan.txt | awk -v count="$count" -v hours="$hours" -v stock=$((tons * 
     for (i = 3; i <= NF; i++) if ($i == name) return $(i - 2)
     return 0
   }
+  function covers(load, used) { return load * 5280 >= used && (load - 1) * 5280 < used }
+  function end_segment(  name) {
+    for (name in listed) check(covers(listed[name], own[name]), "a segment differs from its lines")
+    split("", own)
+  }
 
   /^ROUTE / { route = $2 }
+  /^seg-|^TRUCK LOADS/ { end_segment() }
   /^seg-/ {
     segments++
     is_streamside = / stream\)/
-    salt[route] += amount("salt"); brine[route] += amount("brine"); sand[route] += amount("sand")
+    lane_feet = substr($2, 2) * $4
+    listed["salt"] = amount("salt"); listed["brine"] = amount("brine")
+    listed["sand"] = amount("sand")
   }
   /^  [0-9]/ {
     planned += hour($2) - hour($1)
     at = $4 == "to" ? 6 : 4
     pounds = $at == "salt" ? $(at + 1) : $at == "brine" ? $(at + 1) * 2.29 : 0
+    spread = (hour($2) - hour($1)) * $(at + 1) * lane_feet
+    own[$at] += spread; used[route, $at] += spread
     check(pounds == 0 || $3 >= 15, "salt below the cutoff")
     check(!is_streamside || pounds <= 120, "salt above the streamside limit")
     cold += /too cold/; capped += /streamside limit/; cut += /shed is short/
   }
   /^R[0-9]/ {
-    check($2 == salt[$1] && $3 == brine[$1] && $4 == sand[$1], "a load differs from its sheet")
+    check(covers($2, used[$1, "salt"]) && covers($3, used[$1, "brine"]) &&
+      covers($4, used[$1, "sand"]), "a load differs from its sheet")
     check($6 == $2 + $5, "the salt in brine is left out")
     for (i = 2; i <= 6; i++) total[i] += $i
   }

@@ -1,14 +1,14 @@
-// Why working on stretches cuts back the same segments as working on them one at a time would.
+// Why sorting stretches cuts segments back in order, and why the routes' usages keep up with that.
 part of rationing
 
 spec fn are_tied(a: Segment, b: Segment) -> Bool {
   a.traffic == b.traffic and a.is_bridge == b.is_bridge
 }
 
-spec fn Stretch.is_right(self, segments: [Segment], needs: [Size]) -> Bool {
-  @from < @to <= segments.size == needs.size
-    and @salt == needs[@from..@to].sum()
-    and every s in @from..@to { are_tied(segments[s], segments[@from]) }
+spec fn Stretch.is_right(self, roads: Roads) -> Bool {
+  roads.legs.get(@leg) is some(leg)
+    and leg.from <= @from < @to <= leg.to <= roads.segments.size
+    and every s in @from..@to { are_tied(roads.segments[s], roads.segments[@from]) }
 }
 
 spec fn are_end_to_end(list: [Stretch], count: Int) -> Bool {
@@ -35,86 +35,117 @@ spec fn are_in_order(segments: [Segment], order: [Stretch]) -> Bool {
   }
 }
 
-spec fn kept_in(segments: [Segment], needs: [Size], last: Int, from: Int, to: Int) -> Int {
-  require 0 <= last < segments.size == needs.size
-
-  range_list(from, to).sum(s => kept(segments, needs, last, s))
+spec fn is_whole(roads: Roads, order: [Stretch]) -> Bool {
+  (every stretch in order { stretch.is_right(roads) })
+    and every s in 0..roads.segments.size { is_in(order, s) }
 }
 
-proof fn salt_adds_up(segments: [Segment], needs: [Size], listed: [Stretch]) {
-  require are_end_to_end(listed, needs.size)
-  require every stretch in listed { stretch.is_right(segments, needs) }
-  claim listed.sum(stretch => stretch.salt) == needs.sum()
+spec fn is_in(list: [Stretch], s: Int) -> Bool {
+  any stretch in list { stretch.from <= s < stretch.to }
+}
 
-  prove every i in 0..listed.size {
-    listed[..i + 1].sum(stretch => stretch.salt) == needs[..listed[i].to].sum()
+proof fn end_to_end_has(list: [Stretch], count: Int, s: Int) {
+  require are_end_to_end(list, count), 0 <= s < count
+  claim is_in(list, s)
+
+  last = list[list.size - 1]
+  if s < last.from { end_to_end_has(list[..list.size - 1], last.from, s) }
+}
+
+proof fn order_is_whole(roads: Roads, listed: [Stretch], order: [Stretch]) {
+  require are_end_to_end(listed, roads.segments.size), is_permutation(order, listed)
+  require every stretch in listed { stretch.is_right(roads) }
+  claim is_whole(roads, order)
+
+  prove every s in 0..roads.segments.size { is_in(order, s) } by {
+    end_to_end_has(listed, roads.segments.size, s)
   }
 }
 
-proof fn kept_adds_up(segments: [Segment], needs: [Size], listed: [Stretch], last: Int) {
-  require 0 <= last < segments.size == needs.size, are_end_to_end(listed, needs.size)
-  claim listed.sum(each => kept_in(segments, needs, last, each.from, each.to))
-    == salt_kept(segments, needs, last)
-
-  prove every i in 0..listed.size {
-    listed[..i + 1].sum(each => kept_in(segments, needs, last, each.from, each.to))
-      == kept_in(segments, needs, last, 0, listed[i].to)
-  }
-}
-
-proof fn none_kept(segments: [Segment], needs: [Size], last: Int, from: Int, to: Int) {
-  require 0 <= last < segments.size == needs.size, 0 <= from <= to <= needs.size
-  require every s in from..to { not goes_before(segments, last, s) }
-  claim kept_in(segments, needs, last, from, to) == 0
-}
-
-proof fn all_kept(segments: [Segment], needs: [Size], last: Int, from: Int, to: Int) {
-  require 0 <= last < segments.size == needs.size, 0 <= from <= to <= needs.size
-  require every s in from..to { goes_before(segments, last, s) }
-  claim kept_in(segments, needs, last, from, to) == needs[from..to].sum()
-}
-
-// What's kept once the first `done` stretches are cut back, and the next from its end down to
-// `last`.
-proof fn kept_after(
+// Whether the line cuts back the first `done` stretches and segments `from..to`, and no others.
+spec fn is_at(
   segments: [Segment],
-  needs: [Size],
-  listed: [Stretch],
+  line: Rank?,
   order: [Stretch],
   done: Int,
-  last: Int,
-) {
-  require segments.size == needs.size, are_end_to_end(listed, needs.size)
-  require is_permutation(order, listed), are_in_order(segments, order)
-  require every stretch in order { stretch.is_right(segments, needs) }
-  require 0 <= done < order.size, order[done].from <= last < order[done].to
-  claim salt_kept(segments, needs, last)
-    == order.sum(each => each.salt)
-      - order[..done].sum(each => each.salt)
-      - needs[last..order[done].to].sum()
+  from: Int,
+  to: Int,
+) -> Bool {
+  0 <= done <= order.size and every s in 0..segments.size {
+    is_cut_back(segments, line, s) == (is_in(order[..done], s) or from <= s < to)
+  }
+}
+
+// Whether moving the line to `s` cuts back just that one more.
+spec fn is_next(segments: [Segment], line: Rank?, s: Int) -> Bool {
+  0 <= s < segments.size and not is_cut_back(segments, line, s) and every t in 0..segments.size {
+    is_cut_back(segments, rank(segments, s), t) == (t == s or is_cut_back(segments, line, t))
+  }
+}
+
+proof fn comes_next(roads: Roads, line: Rank?, order: [Stretch], done: Int, s: Int) {
+  spec segments = roads.segments
+
+  require is_whole(roads, order), are_in_order(segments, order)
+  require 0 <= done < order.size, order[done].from <= s < order[done].to
+  require is_at(segments, line, order, done, s + 1, order[done].to)
+
+  claim is_next(segments, line, s)
+  claim is_at(segments, rank(segments, s), order, done, s, order[done].to)
 
   here = order[done]
-  kept_adds_up(segments, needs, listed, last)
-
-  // Sorting didn't change the total, so it can be added up in the order that they're cut back in.
-  permutation_sum(order, listed, each => kept_in(segments, needs, last, each.from, each.to))
-  prove every i in 0..done {
-    kept_in(segments, needs, last, order[i].from, order[i].to) == 0
+  prove here.is_right(roads)
+  prove every i in 0..order.size {
+    every t in order[i].from..order[i].to {
+      goes_before(segments, t, s) == (i < done or (i == done and t > s))
+    }
   } by {
-    none_kept(segments, needs, last, order[i].from, order[i].to)
+    prove order[i].is_right(roads)
+    prove i >= done or is_ahead(segments, order[i], here)
+    prove i <= done or is_ahead(segments, here, order[i])
   }
 
-  prove every i in done + 1..order.size {
-    kept_in(segments, needs, last, order[i].from, order[i].to) == order[i].salt
-  } by {
-    prove is_ahead(segments, here, order[i]) and order[i].is_right(segments, needs)
-    all_kept(segments, needs, last, order[i].from, order[i].to)
+  prove every t in 0..segments.size {
+    goes_before(segments, t, s) == (is_in(order[..done], t) or s < t < here.to)
   }
+}
 
-  all_kept(segments, needs, last, here.from, last)
-  none_kept(segments, needs, last, last, here.to)
-  prove kept_in(segments, needs, last, here.from, here.to) == here.salt - needs[last..here.to].sum()
-  prove order[..done].sum(each => kept_in(segments, needs, last, each.from, each.to)) == 0
-  prove order[done + 1..].sum(each => kept_in(segments, needs, last, each.from, each.to))
-    == order[done + 1..].sum(each => each.salt)
+spec fn are_kept(usages: [Usage], roads: Roads, needs: [Need], line: Rank?) -> Bool {
+  usages.size == roads.routes.size and every route, usage in usages {
+    every material: Material {
+      usage.amount(material)
+        == route_total(roads.legs, route, kept(roads.segments, needs, line, material))
+    }
+  }
+}
+
+spec fn salt_of(county: County, usage: Usage) -> Int {
+  rounded(county, usage.salt, :salt) + rounded(county, usage.brine, :dissolved)
+}
+
+proof fn salt_is_kept(county: County, roads: Roads, needs: [Need], line: Rank?, usages: [Usage]) {
+  require are_kept(usages, roads, needs, line)
+  claim usages.sum(usage => salt_of(county, usage)) == salt_kept(county, roads, needs, line)
+}
+
+proof fn one_is_cut(roads: Roads, needs: [Need], line: Rank?, leg: Int, s: Int) {
+  spec segments = roads.segments
+
+  require needs.size == segments.size, is_next(segments, line, s)
+  require 0 <= leg < roads.legs.size, roads.legs[leg].from <= s < roads.legs[leg].to
+
+  claim every material: Material {
+    before = kept(segments, needs, line, material)
+    after = kept(segments, needs, rank(segments, s), material)
+    before == after.with_item_at(s, needs[s].amount(material))
+      and every route in 0..roads.routes.size {
+        saved = if route == roads.legs[leg].route { needs[s].amount(material) } else { 0 }
+        0 <= route_total(roads.legs, route, after) == route_total(roads.legs, route, before) - saved
+      }
+  }
+}
+
+proof fn nothing_is_kept(county: County, roads: Roads, needs: [Need], line: Rank?) {
+  require every s in 0..roads.segments.size { is_cut_back(roads.segments, line, s) }
+  claim salt_kept(county, roads, needs, line) == 0
 }
