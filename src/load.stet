@@ -246,9 +246,6 @@ pub inline fn divide_up(amount: i128, divisor: Int) -> Int {
   require amount >= 0, divisor > 0
   claim result == (amount + divisor - 1) / divisor
 
-  if amount <= Int.max_value() {
-    Int(amount).ceil_div(divisor)
-  } else {
-    Int((amount - 1) / divisor + 1)
-  }
+  raised = amount + (divisor - 1)
+  if u64.of(raised) is some(small) { Int(small / u64(divisor)) } else { Int(raised / divisor) }
 }

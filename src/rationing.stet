@@ -127,6 +127,9 @@ pub fn ration(county: County, roads: Roads, needs: [Need], stock: Stock) -> (Int
     invariant is_at(segments, line, order, done, 0, 0) and are_kept(usages, roads, needs, line)
     invariant 0 < shortfall == salt_kept(county, roads, needs, line) - stock
 
+    // This order jumps about in memory.
+    if order.get(done + 16) is some(later) { needs.prefetch(later.to - 1) }
+
     route = roads.legs[stretch.leg].route
     for s in reverse stretch.from..stretch.to {
       invariant is_at(segments, line, order, done, s, stretch.to)
