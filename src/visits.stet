@@ -20,7 +20,9 @@ pub spec fn used_through(work: Work, s: Int, hours: Int, material: Material) -> 
   load.used_on(work.roads.segments[s], load.rates_in(work.choices(s)[..hours]), material)
 }
 
+// The same, for just one hour.
 pub spec fn used_in(work: Work, s: Int, step: Int, material: Material) -> Int {
+  if not 0 <= s < work.roads.segments.size or not 0 <= step < work.choices(s).size { return 0 }
   used_through(work, s, step + 1, material) - used_through(work, s, step, material)
 }
 
@@ -51,13 +53,28 @@ pub proof fn shares_go_on(work: Work, first: [Visit], more: [Visit], material: M
   }
 }
 
-pub proof fn shares_add_up(work: Work, visits: [Visit], count: Int, material: Material) {
-  require are_shares(work, visits, 0, material), 0 <= count <= visits.size
-  claim spread(visits[..count], material)
-    == rounded(work.county, used_by(work, visits[..count], material), material)
+pub proof fn first_shares_stand(work: Work, first: [Visit], more: [Visit], material: Material) {
+  require are_shares(work, first + more, 0, material)
+  claim are_shares(work, first, 0, material)
 
-  if visits.size > 0 {
-    shares_add_up(work, visits[..visits.size - 1], min(count, visits.size - 1), material)
+  if more.size > 0 {
+    prove (first + more)[..first.size + more.size - 1] == first + more[..more.size - 1]
+    first_shares_stand(work, first, more[..more.size - 1], material)
+  }
+}
+
+pub proof fn shares_add_up(work: Work, visits: [Visit], material: Material) {
+  require are_shares(work, visits, 0, material)
+  claim spread(visits, material) == rounded(work.county, used_by(work, visits, material), material)
+
+  if visits.size > 0 { shares_add_up(work, visits[..visits.size - 1], material) }
+}
+
+pub proof fn none_is_negative(work: Work, visits: [Visit], material: Material) {
+  claim used_by(work, visits, material) >= 0
+
+  prove every visit in visits {
+    used_in(work, visit.place.segment, visit.place.step, material) >= 0
   }
 }
 
@@ -142,6 +159,10 @@ pub fn next_pass(edit stops: [Stop], edit so_far: Usage, work: Work, step: Size)
 
   spec segments = segments_of(stops)
   spec start = so_far
+  prove every s in segments {
+    0 <= s < work.roads.segments.size and step < work.choices(s).size
+  }
+
   var pass = List<Visit>(), before = so_far.rounded_up(work.county)
   pass.reserve(stops.size)
   for i in 0..stops.size {
@@ -161,6 +182,17 @@ pub fn next_pass(edit stops: [Stop], edit so_far: Usage, work: Work, step: Size)
     place = Place { step: u32(step), segment: u32(stops[i].segment) }
     pass.push(Visit { place, share: through.minus(before) })
     before = through
+  }
+
+  prove every material: Material {
+    used_on_route(work, segments, step + 1, material)
+      == used_on_route(work, segments, step, material)
+        + segments.sum(s => used_in(work, s, step, material))
+  } by {
+    prove every s in segments {
+      used_through(work, s, step + 1, material)
+        == used_through(work, s, step, material) + used_in(work, s, step, material)
+    }
   }
 
   pass

@@ -128,6 +128,39 @@ proof fn salt_is_kept(county: County, roads: Roads, needs: [Need], line: Rank?, 
   claim usages.sum(usage => salt_of(county, usage)) == salt_kept(county, roads, needs, line)
 }
 
+proof fn legs_are_in_order(roads: Roads, i: Int, j: Int) {
+  require 0 <= i < j < roads.legs.size
+  claim roads.legs[i].to <= roads.legs[j].from
+
+  if i < j - 1 { legs_are_in_order(roads, i, j - 1) }
+}
+
+proof fn one_is_added(roads: Roads, amounts: [Int], leg: Int, s: Int, amount: Int, route: Int) {
+  spec legs = roads.legs
+
+  require amounts.size == roads.segments.size, every each in amounts { each >= 0 }
+  require 0 <= leg < legs.size, legs[leg].from <= s < legs[leg].to, amounts[s] == 0
+
+  claim route_total(legs, route, amounts) >= 0
+  claim route_total(legs, route, amounts.with_item_at(s, amount))
+    == route_total(legs, route, amounts) + if route == legs[leg].route { amount } else { 0 }
+
+  more = amounts.with_item_at(s, amount)
+  prove every each in legs { each.total(amounts) >= 0 }
+  prove every i, each in legs {
+    each.total(more) == each.total(amounts) + if i == leg { amount } else { 0 }
+  } by {
+    if i != leg { legs_are_in_order(roads, min(i, leg), max(i, leg)) }
+  }
+
+  sum_differs_at(
+    legs,
+    leg,
+    each => if each.route == route { each.total(more) } else { 0 },
+    each => if each.route == route { each.total(amounts) } else { 0 },
+  )
+}
+
 proof fn one_is_cut(roads: Roads, needs: [Need], line: Rank?, leg: Int, s: Int) {
   spec segments = roads.segments
 
@@ -142,6 +175,16 @@ proof fn one_is_cut(roads: Roads, needs: [Need], line: Rank?, leg: Int, s: Int) 
         saved = if route == roads.legs[leg].route { needs[s].amount(material) } else { 0 }
         0 <= route_total(roads.legs, route, after) == route_total(roads.legs, route, before) - saved
       }
+  } by {
+    before = kept(segments, needs, line, material)
+    after = kept(segments, needs, rank(segments, s), material)
+    prove before == after.with_item_at(s, needs[s].amount(material)) and after[s] == 0
+    prove every route in 0..roads.routes.size {
+      saved = if route == roads.legs[leg].route { needs[s].amount(material) } else { 0 }
+      0 <= route_total(roads.legs, route, after) == route_total(roads.legs, route, before) - saved
+    } by {
+      one_is_added(roads, after, leg, s, needs[s].amount(material), route)
+    }
   }
 }
 
