@@ -235,14 +235,9 @@ proof fn trips_follow_shares(work: Work, trips: [Trip], material: Material) {
   visits.shares_add_up(work, all, material)
   if trips.size > 0 {
     (earlier, trip) = (trips[..trips.size - 1], trips[trips.size - 1])
-    prove all == visits_in(earlier) + trip.visits
     visits.first_shares_stand(work, visits_in(earlier), trip.visits, material)
     trips_follow_shares(work, earlier, material)
     visits.none_is_negative(work, all, material)
-    visits.none_is_negative(work, visits_in(earlier), material)
-    prove used_by(work, all, material)
-      == used_by(work, visits_in(earlier), material) + used_by(work, trip.visits, material)
-    prove every i in 0..earlier.size { trips[..i + 1] == earlier[..i + 1] }
   }
 }
 

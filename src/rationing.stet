@@ -115,7 +115,6 @@ pub fn ration(county: County, roads: Roads, needs: [Need], stock: Stock) -> (Int
   segments = roads.segments
   var usages = by_route(roads, needs)
   wanted = total_salt(county, usages)
-  proof salt_is_kept(county, roads, needs, none, usages)
   if wanted <= stock { return (wanted, none) }
 
   var order = stretches(roads), shortfall = wanted - stock
@@ -124,6 +123,7 @@ pub fn ration(county: County, roads: Roads, needs: [Need], stock: Stock) -> (Int
   proof order_is_whole(roads, listed, order)
   spec var line: Rank? = none
   for done, stretch in order {
+    // The line has passed the earlier stretches, and each route's usage is what that leaves it.
     invariant is_at(segments, line, order, done, 0, 0) and are_kept(usages, roads, needs, line)
     invariant 0 < shortfall == salt_kept(county, roads, needs, line) - stock
 
@@ -225,7 +225,6 @@ fn stretches(roads: Roads) -> List<Stretch> {
     var from = leg.from
     for s in leg.from..leg.to {
       invariant leg.from <= from <= s and (s < leg.to or from == s) and are_end_to_end(found, from)
-      invariant every stretch in found { stretch.is_right(roads) }
       invariant every t in from..min(s + 1, leg.to) { are_tied(segments[t], segments[from]) }
 
       if s + 1 < leg.to

@@ -47,10 +47,7 @@ pub proof fn shares_go_on(work: Work, first: [Visit], more: [Visit], material: M
     are_shares(work, more, used_by(work, first, material), material)
   claim are_shares(work, first + more, 0, material)
 
-  if more.size > 0 {
-    shares_go_on(work, first, more[..more.size - 1], material)
-    prove (first + more)[..first.size + more.size - 1] == first + more[..more.size - 1]
-  }
+  if more.size > 0 { shares_go_on(work, first, more[..more.size - 1], material) }
 }
 
 pub proof fn first_shares_stand(work: Work, first: [Visit], more: [Visit], material: Material) {
@@ -58,7 +55,6 @@ pub proof fn first_shares_stand(work: Work, first: [Visit], more: [Visit], mater
   claim are_shares(work, first, 0, material)
 
   if more.size > 0 {
-    prove (first + more)[..first.size + more.size - 1] == first + more[..more.size - 1]
     first_shares_stand(work, first, more[..more.size - 1], material)
   }
 }

@@ -93,20 +93,10 @@ proof fn comes_next(roads: Roads, line: Rank?, order: [Stretch], done: Int, s: I
   claim is_next(segments, line, s)
   claim is_at(segments, rank(segments, s), order, done, s, order[done].to)
 
-  here = order[done]
-  prove here.is_right(roads)
   prove every i in 0..order.size {
     every t in order[i].from..order[i].to {
       goes_before(segments, t, s) == (i < done or (i == done and t > s))
     }
-  } by {
-    prove order[i].is_right(roads)
-    prove i >= done or is_ahead(segments, order[i], here)
-    prove i <= done or is_ahead(segments, here, order[i])
-  }
-
-  prove every t in 0..segments.size {
-    goes_before(segments, t, s) == (is_in(order[..done], t) or s < t < here.to)
   }
 }
 
@@ -146,19 +136,11 @@ proof fn one_is_added(roads: Roads, amounts: [Int], leg: Int, s: Int, amount: In
     == route_total(legs, route, amounts) + if route == legs[leg].route { amount } else { 0 }
 
   more = amounts.with_item_at(s, amount)
-  prove every each in legs { each.total(amounts) >= 0 }
   prove every i, each in legs {
     each.total(more) == each.total(amounts) + if i == leg { amount } else { 0 }
   } by {
     if i != leg { legs_are_in_order(roads, min(i, leg), max(i, leg)) }
   }
-
-  sum_differs_at(
-    legs,
-    leg,
-    each => if each.route == route { each.total(more) } else { 0 },
-    each => if each.route == route { each.total(amounts) } else { 0 },
-  )
 }
 
 proof fn one_is_cut(roads: Roads, needs: [Need], line: Rank?, leg: Int, s: Int) {
@@ -178,7 +160,6 @@ proof fn one_is_cut(roads: Roads, needs: [Need], line: Rank?, leg: Int, s: Int) 
   } by {
     before = kept(segments, needs, line, material)
     after = kept(segments, needs, rank(segments, s), material)
-    prove before == after.with_item_at(s, needs[s].amount(material)) and after[s] == 0
     prove every route in 0..roads.routes.size {
       saved = if route == roads.legs[leg].route { needs[s].amount(material) } else { 0 }
       0 <= route_total(roads.legs, route, after) == route_total(roads.legs, route, before) - saved
