@@ -893,3 +893,56 @@ test "no rate is raised past the streamside limit" with scenarios {
       """,
   )
 }
+
+// Each road is a mile of two lanes. Each of `hours` has its number and its air, with light snow.
+fn snowy_files(names: [Str], hours: [(Int, Int)]) -> Files {
+  var files = Files {
+    county: county_file,
+    segments: "segment,route,feet,lanes,traffic,shade,bridge,stream\n",
+    forecast: "segment,hour,air,sun,weather\n",
+  }
+
+  for name in names { files.segments.add("{name},Valley,5280,2,100,0,no,no\n") }
+  for (hour, air) in hours {
+    for name in names { files.forecast.add("{name},{hour},{air},0,light snow\n") }
+  }
+
+  files
+}
+
+fn clock_refusal(segment: Str) -> CommandResult {
+  refusal(
+    "f.csv: segment {segment} goes from hour 23 back to 0, but hours count from midnight on the "
+      + "first day, so the next day starts at 24"
+  )
+}
+
+test "a day's forecast in clock hours is refused" with scenarios {
+  hours = List.filled_by(24, step => ((18 + step) % 24, 34 - step))
+  snowy_files(["Elm", "Oak"], hours).expect_result("10", clock_refusal("Elm"))
+}
+
+test "a day that's listed backward is planned" with scenarios {
+  hours = List.filled_by(24, hour => (hour, 34 - hour)).reversed()
+  snowy_files(["Elm"], hours).expect_output(
+    "10",
+    """
+      ROUTE Valley
+      Load: 5,600 lb salt, 4,000 lb sand
+
+        From     Until    Pavement °F     Treatment per lane-mile
+      Elm (5,280 ft, 2 lanes): 5,600 lb salt, 4,000 lb sand
+        00:00    02:00    33.5 to 34.0    plow
+        02:00    10:00    25.9 to 32.7    salt 100 lb
+        10:00    20:00    15.9 to 24.9    salt 200 lb
+        20:00    00:00+1  11.9 to 14.9    sand 500 lb (too cold for salt)
+
+      TRUCK LOADS
+      Route         Salt lb  Brine gal  Sand lb  Salt in brine lb  From shed lb
+      Valley          5,600          0    4,000                 0         5,600
+      Total issued    5,600          0    4,000                 0         5,600
+
+      Salt shed: 20,000 lb in stock, 5,600 lb issued, 14,400 lb left.
+      """,
+  )
+}
