@@ -946,3 +946,64 @@ test "a day that's listed backward is planned" with scenarios {
       """,
   )
 }
+
+// The order of one segment's rows. It often wraps around as a clock does, or very nearly.
+fn row_order(edit rng: random.Rng, hours: Int) -> List<Int> {
+  start = [0, 1, hours - 1, rng.below(hours), rng.below(hours)][rng.below(5)]
+  var steps = List.filled_by(hours, i => (start + i) % hours)
+  match rng.below(8) {
+    0 => steps.swap(rng.below(hours), rng.below(hours))
+    1 => steps.reverse()
+    2 => rng.shuffle(edit steps)
+    else => {}
+  }
+
+  steps
+}
+
+// `orders` has one for each segment. Their rows are one after another, or else take turns.
+fn forecast_in(storm: Storm, orders: [List<Int>], takes_turns: Bool) -> Text {
+  lines = storm.forecast_file(:by_segment).lines().map(line => "{line}\n")
+  var rows = List<(Int, Text)>()
+  for s, steps in orders {
+    for turn, step in steps { rows.push((turn, lines[1 + s * steps.size + step])) }
+  }
+
+  if takes_turns { rows.sort_by_int(row => row.0) }
+  lines[0] + rows.map(row => row.1).join("")
+}
+
+test "clock hours are refused, and every other order gets its plan" (seed: u32) with scenarios {
+  var rng = random.new(seed)
+  hours = [23, 24, 24, 24, 24, 25][rng.below(6)]
+  var storm = storms.generate(edit rng, 1 + rng.below(3), hours)
+  (storm.first_hour, storm.roads[0].name) = ([0, 0, 0, 0, 1, 24][rng.below(6)], "Elm")
+  orders = storm.roads.map(_ => row_order(edit rng, hours))
+
+  var files = files_for(storm, :by_segment)
+  files.forecast = forecast_in(storm, orders, rng.below(2) == 0)
+  if rng.below(3) == 0 {
+    files.forecast = untidy.with_extra_columns(edit rng, files.forecast)
+  }
+
+  listed = orders[0].map(step => storm.first_hour + step)
+  day = List.filled_by(24, hour => hour)
+  if day[1..].any(start => listed == day[start..] + day[..start]) {
+    files.expect_result("10", clock_refusal("Elm"))
+  } else {
+    expect_plain_plan(storm, files, "\n", 66)
+  }
+}
+
+test "they're refused in a large forecast that's otherwise sorted" with scenarios {
+  var rng = random.new(1), storm = storms.generate(edit rng, 600, 24)
+  (storm.first_hour, storm.roads[0].name) = (0, "Elm")
+  var orders = List.filled(600, List.filled_by(24, step => step))
+  orders[0] = List.filled_by(24, i => (23 + i) % 24)
+
+  rows = forecast_in(storm, orders, each(false, true))
+  Files { ..files_for(storm, :by_segment), forecast: rows }.expect_result(
+    "10",
+    clock_refusal("Elm"),
+  )
+}
