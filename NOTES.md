@@ -48,6 +48,7 @@
   accented letter.
 - Any kind of space around a name is ignored, such as a no-break or a zero-width space. That goes
   for the chart's weathers too.
+- A forecast in clock hours that also has a missing or repeated row is refused for that row.
 - Hours run straight on, with no change for daylight saving.
 
 ### Dials

@@ -82,7 +82,7 @@ stream. If even one step is too much, sand is used.
 | `shade` | Percent, from 0 to 100 |
 | `bridge`, `stream` | `yes` or `no` |
 
-**The forecast** is CSV, with a row for every segment in every hour, in any order.
+**The forecast** is CSV, with a row for every segment in every hour, in any order but one.
 
 | Column | Meaning |
 |-|-|
@@ -91,6 +91,12 @@ stream. If even one step is too much, sand is used.
 | `air` | The air's temperature |
 | `sun` | Percent of full winter sun, which is 0 at night |
 | `weather` | One of the chart's weathers |
+
+One order is refused, because it looks like a day in clock hours. That's when the storm is exactly
+hours 0 to 23, and the rows for the first segment in the segments file, as they come in the forecast,
+start at an hour other than 0, go up by one to 23, and then go up by one from 0. The next day starts
+at 24, so number 18 to 23 and then 0 to 17 as 18 to 41. Sorting the rows only hides the mistake: the
+file is then accepted, and its first evening is planned last.
 
 **The trucks** are CSV, with exactly one row for every route, in any order.
 

@@ -59,6 +59,7 @@ pub type ForecastError =
   | unknown_weather(name: Text, line: Int)
   | missing(segment: Text, hour: Int)
   | repeated(segment: Text, hour: Int)
+  | clock_hours(segment: Text)
 
 pub ForecastError is Shown {
   fn text(self) -> LogLine {
@@ -68,6 +69,11 @@ pub ForecastError is Shown {
       :unknown_weather(name, line) => "the chart has no weather called {name}, on line {line}"
       :missing(segment, hour) => "segment {segment} has no forecast for hour {hour}"
       :repeated(segment, hour) => "segment {segment} has two forecasts for hour {hour}"
+      :clock_hours(segment) => {
+        var line: LogLine = "segment {segment} goes from hour 23 back to 0, but hours count from "
+        line.add("midnight on the first day, so the next day starts at 24")
+        line
+      }
     }
   }
 }
@@ -83,7 +89,7 @@ data Entry { segment: u32, hour: Hour, sky: Sky }
 pub const header = "segment,hour,air,sun,weather"
 
 // Reads a forecast whose rows are in any order. Each segment needs exactly one row for every hour
-// from the earliest in the file to the latest.
+// from the earliest in the file to the latest, and a day that's numbered by the clock is refused.
 pub fn read(text: Str, roads: Roads, weathers: [Text]) -> Forecast {
   arrange([decode_entries(text, roads, positions(weathers))], roads)
 }
@@ -296,12 +302,23 @@ fn arrange(pieces: [List<Entry>], roads: Roads) -> Forecast {
     }
   }
 
+  if earliest == 0 and latest == 23 and wraps_at_midnight(pieces) {
+    fail ForecastError.clock_hours(roads.names.text(0))
+  }
+
   prove count == all.size and hours > 0
   proof if every entry in all { entry.segment < roads.segments.size } {
     enough_fill(all, roads.segments.size, earliest, hours)
   }
 
   Forecast { first_hour: earliest, blocks }
+}
+
+// Whether the first segment's rows go up to hour 23 and then on from 0. It has each of those once.
+fn wraps_at_midnight(pieces: [List<Entry>]) -> Bool {
+  rows = pieces.flat_map(entries => entries.filter(entry => entry.segment == 0))
+  start = Int(rows[0].hour)
+  start != 0 and rows.map(row => Int(row.hour)) == List.filled_by(24, step => (start + step) % 24)
 }
 
 fn find_gap(entries: [Entry], roads: Roads, first_hour: Int, hours: Int) -> ForecastError {
