@@ -614,6 +614,23 @@ test "the earliest visit that's too big is named" with scenarios {
   )
 }
 
+test "a visit that's too big because the shed is short says so" with scenarios {
+  case = Case {
+    roads: [("Elm,Valley,5280,2,100", "snow")],
+    first_hour: 0,
+    trucks: "truck,route,hopper,tank\nT1,Valley,800,0\n",
+    stock: "0.05",
+    options: " --trucks t.csv",
+  }
+
+  case.expect_result(
+    refusal(
+      "t.csv: truck T1 holds 800 lb and 0 gal, but Elm at 00:00 needs 1,000 lb and 0 gal "
+        + "for sand 500 lb (shed is short)"
+    )
+  )
+}
+
 test "a route that differs only by case needs its own truck" with scenarios {
   case = Case {
     roads: [("Elm,Valley,5280,2,900", "snow"), ("Oak,valley,5280,2,900", "snow")],
