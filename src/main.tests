@@ -95,7 +95,8 @@ test "a bad trucks file is named, and no plan is printed" with scenarios {
     expect trips_with(trucks_file.replace("Hills", "Valley"))
       == refusal("t.csv: route Valley is listed again, on line 3")
     expect trips_with(trucks_file.replace("Valley,1000", "Valley,499")) == refusal(
-      "t.csv: truck Truck 12 holds 499 lb and 50 gal, but Highway 9 at 01:00+1 needs 500 lb and 0 gal"
+      "t.csv: truck Truck 12 holds 499 lb and 50 gal, but Highway 9 at 01:00+1 "
+        + "needs 500 lb and 0 gal for salt 250 lb"
     )
   })
 }
@@ -155,9 +156,7 @@ fn expect_plain_trips(edit rng: random.Rng, storm: Storm, stock: Int, fleet: Map
     write_file("t.csv", "truck,route,hopper,tank\n" + rows.join(""))
     result = plan_with("{Thousandths.units(stock / 2)} --trucks t.csv")
     sections = model.printed_trips(storm, stock, fleet) catch e {
-      expect result.exit_code == 2 and result.stdout == ""
-      expect result.stderr.starts_with("saltplan: t.csv: truck {e.truck} holds ")
-      expect result.stderr.contains(", but {e.segment} at {e.hour} needs ")
+      expect result == refusal("t.csv: {e.message}")
       return
     }
 
@@ -610,7 +609,10 @@ test "the earliest visit that's too big is named" with scenarios {
   }
 
   case.expect_result(
-    refusal("t.csv: truck T1 holds 9,000 lb and 0 gal, but Oak at 06:00 needs 0 lb and 80 gal")
+    refusal(
+      "t.csv: truck T1 holds 9,000 lb and 0 gal, but Oak at 06:00 needs 0 lb and 80 gal "
+        + "for brine 40 gal"
+    )
   )
 }
 

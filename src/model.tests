@@ -212,7 +212,7 @@ fn shed_lines(storm: Storm, stops: [Stop], stock: Int) -> Text {
   out
 }
 
-data Visit { hour: Int, segment: Text, share: Load }
+data Visit { hour: Int, segment: Text, choice: Choice, share: Load }
 
 // Each route's visits, in order.
 fn visits_by_route(storm: Storm, stock: Int) -> Map<Text, List<Visit>> {
@@ -234,7 +234,12 @@ fn visits_by_route(storm: Storm, stock: Int) -> Map<Text, List<Visit>> {
         sand: after.sand - before.sand,
       }
 
-      visits.push(Visit { hour: storm.first_hour + step, segment: stop.road.name, share })
+      visits.push(Visit {
+        hour: storm.first_hour + step,
+        segment: stop.road.name,
+        choice: stop.choices[step],
+        share,
+      })
     }
   }
 
@@ -284,14 +289,24 @@ fn tight_size(edit rng: random.Rng, shares: [Int]) -> Int {
   if rng.below(4) == 0 { 1_000_000 } else { size.clamp(0, 1_000_000) }
 }
 
-pub data Overfull { truck: Text, segment: Text, hour: Text }
+pub data Overfull { message: Text }
+
+fn overfull(truck: Truck, visit: Visit) -> Overfull {
+  holds = "{truck.hopper.with_commas()} lb and {truck.tank.with_commas()} gal"
+  pounds = visit.share.salt + visit.share.sand
+  needs = "{pounds.with_commas()} lb and {visit.share.brine.with_commas()} gal"
+  Overfull {
+    message: "truck {truck.name} holds {holds}, but {visit.segment} at {clock(visit.hour)} "
+      + "needs {needs} for {orders(visit.choice)}",
+  }
+}
 
 pub fn printed_trips(storm: Storm, stock: Int, fleet: Map<Text, Truck>) -> Text {
   var out = "TRIPS\n", all = List<List<Visit>>()
   for route, visits in visits_by_route(storm, stock) {
     truck = fleet.get(route) else panic("every route has a truck")
     if visits.first_where(visit => not can_carry(truck, [visit])) is some(visit) {
-      fail Overfull { truck: truck.name, segment: visit.segment, hour: clock(visit.hour) }
+      fail overfull(truck, visit)
     }
 
     trips = split(truck, visits)
