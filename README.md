@@ -38,7 +38,8 @@ or total. With `--trucks example/trucks.csv`, the plan above has
 A truck makes one pass over its route each hour, and visits the segments that get salt, brine or
 sand. A trip's line gives its first and last visits, and what to load. The truck reloads before a
 pass that it hasn't room for. If even the empty truck can't hold a pass, it reloads on the way too,
-and those trips are marked `(mid-pass)`. A single visit that it can't hold is bad input.
+and those trips are marked `(mid-pass)`. A single visit that it can't hold is bad input. The message
+gives its treatment as a sheet would, such as `sand 500 lb (shed is short)`.
 
 A trip is loaded in the hour of its first visit, and the salt that's issued counts that in brine.
 NOTES.md has the exact rules.

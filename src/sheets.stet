@@ -109,7 +109,7 @@ fn Columns.of(menu: Menu, first_hour: Int, hours: Int) -> Columns {
   }
 }
 
-fn wording(orders: Orders) -> Text {
+pub fn wording(orders: Orders) -> Text {
   claim result == layout.orders_text(orders)
 
   var out = Text(orders.treatment.label)

@@ -3,7 +3,7 @@ import ./dispatch { Dispatch }
 import ./names { Names }
 import ./pen { Pen }
 import ./plan { Plan }
-import ./sheets { amounts, block_bytes, clock, longest_heading }
+import ./sheets { amounts, block_bytes, clock, longest_heading, wording }
 import ./trips { TooBig, Trip }
 import ./visits { Place }
 
@@ -77,5 +77,6 @@ pub fn refusal(plan: Plan, too_big: TooBig) -> Text {
   out.add("and {truck.tank.with_commas()} gal, ")
   out.add("but {plan.work.roads.names.text(place.segment)} at {clock_at(plan, place.step)} ")
   out.add("needs {(share.salt + share.sand).with_commas()} lb and {share.brine.with_commas()} gal")
+  out.add(" for {wording(plan.work.orders_at(place.segment, place.step))}")
   out
 }

@@ -2,10 +2,10 @@
 import ./choice { Choice, is_safe }
 import ./county { County }
 import ./load { Load, Material, Usage }
-import ./menu { Item }
+import ./menu { Item, Orders }
 import ./plain
 import ./rationing { Rank }
-import ./schedule { Schedule, Summary, are_runs_of }
+import ./schedule { Schedule, Summary, are_runs_of, hours_of, orders_of }
 import ./segments { Roads }
 
 pub type Work {
@@ -37,6 +37,25 @@ pub inline fn Work.items(self, segment: Size) -> [Item] {
   require segment < @roads.segments.size
 
   @schedule.menu.as_issued(@is_cut_back(segment))
+}
+
+// What the segment gets, `step` hours into the storm.
+pub fn Work.orders_at(self, segment: Size, step: Size) -> Orders {
+  require segment < @roads.segments.size
+  claim @choices(segment).get(step) is some(choice) and result == orders_of(choice)
+
+  runs = @schedule.of_segment(segment)
+  var until = 0
+  for i in 0..runs.size() {
+    invariant until == hours_of(runs.summaries()[..i]) <= step
+
+    proof keeps_the_rules(self, segment)
+    proof schedule.run_has_its_hours(@items(segment), runs.summaries(), @choices(segment), i)
+    until += runs.hours_at(i)
+    if step < until { return @items(segment)[runs.orders_at(i)].orders }
+  }
+
+  panic("the hour is in the storm")
 }
 
 // The plain version's choices for a segment, in each hour of its own forecast.
