@@ -73,6 +73,13 @@ test "a bad file is named, and no plan is printed" with scenarios {
   })
 }
 
+test "a bad bridge or stream is told to be yes or no" with scenarios {
+  with_example(() => {
+    write_file("s.csv", segments_file.replace("yes,yes", "yes,maybe"))
+    expect plan_with("1") == refusal("s.csv: stream: must be yes or no, on line 3")
+  })
+}
+
 fn trips_with(trucks_text: Str, more: Str = "") -> CommandResult {
   write_file("t.csv", trucks_text)
   plan_with("1.5 --trucks t.csv{more}")
