@@ -61,6 +61,46 @@ test "a bad cell is refused, and never given a default" {
   panic("the row was accepted")
 }
 
+data Flag { flag: Bool, other: Text }
+
+Flag is csv.Csv
+
+// What the CSV library makes of a cell, as a Bool.
+fn flag_in(cell: Str) -> Bool? {
+  var found: Bool? = none
+  records.for_each("flag,other\n{cell},x", (row: Flag, _line: Int) => {
+    found = row.flag
+  }) catch _ {
+    return none
+  }
+
+  found
+}
+
+fn expect_flag_or_advice(text: Str) {
+  cell = "\"{text.replace("\"", "\"\"")}\""
+  for (column, cells) in [("bridge", "{cell},no"), ("stream", "no,{cell}")] {
+    roads = read("{top}a,N,1,1,0,0,{cells}") catch csv.RecordError(e) {
+      expect flag_in(cell) is none and (e.column, e.line) == (column, 2)
+      expect "{e}".ends_with("must be yes or no, on line 2")
+      continue
+    }
+
+    expect flag_in(cell) == (roads.segments[0].is_bridge or roads.segments[0].is_streamside)
+  }
+}
+
+test "a bridge or stream cell is any spelling of a Bool, or is told to be yes or no" {
+  for word in "yes no YES No y N true False t f on OFF 1 0 01 1.0 2 maybe null ".split(' ') {
+    for space in ["", " ", "\t", "\n", "\r", "\u{b}", "\u{c}", "\u{a0}", "\u{200b}"] {
+      expect_flag_or_advice(space + word)
+      expect_flag_or_advice(word + space)
+    }
+  }
+}
+
+test "so is any other text" (text: Text) { expect_flag_or_advice(text) }
+
 // The pieces are small, so that there are several.
 fn scanned(text: Str) -> Roads? { scan(:text(text), 30) }
 
