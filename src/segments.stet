@@ -139,6 +139,21 @@ fn Roads.of(take rows: Part, are_names_bare: Bool) -> Roads? {
   Roads { segments, names, routes: routes.keys(), legs, are_names_bare, index }
 }
 
+// It's spelled in any way that a Bool is, but a bad one gets the advice that README.md gives.
+data YesOrNo { is_yes: Bool }
+
+YesOrNo is Shown {
+  fn text(self) -> Text {
+    if @is_yes { "yes" } else { "no" }
+  }
+}
+
+YesOrNo is FromText {
+  misfit = "must be yes or no"
+
+  fn read(text: Str) -> YesOrNo? { YesOrNo { is_yes: try text.to_bool() } }
+}
+
 data WrittenRow {
   segment: Name,
   route: Name,
@@ -146,8 +161,8 @@ data WrittenRow {
   lanes: Lanes,
   traffic: Traffic,
   shade: Percent,
-  bridge: Bool,
-  stream: Bool,
+  bridge: YesOrNo,
+  stream: YesOrNo,
 }
 
 WrittenRow is csv.Csv
@@ -176,8 +191,8 @@ pub fn read(text: Str) -> Roads {
       feet: u32(row.feet),
       lanes: u8(row.lanes),
       shade: u8(row.shade),
-      is_bridge: row.bridge,
-      is_streamside: row.stream,
+      is_bridge: row.bridge.is_yes,
+      is_streamside: row.stream.is_yes,
     })
   })
 
