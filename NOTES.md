@@ -1,25 +1,28 @@
 # Notes
 
 ## Open questions
-- Beside a stream, may a rate go down to a step of the dial? The ticket says that rates go up, but
-  the step above can break the streamside limit (rule 2), and the limit itself may be between two
-  steps (rule 10). For now the limit wins. With a limit of 120 lb and a step of 25, a chart's 110
-  becomes "salt 100 lb (streamside limit)", which is less than the chart asks for. If even one step
-  is over the limit, the segment gets sand.
+- Should a trip leave room for what's still on the truck? That's always less than a pound or a
+  gallon of each material, but the next trip may need it, and a load that exactly fills the truck
+  still fits. Take 200 segments of 100 ft and two lanes, brine at 40 gal, and a 303 gal tank. The
+  second pass loads 303 gal on top of 0.97, and spreads 303.03. For now only the load counts, since
+  the ticket keeps the way that trips are made up.
 
 ## Rules that must always hold
 1. No salt or brine goes on pavement that's colder than the county's cutoff.
 2. No segment beside a stream gets more salt in an hour than the streamside limit, even as brine.
-3. The routes' loads add up exactly to the total issued, and each covers what its sheet spreads.
+3. The routes' loads add up exactly to the total issued. Each has the salt, brine and sand that its
+   sheet spreads, with less than a pound or a gallon over.
 4. We never issue more salt than the shed holds.
-5. Nobody is cut back while the shed can cover everyone, and a busier road is never cut back while
-   a quieter one gets salt.
+5. Nobody is cut back while the shed can cover the routes' loads, and a busier road is never cut
+   back while a quieter one gets salt.
 6. Every segment gets, in every hour, the treatment that the plain version chooses.
 7. No trip carries more than its truck's hopper or tank holds.
 8. Every visit is in exactly one trip, in order. A route's trips add up exactly to its load, and the
    hours' salt to the total issued.
 9. A truck never reloads in the middle of a pass that it could have carried whole.
 10. Every rate on a sheet is a whole number of its dial's steps.
+11. A trip's load of salt, brine and sand is less than a pound or a gallon from what it spreads, and
+    a truck never runs dry.
 
 ## Other rules
 - The streamside limit is the most salt per lane-mile in any one hour, with one figure for the
@@ -27,8 +30,8 @@
 - Brine counts as salt. The cutoff and the streamside limit apply to it, and the salt that's
   dissolved in it comes out of the shed. Sand is clean, and unlimited.
 - Cutting back is all or nothing. The quietest segments switch from salt and brine to sand, for the
-  whole storm, until the rest fit the stock. What's left stays in the shed, even if a segment could
-  use it.
+  whole storm, one at a time, until the routes' loads fit the stock. What's left stays in the shed,
+  even if a segment could use it.
 - The storm is whatever hours the forecast has, so one that's cut off just after an hour gives a
   plan for a shorter storm.
 - Pavement temperature is estimated by the model in README.md.
@@ -37,7 +40,10 @@
 - A rate that's above the streamside limit once it's on the dial is lowered to the highest step
   within the limit, and gets the remark. If that leaves nothing, sand is used.
 - With equal traffic, roads are cut back before bridges, and later rows before earlier ones.
-- Amounts are rounded up once for each segment, and so is the salt in its brine.
+- The SHORT line counts every segment that lost salt or brine, even if its route's load stayed the
+  same.
+- `bridge` and `stream` may also be true or false, y or n, t or f, on or off, or 1 or 0, in either
+  case.
 - Routes are printed in the order that they first appear in the segments file.
 - Any mistake in a file stops the run, and no plan is printed. That includes a missing or repeated
   forecast hour, a forecast for an unknown segment, and a chart row that could never apply.
@@ -64,8 +70,9 @@
 - Every route needs exactly one row in the trucks file, even if it gets nothing. A missing, repeated
   or unknown route, or a repeated truck, is bad input, and the message names it.
 - A visit is a segment in an hour when it gets salt, brine or sand, after any cutting back. Its
-  share of a material is the segment's amount through that hour, rounded up, less the same for the
-  hour before. The salt in brine is shared likewise. A visit whose share is 0 still counts.
+  share of a material is the route's amount through that visit, rounded as a route's load is, less
+  the same for the visit before. That goes for the salt in brine too. A visit whose share is 0 still
+  counts.
 - A pass joins the current trip if all of it fits, and exactly full fits. Otherwise it starts a new
   trip. If it doesn't fit the empty truck either, another trip starts at each visit that would
   overfill it, and later whole passes may join the last of those.

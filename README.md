@@ -19,6 +19,11 @@ A line's rate is for one pass in each of its hours. `--stock` is in tons of 2,00
 `--loads-only` leaves out the sheets. The exit code is 0 for a plan, even if the shed is short, 2
 for bad input, and 3 if the plan couldn't all be written out.
 
+A route's salt, brine and sand are each what its sheet spreads in the whole storm, rounded up once.
+Its salt in brine is its whole gallons times `salt_per_gallon`, rounded up. The shed has to cover
+those loads. A segment's own line is rounded up by itself, so the lines may add up to more than the
+route's load.
+
 ## Trips
 `--trucks FILE` splits each route's load into trips that its truck can carry. It changes no treatment
 or total. With `--trucks example/trucks.csv`, the plan above has
@@ -40,6 +45,9 @@ sand. A trip's line gives its first and last visits, and what to load. The truck
 pass that it hasn't room for. If even the empty truck can't hold a pass, it reloads on the way too,
 and those trips are marked `(mid-pass)`. A single visit that it can't hold is bad input. The message
 gives its treatment as a sheet would, such as `sand 500 lb (shed is short)`.
+
+A trip's load is less than a pound or a gallon from what it spreads. The fraction that's left over
+stays on the truck, and a later trip may need it.
 
 A trip is loaded in the hour of its first visit, and the salt that's issued counts that in brine.
 NOTES.md has the exact rules.
@@ -94,10 +102,10 @@ stream. If even one step is too much, sand is used.
 | `weather` | One of the chart's weathers |
 
 One order is refused, because it looks like a day in clock hours. That's when the storm is exactly
-hours 0 to 23, and the rows for the first segment in the segments file, as they come in the forecast,
-start at an hour other than 0, go up by one to 23, and then go up by one from 0. The next day starts
-at 24, so number 18 to 23 and then 0 to 17 as 18 to 41. Sorting the rows only hides the mistake: the
-file is then accepted, and its first evening is planned last.
+hours 0 to 23, and the rows for the first segment in the segments file, as they come in the
+forecast, start at an hour other than 0, go up by one to 23, and then go up by one from 0. The next
+day starts at 24, so number 18 to 23 and then 0 to 17 as 18 to 41. Sorting the rows only hides the
+mistake: the file is then accepted, and its first evening is planned last.
 
 **The trucks** are CSV, with exactly one row for every route, in any order.
 
@@ -114,6 +122,15 @@ each 1,000 vehicles a day (up to 2°), less 2° on a bridge. It starts there. In
 road closes half of the gap, and a bridge three quarters. These are rules of thumb, so check them
 against road sensors before you rely on the cutoff.
 
+The estimate is kept in tenths of a degree. The sun's part is rounded down to a tenth, and only
+whole thousands of vehicles count. Each hour, the gap that remains is rounded toward zero, to a
+tenth. So a road that warms from 14.9° toward 15.0° is at 15.0° and not 14.95°, and may be salted at
+a cutoff of 15.
+
+The estimate knows nothing of the hours before the forecast's first. A forecast that starts in
+mid-storm forgets how cold the pavement already is, and may salt an hour that a longer one would
+sand.
+
 ## Speed
 It uses every core, and works on 32 segments at a time in SIMD lanes. These times are for 300,000
 segments and 96 hours (1.2 GB, already in the system's cache), with 140 MB of sheets printed to a
@@ -121,8 +138,8 @@ file, on four cores with AVX-512. slow/storm.sh makes that storm and times the f
 
 | The forecast's rows | Time | Memory | Read by |
 |-|-|-|-|
-| Segment by segment | 0.10 s | 34 MB | src/sorted.stet |
-| Hour by hour | 0.12 s | 35 MB | src/sorted.stet |
+| Segment by segment | 0.10 s | 37 MB | src/sorted.stet |
+| Hour by hour | 0.12 s | 37 MB | src/sorted.stet |
 | Shuffled | 2.5 s | 580 MB | `forecast.scan` |
 
 The first two need the segments in the same order as in their own file, and the hours in order. About
@@ -147,14 +164,14 @@ read. They're the claims of `Plan` in src/plan.stet, and of `Work.load` in src/w
   beside a stream gets more salt in an hour than the limit.
 - Every rate is a whole number of its dial's steps, including sand that takes the place of salt or
   brine, and a rate that's lowered beside a stream.
-- Each segment's load covers its rates, with less than a pound or a gallon over. A route's load is
-  the sum of its segments', and the routes' loads add up exactly to the total issued.
+- A route's load covers what its rates spread, with less than a pound or a gallon over, and so do
+  the amounts on a segment's own line. The salt in brine is that in the whole gallons, rounded up.
+  The routes' loads add up exactly to the total issued.
 - The salt issued, with that in the brine, never exceeds the stock.
-- Nothing is cut back if the stock covers every segment's load. Loads are rounded up, so on many
-  short segments that can take much more salt than the rates spread.
+- Nothing is cut back if the stock covers the routes' loads.
 - Otherwise the quietest segments go first. With equal traffic, roads go before bridges, and then
-  later rows before earlier ones. What's left in the shed couldn't cover the last one that was cut
-  back.
+  later rows before earlier ones. The routes' loads wouldn't fit the stock if the last one that was
+  cut back had kept its salt.
 - The figures for the SHORT line are what the full plan needs, the number of segments that lost
   salt, and the traffic of the busiest that was cut back.
 
@@ -167,12 +184,14 @@ tested.
 
 **The trips** keep these rules, for the trucks as they were read. They're the claims of `make` and
 `Dispatch` in src/dispatch.stet, and of `Trip` and `Trips` in src/trips.stet.
-- No trip's load is more than its truck's hopper or tank holds. That doesn't count anything that's
-  left on the truck from the trip before.
+- No trip's load is more than its truck's hopper or tank holds. That doesn't count the fraction of
+  a pound or a gallon that's left on the truck from the trip before.
 - Every visit is in exactly one trip, in order, and every trip has a visit.
-- A trip's load is the sum of its visits' shares. A share is what that hour adds to the segment's
-  rounded-up amount for the storm so far. So a trip can load less than it spreads, and rely on what
-  earlier trips left over.
+- A trip's load is the sum of its visits' shares. A share is what that visit adds to the route's
+  rounded-up amount for the storm so far.
+- A trip's salt, brine and sand are each less than a pound or a gallon from what it spreads. By the
+  end of every trip, the truck has loaded all that it has spread, and less than a pound or a gallon
+  more. So it never runs dry, if it keeps what's left over.
 - A route's trips add up exactly to its load, and the hours' salt to the total issued. Each hour has
   the number and the salt of the trips whose first visit is in it.
 - A truck never reloads in the middle of a pass that it could have carried whole. It only reloads
@@ -201,7 +220,8 @@ The proofs take Stet's libraries on trust, such as those for sorting and for par
   library.
 - That steps of 1 give the same plan as leaving them out.
 - Reading the trucks, and giving each route its own.
-- That the visit that's refused is the first one that's too big.
+- That the visit that's refused is the first one that's too big, and the message for it.
+- That a forecast in clock hours is refused, and no other order is.
 - The text of TRIPS and SHED BY HOUR, including the `(mid-pass)` mark and the stock that's left.
 - That a forecast's row means the same when the CSV library reads it, including which segment and
   weather it names. The three readers are compared on generated files, both whole and damaged.
