@@ -1,6 +1,6 @@
 // These tests run the real main on a simulated machine.
 import random
-import server/scenarios { CommandResult, run_command, write_file }
+import server/scenarios { CommandResult, run_command }
 import ./model
 import ./storms { Layout, Storm }
 import ./trucks { Truck }
@@ -13,163 +13,193 @@ const trucks_file: Str = embed "../example/trucks.csv"
 const example_trips: Str = embed "../example/trips.txt"
 const example_plan: Str = embed "../example/plan.txt"
 
-fn with_example(scene: fn()) {
-  scenarios.run(
-    main,
-    autostart: false,
-    files: [("c.json", county_file), ("s.csv", segments_file), ("f.csv", forecast_file)],
-    scene,
-  )
+// One run of the command: what its files hold, and its options. Every test starts from `example`,
+// `generated` or `written`, and changes the fields that it's about.
+data Run {
+  county: Text,
+  segments: Text,
+  forecast: Text,
+  stock: Text,
+  trucks: Text? = none,
+  loads_only: Bool = false,
+  missing_file: Text? = none,  // The command line names this one, but it isn't there.
 }
 
-fn plan_with(stock: Str) -> CommandResult { run_command("c.json s.csv f.csv --stock {stock}") }
+fn Run.result(self) -> CommandResult {
+  var arguments = "c.json s.csv f.csv --stock {@stock}"
+  var files: List<(Str, [u8])> = [("c.json", @county), ("s.csv", @segments), ("f.csv", @forecast)]
+  if @trucks is some(rows) {
+    arguments.add(" --trucks t.csv")
+    files.push(("t.csv", rows))
+  }
+
+  if @loads_only { arguments.add(" --loads-only") }
+  files.retain(file => @missing_file != Text(file.0))
+
+  var result = CommandResult {}
+  scenarios.run(main, autostart: false, files: files, () => { result = run_command(arguments) })
+  result
+}
+
+const example = Run {
+  county: county_file,
+  segments: segments_file,
+  forecast: forecast_file,
+  stock: "1.5",
+}
+
+// A run for a generated storm, whose shed has this percent of the salt that the full plan needs.
+fn generated(storm: Storm, layout: Layout, percent_in_stock: Int) -> Run {
+  Run {
+    county: storm.county_file(),
+    segments: storm.segments_file(),
+    forecast: storm.forecast_file(layout),
+    stock: "{Thousandths.units(pounds_in_stock(storm, percent_in_stock) / 2)}",
+  }
+}
+
+// A stock is an even number of pounds.
+fn pounds_in_stock(storm: Storm, percent: Int) -> Int { 2 * (model.wanted(storm) * percent / 200) }
+
+// A row of the segments file, and the air, sun and weather cells of its forecast in each hour.
+type Road = (Text, List<Text>)
+
+// A run for a storm that's written out in the test.
+fn written(
+  county: Str,
+  first_hour: Int,
+  roads: [Road],
+  stock: Str,
+  trucks: Text? = none,
+  loads_only: Bool = false,
+) -> Run {
+  var segments = "segment,route,feet,lanes,traffic,shade,bridge,stream\n"
+  var forecast = "segment,hour,air,sun,weather\n"
+  for (row, skies) in roads {
+    segments.add("{row}\n")
+    for step, sky in skies { forecast.add("{row.cut(',').0},{first_hour + step},{sky}\n") }
+  }
+
+  Run { county, segments, forecast, stock, trucks, loads_only }
+}
+
+// An hour for each of these weathers, at one temperature and with no sun.
+fn skies_at(air: Int, weathers: Str) -> List<Text> {
+  weathers.words().map(weather => "{air},0,{weather}")
+}
+
+fn printed(lines: Str) -> CommandResult { CommandResult { stdout: "{lines}\n" } }
 
 fn refusal(message: Str) -> CommandResult {
   CommandResult { exit_code: 2, stderr: "saltplan: {message}\n" }
 }
 
 test "the example's plan" with scenarios {
-  with_example(() => {
-    expect plan_with("1.5") == CommandResult { stdout: example_plan }
+  expect example.result() == CommandResult { stdout: example_plan }
 
-    loads = example_plan.cut_text("TRUCK LOADS").1 else panic("the plan has loads")
-    expect plan_with("1.5 --loads-only") == CommandResult { stdout: "TRUCK LOADS{loads}" }
-  })
+  loads = example_plan.cut_text("TRUCK LOADS").1 else panic("the plan has loads")
+  expect Run { ..example, loads_only: true }.result()
+    == CommandResult { stdout: "TRUCK LOADS{loads}" }
 }
 
 test "a shed with just enough is emptied, and an empty one issues nothing" with scenarios {
-  with_example(() => {
-    expect plan_with("1.511").stdout.ends_with("3,022 lb in stock, 3,021 lb issued, 1 lb left.\n")
-    expect plan_with("0").stdout.contains("0 lb in stock, 0 lb issued, 0 lb left.\nSHORT")
+  var run = Run { ..example, stock: "0" }
+  expect run.result().stdout.contains("0 lb in stock, 0 lb issued, 0 lb left.\nSHORT")
 
-    // A stock is an even number of pounds, so this makes the need one too.
-    write_file("s.csv", segments_file.replace("Valley,2640", "Valley,2641"))
-    expect plan_with("1.511").stdout.ends_with("3,022 lb in stock, 3,022 lb issued, 0 lb left.\n")
-  })
+  run.stock = "1.511"
+  expect run.result().stdout.ends_with("3,022 lb in stock, 3,021 lb issued, 1 lb left.\n")
+
+  // A stock is an even number of pounds, so this makes the need one too.
+  run.segments = segments_file.replace("Valley,2640", "Valley,2641")
+  expect run.result().stdout.ends_with("3,022 lb in stock, 3,022 lb issued, 0 lb left.\n")
 }
 
 test "a bad stock is refused" with scenarios {
-  with_example(() => {
-    for stock in ["-1", "lots", "0.0001", "1000000001"] {
-      result = plan_with(stock)
-      expect result.exit_code == 2 and result.stdout == "" and result.stderr.contains("--stock")
-    }
-  })
+  result = Run { ..example, stock: each("-1", "lots", "0.0001", "1000000001") }.result()
+  expect result.exit_code == 2 and result.stdout == "" and result.stderr.contains("--stock")
 }
 
 test "a bad file is named, and no plan is printed" with scenarios {
-  with_example(() => {
-    expect run_command("x s.csv f.csv --stock 1") == refusal("x: no such file or folder")
+  var run = Run { ..example, stock: "1" }
+  expect Run { ..run, missing_file: "c.json" }.result() == refusal("c.json: no such file or folder")
 
-    write_file("f.csv", forecast_file.replace("frost", "hail"))
-    expect plan_with("1") == refusal("f.csv: the chart has no weather called hail, on line 2")
+  run.forecast = forecast_file.replace("frost", "hail")
+  expect run.result() == refusal("f.csv: the chart has no weather called hail, on line 2")
 
-    write_file("s.csv", segments_file.replace(",90,", ",190,"))
-    expect plan_with("1") == refusal("s.csv: shade: must be 0 to 100, on line 5")
+  run.segments = segments_file.replace(",90,", ",190,")
+  expect run.result() == refusal("s.csv: shade: must be 0 to 100, on line 5")
 
-    write_file("c.json", county_file.replace(`"from": 25`, `"from": 45`))
-    expect plan_with("1")
-      == refusal("c.json: chart row 5 can never apply: list a weather's rows warmest first")
-  })
+  run.county = county_file.replace(`"from": 25`, `"from": 45`)
+  expect run.result()
+    == refusal("c.json: chart row 5 can never apply: list a weather's rows warmest first")
 }
 
 test "a bad bridge or stream is told to be yes or no" with scenarios {
-  with_example(() => {
-    write_file("s.csv", segments_file.replace("yes,yes", "yes,maybe"))
-    expect plan_with("1") == refusal("s.csv: stream: must be yes or no, on line 3")
-  })
-}
-
-fn trips_with(trucks_text: Str, more: Str = "") -> CommandResult {
-  write_file("t.csv", trucks_text)
-  plan_with("1.5 --trucks t.csv{more}")
+  run = Run { ..example, segments: segments_file.replace("yes,yes", "yes,maybe"), stock: "1" }
+  expect run.result() == refusal("s.csv: stream: must be yes or no, on line 3")
 }
 
 test "the example's trips come just before its loads" with scenarios {
-  with_example(() => {
-    (route_sheets, some(loads)) = example_plan.cut_text("TRUCK LOADS") else panic("it has loads")
-    ending = "{example_trips}TRUCK LOADS{loads}"
-    expect trips_with(trucks_file) == CommandResult { stdout: route_sheets + ending }
-    expect trips_with(trucks_file, " --loads-only") == CommandResult { stdout: ending }
-  })
+  (route_sheets, some(loads)) = example_plan.cut_text("TRUCK LOADS") else panic("it has loads")
+  ending = "{example_trips}TRUCK LOADS{loads}"
+  run = Run { ..example, trucks: trucks_file }
+  expect run.result() == CommandResult { stdout: route_sheets + ending }
+  expect Run { ..run, loads_only: true }.result() == CommandResult { stdout: ending }
 }
 
 test "a bad trucks file is named, and no plan is printed" with scenarios {
-  with_example(() => {
-    expect plan_with("1.5 --trucks x") == refusal("x: no such file or folder")
-    expect trips_with(trucks_file.replace("Hills", "hills"))
-      == refusal("t.csv: there's no route called hills, on line 2")
-    expect trips_with(trucks_file.replace("Hills", "Valley"))
-      == refusal("t.csv: route Valley is listed again, on line 3")
-    expect trips_with(trucks_file.replace("Valley,1000", "Valley,499")) == refusal(
+  expect Run { ..example, trucks: trucks_file, missing_file: "t.csv" }.result()
+    == refusal("t.csv: no such file or folder")
+  expect Run { ..example, trucks: trucks_file.replace("Hills", "hills") }.result()
+    == refusal("t.csv: there's no route called hills, on line 2")
+  expect Run { ..example, trucks: trucks_file.replace("Hills", "Valley") }.result()
+    == refusal("t.csv: route Valley is listed again, on line 3")
+  expect Run { ..example, trucks: trucks_file.replace("Valley,1000", "Valley,499") }.result()
+    == refusal(
       "t.csv: truck Truck 12 holds 499 lb and 50 gal, but Highway 9 at 01:00+1 "
         + "needs 500 lb and 0 gal for salt 250 lb"
     )
-  })
 }
 
-data Files { county: Text, segments: Text, forecast: Text }
-
-fn files_for(storm: Storm, layout: Layout) -> Files {
-  Files {
-    county: storm.county_file(),
-    segments: storm.segments_file(),
-    forecast: storm.forecast_file(layout),
-  }
-}
-
-fn expect_plan(files: Files, stock: Str, plan_text: Str) {
-  with_example(() => {
-    write_file("c.json", files.county)
-    write_file("s.csv", files.segments)
-    write_file("f.csv", files.forecast)
-    expect plan_with(stock) == CommandResult { stdout: plan_text }
-  })
-}
-
-fn expect_plain_plan(storm: Storm, files: Files, line_ending: Str, percent_in_stock: Int) {
-  tons = Thousandths.units(model.wanted(storm) * percent_in_stock / 200)
-  ended = Files {
-    ..files,
-    segments: files.segments.replace("\n", line_ending),
-    forecast: files.forecast.replace("\n", line_ending),
+// The plain model's answer for a storm. `fleet` has each route's truck, if there are to be trips.
+fn modeled(storm: Storm, percent_in_stock: Int, fleet: Map<Text, Truck>? = none) -> CommandResult {
+  stock = pounds_in_stock(storm, percent_in_stock)
+  whole = model.printed_plan(storm, stock)
+  by_route = fleet else return CommandResult { stdout: whole }
+  sections = model.printed_trips(storm, stock, by_route) catch e {
+    return refusal("t.csv: {e.message}")
   }
 
-  expect_plan(ended, "{tons}", model.printed_plan(storm, 2 * tons.units))
+  CommandResult { stdout: whole.replace("TRUCK LOADS", "{sections}TRUCK LOADS") }
+}
+
+fn any_layout(edit rng: random.Rng) -> Layout { Layout.all[rng.below(Layout.all.size)] }
+
+fn Run.use_crlf(edit self) {
+  @segments = @segments.replace("\n", "\r\n")
+  @forecast = @forecast.replace("\n", "\r\n")
 }
 
 test "a generated storm gets the plain model's plan" (seed: u32, layout: Layout) with scenarios {
   var rng = random.new(seed)
   storm = storms.generate(edit rng, 1 + rng.below(40), 1 + rng.below(12))
-  ending = if seed % 3 == 0 { "\r\n" } else { "\n" }
-  expect_plain_plan(storm, files_for(storm, layout), ending, rng.below(120))
+  percent = rng.below(120)
+  var run = generated(storm, layout, percent)
+  if seed % 3 == 0 { run.use_crlf() }
+  expect run.result() == modeled(storm, percent)
 }
 
 test "so does a long storm, and one over many segments" with scenarios {
   (count, hours) = each((3, 300), (1100, 2))
   var rng = random.new(count)
   storm = storms.generate(edit rng, count, hours)
-  expect_plain_plan(storm, files_for(storm, each(Layout.all)), "\n", 66)
+  expect generated(storm, each(Layout.all), 66).result() == modeled(storm, 66)
 }
 
-fn expect_plain_trips(edit rng: random.Rng, storm: Storm, stock: Int, fleet: Map<Text, Truck>) {
+fn shuffled_trucks_file(edit rng: random.Rng, fleet: Map<Text, Truck>) -> Text {
   var rows = fleet.map((route, truck) => "{truck.name},{route},{truck.hopper},{truck.tank}\n")
   rng.shuffle(edit rows)
-  files = files_for(storm, Layout.all[rng.below(Layout.all.size)])
-  with_example(() => {
-    write_file("c.json", files.county)
-    write_file("s.csv", files.segments)
-    write_file("f.csv", files.forecast)
-    write_file("t.csv", "truck,route,hopper,tank\n" + rows.join(""))
-    result = plan_with("{Thousandths.units(stock / 2)} --trucks t.csv")
-    sections = model.printed_trips(storm, stock, fleet) catch e {
-      expect result == refusal("t.csv: {e.message}")
-      return
-    }
-
-    whole = model.printed_plan(storm, stock).replace("TRUCK LOADS", "{sections}TRUCK LOADS")
-    expect result == CommandResult { stdout: whole }
-  })
+  "truck,route,hopper,tank\n" + rows.join("")
 }
 
 // No truck could serve the longest roads, so most storms have them shortened.
@@ -181,9 +211,11 @@ fn with_short_roads(take storm: Storm) -> Storm {
 test "a generated storm gets the plain model's trips, or its refusal" (seed: u32) with scenarios {
   var rng = random.new(seed), storm = storms.generate(edit rng, 1 + rng.below(20), 1 + rng.below(9))
   if rng.below(8) > 0 { storm = with_short_roads(storm) }
-  stock = 2 * (model.wanted(storm) * rng.below(120) / 200)
-  fleet = model.tight_trucks(edit rng, storm, stock)
-  expect_plain_trips(edit rng, storm, stock, fleet)
+  percent = rng.below(120)
+  fleet = model.tight_trucks(edit rng, storm, pounds_in_stock(storm, percent))
+  trucks = shuffled_trucks_file(edit rng, fleet)
+  expect Run { ..generated(storm, any_layout(edit rng), percent), trucks }.result()
+    == modeled(storm, percent, fleet)
 }
 
 test "so does a storm with over a thousand trips on a route, or in an hour" with scenarios {
@@ -196,99 +228,99 @@ test "so does a storm with over a thousand trips on a route, or in an hour" with
 
   fleet = Map.of_pairs([(Text("North"), Truck { name: "T1", hopper: 500, tank: 0 })])
   expect model.printed_trips(storm, 0, fleet).contains("\n  1,000. ")
-  expect_plain_trips(edit rng, storm, 0, fleet)
+  trucks = shuffled_trucks_file(edit rng, fleet)
+  expect Run { ..generated(storm, any_layout(edit rng), 0), trucks }.result()
+    == modeled(storm, 0, fleet)
 }
 
 test "so does a storm with steps on the dials, in its sheets too" (seed: u32) with scenarios {
   var rng = random.new(seed)
-  generated = storms.generate(edit rng, 1 + rng.below(40), 1 + rng.below(6))
+  undialed = storms.generate(edit rng, 1 + rng.below(40), 1 + rng.below(6))
 
   // The chart has a rate of 10,000, which any other step would take too far.
   spreader_steps = List.filled_by(1000, n => n + 1).filter(step => 10_000 % step == 0)
   spreader_step = spreader_steps[rng.below(spreader_steps.size)]
-  storm = model.with_dials(with_short_roads(generated), spreader_step, 1 + rng.below(100))
-  stock = 2 * (model.wanted(storm) * rng.below(120) / 200)
-  fleet = model.tight_trucks(edit rng, storm, stock)
-  expect_plain_trips(edit rng, storm, stock, fleet)
+  storm = model.with_dials(with_short_roads(undialed), spreader_step, 1 + rng.below(100))
+  percent = rng.below(120)
+  fleet = model.tight_trucks(edit rng, storm, pounds_in_stock(storm, percent))
+  trucks = shuffled_trucks_file(edit rng, fleet)
+  expect Run { ..generated(storm, any_layout(edit rng), percent), trucks }.result()
+    == modeled(storm, percent, fleet)
 }
-
-fn example() -> Files {
-  Files { county: county_file, segments: segments_file, forecast: forecast_file }
-}
-
-fn expect_example_plan(files: Files) { expect_plan(files, "1.5", example_plan) }
 
 test "a no-break space after a route's name doesn't make a second truck" with scenarios {
   pasted = segments_file.replace("bridge,Valley", "bridge,Valley\u{a0}")
-  expect_example_plan(Files { ..example(), segments: pasted })
+  expect Run { ..example, segments: pasted }.result() == CommandResult { stdout: example_plan }
 }
 
 test "a space after a weather in the chart doesn't hide its rows" with scenarios {
-  expect_example_plan(Files { ..example(), county: county_file.replace(`"frost"`, `"frost "`) })
+  expect Run { ..example, county: county_file.replace(`"frost"`, `"frost "`) }.result()
+    == CommandResult { stdout: example_plan }
 }
 
-// `change` is given the files of a small storm, and they still have to get its plain plan.
-fn expect_no_difference(seed: u32, change: fn(edit random.Rng, edit Files)) {
+// `change` is given the run for a small storm, which still has to get its plain plan.
+fn expect_no_difference(seed: u32, change: fn(edit random.Rng, edit Run)) {
   var rng = random.new(seed)
   storm = storms.generate(edit rng, 1 + rng.below(6), 1 + rng.below(3))
-  var files = files_for(storm, Layout.all[rng.below(Layout.all.size)])
-  change(edit rng, edit files)
-  expect_plain_plan(storm, files, if seed % 3 == 0 { "\r\n" } else { "\n" }, 66)
+  var run = generated(storm, any_layout(edit rng), 66)
+  change(edit rng, edit run)
+  if seed % 3 == 0 { run.use_crlf() }
+  expect run.result() == modeled(storm, 66)
 }
 
 test "no kind of space around a name, in any file, changes the plan" (seed: u32) with scenarios {
-  expect_no_difference(seed, (edit rng, edit files) => {
+  expect_no_difference(seed, (edit rng, edit run) => {
     space = untidy.spaces[rng.below(untidy.spaces.size)]
     if rng.below(2) == 0 {
-      files.county = untidy.with_spaced_weathers(edit rng, files.county, space)
+      run.county = untidy.with_spaced_weathers(edit rng, run.county, space)
     }
 
     if rng.below(2) == 0 {
-      files.segments = untidy.with_spaced_names(edit rng, files.segments, [0, 1], space)
+      run.segments = untidy.with_spaced_names(edit rng, run.segments, [0, 1], space)
     }
 
     if rng.below(2) == 0 {
-      files.forecast = untidy.with_spaced_names(edit rng, files.forecast, [0, 4], space)
+      run.forecast = untidy.with_spaced_names(edit rng, run.forecast, [0, 4], space)
     }
   })
 }
 
 test "a blank row is ignored, even if it has spaces or is above the header" with scenarios {
   (above, below) = each(("", " \n"), ("", ",,\n"), (",,,,,,,\n", ""))
-  expect_example_plan(
-    each(
-      Files { ..example(), segments: above + segments_file + below },
-      Files { ..example(), forecast: above + forecast_file + below },
-    )
+  run = each(
+    Run { ..example, segments: above + segments_file + below },
+    Run { ..example, forecast: above + forecast_file + below },
   )
+
+  expect run.result() == CommandResult { stdout: example_plan }
 }
 
 test "no blank row changes the plan, wherever it is" (seed: u32) with scenarios {
-  expect_no_difference(seed, (edit rng, edit files) => {
-    files.segments = untidy.with_blank_rows(edit rng, files.segments)
-    files.forecast = untidy.with_blank_rows(edit rng, files.forecast)
+  expect_no_difference(seed, (edit rng, edit run) => {
+    run.segments = untidy.with_blank_rows(edit rng, run.segments)
+    run.forecast = untidy.with_blank_rows(edit rng, run.forecast)
   })
 }
 
 test "a space beside a cell's quotes is ignored" with scenarios {
   (before, after) = each((" ", ""), ("", " "))
-  expect_example_plan(
-    each(
-      Files { ..example(), segments: segments_file.replace("Hills", "{before}\"Hills\"{after}") },
-      Files { ..example(), forecast: forecast_file.replace("frost", "{before}\"frost\"{after}") },
-    )
+  run = each(
+    Run { ..example, segments: segments_file.replace("Hills", "{before}\"Hills\"{after}") },
+    Run { ..example, forecast: forecast_file.replace("frost", "{before}\"frost\"{after}") },
   )
+
+  expect run.result() == CommandResult { stdout: example_plan }
 }
 
 test "two extra columns may have the same name" with scenarios {
   noted = segments_file.replace("\n", ",icy,\n").replace("stream,icy,", "stream,note,note")
-  expect_example_plan(Files { ..example(), segments: noted })
+  expect Run { ..example, segments: noted }.result() == CommandResult { stdout: example_plan }
 }
 
 test "no extra column changes the plan, in any order of columns" (seed: u32) with scenarios {
-  expect_no_difference(seed, (edit rng, edit files) => {
-    files.segments = untidy.with_extra_columns(edit rng, files.segments)
-    files.forecast = untidy.with_extra_columns(edit rng, files.forecast)
+  expect_no_difference(seed, (edit rng, edit run) => {
+    run.segments = untidy.with_extra_columns(edit rng, run.segments)
+    run.forecast = untidy.with_extra_columns(edit rng, run.forecast)
   })
 }
 
@@ -301,49 +333,20 @@ const flat_county = """
       \{ "weather": "slush", "treatment": "plow" } ] }
   """
 
-// Each road is its cells up to `traffic`, and its weather in each hour. The air stays at 28
-// degrees.
-data Case {
-  roads: List<(Text, Text)>,
-  first_hour: Int,
-  trucks: Text = "",
-  stock: Text,
-  options: Text = " --trucks t.csv --loads-only",
-}
-
-fn Case.expect_result(self, expected: CommandResult) {
-  var rows = "segment,route,feet,lanes,traffic,shade,bridge,stream\n"
-  var hours = "segment,hour,air,sun,weather\n"
-  for (cells, weathers) in @roads {
-    rows.add("{cells},0,no,no\n")
-    for step, weather in weathers.words().list() {
-      hours.add("{cells.cut(',').0},{@first_hour + step},28,0,{weather}\n")
-    }
-  }
-
-  with_example(() => {
-    write_file("c.json", flat_county)
-    write_file("s.csv", rows)
-    write_file("f.csv", hours)
-    write_file("t.csv", @trucks)
-    expect plan_with(@stock + @options) == expected
-  })
-}
-
-fn Case.expect_output(self, lines: Str) { @expect_result(CommandResult { stdout: "{lines}\n" }) }
-
 test "shares follow the rounding, and one of 0 is still a visit" with scenarios {
-  case = Case {
-    roads: [
-      ("Culvert,Creek,300,4,900", "snow snow snow snow"),
-      ("Apron,Yard,10,1,900", "dry snow snow snow"),
-    ],
+  run = written(
+    flat_county,
     first_hour: 6,
-    trucks: "truck,route,hopper,tank\nT1,Creek,46,0\nT2,Yard,1,0\n",
+    roads: [
+      ("Culvert,Creek,300,4,900,0,no,no", skies_at(28, "snow snow snow snow")),
+      ("Apron,Yard,10,1,900,0,no,no", skies_at(28, "dry snow snow snow")),
+    ],
     stock: "1",
-  }
+    trucks: "truck,route,hopper,tank\nT1,Creek,46,0\nT2,Yard,1,0\n",
+    loads_only: true,
+  )
 
-  case.expect_output("""
+  expect run.result() == printed("""
     TRIPS
     T1 on Creek: 2 trips
       1. 06:00 Culvert to 07:00 Culvert: 46 lb salt
@@ -367,19 +370,21 @@ test "shares follow the rounding, and one of 0 is still a visit" with scenarios 
 }
 
 test "a pass that's too big is split, and a route may have no trips" with scenarios {
-  case = Case {
-    roads: [
-      ("Elm,Valley,5280,4,9000", "snow snow dry snow"),
-      ("Pine,Hills,5280,2,500", "dry slush slush dry"),
-      ("Oak,Valley,5280,4,5000", "dry snow dry snow"),
-      ("Ash,Valley,5280,3,300", "dry snow snow dry"),
-    ],
+  run = written(
+    flat_county,
     first_hour: 22,
-    trucks: "route,tank,truck,hopper\nHills,0,T2,1000\nValley,0,T1,1000\n",
+    roads: [
+      ("Elm,Valley,5280,4,9000,0,no,no", skies_at(28, "snow snow dry snow")),
+      ("Pine,Hills,5280,2,500,0,no,no", skies_at(28, "dry slush slush dry")),
+      ("Oak,Valley,5280,4,5000,0,no,no", skies_at(28, "dry snow dry snow")),
+      ("Ash,Valley,5280,3,300,0,no,no", skies_at(28, "dry snow snow dry")),
+    ],
     stock: "2",
-  }
+    trucks: "route,tank,truck,hopper\nHills,0,T2,1000\nValley,0,T1,1000\n",
+    loads_only: true,
+  )
 
-  case.expect_output("""
+  expect run.result() == printed("""
     TRIPS
     T1 on Valley: 4 trips
       1. 22:00 Elm to 22:00 Elm: 400 lb salt
@@ -404,19 +409,21 @@ test "a pass that's too big is split, and a route may have no trips" with scenar
 }
 
 test "trips carry what's left after cutting back" with scenarios {
-  case = Case {
-    roads: [
-      ("Elm,Valley,5280,4,9000", "snow snow dry snow"),
-      ("Pine,Hills,5280,2,500", "dry slush slush dry"),
-      ("Oak,Valley,5280,4,5000", "dry snow dry snow"),
-      ("Ash,Valley,5280,3,300", "dry snow snow dry"),
-    ],
+  run = written(
+    flat_county,
     first_hour: 22,
-    trucks: "truck,route,hopper,tank\nT1,Valley,2000,0\nT2,Hills,1000,0\n",
+    roads: [
+      ("Elm,Valley,5280,4,9000,0,no,no", skies_at(28, "snow snow dry snow")),
+      ("Pine,Hills,5280,2,500,0,no,no", skies_at(28, "dry slush slush dry")),
+      ("Oak,Valley,5280,4,5000,0,no,no", skies_at(28, "dry snow dry snow")),
+      ("Ash,Valley,5280,3,300,0,no,no", skies_at(28, "dry snow snow dry")),
+    ],
     stock: "1.2",
-  }
+    trucks: "truck,route,hopper,tank\nT1,Valley,2000,0\nT2,Hills,1000,0\n",
+    loads_only: true,
+  )
 
-  case.expect_output("""
+  expect run.result() == printed("""
     TRIPS
     T1 on Valley: 5 trips
       1. 22:00 Elm to 22:00 Elm: 400 lb salt
@@ -444,17 +451,19 @@ test "trips carry what's left after cutting back" with scenarios {
 }
 
 test "the tank can start a trip, and the shed gives the salt in brine" with scenarios {
-  case = Case {
-    roads: [
-      ("Spur,Town,1000,2,900", "frost frost dry frost snow"),
-      ("Main,Town,2640,2,900", "frost frost dry frost snow"),
-    ],
+  run = written(
+    flat_county,
     first_hour: 3,
-    trucks: "truck,route,hopper,tank\nT1,Town,138,110\n",
+    roads: [
+      ("Spur,Town,1000,2,900,0,no,no", skies_at(28, "frost frost dry frost snow")),
+      ("Main,Town,2640,2,900,0,no,no", skies_at(28, "frost frost dry frost snow")),
+    ],
     stock: "0.5",
-  }
+    trucks: "truck,route,hopper,tank\nT1,Town,138,110\n",
+    loads_only: true,
+  )
 
-  case.expect_output("""
+  expect run.result() == printed("""
     TRIPS
     T1 on Town: 2 trips
       1. 03:00 Spur to 03:00 Main: 56 gal brine
@@ -474,19 +483,21 @@ test "the tank can start a trip, and the shed gives the salt in brine" with scen
 }
 
 // 200 segments of 100 ft and two lanes. A pass of brine spreads 303.03 gal.
-fn town(weathers: Str) -> List<(Text, Text)> {
-  List.filled_by(200, s => ("S{s + 1},Town,100,2,100", Text(weathers)))
+fn town(weathers: Str) -> List<Road> {
+  List.filled_by(200, s => ("S{s + 1},Town,100,2,100,0,no,no", skies_at(28, weathers)))
 }
 
 test "a trip over short segments loads what it spreads" with scenarios {
-  case = Case {
-    roads: town("frost frost frost frost"),
+  run = written(
+    flat_county,
     first_hour: 0,
-    trucks: "truck,route,hopper,tank\nT1,Town,1000,400\n",
+    roads: town("frost frost frost frost"),
     stock: "10",
-  }
+    trucks: "truck,route,hopper,tank\nT1,Town,1000,400\n",
+    loads_only: true,
+  )
 
-  case.expect_output("""
+  expect run.result() == printed("""
     TRIPS
     T1 on Town: 4 trips
       1. 00:00 S1 to 00:00 S200: 304 gal brine
@@ -510,8 +521,9 @@ test "a trip over short segments loads what it spreads" with scenarios {
 }
 
 test "short segments aren't cut back while the shed covers their route's load" with scenarios {
-  case = Case { roads: town("frost"), first_hour: 0, stock: "0.4", options: " --loads-only" }
-  case.expect_output("""
+  run = written(flat_county, first_hour: 0, roads: town("frost"), stock: "0.4", loads_only: true)
+
+  expect run.result() == printed("""
     TRUCK LOADS
     Route         Salt lb  Brine gal  Sand lb  Salt in brine lb  From shed lb
     Town                0        304        0               697           697
@@ -522,20 +534,20 @@ test "short segments aren't cut back while the shed covers their route's load" w
 }
 
 test "cutting back stops as soon as the routes' loads fit" with scenarios {
-  case = Case {
-    roads: [
-      ("Elm,Valley,100,2,900", "frost snow"),
-      ("Ash,Hills,100,2,700", "frost snow"),
-      ("Oak,Valley,100,2,500", "frost snow"),
-      ("Fir,Hills,100,2,50", "frost snow"),
-      ("Yew,Valley,100,2,100", "frost snow"),
-    ],
+  run = written(
+    flat_county,
     first_hour: 6,
+    roads: [
+      ("Elm,Valley,100,2,900,0,no,no", skies_at(28, "frost snow")),
+      ("Ash,Hills,100,2,700,0,no,no", skies_at(28, "frost snow")),
+      ("Oak,Valley,100,2,500,0,no,no", skies_at(28, "frost snow")),
+      ("Fir,Hills,100,2,50,0,no,no", skies_at(28, "frost snow")),
+      ("Yew,Valley,100,2,100,0,no,no", skies_at(28, "frost snow")),
+    ],
     stock: "0.017",
-    options: "",
-  }
+  )
 
-  case.expect_output("""
+  expect run.result() == printed("""
     ROUTE Valley
     Load: 12 lb salt, 5 gal brine
 
@@ -572,18 +584,20 @@ test "cutting back stops as soon as the routes' loads fit" with scenarios {
 }
 
 test "the rounding carries on from one visit to the next, even mid-pass" with scenarios {
-  case = Case {
-    roads: [
-      ("Elm,Valley,100,2,900", "frost frost"),
-      ("Oak,Valley,100,2,900", "frost frost"),
-      ("Ash,Valley,100,2,900", "frost frost"),
-    ],
+  run = written(
+    flat_county,
     first_hour: 6,
-    trucks: "truck,route,hopper,tank\nT1,Valley,1000,4\n",
+    roads: [
+      ("Elm,Valley,100,2,900,0,no,no", skies_at(28, "frost frost")),
+      ("Oak,Valley,100,2,900,0,no,no", skies_at(28, "frost frost")),
+      ("Ash,Valley,100,2,900,0,no,no", skies_at(28, "frost frost")),
+    ],
     stock: "1",
-  }
+    trucks: "truck,route,hopper,tank\nT1,Valley,1000,4\n",
+    loads_only: true,
+  )
 
-  case.expect_output("""
+  expect run.result() == printed("""
     TRIPS
     T1 on Valley: 4 trips
       1. 06:00 Elm to 06:00 Oak: 4 gal brine
@@ -605,61 +619,69 @@ test "the rounding carries on from one visit to the next, even mid-pass" with sc
 }
 
 test "the earliest visit that's too big is named" with scenarios {
-  case = Case {
-    roads: [
-      ("Elm,Valley,5280,2,900", "snow snow frost"),
-      ("Oak,Valley,5280,2,900", "snow frost frost"),
-    ],
+  run = written(
+    flat_county,
     first_hour: 5,
-    trucks: "truck,route,hopper,tank\nT1,Valley,9000,0\n",
+    roads: [
+      ("Elm,Valley,5280,2,900,0,no,no", skies_at(28, "snow snow frost")),
+      ("Oak,Valley,5280,2,900,0,no,no", skies_at(28, "snow frost frost")),
+    ],
     stock: "1",
-  }
+    trucks: "truck,route,hopper,tank\nT1,Valley,9000,0\n",
+    loads_only: true,
+  )
 
-  case.expect_result(
-    refusal(
-      "t.csv: truck T1 holds 9,000 lb and 0 gal, but Oak at 06:00 needs 0 lb and 80 gal "
-        + "for brine 40 gal"
-    )
+  expect run.result() == refusal(
+    "t.csv: truck T1 holds 9,000 lb and 0 gal, but Oak at 06:00 needs 0 lb and 80 gal "
+      + "for brine 40 gal"
   )
 }
 
 test "a visit that's too big because the shed is short says so" with scenarios {
-  case = Case {
-    roads: [("Elm,Valley,5280,2,100", "snow")],
+  run = written(
+    flat_county,
     first_hour: 0,
-    trucks: "truck,route,hopper,tank\nT1,Valley,800,0\n",
+    roads: [("Elm,Valley,5280,2,100,0,no,no", skies_at(28, "snow"))],
     stock: "0.05",
-    options: " --trucks t.csv",
-  }
+    trucks: "truck,route,hopper,tank\nT1,Valley,800,0\n",
+  )
 
-  case.expect_result(
-    refusal(
-      "t.csv: truck T1 holds 800 lb and 0 gal, but Elm at 00:00 needs 1,000 lb and 0 gal "
-        + "for sand 500 lb (shed is short)"
-    )
+  expect run.result() == refusal(
+    "t.csv: truck T1 holds 800 lb and 0 gal, but Elm at 00:00 needs 1,000 lb and 0 gal "
+      + "for sand 500 lb (shed is short)"
   )
 }
 
 test "a route that differs only by case needs its own truck" with scenarios {
-  case = Case {
-    roads: [("Elm,Valley,5280,2,900", "snow"), ("Oak,valley,5280,2,900", "snow")],
+  run = written(
+    flat_county,
     first_hour: 5,
-    trucks: "truck,route,hopper,tank\nT1,Valley,9000,500\n",
+    roads: [
+      ("Elm,Valley,5280,2,900,0,no,no", skies_at(28, "snow")),
+      ("Oak,valley,5280,2,900,0,no,no", skies_at(28, "snow")),
+    ],
     stock: "1",
-  }
+    trucks: "truck,route,hopper,tank\nT1,Valley,9000,500\n",
+    loads_only: true,
+  )
 
-  case.expect_result(refusal("t.csv: route valley has no truck"))
+  expect run.result() == refusal("t.csv: route valley has no truck")
 }
 
 test "a truck can't drive two routes" with scenarios {
-  case = Case {
-    roads: [("Elm,Valley,5280,2,900", "snow"), ("Oak,Hills,5280,2,900", "snow")],
+  run = written(
+    flat_county,
     first_hour: 5,
-    trucks: "truck,route,hopper,tank\nBertha,Valley,9000,500\nBertha,Hills,9000,500\n",
+    roads: [
+      ("Elm,Valley,5280,2,900,0,no,no", skies_at(28, "snow")),
+      ("Oak,Hills,5280,2,900,0,no,no", skies_at(28, "snow")),
+    ],
     stock: "1",
-  }
+    trucks: "truck,route,hopper,tank\nBertha,Valley,9000,500\nBertha,Hills,9000,500\n",
+    loads_only: true,
+  )
 
-  case.expect_result(refusal("t.csv: truck Bertha is listed again, on line 3"))
+  expect run.result() == refusal("t.csv: truck Bertha is listed again, on line 3")
 }
 
 const dial_county = """
@@ -675,265 +697,239 @@ const dial_county = """
   """
 
 const elm = "Elm,Valley,5280,1,500,0,no,no"
-const falling = "30,0,frost 30,0,flurries 30,0,snow 10,0,snow 4,0,snow 4,0,ice"
 
-// `rows` are those of the segments file. They all have these skies in turn, from 06:00.
-fn dial_files(steps: Str, rows: [Str], skies: Str) -> Files {
-  var files = Files {
-    county: dial_county.replace(`"chart"`, "{steps}, \"chart\""),
-    segments: "segment,route,feet,lanes,traffic,shade,bridge,stream\n",
-    forecast: "segment,hour,air,sun,weather\n",
-  }
+const falling: List<Text> = [
+  "30,0,frost", "30,0,flurries", "30,0,snow", "10,0,snow", "4,0,snow", "4,0,ice",
+]
 
-  for row in rows {
-    files.segments.add("{row}\n")
-    for hour, sky in skies.words().list() {
-      files.forecast.add("{row.cut(',').0},{6 + hour},{sky}\n")
-    }
-  }
-
-  files
-}
-
-fn Files.expect_result(self, options: Str, expected: CommandResult) {
-  with_example(() => {
-    write_file("c.json", @county)
-    write_file("s.csv", @segments)
-    write_file("f.csv", @forecast)
-    write_file("t.csv", "truck,route,hopper,tank\nT1,Valley,440,84\n")
-    expect plan_with(options) == expected
-  })
-}
-
-fn Files.expect_output(self, options: Str, lines: Str) {
-  @expect_result(options, CommandResult { stdout: "{lines}\n" })
-}
+fn county_with(steps: Str) -> Text { dial_county.replace(`"chart"`, "{steps}, \"chart\"") }
 
 test "rates go up to the dial, and hours that come to the same share a line" with scenarios {
-  files = dial_files(`"spreader_step": 25, "brine_step": 10`, [elm], falling)
-  files.expect_output(
-    "1",
-    """
-      ROUTE Valley
-      Load: 350 lb salt, 50 gal brine, 825 lb sand
+  county = county_with(`"spreader_step": 25, "brine_step": 10`)
+  run = written(county, first_hour: 6, roads: [(elm, falling)], stock: "1")
+  expect run.result() == printed("""
+    ROUTE Valley
+    Load: 350 lb salt, 50 gal brine, 825 lb sand
 
-        From     Until    Pavement °F     Treatment per lane-mile
-      Elm (5,280 ft, 1 lane): 350 lb salt, 50 gal brine, 825 lb sand
-        06:00    07:00    30.0            brine 50 gal
-        07:00    08:00    30.0            salt 100 lb
-        08:00    10:00    20.0 to 30.0    salt 125 lb
-        10:00    11:00    12.0            sand 500 lb (too cold for salt)
-        11:00    12:00    8.0             sand 325 lb
+      From     Until    Pavement °F     Treatment per lane-mile
+    Elm (5,280 ft, 1 lane): 350 lb salt, 50 gal brine, 825 lb sand
+      06:00    07:00    30.0            brine 50 gal
+      07:00    08:00    30.0            salt 100 lb
+      08:00    10:00    20.0 to 30.0    salt 125 lb
+      10:00    11:00    12.0            sand 500 lb (too cold for salt)
+      11:00    12:00    8.0             sand 325 lb
 
-      TRUCK LOADS
-      Route         Salt lb  Brine gal  Sand lb  Salt in brine lb  From shed lb
-      Valley            350         50      825               115           465
-      Total issued      350         50      825               115           465
+    TRUCK LOADS
+    Route         Salt lb  Brine gal  Sand lb  Salt in brine lb  From shed lb
+    Valley            350         50      825               115           465
+    Total issued      350         50      825               115           465
 
-      Salt shed: 2,000 lb in stock, 465 lb issued, 1,535 lb left.
-      """,
-  )
+    Salt shed: 2,000 lb in stock, 465 lb issued, 1,535 lb left.
+    """)
 }
 
 test "the brine's step leaves salt and sand alone" with scenarios {
-  files = dial_files(`"brine_step": 10`, ["Elm,Valley,1000,2,500,0,no,no"], falling)
-  files.expect_output(
-    "1",
-    """
-      ROUTE Valley
-      Load: 125 lb salt, 19 gal brine, 296 lb sand
-
-        From     Until    Pavement °F     Treatment per lane-mile
-      Elm (1,000 ft, 2 lanes): 125 lb salt, 19 gal brine, 296 lb sand
-        06:00    07:00    30.0            brine 50 gal
-        07:00    08:00    30.0            salt 100 lb
-        08:00    09:00    30.0            salt 110 lb
-        09:00    10:00    20.0            salt 120 lb
-        10:00    11:00    12.0            sand 480 lb (too cold for salt)
-        11:00    12:00    8.0             sand 301 lb
-
-      TRUCK LOADS
-      Route         Salt lb  Brine gal  Sand lb  Salt in brine lb  From shed lb
-      Valley            125         19      296                44           169
-      Total issued      125         19      296                44           169
-
-      Salt shed: 2,000 lb in stock, 169 lb issued, 1,831 lb left.
-      """,
+  county = county_with(`"brine_step": 10`)
+  run = written(
+    county,
+    first_hour: 6,
+    roads: [("Elm,Valley,1000,2,500,0,no,no", falling)],
+    stock: "1",
   )
+  expect run.result() == printed("""
+    ROUTE Valley
+    Load: 125 lb salt, 19 gal brine, 296 lb sand
+
+      From     Until    Pavement °F     Treatment per lane-mile
+    Elm (1,000 ft, 2 lanes): 125 lb salt, 19 gal brine, 296 lb sand
+      06:00    07:00    30.0            brine 50 gal
+      07:00    08:00    30.0            salt 100 lb
+      08:00    09:00    30.0            salt 110 lb
+      09:00    10:00    20.0            salt 120 lb
+      10:00    11:00    12.0            sand 480 lb (too cold for salt)
+      11:00    12:00    8.0             sand 301 lb
+
+    TRUCK LOADS
+    Route         Salt lb  Brine gal  Sand lb  Salt in brine lb  From shed lb
+    Valley            125         19      296                44           169
+    Total issued      125         19      296                44           169
+
+    Salt shed: 2,000 lb in stock, 169 lb issued, 1,831 lb left.
+    """)
 }
 
 test "the spreader's step leaves brine alone" with scenarios {
-  files = dial_files(`"spreader_step": 1000`, ["Elm,Valley,2640,1,500,0,no,no"], falling)
-  files.expect_output(
-    "1",
-    """
-      ROUTE Valley
-      Load: 1,500 lb salt, 21 gal brine, 1,000 lb sand
-
-        From     Until    Pavement °F     Treatment per lane-mile
-      Elm (2,640 ft, 1 lane): 1,500 lb salt, 21 gal brine, 1,000 lb sand
-        06:00    07:00    30.0            brine 42 gal
-        07:00    10:00    20.0 to 30.0    salt 1000 lb
-        10:00    11:00    12.0            sand 1000 lb (too cold for salt)
-        11:00    12:00    8.0             sand 1000 lb
-
-      TRUCK LOADS
-      Route         Salt lb  Brine gal  Sand lb  Salt in brine lb  From shed lb
-      Valley          1,500         21    1,000                49         1,549
-      Total issued    1,500         21    1,000                49         1,549
-
-      Salt shed: 2,000 lb in stock, 1,549 lb issued, 451 lb left.
-      """,
+  county = county_with(`"spreader_step": 1000`)
+  run = written(
+    county,
+    first_hour: 6,
+    roads: [("Elm,Valley,2640,1,500,0,no,no", falling)],
+    stock: "1",
   )
+  expect run.result() == printed("""
+    ROUTE Valley
+    Load: 1,500 lb salt, 21 gal brine, 1,000 lb sand
+
+      From     Until    Pavement °F     Treatment per lane-mile
+    Elm (2,640 ft, 1 lane): 1,500 lb salt, 21 gal brine, 1,000 lb sand
+      06:00    07:00    30.0            brine 42 gal
+      07:00    10:00    20.0 to 30.0    salt 1000 lb
+      10:00    11:00    12.0            sand 1000 lb (too cold for salt)
+      11:00    12:00    8.0             sand 1000 lb
+
+    TRUCK LOADS
+    Route         Salt lb  Brine gal  Sand lb  Salt in brine lb  From shed lb
+    Valley          1,500         21    1,000                49         1,549
+    Total issued    1,500         21    1,000                49         1,549
+
+    Salt shed: 2,000 lb in stock, 1,549 lb issued, 451 lb left.
+    """)
 }
 
 test "steps of 1 change no rate" with scenarios {
-  files = dial_files(`"spreader_step": 1, "brine_step": 1`, [elm], falling)
-  files.expect_output(
-    "1",
-    """
-      ROUTE Valley
-      Load: 330 lb salt, 42 gal brine, 781 lb sand
+  county = county_with(`"spreader_step": 1, "brine_step": 1`)
+  run = written(county, first_hour: 6, roads: [(elm, falling)], stock: "1")
+  expect run.result() == printed("""
+    ROUTE Valley
+    Load: 330 lb salt, 42 gal brine, 781 lb sand
 
-        From     Until    Pavement °F     Treatment per lane-mile
-      Elm (5,280 ft, 1 lane): 330 lb salt, 42 gal brine, 781 lb sand
-        06:00    07:00    30.0            brine 42 gal
-        07:00    08:00    30.0            salt 100 lb
-        08:00    09:00    30.0            salt 110 lb
-        09:00    10:00    20.0            salt 120 lb
-        10:00    11:00    12.0            sand 480 lb (too cold for salt)
-        11:00    12:00    8.0             sand 301 lb
+      From     Until    Pavement °F     Treatment per lane-mile
+    Elm (5,280 ft, 1 lane): 330 lb salt, 42 gal brine, 781 lb sand
+      06:00    07:00    30.0            brine 42 gal
+      07:00    08:00    30.0            salt 100 lb
+      08:00    09:00    30.0            salt 110 lb
+      09:00    10:00    20.0            salt 120 lb
+      10:00    11:00    12.0            sand 480 lb (too cold for salt)
+      11:00    12:00    8.0             sand 301 lb
 
-      TRUCK LOADS
-      Route         Salt lb  Brine gal  Sand lb  Salt in brine lb  From shed lb
-      Valley            330         42      781                97           427
-      Total issued      330         42      781                97           427
+    TRUCK LOADS
+    Route         Salt lb  Brine gal  Sand lb  Salt in brine lb  From shed lb
+    Valley            330         42      781                97           427
+    Total issued      330         42      781                97           427
 
-      Salt shed: 2,000 lb in stock, 427 lb issued, 1,573 lb left.
-      """,
-  )
+    Salt shed: 2,000 lb in stock, 427 lb issued, 1,573 lb left.
+    """)
 }
 
 test "cutting back goes by the rates on the dial" with scenarios {
-  files = dial_files(
-    `"spreader_step": 25`,
-    ["Elm,Valley,5280,1,900,0,no,no", "Oak,Hills,5280,1,200,0,no,no"],
-    "30,0,snow 30,0,snow",
+  skies = skies_at(30, "snow snow")
+  run = written(
+    county_with(`"spreader_step": 25`),
+    first_hour: 6,
+    roads: [("Elm,Valley,5280,1,900,0,no,no", skies), ("Oak,Hills,5280,1,200,0,no,no", skies)],
+    stock: "0.22",
   )
-  files.expect_output(
-    "0.22",
-    """
-      ROUTE Valley
-      Load: 250 lb salt
 
-        From     Until    Pavement °F     Treatment per lane-mile
-      Elm (5,280 ft, 1 lane): 250 lb salt
-        06:00    08:00    30.0            salt 125 lb
+  expect run.result() == printed("""
+    ROUTE Valley
+    Load: 250 lb salt
 
-      ROUTE Hills
-      Load: 1,000 lb sand
+      From     Until    Pavement °F     Treatment per lane-mile
+    Elm (5,280 ft, 1 lane): 250 lb salt
+      06:00    08:00    30.0            salt 125 lb
 
-        From     Until    Pavement °F     Treatment per lane-mile
-      Oak (5,280 ft, 1 lane): 1,000 lb sand
-        06:00    08:00    30.0            sand 500 lb (shed is short)
+    ROUTE Hills
+    Load: 1,000 lb sand
 
-      TRUCK LOADS
-      Route         Salt lb  Brine gal  Sand lb  Salt in brine lb  From shed lb
-      Valley            250          0        0                 0           250
-      Hills               0          0    1,000                 0             0
-      Total issued      250          0    1,000                 0           250
+      From     Until    Pavement °F     Treatment per lane-mile
+    Oak (5,280 ft, 1 lane): 1,000 lb sand
+      06:00    08:00    30.0            sand 500 lb (shed is short)
 
-      Salt shed: 440 lb in stock, 250 lb issued, 190 lb left.
-      SHORT: the full plan needs 500 lb. Sand replaces salt on 1 segment, with up to 200 vehicles a day.
-      """,
-  )
+    TRUCK LOADS
+    Route         Salt lb  Brine gal  Sand lb  Salt in brine lb  From shed lb
+    Valley            250          0        0                 0           250
+    Hills               0          0    1,000                 0             0
+    Total issued      250          0    1,000                 0           250
+
+    Salt shed: 440 lb in stock, 250 lb issued, 190 lb left.
+    SHORT: the full plan needs 500 lb. Sand replaces salt on 1 segment, with up to 200 vehicles a day.
+    """)
 }
 
 test "so do the trips" with scenarios {
-  files = dial_files(
-    `"spreader_step": 25, "brine_step": 10`,
-    [elm, "Oak,Valley,5280,1,500,0,no,no"],
-    "30,0,frost 30,0,snow 30,0,snow",
+  skies = skies_at(30, "frost snow snow")
+  run = written(
+    county_with(`"spreader_step": 25, "brine_step": 10`),
+    first_hour: 6,
+    roads: [(elm, skies), ("Oak,Valley,5280,1,500,0,no,no", skies)],
+    stock: "1",
+    trucks: "truck,route,hopper,tank\nT1,Valley,440,84\n",
+    loads_only: true,
   )
-  files.expect_output(
-    "1 --trucks t.csv --loads-only",
-    """
-      TRIPS
-      T1 on Valley: 3 trips
-        1. 06:00 Elm to 06:00 Elm: 50 gal brine
-        2. 06:00 Oak to 07:00 Oak: 250 lb salt, 50 gal brine (mid-pass)
-        3. 08:00 Elm to 08:00 Oak: 250 lb salt
 
-      SHED BY HOUR
-        06:00 2 loads, 479 lb issued, 1,521 lb left
-        08:00 1 load, 250 lb issued, 1,271 lb left
+  expect run.result() == printed("""
+    TRIPS
+    T1 on Valley: 3 trips
+      1. 06:00 Elm to 06:00 Elm: 50 gal brine
+      2. 06:00 Oak to 07:00 Oak: 250 lb salt, 50 gal brine (mid-pass)
+      3. 08:00 Elm to 08:00 Oak: 250 lb salt
 
-      TRUCK LOADS
-      Route         Salt lb  Brine gal  Sand lb  Salt in brine lb  From shed lb
-      Valley            500        100        0               229           729
-      Total issued      500        100        0               229           729
+    SHED BY HOUR
+      06:00 2 loads, 479 lb issued, 1,521 lb left
+      08:00 1 load, 250 lb issued, 1,271 lb left
 
-      Salt shed: 2,000 lb in stock, 729 lb issued, 1,271 lb left.
-      """,
-  )
+    TRUCK LOADS
+    Route         Salt lb  Brine gal  Sand lb  Salt in brine lb  From shed lb
+    Valley            500        100        0               229           729
+    Total issued      500        100        0               229           729
+
+    Salt shed: 2,000 lb in stock, 729 lb issued, 1,271 lb left.
+    """)
 }
 
 test "a bad step is named, even if the storm never uses the rate that it spoils" with scenarios {
-  dial_files(`"spreader_step": 0`, [elm], "30,0,snow")
-    .expect_result("1", refusal(`c.json: "spreader_step": must be 1 to 1000`))
-
-  var files = dial_files(`"spreader_step": 25, "brine_step": 300`, [elm], "30,0,snow")
-  files.county =
-    files.county.replace(" ] }", `, {"weather": "fog", "treatment": "brine", "rate": 9950}]}`)
-  files.expect_result(
-    "1",
-    refusal(`c.json: "brine_step" would raise a rate of 9950 to 10200, and the most is 10000`),
+  var run = written(
+    county_with(`"spreader_step": 0`),
+    first_hour: 6,
+    roads: [(elm, skies_at(30, "snow"))],
+    stock: "1",
   )
+
+  expect run.result() == refusal(`c.json: "spreader_step": must be 1 to 1000`)
+
+  run.county = county_with(`"spreader_step": 25, "brine_step": 300`)
+    .replace(" ] }", `, {"weather": "fog", "treatment": "brine", "rate": 9950}]}`)
+  expect run.result()
+    == refusal(`c.json: "brine_step" would raise a rate of 9950 to 10200, and the most is 10000`)
 }
 
 // The chart's rates are all within this limit, but 125 lb isn't, and nor is one step of brine.
 test "no rate is raised past the streamside limit" with scenarios {
-  var files =
-    dial_files(`"spreader_step": 25, "brine_step": 60`, ["Elm,Valley,5280,1,500,0,no,yes"], falling)
-  files.county = files.county.replace(`"streamside_limit": 150`, `"streamside_limit": 120`)
-  files.expect_output(
-    "1",
-    """
-      ROUTE Valley
-      Load: 300 lb salt, 1,325 lb sand
-
-        From     Until    Pavement °F     Treatment per lane-mile
-      Elm (5,280 ft, 1 lane, stream): 300 lb salt, 1,325 lb sand
-        06:00    07:00    30.0            sand 500 lb (streamside limit)
-        07:00    08:00    30.0            salt 100 lb
-        08:00    10:00    20.0 to 30.0    salt 100 lb (streamside limit)
-        10:00    11:00    12.0            sand 500 lb (too cold for salt)
-        11:00    12:00    8.0             sand 325 lb
-
-      TRUCK LOADS
-      Route         Salt lb  Brine gal  Sand lb  Salt in brine lb  From shed lb
-      Valley            300          0    1,325                 0           300
-      Total issued      300          0    1,325                 0           300
-
-      Salt shed: 2,000 lb in stock, 300 lb issued, 1,700 lb left.
-      """,
+  county = county_with(`"spreader_step": 25, "brine_step": 60`)
+    .replace(`"streamside_limit": 150`, `"streamside_limit": 120`)
+  run = written(
+    county,
+    first_hour: 6,
+    roads: [("Elm,Valley,5280,1,500,0,no,yes", falling)],
+    stock: "1",
   )
+  expect run.result() == printed("""
+    ROUTE Valley
+    Load: 300 lb salt, 1,325 lb sand
+
+      From     Until    Pavement °F     Treatment per lane-mile
+    Elm (5,280 ft, 1 lane, stream): 300 lb salt, 1,325 lb sand
+      06:00    07:00    30.0            sand 500 lb (streamside limit)
+      07:00    08:00    30.0            salt 100 lb
+      08:00    10:00    20.0 to 30.0    salt 100 lb (streamside limit)
+      10:00    11:00    12.0            sand 500 lb (too cold for salt)
+      11:00    12:00    8.0             sand 325 lb
+
+    TRUCK LOADS
+    Route         Salt lb  Brine gal  Sand lb  Salt in brine lb  From shed lb
+    Valley            300          0    1,325                 0           300
+    Total issued      300          0    1,325                 0           300
+
+    Salt shed: 2,000 lb in stock, 300 lb issued, 1,700 lb left.
+    """)
 }
 
-// Each road is a mile of two lanes. Each of `hours` has its number and its air, with light snow.
-fn snowy_files(names: [Str], hours: [(Int, Int)]) -> Files {
-  var files = Files {
-    county: county_file,
-    segments: "segment,route,feet,lanes,traffic,shade,bridge,stream\n",
-    forecast: "segment,hour,air,sun,weather\n",
-  }
-
-  for name in names { files.segments.add("{name},Valley,5280,2,100,0,no,no\n") }
-  for (hour, air) in hours {
-    for name in names { files.forecast.add("{name},{hour},{air},0,light snow\n") }
-  }
-
-  files
+// A day of light snow, whose air is at 34 degrees in hour `warmest` and then falls a degree an
+// hour.
+fn snowy_day(names: [Str], warmest: Int) -> Run {
+  skies = List.filled_by(24, hour => "{34 - (hour - warmest).floor_mod(24)},0,light snow")
+  roads = names.map(name => ("{name},Valley,5280,2,100,0,no,no", skies))
+  written(county_file, first_hour: 0, roads: roads, stock: "10")
 }
 
 fn clock_refusal(segment: Str) -> CommandResult {
@@ -944,33 +940,32 @@ fn clock_refusal(segment: Str) -> CommandResult {
 }
 
 test "a day's forecast in clock hours is refused" with scenarios {
-  hours = List.filled_by(24, step => ((18 + step) % 24, 34 - step))
-  snowy_files(["Elm", "Oak"], hours).expect_result("10", clock_refusal("Elm"))
+  var run = snowy_day(["Elm", "Oak"], warmest: 18)
+  run.reorder_forecast(List.filled(2, List.filled_by(24, i => (18 + i) % 24)), takes_turns: true)
+  expect run.result() == clock_refusal("Elm")
 }
 
 test "a day that's listed backward is planned" with scenarios {
-  hours = List.filled_by(24, hour => (hour, 34 - hour)).reversed()
-  snowy_files(["Elm"], hours).expect_output(
-    "10",
-    """
-      ROUTE Valley
-      Load: 5,600 lb salt, 4,000 lb sand
+  var run = snowy_day(["Elm"], warmest: 0)
+  run.reorder_forecast([List.filled_by(24, i => 23 - i)], takes_turns: false)
+  expect run.result() == printed("""
+    ROUTE Valley
+    Load: 5,600 lb salt, 4,000 lb sand
 
-        From     Until    Pavement °F     Treatment per lane-mile
-      Elm (5,280 ft, 2 lanes): 5,600 lb salt, 4,000 lb sand
-        00:00    02:00    33.5 to 34.0    plow
-        02:00    10:00    25.9 to 32.7    salt 100 lb
-        10:00    20:00    15.9 to 24.9    salt 200 lb
-        20:00    00:00+1  11.9 to 14.9    sand 500 lb (too cold for salt)
+      From     Until    Pavement °F     Treatment per lane-mile
+    Elm (5,280 ft, 2 lanes): 5,600 lb salt, 4,000 lb sand
+      00:00    02:00    33.5 to 34.0    plow
+      02:00    10:00    25.9 to 32.7    salt 100 lb
+      10:00    20:00    15.9 to 24.9    salt 200 lb
+      20:00    00:00+1  11.9 to 14.9    sand 500 lb (too cold for salt)
 
-      TRUCK LOADS
-      Route         Salt lb  Brine gal  Sand lb  Salt in brine lb  From shed lb
-      Valley          5,600          0    4,000                 0         5,600
-      Total issued    5,600          0    4,000                 0         5,600
+    TRUCK LOADS
+    Route         Salt lb  Brine gal  Sand lb  Salt in brine lb  From shed lb
+    Valley          5,600          0    4,000                 0         5,600
+    Total issued    5,600          0    4,000                 0         5,600
 
-      Salt shed: 20,000 lb in stock, 5,600 lb issued, 14,400 lb left.
-      """,
-  )
+    Salt shed: 20,000 lb in stock, 5,600 lb issued, 14,400 lb left.
+    """)
 }
 
 // The order of one segment's rows. It often wraps around as a clock does, or very nearly.
@@ -987,16 +982,17 @@ fn row_order(edit rng: random.Rng, hours: Int) -> List<Int> {
   steps
 }
 
-// `orders` has one for each segment. Their rows are one after another, or else take turns.
-fn forecast_in(storm: Storm, orders: [List<Int>], takes_turns: Bool) -> Text {
-  lines = storm.forecast_file(:by_segment).lines().map(line => "{line}\n")
+// Reorders a forecast that's listed segment by segment. `orders` has one for each segment. Their
+// rows are one after another, or else take turns.
+fn Run.reorder_forecast(edit self, orders: [List<Int>], takes_turns: Bool) {
+  lines = @forecast.lines().map(line => "{line}\n")
   var rows = List<(Int, Text)>()
   for s, steps in orders {
     for turn, step in steps { rows.push((turn, lines[1 + s * steps.size + step])) }
   }
 
   if takes_turns { rows.sort_by_int(row => row.0) }
-  lines[0] + rows.map(row => row.1).join("")
+  @forecast = lines[0] + rows.map(row => row.1).join("")
 }
 
 test "clock hours are refused, and every other order gets its plan" (seed: u32) with scenarios {
@@ -1006,18 +1002,18 @@ test "clock hours are refused, and every other order gets its plan" (seed: u32) 
   (storm.first_hour, storm.roads[0].name) = ([0, 0, 0, 0, 1, 24][rng.below(6)], "Elm")
   orders = storm.roads.map(_ => row_order(edit rng, hours))
 
-  var files = files_for(storm, :by_segment)
-  files.forecast = forecast_in(storm, orders, rng.below(2) == 0)
+  var run = generated(storm, :by_segment, 66)
+  run.reorder_forecast(orders, takes_turns: rng.below(2) == 0)
   if rng.below(3) == 0 {
-    files.forecast = untidy.with_extra_columns(edit rng, files.forecast)
+    run.forecast = untidy.with_extra_columns(edit rng, run.forecast)
   }
 
   listed = orders[0].map(step => storm.first_hour + step)
   day = List.filled_by(24, hour => hour)
   if day[1..].any(start => listed == day[start..] + day[..start]) {
-    files.expect_result("10", clock_refusal("Elm"))
+    expect run.result() == clock_refusal("Elm")
   } else {
-    expect_plain_plan(storm, files, "\n", 66)
+    expect run.result() == modeled(storm, 66)
   }
 }
 
@@ -1027,9 +1023,7 @@ test "they're refused in a large forecast that's otherwise sorted" with scenario
   var orders = List.filled(600, List.filled_by(24, step => step))
   orders[0] = List.filled_by(24, i => (23 + i) % 24)
 
-  rows = forecast_in(storm, orders, each(false, true))
-  Files { ..files_for(storm, :by_segment), forecast: rows }.expect_result(
-    "10",
-    clock_refusal("Elm"),
-  )
+  var run = generated(storm, :by_segment, 66)
+  run.reorder_forecast(orders, takes_turns: each(false, true))
+  expect run.result() == clock_refusal("Elm")
 }
