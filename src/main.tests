@@ -16,8 +16,8 @@ const example_plan: Str = embed "../example/plan.txt"
 
 // ---- Setting up a run ----
 
-// One run of the command: what its files hold, and its options. Every test starts from `example`,
-// `generated` or `written`, and changes the fields that it's about.
+// One run of the command: what its files hold, and its options. A test usually starts from
+// `example`, `generated` or `written`, and changes the fields that it's about.
 data Run {
   county: Text,
   segments: Text,
@@ -119,6 +119,16 @@ const flat_county = """
       \{ "weather": "slush", "treatment": "plow" } ] }
   """
 
+const banded_county = """
+  \{ "salt_cutoff": 15, "streamside_limit": 150, "sand_rate": 500, "salt_per_gallon": 2.29,
+    "chart": [
+      \{ "weather": "dry", "treatment": "none" },
+      \{ "weather": "frost", "treatment": "brine", "rate": 40 },
+      \{ "weather": "snow", "from": 33, "treatment": "plow" },
+      \{ "weather": "snow", "from": 25, "treatment": "salt", "rate": 110 },
+      \{ "weather": "snow", "treatment": "salt", "rate": 200 } ] }
+  """
+
 // 200 segments of 100 ft and two lanes. A pass of brine spreads 303.03 gal.
 fn town(weathers: Str) -> List<Road> {
   List.filled_by(200, s => ("S{s + 1},Town,100,2,100,0,no,no", skies_at(28, weathers)))
@@ -152,6 +162,40 @@ test "the example gets its plan, with or without the sheets" with scenarios {
   loads = example_plan.cut_text("TRUCK LOADS").1 else panic("the plan has loads")
   expect Run { ..example, loads_only: true }.result()
     == CommandResult { stdout: "TRUCK LOADS{loads}" }
+}
+
+test "the cutoff goes by the pavement, which sun, traffic and bridges change" with scenarios {
+  run = written(
+    banded_county,
+    first_hour: 23,
+    roads: [
+      ("Dip,Valley,5280,1,500,0,no,no", ["14.9,0,snow", "15.0,0,snow"]),
+      ("Grove,Valley,5280,1,7999,75,no,no", ["20.0,85,snow", "20.0,100,snow"]),
+      ("Span,Valley,5280,1,25000,0,yes,no", ["-3.5,0,snow", "-10.0,0,snow"]),
+    ],
+    stock: "1",
+  )
+
+  expect run.result() == printed("""
+    ROUTE Valley
+    Load: 600 lb salt, 1,500 lb sand
+
+      From     Until    Pavement °F     Treatment per lane-mile
+    Dip (5,280 ft, 1 lane): 200 lb salt, 500 lb sand
+      23:00    00:00+1  14.9            sand 500 lb (too cold for salt)
+      00:00+1  01:00+1  15.0            salt 200 lb
+    Grove (5,280 ft, 1 lane): 400 lb salt
+      23:00    01:00+1  22.8 to 23.0    salt 200 lb
+    Span (5,280 ft, 1 lane, bridge): 1,000 lb sand
+      23:00    01:00+1  -8.4 to -3.5    sand 500 lb (too cold for salt)
+
+    TRUCK LOADS
+    Route         Salt lb  Brine gal  Sand lb  Salt in brine lb  From shed lb
+    Valley            600          0    1,500                 0           600
+    Total issued      600          0    1,500                 0           600
+
+    Salt shed: 2,000 lb in stock, 600 lb issued, 1,400 lb left.
+    """)
 }
 
 test "a generated storm gets the plain model's plan" (seed: u32, layout: Layout) with scenarios {
@@ -244,6 +288,87 @@ test "cutting back stops as soon as the routes' loads fit" with scenarios {
 
     Salt shed: 34 lb in stock, 33 lb issued, 1 lb left.
     SHORT: the full plan needs 42 lb. Sand replaces salt on 1 segment, with up to 50 vehicles a day.
+    """)
+}
+
+test "with equal traffic, later roads are cut back first, and a bridge last" with scenarios {
+  snow = skies_at(30, "snow")
+  run = written(
+    banded_county,
+    first_hour: 6,
+    roads: [
+      ("Elm,Valley,5280,1,500,0,no,no", snow),
+      ("Span,Valley,5280,1,500,0,yes,no", snow),
+      ("Oak,Valley,5280,1,500,0,no,no", snow),
+      ("Ash,Valley,5280,1,500,0,no,no", snow),
+    ],
+    stock: "0.11",
+  )
+
+  expect run.result() == printed("""
+    ROUTE Valley
+    Load: 220 lb salt, 1,000 lb sand
+
+      From     Until    Pavement °F     Treatment per lane-mile
+    Elm (5,280 ft, 1 lane): 110 lb salt
+      06:00    07:00    30.0            salt 110 lb
+    Span (5,280 ft, 1 lane, bridge): 110 lb salt
+      06:00    07:00    28.0            salt 110 lb
+    Oak (5,280 ft, 1 lane): 500 lb sand
+      06:00    07:00    30.0            sand 500 lb (shed is short)
+    Ash (5,280 ft, 1 lane): 500 lb sand
+      06:00    07:00    30.0            sand 500 lb (shed is short)
+
+    TRUCK LOADS
+    Route         Salt lb  Brine gal  Sand lb  Salt in brine lb  From shed lb
+    Valley            220          0    1,000                 0           220
+    Total issued      220          0    1,000                 0           220
+
+    Salt shed: 220 lb in stock, 220 lb issued, 0 lb left.
+    SHORT: the full plan needs 440 lb. Sand replaces salt on 2 segments, with up to 500 vehicles a day.
+    """)
+}
+
+test "SHORT counts the segments that lost salt, even one that saved the shed none" with scenarios {
+  run = written(
+    banded_county,
+    first_hour: 6,
+    roads: [
+      ("Elm,Valley,10,1,900,0,no,no", skies_at(30, "snow")),
+      ("Oak,Valley,10,1,100,0,no,no", skies_at(30, "snow")),
+      ("Ash,Valley,5280,1,50,0,no,no", skies_at(35, "snow")),
+      ("Pine,Hills,5280,1,300,0,no,no", skies_at(30, "snow")),
+    ],
+    stock: "0.055",
+  )
+
+  expect run.result() == printed("""
+    ROUTE Valley
+    Load: 1 lb salt, 1 lb sand
+
+      From     Until    Pavement °F     Treatment per lane-mile
+    Elm (10 ft, 1 lane): 1 lb salt
+      06:00    07:00    30.0            salt 110 lb
+    Oak (10 ft, 1 lane): 1 lb sand
+      06:00    07:00    30.0            sand 500 lb (shed is short)
+    Ash (5,280 ft, 1 lane): nothing
+      06:00    07:00    35.0            plow
+
+    ROUTE Hills
+    Load: 500 lb sand
+
+      From     Until    Pavement °F     Treatment per lane-mile
+    Pine (5,280 ft, 1 lane): 500 lb sand
+      06:00    07:00    30.0            sand 500 lb (shed is short)
+
+    TRUCK LOADS
+    Route         Salt lb  Brine gal  Sand lb  Salt in brine lb  From shed lb
+    Valley              1          0        1                 0             1
+    Hills               0          0      500                 0             0
+    Total issued        1          0      501                 0             1
+
+    Salt shed: 110 lb in stock, 1 lb issued, 109 lb left.
+    SHORT: the full plan needs 111 lb. Sand replaces salt on 2 segments, with up to 300 vehicles a day.
     """)
 }
 
@@ -474,6 +599,42 @@ test "the rounding carries on from one visit to the next, even mid-pass" with sc
     """)
 }
 
+test "a load may fill the tank, though a fraction is left from the trip before" with scenarios {
+  frost = skies_at(30, "frost frost frost")
+  run = written(
+    banded_county,
+    first_hour: 6,
+    roads: [
+      ("Elm,Valley,100,2,500,0,no,no", frost),
+      ("Oak,Valley,100,2,500,0,no,no", frost),
+      ("Ash,Valley,100,2,500,0,no,no", frost),
+    ],
+    stock: "1",
+    trucks: "truck,route,hopper,tank\nT1,Valley,1000,5\n",
+    loads_only: true,
+  )
+
+  expect run.result() == printed("""
+    TRIPS
+    T1 on Valley: 3 trips
+      1. 06:00 Elm to 06:00 Ash: 5 gal brine
+      2. 07:00 Elm to 07:00 Ash: 5 gal brine
+      3. 08:00 Elm to 08:00 Ash: 4 gal brine
+
+    SHED BY HOUR
+      06:00 1 load, 12 lb issued, 1,988 lb left
+      07:00 1 load, 11 lb issued, 1,977 lb left
+      08:00 1 load, 10 lb issued, 1,967 lb left
+
+    TRUCK LOADS
+    Route         Salt lb  Brine gal  Sand lb  Salt in brine lb  From shed lb
+    Valley              0         14        0                33            33
+    Total issued        0         14        0                33            33
+
+    Salt shed: 2,000 lb in stock, 33 lb issued, 1,967 lb left.
+    """)
+}
+
 test "the earliest visit that's too big is named" with scenarios {
   run = written(
     flat_county,
@@ -694,6 +855,36 @@ test "no rate is raised past the streamside limit" with scenarios {
     """)
 }
 
+test "only the segment beside a stream has its rates lowered" with scenarios {
+  skies = skies_at(30, "frost snow")
+  run = written(
+    banded_county.replace("150,", `120, "spreader_step": 25, "brine_step": 60,`),
+    first_hour: 6,
+    roads: [(elm, skies), ("Brook,Valley,5280,1,500,0,no,yes", skies)],
+    stock: "1",
+  )
+
+  expect run.result() == printed("""
+    ROUTE Valley
+    Load: 225 lb salt, 60 gal brine, 500 lb sand
+
+      From     Until    Pavement °F     Treatment per lane-mile
+    Elm (5,280 ft, 1 lane): 125 lb salt, 60 gal brine
+      06:00    07:00    30.0            brine 60 gal
+      07:00    08:00    30.0            salt 125 lb
+    Brook (5,280 ft, 1 lane, stream): 100 lb salt, 500 lb sand
+      06:00    07:00    30.0            sand 500 lb (streamside limit)
+      07:00    08:00    30.0            salt 100 lb (streamside limit)
+
+    TRUCK LOADS
+    Route         Salt lb  Brine gal  Sand lb  Salt in brine lb  From shed lb
+    Valley            225         60      500               138           363
+    Total issued      225         60      500               138           363
+
+    Salt shed: 2,000 lb in stock, 363 lb issued, 1,637 lb left.
+    """)
+}
+
 test "cutting back goes by the rates on the dial" with scenarios {
   skies = skies_at(30, "snow snow")
   run = written(
@@ -811,6 +1002,34 @@ test "a bad file is named, and no plan is printed" with scenarios {
   run.county = county_file.replace(`"from": 25`, `"from": 45`)
   expect run.result()
     == refusal("c.json: chart row 5 can never apply: list a weather's rows warmest first")
+}
+
+test "a chart row that's hidden by a colder one above it is named" with scenarios {
+  (plow, salt) = (`33, "treatment": "plow"`, `25, "treatment": "salt", "rate": 110`)
+  swapped = banded_county.split_text(plow).map(part => part.replace(salt, plow)).join(salt)
+  snow = skies_at(30, "snow")
+  run = written(
+    swapped,
+    first_hour: 6,
+    roads: [("Elm,Valley,5280,1,500,0,no,no", snow), ("Oak,Valley,5280,1,500,0,no,no", snow)],
+    stock: "1",
+  )
+
+  expect run.result()
+    == refusal("c.json: chart row 4 can never apply: list a weather's rows warmest first")
+}
+
+test "a segment's missing hour is named" with scenarios {
+  snow = skies_at(30, "snow snow snow")
+  var run = written(
+    banded_county,
+    first_hour: 6,
+    roads: [("Elm,Valley,5280,1,500,0,no,no", snow), ("Oak,Valley,5280,1,500,0,no,no", snow)],
+    stock: "1",
+  )
+
+  run.forecast = run.forecast.replace("Oak,7,30,0,snow\n", "")
+  expect run.result() == refusal("f.csv: segment Oak has no forecast for hour 7")
 }
 
 test "a bad bridge or stream is told to be yes or no" with scenarios {
@@ -940,6 +1159,42 @@ test "no extra column changes the plan, in any order of columns" (seed: u32) wit
     run.segments = untidy.with_extra_columns(edit rng, run.segments)
     run.forecast = untidy.with_extra_columns(edit rng, run.forecast)
   })
+}
+
+test "a spreadsheet's files are read, with their own columns, quotes and endings" with scenarios {
+  run = Run {
+    county: banded_county,
+    segments: "\u{feff}route,segment,notes,stream,bridge,shade,traffic,lanes,feet\r\n"
+      + "Valley ,\"Mill Rd, east\",icy,Y,0,0,500,2,5280\r\n"
+      + ",,,,,,,,\r\n"
+      + "Valley, Span,,FALSE,true,0,500,2,300\r\n",
+    forecast: "hour,segment,weather,air,sun\r\n"
+      + "7,Span,snow,20,0\r\n"
+      + "6,\"Mill Rd, east\",snow,26,0\r\n"
+      + "\r\n"
+      + "7,\"Mill Rd, east\", snow,20.0,0\r\n"
+      + "6,Span,snow,26,0",
+    stock: "1",
+  }
+
+  expect run.result() == printed("""
+    ROUTE Valley
+    Load: 566 lb salt
+
+      From     Until    Pavement °F     Treatment per lane-mile
+    Mill Rd, east (5,280 ft, 2 lanes, stream): 520 lb salt
+      06:00    07:00    26.0            salt 110 lb
+      07:00    08:00    23.0            salt 150 lb (streamside limit)
+    Span (300 ft, 2 lanes, bridge): 46 lb salt
+      06:00    08:00    19.5 to 24.0    salt 200 lb
+
+    TRUCK LOADS
+    Route         Salt lb  Brine gal  Sand lb  Salt in brine lb  From shed lb
+    Valley            566          0        0                 0           566
+    Total issued      566          0        0                 0           566
+
+    Salt shed: 2,000 lb in stock, 566 lb issued, 1,434 lb left.
+    """)
 }
 
 // ---- The forecast's order, and clock hours ----
