@@ -1,14 +1,15 @@
 // Every truck's trips for a plan, and what they take from the shed in each hour.
 import parallel
-import ./load { Material, Usage, rounded }
+import ./load { Figure, rounded }
 import ./plan { Plan }
 import ./segments { Leg, Roads, route_total }
 import ./trips {
   TooBig, Trip, Trips, can_carry, carried, joined, trips_carry_their_visits, visits_in,
 }
 import ./trucks { Truck }
+import ./usage { Material, Usage }
 import ./visits {
-  Stop, Visit, are_shares, has_hours, is_pass, segments_of, spread, used_by, used_on_route,
+  Stop, Visit, are_shares, has_hours, is_pass, segments_of, spread, usage_of, route_usage_through,
 }
 import ./work { Work }
 
@@ -50,11 +51,11 @@ spec fn are_trips_on(trips: Trips, work: Work, segments: [Int]) -> Bool {
 
 // Whether each trip's load is less than a pound or a gallon from what it spreads, and the truck has
 // always loaded as much as it has spread, with less than that left over. These are in 5,280ths.
-spec fn can_be_followed(work: Work, trips: [Trip], material: Material) -> Bool {
-  material is :dissolved or every i, trip in trips {
-    over = 5280 * trip.load.amount(material) - used_by(work, trip.visits, material)
-    left =
-      5280 * carried(trips[..i + 1], material) - used_by(work, visits_in(trips[..i + 1]), material)
+spec fn can_be_followed(work: Work, trips: [Trip], figure: Figure) -> Bool {
+  figure is :dissolved or every i, trip in trips {
+    over = 5280 * trip.load.amount(figure) - usage_of(work, trip.visits, figure.material)
+    left = 5280 * carried(trips[..i + 1], figure)
+      - usage_of(work, visits_in(trips[..i + 1]), figure.material)
     -5280 < over < 5280 and 0 <= left < 5280
   }
 }
@@ -78,15 +79,15 @@ pub fn make(plan: Plan, trucks: [Truck]) -> Dispatch {
 
   claim if succeeds {
     every trips in result.routes {
-      every material: Material { can_be_followed(plan.work, trips.list, material) }
+      every figure: Figure { can_be_followed(plan.work, trips.list, figure) }
     }
   }
 
   // A route's trips add up to its load, and the hours' salt to the total issued.
   claim if succeeds {
     every route, trips in result.routes {
-      every material: Material {
-        carried(trips.list, material) == plan.route_loads[route].amount(material)
+      every figure: Figure {
+        carried(trips.list, figure) == plan.route_loads[route].amount(figure)
       }
     }
   }
@@ -125,8 +126,8 @@ pub fn make(plan: Plan, trucks: [Truck]) -> Dispatch {
   }
 
   prove every route, trips in routes {
-    every material: Material {
-      carried(trips.list, material) == plan.route_loads[route].amount(material)
+    every figure: Figure {
+      carried(trips.list, figure) == plan.route_loads[route].amount(figure)
     }
   } by {
     segments_add_up(plan.work, legs, route)
@@ -140,7 +141,7 @@ pub fn make(plan: Plan, trucks: [Truck]) -> Dispatch {
 proof fn segments_add_up(work: Work, legs: [Leg], route: Int) {
   require every leg in legs { leg.from <= leg.to <= work.roads.segments.size }
   claim every material: Material {
-    segments_on(legs, route).sum(s => work.used(s, material))
+    segments_on(legs, route).sum(s => work.usage_of(s, material))
       == route_total(legs, route, work.usages(material))
   }
 
@@ -172,10 +173,10 @@ spec fn Outcome.is_for(self, work: Work, segments: [Int], truck: Truck) -> Bool 
   match self {
     :done(trips) => trips.truck == truck
       and are_trips_on(trips, work, segments)
-      and every material: Material {
-        used = segments.sum(s => work.used(s, material))
-        carried(trips.list, material) == rounded(work.county, used, material)
-          and can_be_followed(work, trips.list, material)
+      and every figure: Figure {
+        used = segments.sum(s => work.usage_of(s, figure.material))
+        carried(trips.list, figure) == rounded(work.county, used, figure)
+          and can_be_followed(work, trips.list, figure)
       }
     :refused(too_big) => is_too_big(too_big, work, segments, truck)
   }
@@ -193,51 +194,50 @@ fn drive(work: Work, segments: [Size], hours: Size, truck: Truck) -> Outcome {
     invariant every earlier, pass in trips.passes { is_pass(work, segments, earlier, pass) }
     invariant every material: Material {
       so_far.amount(material)
-          == used_on_route(work, segments, step, material)
-          == used_by(work, joined(trips.passes), material)
-        and are_shares(work, joined(trips.passes), 0, material)
+        == route_usage_through(work, segments, step, material)
+        == usage_of(work, joined(trips.passes), material)
     }
 
+    invariant every figure: Figure { are_shares(work, joined(trips.passes), 0, figure) }
+
     pass = visits.next_pass(edit stops, edit so_far, work, step)
-    prove every material: Material {
-      are_shares(work, joined(trips.passes) + pass, 0, material)
-    } by {
-      visits.shares_go_on(work, joined(trips.passes), pass, material)
+    prove every figure: Figure { are_shares(work, joined(trips.passes) + pass, 0, figure) } by {
+      visits.shares_go_on(work, joined(trips.passes), pass, figure)
     }
 
     trips.add_pass(pass) catch e { return :refused(e) }
   }
 
-  prove every material: Material {
-    carried(trips.list, material) == rounded(work.county, so_far.amount(material), material)
-      and can_be_followed(work, trips.list, material)
+  prove every figure: Figure {
+    carried(trips.list, figure) == rounded(work.county, so_far.amount(figure.material), figure)
+      and can_be_followed(work, trips.list, figure)
   } by {
-    trips_follow_shares(work, trips.list, material)
+    trips_follow_shares(work, trips.list, figure)
   }
 
   prove every material: Material {
     every s in segments {
-      visits.used_through(work, s, hours, material) == work.used(s, material)
+      visits.usage_through(work, s, hours, material) == work.usage_of(s, material)
     }
   }
 
   :done(trips)
 }
 
-proof fn trips_follow_shares(work: Work, trips: [Trip], material: Material) {
-  require are_shares(work, visits_in(trips), 0, material)
-  claim carried(trips, material)
-    == rounded(work.county, used_by(work, visits_in(trips), material), material)
-  claim can_be_followed(work, trips, material)
+proof fn trips_follow_shares(work: Work, trips: [Trip], figure: Figure) {
+  require are_shares(work, visits_in(trips), 0, figure)
+  claim carried(trips, figure)
+    == rounded(work.county, usage_of(work, visits_in(trips), figure.material), figure)
+  claim can_be_followed(work, trips, figure)
 
   all = visits_in(trips)
-  trips_carry_their_visits(trips, material)
-  visits.shares_add_up(work, all, material)
+  trips_carry_their_visits(trips, figure)
+  visits.shares_add_up(work, all, figure)
   if trips.size > 0 {
     (earlier, trip) = (trips[..trips.size - 1], trips[trips.size - 1])
-    visits.first_shares_stand(work, visits_in(earlier), trip.visits, material)
-    trips_follow_shares(work, earlier, material)
-    visits.none_is_negative(work, all, material)
+    visits.first_shares_stand(work, visits_in(earlier), trip.visits, figure)
+    trips_follow_shares(work, earlier, figure)
+    visits.none_is_negative(work, all, figure.material)
   }
 }
 

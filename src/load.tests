@@ -1,8 +1,9 @@
-import ./county { Band, Weather, any_temperature }
+import ./county { Band, Treatment, Weather, any_temperature }
 import ./forecast { SkyLanes, width }
 import ./menu { Menu }
 import ./samples { road, sample_county }
 import ./schedule { Block }
+import ./segments { Segment }
 import ./units { Rate }
 
 // Each pass is an hour with a weather of its own.
@@ -16,8 +17,8 @@ fn load_for(feet: u32, lanes: u8, passes: [(Treatment, Rate)]) -> Load {
   county = County { ..sample_county(), chart }
   segment = Segment { ..road, feet, lanes }
   menu = Menu.of(county)
-  needed(segment, menu.items, Block.of(county, menu, [segment], skies).of_lane(0))
-    .rounded_up(county)
+  block = Block.of(county, menu, [segment], skies)
+  rounded_up(county, Usage.of_runs(segment, menu.items, block.of_lane(0)))
 }
 
 test "a load is the rates times the lane-miles" {
@@ -34,6 +35,6 @@ test "a load is rounded up, once for the storm" {
 
 test "it's rounded in the same way on both sides of 64 bits" {
   used = i128(Int.max_value()) + each(-6000..6000)
-  salt = Usage { salt: used }.rounded_up(sample_county()).salt
+  salt = rounded_up(sample_county(), Usage { salt: used }).salt
   expect 0 <= i128(salt) * 5280 - used < 5280
 }

@@ -3,10 +3,11 @@ part proofs/plan
 
 import parallel
 import ./county { County }
-import ./load { Load, Material, Usage, rounded }
+import ./load { Figure, Load, rounded, rounded_up }
 import ./rationing { Need, Stock, goes_before, salt_for }
 import ./schedule { Schedule }
 import ./segments { Leg, Roads, route_total }
+import ./usage { Material, Usage, most_usage }
 import ./work { Work, keeps_the_rules, takes_all_or_nothing }
 
 // `stock` is the pounds of salt in the shed, and `wanted` is what it would take to cut nobody back.
@@ -28,9 +29,9 @@ pub type Plan {
 
   // A route's load is enough for what its sheet spreads, with less than a pound or a gallon over.
   claim every route, load in @route_loads {
-    every material: Material {
-      used = route_total(@work.roads.legs, route, @work.usages(material))
-      load.covers(@work.county, used, material)
+    every figure: Figure {
+      used = route_total(@work.roads.legs, route, @work.usages(figure.material))
+      load.covers(@work.county, used, figure)
     }
   }
 
@@ -41,7 +42,7 @@ pub type Plan {
   // The shed covers what's issued, and nobody is cut back unless it can't cover the routes' loads.
   claim @issued.salt + @issued.dissolved <= @stock
   claim @wanted
-    == salt_for(@work.county, @work.roads, @work.full_usages(:salt), @work.full_usages(:dissolved))
+    == salt_for(@work.county, @work.roads, @work.full_usages(:salt), @work.full_usages(:brine))
   claim (@work.cutting_line is none) == (@wanted <= @stock)
   claim stops_in_time(@work, @stock)
   claim @sanded == sanded_on(@work, 0, @work.roads.segments.size)
@@ -53,9 +54,9 @@ spec fn sanded_on(work: Work, from: Int, to: Int) -> Int {
 // Whether every route has a load, which is what its own segments spread, rounded up once.
 spec fn are_route_loads(loads: [Load], work: Work) -> Bool {
   loads.size == work.roads.routes.size and every route, load in loads {
-    every material: Material {
-      used = route_total(work.roads.legs, route, work.usages(material))
-      load.amount(material) == rounded(work.county, used, material)
+    every figure: Figure {
+      used = route_total(work.roads.legs, route, work.usages(figure.material))
+      load.amount(figure) == rounded(work.county, used, figure)
     }
   }
 }
@@ -64,8 +65,8 @@ spec fn are_route_loads(loads: [Load], work: Work) -> Bool {
 spec fn salt_if_spared(work: Work, s: Int) -> Int {
   require 0 <= s < work.roads.segments.size
 
-  salt = work.usages(:salt).with_item_at(s, work.full_use(s, :salt))
-  brine = work.usages(:dissolved).with_item_at(s, work.full_use(s, :dissolved))
+  salt = work.usages(:salt).with_item_at(s, work.full_usage_of(s, :salt))
+  brine = work.usages(:brine).with_item_at(s, work.full_usage_of(s, :brine))
   salt_for(work.county, work.roads, salt, brine)
 }
 
@@ -151,7 +152,7 @@ fn total_on(work: Work, leg: Leg, needs: [Need]) -> LegTotals {
   for segment in leg.from..leg.to {
     invariant totals.is_for(work, Leg { ..leg, to: segment })
     invariant totals.sanded <= segment and every material: Material {
-      totals.usage.amount(material) <= (segment - leg.from) * load.most_usage
+      totals.usage.amount(material) <= (segment - leg.from) * most_usage
     }
 
     totals.usage = totals.usage.plus(work.usage(segment))
@@ -165,9 +166,9 @@ fn load_routes(work: Work, leg_totals: [LegTotals]) -> List<Load> {
   proved require are_leg_totals(leg_totals, work)
   claim are_route_loads(result, work)
   claim every route, load in result {
-    every material: Material {
-      used = route_total(work.roads.legs, route, work.usages(material))
-      load.covers(work.county, used, material)
+    every figure: Figure {
+      used = route_total(work.roads.legs, route, work.usages(figure.material))
+      load.covers(work.county, used, figure)
     }
   }
 
@@ -183,13 +184,13 @@ fn load_routes(work: Work, leg_totals: [LegTotals]) -> List<Load> {
     usages[leg.route] = usages[leg.route].plus(leg_totals[number].usage)
   }
 
-  usages.map(usage => usage.rounded_up(work.county))
+  usages.map(usage => rounded_up(work.county, usage))
 }
 
 fn total(loads: [Load]) -> Load {
   claim result.is_sum_of(loads)
-  claim every material: Material {
-    result.amount(material) == loads.sum(load => load.amount(material))
+  claim every figure: Figure {
+    result.amount(figure) == loads.sum(load => load.amount(figure))
   }
 
   var sum = Load {}

@@ -2,8 +2,9 @@
 part proofs/rationing
 
 import ./county { County }
-import ./load { Load, Material, Usage, rounded }
+import ./load { Load, rounded, rounded_up }
 import ./segments { Leg, Roads, Segment, route_total }
+import ./usage { Material, Usage }
 
 pub type Stock = Int where it >= 0
 
@@ -54,7 +55,7 @@ pub data Need { salt: Size = 0, brine: Size = 0 }
 pub spec fn Need.amount(self, material: Material) -> Int {
   match material {
     :salt => @salt
-    :brine | :dissolved => @brine
+    :brine => @brine
     :sand => 0
   }
 }
@@ -83,7 +84,7 @@ pub spec fn salt_kept(county: County, roads: Roads, needs: [Need], line: Rank?) 
     county,
     roads,
     kept(roads.segments, needs, line, :salt),
-    kept(roads.segments, needs, line, :dissolved),
+    kept(roads.segments, needs, line, :brine),
   )
 }
 
@@ -108,7 +109,7 @@ pub fn ration(county: County, roads: Roads, needs: [Need], stock: Stock) -> (Int
         county,
         roads,
         kept(roads.segments, needs, line, :salt).with_item_at(last, needs[last].salt),
-        kept(roads.segments, needs, line, :dissolved).with_item_at(last, needs[last].brine),
+        kept(roads.segments, needs, line, :brine).with_item_at(last, needs[last].brine),
       )
   }
 
@@ -192,7 +193,7 @@ pub fn total_salt(county: County, usages: [Usage]) -> Int {
   claim result == usages.sum(usage => salt_of(county, usage))
 
   var pounds = 0
-  for usage in usages { pounds += usage.rounded_up(county).from_shed() }
+  for usage in usages { pounds += rounded_up(county, usage).from_shed() }
   pounds
 }
 
@@ -205,10 +206,10 @@ inline fn give_up(county: County, edit usage: Usage, need: Need) -> Int {
 
   claim 0 <= result == salt_of(county, old usage) - salt_of(county, usage)
 
-  before = usage.rounded_up(county).from_shed()
+  before = rounded_up(county, usage).from_shed()
   usage.salt -= need.salt
   usage.brine -= need.brine
-  before - usage.rounded_up(county).from_shed()
+  before - rounded_up(county, usage).from_shed()
 }
 
 fn stretches(roads: Roads) -> List<Stretch> {

@@ -1,5 +1,5 @@
 // Splits a route's passes into trips that its truck can carry.
-import ./load { Load, Material }
+import ./load { Figure, Load }
 import ./trucks { Truck }
 import ./visits { Place, Visit, spread }
 
@@ -11,7 +11,7 @@ pub type Trip {
   pub readonly visits: ProofOnly<List<Visit>>,
 }
   claim @visits.size > 0 and @visits[0].place == @first and @visits[@visits.size - 1].place == @last
-  claim every material: Material { @load.amount(material) == spread(@visits, material) }
+  claim every figure: Figure { @load.amount(figure) == spread(@visits, figure) }
 
 fn Trip.new(visit: Visit) -> Trip {
   claim result.visits == [visit]
@@ -65,14 +65,14 @@ pub spec fn has_to_reload(truck: Truck, passes: [List<Visit>], before: Trip, tri
     and not can_carry(truck, before.visits + [trip.visits[0]])
 }
 
-pub spec fn carried(trips: [Trip], material: Material) -> Int {
-  trips.sum(trip => trip.load.amount(material))
+pub spec fn carried(trips: [Trip], figure: Figure) -> Int {
+  trips.sum(trip => trip.load.amount(figure))
 }
 
-pub proof fn trips_carry_their_visits(trips: [Trip], material: Material) {
-  claim carried(trips, material) == spread(visits_in(trips), material)
+pub proof fn trips_carry_their_visits(trips: [Trip], figure: Figure) {
+  claim carried(trips, figure) == spread(visits_in(trips), figure)
 
-  if trips.size > 0 { trips_carry_their_visits(trips[..trips.size - 1], material) }
+  if trips.size > 0 { trips_carry_their_visits(trips[..trips.size - 1], figure) }
 }
 
 pub fn Trips.new(take truck: Truck) -> Trips { Trips { truck } }
@@ -96,9 +96,7 @@ pub fn Trips.add_pass(edit self, pass: [Visit]) {
 
   var whole = Load {}
   for number, visit in pass {
-    invariant every material: Material {
-      whole.amount(material) == spread(pass[..number], material)
-    }
+    invariant every figure: Figure { whole.amount(figure) == spread(pass[..number], figure) }
 
     invariant every earlier in pass[..number] { can_carry(@truck, [earlier]) }
 
@@ -125,10 +123,10 @@ pub fn Trips.add_pass(edit self, pass: [Visit]) {
         or (not can_carry(@truck, pass) and trip.first.step == step)
     }
 
-    prove every material: Material {
-      spread(pass[number..], material)
-          == visit.share.amount(material) + spread(pass[number + 1..], material)
-        and spread(pass[number + 1..], material) >= 0
+    prove every figure: Figure {
+      spread(pass[number..], figure)
+          == visit.share.amount(figure) + spread(pass[number + 1..], figure)
+        and spread(pass[number + 1..], figure) >= 0
     }
 
     // A trip only goes on to a new pass if it has room for all of it.

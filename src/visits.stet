@@ -1,6 +1,7 @@
 // What a truck spreads on each pass over its route.
-import ./load { Load, Material, Usage, rounded }
+import ./load { Figure, Load, rounded, rounded_up }
 import ./schedule { hours_of, orders_of }
+import ./usage { Material, Usage, hour_adds_its_item, rates_in, usage_on }
 import ./work { Work, keeps_the_rules }
 
 // `step` is the number of hours since the storm's first.
@@ -10,67 +11,68 @@ pub data Place { step: u32, segment: u32 }
 // at earlier visits has covered it.
 pub data Visit { place: Place, share: Load }
 
-pub spec fn spread(visits: [Visit], material: Material) -> Int {
-  visits.sum(visit => visit.share.amount(material))
+pub spec fn spread(visits: [Visit], figure: Figure) -> Int {
+  visits.sum(visit => visit.share.amount(figure))
 }
 
 // Exactly what a segment's rates spread in the storm's first `hours`.
-pub spec fn used_through(work: Work, s: Int, hours: Int, material: Material) -> Int {
+pub spec fn usage_through(work: Work, s: Int, hours: Int, material: Material) -> Int {
   if not 0 <= s < work.roads.segments.size or not 0 <= hours <= work.choices(s).size { return 0 }
-  load.used_on(work.roads.segments[s], load.rates_in(work.choices(s)[..hours]), material)
+  usage_on(work.roads.segments[s], rates_in(work.choices(s)[..hours]), material)
 }
 
 // The same, for just one hour.
-pub spec fn used_in(work: Work, s: Int, step: Int, material: Material) -> Int {
+pub spec fn usage_in(work: Work, s: Int, step: Int, material: Material) -> Int {
   if not 0 <= s < work.roads.segments.size or not 0 <= step < work.choices(s).size { return 0 }
-  used_through(work, s, step + 1, material) - used_through(work, s, step, material)
+  usage_through(work, s, step + 1, material) - usage_through(work, s, step, material)
 }
 
 // Exactly what these visits put on the road, whatever their shares are.
-pub spec fn used_by(work: Work, visits: [Visit], material: Material) -> Int {
-  visits.sum(visit => used_in(work, visit.place.segment, visit.place.step, material))
+pub spec fn usage_of(work: Work, visits: [Visit], material: Material) -> Int {
+  visits.sum(visit => usage_in(work, visit.place.segment, visit.place.step, material))
 }
 
 // Whether each visit's share is the route's amount through that visit, rounded up, less the same
 // for the visit before. The route had used `earlier` before the first of them.
-pub spec fn are_shares(work: Work, visits: [Visit], earlier: Int, material: Material) -> Bool {
+pub spec fn are_shares(work: Work, visits: [Visit], earlier: Int, figure: Figure) -> Bool {
   visit = visits.last() else return true
   before = visits[..visits.size - 1]
-  are_shares(work, before, earlier, material)
-    and visit.share.amount(material)
-      == rounded(work.county, earlier + used_by(work, visits, material), material)
-        - rounded(work.county, earlier + used_by(work, before, material), material)
+  are_shares(work, before, earlier, figure)
+    and visit.share.amount(figure)
+      == rounded(work.county, earlier + usage_of(work, visits, figure.material), figure)
+        - rounded(work.county, earlier + usage_of(work, before, figure.material), figure)
 }
 
-pub proof fn shares_go_on(work: Work, first: [Visit], more: [Visit], material: Material) {
-  require are_shares(work, first, 0, material),
-    are_shares(work, more, used_by(work, first, material), material)
-  claim are_shares(work, first + more, 0, material)
+pub proof fn shares_go_on(work: Work, first: [Visit], more: [Visit], figure: Figure) {
+  require are_shares(work, first, 0, figure),
+    are_shares(work, more, usage_of(work, first, figure.material), figure)
+  claim are_shares(work, first + more, 0, figure)
 
-  if more.size > 0 { shares_go_on(work, first, more[..more.size - 1], material) }
+  if more.size > 0 { shares_go_on(work, first, more[..more.size - 1], figure) }
 }
 
-pub proof fn first_shares_stand(work: Work, first: [Visit], more: [Visit], material: Material) {
-  require are_shares(work, first + more, 0, material)
-  claim are_shares(work, first, 0, material)
+pub proof fn first_shares_stand(work: Work, first: [Visit], more: [Visit], figure: Figure) {
+  require are_shares(work, first + more, 0, figure)
+  claim are_shares(work, first, 0, figure)
 
   if more.size > 0 {
-    first_shares_stand(work, first, more[..more.size - 1], material)
+    first_shares_stand(work, first, more[..more.size - 1], figure)
   }
 }
 
-pub proof fn shares_add_up(work: Work, visits: [Visit], material: Material) {
-  require are_shares(work, visits, 0, material)
-  claim spread(visits, material) == rounded(work.county, used_by(work, visits, material), material)
+pub proof fn shares_add_up(work: Work, visits: [Visit], figure: Figure) {
+  require are_shares(work, visits, 0, figure)
+  claim spread(visits, figure)
+    == rounded(work.county, usage_of(work, visits, figure.material), figure)
 
-  if visits.size > 0 { shares_add_up(work, visits[..visits.size - 1], material) }
+  if visits.size > 0 { shares_add_up(work, visits[..visits.size - 1], figure) }
 }
 
 pub proof fn none_is_negative(work: Work, visits: [Visit], material: Material) {
-  claim used_by(work, visits, material) >= 0
+  claim usage_of(work, visits, material) >= 0
 
   prove every visit in visits {
-    used_in(work, visit.place.segment, visit.place.step, material) >= 0
+    usage_in(work, visit.place.segment, visit.place.step, material) >= 0
   }
 }
 
@@ -87,14 +89,19 @@ spec fn are_visits(work: Work, segments: [Int], step: Int, pass: [Visit]) -> Boo
 }
 
 // Exactly what a route with these segments spreads in the storm's first `hours`.
-pub spec fn used_on_route(work: Work, segments: [Int], hours: Int, material: Material) -> Int {
-  segments.sum(s => used_through(work, s, hours, material))
+pub spec fn route_usage_through(
+  work: Work,
+  segments: [Int],
+  hours: Int,
+  material: Material,
+) -> Int {
+  segments.sum(s => usage_through(work, s, hours, material))
 }
 
 // Whether these are a route's visits in one hour, with their shares.
 pub spec fn is_pass(work: Work, segments: [Int], step: Int, pass: [Visit]) -> Bool {
-  are_visits(work, segments, step, pass) and every material: Material {
-    are_shares(work, pass, used_on_route(work, segments, step, material), material)
+  are_visits(work, segments, step, pass) and every figure: Figure {
+    are_shares(work, pass, route_usage_through(work, segments, step, figure.material), figure)
   }
 }
 
@@ -141,7 +148,7 @@ pub fn next_pass(edit stops: [Stop], edit so_far: Usage, work: Work, step: Size)
   }
 
   proved require every material: Material {
-    so_far.amount(material) == used_on_route(work, segments_of(stops), step, material)
+    so_far.amount(material) == route_usage_through(work, segments_of(stops), step, material)
   }
 
   claim segments_of(stops) == segments_of(old stops)
@@ -149,8 +156,8 @@ pub fn next_pass(edit stops: [Stop], edit so_far: Usage, work: Work, step: Size)
   claim is_pass(work, segments_of(stops), step, result)
   claim every material: Material {
     so_far.amount(material)
-      == used_on_route(work, segments_of(stops), step + 1, material)
-      == (old so_far).amount(material) + used_by(work, result, material)
+      == route_usage_through(work, segments_of(stops), step + 1, material)
+      == (old so_far).amount(material) + usage_of(work, result, material)
   }
 
   spec segments = segments_of(stops)
@@ -159,35 +166,38 @@ pub fn next_pass(edit stops: [Stop], edit so_far: Usage, work: Work, step: Size)
     0 <= s < work.roads.segments.size and step < work.choices(s).size
   }
 
-  var pass = List<Visit>(), before = so_far.rounded_up(work.county)
+  var pass = List<Visit>(), before = rounded_up(work.county, so_far)
   pass.reserve(stops.size)
   for i in 0..stops.size {
     invariant are_visits(work, segments[..i], step, pass)
     invariant every material: Material {
-      used_by(work, pass, material) == segments[..i].sum(s => used_in(work, s, step, material))
-        and so_far.amount(material) == start.amount(material) + used_by(work, pass, material)
-        and before.amount(material) == rounded(work.county, so_far.amount(material), material)
-        and are_shares(work, pass, start.amount(material), material)
+      usage_of(work, pass, material) == segments[..i].sum(s => usage_in(work, s, step, material))
+        and so_far.amount(material) == start.amount(material) + usage_of(work, pass, material)
+    }
+
+    invariant every figure: Figure {
+      before.amount(figure) == rounded(work.county, so_far.amount(figure.material), figure)
+        and are_shares(work, pass, start.amount(figure.material), figure)
     }
 
     usage = stops[i].next_hour(work, step) else continue
     spec earlier = so_far
     so_far = so_far.plus(usage)
     proof load.more_never_needs_less(work.county, earlier, so_far)
-    through = so_far.rounded_up(work.county)
+    through = rounded_up(work.county, so_far)
     place = Place { step: u32(step), segment: u32(stops[i].segment) }
     pass.push(Visit { place, share: through.minus(before) })
     before = through
   }
 
   prove every material: Material {
-    used_on_route(work, segments, step + 1, material)
-      == used_on_route(work, segments, step, material)
-        + segments.sum(s => used_in(work, s, step, material))
+    route_usage_through(work, segments, step + 1, material)
+      == route_usage_through(work, segments, step, material)
+        + segments.sum(s => usage_in(work, s, step, material))
   } by {
     prove every s in segments {
-      used_through(work, s, step + 1, material)
-        == used_through(work, s, step, material) + used_in(work, s, step, material)
+      usage_through(work, s, step + 1, material)
+        == usage_through(work, s, step, material) + usage_in(work, s, step, material)
     }
   }
 
@@ -200,7 +210,7 @@ inline fn Stop.next_hour(edit self, work: Work, step: Size) -> Usage? {
   claim @segment == old @segment and @is_at(work, step + 1)
   claim (result is not none) == is_visited(work, @segment, step)
   claim every material: Material {
-    used_in(work, @segment, step, material)
+    usage_in(work, @segment, step, material)
       == if result is some(usage) { usage.amount(material) } else { 0 }
   }
 
@@ -216,7 +226,7 @@ inline fn Stop.next_hour(edit self, work: Work, step: Size) -> Usage? {
   }
 
   item = work.items(@segment)[@orders]
-  proof load.hour_adds_its_item(choices, step, item)
+  proof hour_adds_its_item(choices, step, item)
   if item.orders.treatment is :idle | :plow { return none }
-  Usage.of(work.roads.segments[@segment], item.salt, item.brine, item.sand)
+  Usage.of_rates(work.roads.segments[@segment], item.salt, item.brine, item.sand)
 }

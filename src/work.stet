@@ -1,12 +1,14 @@
-// What's done to each segment, once the schedule is cut back to fit the stock.
+// What's done to each segment, once the schedule is cut back to fit the stock. A name that has
+// "full" in it is for the full plan, in which nobody is cut back.
 import ./choice { Choice, is_safe }
 import ./county { County }
-import ./load { Load, Material, Usage }
+import ./load { Figure, Load, rounded_up }
 import ./menu { Item, Orders }
 import ./plain
 import ./rationing { Rank }
 import ./schedule { Schedule, Summary, are_runs_of, hours_of, orders_of }
 import ./segments { Roads }
+import ./usage { Material, Usage, most_usage, rates_in, usage_on }
 
 pub type Work {
   pub readonly county: County,
@@ -130,36 +132,37 @@ proof fn sanding_keeps_runs(
 }
 
 // Exactly what a segment's rates spread in the whole storm.
-pub spec fn Work.used(self, s: Int, material: Material) -> Int {
+pub spec fn Work.usage_of(self, s: Int, material: Material) -> Int {
   if not 0 <= s < @roads.segments.size { return 0 }
-  load.used_on(@roads.segments[s], load.rates_in(@choices(s)), material)
+  usage_on(@roads.segments[s], rates_in(@choices(s)), material)
 }
 
 pub spec fn Work.usages(self, material: Material) -> [Int] {
-  range_list(0, @roads.segments.size).map(s => @used(s, material))
+  range_list(0, @roads.segments.size).map(s => @usage_of(s, material))
 }
 
 // The same two, if nobody were cut back.
-pub spec fn Work.full_use(self, s: Int, material: Material) -> Int {
+pub spec fn Work.full_usage_of(self, s: Int, material: Material) -> Int {
   if not 0 <= s < @roads.segments.size { return 0 }
-  load.used_on(@roads.segments[s], load.rates_in(@full_choices(s)), material)
+  usage_on(@roads.segments[s], rates_in(@full_choices(s)), material)
 }
 
 pub spec fn Work.full_usages(self, material: Material) -> [Int] {
-  range_list(0, @roads.segments.size).map(s => @full_use(s, material))
+  range_list(0, @roads.segments.size).map(s => @full_usage_of(s, material))
 }
 
 pub spec fn Work.loses_salt(self, s: Int) -> Bool {
   0 <= s < @roads.segments.size
     and @is_cut_back(s)
-    and @full_use(s, :salt) + @full_use(s, :dissolved) > 0
+    and @full_usage_of(s, :salt) + @full_usage_of(s, :brine) > 0
 }
 
 pub proof fn takes_all_or_nothing(work: Work, s: Int, material: Material) {
   require 0 <= s < work.roads.segments.size, material is not :sand
-  claim work.used(s, material) == if work.is_cut_back(s) { 0 } else { work.full_use(s, material) }
+  claim work.usage_of(s, material)
+    == if work.is_cut_back(s) { 0 } else { work.full_usage_of(s, material) }
 
-  rates = load.rates_in(sanded(work.county, work.full_choices(s)))
+  rates = rates_in(sanded(work.county, work.full_choices(s)))
   prove rates.salt == 0 and rates.brine == 0
 }
 
@@ -167,24 +170,26 @@ pub proof fn takes_all_or_nothing(work: Work, s: Int, material: Material) {
 pub inline fn Work.load(self, segment: Size) -> Load {
   require segment < @roads.segments.size
   claim never panics
-  claim every material: Material { result.covers(@county, @used(segment, material), material) }
+  claim every figure: Figure {
+    result.covers(@county, @usage_of(segment, figure.material), figure)
+  }
 
-  @usage(segment).rounded_up(@county)
+  rounded_up(@county, @usage(segment))
 }
 
 pub inline fn Work.usage(self, segment: Size) -> Usage {
   require segment < @roads.segments.size
   claim never panics
   claim every material: Material {
-    result.amount(material) == @used(segment, material) <= load.most_usage
+    result.amount(material) == @usage_of(segment, material) <= most_usage
   }
 
   proof keeps_the_rules(self, segment)
-  proof load.runs_add_up(@items(segment), @schedule.summaries(segment), @choices(segment))
+  proof usage.runs_add_up(@items(segment), @schedule.summaries(segment), @choices(segment))
   prove every run in @schedule.summaries(segment) {
     0 <= run.orders < min(@items(segment).size, 65_536)
   }
 
-  proof load.rates_are_limited(@choices(segment))
-  load.needed(@roads.segments[segment], @items(segment), @schedule.of_segment(segment))
+  proof usage.rates_are_limited(@choices(segment))
+  Usage.of_runs(@roads.segments[segment], @items(segment), @schedule.of_segment(segment))
 }

@@ -2,7 +2,7 @@
 part of plan
 
 spec fn is_need(need: Need, work: Work, s: Int) -> Bool {
-  need.salt == work.full_use(s, :salt) and need.brine == work.full_use(s, :dissolved)
+  need.salt == work.full_usage_of(s, :salt) and need.brine == work.full_usage_of(s, :brine)
 }
 
 spec fn are_needs(needs: [Need], work: Work) -> Bool {
@@ -43,14 +43,15 @@ proof fn shed_gives(work: Work, needs: [Need], loads: [Load]) {
   } by {
     prove every s in 0..needs.size {
       material is :sand
-        or work.used(s, material) == if work.is_cut_back(s) { 0 } else { needs[s].amount(material) }
+        or work.usage_of(s, material)
+          == if work.is_cut_back(s) { 0 } else { needs[s].amount(material) }
     } by {
       if material is not :sand { takes_all_or_nothing(work, s, material) }
     }
   }
 
   claim loads.sum(load => load.salt) + loads.sum(load => load.dissolved)
-    == salt_for(work.county, work.roads, work.usages(:salt), work.usages(:dissolved))
+    == salt_for(work.county, work.roads, work.usages(:salt), work.usages(:brine))
 
   claim if work.cutting_line is some(line) {
     every s in 0..segments.size {

@@ -1,0 +1,155 @@
+// Exactly what some rates spread. Nothing is rounded until load.stet makes a load of it.
+import ./choice { Choice }
+import ./county { Treatment }
+import ./forecast { max_hours }
+import ./menu { Item }
+import ./schedule { Runs, Summary, are_runs_of, orders_of }
+import ./segments { Segment }
+import ./units { max_rate }
+
+pub type Material = salt | brine | sand
+
+// 5,280ths of a pound or a gallon, which is a rate times lane-feet. A route's can pass 64 bits.
+type Unrounded = i128 where it >= 0
+
+pub data Usage { salt: Unrounded = 0, brine: Unrounded = 0, sand: Unrounded = 0 }
+
+pub spec fn Usage.amount(self, material: Material) -> Int {
+  match material {
+    :salt => @salt
+    :brine => @brine
+    :sand => @sand
+  }
+}
+
+pub inline fn Usage.plus(self, other: Usage) -> Usage {
+  Usage { salt: @salt + other.salt, brine: @brine + other.brine, sand: @sand + other.sand }
+}
+
+// A segment's rates, added up over some of a storm's hours.
+type RateSum = Int where 0 <= it <= max_hours * max_rate
+
+// No segment's usage of a material is more than this.
+pub const most_usage = max_hours * max_rate * 100_000_000
+
+pub inline fn Usage.of_rates(
+  segment: Segment,
+  salt: RateSum,
+  brine: RateSum,
+  sand: RateSum,
+) -> Usage {
+  claim every material: Material {
+    result.amount(material) == usage_on(segment, Rates { salt, brine, sand }, material)
+      and result.amount(material) <= most_usage
+  }
+
+  lane_feet = Int(segment.lanes) * segment.feet
+  Usage { salt: Int(salt * lane_feet), brine: Int(brine * lane_feet), sand: Int(sand * lane_feet) }
+}
+
+// Each treatment's rates, added up over some hours.
+pub spec data Rates { salt: Int, brine: Int, sand: Int }
+
+pub spec fn rates_in(choices: [Choice]) -> Rates {
+  Rates {
+    salt: choices.sum(choice => rate_of(choice, :salt)),
+    brine: choices.sum(choice => rate_of(choice, :brine)),
+    sand: choices.sum(choice => rate_of(choice, :sand)),
+  }
+}
+
+spec fn rate_of(choice: Choice, treatment: Treatment) -> Int {
+  if choice.treatment == treatment { choice.rate } else { 0 }
+}
+
+spec fn rates_in_runs(items: [Item], runs: [Summary]) -> Rates {
+  run = runs.last() else return Rates { salt: 0, brine: 0, sand: 0 }
+  before = rates_in_runs(items, runs[..runs.size - 1])
+  item = items.get(run.orders) else return before
+  Rates {
+    salt: before.salt + run.hours * item.salt,
+    brine: before.brine + run.hours * item.brine,
+    sand: before.sand + run.hours * item.sand,
+  }
+}
+
+pub proof fn runs_add_up(items: [Item], runs: [Summary], choices: [Choice]) {
+  require are_runs_of(items, runs, choices)
+  claim rates_in_runs(items, runs) == rates_in(choices)
+
+  if runs.last() is some(run) {
+    (start, item) = (choices.size - run.hours, items[run.orders])
+    runs_add_up(items, runs[..runs.size - 1], choices[..start])
+    sum_bounds(choices[start..], choice => rate_of(choice, :salt), item.salt, item.salt)
+    sum_bounds(choices[start..], choice => rate_of(choice, :brine), item.brine, item.brine)
+    sum_bounds(choices[start..], choice => rate_of(choice, :sand), item.sand, item.sand)
+  }
+}
+
+pub proof fn hour_adds_its_item(choices: [Choice], hour: Int, item: Item) {
+  require 0 <= hour < choices.size, orders_of(choices[hour]) == item.orders
+
+  spec before = rates_in(choices[..hour])
+  claim rates_in(choices[..hour + 1]) == Rates {
+    salt: before.salt + item.salt,
+    brine: before.brine + item.brine,
+    sand: before.sand + item.sand,
+  }
+}
+
+pub proof fn rates_are_limited(choices: [Choice]) {
+  require choices.size <= max_hours
+
+  spec rates = rates_in(choices)
+  claim max(rates.salt, max(rates.brine, rates.sand)) <= max_hours * max_rate
+}
+
+proof fn rates_only_grow(items: [Item], runs: [Summary], count: Int) {
+  require 0 <= count <= runs.size, every run in runs { run.hours >= 0 }
+
+  spec part = rates_in_runs(items, runs[..count])
+  spec whole = rates_in_runs(items, runs)
+  claim 0 <= part.salt <= whole.salt
+    and 0 <= part.brine <= whole.brine
+    and 0 <= part.sand <= whole.sand
+
+  if runs.size > 0 {
+    rates_only_grow(items, runs[..runs.size - 1], min(count, runs.size - 1))
+  }
+}
+
+// Exactly what these rates spread on a segment, in 5,280ths of a pound or a gallon.
+pub spec fn usage_on(segment: Segment, rates: Rates, material: Material) -> Int {
+  rate = match material {
+    :salt => rates.salt
+    :brine => rates.brine
+    :sand => rates.sand
+  }
+
+  rate * (Int(segment.lanes) * segment.feet)
+}
+
+// What a segment's runs spread, if their orders are these `items`.
+pub inline fn Usage.of_runs(segment: Segment, items: [Item], runs: Runs) -> Usage {
+  spec rates = rates_in_runs(items, runs.summaries())
+  proved require every run in runs.summaries() { 0 <= run.orders < min(items.size, 65_536) }
+  proved require max(rates.salt, max(rates.brine, rates.sand)) <= max_hours * max_rate
+  claim never panics
+  claim every material: Material {
+    result.amount(material) == usage_on(segment, rates, material) <= most_usage
+  }
+
+  var salt = 0, brine = 0, sand = 0
+  for i in 0..runs.size() {
+    invariant Rates { salt, brine, sand } == rates_in_runs(items, runs.summaries()[..i])
+
+    proof rates_only_grow(items, runs.summaries(), i + 1)
+    hours = runs.hours_at(i)
+    item = items[runs.orders_at(i)]
+    salt += hours * item.salt
+    brine += hours * item.brine
+    sand += hours * item.sand
+  }
+
+  Usage.of_rates(segment, salt, brine, sand)
+}
