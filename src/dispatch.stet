@@ -130,7 +130,7 @@ pub fn make(plan: Plan, trucks: [Truck]) -> Dispatch {
       carried(trips.list, figure) == plan.route_loads[route].amount(figure)
     }
   } by {
-    segments_add_up(plan.work, legs, route)
+    segments_add_up(plan.work, legs, route, figure.material)
   }
 
   prove routes.map(trips => salt_in(trips.list))
@@ -138,14 +138,14 @@ pub fn make(plan: Plan, trucks: [Truck]) -> Dispatch {
   Dispatch { loadings: loadings_for(routes, hours), routes }
 }
 
-proof fn segments_add_up(work: Work, legs: [Leg], route: Int) {
+proof fn segments_add_up(work: Work, legs: [Leg], route: Int, material: Material) {
   require every leg in legs { leg.from <= leg.to <= work.roads.segments.size }
-  claim every material: Material {
-    segments_on(legs, route).sum(s => work.usage_of(s, material))
-      == route_total(legs, route, work.usages(material))
-  }
+  claim segments_on(legs, route).sum(s => work.usage_of(s, material))
+    == route_total(legs, route, work.usages(material))
 
-  if legs.size > 0 { segments_add_up(work, legs[..legs.size - 1], route) }
+  if legs.size > 0 {
+    segments_add_up(work, legs[..legs.size - 1], route, material)
+  }
 }
 
 fn segments_by_route(roads: Roads) -> List<List<Size>> {

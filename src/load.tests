@@ -5,6 +5,7 @@ import ./samples { road, sample_county }
 import ./schedule { Block }
 import ./segments { Segment }
 import ./units { Rate }
+import ./usage { SegmentUsage }
 
 // Each pass is an hour with a weather of its own.
 fn load_for(feet: u32, lanes: u8, passes: [(Treatment, Rate)]) -> Load {
@@ -18,7 +19,7 @@ fn load_for(feet: u32, lanes: u8, passes: [(Treatment, Rate)]) -> Load {
   segment = Segment { ..road, feet, lanes }
   menu = Menu.of(county)
   block = Block.of(county, menu, [segment], skies)
-  rounded_up(county, Usage.of_runs(segment, menu.items, block.of_lane(0)))
+  rounded_up(county, SegmentUsage.of_runs(segment, menu.items, block.of_lane(0)).widened())
 }
 
 test "a load is the rates times the lane-miles" {

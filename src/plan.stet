@@ -4,14 +4,15 @@ part proofs/plan
 import parallel
 import ./county { County }
 import ./load { Figure, Load, rounded, rounded_up }
-import ./rationing { Need, Stock, goes_before, salt_for }
+import ./rationing { Stock, goes_before, salt_for }
 import ./schedule { Schedule }
-import ./segments { Leg, Roads, route_total }
-import ./usage { Material, Usage, most_usage }
+import ./segments { Roads, route_total }
+import ./usage { Material, SegmentUsage, Usage, amounts, by_route }
 import ./work { Work, keeps_the_rules, takes_all_or_nothing }
 
-// `stock` is the pounds of salt in the shed, and `wanted` is what it would take to cut nobody back.
-// `sanded` is the number of segments that lost salt by being cut back.
+// The loads are rounded up, and are for what's left after cutting back. `stock` is the pounds of
+// salt in the shed, and `wanted` is what the full plan's loads would take from it. `sanded` is the
+// number of segments that lost salt by being cut back.
 pub type Plan {
   pub readonly work: Work,
   pub readonly route_loads: List<Load>,
@@ -45,10 +46,11 @@ pub type Plan {
     == salt_for(@work.county, @work.roads, @work.full_usages(:salt), @work.full_usages(:brine))
   claim (@work.cutting_line is none) == (@wanted <= @stock)
   claim stops_in_time(@work, @stock)
-  claim @sanded == sanded_on(@work, 0, @work.roads.segments.size)
+  claim @sanded == sanded_among(@work, @work.roads.segments.size)
 
-spec fn sanded_on(work: Work, from: Int, to: Int) -> Int {
-  range_list(from, to).count(s => work.loses_salt(s))
+// How many of the first `count` segments lost salt by being cut back.
+spec fn sanded_among(work: Work, count: Int) -> Int {
+  range_list(0, count).count(s => work.loses_salt(s))
 }
 
 // Whether every route has a load, which is what its own segments spread, rounded up once.
@@ -100,70 +102,46 @@ pub fn make(take county: County, take roads: Roads, take schedule: Schedule, sto
   claim terminates
 
   var work = Work(county, roads, schedule)
-  needs = needs_of(work)
-  (wanted, line) = rationing.ration(work.county, work.roads, needs, stock)
+  var usages = full_usages(work)
+  (wanted, line) = rationing.ration(work.county, work.roads, usages, stock)
   work.cut_back_to(line)
+  sanded = count_sanded(work, usages)
 
-  leg_totals = totals_by_leg(work, needs)
-  route_loads = load_routes(work, leg_totals)
+  spec full = usages
+  apply_cuts(edit usages, work)
+  route_loads = load_routes(work, usages)
   proof {
-    prove every s in 0..needs.size { work.follows_plain(s) and work.is_safe(s) } by {
+    prove every s in 0..full.size { work.follows_plain(s) and work.is_safe(s) } by {
       keeps_the_rules(work, s)
     }
 
-    legs_add_up(work, leg_totals)
-    shed_gives(work, needs, route_loads)
+    shed_gives(work, full, route_loads)
   }
 
-  sanded = leg_totals.sum(totals => totals.sanded)
   Plan { issued: total(route_loads), route_loads, stock, wanted, sanded, work }
 }
 
-fn needs_of(work: Work) -> List<Need> {
+// Each segment's usage before any cutting back.
+fn full_usages(work: Work) -> List<SegmentUsage> {
   proved require work.cutting_line is none
-  claim are_needs(result, work)
+  claim are_full_usages(result, work)
 
-  parallel.filled_by(work.roads.segments.size, s => need_of(work, s))
+  parallel.filled_by(work.roads.segments.size, s => work.usage(s))
 }
 
-inline fn need_of(work: Work, segment: Size) -> Need {
-  require segment < work.roads.segments.size
-  claim work.cutting_line is not none or is_need(result, work, segment)
+// Turns the usages from before cutting back into those after it.
+fn apply_cuts(edit usages: [SegmentUsage], work: Work) {
+  proved require are_full_usages(usages, work)
+  claim are_usages(usages, work)
 
-  usage = work.usage(segment)
-  Need { salt: Size(usage.salt), brine: Size(usage.brine) }
+  usages.parallel_each((s, edit usage) => {
+    if work.is_cut_back(s) { usage = work.usage(s) }
+  })
 }
 
-data LegTotals { usage: Usage = Usage {}, sanded: Size = 0 }
-
-fn totals_by_leg(work: Work, needs: [Need]) -> List<LegTotals> {
-  proved require are_needs(needs, work)
-  claim are_leg_totals(result, work)
-
-  parallel.map(work.roads.legs, leg => total_on(work, leg, needs))
-}
-
-fn total_on(work: Work, leg: Leg, needs: [Need]) -> LegTotals {
-  proved require leg.from <= leg.to <= needs.size, are_needs(needs, work)
-  claim result.is_for(work, leg)
-  claim never panics
-
-  var totals = LegTotals {}
-  for segment in leg.from..leg.to {
-    invariant totals.is_for(work, Leg { ..leg, to: segment })
-    invariant totals.sanded <= segment and every material: Material {
-      totals.usage.amount(material) <= (segment - leg.from) * most_usage
-    }
-
-    totals.usage = totals.usage.plus(work.usage(segment))
-    totals.sanded += Int(work.is_cut_back(segment) and needs[segment] != Need {})
-  }
-
-  totals
-}
-
-fn load_routes(work: Work, leg_totals: [LegTotals]) -> List<Load> {
-  proved require are_leg_totals(leg_totals, work)
+// Each route's usage, rounded up once.
+fn load_routes(work: Work, usages: [SegmentUsage]) -> List<Load> {
+  proved require are_usages(usages, work)
   claim are_route_loads(result, work)
   claim every route, load in result {
     every figure: Figure {
@@ -172,19 +150,25 @@ fn load_routes(work: Work, leg_totals: [LegTotals]) -> List<Load> {
     }
   }
 
-  legs = work.roads.legs
-  var usages = List.filled(work.roads.routes.size, Usage {})
-  for number, leg in legs {
-    invariant usages.size == work.roads.routes.size and every route, usage in usages {
-      every material: Material {
-        usage.amount(material) == route_total(legs[..number], route, work.usages(material))
-      }
-    }
+  prove every material: Material { amounts(usages, material) == work.usages(material) }
+  by_route(work.roads, usages).map(usage => rounded_up(work.county, usage))
+}
 
-    usages[leg.route] = usages[leg.route].plus(leg_totals[number].usage)
+fn count_sanded(work: Work, full: [SegmentUsage]) -> Size {
+  proved require are_full_usages(full, work)
+  claim result == sanded_among(work, full.size)
+  claim never panics
+
+  if work.cutting_line is none { return 0 }
+
+  var count = 0
+  for s, usage in full {
+    invariant count == sanded_among(work, s) and 0 <= count <= s
+
+    count += Int(work.is_cut_back(s) and usage.salt + usage.brine > 0)
   }
 
-  usages.map(usage => rounded_up(work.county, usage))
+  count
 }
 
 fn total(loads: [Load]) -> Load {

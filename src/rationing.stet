@@ -3,8 +3,8 @@ part proofs/rationing
 
 import ./county { County }
 import ./load { Load, rounded, rounded_up }
-import ./segments { Leg, Roads, Segment, route_total }
-import ./usage { Material, Usage }
+import ./segments { Roads, Segment, route_total }
+import ./usage { Material, SegmentUsage, Usage, amounts, by_route }
 
 pub type Stock = Int where it >= 0
 
@@ -49,17 +49,6 @@ pub proof fn cut_back_in_order(segments: [Segment], last: Size, s: Size) {
     == (s == last or goes_before(segments, s, last))
 }
 
-// A segment's `Usage` of salt and brine if it isn't cut back, in less room.
-pub data Need { salt: Size = 0, brine: Size = 0 }
-
-pub spec fn Need.amount(self, material: Material) -> Int {
-  match material {
-    :salt => @salt
-    :brine => @brine
-    :sand => 0
-  }
-}
-
 // The pounds that the routes' loads take from the shed, if each segment has these usages.
 pub spec fn salt_for(county: County, roads: Roads, salt: [Int], brine: [Int]) -> Int {
   range_list(0, roads.routes.size).sum(route => {
@@ -68,53 +57,61 @@ pub spec fn salt_for(county: County, roads: Roads, salt: [Int], brine: [Int]) ->
   })
 }
 
-// What each segment still needs, once those up to the line are cut back.
-pub spec fn kept(segments: [Segment], needs: [Need], line: Rank?, material: Material) -> [Int] {
-  range_list(0, needs.size).map(s => {
-    if 0 <= s < min(needs.size, segments.size) and not is_cut_back(segments, line, s) {
-      needs[s].amount(material)
+// Each segment's usage, with nothing for those up to the line. That's right for salt and brine, but
+// leaves out the sand that they get instead.
+pub spec fn kept(
+  segments: [Segment],
+  full: [SegmentUsage],
+  line: Rank?,
+  material: Material,
+) -> [Int] {
+  range_list(0, full.size).map(s => {
+    if 0 <= s < min(full.size, segments.size) and not is_cut_back(segments, line, s) {
+      full[s].amount(material)
     } else {
       0
     }
   })
 }
 
-pub spec fn salt_kept(county: County, roads: Roads, needs: [Need], line: Rank?) -> Int {
+pub spec fn salt_kept(county: County, roads: Roads, full: [SegmentUsage], line: Rank?) -> Int {
   salt_for(
     county,
     roads,
-    kept(roads.segments, needs, line, :salt),
-    kept(roads.segments, needs, line, :brine),
+    kept(roads.segments, full, line, :salt),
+    kept(roads.segments, full, line, :brine),
   )
 }
 
 // Neighbors in a leg usually rank next to each other, so they're sorted together.
 data Stretch { leg: Size, from: Size, to: Size }
 
-// Takes salt away from the quietest segments until the shed covers the routes' loads. It returns
-// the pounds that they'd take with nobody cut back, and where the cutting stops.
-pub fn ration(county: County, roads: Roads, needs: [Need], stock: Stock) -> (Int, Rank?) {
-  require needs.size == roads.segments.size
+// Takes salt away from the quietest segments until the shed covers the routes' loads. `full` has
+// each segment's usage if it isn't cut back. It returns the pounds that the loads would take with
+// nobody cut back, and where the cutting stops.
+pub fn ration(county: County, roads: Roads, full: [SegmentUsage], stock: Stock) -> (Int, Rank?) {
+  require full.size == roads.segments.size
   claim never panics except [Usage.plus, load.divide_up, Load.from_shed, total_salt]
-  claim result.0 == salt_kept(county, roads, needs, none)
+  claim result.0 == salt_kept(county, roads, full, none)
   claim (result.1 is none) == (result.0 <= stock)
 
   // The rest fit the stock, and the last segment that was cut back couldn't have kept its salt.
-  claim salt_kept(county, roads, needs, result.1) <= stock
+  claim salt_kept(county, roads, full, result.1) <= stock
   claim if result.1 is some(line) {
     last = -line.earliness
-    0 <= last < needs.size
+    0 <= last < full.size
       and rank(roads.segments, last) == line
       and stock < salt_for(
         county,
         roads,
-        kept(roads.segments, needs, line, :salt).with_item_at(last, needs[last].salt),
-        kept(roads.segments, needs, line, :brine).with_item_at(last, needs[last].brine),
+        kept(roads.segments, full, line, :salt).with_item_at(last, full[last].salt),
+        kept(roads.segments, full, line, :brine).with_item_at(last, full[last].brine),
       )
   }
 
   segments = roads.segments
-  var usages = by_route(roads, needs)
+  var usages = by_route(roads, full)
+  proof all_is_kept(roads, full)
   wanted = total_salt(county, usages)
   if wanted <= stock { return (wanted, none) }
 
@@ -125,68 +122,31 @@ pub fn ration(county: County, roads: Roads, needs: [Need], stock: Stock) -> (Int
   spec var line: Rank? = none
   for done, stretch in order {
     // The line has passed the earlier stretches, and each route's usage is what that leaves it.
-    invariant is_at(segments, line, order, done, 0, 0) and are_kept(usages, roads, needs, line)
-    invariant 0 < shortfall == salt_kept(county, roads, needs, line) - stock
+    invariant is_at(segments, line, order, done, 0, 0) and are_kept(usages, roads, full, line)
+    invariant 0 < shortfall == salt_kept(county, roads, full, line) - stock
 
     // This order jumps about in memory.
-    if order.get(done + 16) is some(later) { needs.prefetch(later.to - 1) }
+    if order.get(done + 16) is some(later) { full.prefetch(later.to - 1) }
 
     route = roads.legs[stretch.leg].route
     for s in reverse stretch.from..stretch.to {
       invariant is_at(segments, line, order, done, s, stretch.to)
-        and are_kept(usages, roads, needs, line)
-      invariant 0 < shortfall == salt_kept(county, roads, needs, line) - stock
+        and are_kept(usages, roads, full, line)
+      invariant 0 < shortfall == salt_kept(county, roads, full, line) - stock
 
       proof comes_next(roads, line, order, done, s)
-      proof one_is_cut(roads, needs, line, stretch.leg, s)
+      proof one_is_cut(roads, full, line, stretch.leg, s)
       spec before = usages[..]
-      shortfall -= give_up(county, edit usages[route], needs[s])
-      proof salt_is_kept(county, roads, needs, line, before)
+      shortfall -= give_up(county, edit usages[route], full[s])
+      proof salt_is_kept(county, roads, full, line, before)
       spec line = rank(segments, s)
-      proof salt_is_kept(county, roads, needs, line, usages)
+      proof salt_is_kept(county, roads, full, line, usages)
       if shortfall <= 0 { return (wanted, rank(segments, s)) }
     }
   }
 
-  proof nothing_is_kept(county, roads, needs, line)
+  proof nothing_is_kept(county, roads, full, line)
   panic("cutting everyone back leaves no shortfall")
-}
-
-fn by_route(roads: Roads, needs: [Need]) -> List<Usage> {
-  require needs.size == roads.segments.size
-  claim are_kept(result, roads, needs, none)
-
-  var usages = List.filled(roads.routes.size, Usage {})
-  for number, leg in roads.legs {
-    invariant usages.size == roads.routes.size and every route, usage in usages {
-      every material: Material {
-        usage.amount(material)
-          == route_total(roads.legs[..number], route, kept(roads.segments, needs, none, material))
-      }
-    }
-
-    usages[leg.route] = usages[leg.route].plus(total_on(roads, leg, needs))
-  }
-
-  usages
-}
-
-fn total_on(roads: Roads, leg: Leg, needs: [Need]) -> Usage {
-  require leg.from <= leg.to <= needs.size == roads.segments.size
-  claim every material: Material {
-    result.amount(material) == leg.total(kept(roads.segments, needs, none, material))
-  }
-
-  var usage = Usage {}
-  for s in leg.from..leg.to {
-    invariant every material: Material {
-      usage.amount(material) == kept(roads.segments, needs, none, material)[leg.from..s].sum()
-    }
-
-    usage = usage.plus(Usage { salt: needs[s].salt, brine: needs[s].brine })
-  }
-
-  usage
 }
 
 pub fn total_salt(county: County, usages: [Usage]) -> Int {
@@ -197,18 +157,19 @@ pub fn total_salt(county: County, usages: [Usage]) -> Int {
   pounds
 }
 
-// Takes a segment's need off its route's usage, and returns the pounds that this saves the shed.
-inline fn give_up(county: County, edit usage: Usage, need: Need) -> Int {
-  proved require need.salt <= usage.salt, need.brine <= usage.brine
+// Takes a segment's usage off its route's, and returns the pounds that this saves the shed.
+inline fn give_up(county: County, edit usage: Usage, cut: SegmentUsage) -> Int {
+  proved require every material: Material { cut.amount(material) <= usage.amount(material) }
   claim every material: Material {
-    usage.amount(material) == (old usage).amount(material) - need.amount(material)
+    usage.amount(material) == (old usage).amount(material) - cut.amount(material)
   }
 
   claim 0 <= result == salt_of(county, old usage) - salt_of(county, usage)
 
   before = rounded_up(county, usage).from_shed()
-  usage.salt -= need.salt
-  usage.brine -= need.brine
+  usage.salt -= cut.salt
+  usage.brine -= cut.brine
+  usage.sand -= cut.sand
   before - rounded_up(county, usage).from_shed()
 }
 

@@ -3,18 +3,18 @@ import ./samples { road, roads_of, sample_county }
 // With so few kinds of road, most segments are tied with another.
 type Kind = lane | street | bridge
 
-// A need is up to 3 lb of salt and 3 gal of brine, in eighths.
+// A usage is up to 3 lb of salt and 3 gal of brine, in eighths.
 data Row { kind: Kind, is_north: Bool, salt: u8, brine: u8 }
 
-fn Row.need(self) -> Need {
-  Need { salt: 660 * Int(@salt % 25), brine: 660 * Int(@brine % 25) }
+fn Row.usage(self) -> SegmentUsage {
+  SegmentUsage { salt: 660 * Int(@salt % 25), brine: 660 * Int(@brine % 25) }
 }
 
 fn pounds_for(rows: [Row]) -> Int {
   [false, true].sum(is_north => {
-    needs = rows.filter(row => row.is_north == is_north).map(row => row.need())
-    gallons = needs.sum(need => Int(need.brine)).ceil_div(5280)
-    needs.sum(need => Int(need.salt)).ceil_div(5280) + (gallons * 229).ceil_div(100)
+    usages = rows.filter(row => row.is_north == is_north).map(row => row.usage())
+    gallons = usages.sum(usage => Int(usage.brine)).ceil_div(5280)
+    usages.sum(usage => Int(usage.salt)).ceil_div(5280) + (gallons * 229).ceil_div(100)
   })
 }
 
@@ -32,7 +32,7 @@ test "segments are cut back one at a time, in order" (first: Row, more: List<Row
   }))
 
   in_stock = stock % (pounds_for(rows) + 2)
-  (wanted, line) = ration(sample_county(), roads, rows.map(row => row.need()), in_stock)
+  (wanted, line) = ration(sample_county(), roads, rows.map(row => row.usage()), in_stock)
   expect wanted == pounds_for(rows)
 
   for kind in Kind.all {

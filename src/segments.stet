@@ -35,7 +35,8 @@ pub data Segment {
 // The segments numbered `from..to`, which are all on one route.
 pub data Leg { route: Size, from: Size, to: Size } where to <= from + longest_leg
 
-// A longer stretch of one route is cut into several legs, so that a leg's load can't overflow.
+// A longer stretch of one route is cut into several legs, so that several cores can add up its
+// usage.
 pub const longest_leg = 4096
 
 // Segments are numbered in the file's order, which is the order that each route is driven in.

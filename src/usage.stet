@@ -1,10 +1,11 @@
 // Exactly what some rates spread. Nothing is rounded until load.stet makes a load of it.
+import parallel
 import ./choice { Choice }
 import ./county { Treatment }
 import ./forecast { max_hours }
 import ./menu { Item }
 import ./schedule { Runs, Summary, are_runs_of, orders_of }
-import ./segments { Segment }
+import ./segments { Leg, Roads, Segment, route_total }
 import ./units { max_rate }
 
 pub type Material = salt | brine | sand
@@ -12,6 +13,7 @@ pub type Material = salt | brine | sand
 // 5,280ths of a pound or a gallon, which is a rate times lane-feet. A route's can pass 64 bits.
 type Unrounded = i128 where it >= 0
 
+// Exactly what's spread on any number of segments.
 pub data Usage { salt: Unrounded = 0, brine: Unrounded = 0, sand: Unrounded = 0 }
 
 pub spec fn Usage.amount(self, material: Material) -> Int {
@@ -29,22 +31,28 @@ pub inline fn Usage.plus(self, other: Usage) -> Usage {
 // A segment's rates, added up over some of a storm's hours.
 type RateSum = Int where 0 <= it <= max_hours * max_rate
 
-// No segment's usage of a material is more than this.
-pub const most_usage = max_hours * max_rate * 100_000_000
+// The same for one segment, in half the room, since a plan is made from a list of them. With a
+// range of their own in place of Size, `parallel.filled_by` would allocate that list twice.
+pub data SegmentUsage { salt: Size = 0, brine: Size = 0, sand: Size = 0 }
 
-pub inline fn Usage.of_rates(
+pub spec fn SegmentUsage.amount(self, material: Material) -> Int { @widened().amount(material) }
+
+pub inline fn SegmentUsage.widened(self) -> Usage {
+  Usage { salt: @salt, brine: @brine, sand: @sand }
+}
+
+pub inline fn SegmentUsage.of_rates(
   segment: Segment,
   salt: RateSum,
   brine: RateSum,
   sand: RateSum,
-) -> Usage {
+) -> SegmentUsage {
   claim every material: Material {
     result.amount(material) == usage_on(segment, Rates { salt, brine, sand }, material)
-      and result.amount(material) <= most_usage
   }
 
   lane_feet = Int(segment.lanes) * segment.feet
-  Usage { salt: Int(salt * lane_feet), brine: Int(brine * lane_feet), sand: Int(sand * lane_feet) }
+  SegmentUsage { salt: salt * lane_feet, brine: brine * lane_feet, sand: sand * lane_feet }
 }
 
 // Each treatment's rates, added up over some hours.
@@ -130,13 +138,13 @@ pub spec fn usage_on(segment: Segment, rates: Rates, material: Material) -> Int 
 }
 
 // What a segment's runs spread, if their orders are these `items`.
-pub inline fn Usage.of_runs(segment: Segment, items: [Item], runs: Runs) -> Usage {
+pub inline fn SegmentUsage.of_runs(segment: Segment, items: [Item], runs: Runs) -> SegmentUsage {
   spec rates = rates_in_runs(items, runs.summaries())
   proved require every run in runs.summaries() { 0 <= run.orders < min(items.size, 65_536) }
   proved require max(rates.salt, max(rates.brine, rates.sand)) <= max_hours * max_rate
   claim never panics
   claim every material: Material {
-    result.amount(material) == usage_on(segment, rates, material) <= most_usage
+    result.amount(material) == usage_on(segment, rates, material)
   }
 
   var salt = 0, brine = 0, sand = 0
@@ -151,5 +159,68 @@ pub inline fn Usage.of_runs(segment: Segment, items: [Item], runs: Runs) -> Usag
     sand += hours * item.sand
   }
 
-  Usage.of_rates(segment, salt, brine, sand)
+  SegmentUsage.of_rates(segment, salt, brine, sand)
+}
+
+// Each segment's usage of one material.
+pub spec fn amounts(usages: [SegmentUsage], material: Material) -> [Int] {
+  usages.map(usage => usage.amount(material))
+}
+
+// Adds up the segments' usages for each route.
+pub fn by_route(roads: Roads, usages: [SegmentUsage]) -> List<Usage> {
+  require usages.size == roads.segments.size
+  claim result.size == roads.routes.size and every route, total in result {
+    every material: Material {
+      total.amount(material) == route_total(roads.legs, route, amounts(usages, material))
+    }
+  }
+
+  leg_totals = by_leg(roads, usages)
+  var totals = List.filled(roads.routes.size, Usage {})
+  for number, leg in roads.legs {
+    invariant totals.size == roads.routes.size and every route, total in totals {
+      every material: Material {
+        total.amount(material)
+          == route_total(roads.legs[..number], route, amounts(usages, material))
+      }
+    }
+
+    totals[leg.route] = totals[leg.route].plus(leg_totals[number])
+  }
+
+  totals
+}
+
+// This is a function of its own because a claim can't allow an overflow beside a parallel loop.
+fn by_leg(roads: Roads, usages: [SegmentUsage]) -> List<Usage> {
+  proved require usages.size == roads.segments.size
+  claim result.size == roads.legs.size and every number, leg in roads.legs {
+    every material: Material {
+      result[number].amount(material) == leg.total(amounts(usages, material))
+    }
+  }
+
+  parallel.map(roads.legs, leg => on_leg(leg, usages))
+}
+
+fn on_leg(leg: Leg, usages: [SegmentUsage]) -> Usage {
+  proved require leg.from <= leg.to <= usages.size
+  claim never panics
+  claim every material: Material {
+    result.amount(material) == leg.total(amounts(usages, material))
+  }
+
+  var total = Usage {}
+  for s in leg.from..leg.to {
+    invariant every material: Material {
+      total.amount(material)
+        == amounts(usages, material)[leg.from..s].sum()
+        <= (s - leg.from) * (1 << 56)
+    }
+
+    total = total.plus(usages[s].widened())
+  }
+
+  total
 }

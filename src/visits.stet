@@ -1,7 +1,7 @@
 // What a truck spreads on each pass over its route.
 import ./load { Figure, Load, rounded, rounded_up }
 import ./schedule { hours_of, orders_of }
-import ./usage { Material, Usage, hour_adds_its_item, rates_in, usage_on }
+import ./usage { Material, SegmentUsage, Usage, hour_adds_its_item, rates_in, usage_on }
 import ./work { Work, keeps_the_rules }
 
 // `step` is the number of hours since the storm's first.
@@ -228,5 +228,5 @@ inline fn Stop.next_hour(edit self, work: Work, step: Size) -> Usage? {
   item = work.items(@segment)[@orders]
   proof hour_adds_its_item(choices, step, item)
   if item.orders.treatment is :idle | :plow { return none }
-  Usage.of_rates(work.roads.segments[@segment], item.salt, item.brine, item.sand)
+  SegmentUsage.of_rates(work.roads.segments[@segment], item.salt, item.brine, item.sand).widened()
 }

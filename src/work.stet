@@ -8,7 +8,7 @@ import ./plain
 import ./rationing { Rank }
 import ./schedule { Schedule, Summary, are_runs_of, hours_of, orders_of }
 import ./segments { Roads }
-import ./usage { Material, Usage, most_usage, rates_in, usage_on }
+import ./usage { Material, SegmentUsage, rates_in, usage_on }
 
 pub type Work {
   pub readonly county: County,
@@ -174,15 +174,13 @@ pub inline fn Work.load(self, segment: Size) -> Load {
     result.covers(@county, @usage_of(segment, figure.material), figure)
   }
 
-  rounded_up(@county, @usage(segment))
+  rounded_up(@county, @usage(segment).widened())
 }
 
-pub inline fn Work.usage(self, segment: Size) -> Usage {
+pub inline fn Work.usage(self, segment: Size) -> SegmentUsage {
   require segment < @roads.segments.size
   claim never panics
-  claim every material: Material {
-    result.amount(material) == @usage_of(segment, material) <= most_usage
-  }
+  claim every material: Material { result.amount(material) == @usage_of(segment, material) }
 
   proof keeps_the_rules(self, segment)
   proof usage.runs_add_up(@items(segment), @schedule.summaries(segment), @choices(segment))
@@ -191,5 +189,5 @@ pub inline fn Work.usage(self, segment: Size) -> Usage {
   }
 
   proof usage.rates_are_limited(@choices(segment))
-  Usage.of_runs(@roads.segments[segment], @items(segment), @schedule.of_segment(segment))
+  SegmentUsage.of_runs(@roads.segments[segment], @items(segment), @schedule.of_segment(segment))
 }

@@ -1,50 +1,35 @@
-// Why the legs' totals add up to the segments', and why the shed gives what the cutting line keeps.
+// Why the shed gives what the cutting line keeps.
 part of plan
 
-spec fn is_need(need: Need, work: Work, s: Int) -> Bool {
-  need.salt == work.full_usage_of(s, :salt) and need.brine == work.full_usage_of(s, :brine)
-}
-
-spec fn are_needs(needs: [Need], work: Work) -> Bool {
-  needs.size == work.roads.segments.size and every s, need in needs { is_need(need, work, s) }
-}
-
-spec fn LegTotals.is_for(self, work: Work, leg: Leg) -> Bool {
-  @sanded == sanded_on(work, leg.from, leg.to)
-    and every material: Material { @usage.amount(material) == leg.total(work.usages(material)) }
-}
-
-spec fn are_leg_totals(totals: [LegTotals], work: Work) -> Bool {
-  totals.size == work.roads.legs.size
-    and every i, leg in work.roads.legs { totals[i].is_for(work, leg) }
-}
-
-proof fn legs_add_up(work: Work, totals: [LegTotals]) {
-  require are_leg_totals(totals, work)
-  claim totals.sum(each => each.sanded) == sanded_on(work, 0, work.roads.segments.size)
-
-  prove every i, leg in work.roads.legs {
-    totals[..i + 1].sum(each => each.sanded) == sanded_on(work, 0, leg.to)
+spec fn are_full_usages(full: [SegmentUsage], work: Work) -> Bool {
+  full.size == work.roads.segments.size and every s, usage in full {
+    every material: Material { usage.amount(material) == work.full_usage_of(s, material) }
   }
 }
 
-proof fn shed_gives(work: Work, needs: [Need], loads: [Load]) {
+spec fn are_usages(usages: [SegmentUsage], work: Work) -> Bool {
+  usages.size == work.roads.segments.size and every s, usage in usages {
+    every material: Material { usage.amount(material) == work.usage_of(s, material) }
+  }
+}
+
+proof fn shed_gives(work: Work, full: [SegmentUsage], loads: [Load]) {
   spec segments = work.roads.segments
 
-  require are_needs(needs, work), are_route_loads(loads, work)
+  require are_full_usages(full, work), are_route_loads(loads, work)
   require if work.cutting_line is some(line) {
     0 <= -line.earliness < segments.size and rationing.rank(segments, -line.earliness) == line
   }
 
   claim every material: Material {
     material is :sand
-      or (work.full_usages(material) == rationing.kept(segments, needs, none, material)
-        and work.usages(material) == rationing.kept(segments, needs, work.cutting_line, material))
+      or (work.full_usages(material) == rationing.kept(segments, full, none, material)
+        and work.usages(material) == rationing.kept(segments, full, work.cutting_line, material))
   } by {
-    prove every s in 0..needs.size {
+    prove every s in 0..full.size {
       material is :sand
         or work.usage_of(s, material)
-          == if work.is_cut_back(s) { 0 } else { needs[s].amount(material) }
+          == if work.is_cut_back(s) { 0 } else { full[s].amount(material) }
     } by {
       if material is not :sand { takes_all_or_nothing(work, s, material) }
     }

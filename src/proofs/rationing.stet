@@ -100,11 +100,11 @@ proof fn comes_next(roads: Roads, line: Rank?, order: [Stretch], done: Int, s: I
   }
 }
 
-spec fn are_kept(usages: [Usage], roads: Roads, needs: [Need], line: Rank?) -> Bool {
+spec fn are_kept(usages: [Usage], roads: Roads, full: [SegmentUsage], line: Rank?) -> Bool {
   usages.size == roads.routes.size and every route, usage in usages {
     every material: Material {
       usage.amount(material)
-        == route_total(roads.legs, route, kept(roads.segments, needs, line, material))
+        == route_total(roads.legs, route, kept(roads.segments, full, line, material))
     }
   }
 }
@@ -113,9 +113,15 @@ spec fn salt_of(county: County, usage: Usage) -> Int {
   rounded(county, usage.salt, :salt) + rounded(county, usage.brine, :dissolved)
 }
 
-proof fn salt_is_kept(county: County, roads: Roads, needs: [Need], line: Rank?, usages: [Usage]) {
-  require are_kept(usages, roads, needs, line)
-  claim usages.sum(usage => salt_of(county, usage)) == salt_kept(county, roads, needs, line)
+proof fn salt_is_kept(
+  county: County,
+  roads: Roads,
+  full: [SegmentUsage],
+  line: Rank?,
+  usages: [Usage],
+) {
+  require are_kept(usages, roads, full, line)
+  claim usages.sum(usage => salt_of(county, usage)) == salt_kept(county, roads, full, line)
 }
 
 proof fn legs_are_in_order(roads: Roads, i: Int, j: Int) {
@@ -143,33 +149,40 @@ proof fn one_is_added(roads: Roads, amounts: [Int], leg: Int, s: Int, amount: In
   }
 }
 
-proof fn one_is_cut(roads: Roads, needs: [Need], line: Rank?, leg: Int, s: Int) {
+proof fn one_is_cut(roads: Roads, full: [SegmentUsage], line: Rank?, leg: Int, s: Int) {
   spec segments = roads.segments
 
-  require needs.size == segments.size, is_next(segments, line, s)
+  require full.size == segments.size, is_next(segments, line, s)
   require 0 <= leg < roads.legs.size, roads.legs[leg].from <= s < roads.legs[leg].to
 
   claim every material: Material {
-    before = kept(segments, needs, line, material)
-    after = kept(segments, needs, rank(segments, s), material)
-    before == after.with_item_at(s, needs[s].amount(material))
+    before = kept(segments, full, line, material)
+    after = kept(segments, full, rank(segments, s), material)
+    before == after.with_item_at(s, full[s].amount(material))
       and every route in 0..roads.routes.size {
-        saved = if route == roads.legs[leg].route { needs[s].amount(material) } else { 0 }
+        saved = if route == roads.legs[leg].route { full[s].amount(material) } else { 0 }
         0 <= route_total(roads.legs, route, after) == route_total(roads.legs, route, before) - saved
       }
   } by {
-    before = kept(segments, needs, line, material)
-    after = kept(segments, needs, rank(segments, s), material)
+    before = kept(segments, full, line, material)
+    after = kept(segments, full, rank(segments, s), material)
     prove every route in 0..roads.routes.size {
-      saved = if route == roads.legs[leg].route { needs[s].amount(material) } else { 0 }
+      saved = if route == roads.legs[leg].route { full[s].amount(material) } else { 0 }
       0 <= route_total(roads.legs, route, after) == route_total(roads.legs, route, before) - saved
     } by {
-      one_is_added(roads, after, leg, s, needs[s].amount(material), route)
+      one_is_added(roads, after, leg, s, full[s].amount(material), route)
     }
   }
 }
 
-proof fn nothing_is_kept(county: County, roads: Roads, needs: [Need], line: Rank?) {
+proof fn all_is_kept(roads: Roads, full: [SegmentUsage]) {
+  require full.size == roads.segments.size
+  claim every material: Material {
+    kept(roads.segments, full, none, material) == amounts(full, material)
+  }
+}
+
+proof fn nothing_is_kept(county: County, roads: Roads, full: [SegmentUsage], line: Rank?) {
   require every s in 0..roads.segments.size { is_cut_back(roads.segments, line, s) }
-  claim salt_kept(county, roads, needs, line) == 0
+  claim salt_kept(county, roads, full, line) == 0
 }
