@@ -9,7 +9,8 @@ import ./trips {
 import ./trucks { Truck }
 import ./usage { Material, Usage }
 import ./visits {
-  Stop, Visit, are_shares, has_hours, is_pass, segments_of, spread, usage_of, route_usage_through,
+  Stop, Visit, are_shares, has_hours, is_pass, segments_of, loaded_for, usage_of,
+  route_usage_through,
 }
 import ./work { Work }
 
@@ -21,17 +22,23 @@ pub type Dispatch { pub readonly routes: List<Trips>, pub readonly loadings: Lis
   claim are_loadings(@loadings, @routes)
 
 spec fn are_loadings(loadings: [Loading], routes: [Trips]) -> Bool {
-  every step, loading in loadings {
-    loading.trips == routes.sum(trips => count_at(trips.list, step))
-      and loading.salt == routes.sum(trips => salt_at(trips.list, step))
+  every elapsed, loading in loadings {
+    loading.trips == routes.sum(trips => count_at(trips.list, elapsed))
+      and loading.salt == routes.sum(trips => salt_at(trips.list, elapsed))
   }
 }
 
 // These two are for the trips whose first visit is in this hour.
-spec fn count_at(trips: [Trip], step: Int) -> Int { trips.count(trip => trip.first.step == step) }
+spec fn count_at(trips: [Trip], elapsed: Int) -> Int {
+  trips.count(trip => trip.first.elapsed == elapsed)
+}
 
-spec fn salt_at(trips: [Trip], step: Int) -> Int {
-  trips.sum(trip => if trip.first.step == step { trip.load.salt + trip.load.dissolved } else { 0 })
+spec fn salt_at(trips: [Trip], elapsed: Int) -> Int {
+  trips.sum(trip => if trip.first.elapsed == elapsed {
+    trip.load.salt + trip.load.dissolved
+  } else {
+    0
+  })
 }
 
 spec fn salt_in(trips: [Trip]) -> Int { carried(trips, :salt) + carried(trips, :dissolved) }
@@ -46,7 +53,7 @@ spec fn segments_on(legs: [Leg], route: Int) -> [Int] {
 // Whether the trips are for all the visits to these segments, in every hour that they have.
 spec fn are_trips_on(trips: Trips, work: Work, segments: [Int]) -> Bool {
   (every s in segments { has_hours(work, s, trips.passes.size) })
-    and every step, pass in trips.passes { is_pass(work, segments, step, pass) }
+    and every elapsed, pass in trips.passes { is_pass(work, segments, elapsed, pass) }
 }
 
 // Whether each trip's load is less than a pound or a gallon from what it spreads, and the truck has
@@ -63,7 +70,7 @@ spec fn can_be_followed(work: Work, trips: [Trip], figure: Figure) -> Bool {
 // Whether it's a real visit to one of these segments, and the truck can't hold it.
 spec fn is_too_big(error: TooBig, work: Work, segments: [Int], truck: Truck) -> Bool {
   error.truck == truck and not can_carry(truck, [error.visit]) and any pass: List<Visit> {
-    is_pass(work, segments, error.visit.place.step, pass) and pass.has(error.visit)
+    is_pass(work, segments, error.visit.place.elapsed, pass) and pass.has(error.visit)
   }
 }
 
@@ -188,19 +195,19 @@ fn drive(work: Work, segments: [Size], hours: Size, truck: Truck) -> Outcome {
   var stops = segments.map(s => Stop(work, s, hours)), trips = Trips(truck), so_far = Usage {}
   prove segments_of(stops) == segments
   prove every s in segments { has_hours(work, s, hours) }
-  for step in 0..hours {
-    invariant trips.passes.size == step and trips.truck == truck
-    invariant segments_of(stops) == segments and every stop in stops { stop.is_at(work, step) }
+  for elapsed in 0..hours {
+    invariant trips.passes.size == elapsed and trips.truck == truck
+    invariant segments_of(stops) == segments and every stop in stops { stop.is_at(work, elapsed) }
     invariant every earlier, pass in trips.passes { is_pass(work, segments, earlier, pass) }
     invariant every material: Material {
       so_far.amount(material)
-        == route_usage_through(work, segments, step, material)
+        == route_usage_through(work, segments, elapsed, material)
         == usage_of(work, joined(trips.passes), material)
     }
 
     invariant every figure: Figure { are_shares(work, joined(trips.passes), 0, figure) }
 
-    pass = visits.next_pass(edit stops, edit so_far, work, step)
+    pass = visits.next_pass(edit stops, edit so_far, work, elapsed)
     prove every figure: Figure { are_shares(work, joined(trips.passes) + pass, 0, figure) } by {
       visits.shares_go_on(work, joined(trips.passes), pass, figure)
     }
@@ -255,7 +262,7 @@ fn add_loadings(edit loadings: [Loading], trips: [Trip]) {
   claim are_added(loadings, old loadings, trips)
 
   for trip in trips {
-    edit loading = loadings[trip.first.step]
+    edit loading = loadings[trip.first.elapsed]
     loading.trips += 1
     loading.salt += trip.load.from_shed()
   }
@@ -264,8 +271,8 @@ fn add_loadings(edit loadings: [Loading], trips: [Trip]) {
 spec fn are_added(after: [Loading], before: [Loading], trips: [Trip]) -> Bool {
   after.size == before.size
     and after.sum(loading => loading.salt) == before.sum(loading => loading.salt) + salt_in(trips)
-    and every step, loading in after {
-      loading.trips == before[step].trips + count_at(trips, step)
-        and loading.salt == before[step].salt + salt_at(trips, step)
+    and every elapsed, loading in after {
+      loading.trips == before[elapsed].trips + count_at(trips, elapsed)
+        and loading.salt == before[elapsed].salt + salt_at(trips, elapsed)
     }
 }

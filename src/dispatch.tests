@@ -12,7 +12,7 @@ fn trucks_with(sizes: [(Int, Int)]) -> List<Truck> {
   sizes.map(((hopper, tank)) => Truck { name: "{hopper}", hopper, tank })
 }
 
-fn at(step: u32, segment: u32) -> Place { Place { step, segment } }
+fn at(elapsed: u32, segment: u32) -> Place { Place { elapsed, segment } }
 
 test "a truck drives its own route's segments, wherever they're listed" {
   made = make(two_routes(), trucks_with([(120, 120), (240, 60)]))

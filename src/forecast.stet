@@ -293,12 +293,12 @@ fn arrange(pieces: [List<Entry>], roads: Roads) -> Forecast {
       invariant are_placed(earlier + entries[..done], blocks, is_filled, earliest, hours)
 
       (block, lane) = (Int(entry.segment) / width, Int(entry.segment) % width)
-      step = Int(entry.hour) - earliest
-      if replace(edit is_filled[block * hours + step][lane], true) {
+      elapsed = Int(entry.hour) - earliest
+      if replace(edit is_filled[block * hours + elapsed][lane], true) {
         fail ForecastError.repeated(roads.names.text(entry.segment), entry.hour)
       }
 
-      blocks[block][step].set(lane, entry.sky)
+      blocks[block][elapsed].set(lane, entry.sky)
     }
   }
 
@@ -318,7 +318,8 @@ fn arrange(pieces: [List<Entry>], roads: Roads) -> Forecast {
 fn wraps_at_midnight(pieces: [List<Entry>]) -> Bool {
   rows = pieces.flat_map(entries => entries.filter(entry => entry.segment == 0))
   start = Int(rows[0].hour)
-  start != 0 and rows.map(row => Int(row.hour)) == List.filled_by(24, step => (start + step) % 24)
+  start != 0
+    and rows.map(row => Int(row.hour)) == List.filled_by(24, elapsed => (start + elapsed) % 24)
 }
 
 fn find_gap(entries: [Entry], roads: Roads, first_hour: Int, hours: Int) -> ForecastError {

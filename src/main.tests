@@ -99,7 +99,9 @@ fn written(
   var forecast = "segment,hour,air,sun,weather\n"
   for (row, skies) in roads {
     segments.add("{row}\n")
-    for step, sky in skies { forecast.add("{row.cut(',').0},{first_hour + step},{sky}\n") }
+    for elapsed, sky in skies {
+      forecast.add("{row.cut(',').0},{first_hour + elapsed},{sky}\n")
+    }
   }
 
   Run { county, segments, forecast, stock, trucks, loads_only }
@@ -1204,8 +1206,8 @@ test "a spreadsheet's files are read, with their own columns, quotes and endings
 fn Run.reorder_forecast(edit self, orders: [List<Int>], takes_turns: Bool) {
   lines = @forecast.lines().map(line => "{line}\n")
   var rows = List<(Int, Text)>()
-  for s, steps in orders {
-    for turn, step in steps { rows.push((turn, lines[1 + s * steps.size + step])) }
+  for s, order in orders {
+    for turn, elapsed in order { rows.push((turn, lines[1 + s * order.size + elapsed])) }
   }
 
   if takes_turns { rows.sort_by_int(row => row.0) }
@@ -1235,7 +1237,7 @@ test "a day's forecast in clock hours is refused" with scenarios {
 test "clock hours are refused in a large forecast that's otherwise sorted" with scenarios {
   var rng = random.new(1), storm = storms.generate(edit rng, 600, 24)
   (storm.first_hour, storm.roads[0].name) = (0, "Elm")
-  var orders = List.filled(600, List.filled_by(24, step => step))
+  var orders = List.filled(600, List.filled_by(24, elapsed => elapsed))
   orders[0] = List.filled_by(24, i => (23 + i) % 24)
 
   var run = generated(storm, :by_segment, 66)
@@ -1269,15 +1271,15 @@ test "a day that's listed backward is planned" with scenarios {
 // The order of one segment's rows. It often wraps around as a clock does, or very nearly.
 fn row_order(edit rng: random.Rng, hours: Int) -> List<Int> {
   start = [0, 1, hours - 1, rng.below(hours), rng.below(hours)][rng.below(5)]
-  var steps = List.filled_by(hours, i => (start + i) % hours)
+  var order = List.filled_by(hours, i => (start + i) % hours)
   match rng.below(8) {
-    0 => steps.swap(rng.below(hours), rng.below(hours))
-    1 => steps.reverse()
-    2 => rng.shuffle(edit steps)
+    0 => order.swap(rng.below(hours), rng.below(hours))
+    1 => order.reverse()
+    2 => rng.shuffle(edit order)
     else => {}
   }
 
-  steps
+  order
 }
 
 test "clock hours are refused, and every other order gets its plan" (seed: u32) with scenarios {
@@ -1293,7 +1295,7 @@ test "clock hours are refused, and every other order gets its plan" (seed: u32) 
     run.forecast = untidy.with_extra_columns(edit rng, run.forecast)
   }
 
-  listed = orders[0].map(step => storm.first_hour + step)
+  listed = orders[0].map(elapsed => storm.first_hour + elapsed)
   day = List.filled_by(24, hour => hour)
   if day[1..].any(start => listed == day[start..] + day[..start]) {
     expect run.result() == clock_refusal("Elm")

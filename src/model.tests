@@ -218,14 +218,14 @@ data Visit { hour: Int, segment: Text, choice: Choice, share: Load }
 fn visits_by_route(storm: Storm, stock: Int) -> Map<Text, List<Visit>> {
   var stops = full_stops(storm), routes = Map<Text, List<Visit>>(), so_far = Map<Text, Used>()
   ration(storm.county, edit stops, stock)
-  for step in 0..stops[0].choices.size {
+  for elapsed in 0..stops[0].choices.size {
     for stop in stops {
       edit visits = routes.get_or_insert(stop.road.route, [])
-      if stop.choices[step].treatment is not :salt | :brine | :sand { continue }
+      if stop.choices[elapsed].treatment is not :salt | :brine | :sand { continue }
 
       edit used = so_far.get_or_insert(stop.road.route, Used {})
       before = used.load(storm.county)
-      used.add(stop.road, stop.choices[step])
+      used.add(stop.road, stop.choices[elapsed])
       after = used.load(storm.county)
       share = Load {
         salt: after.salt - before.salt,
@@ -235,9 +235,9 @@ fn visits_by_route(storm: Storm, stock: Int) -> Map<Text, List<Visit>> {
       }
 
       visits.push(Visit {
-        hour: storm.first_hour + step,
+        hour: storm.first_hour + elapsed,
         segment: stop.road.name,
-        choice: stop.choices[step],
+        choice: stop.choices[elapsed],
         share,
       })
     }

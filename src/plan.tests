@@ -3,7 +3,7 @@ import ./forecast { Forecast, SkyLanes, max_hours, width }
 import ./samples { dry, frost, plan_for, road, roads_named, roads_of, sample_county, snow }
 import ./segments { Segment, longest_leg }
 
-test "a route's load is that of its segments, wherever they're listed" {
+test "a route's load is for all that its segments spread, wherever they're listed" {
   segments = roads_of([
     ("a", "North", road),
     ("b", "South", Segment { ..road, lanes: 3 }),
@@ -18,7 +18,7 @@ test "a route's load is that of its segments, wherever they're listed" {
   expect plan.issued == Load { salt: 600, brine: 300, dissolved: 688 }
 }
 
-test "so is that of a route that's too long for one leg" {
+test "a route that's too long for one leg still has one load" {
   count = longest_leg + 1
   plan = plan_for(roads_named(List.filled_by(count, s => "s{s}")), [snow], 1_000_000)
   expect plan.work.roads.legs.size == 2 and plan.route_loads == [Load { salt: 120 * count }]

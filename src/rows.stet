@@ -122,12 +122,12 @@ pub type Format {
   stamps: List<Stamp>,
 }
   claim every end in @endings { end.is_for(@weathers.names) }
-  claim every step, stamp in @stamps { stamp.hour == @first_hour + step }
+  claim every elapsed, stamp in @stamps { stamp.hour == @first_hour + elapsed }
 
 pub spec fn Format.hours(self) -> Int { @stamps.size }
 
-// Whether `sky` has what the lines say about these labels' segments, `step` hours into the storm.
-// Lane k's row is line `first + k * stride`.
+// Whether `sky` has what the lines say about these labels' segments, `elapsed` hours into the
+// storm. Lane k's row is line `first + k * stride`.
 pub spec fn Format.has_read(
   self,
   lines: Lines,
@@ -135,12 +135,12 @@ pub spec fn Format.has_read(
   stride: Int,
   names: Names,
   labels: Labels,
-  step: Int,
+  elapsed: Int,
   sky: SkyLanes,
 ) -> Bool {
   labels.count <= width and every k in 0..labels.count {
     name = names.at(labels.first_segment + k)
-    lines.has_row(first + k * stride, name, @first_hour + step, sky.at(k), @weathers.names)
+    lines.has_row(first + k * stride, name, @first_hour + elapsed, sky.at(k), @weathers.names)
   }
 }
 
@@ -154,7 +154,7 @@ pub fn Format.new(take weathers: Weathers, first_hour: Hour, hours: Size, has_cr
     if text.size <= 16 { endings.push(ending(text, weather)) }
   }
 
-  stamps = List.filled_by(hours, step => stamp_for(Hour(first_hour + step)))
+  stamps = List.filled_by(hours, elapsed => stamp_for(Hour(first_hour + elapsed)))
   Format { weathers, first_hour, endings, stamps }
 }
 
@@ -183,44 +183,47 @@ pub simd fn Format.read_by_segment(
   require skies.size == @stamps.size
   proved require labels.are_for(names)
   claim if result {
-    every step, sky in skies { @has_read(lines, step, skies.size, names, labels, step, sky) }
+    every elapsed, sky in skies {
+      @has_read(lines, elapsed, skies.size, names, labels, elapsed, sky)
+    }
   }
 
   hours = skies.size
-  @read_blocks(lines, names, [labels], hours, hours, edit skies, step => {
-    Place { block: 0, step, first_line: step }
+  @read_blocks(lines, names, [labels], hours, hours, edit skies, elapsed => {
+    BlockHour { block: 0, elapsed, first_line: elapsed }
   })
 }
 
-// The lines have one hour, `step` hours into the storm, for each segment of these blocks. Returns
-// false if they don't. `skies` has all the hours of the first block, then of the second, and so on.
+// The lines have one hour, `elapsed` hours into the storm, for each segment of these blocks.
+// Returns false if they don't. `skies` has all the hours of the first block, then of the second,
+// and so on.
 pub simd fn Format.read_by_hour(
   self,
   lines: Lines,
   names: Names,
   labels: [Labels],
-  step: Size,
+  elapsed: Size,
   edit skies: [SkyLanes],
 ) -> Bool {
-  require step < @stamps.size
+  require elapsed < @stamps.size
   proved require every block in labels { block.are_for(names) }
   claim if result {
     every i, block in labels {
-      skies.get(i * @hours() + step) is some(sky)
-        and @has_read(lines, i * width, 1, names, block, step, sky)
+      skies.get(i * @hours() + elapsed) is some(sky)
+        and @has_read(lines, i * width, 1, names, block, elapsed, sky)
     }
   }
 
   // The other hours are left alone.
-  claim every at, sky in skies { at % @hours() == step or sky == (old skies)[at] }
+  claim every at, sky in skies { at % @hours() == elapsed or sky == (old skies)[at] }
 
   @read_blocks(lines, names, labels, labels.size, 1, edit skies, block => {
-    Place { block, step, first_line: block * width }
+    BlockHour { block, elapsed, first_line: block * width }
   })
 }
 
 // One hour of one block, and the line that has its first lane.
-data Place { block: Int, step: Int, first_line: Int }
+data BlockHour { block: Int, elapsed: Int, first_line: Int }
 
 inline fn Format.read_blocks(
   self,
@@ -230,47 +233,45 @@ inline fn Format.read_blocks(
   count: Size,
   stride: Size,
   edit skies: [SkyLanes],
-  place_of: fn(Int) -> Place,
+  locate: fn(Int) -> BlockHour,
 ) -> Bool {
   proved require every block in labels { block.are_for(names) }
   proved require every j in 0..count {
-    every i in 0..j { @index_of(place_of(i)) != @index_of(place_of(j)) }
+    every i in 0..j { @index_of(locate(i)) != @index_of(locate(j)) }
   }
 
   claim if result {
-    every i in 0..count {
-      @has_placed(lines, stride, names, labels, place_of(i), skies)
-    }
+    every i in 0..count { @has_filled(lines, stride, names, labels, locate(i), skies) }
   }
 
   claim every at, sky in skies {
-    if every j in 0..count { @index_of(place_of(j)) != at } { sky == (old skies)[at] }
+    if every j in 0..count { @index_of(locate(j)) != at } { sky == (old skies)[at] }
   }
 
   var parts = [Parts {}; batch], recent: Size = 0
   for first in 0..count by batch {
     for i in 0..min(batch, count - first) {
       invariant every j in 0..i {
-        @has_copied(lines, stride, names, labels, place_of(first + j), parts[j])
+        @has_copied(lines, stride, names, labels, locate(first + j), parts[j])
       }
 
-      Place { block, step, first_line } = place_of(first + i)
-      copy_parts(lines, first_line, stride, names, labels[block], @stamps[step], edit parts[i])
+      BlockHour { block, elapsed, first_line } = locate(first + i)
+      copy_parts(lines, first_line, stride, names, labels[block], @stamps[elapsed], edit parts[i])
     }
 
     for i in 0..min(batch, count - first) {
       invariant every j in 0..first + i {
-        @has_placed(lines, stride, names, labels, place_of(j), skies)
+        @has_filled(lines, stride, names, labels, locate(j), skies)
       }
 
       invariant every at, sky in skies {
-        if every j in 0..count { @index_of(place_of(j)) != at } { sky == (old skies)[at] }
+        if every j in 0..count { @index_of(locate(j)) != at } { sky == (old skies)[at] }
       }
 
-      Place { block, step, first_line } = place_of(first + i)
-      prove first + i < count and @index_of(place_of(first + i)) == block * @stamps.size + step
-      edit sky = skies[block * @stamps.size + step]
-      if convert(parts[i], @stamps[step], @endings, edit recent, edit sky) {
+      BlockHour { block, elapsed, first_line } = locate(first + i)
+      prove first + i < count and @index_of(locate(first + i)) == block * @stamps.size + elapsed
+      edit sky = skies[block * @stamps.size + elapsed]
+      if convert(parts[i], @stamps[elapsed], @endings, edit recent, edit sky) {
         proof parts_are_rows(
           self,
           lines,
@@ -278,14 +279,14 @@ inline fn Format.read_blocks(
           stride,
           names,
           labels[block],
-          step,
+          elapsed,
           parts[i],
           sky,
         )
         continue
       }
 
-      if not @read_singly(lines, first_line, stride, names, labels[block], step, edit sky) {
+      if not @read_singly(lines, first_line, stride, names, labels[block], elapsed, edit sky) {
         return false
       }
     }
@@ -576,21 +577,23 @@ fn Format.read_singly(
   stride: Size,
   names: Names,
   labels: Labels,
-  step: Int,
+  elapsed: Int,
   edit skies: SkyLanes,
 ) -> Bool {
   proved require labels.are_for(names)
-  claim if result { @has_read(lines, first, stride, names, labels, step, skies) }
+  claim if result {
+    @has_read(lines, first, stride, names, labels, elapsed, skies)
+  }
 
   for k in 0..labels.count {
     invariant every j in 0..k {
       name = names.at(labels.first_segment + j)
-      lines.has_row(first + j * stride, name, @first_hour + step, skies.at(j), @weathers.names)
+      lines.has_row(first + j * stride, name, @first_hour + elapsed, skies.at(j), @weathers.names)
     }
 
     var cells = Cells.new(lines.line(first + k * stride))
     row = forecast.scan_row(edit cells, @weathers) else return false
-    if not cells.is_at_end() or row.hour != @first_hour + step { return false }
+    if not cells.is_at_end() or row.hour != @first_hour + elapsed { return false }
     if not names.is_named(labels.first_segment + k, row.segment) { return false }
     skies.set(k, row.sky)
   }

@@ -86,7 +86,9 @@ type Columns {
   clocks: List<Snippet<16>>,
   orders: List<Snippet<40>>,
 }
-  claim every step, snippet in @clocks { snippet.text() == layout.clock_text(@first_hour + step) }
+  claim every elapsed, snippet in @clocks {
+    snippet.text() == layout.clock_text(@first_hour + elapsed)
+  }
   claim @orders.size == @items.size and every number, snippet in @orders {
     snippet.text() == layout.orders_text(@items[number].orders) + "\n"
   }
@@ -103,7 +105,7 @@ fn Columns.of(menu: Menu, first_hour: Int, hours: Int) -> Columns {
     items: proof_only(menu.items),
     clocks: List.filled_by(
       hours + 1,
-      step => snippet<16>(" {clock(first_hour + step).pad_end(8)}"),
+      elapsed => snippet<16>(" {clock(first_hour + elapsed).pad_end(8)}"),
     ),
     orders: menu.items.map(item => snippet<40>("{wording(item.orders)}\n")),
   }

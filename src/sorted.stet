@@ -24,7 +24,7 @@ type Shape { start: Size, first_hour: Hour, hours: Size, segments: Size, is_by_h
 
 // The blocks that a job made, and the bytes that it read them from. By hour there's a span for each
 // hour, and otherwise just one.
-data Share { blocks: List<Block>, spans: List<Span> }
+data Portion { blocks: List<Block>, spans: List<Span> }
 data Span { from: Size, to: Size }
 
 // By hour, a job reads up to `tile_blocks` at a time from each hour in turn. With fewer segments
@@ -40,8 +40,8 @@ data Unsorted {}
 
 spec fn is_read_from(contents: [u8], made: Schedule, county: County, roads: Roads) -> Bool {
   roads.segments.size <= made.blocks.size * width and every s in 0..roads.segments.size {
-    made.skies_of(s).size == made.skies_of(0).size and every step, sky in made.skies_of(s) {
-      has_row(contents, roads.names.at(s), made.first_hour + step, sky, county.weathers)
+    made.skies_of(s).size == made.skies_of(0).size and every elapsed, sky in made.skies_of(s) {
+      has_row(contents, roads.names.at(s), made.first_hour + elapsed, sky, county.weathers)
     }
   }
 }
@@ -82,21 +82,21 @@ pub fn scan(input: Source, county: County, roads: Roads, tuning: Tuning = Tuning
     block_count.ceil_div(tuning.jobs_by_segment)
   }
 
-  shares = read_shares(finder, shape, format, county, menu, per_job, tuning) catch Unsorted(_) {
+  portions = read_portions(finder, shape, format, county, menu, per_job, tuning) catch Unsorted(_) {
     return none
   }
 
-  if not cover(shares, start, input.size()) { return none }
+  if not cover(portions, start, input.size()) { return none }
 
   var blocks = List<Block>()
   blocks.reserve_exact(block_count)
-  for job, share in take shares {
+  for job, portion in take portions {
     invariant blocks.size == min(job * per_job, block_count)
     invariant every contents: List<u8> {
       if input.holds(contents) { are_from(contents, blocks, 0, roads.names, format) }
     }
 
-    blocks.append(take share.blocks)
+    blocks.append(take portion.blocks)
   }
 
   made = Schedule { menu, first_hour: shape.first_hour, blocks }
@@ -105,7 +105,7 @@ pub fn scan(input: Source, county: County, roads: Roads, tuning: Tuning = Tuning
 }
 
 // Whether a job made the `count` blocks that start at `from`, or all that were left.
-spec fn Share.is_for(
+spec fn Portion.is_for(
   self,
   from: Int,
   count: Int,
@@ -117,7 +117,7 @@ spec fn Share.is_for(
     and are_blocks_for(@blocks, from, county, menu, roads.segments)
 }
 
-fn read_shares(
+fn read_portions(
   finder: Finder,
   shape: Shape,
   format: Format,
@@ -125,30 +125,30 @@ fn read_shares(
   menu: Menu,
   per_job: Size,
   tuning: Tuning,
-) -> List<Share> {
+) -> List<Portion> {
   proved require format.hours() == shape.hours
   claim if succeeds {
     result.size * per_job >= finder.roads.segments.size.ceil_div(width)
-      and every job, share in result {
-        share.is_for(job * per_job, per_job, county, menu, finder.roads)
+      and every job, portion in result {
+        portion.is_for(job * per_job, per_job, county, menu, finder.roads)
       }
   }
 
   claim every contents: List<u8> {
     if succeeds and finder.input.holds(contents) {
-      every job, share in result {
-        are_from(contents, share.blocks, job * per_job, finder.roads.names, format)
+      every job, portion in result {
+        are_from(contents, portion.blocks, job * per_job, finder.roads.names, format)
       }
     }
   }
 
   jobs = finder.roads.segments.size.ceil_div(width).ceil_div(per_job)
   cores.map(List.filled_by(jobs, job => job * per_job), from => {
-    read_share(finder, shape, format, county, menu, from, per_job, tuning) else fail Unsorted {}
+    read_portion(finder, shape, format, county, menu, from, per_job, tuning) else fail Unsorted {}
   })
 }
 
-fn read_share(
+fn read_portion(
   finder: Finder,
   shape: Shape,
   format: Format,
@@ -157,15 +157,15 @@ fn read_share(
   from: Size,
   count: Size,
   tuning: Tuning,
-) -> Share? {
+) -> Portion? {
   proved require from <= finder.roads.segments.size.ceil_div(width), format.hours() == shape.hours
-  claim if succeeds and result is some(share) {
-    share.is_for(from, count, county, menu, finder.roads)
+  claim if succeeds and result is some(portion) {
+    portion.is_for(from, count, county, menu, finder.roads)
   }
 
   claim every contents: List<u8> {
-    if succeeds and result is some(share) and finder.input.holds(contents) {
-      are_from(contents, share.blocks, from, finder.roads.names, format)
+    if succeeds and result is some(portion) and finder.input.holds(contents) {
+      are_from(contents, portion.blocks, from, finder.roads.names, format)
     }
   }
 
@@ -181,12 +181,12 @@ fn read_share(
 }
 
 // Whether the jobs read each byte once, so that no row was passed over.
-fn cover(shares: [Share], start: Size, end: Size) -> Bool {
+fn cover(portions: [Portion], start: Size, end: Size) -> Bool {
   var at = start
-  for number in 0..shares[0].spans.size {
-    for share in shares {
-      if share.spans[number].from != at { return false }
-      at = share.spans[number].to
+  for number in 0..portions[0].spans.size {
+    for portion in portions {
+      if portion.spans[number].from != at { return false }
+      at = portion.spans[number].to
     }
   }
 
@@ -202,17 +202,17 @@ fn by_segment(
   menu: Menu,
   from: Size,
   to: Size,
-) -> Share? {
+) -> Portion? {
   proved require from <= to <= finder.roads.segments.size.ceil_div(width)
   proved require format.hours() == shape.hours
-  claim if succeeds and result is some(share) {
-    share.blocks.size == to - from
-      and are_blocks_for(share.blocks, from, county, menu, finder.roads.segments)
+  claim if succeeds and result is some(portion) {
+    portion.blocks.size == to - from
+      and are_blocks_for(portion.blocks, from, county, menu, finder.roads.segments)
   }
 
   claim every contents: List<u8> {
-    if succeeds and result is some(share) and finder.input.holds(contents) {
-      are_from(contents, share.blocks, from, finder.roads.names, format)
+    if succeeds and result is some(portion) and finder.input.holds(contents) {
+      are_from(contents, portion.blocks, from, finder.roads.names, format)
     }
   }
 
@@ -242,7 +242,7 @@ fn by_segment(
     if not format.read_by_segment(lines, roads.names, labels, edit skies) { return none }
     prove every contents: List<u8> {
       if finder.input.holds(contents) {
-        every step, sky in skies { is_from(contents, sky, block, step, roads.names, format) }
+        every elapsed, sky in skies { is_from(contents, sky, block, elapsed, roads.names, format) }
       }
     } by {
       if finder.input.holds(contents) {
@@ -253,7 +253,7 @@ fn by_segment(
     blocks.push(Block.of(county, menu, roads.segments.chunk_up_to(block, width), skies))
   }
 
-  Share { blocks, spans: [cursor.span] }
+  Portion { blocks, spans: [cursor.span] }
 }
 
 // Reads blocks `from..to` of a forecast that's listed hour by hour.
@@ -266,28 +266,28 @@ fn by_hour(
   from: Size,
   to: Size,
   tile_blocks: Size,
-) -> Share? {
+) -> Portion? {
   proved require from <= to <= finder.roads.segments.size.ceil_div(width)
   proved require format.hours() == shape.hours
-  claim if succeeds and result is some(share) {
-    share.blocks.size == to - from
-      and are_blocks_for(share.blocks, from, county, menu, finder.roads.segments)
+  claim if succeeds and result is some(portion) {
+    portion.blocks.size == to - from
+      and are_blocks_for(portion.blocks, from, county, menu, finder.roads.segments)
   }
 
   claim every contents: List<u8> {
-    if succeeds and result is some(share) and finder.input.holds(contents) {
-      are_from(contents, share.blocks, from, finder.roads.names, format)
+    if succeeds and result is some(portion) and finder.input.holds(contents) {
+      are_from(contents, portion.blocks, from, finder.roads.names, format)
     }
   }
 
   roads = finder.roads
   var cursors = List<Cursor>()
-  for step in 0..shape.hours {
-    invariant cursors.size == step and every contents: List<u8> {
+  for elapsed in 0..shape.hours {
+    invariant cursors.size == elapsed and every contents: List<u8> {
       if finder.input.holds(contents) { are_between_lines(contents, cursors) }
     }
 
-    cursors.push(try finder.cursor(shape, from * width, step))
+    cursors.push(try finder.cursor(shape, from * width, elapsed))
   }
 
   // However long the names are, a tile's rows should fit in the buffer.
@@ -326,7 +326,7 @@ fn by_hour(
     }
   }
 
-  Share { blocks, spans: cursors.map(cursor => cursor.span) }
+  Portion { blocks, spans: cursors.map(cursor => cursor.span) }
 }
 
 // Reads every hour of some consecutive blocks. `skies` gets all the hours of the first, then of the
@@ -364,25 +364,25 @@ fn read_tile(
   count = labels.sum(block => Int(block.count))
   label_bytes = labels.sum(block => Int(block.total_size()))
   proof lines_in_tile(labels, first, names)
-  for step in 0..cursors.size {
+  for elapsed in 0..cursors.size {
     invariant cursors.size == format.hours() and every contents: List<u8> {
       if finder.input.holds(contents) and are_between_lines(contents, old cursors) {
         are_between_lines(contents, cursors)
-          and is_tile_from(contents, skies, first, labels.size, step, names, format)
+          and is_tile_from(contents, skies, first, labels.size, elapsed, names, format)
       }
     }
 
-    spec (at, before) = (cursors[step].span.to, skies[..])
-    if not cursors[step].load(finder.input, edit text, count, label_bytes) { return false }
-    if not format.read_by_hour(text, names, labels, step, edit skies) { return false }
+    spec (at, before) = (cursors[elapsed].span.to, skies[..])
+    if not cursors[elapsed].load(finder.input, edit text, count, label_bytes) { return false }
+    if not format.read_by_hour(text, names, labels, elapsed, edit skies) { return false }
     prove every contents: List<u8> {
       if finder.input.holds(contents) and are_between_lines(contents, old cursors) {
-        is_tile_from(contents, skies, first, labels.size, step + 1, names, format)
+        is_tile_from(contents, skies, first, labels.size, elapsed + 1, names, format)
       }
     } by {
       if finder.input.holds(contents) and are_between_lines(contents, old cursors) {
         hour_is_in_file(
-          contents, at, count, text, labels, first, step, before, skies, names, format,
+          contents, at, count, text, labels, first, elapsed, before, skies, names, format,
         )
       }
     }
@@ -431,15 +431,15 @@ fn Finder.guess_shape(self, start: Size) -> Shape? {
   Shape { start, first_hour: first.hour, hours, segments, is_by_hour }
 }
 
-// Starts at a segment's row, `step` hours into the storm.
-fn Finder.cursor(self, shape: Shape, segment: Size, step: Size) -> Cursor? {
+// Starts at a segment's row, `elapsed` hours into the storm.
+fn Finder.cursor(self, shape: Shape, segment: Size, elapsed: Size) -> Cursor? {
   claim every contents: List<u8> {
     if succeeds and result is some(cursor) and @input.holds(contents) {
       is_between_lines(contents, cursor.span.to)
     }
   }
 
-  at = try @seek(shape, shape.row_number(segment, step))
+  at = try @seek(shape, shape.row_number(segment, elapsed))
   Cursor { span: Span { from: at, to: at } }
 }
 
@@ -509,6 +509,6 @@ fn Finder.seek(self, shape: Shape, wanted: Size) -> Size? {
   none
 }
 
-fn Shape.row_number(self, segment: Int, step: Int) -> Int {
-  if @is_by_hour { step * @segments + segment } else { segment * @hours + step }
+fn Shape.row_number(self, segment: Int, elapsed: Int) -> Int {
+  if @is_by_hour { elapsed * @segments + segment } else { segment * @hours + elapsed }
 }

@@ -108,11 +108,11 @@ fn yes_or_no(answer: Bool) -> Str {
 pub fn Storm.forecast_file(self, layout: Layout) -> Text {
   var rows = List<(Int, Text)>()
   for road in @roads {
-    for step, sky in road.skies {
+    for elapsed, sky in road.skies {
       air = "{Degrees.units(sky.air)}"
-      spelled = if step % 2 == 0 { air.trim_suffix(".0") } else { air[..] }
+      spelled = if elapsed % 2 == 0 { air.trim_suffix(".0") } else { air[..] }
       weather = @county.weathers[sky.weather]
-      rows.push((step, "{road.name},{@first_hour + step},{spelled},{sky.sun},{weather}\n"))
+      rows.push((elapsed, "{road.name},{@first_hour + elapsed},{spelled},{sky.sun},{weather}\n"))
     }
   }
 

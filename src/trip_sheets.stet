@@ -10,7 +10,7 @@ import ./visits { Place }
 // Passes `print` both sections, a piece at a time.
 pub fn write<E>(plan: Plan, dispatch: Dispatch, print: fn([u8]) fails E) {
   roads = plan.work.roads
-  clocks = List.filled_by(dispatch.loadings.size, step => clock_at(plan, step))
+  clocks = List.filled_by(dispatch.loadings.size, elapsed => clock_at(plan, elapsed))
   var out = Pen {}
   add_line(edit out, "TRIPS")
   for route, trips in dispatch.routes {
@@ -29,7 +29,7 @@ pub fn write<E>(plan: Plan, dispatch: Dispatch, print: fn([u8]) fails E) {
   print(out.written())
 }
 
-fn clock_at(plan: Plan, step: Int) -> Text { clock(plan.work.schedule.first_hour + step) }
+fn clock_at(plan: Plan, elapsed: Int) -> Text { clock(plan.work.schedule.first_hour + elapsed) }
 
 fn add_line(edit out: Pen, text: Str) {
   out.make_room(text.size + 1)
@@ -53,17 +53,17 @@ fn trip_line(edit out: Pen, clocks: [Text], names: Names, trips: [Trip], number:
 }
 
 inline fn add_place(edit out: Pen, clocks: [Text], names: Names, place: Place) {
-  out.add(clocks[place.step])
+  out.add(clocks[place.elapsed])
   out.add(" ")
   out.at += names.write(place.segment, edit out.bytes[out.at..])
 }
 
 fn shed_lines(plan: Plan, dispatch: Dispatch) -> Text {
   var out = "", left = Int(plan.stock)
-  for step, loading in dispatch.loadings {
+  for elapsed, loading in dispatch.loadings {
     if loading.trips == 0 { continue }
     left -= loading.salt
-    out.add("  {clock_at(plan, step)} {loading.trips.with_noun("load")}, ")
+    out.add("  {clock_at(plan, elapsed)} {loading.trips.with_noun("load")}, ")
     out.add("{loading.salt.with_commas()} lb issued, {left.with_commas()} lb left\n")
   }
 
@@ -75,8 +75,8 @@ pub fn refusal(plan: Plan, too_big: TooBig) -> Text {
   (truck, place, share) = (too_big.truck, too_big.visit.place, too_big.visit.share)
   var out = "truck {truck.name} holds {truck.hopper.with_commas()} lb "
   out.add("and {truck.tank.with_commas()} gal, ")
-  out.add("but {plan.work.roads.names.text(place.segment)} at {clock_at(plan, place.step)} ")
+  out.add("but {plan.work.roads.names.text(place.segment)} at {clock_at(plan, place.elapsed)} ")
   out.add("needs {(share.salt + share.sand).with_commas()} lb and {share.brine.with_commas()} gal")
-  out.add(" for {wording(plan.work.orders_at(place.segment, place.step))}")
+  out.add(" for {wording(plan.work.orders_at(place.segment, place.elapsed))}")
   out
 }

@@ -2,9 +2,9 @@ const truck = Truck { name: "T1", hopper: 10, tank: 5 }
 
 fn trips_for(passes: [List<Load>]) -> List<Trip> {
   var trips = Trips(truck)
-  for step, shares in passes {
+  for elapsed, shares in passes {
     trips.add_pass(List.filled_by(shares.size, s => Visit {
-      place: Place { step: u32(step), segment: u32(s) },
+      place: Place { elapsed: u32(elapsed), segment: u32(s) },
       share: shares[s],
     }))
   }
@@ -13,13 +13,13 @@ fn trips_for(passes: [List<Load>]) -> List<Trip> {
 }
 
 // Each pass lists its visits' salt. A trip is written as "FIRST-LAST SALT", and 1b is the second
-// visit in step 1.
+// visit in the second hour.
 fn split(passes: List<List<Int>>) -> List<Text> {
   trips = trips_for(passes.map(pass => pass.map(salt => Load { salt })))
   trips.map(trip => "{label(trip.first)}-{label(trip.last)} {trip.load.salt}")
 }
 
-fn label(place: Place) -> Text { "{place.step}{Char(u8('a') + u8(place.segment))}" }
+fn label(place: Place) -> Text { "{place.elapsed}{Char(u8('a') + u8(place.segment))}" }
 
 test "a route with no visits has no trips" { expect split([[], []]) == [] }
 
@@ -47,7 +47,7 @@ test "salt and sand share the hopper, and brine has the tank" {
 test "the first visit that can't fit the empty truck is refused" {
   share = each(Load { salt: 11 }, Load { sand: 11 }, Load { brine: 6 })
   _ = trips_for([[Load { salt: 10 }], [Load {}, share, Load { salt: 99 }]]) catch e {
-    expect e == TooBig { truck, visit: Visit { place: Place { step: 1, segment: 1 }, share } }
+    expect e == TooBig { truck, visit: Visit { place: Place { elapsed: 1, segment: 1 }, share } }
     return
   }
 

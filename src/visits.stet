@@ -1,17 +1,18 @@
-// What a truck spreads on each pass over its route.
+// The visits in each of a truck's passes over its route, and what has to be loaded for each.
 import ./load { Figure, Load, rounded, rounded_up }
 import ./schedule { hours_of, orders_of }
 import ./usage { Material, SegmentUsage, Usage, hour_adds_its_item, rates_in, usage_on }
 import ./work { Work, keeps_the_rules }
 
-// `step` is the number of hours since the storm's first.
-pub data Place { step: u32, segment: u32 }
+// Where and when a visit is. `elapsed` is the number of hours since the storm's first.
+pub data Place { elapsed: u32, segment: u32 }
 
 // A segment in an hour when it gets salt, brine or sand. Its share may be nothing, if the rounding
 // at earlier visits has covered it.
 pub data Visit { place: Place, share: Load }
 
-pub spec fn spread(visits: [Visit], figure: Figure) -> Int {
+// The whole pounds or gallons that are loaded for these visits. What they spread is `usage_of`.
+pub spec fn loaded_for(visits: [Visit], figure: Figure) -> Int {
   visits.sum(visit => visit.share.amount(figure))
 }
 
@@ -22,14 +23,14 @@ pub spec fn usage_through(work: Work, s: Int, hours: Int, material: Material) ->
 }
 
 // The same, for just one hour.
-pub spec fn usage_in(work: Work, s: Int, step: Int, material: Material) -> Int {
-  if not 0 <= s < work.roads.segments.size or not 0 <= step < work.choices(s).size { return 0 }
-  usage_through(work, s, step + 1, material) - usage_through(work, s, step, material)
+pub spec fn usage_in(work: Work, s: Int, elapsed: Int, material: Material) -> Int {
+  if not 0 <= s < work.roads.segments.size or not 0 <= elapsed < work.choices(s).size { return 0 }
+  usage_through(work, s, elapsed + 1, material) - usage_through(work, s, elapsed, material)
 }
 
 // Exactly what these visits put on the road, whatever their shares are.
 pub spec fn usage_of(work: Work, visits: [Visit], material: Material) -> Int {
-  visits.sum(visit => usage_in(work, visit.place.segment, visit.place.step, material))
+  visits.sum(visit => usage_in(work, visit.place.segment, visit.place.elapsed, material))
 }
 
 // Whether each visit's share is the route's amount through that visit, rounded up, less the same
@@ -62,7 +63,7 @@ pub proof fn first_shares_stand(work: Work, first: [Visit], more: [Visit], figur
 
 pub proof fn shares_add_up(work: Work, visits: [Visit], figure: Figure) {
   require are_shares(work, visits, 0, figure)
-  claim spread(visits, figure)
+  claim loaded_for(visits, figure)
     == rounded(work.county, usage_of(work, visits, figure.material), figure)
 
   if visits.size > 0 { shares_add_up(work, visits[..visits.size - 1], figure) }
@@ -72,20 +73,22 @@ pub proof fn none_is_negative(work: Work, visits: [Visit], material: Material) {
   claim usage_of(work, visits, material) >= 0
 
   prove every visit in visits {
-    usage_in(work, visit.place.segment, visit.place.step, material) >= 0
+    usage_in(work, visit.place.segment, visit.place.elapsed, material) >= 0
   }
 }
 
-pub spec fn is_visited(work: Work, s: Int, step: Int) -> Bool {
+pub spec fn is_visited(work: Work, s: Int, elapsed: Int) -> Bool {
   0 <= s < work.roads.segments.size
-    and work.choices(s).get(step) is some(choice)
+    and work.choices(s).get(elapsed) is some(choice)
     and choice.treatment is :salt | :brine | :sand
 }
 
 // Whether these are all the visits to `segments` in one hour, in their order.
-spec fn are_visits(work: Work, segments: [Int], step: Int, pass: [Visit]) -> Bool {
-  pass.map(visit => Int(visit.place.segment)) == segments.filter(s => is_visited(work, s, step))
-    and every visit in pass { visit.place.step == step and visit.share.is_never_negative() }
+spec fn are_visits(work: Work, segments: [Int], elapsed: Int, pass: [Visit]) -> Bool {
+  pass.map(visit => Int(visit.place.segment)) == segments.filter(s => is_visited(work, s, elapsed))
+    and every visit in pass {
+      visit.place.elapsed == elapsed and visit.share.is_never_negative()
+    }
 }
 
 // Exactly what a route with these segments spreads in the storm's first `hours`.
@@ -99,25 +102,25 @@ pub spec fn route_usage_through(
 }
 
 // Whether these are a route's visits in one hour, with their shares.
-pub spec fn is_pass(work: Work, segments: [Int], step: Int, pass: [Visit]) -> Bool {
-  are_visits(work, segments, step, pass) and every figure: Figure {
-    are_shares(work, pass, route_usage_through(work, segments, step, figure.material), figure)
+pub spec fn is_pass(work: Work, segments: [Int], elapsed: Int, pass: [Visit]) -> Bool {
+  are_visits(work, segments, elapsed, pass) and every figure: Figure {
+    are_shares(work, pass, route_usage_through(work, segments, elapsed, figure.material), figure)
   }
 }
 
-// Follows one segment through the storm. The run before `next_run` has these `orders`, and ends at
-// step `until`.
+// Follows one segment through the storm. The run before `next_run` has these `orders`, and ends
+// `until` hours into the storm.
 pub type Stop { pub readonly segment: Size, next_run: Size = 0, orders: u16 = 0, until: Size = 0 }
 
-// Whether it has passed the first `step` of its segment's hours.
-pub spec fn Stop.is_at(self, work: Work, step: Int) -> Bool {
+// Whether it has passed its segment's first `elapsed` hours.
+pub spec fn Stop.is_at(self, work: Work, elapsed: Int) -> Bool {
   if @segment >= work.roads.segments.size { return false }
   (runs, items) = (work.schedule.summaries(@segment), work.items(@segment))
   choices = work.choices(@segment)
-  0 <= step <= @until <= choices.size
+  0 <= elapsed <= @until <= choices.size
     and @next_run <= runs.size
     and @until == hours_of(runs[..@next_run])
-    and every hour in step..@until {
+    and every hour in elapsed..@until {
       @orders < items.size and orders_of(choices[hour]) == items[@orders].orders
     }
 }
@@ -142,36 +145,36 @@ pub fn Stop.new(work: Work, segment: Size, hours: Size) -> Stop {
 
 // A route's visits in one hour, in driving order. `so_far` is what it has spread since the storm
 // began, and gains this pass.
-pub fn next_pass(edit stops: [Stop], edit so_far: Usage, work: Work, step: Size) -> List<Visit> {
+pub fn next_pass(edit stops: [Stop], edit so_far: Usage, work: Work, elapsed: Size) -> List<Visit> {
   proved require every stop in stops {
-    stop.is_at(work, step) and step < work.choices(stop.segment).size
+    stop.is_at(work, elapsed) and elapsed < work.choices(stop.segment).size
   }
 
   proved require every material: Material {
-    so_far.amount(material) == route_usage_through(work, segments_of(stops), step, material)
+    so_far.amount(material) == route_usage_through(work, segments_of(stops), elapsed, material)
   }
 
   claim segments_of(stops) == segments_of(old stops)
-  claim every stop in stops { stop.is_at(work, step + 1) }
-  claim is_pass(work, segments_of(stops), step, result)
+  claim every stop in stops { stop.is_at(work, elapsed + 1) }
+  claim is_pass(work, segments_of(stops), elapsed, result)
   claim every material: Material {
     so_far.amount(material)
-      == route_usage_through(work, segments_of(stops), step + 1, material)
+      == route_usage_through(work, segments_of(stops), elapsed + 1, material)
       == (old so_far).amount(material) + usage_of(work, result, material)
   }
 
   spec segments = segments_of(stops)
   spec start = so_far
   prove every s in segments {
-    0 <= s < work.roads.segments.size and step < work.choices(s).size
+    0 <= s < work.roads.segments.size and elapsed < work.choices(s).size
   }
 
   var pass = List<Visit>(), before = rounded_up(work.county, so_far)
   pass.reserve(stops.size)
   for i in 0..stops.size {
-    invariant are_visits(work, segments[..i], step, pass)
+    invariant are_visits(work, segments[..i], elapsed, pass)
     invariant every material: Material {
-      usage_of(work, pass, material) == segments[..i].sum(s => usage_in(work, s, step, material))
+      usage_of(work, pass, material) == segments[..i].sum(s => usage_in(work, s, elapsed, material))
         and so_far.amount(material) == start.amount(material) + usage_of(work, pass, material)
     }
 
@@ -180,24 +183,24 @@ pub fn next_pass(edit stops: [Stop], edit so_far: Usage, work: Work, step: Size)
         and are_shares(work, pass, start.amount(figure.material), figure)
     }
 
-    usage = stops[i].next_hour(work, step) else continue
+    usage = stops[i].next_hour(work, elapsed) else continue
     spec earlier = so_far
     so_far = so_far.plus(usage)
     proof load.more_never_needs_less(work.county, earlier, so_far)
     through = rounded_up(work.county, so_far)
-    place = Place { step: u32(step), segment: u32(stops[i].segment) }
+    place = Place { elapsed: u32(elapsed), segment: u32(stops[i].segment) }
     pass.push(Visit { place, share: through.minus(before) })
     before = through
   }
 
   prove every material: Material {
-    route_usage_through(work, segments, step + 1, material)
-      == route_usage_through(work, segments, step, material)
-        + segments.sum(s => usage_in(work, s, step, material))
+    route_usage_through(work, segments, elapsed + 1, material)
+      == route_usage_through(work, segments, elapsed, material)
+        + segments.sum(s => usage_in(work, s, elapsed, material))
   } by {
     prove every s in segments {
-      usage_through(work, s, step + 1, material)
-        == usage_through(work, s, step, material) + usage_in(work, s, step, material)
+      usage_through(work, s, elapsed + 1, material)
+        == usage_through(work, s, elapsed, material) + usage_in(work, s, elapsed, material)
     }
   }
 
@@ -205,17 +208,17 @@ pub fn next_pass(edit stops: [Stop], edit so_far: Usage, work: Work, step: Size)
 }
 
 // Returns what the segment gets in this hour, if it's visited.
-inline fn Stop.next_hour(edit self, work: Work, step: Size) -> Usage? {
-  proved require @is_at(work, step) and step < work.choices(@segment).size
-  claim @segment == old @segment and @is_at(work, step + 1)
-  claim (result is not none) == is_visited(work, @segment, step)
+inline fn Stop.next_hour(edit self, work: Work, elapsed: Size) -> Usage? {
+  proved require @is_at(work, elapsed) and elapsed < work.choices(@segment).size
+  claim @segment == old @segment and @is_at(work, elapsed + 1)
+  claim (result is not none) == is_visited(work, @segment, elapsed)
   claim every material: Material {
-    usage_in(work, @segment, step, material)
+    usage_in(work, @segment, elapsed, material)
       == if result is some(usage) { usage.amount(material) } else { 0 }
   }
 
   spec choices = work.choices(@segment)
-  if step == @until {
+  if elapsed == @until {
     runs = work.schedule.of_segment(@segment)
     proof keeps_the_rules(work, @segment)
     proof schedule.runs_fill_the_hours(work.items(@segment), runs.summaries(), choices)
@@ -226,7 +229,7 @@ inline fn Stop.next_hour(edit self, work: Work, step: Size) -> Usage? {
   }
 
   item = work.items(@segment)[@orders]
-  proof hour_adds_its_item(choices, step, item)
+  proof hour_adds_its_item(choices, elapsed, item)
   if item.orders.treatment is :idle | :plow { return none }
   SegmentUsage.of_rates(work.roads.segments[@segment], item.salt, item.brine, item.sand).widened()
 }

@@ -7,8 +7,8 @@ import ./segments { Segment }
 fn shares(feet: u32, weathers: [Weather], stock: Stock = 1_000_000) -> List<Load?> {
   work = plan_for(roads_of([("a", "North", Segment { ..road, feet })]), weathers, stock).work
   var stops = [Stop(work, 0, weathers.size)], so_far = Usage {}, found = List<Load?>()
-  for step in 0..weathers.size {
-    found.push(next_pass(edit stops, edit so_far, work, step).first()?.share)
+  for elapsed in 0..weathers.size {
+    found.push(next_pass(edit stops, edit so_far, work, elapsed).first()?.share)
   }
 
   found
@@ -38,7 +38,7 @@ test "a segment that's cut back has shares of sand" {
   expect shares(100, [frost, dry, snow], stock: 0) == [Load { sand: 10 }, none, Load { sand: 9 }]
 }
 
-test "a long storm's shares add up to the segment's load" {
+test "a long storm's shares add up to the route's load" {
   found = shares(1000, List.filled(300, snow))
   expect found.all(share => share == salt(22) or share == salt(23))
   expect found.sum(share => share?.salt else 0) == 6819

@@ -41,20 +41,20 @@ pub inline fn Work.items(self, segment: Size) -> [Item] {
   @schedule.menu.as_issued(@is_cut_back(segment))
 }
 
-// What the segment gets, `step` hours into the storm.
-pub fn Work.orders_at(self, segment: Size, step: Size) -> Orders {
+// What the segment gets, `elapsed` hours into the storm.
+pub fn Work.orders_at(self, segment: Size, elapsed: Size) -> Orders {
   require segment < @roads.segments.size
-  claim @choices(segment).get(step) is some(choice) and result == orders_of(choice)
+  claim @choices(segment).get(elapsed) is some(choice) and result == orders_of(choice)
 
   runs = @schedule.of_segment(segment)
   var until = 0
   for i in 0..runs.size() {
-    invariant until == hours_of(runs.summaries()[..i]) <= step
+    invariant until == hours_of(runs.summaries()[..i]) <= elapsed
 
     proof keeps_the_rules(self, segment)
     proof schedule.run_has_its_hours(@items(segment), runs.summaries(), @choices(segment), i)
     until += runs.hours_at(i)
-    if step < until { return @items(segment)[runs.orders_at(i)].orders }
+    if elapsed < until { return @items(segment)[runs.orders_at(i)].orders }
   }
 
   panic("the hour is in the storm")

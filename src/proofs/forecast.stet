@@ -11,11 +11,12 @@ spec fn are_placed(
   are_apart(entries)
     and (every block in blocks { block.size == hours })
     and every entry in entries {
-      (block, lane, step) = (entry.segment / width, entry.segment % width, entry.hour - first_hour)
+      (block, lane, elapsed) =
+        (entry.segment / width, entry.segment % width, entry.hour - first_hour)
       block < blocks.size
-        and 0 <= step < hours
-        and blocks[block][step].at(lane) == entry.sky
-        and is_filled.get(block * hours + step) is some(lanes)
+        and 0 <= elapsed < hours
+        and blocks[block][elapsed].at(lane) == entry.sky
+        and is_filled.get(block * hours + elapsed) is some(lanes)
         and lanes[lane]
     }
 }

@@ -201,7 +201,9 @@ spec fn Parts.are_copies(
     })
 }
 
-spec fn Format.index_of(self, place: Place) -> Int { place.block * @stamps.size + place.step }
+spec fn Format.index_of(self, wanted: BlockHour) -> Int {
+  wanted.block * @stamps.size + wanted.elapsed
+}
 
 spec fn Format.has_copied(
   self,
@@ -209,26 +211,26 @@ spec fn Format.has_copied(
   stride: Int,
   names: Names,
   labels: [Labels],
-  place: Place,
+  wanted: BlockHour,
   parts: Parts,
 ) -> Bool {
-  labels.get(place.block) is some(block)
-    and @stamps.get(place.step) is some(stamp)
-    and parts.are_copies(lines, place.first_line, stride, names, block, stamp)
+  labels.get(wanted.block) is some(block)
+    and @stamps.get(wanted.elapsed) is some(stamp)
+    and parts.are_copies(lines, wanted.first_line, stride, names, block, stamp)
 }
 
-spec fn Format.has_placed(
+spec fn Format.has_filled(
   self,
   lines: Lines,
   stride: Int,
   names: Names,
   labels: [Labels],
-  place: Place,
+  wanted: BlockHour,
   skies: [SkyLanes],
 ) -> Bool {
-  labels.get(place.block) is some(block)
-    and skies.get(@index_of(place)) is some(sky)
-    and @has_read(lines, place.first_line, stride, names, block, place.step, sky)
+  labels.get(wanted.block) is some(block)
+    and skies.get(@index_of(wanted)) is some(sky)
+    and @has_read(lines, wanted.first_line, stride, names, block, wanted.elapsed, sky)
 }
 
 // A row is its label, its hour, its numbers and its ending, with nothing between them.
@@ -322,24 +324,24 @@ proof fn parts_are_rows(
   stride: Int,
   names: Names,
   labels: Labels,
-  step: Int,
+  elapsed: Int,
   parts: Parts,
   sky: SkyLanes,
 ) {
-  require 0 <= step < format.stamps.size, parts.are_labels_right
-  require parts.are_copies(lines, first, stride, names, labels, format.stamps[step])
+  require 0 <= elapsed < format.stamps.size, parts.are_labels_right
+  require parts.are_copies(lines, first, stride, names, labels, format.stamps[elapsed])
   require every k in 0..width {
-    parts.says(k, format.stamps[step], format.endings, sky.at(k))
+    parts.says(k, format.stamps[elapsed], format.endings, sky.at(k))
   }
 
-  claim format.has_read(lines, first, stride, names, labels, step, sky)
+  claim format.has_read(lines, first, stride, names, labels, elapsed, sky)
 
   prove every k in 0..width {
     name = names.at(labels.first_segment + k)
     lines.has_row(
       first + k * stride,
       name,
-      format.first_hour + step,
+      format.first_hour + elapsed,
       sky.at(k),
       format.weathers.names,
     )
@@ -347,7 +349,17 @@ proof fn parts_are_rows(
     name = names.at(labels.first_segment + k)
     (start, end) = (lines.starts[first + k * stride], lines.starts[first + k * stride + 1])
     if lines.text[end - 1] == '\n' {
-      lane_is_a_row(format, lines.text, start, end, name, format.stamps[step], parts, k, sky.at(k))
+      lane_is_a_row(
+        format,
+        lines.text,
+        start,
+        end,
+        name,
+        format.stamps[elapsed],
+        parts,
+        k,
+        sky.at(k),
+      )
     }
   }
 }

@@ -1,18 +1,19 @@
 // Why each lane of each block has the row with its own segment's name.
 part of sorted
 
-// Whether each of a block's segments has a row with its lane of `sky`, `step` hours into the storm.
+// Whether each of a block's segments has a row with its lane of `sky`, `elapsed` hours into the
+// storm.
 spec fn is_from(
   contents: [u8],
   sky: SkyLanes,
   block: Int,
-  step: Int,
+  elapsed: Int,
   names: Names,
   format: Format,
 ) -> Bool {
   every k in 0..min(width, names.size() - block * width) {
     name = names.at(block * width + k)
-    has_row(contents, name, format.first_hour + step, sky.at(k), format.weathers.names)
+    has_row(contents, name, format.first_hour + elapsed, sky.at(k), format.weathers.names)
   }
 }
 
@@ -25,25 +26,26 @@ spec fn are_from(
   format: Format,
 ) -> Bool {
   every i, block in blocks {
-    block.skies.size == format.hours()
-      and every step, sky in block.skies { is_from(contents, sky, first + i, step, names, format) }
+    block.skies.size == format.hours() and every elapsed, sky in block.skies {
+      is_from(contents, sky, first + i, elapsed, names, format)
+    }
   }
 }
 
-// The same for the first `steps` hours of a tile.
+// The same for the first `hours_read` hours of a tile.
 spec fn is_tile_from(
   contents: [u8],
   skies: [SkyLanes],
   first: Int,
   blocks: Int,
-  steps: Int,
+  hours_read: Int,
   names: Names,
   format: Format,
 ) -> Bool {
   every i in 0..blocks {
-    every step in 0..steps {
-      skies.get(i * format.hours() + step) is some(sky)
-        and is_from(contents, sky, first + i, step, names, format)
+    every elapsed in 0..hours_read {
+      skies.get(i * format.hours() + elapsed) is some(sky)
+        and is_from(contents, sky, first + i, elapsed, names, format)
     }
   }
 }
@@ -72,7 +74,7 @@ proof fn lanes_are_in_file(
   stride: Int,
   labels: Labels,
   block: Int,
-  step: Int,
+  elapsed: Int,
   sky: SkyLanes,
   names: Names,
   format: Format,
@@ -81,10 +83,10 @@ proof fn lanes_are_in_file(
     is_between_lines(contents, at),
     labels.are_of(block, names)
   require every k in 0..labels.count { 0 <= first_line + k * stride < count }
-  require format.has_read(text, first_line, stride, names, labels, step, sky)
-  claim is_from(contents, sky, block, step, names, format)
+  require format.has_read(text, first_line, stride, names, labels, elapsed, sky)
+  claim is_from(contents, sky, block, elapsed, names, format)
 
-  (hour, weathers) = (format.first_hour + step, format.weathers.names)
+  (hour, weathers) = (format.first_hour + elapsed, format.weathers.names)
   prove every k in 0..labels.count {
     has_row(contents, names.at(block * width + k), hour, sky.at(k), weathers)
   } by {
@@ -118,13 +120,13 @@ proof fn hours_are_in_file(
   require text.are_from(contents, at, count),
     is_between_lines(contents, at),
     labels.are_of(block, names)
-  require every step, sky in skies {
-    format.has_read(text, step, skies.size, names, labels, step, sky)
+  require every elapsed, sky in skies {
+    format.has_read(text, elapsed, skies.size, names, labels, elapsed, sky)
   }
 
-  claim every step, sky in skies { is_from(contents, sky, block, step, names, format) } by {
+  claim every elapsed, sky in skies { is_from(contents, sky, block, elapsed, names, format) } by {
     lanes_are_in_file(
-      contents, at, count, text, step, skies.size, labels, block, step, sky, names, format,
+      contents, at, count, text, elapsed, skies.size, labels, block, elapsed, sky, names, format,
     )
   }
 }
@@ -136,7 +138,7 @@ proof fn hour_is_in_file(
   text: Lines,
   labels: [Labels],
   first: Int,
-  step: Int,
+  elapsed: Int,
   before: [SkyLanes],
   skies: [SkyLanes],
   names: Names,
@@ -144,22 +146,23 @@ proof fn hour_is_in_file(
 ) {
   spec hours = format.hours()
 
-  require text.are_from(contents, at, count), is_between_lines(contents, at), 0 <= step < hours
+  require text.are_from(contents, at, count), is_between_lines(contents, at), 0 <= elapsed < hours
   require are_labels_from(labels, first, names),
     every i, block in labels { i * width + block.count <= count }
-  require before.size == skies.size, every i, sky in skies { i % hours == step or sky == before[i] }
-  require is_tile_from(contents, before, first, labels.size, step, names, format)
+  require before.size == skies.size,
+    every i, sky in skies { i % hours == elapsed or sky == before[i] }
+  require is_tile_from(contents, before, first, labels.size, elapsed, names, format)
   require every i, block in labels {
-    skies.get(i * hours + step) is some(sky)
-      and format.has_read(text, i * width, 1, names, block, step, sky)
+    skies.get(i * hours + elapsed) is some(sky)
+      and format.has_read(text, i * width, 1, names, block, elapsed, sky)
   }
 
-  claim is_tile_from(contents, skies, first, labels.size, step + 1, names, format)
+  claim is_tile_from(contents, skies, first, labels.size, elapsed + 1, names, format)
 
   prove every i, block in labels {
-    is_from(contents, skies[i * hours + step], first + i, step, names, format)
+    is_from(contents, skies[i * hours + elapsed], first + i, elapsed, names, format)
   } by {
-    sky = skies[i * hours + step]
+    sky = skies[i * hours + elapsed]
     lanes_are_in_file(
       contents,
       at,
@@ -169,7 +172,7 @@ proof fn hour_is_in_file(
       1,
       block,
       first + i,
-      step,
+      elapsed,
       sky,
       names,
       format,
