@@ -1,4 +1,6 @@
 // Exactly what some rates spread. Nothing is rounded until load.stet makes a load of it.
+part proofs/usage
+
 import parallel
 import ./choice { Choice }
 import ./county { Treatment }
@@ -16,30 +18,20 @@ type Unrounded = i128 where it >= 0
 // Exactly what's spread on any number of segments.
 pub data Usage { salt: Unrounded = 0, brine: Unrounded = 0, sand: Unrounded = 0 }
 
-pub spec fn Usage.amount(self, material: Material) -> Int {
-  match material {
-    :salt => @salt
-    :brine => @brine
-    :sand => @sand
-  }
-}
-
 pub inline fn Usage.plus(self, other: Usage) -> Usage {
   Usage { salt: @salt + other.salt, brine: @brine + other.brine, sand: @sand + other.sand }
 }
 
-// A segment's rates, added up over some of a storm's hours.
-type RateSum = Int where 0 <= it <= max_hours * max_rate
-
-// The same for one segment, in half the room, since a plan is made from a list of them. With a
-// range of their own in place of Size, `parallel.filled_by` would allocate that list twice.
+// A Usage for one segment, in half the room, since a plan is made from a list of them. Its fields
+// are Sizes because `parallel.filled_by` allocates a list twice if they have a range of their own.
 pub data SegmentUsage { salt: Size = 0, brine: Size = 0, sand: Size = 0 }
-
-pub spec fn SegmentUsage.amount(self, material: Material) -> Int { @widened().amount(material) }
 
 pub inline fn SegmentUsage.widened(self) -> Usage {
   Usage { salt: @salt, brine: @brine, sand: @sand }
 }
+
+// A segment's rates, added up over some of a storm's hours.
+type RateSum = Int where 0 <= it <= max_hours * max_rate
 
 pub inline fn SegmentUsage.of_rates(
   segment: Segment,
@@ -53,88 +45,6 @@ pub inline fn SegmentUsage.of_rates(
 
   lane_feet = Int(segment.lanes) * segment.feet
   SegmentUsage { salt: salt * lane_feet, brine: brine * lane_feet, sand: sand * lane_feet }
-}
-
-// Each treatment's rates, added up over some hours.
-pub spec data Rates { salt: Int, brine: Int, sand: Int }
-
-pub spec fn rates_in(choices: [Choice]) -> Rates {
-  Rates {
-    salt: choices.sum(choice => rate_of(choice, :salt)),
-    brine: choices.sum(choice => rate_of(choice, :brine)),
-    sand: choices.sum(choice => rate_of(choice, :sand)),
-  }
-}
-
-spec fn rate_of(choice: Choice, treatment: Treatment) -> Int {
-  if choice.treatment == treatment { choice.rate } else { 0 }
-}
-
-spec fn rates_in_runs(items: [Item], runs: [Summary]) -> Rates {
-  run = runs.last() else return Rates { salt: 0, brine: 0, sand: 0 }
-  before = rates_in_runs(items, runs[..runs.size - 1])
-  item = items.get(run.orders) else return before
-  Rates {
-    salt: before.salt + run.hours * item.salt,
-    brine: before.brine + run.hours * item.brine,
-    sand: before.sand + run.hours * item.sand,
-  }
-}
-
-pub proof fn runs_add_up(items: [Item], runs: [Summary], choices: [Choice]) {
-  require are_runs_of(items, runs, choices)
-  claim rates_in_runs(items, runs) == rates_in(choices)
-
-  if runs.last() is some(run) {
-    (start, item) = (choices.size - run.hours, items[run.orders])
-    runs_add_up(items, runs[..runs.size - 1], choices[..start])
-    sum_bounds(choices[start..], choice => rate_of(choice, :salt), item.salt, item.salt)
-    sum_bounds(choices[start..], choice => rate_of(choice, :brine), item.brine, item.brine)
-    sum_bounds(choices[start..], choice => rate_of(choice, :sand), item.sand, item.sand)
-  }
-}
-
-pub proof fn hour_adds_its_item(choices: [Choice], hour: Int, item: Item) {
-  require 0 <= hour < choices.size, orders_of(choices[hour]) == item.orders
-
-  spec before = rates_in(choices[..hour])
-  claim rates_in(choices[..hour + 1]) == Rates {
-    salt: before.salt + item.salt,
-    brine: before.brine + item.brine,
-    sand: before.sand + item.sand,
-  }
-}
-
-pub proof fn rates_are_limited(choices: [Choice]) {
-  require choices.size <= max_hours
-
-  spec rates = rates_in(choices)
-  claim max(rates.salt, max(rates.brine, rates.sand)) <= max_hours * max_rate
-}
-
-proof fn rates_only_grow(items: [Item], runs: [Summary], count: Int) {
-  require 0 <= count <= runs.size, every run in runs { run.hours >= 0 }
-
-  spec part = rates_in_runs(items, runs[..count])
-  spec whole = rates_in_runs(items, runs)
-  claim 0 <= part.salt <= whole.salt
-    and 0 <= part.brine <= whole.brine
-    and 0 <= part.sand <= whole.sand
-
-  if runs.size > 0 {
-    rates_only_grow(items, runs[..runs.size - 1], min(count, runs.size - 1))
-  }
-}
-
-// Exactly what these rates spread on a segment, in 5,280ths of a pound or a gallon.
-pub spec fn usage_on(segment: Segment, rates: Rates, material: Material) -> Int {
-  rate = match material {
-    :salt => rates.salt
-    :brine => rates.brine
-    :sand => rates.sand
-  }
-
-  rate * (Int(segment.lanes) * segment.feet)
 }
 
 // What a segment's runs spread, if their orders are these `items`.
@@ -160,11 +70,6 @@ pub inline fn SegmentUsage.of_runs(segment: Segment, items: [Item], runs: Runs) 
   }
 
   SegmentUsage.of_rates(segment, salt, brine, sand)
-}
-
-// Each segment's usage of one material.
-pub spec fn amounts(usages: [SegmentUsage], material: Material) -> [Int] {
-  usages.map(usage => usage.amount(material))
 }
 
 // Adds up the segments' usages for each route.
@@ -223,4 +128,58 @@ fn on_leg(leg: Leg, usages: [SegmentUsage]) -> Usage {
   }
 
   total
+}
+
+// ---- The terms that the claims use ----
+
+pub spec fn Usage.amount(self, material: Material) -> Int {
+  match material {
+    :salt => @salt
+    :brine => @brine
+    :sand => @sand
+  }
+}
+
+pub spec fn SegmentUsage.amount(self, material: Material) -> Int { @widened().amount(material) }
+
+// Each treatment's rates, added up over some hours.
+pub spec data Rates { salt: Int, brine: Int, sand: Int }
+
+pub spec fn rates_in(choices: [Choice]) -> Rates {
+  Rates {
+    salt: choices.sum(choice => rate_of(choice, :salt)),
+    brine: choices.sum(choice => rate_of(choice, :brine)),
+    sand: choices.sum(choice => rate_of(choice, :sand)),
+  }
+}
+
+spec fn rate_of(choice: Choice, treatment: Treatment) -> Int {
+  if choice.treatment == treatment { choice.rate } else { 0 }
+}
+
+pub spec fn rates_in_runs(items: [Item], runs: [Summary]) -> Rates {
+  run = runs.last() else return Rates { salt: 0, brine: 0, sand: 0 }
+  before = rates_in_runs(items, runs[..runs.size - 1])
+  item = items.get(run.orders) else return before
+  Rates {
+    salt: before.salt + run.hours * item.salt,
+    brine: before.brine + run.hours * item.brine,
+    sand: before.sand + run.hours * item.sand,
+  }
+}
+
+// Exactly what these rates spread on a segment, in 5,280ths of a pound or a gallon.
+pub spec fn usage_on(segment: Segment, rates: Rates, material: Material) -> Int {
+  rate = match material {
+    :salt => rates.salt
+    :brine => rates.brine
+    :sand => rates.sand
+  }
+
+  rate * (Int(segment.lanes) * segment.feet)
+}
+
+// Each segment's usage of one material.
+pub spec fn amounts(usages: [SegmentUsage], material: Material) -> [Int] {
+  usages.map(usage => usage.amount(material))
 }

@@ -1,14 +1,18 @@
 // What's done to each segment, once the schedule is cut back to fit the stock. A name that has
 // "full" in it is for the full plan, in which nobody is cut back.
+part proofs/work
+
 import ./choice { Choice, is_safe }
 import ./county { County }
+import ./forecast { max_hours }
 import ./load { Figure, Load, rounded_up }
 import ./menu { Item, Orders }
 import ./plain
 import ./rationing { Rank }
 import ./schedule { Schedule, Summary, are_runs_of, hours_of, orders_of }
 import ./segments { Roads }
-import ./usage { Material, SegmentUsage, rates_in, usage_on }
+import ./units { max_rate }
+import ./usage { Material, SegmentUsage, rates_in, rates_in_runs, usage_on }
 
 pub type Work {
   pub readonly county: County,
@@ -60,6 +64,29 @@ pub fn Work.orders_at(self, segment: Size, elapsed: Size) -> Orders {
   panic("the hour is in the storm")
 }
 
+// Exactly what the segment gets in the whole storm, after any cutting back.
+pub inline fn Work.usage(self, segment: Size) -> SegmentUsage {
+  require segment < @roads.segments.size
+  claim never panics
+  claim every material: Material { result.amount(material) == @usage_of(segment, material) }
+
+  proof runs_give_the_usage(self, segment)
+  SegmentUsage.of_runs(@roads.segments[segment], @items(segment), @schedule.of_segment(segment))
+}
+
+// The amounts on a segment's own line. They're no part of its route's load.
+pub inline fn Work.load(self, segment: Size) -> Load {
+  require segment < @roads.segments.size
+  claim never panics
+  claim every figure: Figure {
+    result.covers(@county, @usage_of(segment, figure.material), figure)
+  }
+
+  rounded_up(@county, @usage(segment).widened())
+}
+
+// ---- The terms that the claims use ----
+
 // The plain version's choices for a segment, in each hour of its own forecast.
 pub spec fn Work.full_choices(self, s: Int) -> [Choice] {
   require 0 <= s < @roads.segments.size
@@ -103,35 +130,7 @@ pub spec fn Work.is_on_dials(self, s: Int) -> Bool {
   every choice in @choices(s) { @county.is_on_dial(choice.treatment, choice.rate) }
 }
 
-pub proof fn keeps_the_rules(work: Work, s: Int) {
-  require 0 <= s < work.roads.segments.size
-  claim work.follows_plain(s) and work.is_safe(s)
-
-  (county, segment, runs) = (work.county, work.roads.segments[s], work.schedule.summaries(s))
-  menu = work.schedule.menu
-  sanding_keeps_runs(county, menu.items, menu.as_issued(true), runs, work.full_choices(s))
-  schedule.runs_are_safe(county, segment, work.items(s), runs, work.choices(s))
-}
-
-proof fn sanding_keeps_runs(
-  county: County,
-  full: [Item],
-  cut: [Item],
-  runs: [Summary],
-  choices: [Choice],
-) {
-  require are_runs_of(full, runs, choices), cut.size == full.size
-  require every number, item in full { cut[number].orders == item.orders.cut_back(county) }
-  claim are_runs_of(cut, runs, sanded(county, choices))
-
-  if runs.last() is some(run) {
-    start = choices.size - run.hours
-    sanding_keeps_runs(county, full, cut, runs[..runs.size - 1], choices[..start])
-    prove sanded(county, choices)[..start] == sanded(county, choices[..start])
-  }
-}
-
-// Exactly what a segment's rates spread in the whole storm.
+// Exactly what a segment's rates spread in the whole storm, after any cutting back.
 pub spec fn Work.usage_of(self, s: Int, material: Material) -> Int {
   if not 0 <= s < @roads.segments.size { return 0 }
   usage_on(@roads.segments[s], rates_in(@choices(s)), material)
@@ -155,39 +154,4 @@ pub spec fn Work.loses_salt(self, s: Int) -> Bool {
   0 <= s < @roads.segments.size
     and @is_cut_back(s)
     and @full_usage_of(s, :salt) + @full_usage_of(s, :brine) > 0
-}
-
-pub proof fn takes_all_or_nothing(work: Work, s: Int, material: Material) {
-  require 0 <= s < work.roads.segments.size, material is not :sand
-  claim work.usage_of(s, material)
-    == if work.is_cut_back(s) { 0 } else { work.full_usage_of(s, material) }
-
-  rates = rates_in(sanded(work.county, work.full_choices(s)))
-  prove rates.salt == 0 and rates.brine == 0
-}
-
-// The amounts on a segment's own line. They're no part of its route's load.
-pub inline fn Work.load(self, segment: Size) -> Load {
-  require segment < @roads.segments.size
-  claim never panics
-  claim every figure: Figure {
-    result.covers(@county, @usage_of(segment, figure.material), figure)
-  }
-
-  rounded_up(@county, @usage(segment).widened())
-}
-
-pub inline fn Work.usage(self, segment: Size) -> SegmentUsage {
-  require segment < @roads.segments.size
-  claim never panics
-  claim every material: Material { result.amount(material) == @usage_of(segment, material) }
-
-  proof keeps_the_rules(self, segment)
-  proof usage.runs_add_up(@items(segment), @schedule.summaries(segment), @choices(segment))
-  prove every run in @schedule.summaries(segment) {
-    0 <= run.orders < min(@items(segment).size, 65_536)
-  }
-
-  proof usage.rates_are_limited(@choices(segment))
-  SegmentUsage.of_runs(@roads.segments[segment], @items(segment), @schedule.of_segment(segment))
 }
