@@ -1,4 +1,6 @@
 // The visits in each of a truck's passes over its route, and what has to be loaded for each.
+part proofs/visits
+
 import ./load { Figure, Load, rounded, rounded_up }
 import ./schedule { hours_of, orders_of }
 import ./usage { Material, SegmentUsage, Usage, hour_adds_its_item, rates_in, usage_on }
@@ -10,6 +12,88 @@ pub data Place { elapsed: u32, segment: u32 }
 // A segment in an hour when it gets salt, brine or sand. Its share may be nothing, if the rounding
 // at earlier visits has covered it.
 pub data Visit { place: Place, share: Load }
+
+// A route's visits in one hour, in driving order. `so_far` is what it has spread since the storm
+// began, and gains this pass.
+pub fn next_pass(edit stops: [Stop], edit so_far: Usage, work: Work, elapsed: Size) -> List<Visit> {
+  proved require every stop in stops {
+    stop.is_at(work, elapsed) and elapsed < work.choices(stop.segment).size
+  }
+
+  proved require every material: Material {
+    so_far.amount(material) == route_usage_through(work, segments_of(stops), elapsed, material)
+  }
+
+  claim segments_of(stops) == segments_of(old stops)
+  claim every stop in stops { stop.is_at(work, elapsed + 1) }
+  claim is_pass(work, segments_of(stops), elapsed, result)
+  claim every material: Material {
+    so_far.amount(material)
+      == route_usage_through(work, segments_of(stops), elapsed + 1, material)
+      == (old so_far).amount(material) + usage_of(work, result, material)
+  }
+
+  spec segments = segments_of(stops)
+  spec start = so_far
+  var pass = List<Visit>(), before = rounded_up(work.county, so_far)
+  pass.reserve(stops.size)
+  for i in 0..stops.size {
+    invariant is_pass_so_far(work, segments[..i], elapsed, pass, start, so_far, before)
+
+    usage = stops[i].next_hour(work, elapsed) else continue
+    spec earlier = so_far
+    so_far = so_far.plus(usage)
+    proof load.more_never_needs_less(work.county, earlier, so_far)
+    through = rounded_up(work.county, so_far)
+    place = Place { elapsed: u32(elapsed), segment: u32(stops[i].segment) }
+    pass.push(Visit { place, share: through.minus(before) })
+    before = through
+  }
+
+  proof hour_adds_up(work, segments, elapsed)
+  pass
+}
+
+// Follows one segment through the storm. The run before `next_run` has these `orders`, and ends
+// `until` hours into the storm.
+pub type Stop { pub readonly segment: Size, next_run: Size = 0, orders: u16 = 0, until: Size = 0 }
+
+pub fn Stop.new(work: Work, segment: Size, hours: Size) -> Stop {
+  require segment < work.roads.segments.size
+  claim result.segment == segment and result.is_at(work, 0) and has_hours(work, segment, hours)
+
+  runs = work.schedule.of_segment(segment)
+  if runs.hours() != hours { panic("all segments have the same hours") }
+
+  proof runs_fill_the_storm(work, segment)
+  Stop { segment }
+}
+
+// Returns what the segment gets in this hour, if it's visited.
+inline fn Stop.next_hour(edit self, work: Work, elapsed: Size) -> Usage? {
+  proved require @is_at(work, elapsed) and elapsed < work.choices(@segment).size
+  claim @segment == old @segment and @is_at(work, elapsed + 1)
+  claim (result is not none) == is_visited(work, @segment, elapsed)
+  claim every material: Material {
+    usage_in(work, @segment, elapsed, material)
+      == if result is some(usage) { usage.amount(material) } else { 0 }
+  }
+
+  if elapsed == @until {
+    proof next_run_begins(self, work, elapsed)
+    runs = work.schedule.of_segment(@segment)
+    @orders = runs.orders_at(@next_run)
+    @until += runs.hours_at(@next_run)
+    @next_run += 1
+  }
+
+  item = work.items(@segment)[@orders]
+  proof hour_adds_its_item(work.choices(@segment), elapsed, item)
+  if item.orders.treatment is :idle | :plow { return none }
+  SegmentUsage.of_rates(work.roads.segments[@segment], item.salt, item.brine, item.sand).widened()
+}
+
+// ---- The terms that the claims use ----
 
 // The whole pounds or gallons that are loaded for these visits. What they spread is `usage_of`.
 pub spec fn loaded_for(visits: [Visit], figure: Figure) -> Int {
@@ -44,39 +128,6 @@ pub spec fn are_shares(work: Work, visits: [Visit], earlier: Int, figure: Figure
         - rounded(work.county, earlier + usage_of(work, before, figure.material), figure)
 }
 
-pub proof fn shares_go_on(work: Work, first: [Visit], more: [Visit], figure: Figure) {
-  require are_shares(work, first, 0, figure),
-    are_shares(work, more, usage_of(work, first, figure.material), figure)
-  claim are_shares(work, first + more, 0, figure)
-
-  if more.size > 0 { shares_go_on(work, first, more[..more.size - 1], figure) }
-}
-
-pub proof fn first_shares_stand(work: Work, first: [Visit], more: [Visit], figure: Figure) {
-  require are_shares(work, first + more, 0, figure)
-  claim are_shares(work, first, 0, figure)
-
-  if more.size > 0 {
-    first_shares_stand(work, first, more[..more.size - 1], figure)
-  }
-}
-
-pub proof fn shares_add_up(work: Work, visits: [Visit], figure: Figure) {
-  require are_shares(work, visits, 0, figure)
-  claim loaded_for(visits, figure)
-    == rounded(work.county, usage_of(work, visits, figure.material), figure)
-
-  if visits.size > 0 { shares_add_up(work, visits[..visits.size - 1], figure) }
-}
-
-pub proof fn none_is_negative(work: Work, visits: [Visit], material: Material) {
-  claim usage_of(work, visits, material) >= 0
-
-  prove every visit in visits {
-    usage_in(work, visit.place.segment, visit.place.elapsed, material) >= 0
-  }
-}
-
 pub spec fn is_visited(work: Work, s: Int, elapsed: Int) -> Bool {
   0 <= s < work.roads.segments.size
     and work.choices(s).get(elapsed) is some(choice)
@@ -108,10 +159,6 @@ pub spec fn is_pass(work: Work, segments: [Int], elapsed: Int, pass: [Visit]) ->
   }
 }
 
-// Follows one segment through the storm. The run before `next_run` has these `orders`, and ends
-// `until` hours into the storm.
-pub type Stop { pub readonly segment: Size, next_run: Size = 0, orders: u16 = 0, until: Size = 0 }
-
 // Whether it has passed its segment's first `elapsed` hours.
 pub spec fn Stop.is_at(self, work: Work, elapsed: Int) -> Bool {
   if @segment >= work.roads.segments.size { return false }
@@ -129,107 +176,4 @@ pub spec fn segments_of(stops: [Stop]) -> [Int] { stops.map(stop => Int(stop.seg
 
 pub spec fn has_hours(work: Work, s: Int, hours: Int) -> Bool {
   0 <= s < work.roads.segments.size and work.choices(s).size == hours
-}
-
-pub fn Stop.new(work: Work, segment: Size, hours: Size) -> Stop {
-  require segment < work.roads.segments.size
-  claim result.segment == segment and result.is_at(work, 0) and has_hours(work, segment, hours)
-
-  runs = work.schedule.of_segment(segment)
-  if runs.hours() != hours { panic("all segments have the same hours") }
-
-  proof keeps_the_rules(work, segment)
-  proof schedule.runs_fill_the_hours(work.items(segment), runs.summaries(), work.choices(segment))
-  Stop { segment }
-}
-
-// A route's visits in one hour, in driving order. `so_far` is what it has spread since the storm
-// began, and gains this pass.
-pub fn next_pass(edit stops: [Stop], edit so_far: Usage, work: Work, elapsed: Size) -> List<Visit> {
-  proved require every stop in stops {
-    stop.is_at(work, elapsed) and elapsed < work.choices(stop.segment).size
-  }
-
-  proved require every material: Material {
-    so_far.amount(material) == route_usage_through(work, segments_of(stops), elapsed, material)
-  }
-
-  claim segments_of(stops) == segments_of(old stops)
-  claim every stop in stops { stop.is_at(work, elapsed + 1) }
-  claim is_pass(work, segments_of(stops), elapsed, result)
-  claim every material: Material {
-    so_far.amount(material)
-      == route_usage_through(work, segments_of(stops), elapsed + 1, material)
-      == (old so_far).amount(material) + usage_of(work, result, material)
-  }
-
-  spec segments = segments_of(stops)
-  spec start = so_far
-  prove every s in segments {
-    0 <= s < work.roads.segments.size and elapsed < work.choices(s).size
-  }
-
-  var pass = List<Visit>(), before = rounded_up(work.county, so_far)
-  pass.reserve(stops.size)
-  for i in 0..stops.size {
-    invariant are_visits(work, segments[..i], elapsed, pass)
-    invariant every material: Material {
-      usage_of(work, pass, material) == segments[..i].sum(s => usage_in(work, s, elapsed, material))
-        and so_far.amount(material) == start.amount(material) + usage_of(work, pass, material)
-    }
-
-    invariant every figure: Figure {
-      before.amount(figure) == rounded(work.county, so_far.amount(figure.material), figure)
-        and are_shares(work, pass, start.amount(figure.material), figure)
-    }
-
-    usage = stops[i].next_hour(work, elapsed) else continue
-    spec earlier = so_far
-    so_far = so_far.plus(usage)
-    proof load.more_never_needs_less(work.county, earlier, so_far)
-    through = rounded_up(work.county, so_far)
-    place = Place { elapsed: u32(elapsed), segment: u32(stops[i].segment) }
-    pass.push(Visit { place, share: through.minus(before) })
-    before = through
-  }
-
-  prove every material: Material {
-    route_usage_through(work, segments, elapsed + 1, material)
-      == route_usage_through(work, segments, elapsed, material)
-        + segments.sum(s => usage_in(work, s, elapsed, material))
-  } by {
-    prove every s in segments {
-      usage_through(work, s, elapsed + 1, material)
-        == usage_through(work, s, elapsed, material) + usage_in(work, s, elapsed, material)
-    }
-  }
-
-  pass
-}
-
-// Returns what the segment gets in this hour, if it's visited.
-inline fn Stop.next_hour(edit self, work: Work, elapsed: Size) -> Usage? {
-  proved require @is_at(work, elapsed) and elapsed < work.choices(@segment).size
-  claim @segment == old @segment and @is_at(work, elapsed + 1)
-  claim (result is not none) == is_visited(work, @segment, elapsed)
-  claim every material: Material {
-    usage_in(work, @segment, elapsed, material)
-      == if result is some(usage) { usage.amount(material) } else { 0 }
-  }
-
-  spec choices = work.choices(@segment)
-  if elapsed == @until {
-    runs = work.schedule.of_segment(@segment)
-    proof keeps_the_rules(work, @segment)
-    proof schedule.runs_fill_the_hours(work.items(@segment), runs.summaries(), choices)
-    proof schedule.run_has_its_hours(work.items(@segment), runs.summaries(), choices, @next_run)
-    @orders = runs.orders_at(@next_run)
-    @until += runs.hours_at(@next_run)
-    @next_run += 1
-  }
-
-  item = work.items(@segment)[@orders]
-  proof hour_adds_its_item(choices, elapsed, item)
-  if item.orders.treatment is :idle | :plow { return none }
-  SegmentUsage.of_rates(work.roads.segments[@segment], item.salt, item.brine, item.sand).widened()
 }
