@@ -12,6 +12,7 @@ import ./sheets
 import ./sorted
 import ./source { Source }
 import ./trip_sheets
+import ./truck_loads
 import ./trucks
 
 const pounds_per_ton = 2000
@@ -103,7 +104,7 @@ fn main() -> u8 {
   {
     if not options.loads_only { sheets.route_sheets(made, print) }
     if dispatched is some(trips) { trip_sheets.write(made, trips, print) }
-    print(sheets.truck_loads(made))
+    print(truck_loads.text(made))
   } catch e {
     return io.report(3, "saltplan: the output is incomplete: {e}")
   }

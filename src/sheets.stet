@@ -1,17 +1,17 @@
-// The printed route sheets, and the table of truck loads.
+// The printed route sheets.
 part proofs/sheets
 
 import parallel
-import unicode
 import ./choice { Choice }
 import ./layout
 import ./load { Load }
-import ./menu { Item, Menu, Orders }
+import ./menu { Item, Menu }
 import ./pen { Pen, Snippet, place, snippet }
 import ./plan { Plan }
 import ./schedule { Runs, Summary, are_runs_of }
 import ./segments { Leg, Segment }
 import ./units { Degrees, Temperature }
+import ./wording { amounts, clock, longest_load_line, orders_text }
 import ./work { Work, keeps_the_rules }
 
 // A piece has about this many lines, and a batch this many pieces.
@@ -107,27 +107,11 @@ fn Columns.of(menu: Menu, first_hour: Int, hours: Int) -> Columns {
       hours + 1,
       elapsed => snippet<16>(" {clock(first_hour + elapsed).pad_end(8)}"),
     ),
-    orders: menu.items.map(item => snippet<40>("{wording(item.orders)}\n")),
+    orders: menu.items.map(item => snippet<40>("{orders_text(item.orders)}\n")),
   }
 }
 
-pub fn wording(orders: Orders) -> Text {
-  claim result == layout.orders_text(orders)
-
-  var out = Text(orders.treatment.label)
-  if orders.treatment.unit is some(unit) { out.add(" {orders.rate} {unit}") }
-  if orders.reason.note is some(note) { out.add(" ({note})") }
-  out
-}
-
-// Writes hour 25 as 01:00+1.
-pub fn clock(hour: Int) -> Text {
-  time = "{(hour % 24).zero_pad(2)}:00"
-  if hour < 24 { time } else { "{time}+{hour / 24}" }
-}
-
-// No line is longer than these, apart from any name in it.
-pub const longest_heading = 200
+// No line that gives some hours' orders is longer than this.
 const longest_run_line = 100
 
 // Formats the segments that are printed in places `from..to`, in a buffer that's being reused.
@@ -174,7 +158,7 @@ inline fn segment_lines(edit out: Pen, columns: Columns, work: Work, s: Size) {
   proof keeps_the_rules(work, s)
   proof merging_keeps_runs(items, work.items(s), work.schedule.summaries(s), work.choices(s))
   runs = work.schedule.of_segment(s)
-  out.make_room(work.roads.names.longest + longest_heading + runs.size() * longest_run_line)
+  out.make_room(work.roads.names.longest + longest_load_line + runs.size() * longest_run_line)
   out.at += work.roads.names.write(s, edit out.bytes[out.at..])
   heading(edit out, work.roads.segments[s], work.load(s))
   run_lines(edit out, columns, work.items(s), runs)
@@ -183,7 +167,7 @@ inline fn segment_lines(edit out: Pen, columns: Columns, work: Work, s: Size) {
 inline fn route_heading(edit out: Pen, name: Str, load: Load) {
   claim out.adds(old out, layout.route_text(name, load))
 
-  out.make_room(name.size + 2 * longest_heading)
+  out.make_room(name.size + 2 * longest_load_line)
   out.add("ROUTE ")
   out.add(name)
   out.add("\nLoad: ")
@@ -205,25 +189,6 @@ inline fn heading(edit out: Pen, segment: Segment, load: Load) {
   out.add("): ")
   amounts(edit out, load)
   out.add("\n")
-}
-
-pub inline fn amounts(edit out: Pen, load: Load) {
-  claim out.adds(old out, layout.load_text(load))
-
-  start = out.at
-  amount(edit out, load.salt, " lb salt, ")
-  amount(edit out, load.brine, " gal brine, ")
-  amount(edit out, load.sand, " lb sand, ")
-  if out.at == start { out.add("nothing") } else { out.at -= ", ".size }
-}
-
-inline fn amount(edit out: Pen, number: Int, material: Str) {
-  claim out.adds(old out, layout.amount_text(number, material))
-
-  if number > 0 {
-    out.add_with_commas(number)
-    out.add(material)
-  }
 }
 
 // Writes a line for each stretch of hours with the same orders.
@@ -323,39 +288,4 @@ fn high_snippet(n: Int) -> Snippet<16> {
   text = if n == 0 { "" } else { " to {Degrees.units(n - 2001)}" }
   if text.size >= 16 { panic("it needs some padding") }
   snippet<16>(text)
-}
-
-pub fn truck_loads(plan: Plan) -> Text {
-  var rows: List<List<Text>> = [
-    ["Route", "Salt lb", "Brine gal", "Sand lb", "Salt in brine lb", "From shed lb"],
-  ]
-
-  for route, load in plan.route_loads { rows.push(load_row(plan.work.roads.routes[route], load)) }
-  rows.push(load_row("Total issued", plan.issued))
-
-  table = unicode.format_table(rows, [:left, :right, :right, :right, :right, :right])
-  "TRUCK LOADS\n{table}\n{shed_lines(plan)}"
-}
-
-fn load_row(name: Str, load: Load) -> List<Text> {
-  var row: List<Text> = [name]
-  for amount in [load.salt, load.brine, load.sand, load.dissolved, load.from_shed()] {
-    row.push(amount.with_commas())
-  }
-
-  row
-}
-
-fn shed_lines(plan: Plan) -> Text {
-  issued = plan.issued.from_shed()
-  var out = "Salt shed: {plan.stock.with_commas()} lb in stock, {issued.with_commas()} lb issued, "
-  out.add("{(plan.stock - issued).with_commas()} lb left.\n")
-
-  if plan.work.cutting_line is some(busiest) {
-    out.add("SHORT: the full plan needs {plan.wanted.with_commas()} lb. ")
-    out.add("Sand replaces salt on {plan.sanded.with_noun("segment")}, ")
-    out.add("with up to {busiest.traffic.with_noun("vehicle")} a day.\n")
-  }
-
-  out
 }

@@ -5,28 +5,14 @@ import ./model
 import ./samples { frost, snow }
 import ./schedule { Block, Schedule }
 import ./storms
+import ./truck_loads
 import ./units { Reading }
-
-test clock {
-  0  => "00:00"
-  23 => "23:00"
-  24 => "00:00+1"
-  49 => "01:00+2"
-}
 
 fn written(write: fn(edit Pen)) -> Text {
   var out = Pen {}
   out.make_room(1000)
   write(edit out)
   out.written().utf8_lossy()
-}
-
-fn amounts_text(load: Load) -> Text { written((edit out) => amounts(edit out, load)) }
-
-test amounts_text {
-  Load {}                                => "nothing"
-  Load { brine: 5, dissolved: 12 }       => "5 gal brine"
-  Load { salt: 1200, brine: 5, sand: 7 } => "1,200 lb salt, 5 gal brine, 7 lb sand"
 }
 
 // The lines for a streamside segment, in a storm with these temperatures and weathers.
@@ -76,7 +62,7 @@ test "the sheets are the same, however they're cut into pieces" (seed: u32, line
   made = plan.make(storm.county, roads, Schedule.of(storm.county, roads.segments, skies), stock)
 
   route_sheets(made, piece => printed.extend(piece), lines % 16)
-  expect printed.utf8_lossy() + truck_loads(made) == model.printed_plan(storm, stock)
+  expect printed.utf8_lossy() + truck_loads.text(made) == model.printed_plan(storm, stock)
 }
 
 test "output is printed in whole blocks, and none is lost" (sizes: List<u8>) {

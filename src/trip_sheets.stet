@@ -3,9 +3,10 @@ import ./dispatch { Dispatch }
 import ./names { Names }
 import ./pen { Pen }
 import ./plan { Plan }
-import ./sheets { amounts, block_bytes, clock, longest_heading, wording }
+import ./sheets { block_bytes }
 import ./trips { TooBig, Trip }
 import ./visits { Place }
+import ./wording { amounts, clock, longest_load_line, orders_text }
 
 // Passes `print` both sections, a piece at a time.
 pub fn write<E>(plan: Plan, dispatch: Dispatch, print: fn([u8]) fails E) {
@@ -39,7 +40,7 @@ fn add_line(edit out: Pen, text: Str) {
 
 fn trip_line(edit out: Pen, clocks: [Text], names: Names, trips: [Trip], number: Size) {
   trip = trips[number]
-  out.make_room(2 * names.longest + longest_heading)
+  out.make_room(2 * names.longest + longest_load_line)
   out.add("  ")
   out.add_with_commas(number + 1)
   out.add(". ")
@@ -77,6 +78,6 @@ pub fn refusal(plan: Plan, too_big: TooBig) -> Text {
   out.add("and {truck.tank.with_commas()} gal, ")
   out.add("but {plan.work.roads.names.text(place.segment)} at {clock_at(plan, place.elapsed)} ")
   out.add("needs {(share.salt + share.sand).with_commas()} lb and {share.brine.with_commas()} gal")
-  out.add(" for {wording(plan.work.orders_at(place.segment, place.elapsed))}")
+  out.add(" for {orders_text(plan.work.orders_at(place.segment, place.elapsed))}")
   out
 }
