@@ -1,7 +1,7 @@
 // The printed route sheets.
 part proofs/sheets
 
-import parallel
+import ./batches
 import ./choice { Choice }
 import ./layout
 import ./load { Load }
@@ -14,54 +14,20 @@ import ./units { Degrees, Temperature }
 import ./wording { amounts, clock, longest_load_line, orders_text }
 import ./work { Work, keeps_the_rules }
 
-// A piece has about this many lines, and a batch this many pieces.
+// A core formats about this many lines at a time.
 const piece_lines = 8192
-const batch_pieces = 3
 
-// Passes `print` a sheet for each route, a piece at a time. The other cores format the next batch
-// of pieces while this one prints.
+// Passes `print` a sheet for each route, a piece at a time.
 pub fn route_sheets<E>(plan: Plan, print: nonblocking fn([u8]) fails E, lines: Size = piece_lines) {
   sheets = Sheets.of(plan)
   count = plan.work.roads.segments.size
   per_piece = max(count * lines / (count + plan.work.schedule.run_count()), 1)
-
-  var ready = List.filled(batch_pieces, Pen {}), next = List.filled(batch_pieces, Pen {})
-  var held = List<u8>()
-  for first in 0..count by per_piece * batch_pieces {
-    _ = parallel.both_complete(
-      () => print_batch(ready, edit held, print),
-      () => {
-        next.parallel_each((k, edit out) => {
-          from = first + k * per_piece
-          out = sheets.piece(plan, from, min(from + per_piece, count), out.bytes.take())
-        })
-      },
-    )
-
-    swap(edit ready, edit next)
-  }
-
-  print_batch(ready, edit held, print)
-  print(held)
-}
-
-// A file takes whole blocks of this size a fifth faster than it takes pieces of any size.
-pub const block_bytes = 1 << 16
-
-// Prints what's `held` and then the batch, in whole blocks, and holds what's left over.
-fn print_batch<E>(batch: [Pen], edit held: List<u8>, print: nonblocking fn([u8]) fails E) {
-  for piece in batch {
-    top_up = piece.written().first_items(block_bytes - held.size)
-    held.extend(top_up)
-    if held.size < block_bytes { continue }
-
-    rest = piece.written()[top_up.size..]
-    whole = rest.size - rest.size % block_bytes
-    print(held)
-    print(rest[..whole])
-    held.clear()
-    held.extend(rest[whole..])
-  }
+  batches.print_in_order(
+    count,
+    per_piece,
+    (from, to, take bytes) => sheets.piece(plan, from, to, bytes),
+    print,
+  )
 }
 
 // `legs` is in the order that they're printed, and `before` has the number of segments that are

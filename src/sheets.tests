@@ -64,15 +64,3 @@ test "the sheets are the same, however they're cut into pieces" (seed: u32, line
   route_sheets(made, piece => printed.extend(piece), lines % 16)
   expect printed.utf8_lossy() + truck_loads.text(made) == model.printed_plan(storm, stock)
 }
-
-test "output is printed in whole blocks, and none is lost" (sizes: List<u8>) {
-  pieces = sizes.first_items(4)
-    .map(size => Pen { bytes: List.filled(1000 * Int(size), size), at: 999 * Int(size) })
-  var held = List<u8>(), printed = List<u8>()
-  print_batch(pieces, edit held, bytes => {
-    expect bytes.size % block_bytes == 0
-    printed.extend(bytes)
-  })
-
-  expect printed + held == pieces.flat_map(piece => piece.written().list())
-}

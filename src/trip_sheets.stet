@@ -1,9 +1,9 @@
 // The printed list of trips, and the shed's hours.
+import ./batches { block_bytes }
 import ./dispatch { Dispatch }
 import ./names { Names }
 import ./pen { Pen }
 import ./plan { Plan }
-import ./sheets { block_bytes }
 import ./trips { TooBig, Trip }
 import ./visits { Place }
 import ./wording { amounts, clock, longest_load_line, orders_text }
