@@ -1,7 +1,7 @@
 // The county's own rules: its treatment chart, and its limits on salt.
 import json { Json }
 import ./cells { trimmed }
-import ./units { Degrees, Rate, Reading, Temperature, max_rate }
+import ./units { Degrees, Rate, Reading, Temperature, coldest, max_rate }
 
 pub table Treatment | label: Str | unit: Str? {
   idle              | "none"     | none
@@ -25,7 +25,8 @@ pub type Step = Int where 1 <= it <= 1000
 // A row of the chart, for pavement at `from` or warmer. The first row that fits is used.
 pub data Band { weather: Weather, from: Temperature, treatment: Treatment, rate: Rate }
 
-pub const any_temperature: Temperature = -2000
+// The `from` of a row that has none.
+pub const any_temperature: Temperature = coldest
 
 pub data County {
   salt_cutoff: Reading,
@@ -130,8 +131,8 @@ pub fn read(source: [u8]) -> County {
     chart.push(band)
   }
 
-  for weather, coldest in latest {
-    if coldest.from != any_temperature { fail ChartError.has_gap(weather) }
+  for weather, last in latest {
+    if last.from != any_temperature { fail ChartError.has_gap(weather) }
   }
 
   on_dials(County {

@@ -10,7 +10,7 @@ import ./forecast { Forecast, Hour, Sky, SkyLanes, max_hours, width }
 import ./menu { Item, Menu, Orders }
 import ./plain
 import ./segments { Segment }
-import ./units { Temperature }
+import ./units { Temperature, coldest, warmest }
 import ./vector { ChoiceLanes }
 
 // Every run ends at a multiple of this many hours into the storm, even if its orders go on.
@@ -31,9 +31,6 @@ pub spec data Summary { hours: Int, low: Int, high: Int, orders: Int }
 pub spec fn Run.summary(self) -> Summary {
   Summary { hours: @hours, low: @low, high: @high, orders: @orders }
 }
-
-const coldest = -2000
-const warmest = 2000
 
 // A run usually fits in 32 bits. From the lowest, they have 12 for its low, 7 for its hours, 8 for
 // its spread of temperatures and 5 for its orders. Any higher bits of those last two are its

@@ -3,15 +3,15 @@ part proofs/sheets
 
 import ./batches
 import ./choice { Choice }
+import ./columns { Columns, longest_run_line, run_line }
 import ./layout
 import ./load { Load }
-import ./menu { Item, Menu }
-import ./pen { Pen, Snippet, place, snippet }
+import ./menu { Item }
+import ./pen { Pen }
 import ./plan { Plan }
 import ./schedule { Runs, Summary, are_runs_of }
 import ./segments { Leg, Segment }
-import ./units { Degrees, Temperature }
-import ./wording { amounts, clock, longest_load_line, orders_text }
+import ./wording { amounts, longest_load_line }
 import ./work { Work, keeps_the_rules }
 
 // A core formats about this many lines at a time.
@@ -44,41 +44,6 @@ fn Sheets.of(plan: Plan) -> Sheets {
   schedule = plan.work.schedule
   Sheets { legs, before, columns: Columns.of(schedule.menu, schedule.first_hour, schedule.hours()) }
 }
-
-// `clocks` has each hour from the storm's start to its end, and `orders` each item on the menu.
-type Columns {
-  first_hour: Int,
-  items: ProofOnly<List<Item>>,
-  clocks: List<Snippet<16>>,
-  orders: List<Snippet<40>>,
-}
-  claim every elapsed, snippet in @clocks {
-    snippet.text() == layout.clock_text(@first_hour + elapsed)
-  }
-  claim @orders.size == @items.size and every number, snippet in @orders {
-    snippet.text() == layout.orders_text(@items[number].orders) + "\n"
-  }
-
-spec fn Columns.are_for(self, items: [Item], first_hour: Int) -> Bool {
-  @items == items and @first_hour == first_hour
-}
-
-fn Columns.of(menu: Menu, first_hour: Int, hours: Int) -> Columns {
-  claim result.are_for(menu.items, first_hour)
-
-  Columns {
-    first_hour,
-    items: proof_only(menu.items),
-    clocks: List.filled_by(
-      hours + 1,
-      elapsed => snippet<16>(" {clock(first_hour + elapsed).pad_end(8)}"),
-    ),
-    orders: menu.items.map(item => snippet<40>("{orders_text(item.orders)}\n")),
-  }
-}
-
-// No line that gives some hours' orders is longer than this.
-const longest_run_line = 100
 
 // Formats the segments that are printed in places `from..to`, in a buffer that's being reused.
 simd fn Sheets.piece(self, plan: Plan, from: Size, to: Size, take bytes: List<u8>) -> Pen {
@@ -185,73 +150,7 @@ inline fn run_lines(edit out: Pen, columns: Columns, items: [Item], runs: Runs) 
       i += 1
     }
 
-    one_line(edit out, columns, from, until, low, high, orders)
+    run_line(edit out, columns, from, until, low, high, orders)
     from = until
   }
-}
-
-inline fn one_line(
-  edit out: Pen,
-  columns: Columns,
-  from: Int,
-  until: Int,
-  low: Temperature,
-  high: Temperature,
-  orders: u16,
-) {
-  spec summary = Summary { hours: until - from, low, high, orders }
-  claim out.adds(old out, layout.line_text(columns.items, columns.first_hour + from, summary))
-
-  edit line = out.bytes[out.at..out.at + pen.overrun]
-  hours_end = place_hours(edit line, columns, from, until)
-  range_end = place_range(edit line, hours_end, low, high)
-  out.at += place(edit line, range_end, columns.orders[orders])
-}
-
-inline fn place_hours(edit line: [u8], columns: Columns, from: Int, until: Int) -> Int {
-  spec first = columns.first_hour
-  claim 0 <= result <= line.size
-  claim line[..result] == " " + layout.clock_text(first + from) + layout.clock_text(first + until)
-
-  line[0] = ' '
-  from_end = place(edit line, 1, columns.clocks[from])
-  place(edit line, from_end, columns.clocks[until])
-}
-
-inline fn place_range(edit line: [u8], at: Int, low: Temperature, high: Temperature) -> Int {
-  claim 0 <= at <= result <= line.size
-  claim line[..result] == (old line)[..at] + layout.range_text(low, high)
-
-  low_end = place(edit line, at, ranges.lows[low + 2000])
-  high_end = place(edit line, low_end, ranges.highs[Int(low != high) * (high + 2001)])
-  end = max(high_end, at + 16) + 1
-
-  // The gap after the range is never written. It's the padding of the last snippet.
-  prove line[high_end..end] == repeated_byte(' ', 16 - (high_end - at)) + " "
-  end
-}
-
-// The two halves of a range of temperatures, from -200.0 up. `highs` starts with an empty one, and
-// its padding fills the column.
-type Ranges { lows: List<Snippet<8>>, highs: List<Snippet<16>> }
-  claim every n, low in @lows { low.text() == layout.low_text(n - 2000) }
-  claim every n, high in @highs {
-    high.size < 16 and high.text() == if n == 0 { [] } else { layout.high_text(n - 2001) }
-  }
-
-const ranges = Ranges.new()
-
-fn Ranges.new() -> Ranges {
-  Ranges {
-    lows: List.filled_by(4001, n => snippet<8>(" {Degrees.units(n - 2000)}")),
-    highs: List.filled_by(4002, n => high_snippet(n)),
-  }
-}
-
-fn high_snippet(n: Int) -> Snippet<16> {
-  claim result.size < 16 and result.text() == if n == 0 { [] } else { layout.high_text(n - 2001) }
-
-  text = if n == 0 { "" } else { " to {Degrees.units(n - 2001)}" }
-  if text.size >= 16 { panic("it needs some padding") }
-  snippet<16>(text)
 }

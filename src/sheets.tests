@@ -1,6 +1,7 @@
 import random
 import ./county { County, Weather }
 import ./forecast { SkyLanes, width }
+import ./menu { Menu }
 import ./model
 import ./samples { frost, snow }
 import ./schedule { Block, Schedule }

@@ -10,7 +10,10 @@ pub type Degrees = Decimal(1)
 pub type Reading = i16 where -1000 <= it <= 1500
 
 // An estimate for the pavement, in tenths of a degree Fahrenheit. It can be beyond any Reading.
-pub type Temperature = i16 where -2000 <= it <= 2000
+pub type Temperature = i16 where coldest <= it <= warmest
+
+pub const coldest = -2000
+pub const warmest = 2000
 
 pub type Percent = i16 where 0 <= it <= 100
 
