@@ -19,6 +19,7 @@ pub const width = 32
 pub type Hour = u16
 
 pub const max_hours = 65_536
+pub const hours_per_day = 24
 
 // One segment's forecast for one hour.
 pub data Sky { air: Reading, sun: Percent, weather: Weather }
@@ -91,13 +92,13 @@ pub const header = "segment,hour,air,sun,weather"
 // Reads a forecast whose rows are in any order. Each segment needs exactly one row for every hour
 // from the earliest in the file to the latest, and a day that's numbered by the clock is refused.
 pub fn read(text: Str, roads: Roads, weathers: [Text]) -> Forecast {
-  arrange([decode_entries(text, roads, positions(weathers))], roads)
+  assemble([decode_entries(text, roads, positions(weathers))], roads)
 }
 
 // A quicker `read`, which works on all cores. It returns none unless the columns are in the usual
 // order, and every row is valid and has no quotes or padding. So it never has to explain a bad row.
 pub fn scan(input: Source, roads: Roads, weathers: [Text]) -> Forecast? {
-  arrange(try scan_entries(input, roads, positions(weathers), 1 << 18), roads)
+  assemble(try scan_entries(input, roads, positions(weathers), 1 << 18), roads)
 }
 
 // Names are kept as bytes, so that the scanner needn't decode a row to look one up.
@@ -229,6 +230,26 @@ fn decode_entries(text: Str, roads: Roads, weathers: Weathers) -> List<Entry> {
   entries
 }
 
+// A missing or repeated row is refused before clock hours are, so that check only sees whole
+// storms.
+fn assemble(pieces: [List<Entry>], roads: Roads) -> Forecast {
+  forecast = arrange(pieces, roads)
+  if is_in_clock_hours(forecast, pieces) { fail ForecastError.clock_hours(roads.names.text(0)) }
+  forecast
+}
+
+// Whether the storm is exactly the first day, and the first segment's rows go up to its last hour
+// and then on from 0. sorted.stet needs no such check, since it only takes hours that keep going
+// up.
+fn is_in_clock_hours(forecast: Forecast, pieces: [List<Entry>]) -> Bool {
+  if forecast.first_hour != 0 or forecast.blocks[0].size != hours_per_day { return false }
+
+  rows = pieces.flat_map(entries => entries.filter(entry => entry.segment == 0))
+  start = Int(rows[0].hour)
+  by_the_clock = List.filled_by(hours_per_day, i => (start + i) % hours_per_day)
+  start != 0 and rows.map(row => Int(row.hour)) == by_the_clock
+}
+
 spec fn Forecast.has(self, entry: Entry) -> Bool {
   block = @blocks.get(entry.segment / width) else return false
   block.get(entry.hour - @first_hour) is some(lanes)
@@ -253,6 +274,7 @@ spec fn are_apart(entries: [Entry]) -> Bool {
   }
 }
 
+// Puts each entry in its place, and fails if any is missing or repeated.
 fn arrange(pieces: [List<Entry>], roads: Roads) -> Forecast {
   spec all = pieces.flat_map(piece => piece)
 
@@ -302,24 +324,12 @@ fn arrange(pieces: [List<Entry>], roads: Roads) -> Forecast {
     }
   }
 
-  if earliest == 0 and latest == 23 and wraps_at_midnight(pieces) {
-    fail ForecastError.clock_hours(roads.names.text(0))
-  }
-
   prove count == all.size and hours > 0
   proof if every entry in all { entry.segment < roads.segments.size } {
     enough_fill(all, roads.segments.size, earliest, hours)
   }
 
   Forecast { first_hour: earliest, blocks }
-}
-
-// Whether the first segment's rows go up to hour 23 and then on from 0. It has each of those once.
-fn wraps_at_midnight(pieces: [List<Entry>]) -> Bool {
-  rows = pieces.flat_map(entries => entries.filter(entry => entry.segment == 0))
-  start = Int(rows[0].hour)
-  start != 0
-    and rows.map(row => Int(row.hour)) == List.filled_by(24, elapsed => (start + elapsed) % 24)
 }
 
 fn find_gap(entries: [Entry], roads: Roads, first_hour: Int, hours: Int) -> ForecastError {

@@ -48,6 +48,9 @@ spec fn is_read_from(contents: [u8], made: Schedule, county: County, roads: Road
 
 // Returns none unless the forecast is sorted in that way, is complete, and is one that
 // `forecast.scan` would read.
+//
+// It needs no check for clock hours. Each of a segment's rows has to be for the hour after the one
+// before, so it gives up on a forecast that goes from 23 back to 0, and the next reader refuses it.
 pub fn scan(input: Source, county: County, roads: Roads, tuning: Tuning = Tuning {}) -> Schedule? {
   claim if succeeds and result is some(made) { made.is_for(county, roads.segments) }
 

@@ -1,4 +1,5 @@
 // The wording that the route sheets and the trips share.
+import ./forecast { hours_per_day }
 import ./layout
 import ./load { Load }
 import ./menu { Orders }
@@ -16,8 +17,8 @@ pub fn orders_text(orders: Orders) -> Text {
 
 // Writes hour 25 as 01:00+1.
 pub fn clock(hour: Int) -> Text {
-  time = "{(hour % 24).zero_pad(2)}:00"
-  if hour < 24 { time } else { "{time}+{hour / 24}" }
+  time = "{(hour % hours_per_day).zero_pad(2)}:00"
+  if hour < hours_per_day { time } else { "{time}+{hour / hours_per_day}" }
 }
 
 // No line that has a load in it is longer than this, apart from any names.
