@@ -1,7 +1,7 @@
 // The county's own rules: its treatment chart, and its limits on salt.
 import json { Json }
 import ./cells { trimmed }
-import ./units { Degrees, Rate, Reading, Temperature, coldest, max_rate }
+import ./units { Rate, Reading, Temperature, WrittenDegrees, coldest, max_rate }
 
 pub table Treatment | label: Str | unit: Str? {
   idle              | "none"     | none
@@ -85,7 +85,6 @@ pub ChartError is Shown {
   }
 }
 
-type WrittenDegrees = Degrees where -100 <= it <= 150
 type WrittenRate = Rate where it >= 1
 type Pounds = Decimal(2)
 type WrittenStrength = Pounds where 0.01 <= it <= 3

@@ -10,7 +10,7 @@ import ./records
 import ./segments { Roads }
 import ./source { Source }
 import ./spelling { Written, has_row, is_row, is_weather }
-import ./units { Degrees, Percent, Reading }
+import ./units { Percent, Reading, WrittenDegrees }
 
 // The number of segments in a block. Their 16-bit lanes fill one AVX-512 vector, or two of AVX2's.
 pub const width = 32
@@ -79,9 +79,7 @@ pub ForecastError is Shown {
   }
 }
 
-type WrittenAir = Degrees where -100 <= it <= 150
-
-data WrittenRow { segment: Text, hour: Hour, air: WrittenAir, sun: Percent, weather: Text }
+data WrittenRow { segment: Text, hour: Hour, air: WrittenDegrees, sun: Percent, weather: Text }
 
 WrittenRow is csv.Csv
 

@@ -1034,6 +1034,15 @@ test "a segment's missing hour is named" with scenarios {
   expect run.result() == refusal("f.csv: segment Oak has no forecast for hour 7")
 }
 
+test "a length or a width that's out of range is told its own range" with scenarios {
+  number = each("-1", "0", "4294967296")
+  var run = Run { ..example, segments: segments_file.replace("1800,2", "{number},2") }
+  expect run.result() == refusal("s.csv: feet: must be 1 to 1000000, on line 5")
+
+  run.segments = segments_file.replace("1800,2", "1800,{number}")
+  expect run.result() == refusal("s.csv: lanes: must be 1 to 100, on line 5")
+}
+
 test "a bad bridge or stream is told to be yes or no" with scenarios {
   run = Run { ..example, segments: segments_file.replace("yes,yes", "yes,maybe"), stock: "1" }
   expect run.result() == refusal("s.csv: stream: must be yes or no, on line 3")

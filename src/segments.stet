@@ -17,16 +17,21 @@ fn is_name(text: Str) -> Bool {
   not text.is_blank()
 }
 
-type Feet = Int where 1 <= it <= 1_000_000
-type Lanes = Int where 1 <= it <= 100
+const max_feet = 1_000_000
+const max_lanes = 100
+
+// A cell is read as an Int, so that the message for a bad one gives this range. With a Segment's
+// narrower types, it could give theirs.
+type Feet = Int where 1 <= it <= max_feet
+type Lanes = Int where 1 <= it <= max_lanes
 
 // Vehicles a day.
 pub type Traffic = Int where it >= 0
 
 pub data Segment {
   traffic: Traffic,
-  feet: u32 where 1 <= it <= 1_000_000,
-  lanes: u8 where 1 <= it <= 100,
+  feet: u32 where 1 <= it <= max_feet,
+  lanes: u8 where 1 <= it <= max_lanes,
   shade: u8 where it <= 100,
   is_bridge: Bool,
   is_streamside: Bool,

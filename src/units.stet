@@ -6,7 +6,10 @@ pub const max_rate = 10_000
 // Degrees Fahrenheit, as people write them.
 pub type Degrees = Decimal(1)
 
-// A temperature from a file, in tenths of a degree Fahrenheit.
+// A temperature as a file has it.
+pub type WrittenDegrees = Degrees where -100 <= it <= 150
+
+// The same, in tenths of a degree.
 pub type Reading = i16 where -1000 <= it <= 1500
 
 // An estimate for the pavement, in tenths of a degree Fahrenheit. It can be beyond any Reading.
