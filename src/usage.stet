@@ -1,7 +1,6 @@
 // Exactly what some rates spread. Nothing is rounded until load.stet makes a load of it.
 part proofs/usage
 
-import parallel
 import ./choice { Choice }
 import ./county { Treatment }
 import ./forecast { max_hours }
@@ -106,7 +105,10 @@ fn by_leg(roads: Roads, usages: [SegmentUsage]) -> List<Usage> {
     }
   }
 
-  parallel.map(roads.legs, leg => on_leg(leg, usages))
+  // `parallel.map` would allocate this twice, which shows if there are many routes.
+  var totals = List.filled(roads.legs.size, Usage {})
+  totals.parallel_each((number, edit total) => { total = on_leg(roads.legs[number], usages) })
+  totals
 }
 
 fn on_leg(leg: Leg, usages: [SegmentUsage]) -> Usage {
