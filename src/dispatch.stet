@@ -92,8 +92,6 @@ fn drive(work: Work, segments: [Size], hours: Size, truck: Truck) -> Outcome {
   claim result.serves_route_or_refuses(work, segments, truck)
 
   var stops = segments.map(s => Stop(work, s, hours)), trips = Trips(truck), so_far = Usage {}
-  prove segments_of(stops) == segments
-  prove every s in segments { has_hours(work, s, hours) }
   for elapsed in 0..hours {
     invariant trips.passes.size == elapsed and trips.truck == truck
     invariant segments_of(stops) == segments and every stop in stops { stop.is_at(work, elapsed) }

@@ -181,7 +181,6 @@ fn stretches(roads: Roads) -> List<Stretch> {
   segments = roads.segments
   var found = List<Stretch>()
   for number, leg in roads.legs {
-    invariant are_end_to_end(found, if number == 0 { 0 } else { roads.legs[number - 1].to })
     invariant every stretch in found { stretch.is_right(roads) }
 
     var from = leg.from

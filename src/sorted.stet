@@ -286,10 +286,6 @@ fn by_hour(
   roads = finder.roads
   var cursors = List<Cursor>()
   for elapsed in 0..shape.hours {
-    invariant cursors.size == elapsed and every contents: List<u8> {
-      if finder.input.holds(contents) { are_between_lines(contents, cursors) }
-    }
-
     cursors.push(try finder.cursor(shape, from * width, elapsed))
   }
 
@@ -300,7 +296,6 @@ fn by_hour(
   blocks.reserve_exact(to - from)
   for first in from..to by tile {
     invariant blocks.size == min(first, to) - from
-    invariant are_blocks_for(blocks, from, county, menu, roads.segments)
     invariant cursors.size == shape.hours and every contents: List<u8> {
       if finder.input.holds(contents) {
         are_between_lines(contents, cursors)

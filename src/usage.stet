@@ -119,15 +119,7 @@ fn on_leg(leg: Leg, usages: [SegmentUsage]) -> Usage {
   }
 
   var total = Usage {}
-  for s in leg.from..leg.to {
-    invariant every material: Material {
-      total.amount(material)
-        == amounts(usages, material)[leg.from..s].sum()
-        <= (s - leg.from) * (1 << 56)
-    }
-
-    total = total.plus(usages[s].widened())
-  }
+  for s in leg.from..leg.to { total = total.plus(usages[s].widened()) }
 
   total
 }

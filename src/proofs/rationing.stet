@@ -93,6 +93,7 @@ proof fn comes_next(roads: Roads, line: Rank?, order: [Stretch], done: Int, s: I
   claim is_next(segments, line, s)
   claim is_at(segments, rank(segments, s), order, done, s, order[done].to)
 
+  // Those that go before `s` are in the earlier stretches, or come later in its own.
   prove every i in 0..order.size {
     every t in order[i].from..order[i].to {
       goes_before(segments, t, s) == (i < done or (i == done and t > s))
