@@ -7,7 +7,7 @@ import ./load { Figure, Load, rounded, rounded_up }
 import ./rationing { Stock, goes_before, salt_for }
 import ./schedule { Schedule }
 import ./segments { Roads, route_total }
-import ./usage { Material, SegmentUsage, Usage, amounts, by_route }
+import ./usage { Material, SegmentUsage, Usage, each_amount, by_route }
 import ./work { Work, keeps_the_rules, takes_all_or_nothing }
 
 // The loads are rounded up, and are for what's left after cutting back. `stock` is the pounds of
@@ -150,7 +150,7 @@ fn load_routes(work: Work, usages: [SegmentUsage]) -> List<Load> {
     }
   }
 
-  prove every material: Material { amounts(usages, material) == work.usages(material) }
+  prove every material: Material { each_amount(usages, material) == work.usages(material) }
   by_route(work.roads, usages).map(usage => rounded_up(work.county, usage))
 }
 

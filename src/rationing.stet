@@ -4,7 +4,7 @@ part proofs/rationing
 import ./county { County }
 import ./load { Load, rounded, rounded_up }
 import ./segments { Roads, Segment, route_total }
-import ./usage { Material, SegmentUsage, Usage, amounts, by_route }
+import ./usage { Material, SegmentUsage, Usage, each_amount, by_route }
 
 pub type Stock = Int where it >= 0
 

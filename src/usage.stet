@@ -76,7 +76,7 @@ pub fn by_route(roads: Roads, usages: [SegmentUsage]) -> List<Usage> {
   require usages.size == roads.segments.size
   claim result.size == roads.routes.size and every route, total in result {
     every material: Material {
-      total.amount(material) == route_total(roads.legs, route, amounts(usages, material))
+      total.amount(material) == route_total(roads.legs, route, each_amount(usages, material))
     }
   }
 
@@ -86,7 +86,7 @@ pub fn by_route(roads: Roads, usages: [SegmentUsage]) -> List<Usage> {
     invariant totals.size == roads.routes.size and every route, total in totals {
       every material: Material {
         total.amount(material)
-          == route_total(roads.legs[..number], route, amounts(usages, material))
+          == route_total(roads.legs[..number], route, each_amount(usages, material))
       }
     }
 
@@ -101,7 +101,7 @@ fn by_leg(roads: Roads, usages: [SegmentUsage]) -> List<Usage> {
   proved require usages.size == roads.segments.size
   claim result.size == roads.legs.size and every number, leg in roads.legs {
     every material: Material {
-      result[number].amount(material) == leg.total(amounts(usages, material))
+      result[number].amount(material) == leg.total(each_amount(usages, material))
     }
   }
 
@@ -115,7 +115,7 @@ fn on_leg(leg: Leg, usages: [SegmentUsage]) -> Usage {
   proved require leg.from <= leg.to <= usages.size
   claim never panics
   claim every material: Material {
-    result.amount(material) == leg.total(amounts(usages, material))
+    result.amount(material) == leg.total(each_amount(usages, material))
   }
 
   var total = Usage {}
@@ -174,6 +174,6 @@ pub spec fn usage_on(segment: Segment, rates: Rates, material: Material) -> Int 
 }
 
 // Each segment's usage of one material.
-pub spec fn amounts(usages: [SegmentUsage], material: Material) -> [Int] {
+pub spec fn each_amount(usages: [SegmentUsage], material: Material) -> [Int] {
   usages.map(usage => usage.amount(material))
 }

@@ -179,7 +179,7 @@ proof fn one_is_cut(roads: Roads, full: [SegmentUsage], line: Rank?, leg: Int, s
 proof fn all_is_kept(roads: Roads, full: [SegmentUsage]) {
   require full.size == roads.segments.size
   claim every material: Material {
-    kept(roads.segments, full, none, material) == amounts(full, material)
+    kept(roads.segments, full, none, material) == each_amount(full, material)
   }
 }
 
