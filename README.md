@@ -278,9 +278,9 @@ to a file, on four cores with AVX-512. slow/storm.sh makes that storm and times 
 | Hour by hour | 0.12 s | 39 MB | src/sorted.stet |
 | Shuffled | 2.5 s | 580 MB | `forecast.scan` |
 
-The first two need the segments in the same order as in their own file, and the hours in order. About
-half of their time is the system reading and writing. Any other order takes from about 0.5 s up to
-the third. A storm of more than about two weeks that's listed by segment is read in that way too.
+The first two need the segments in the same order as in their own file, and the hours in order.
+About half of their time is the system reading and writing. Any other order takes from about 0.5 s
+up to the third. A storm of more than about two weeks that's listed by segment is read that way too.
 
 A forecast with quotes, padding, blank rows or other columns than those above, in that order, is
 read whole by the CSV library on one core, which takes about 8 s and 1.8 GB, or 14 s if there are
